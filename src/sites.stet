@@ -1,0 +1,23 @@
+// The directory of sites, which gives all carriers the same names for the places where they meet.
+import json { Json }
+import server/http { Request, Response, Staff }
+import server/verbs { Verbs }
+import ./names { Name }
+import ./state { database, Site }
+
+pub fn add_routes(edit router: http.Router<Text>) {
+  router.with(http.Options { max_body: 1 << 20 }, group => group.write("POST /sites", add))
+}
+
+data Sites is Json { sites: List<Name> }
+
+// A site that's already listed is left as it is.
+fn add(center: Staff<Text>, request: Request, new: Sites) -> Response {
+  database.write(request, center, (state, _) => {
+    for name in new.sites {
+      if not state.sites.has(name) { state.sites.insert(name, Site {}) }
+    }
+
+    http.empty(204)
+  })
+}

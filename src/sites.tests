@@ -1,0 +1,18 @@
+import server/scenarios { anonymous, kill, start, stored_rows }
+import ./scenes { log_in, with_server }
+
+with scenarios
+
+test "the center adds sites, and they survive a crash" {
+  with_server(() => {
+    center = log_in("center")
+    expect center.post("/sites", `{"sites":["leeds","york"]}`).status() == 204
+    expect center.post("/sites", `{"sites":["york","hull"]}`).status() == 204
+    expect center.post("/sites", `{"sites":["bath","York"]}`).status() == 400
+    expect anonymous().post("/sites", `{"sites":["bath"]}`).status() == 401
+
+    kill()
+    start([])
+    expect stored_rows("sites").size == 3
+  })
+}

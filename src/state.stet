@@ -1,0 +1,32 @@
+// The stored data, and the rules that every change to it has to pass.
+import server/saved_state { Tx }
+import server/store
+import ./names { Name }
+
+// The role of the operations center.
+pub const center_role = 1
+
+pub const max_sites = 10_000
+
+// A place where carriers' links can meet, such as a customer's building or an exchange.
+pub data Site {}
+
+pub type State { pub sites: store.Table<Name, Site> = store.Table() }
+pub State is store.Tables
+
+pub const database = saved_state.Database<State>.new()
+
+pub State is saved_state.Stored {
+  keeps_members = true
+
+  fn rules(before: State, after: State, edit tx: Tx) {
+    // A new table won't compile until it's listed here.
+    State { sites } = after
+    is_center = tx.role >= center_role
+
+    // Sealed plans refer to sites, so none is ever removed.
+    sites_only_added = sites.all_changes(before.sites, (_, was, _) => is_center and was is none)
+    tx.guard_rule("the center adds sites, and they stay", sites_only_added)
+    tx.guard_rule("the sites fit", sites.size() <= max_sites, message: "There are too many sites.")
+  }
+}

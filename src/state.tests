@@ -1,0 +1,29 @@
+// These tests break each rule in `State.rules` on purpose. The routes never do, so nothing else
+// would notice if a rule were weakened or removed.
+
+fn sample_state() -> State {
+  var state = State {}
+  state.sites.put("york", Site {})
+  state
+}
+
+// Returns whether the rules let this user make this edit to the sample.
+fn is_allowed(user_id: Str, make_edit: fn(edit State)) -> Bool {
+  before = sample_state()
+  role = if user_id == "center" { center_role } else { 0 }
+  var after = copy before, tx = saved_state.fake_tx(user_id, Moment.epoch(), role)
+  make_edit(edit after)
+  saved_state.run_rules(before, after, edit tx)
+  tx.broken_rule is none
+}
+
+test "the center adds sites, and they stay" {
+  expect is_allowed("center", state => state.sites.put("hull", Site {}))
+  expect not is_allowed("ann", state => state.sites.put("hull", Site {}))
+  expect not is_allowed("center", state => state.sites.remove("york"))
+}
+
+test "there are at most 10,000 sites" {
+  expect is_allowed("center", state => for i in 1..10_000 { state.sites.put("{i}", Site {}) })
+  expect not is_allowed("center", state => for i in 0..10_000 { state.sites.put("{i}", Site {}) })
+}
