@@ -10,11 +10,13 @@ import server/http
 import server/members
 import server/saved_state
 import ./accounts
+import ./carriers
 import ./sites
 import ./state { center_role, database }
 
 fn add_routes(edit router: http.Router<Text>) {
   accounts.add_routes(edit router)
+  carriers.add_routes(edit router)
   sites.add_routes(edit router)
   router.health("/healthz", () => true)
 }

@@ -1,6 +1,6 @@
 // Helpers for the tests that run the real server on a simulated network, disk and clock.
 import json
-import server/scenarios { TestClient, anonymous, as_user }
+import server/scenarios { Reply, TestClient, anonymous, as_user }
 import ./main
 
 pub fn with_server(scene: fn()) {
@@ -11,4 +11,18 @@ pub fn with_server(scene: fn()) {
 pub fn log_in(name: Str) -> TestClient {
   login = json.object().put("name", name).put("password", "{name} password").finish()
   as_user(name).with_login(anonymous().post("/login", login))
+}
+
+pub fn send_invite(center: TestClient, name: Str) -> Reply {
+  center.post("/carriers", json.object().put("name", name).finish())
+}
+
+pub fn accept(invitation: Reply, password: Str) -> Reply {
+  form = json.object().put("code", invitation.text_at("code")).put("password", password)
+  anonymous().post("/join", form.finish())
+}
+
+pub fn new_carrier(center: TestClient, name: Str) -> TestClient {
+  expect accept(send_invite(center, name), "{name} password").status() == 204
+  log_in(name)
 }

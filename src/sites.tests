@@ -1,4 +1,4 @@
-import server/scenarios { anonymous, kill, start, stored_rows }
+import server/scenarios { anonymous, kill, start }
 import ./scenes { log_in, with_server }
 
 with scenarios
@@ -13,6 +13,6 @@ test "the center adds sites, and they survive a crash" {
 
     kill()
     start([])
-    expect stored_rows("sites").size == 3
+    expect center.get("/sites").json_at("sites") == `["hull","leeds","york"]`
   })
 }

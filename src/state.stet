@@ -3,15 +3,22 @@ import server/saved_state { Tx }
 import server/store
 import ./names { Name }
 
-// The role of the operations center.
+// The role of the operations center. Every other member is a carrier.
 pub const center_role = 1
 
+pub const max_carriers = 50
 pub const max_sites = 10_000
 
 // A place where carriers' links can meet, such as a customer's building or an exchange.
 pub data Site {}
 
-pub type State { pub sites: store.Table<Name, Site> = store.Table() }
+pub data Carrier { name: Name }
+
+pub type State {
+  pub sites: store.Table<Name, Site> = store.Table(),
+  pub carriers: store.Table<Text, Carrier> = store.Table(),  // by member id
+}
+
 pub State is store.Tables
 
 pub const database = saved_state.Database<State>.new()
@@ -21,12 +28,17 @@ pub State is saved_state.Stored {
 
   fn rules(before: State, after: State, edit tx: Tx) {
     // A new table won't compile until it's listed here.
-    State { sites } = after
+    State { sites, carriers } = after
     is_center = tx.role >= center_role
 
     // Sealed plans refer to sites, so none is ever removed.
     sites_only_added = sites.all_changes(before.sites, (_, was, _) => is_center and was is none)
     tx.guard_rule("the center adds sites, and they stay", sites_only_added)
     tx.guard_rule("the sites fit", sites.size() <= max_sites, message: "There are too many sites.")
+
+    center_admits = carriers.all_changes(before.carriers, (_, _, _) => is_center)
+    tx.guard_rule("only the center admits and removes carriers", center_admits)
+    carriers_fit = carriers.size() <= max_carriers
+    tx.guard_rule("the carriers fit", carriers_fit, message: "There are too many carriers.")
   }
 }

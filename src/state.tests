@@ -4,6 +4,7 @@
 fn sample_state() -> State {
   var state = State {}
   state.sites.put("york", Site {})
+  for name in ["ann", "bo"] { state.carriers.put(name, Carrier { name }) }
   state
 }
 
@@ -26,4 +27,10 @@ test "the center adds sites, and they stay" {
 test "there are at most 10,000 sites" {
   expect is_allowed("center", state => for i in 1..10_000 { state.sites.put("{i}", Site {}) })
   expect not is_allowed("center", state => for i in 0..10_000 { state.sites.put("{i}", Site {}) })
+}
+
+test "only the center admits and removes carriers" {
+  expect is_allowed("center", state => state.carriers.put("cy", Carrier { name: "cy" }))
+  expect not is_allowed("ann", state => state.carriers.put("cy", Carrier { name: "cy" }))
+  expect not is_allowed("ann", state => state.carriers.remove("bo"))
 }
