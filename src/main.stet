@@ -11,6 +11,7 @@ import server/members
 import server/saved_state
 import ./accounts
 import ./carriers
+import ./pairs
 import ./sites
 import ./state { center_role, database }
 
@@ -18,6 +19,7 @@ fn add_routes(edit router: http.Router<Text>) {
   accounts.add_routes(edit router)
   carriers.add_routes(edit router)
   sites.add_routes(edit router)
+  pairs.add_routes(edit router)
   router.health("/healthz", () => true)
 }
 

@@ -26,3 +26,7 @@ pub fn new_carrier(center: TestClient, name: Str) -> TestClient {
   expect accept(send_invite(center, name), "{name} password").status() == 204
   log_in(name)
 }
+
+pub fn protect(center: TestClient, customer: Str, a: Str, b: Str) -> Reply {
+  center.post("/pairs", json.object().put("customer", customer).put("a", a).put("b", b).finish())
+}

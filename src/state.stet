@@ -8,15 +8,20 @@ pub const center_role = 1
 
 pub const max_carriers = 50
 pub const max_sites = 10_000
+pub const max_pairs = 2_000
 
 // A place where carriers' links can meet, such as a customer's building or an exchange.
 pub data Site {}
 
 pub data Carrier { name: Name }
 
+// Two of a customer's sites, which work must never cut off from each other.
+pub data Pair { customer: Name, a: Name, b: Name } where a != b
+
 pub type State {
   pub sites: store.Table<Name, Site> = store.Table(),
   pub carriers: store.Table<Text, Carrier> = store.Table(),  // by member id
+  pub pairs: store.Table<Text, Pair> = store.Table(),
 }
 
 pub State is store.Tables
@@ -28,7 +33,7 @@ pub State is saved_state.Stored {
 
   fn rules(before: State, after: State, edit tx: Tx) {
     // A new table won't compile until it's listed here.
-    State { sites, carriers } = after
+    State { sites, carriers, pairs } = after
     is_center = tx.role >= center_role
 
     // Sealed plans refer to sites, so none is ever removed.
@@ -40,5 +45,9 @@ pub State is saved_state.Stored {
     tx.guard_rule("only the center admits and removes carriers", center_admits)
     carriers_fit = carriers.size() <= max_carriers
     tx.guard_rule("the carriers fit", carriers_fit, message: "There are too many carriers.")
+
+    center_protects = pairs.all_changes(before.pairs, (_, _, _) => is_center)
+    tx.guard_rule("only the center says which pairs are protected", center_protects)
+    tx.guard_rule("the pairs fit", pairs.size() <= max_pairs, message: "There are too many pairs.")
   }
 }

@@ -34,3 +34,10 @@ test "only the center admits and removes carriers" {
   expect not is_allowed("ann", state => state.carriers.put("cy", Carrier { name: "cy" }))
   expect not is_allowed("ann", state => state.carriers.remove("bo"))
 }
+
+test "only the center says which pairs are protected" {
+  pair = Pair { customer: "bank", a: "york", b: "hull" }
+  expect is_allowed("center", state => state.pairs.put("1", pair))
+  expect not is_allowed("ann", state => state.pairs.put("1", pair))
+  expect not is_allowed("center", state => for i in 0..2_001 { state.pairs.put("{i}", pair) })
+}
