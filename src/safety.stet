@@ -1,0 +1,120 @@
+// What it means for a timetable to be safe, and the check that each one has to pass. The check
+// knows nothing of how a timetable was found, so keep the planner's shortcuts out of it.
+import ./network { components, Ends, same_side }
+import ./workload { Minutes, Workload }
+
+// At no minute does a protected pair lose every path, unless it had none to lose.
+pub spec fn is_safe(workload: Workload, timetable: [Minutes?]) -> Bool {
+  every minute: Int { is_safe_at(workload, timetable, minute) }
+}
+
+pub spec fn is_safe_at(workload: Workload, timetable: [Minutes?], minute: Int) -> Bool {
+  every pair in workload.pairs {
+    if has_path(workload, pair) { keeps_path(workload, timetable, minute, pair) }
+  }
+}
+
+// However the nodes are split up, if no link joins two sides then the pair is on one side.
+pub spec fn has_path(workload: Workload, pair: Ends) -> Bool {
+  every sides: List<Size> {
+    if every link in workload.links { same_side(sides, link) } { same_side(sides, pair) }
+  }
+}
+
+// The same, with only the links that are working in that minute.
+pub spec fn keeps_path(workload: Workload, timetable: [Minutes?], minute: Int, pair: Ends) -> Bool {
+  every sides: List<Size> {
+    if every i, link in workload.links {
+      may_be_down(workload, timetable, minute, i) or same_side(sides, link)
+    } {
+      same_side(sides, pair)
+    }
+  }
+}
+
+pub spec fn may_be_down(workload: Workload, timetable: [Minutes?], minute: Int, link: Int) -> Bool {
+  any j, job in workload.jobs {
+    timetable.get(j) is some(some(start))
+      and start <= minute < start + job.duration + job.overrun
+      and job.links.any(each => each == link)
+  }
+}
+
+pub fn passes(workload: Workload, timetable: [Minutes?]) -> Bool {
+  proved require timetable.size == workload.jobs.size
+  claim result == is_safe(workload, timetable)
+
+  usual = components(workload.node_count, workload.links, List.filled(workload.links.size, false))
+
+  // Links only go down when a job starts, so those are the worst minutes.
+  var checked = Set<Int>()
+  for j, entry in timetable {
+    invariant every minute in checked { is_safe_at(workload, timetable, minute) }
+    invariant every i in 0..j {
+      if timetable[i] is some(start) { checked.has(start) }
+    }
+
+    start = entry else continue
+    if checked.has(start) { continue }
+    if not passes_at(workload, timetable, start, usual) { return false }
+    checked.add(start)
+  }
+
+  prove every minute: Int { is_safe_at(workload, timetable, minute) } by {
+    starts_are_worst(workload, timetable, minute)
+  }
+
+  true
+}
+
+fn passes_at(workload: Workload, timetable: [Minutes?], minute: Int, usual: [Size]) -> Bool {
+  proved require timetable.size == workload.jobs.size and usual.size == workload.node_count
+  proved require every pair in workload.pairs { same_side(usual, pair) == has_path(workload, pair) }
+  claim result == is_safe_at(workload, timetable, minute)
+
+  labels = components(workload.node_count, workload.links, links_down(workload, timetable, minute))
+  prove every pair in workload.pairs {
+    same_side(labels, pair) == keeps_path(workload, timetable, minute, pair)
+  }
+
+  workload.pairs.all(pair => usual[pair.a] != usual[pair.b] or labels[pair.a] == labels[pair.b])
+}
+
+fn links_down(workload: Workload, timetable: [Minutes?], minute: Int) -> List<Bool> {
+  proved require timetable.size == workload.jobs.size
+  claim result.size == workload.links.size
+  claim every link, is_down in result { is_down == may_be_down(workload, timetable, minute, link) }
+
+  var is_down = List.filled(workload.links.size, false)
+  for j, job in workload.jobs {
+    if timetable[j] is some(start) and start <= minute < job.end(start) {
+      for link in job.links { is_down[link] = true }
+    }
+  }
+
+  is_down
+}
+
+// Every job that's under way in a minute was already under way at the last start before it.
+proof fn starts_are_worst(workload: Workload, timetable: [Minutes?], minute: Int) {
+  require timetable.size == workload.jobs.size
+  require every entry in timetable {
+    if entry is some(start) { is_safe_at(workload, timetable, start) }
+  }
+
+  claim is_safe_at(workload, timetable, minute)
+  decreases max(minute + 1, 0)
+
+  if minute < 0 {
+    prove every link in 0..workload.links.size {
+      not may_be_down(workload, timetable, minute, link)
+    }
+  } else if not (any entry in timetable { entry is some(start) and start == minute }) {
+    starts_are_worst(workload, timetable, minute - 1)
+    prove every link in 0..workload.links.size {
+      if may_be_down(workload, timetable, minute, link) {
+        may_be_down(workload, timetable, minute - 1, link)
+      }
+    }
+  }
+}

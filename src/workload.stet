@@ -1,0 +1,23 @@
+// One week's work, from all the carriers, with numbers in place of names.
+import ./network { Ends }
+
+pub const minutes_per_week = 7 * 24 * 60
+
+// A time counted from the start of the week, or a length of time.
+pub type Minutes = Int where 0 <= it <= minutes_per_week
+
+// A job takes all of its `links` down. `starts` has the requested time, and then the alternatives
+// in order of preference.
+pub data Work { links: List<Size>, duration: Minutes, overrun: Minutes, starts: List<Minutes> }
+
+// The jobs are in order of priority.
+pub data Workload { node_count: Size, links: List<Ends>, pairs: List<Ends>, jobs: List<Work> }
+  where links.all(link => link.a < node_count and link.b < node_count)
+    and pairs.all(pair => pair.a < node_count and pair.b < node_count)
+    and jobs.all(job => not job.starts.is_empty() and job.links.all(link => link < links.size))
+
+// When each job starts, or none if it doesn't go ahead.
+pub type Timetable = List<Minutes?>
+
+// The first minute in which the job's links are sure to be back.
+pub fn Work.end(self, start: Minutes) -> Int { start + @duration + @overrun }
