@@ -1,0 +1,161 @@
+// Finds the stretches of a timetable in which a protected pair loses every path.
+//
+// To search a span of time, it takes down the links of all the jobs that touch the span. If every
+// pair survives that, the whole span is safe. Otherwise it merges the nodes that are still joined,
+// which usually leaves a tiny graph, and searches each half of the span in that.
+import ./network { components, Ends }
+import ./workload { Minutes, Workload }
+
+// No job starts or ends between `from` and `to`. `jobs` are enough to cut the pair off, and they're
+// the ones on the cut that's nearest to its first site.
+pub data Clash { from: Int, to: Int, pair: Size, jobs: List<Size> }
+
+// `first_pair` leaves out the lower pairs in the first stretch, so that a list can be resumed.
+pub data Search { from: Int, to: Int, limit: Size, first_pair: Size = 0 }
+
+// What's left of the network after some merging. The ids are the numbers in the workload.
+data Graph {
+  node_count: Size = 0,
+  links: List<Ends> = [],
+  link_ids: List<Size> = [],
+  pairs: List<Ends> = [],
+  pair_ids: List<Size> = [],
+}
+
+pub type Finder {
+  pub readonly workload: Workload,
+  pub readonly unprotected: List<Size>,  // the pairs that have no path even with no work under way
+  jobs_by_link: List<List<Size>>,
+  graph: Graph,  // It has only the links that some job takes down.
+}
+
+pub fn Finder.new(take workload: Workload) -> Finder {
+  Workload { node_count, links, pairs, jobs } = workload
+  var jobs_by_link = List.filled(links.size, List<Size>())
+  for j, job in jobs {
+    for link in job.links { jobs_by_link[link].push(j) }
+  }
+
+  usual = components(node_count, links, List.filled(links.size, false))
+  var whole = Graph { node_count, links, link_ids: List<Size>.filled_by(links.size, i => i) }
+  var unprotected = List<Size>()
+  for id, pair in pairs {
+    if usual[pair.a] == usual[pair.b] {
+      whole.pairs.push(pair)
+      whole.pair_ids.push(id)
+    } else {
+      unprotected.push(id)
+    }
+  }
+
+  graph = whole.merged(jobs_by_link.map(on_link => not on_link.is_empty()))
+  Finder { workload, unprotected, jobs_by_link, graph }
+}
+
+// Returns the clashes in order of time, and then of pair.
+pub fn Finder.clashes(self, timetable: [Minutes?], search: Search) -> List<Clash> {
+  if search.from >= search.to { return [] }
+
+  var spans = List<Span>(), bounds: List<Int> = [search.from, search.to]
+  for j, job in @workload.jobs {
+    span = if timetable[j] is some(start) { Span { from: start, to: job.end(start) } } else { idle }
+    spans.push(span)
+    if search.from < span.from < search.to { bounds.push(span.from) }
+    if search.from < span.to < search.to { bounds.push(span.to) }
+  }
+
+  bounds.sort()
+  bounds.dedup()
+  var found = List<Clash>()
+  @collect(@graph, spans, bounds, search, edit found)
+  found
+}
+
+// Whether the job cuts a pair off by itself, in which case no time is safe for it.
+pub fn Finder.cuts_alone(self, job: Size) -> Bool {
+  not @graph.merged(@graph.link_ids.map(link => @jobs_by_link[link].has(job))).pairs.is_empty()
+}
+
+data Span { from: Int, to: Int }
+
+// The span of a job that doesn't go ahead. It overlaps nothing in the week.
+const idle = Span { from: 0, to: 0 }
+
+fn Span.overlaps(self, other: Span) -> Bool { @from < other.to and other.from < @to }
+
+// There's one stretch between each of the `bounds` and the next.
+fn Finder.collect(
+  self,
+  graph: Graph,
+  spans: [Span],
+  bounds: [Int],
+  search: Search,
+  edit found: List<Clash>,
+) {
+  if found.size >= search.limit { return }
+
+  span = Span { from: bounds[0], to: bounds[bounds.size - 1] }
+  is_down = graph.link_ids.map(link => @jobs_by_link[link].any(job => spans[job].overlaps(span)))
+  left = graph.merged(is_down)
+  if left.pairs.is_empty() { return }
+
+  if bounds.size > 2 {
+    middle = bounds.size / 2
+    @collect(left, spans, bounds[..middle + 1], search, edit found)
+    @collect(left, spans, bounds[middle..], search, edit found)
+    return
+  }
+
+  for i, pair in left.pair_ids {
+    if found.size >= search.limit { return }
+    if span.from == search.from and pair < search.first_pair { continue }
+
+    var jobs = left.nearest_cut(left.pairs[i]).flat_map(link => @jobs_by_link[link])
+    jobs.retain(job => spans[job].overlaps(span))
+    jobs.sort()
+    jobs.dedup()
+    found.push(Clash { from: span.from, to: span.to, pair, jobs })
+  }
+}
+
+// Merges the nodes that working links join, and keeps only the links and pairs that are still
+// apart.
+fn Graph.merged(self, is_down: [Bool]) -> Graph {
+  labels = components(@node_count, @links, is_down)
+  if @pairs.all(pair => labels[pair.a] == labels[pair.b]) { return Graph {} }
+
+  // A label is the lowest node that has it, so that node gets its new number first.
+  var graph = Graph {}, numbers = List<Size>()
+  for node, label in labels {
+    numbers.push(if label == node { graph.node_count } else { numbers[label] })
+    if label == node { graph.node_count += 1 }
+  }
+
+  (graph.links, graph.link_ids) = still_apart(@links, @link_ids, numbers)
+  (graph.pairs, graph.pair_ids) = still_apart(@pairs, @pair_ids, numbers)
+  graph
+}
+
+fn still_apart(all: [Ends], ids: [Size], numbers: [Size]) -> (List<Ends>, List<Size>) {
+  var kept = List<Ends>(), kept_ids = List<Size>()
+  for i, ends in all {
+    if numbers[ends.a] == numbers[ends.b] { continue }
+    kept.push(Ends { a: numbers[ends.a], b: numbers[ends.b] })
+    kept_ids.push(ids[i])
+  }
+
+  (kept, kept_ids)
+}
+
+// Returns the links out of the pair's first node that lead on to its second, and not to a dead end.
+fn Graph.nearest_cut(self, pair: Ends) -> List<Size> {
+  leaves_a = @links.map(link => link.a == pair.a or link.b == pair.a)
+  labels = components(@node_count, @links, leaves_a)
+  var cut = List<Size>()
+  for i, link in @links {
+    far_end = if link.a == pair.a { link.b } else { link.a }
+    if leaves_a[i] and labels[far_end] == labels[pair.b] { cut.push(@link_ids[i]) }
+  }
+
+  cut
+}

@@ -1,0 +1,49 @@
+import ./model
+import ./safety
+import ./samples { hour_on, parallel_lines }
+
+const everything = Search { from: 0, to: 1_000, limit: 1_000 }
+
+test "a clash covers just the overlap, and includes the overrun" {
+  finder = Finder(parallel_lines(2, [hour_on(0, [0], overrun: 30), hour_on(1, [0])]))
+  expect finder.clashes([0, 70], everything) == [Clash { from: 70, to: 90, pair: 0, jobs: [0, 1] }]
+  expect finder.clashes([0, 90], everything).is_empty()
+}
+
+test "work on a dead end isn't blamed" {
+  var week = parallel_lines(1, [hour_on(0, [0])])
+  week.node_count = 3
+  week.links.push(Ends { a: 0, b: 2 })
+  week.jobs.push(hour_on(1, [0]))
+  expect Finder(week).clashes([0, 0], everything).map(clash => clash.jobs) == [[0]]
+}
+
+test "the clashes are those that the model finds, minute by minute" (seed: Int) {
+  week = model.random_week(seed)
+  timetable = week.jobs.map(job => job.starts.get(1))
+  finder = Finder(week)
+  clashes = finder.clashes(timetable, everything)
+  for minute in 0..model.last_minute {
+    jobs = model.jobs_under_way(week, timetable, minute)
+    for id, pair in week.pairs {
+      found = clashes.filter(clash => clash.pair == id and clash.from <= minute < clash.to)
+      expect found.size == if model.cut_off(week, jobs, pair) { 1 } else { 0 }
+      expect found.all(clash => clash.jobs.all(job => jobs.has(job)))
+      expect found.all(clash => model.cut_off(week, clash.jobs, pair))
+      expect finder.unprotected.has(id) == not model.can_reach(week, [], pair)
+    }
+  }
+
+  expect safety.passes(week, timetable) == model.harms_nobody(week, timetable)
+}
+
+test "a search can be resumed at any clash" (seed: Int) {
+  week = model.random_week(seed)
+  timetable = week.jobs.map(job => job.starts.first())
+  finder = Finder(week)
+  clashes = finder.clashes(timetable, everything)
+  for i, clash in clashes {
+    rest = Search { ..everything, from: clash.from, first_pair: clash.pair, limit: 2 }
+    expect finder.clashes(timetable, rest) == clashes[i..].first_items(2)
+  }
+}

@@ -1,0 +1,65 @@
+// A slow, plain model of the spec, which shares no code with the program, and random weeks that are
+// small enough for it.
+import random
+import ./network { Ends }
+import ./workload { Minutes, Work, Workload }
+
+// Every job in a random week is over by this minute.
+pub const last_minute = 12
+
+pub fn random_week(seed: Int) -> Workload {
+  var rng = random.new(seed)
+  node_count = rng.between(2, 5)
+  links = List.filled_by(rng.between(3, 8), _ => random_ends(edit rng, node_count))
+  pairs = List.filled_by(rng.between(1, 3), _ => random_ends(edit rng, node_count))
+  jobs = List.filled_by(rng.between(2, 6), _ => Work {
+    links: List<Size>.filled_by(rng.between(1, 2), _ => rng.below(links.size)),
+    duration: rng.between(1, 3),
+    overrun: rng.between(0, 2),
+    starts: List<Minutes>.filled_by(rng.between(1, 3), _ => rng.below(7)),
+  })
+
+  Workload { node_count, links, pairs, jobs }
+}
+
+fn random_ends(edit rng: random.Rng, node_count: Size) -> Ends {
+  a = rng.below(node_count)
+  Ends { a, b: (a + rng.between(1, node_count - 1)) % node_count }
+}
+
+pub fn jobs_under_way(week: Workload, timetable: [Minutes?], minute: Int) -> List<Size> {
+  var jobs = List<Size>()
+  for j, job in week.jobs {
+    start = timetable[j] else continue
+    if start <= minute and minute - start < job.duration + job.overrun { jobs.push(j) }
+  }
+
+  jobs
+}
+
+pub fn can_reach(week: Workload, jobs: [Size], pair: Ends) -> Bool {
+  var reached = List.filled(week.node_count, false)
+  reached[pair.a] = true
+  for _ in 0..week.node_count {
+    for i, link in week.links {
+      if jobs.any(j => week.jobs[j].links.has(i)) { continue }
+      if reached[link.a] { reached[link.b] = true }
+      if reached[link.b] { reached[link.a] = true }
+    }
+  }
+
+  reached[pair.b]
+}
+
+pub fn cut_off(week: Workload, jobs: [Size], pair: Ends) -> Bool {
+  can_reach(week, [], pair) and not can_reach(week, jobs, pair)
+}
+
+pub fn harms_nobody(week: Workload, timetable: [Minutes?]) -> Bool {
+  for minute in 0..last_minute {
+    jobs = jobs_under_way(week, timetable, minute)
+    if week.pairs.any(pair => cut_off(week, jobs, pair)) { return false }
+  }
+
+  true
+}
