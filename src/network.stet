@@ -16,8 +16,8 @@ pub spec fn is_split(sides: [Size], links: [Ends], is_down: [Bool]) -> Bool {
 // Returns a label for each node. Two nodes have the same label if and only if working links join
 // them, and the label is the lowest of the nodes that are so joined.
 pub fn components(node_count: Size, links: [Ends], is_down: [Bool]) -> List<Size> {
-  proved require is_down.size == links.size
-  proved require every link in links { link.a < node_count and link.b < node_count }
+  require is_down.size == links.size
+  require every link in links { link.a < node_count and link.b < node_count }
   claim result.size == node_count
   claim is_split(result, links, is_down)
   claim every sides: List<Size> {
