@@ -76,6 +76,11 @@ pub fn Finder.cuts_alone(self, job: Size) -> Bool {
   not @graph.merged(@graph.link_ids.map(link => @jobs_by_link[link].has(job))).pairs.is_empty()
 }
 
+// Roughly how many steps it takes to search a span that turns out to be safe.
+pub fn Finder.search_cost(self) -> Int {
+  1 + @graph.node_count + @graph.links.size + @graph.pairs.size + @workload.jobs.size
+}
+
 data Span { from: Int, to: Int }
 
 // The span of a job that doesn't go ahead. It overlaps nothing in the week.

@@ -5,8 +5,7 @@ import ./safety
 import ./workload { Minutes, Workload }
 
 // `cuts_alone` says, for each job, whether it was held because no time could be safe for it.
-// `unprotected` is the pairs that have no path even with no work under way.
-pub data Schedule { timetable: List<Minutes?>, cuts_alone: List<Bool>, unprotected: List<Size> }
+pub data Schedule { timetable: List<Minutes?>, cuts_alone: List<Bool> }
 
 pub fn schedule(workload: Workload) -> Schedule {
   claim result.timetable.size == workload.jobs.size
@@ -26,7 +25,12 @@ fn is_offered(workload: Workload, timetable: [Minutes?]) -> Bool {
     and every j, job in workload.jobs { timetable[j] is not some(start) or job.starts.has(start) }
 }
 
-// A timetable in the making. Each method that's given a safe one leaves it safe.
+// Fitting in the most jobs is NP-hard, so the search for rearrangements has limits. They're counted
+// in steps and not seconds, so that the same plans get the same schedule on any machine.
+const total_effort = 1_000_000_000  // in the units of `Finder.search_cost`
+const max_tries_per_job = 10_000
+
+// A timetable in the making. It's safe, except while `make_room` is at work.
 type Draft { finder: Finder, timetable: List<Minutes?> }
 
 fn propose(take finder: Finder) -> Schedule {
@@ -42,8 +46,23 @@ fn propose(take finder: Finder) -> Schedule {
     }
   }
 
+  var waiting = List<Size>()
+  for job, is_hopeless in cuts_alone {
+    if draft.timetable[job] is none and not is_hopeless { waiting.push(job) }
+  }
+
+  // Each job gets an equal share of the tries that are left.
+  var tries_left = total_effort / draft.finder.search_cost()
+  for done, job in waiting {
+    if draft.improve(job) { continue }
+    share = min(tries_left / (waiting.size - done), max_tries_per_job)
+    var room = Rearranging { tries_left: share }
+    draft.make_room(job, edit room)
+    tries_left -= share - room.tries_left
+  }
+
   draft.settle(cuts_alone)
-  Schedule { timetable: draft.timetable, cuts_alone, unprotected: draft.finder.unprotected }
+  Schedule { timetable: draft.timetable, cuts_alone }
 }
 
 fn Draft.starts(self, job: Size) -> [Minutes] { @finder.workload.jobs[job].starts }
@@ -74,6 +93,54 @@ fn Draft.try_start(edit self, job: Size, start: Minutes) -> Bool {
   if @first_clash(job) is none { return true }
   @timetable[job] = was
   false
+}
+
+// `pinned` is the job that's being fitted in, and then those that have been moved for it.
+type Rearranging { tries_left: Int, pinned: List<Size> = [], wanted_more_moves: Bool = false }
+
+// Fits a job in by moving as few others as it can to times that they offered. It never drops one.
+fn Draft.make_room(edit self, job: Size, edit room: Rearranging) {
+  for moves in 1..@timetable.size {
+    room.wanted_more_moves = false
+    if @try_moving(job, moves, edit room) or not room.wanted_more_moves { return }
+  }
+}
+
+// Tries the job at each of its other times, with up to `moves` moves of others. If none of that is
+// safe, it returns false and leaves the timetable as it was.
+fn Draft.try_moving(edit self, job: Size, moves: Int, edit room: Rearranging) -> Bool {
+  was = @timetable[job]
+  room.pinned.push(job)
+  for start in copy @starts(job) {
+    if was == some(start) { continue }
+    @timetable[job] = start
+    if @try_resolving(moves, edit room) { return true }
+  }
+
+  @timetable[job] = was
+  _ = room.pinned.pop()
+  false
+}
+
+// Any new clash is while a pinned job is under way, and lasts unless one of its own jobs moves.
+fn Draft.try_resolving(edit self, moves: Int, edit room: Rearranging) -> Bool {
+  for pinned in copy room.pinned {
+    if room.tries_left == 0 { return false }
+    room.tries_left -= 1
+    clash = @first_clash(pinned) else continue
+    for job in reverse clash.jobs {
+      if room.pinned.has(job) or @starts(job).size == 1 { continue }
+      if moves == 0 {
+        room.wanted_more_moves = true
+      } else if @try_moving(job, moves - 1, edit room) {
+        return true
+      }
+    }
+
+    return false
+  }
+
+  true
 }
 
 // The first clash while this job is under way.

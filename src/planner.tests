@@ -15,6 +15,38 @@ test "an alternative doesn't take another job's requested time" {
   expect timetable_for(2, jobs) == [0, 200, 100]
 }
 
+test "a job with priority moves to make room for one that can't" {
+  expect timetable_for(2, [hour_on(0, [0, 100]), hour_on(1, [0])]) == [100, 0]
+}
+
+test "two jobs move to make room for a long one" {
+  long = Work { links: [1], duration: 200, overrun: 0, starts: [0] }
+  expect timetable_for(2, [hour_on(0, [0, 500]), hour_on(0, [100, 600]), long]) == [500, 600, 0]
+}
+
+test "a chain of twenty moves makes room" {
+  var jobs = List.filled_by(20, i => hour_on(i % 2, [i * 100, i * 100 + 100]))
+  jobs.push(hour_on(1, [0]))
+  expect timetable_for(2, jobs) == List<Minutes?>.filled_by(21, i => (i + 1) % 21 * 100)
+}
+
+test "a job goes back to its requested time once the clash has moved away" {
+  jobs: List<Work> = [hour_on(0, [0, 500]), hour_on(1, [0, 100]), hour_on(1, [0])]
+  expect timetable_for(2, jobs) == [500, 0, 0]
+}
+
+test "the search gives up on a hopeless puzzle" {
+  // Each job takes down all but its own line, so they can only go one at a time.
+  jobs = List.filled_by(13, own => Work {
+    links: List<Size>.filled_by(12, i => (own + 1 + i) % 13),
+    duration: 60,
+    overrun: 0,
+    starts: List<Minutes>.filled_by(12, i => i * 60),
+  })
+
+  expect timetable_for(13, jobs).count(start => start is none) == 1
+}
+
 test "when only one job can go, it's the one with priority" {
   found = schedule(parallel_lines(2, [hour_on(0, [0]), hour_on(1, [0])]))
   expect found.timetable == [0, none] and found.cuts_alone == [false, false]
@@ -39,5 +71,27 @@ test "a schedule harms nobody, and gives no job a worse time than it could have"
       better[j] = start
       expect not model.harms_nobody(week, better)
     }
+  }
+}
+
+// Whether these jobs can all go ahead, along with those that are already in the timetable.
+fn can_all_go(week: Workload, timetable: [Minutes?], jobs: [Size]) -> Bool {
+  if not model.harms_nobody(week, timetable) { return false }
+  job = jobs.first() else return true
+  week.jobs[job].starts.any(start => {
+    var more = copy timetable
+    more[job] = start
+    can_all_go(week, more, jobs[1..])
+  })
+}
+
+test "in a small week, a job is held only if no rearrangement has room for it" (seed: Int) {
+  week = model.random_week(seed)
+  timetable = schedule(week).timetable
+  jobs = List<Size>.filled_by(timetable.size, job => job)
+  approved = jobs.filter(job => timetable[job] is not none)
+  for job in jobs {
+    if approved.has(job) { continue }
+    expect not can_all_go(week, List<Minutes?>.filled(jobs.size, none), [job] + approved)
   }
 }
