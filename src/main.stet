@@ -14,12 +14,14 @@ import ./carriers
 import ./pairs
 import ./sites
 import ./state { center_role, database }
+import ./weeks
 
 fn add_routes(edit router: http.Router<Text>) {
   accounts.add_routes(edit router)
   carriers.add_routes(edit router)
   sites.add_routes(edit router)
   pairs.add_routes(edit router)
+  weeks.add_routes(edit router)
   router.health("/healthz", () => true)
 }
 

@@ -30,3 +30,8 @@ pub fn new_carrier(center: TestClient, name: Str) -> TestClient {
 pub fn protect(center: TestClient, customer: Str, a: Str, b: Str) -> Reply {
   center.post("/pairs", json.object().put("customer", customer).put("a", a).put("b", b).finish())
 }
+
+pub fn open_week(center: TestClient, starts_at: Str, closes_at: Str) -> Reply {
+  week = json.object().put("starts_at", starts_at).put("closes_at", closes_at)
+  center.post("/weeks", week.finish())
+}

@@ -1,7 +1,9 @@
 // The stored data, and the rules that every change to it has to pass.
+import error
 import server/saved_state { Tx }
 import server/store
 import ./names { Name }
+import ./week { Week, WeekId }
 
 // The role of the operations center. Every other member is a carrier.
 pub const center_role = 1
@@ -22,18 +24,26 @@ pub type State {
   pub sites: store.Table<Name, Site> = store.Table(),
   pub carriers: store.Table<Text, Carrier> = store.Table(),  // by member id
   pub pairs: store.Table<Text, Pair> = store.Table(),
+  pub weeks: store.Table<WeekId, Week> = store.Table(),
 }
 
 pub State is store.Tables
 
 pub const database = saved_state.Database<State>.new()
 
+// Fails unless there's such a week, and it still takes plans.
+pub fn State.open_week(self, id: WeekId, now: Moment) -> Week {
+  week = error.found(@weeks.get(id))
+  if not week.is_open(now) { fail error.conflict("the week has closed", code: "closed") }
+  week
+}
+
 pub State is saved_state.Stored {
   keeps_members = true
 
   fn rules(before: State, after: State, edit tx: Tx) {
     // A new table won't compile until it's listed here.
-    State { sites, carriers, pairs } = after
+    State { sites, carriers, pairs, weeks } = after
     is_center = tx.role >= center_role
 
     // Sealed plans refer to sites, so none is ever removed.
@@ -49,5 +59,12 @@ pub State is saved_state.Stored {
     center_protects = pairs.all_changes(before.pairs, (_, _, _) => is_center)
     tx.guard_rule("only the center says which pairs are protected", center_protects)
     tx.guard_rule("the pairs fit", pairs.size() <= max_pairs, message: "There are too many pairs.")
+
+    weeks_move_on = weeks.all_changes(before.weeks, (_, was, now) => match (was, now) {
+      (none, some(week)) | (some(week), none) => is_center and week.is_open(tx.now)
+      (some(_), some(_)) | (none, none) => false
+    })
+
+    tx.guard_rule("the center opens and cancels weeks, and their times stay", weeks_move_on)
   }
 }

@@ -1,10 +1,18 @@
 // These tests break each rule in `State.rules` on purpose. The routes never do, so nothing else
 // would notice if a rule were weakened or removed.
 
+// The changes are made at the epoch. By then, one week is open and another has been decided.
+const open_id = WeekId { year: 1970, month: 1, day: 9 }
+const decided_id = WeekId { year: 1970, month: 1, day: 2 }
+const open = Week { starts_at: Moment.epoch() + 192h, closes_at: Moment.epoch() + 1h }
+const decided = Week { starts_at: Moment.epoch() + 24h, closes_at: Moment.epoch(), stage: :decided }
+
 fn sample_state() -> State {
   var state = State {}
   state.sites.put("york", Site {})
   for name in ["ann", "bo"] { state.carriers.put(name, Carrier { name }) }
+  state.weeks.put(open_id, open)
+  state.weeks.put(decided_id, decided)
   state
 }
 
@@ -40,4 +48,12 @@ test "only the center says which pairs are protected" {
   expect is_allowed("center", state => state.pairs.put("1", pair))
   expect not is_allowed("ann", state => state.pairs.put("1", pair))
   expect not is_allowed("center", state => for i in 0..2_001 { state.pairs.put("{i}", pair) })
+}
+
+test "the center opens and cancels weeks, and their times stay" {
+  later = Week { ..open, closes_at: open.closes_at + 1m }
+  expect is_allowed("center", state => state.weeks.remove(open_id))
+  expect not is_allowed("ann", state => state.weeks.remove(open_id))
+  expect not is_allowed("center", state => state.weeks.remove(decided_id))
+  expect not is_allowed("center", state => state.weeks.put(open_id, later))
 }

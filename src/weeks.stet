@@ -1,0 +1,73 @@
+// The calendar of weeks, which the center keeps and every carrier can read.
+import error
+import json { Json }
+import time
+import server/http { Created, Reply, Request, Response, SignedIn, Staff }
+import server/verbs { Verbs }
+import ./state { database }
+import ./week { Stage, Week, WeekId }
+
+pub fn add_routes(edit router: http.Router<Text>) {
+  router.read("GET /weeks", list)
+  router.read("GET /weeks/:week", show)
+  router.write("POST /weeks", open)
+  router.write("DELETE /weeks/:week", cancel)
+}
+
+data WeekView is Json {
+  id: WeekId,
+  starts_at: Moment,
+  ends_at: Moment,
+  closes_at: Moment,
+  stage: Stage,
+}
+
+fn view(id: WeekId, week: Week) -> WeekView {
+  Week { starts_at, closes_at, stage } = week
+  WeekView { id, starts_at, ends_at: week.ends_at(), closes_at, stage }
+}
+
+data WeekList is Json { weeks: List<WeekView>, next: Text? }
+data Wanted is http.Query { from: Text = "" }
+
+// The latest week is first.
+fn list(_: SignedIn<Text>, request: Request, wanted: Wanted) -> WeekList {
+  database.read(request, state => {
+    page = state.weeks.all().reversed().page(wanted.from, 50, (id, week) => view(id, week))
+    WeekList { weeks: page.items, next: page.next }
+  })
+}
+
+fn show(_: SignedIn<Text>, week: WeekId) -> WeekView {
+  view(week, error.found(database.state().weeks.get(week)))
+}
+
+data NewWeek is Json { starts_at: Moment, closes_at: Moment }
+
+fn open(center: Staff<Text>, request: Request, new: NewWeek) -> Response {
+  week = Week { starts_at: new.starts_at, closes_at: new.closes_at }
+  database.write(request, center, (state, tx) => {
+    error.check(tx.now < week.closes_at, "closes_at must be in the future")
+    error.check(week.closes_at <= week.starts_at, "closes_at can't be after starts_at")
+    error.check(week.starts_at.round_down(1m) == week.starts_at, "starts_at must be a whole minute")
+    error.check(week.ends_at().ms() <= time.max_millis, "the week must end before the year 10000")
+
+    // Each week is checked by itself, so work in two that overlapped could clash unseen.
+    if state.weeks.all().values().any(other => other.overlaps(week)) {
+      fail error.conflict("it overlaps another week", code: "overlap")
+    }
+
+    id = time.date(week.starts_at)
+    state.weeks.insert(id, week)
+    Created(view(id, week)).respond()
+  })
+}
+
+// This is for a week that was opened by mistake.
+fn cancel(center: Staff<Text>, request: Request, week: WeekId) -> Response {
+  database.write(request, center, (state, tx) => {
+    _ = state.open_week(week, tx.now)
+    state.weeks.remove(week)
+    http.empty(204)
+  })
+}
