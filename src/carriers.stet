@@ -45,6 +45,14 @@ fn remove(center: Staff<Text>, request: Request, id: Str) -> Response {
     if not state.carriers.has(id) { fail error.not_found() }
     members.remove_account(edit tx, id, permission, database)
     state.carriers.remove(id)
+
+    // If the carrier came back under a new account, its old links would pass for backups.
+    for week_id in state.weeks.all().keys() {
+      if state.weeks.get(week_id) is some(week) and week.is_open(tx.now) {
+        state.plans.remove((week_id, id))
+      }
+    }
+
     http.empty(204)
   })
 }

@@ -8,13 +8,19 @@ import server/auth
 import server/config
 import server/http
 import server/members
+import server/private_rows
 import server/saved_state
+import ./access
 import ./accounts
 import ./carriers
 import ./pairs
+import ./sealing
 import ./sites
 import ./state { center_role, database }
 import ./weeks
+
+// These are the only ways into a private row, and each has a claim about whose rows it reads.
+claim never uses private_rows.read_as except [access.own_plan]
 
 fn add_routes(edit router: http.Router<Text>) {
   accounts.add_routes(edit router)
@@ -22,6 +28,7 @@ fn add_routes(edit router: http.Router<Text>) {
   sites.add_routes(edit router)
   pairs.add_routes(edit router)
   weeks.add_routes(edit router)
+  sealing.add_routes(edit router)
   router.health("/healthz", () => true)
 }
 

@@ -1,7 +1,9 @@
 // Helpers for the tests that run the real server on a simulated network, disk and clock.
 import json
+import time
 import server/scenarios { Reply, TestClient, anonymous, as_user }
 import ./main
+import ./plan { Job, Link, Plan }
 
 pub fn with_server(scene: fn()) {
   settings: List<Text> = ["CENTER_NAME=center", "CENTER_PASSWORD=center password"]
@@ -34,4 +36,39 @@ pub fn protect(center: TestClient, customer: Str, a: Str, b: Str) -> Reply {
 pub fn open_week(center: TestClient, starts_at: Str, closes_at: Str) -> Reply {
   week = json.object().put("starts_at", starts_at).put("closes_at", closes_at)
   center.post("/weeks", week.finish())
+}
+
+pub const plan_path = "/weeks/2027-03-08/plan"
+
+// Protects a bank's two sites, and opens the week of March 8, which closes in under a day.
+pub fn set_up_center() -> TestClient {
+  center = log_in("center")
+  expect center.post("/sites", `{"sites":["leeds","york"]}`).status() == 204
+  expect protect(center, "bank", "leeds", "york").status() == 201
+  expect open_week(center, "2027-03-08T12:00:00Z", "2027-03-02T08:00:00Z").status() == 201
+  center
+}
+
+// Two hours of work on the link "line", which may overrun by half an hour. A time such as
+// "09T01:00" is in March 2027.
+pub fn job(id: Str, starts_at: Str, alternatives: [Str] = []) -> Job {
+  Job {
+    id,
+    links: ["line"],
+    starts_at: in_march(starts_at),
+    minutes: 120,
+    overrun_minutes: 30,
+    alternatives: alternatives.map(in_march),
+  }
+}
+
+fn in_march(when: Str) -> Moment { time.parse("2027-03-{when}:00Z") else panic("a bad time") }
+
+// A carrier's own route between the bank's sites.
+pub fn line_plan(carrier: Str, take jobs: List<Job>) -> Text {
+  links: List<Link> = [
+    Link { id: "line", a: "leeds", b: "hub" },
+    Link { id: "{carrier}-spur", a: "hub", b: "york" },
+  ]
+  json.encode(Plan { junctions: ["hub"], links, jobs })
 }

@@ -1,8 +1,10 @@
 // The stored data, and the rules that every change to it has to pass.
 import error
+import server/private_rows { Private }
 import server/saved_state { Tx }
 import server/store
 import ./names { Name }
+import ./plan { Plan }
 import ./week { Week, WeekId }
 
 // The role of the operations center. Every other member is a carrier.
@@ -20,11 +22,16 @@ pub data Carrier { name: Name }
 // Two of a customer's sites, which work must never cut off from each other.
 pub data Pair { customer: Name, a: Name, b: Name } where a != b
 
+// It has the carrier's name, since a closed week's plan outlasts the carrier's membership.
+pub data Sealed { carrier: Name, plan: Plan }
+
+// Only access.stet can look inside a `Private` row.
 pub type State {
   pub sites: store.Table<Name, Site> = store.Table(),
   pub carriers: store.Table<Text, Carrier> = store.Table(),  // by member id
   pub pairs: store.Table<Text, Pair> = store.Table(),
   pub weeks: store.Table<WeekId, Week> = store.Table(),
+  pub plans: store.Table<(WeekId, Text), Private<Sealed>> = store.Table(),  // by week and carrier
 }
 
 pub State is store.Tables
@@ -43,7 +50,7 @@ pub State is saved_state.Stored {
 
   fn rules(before: State, after: State, edit tx: Tx) {
     // A new table won't compile until it's listed here.
-    State { sites, carriers, pairs, weeks } = after
+    State { sites, carriers, pairs, weeks, plans } = after
     is_center = tx.role >= center_role
 
     // Sealed plans refer to sites, so none is ever removed.
@@ -66,5 +73,24 @@ pub State is saved_state.Stored {
     })
 
     tx.guard_rule("the center opens and cancels weeks, and their times stay", weeks_move_on)
+
+    none_stranded = weeks.all_changes(before.weeks, (id, _, now) => {
+      now is not none or plans.count_under(id) == 0
+    })
+
+    tx.guard_rule("a week that has plans stays", none_stranded)
+
+    own_plans = plans.all_changes(before.plans, ((_, carrier), _, now) => match now {
+      some(stored) => carrier == tx.user_id and stored.owner == carrier and carriers.has(carrier)
+      none => carrier == tx.user_id or not carriers.has(carrier)
+    })
+
+    tx.guard_rule("a plan is changed only by its carrier, or removed with it", own_plans)
+
+    in_time = plans.all_changes(before.plans, ((id, _), _, _) => {
+      before.weeks.get(id) is some(week) and week.stage is :open and tx.now < week.closes_at
+    })
+
+    tx.guard_rule("no plan changes after closing", in_time)
   }
 }

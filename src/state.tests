@@ -1,18 +1,26 @@
 // These tests break each rule in `State.rules` on purpose. The routes never do, so nothing else
 // would notice if a rule were weakened or removed.
 
-// The changes are made at the epoch. By then, one week is open and another has been decided.
+// The changes are made at the epoch. By then, two weeks are open and another has been decided.
 const open_id = WeekId { year: 1970, month: 1, day: 9 }
+const busy_id = WeekId { year: 1970, month: 1, day: 16 }  // This open one has a plan.
 const decided_id = WeekId { year: 1970, month: 1, day: 2 }
 const open = Week { starts_at: Moment.epoch() + 192h, closes_at: Moment.epoch() + 1h }
 const decided = Week { starts_at: Moment.epoch() + 24h, closes_at: Moment.epoch(), stage: :decided }
+
+fn sealed_by(owner: Str, carrier: Name = "ann") -> Private<Sealed> {
+  Private(owner, Sealed { carrier, plan: Plan { links: [], jobs: [] } })
+}
 
 fn sample_state() -> State {
   var state = State {}
   state.sites.put("york", Site {})
   for name in ["ann", "bo"] { state.carriers.put(name, Carrier { name }) }
   state.weeks.put(open_id, open)
+  state.weeks.put(busy_id, Week { ..open, starts_at: open.ends_at() })
   state.weeks.put(decided_id, decided)
+  state.plans.put((decided_id, "ann"), sealed_by("ann"))
+  state.plans.put((busy_id, "ann"), sealed_by("ann"))
   state
 }
 
@@ -56,4 +64,33 @@ test "the center opens and cancels weeks, and their times stay" {
   expect not is_allowed("ann", state => state.weeks.remove(open_id))
   expect not is_allowed("center", state => state.weeks.remove(decided_id))
   expect not is_allowed("center", state => state.weeks.put(open_id, later))
+}
+
+test "a week that has plans stays" {
+  expect not is_allowed("center", state => state.weeks.remove(busy_id))
+}
+
+test "a plan is changed only by its carrier, or removed with it" {
+  expect is_allowed("ann", state => state.plans.put((open_id, "ann"), sealed_by("ann")))
+  expect not is_allowed("ann", state => state.plans.put((open_id, "ann"), sealed_by("bo")))
+  expect not is_allowed("bo", state => state.plans.put((open_id, "ann"), sealed_by("ann")))
+  expect not is_allowed(
+    "center",
+    state => state.plans.put((open_id, "center"), sealed_by("center")),
+  )
+  expect is_allowed("ann", state => state.plans.remove((busy_id, "ann")))
+  expect not is_allowed("center", state => state.plans.remove((busy_id, "ann")))
+  expect is_allowed("center", state => {
+    state.carriers.remove("ann")
+    state.plans.remove((busy_id, "ann"))
+  })
+}
+
+test "no plan changes after closing" {
+  expect not is_allowed("bo", state => state.plans.put((decided_id, "bo"), sealed_by("bo")))
+  expect not is_allowed(
+    "ann",
+    state => state.plans.put((decided_id, "ann"), sealed_by("ann", "new")),
+  )
+  expect not is_allowed("ann", state => state.plans.remove((decided_id, "ann")))
 }

@@ -67,6 +67,10 @@ fn open(center: Staff<Text>, request: Request, new: NewWeek) -> Response {
 fn cancel(center: Staff<Text>, request: Request, week: WeekId) -> Response {
   database.write(request, center, (state, tx) => {
     _ = state.open_week(week, tx.now)
+    if state.plans.count_under(week) > 0 {
+      fail error.conflict("plans have been sealed for it", code: "has_plans")
+    }
+
     state.weeks.remove(week)
     http.empty(204)
   })
