@@ -13,14 +13,16 @@ import server/saved_state
 import ./access
 import ./accounts
 import ./carriers
+import ./closing
 import ./pairs
+import ./results
 import ./sealing
 import ./sites
 import ./state { center_role, database }
 import ./weeks
 
 // These are the only ways into a private row, and each has a claim about whose rows it reads.
-claim never uses private_rows.read_as except [access.own_plan]
+claim never uses private_rows.read_as except [access.own_plan, access.own_decisions, access.unseal]
 
 fn add_routes(edit router: http.Router<Text>) {
   accounts.add_routes(edit router)
@@ -29,6 +31,8 @@ fn add_routes(edit router: http.Router<Text>) {
   pairs.add_routes(edit router)
   weeks.add_routes(edit router)
   sealing.add_routes(edit router)
+  closing.add_tasks(edit router)
+  results.add_routes(edit router)
   router.health("/healthz", () => true)
 }
 

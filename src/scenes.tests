@@ -1,7 +1,7 @@
 // Helpers for the tests that run the real server on a simulated network, disk and clock.
 import json
 import time
-import server/scenarios { Reply, TestClient, anonymous, as_user }
+import server/scenarios { Reply, TestClient, anonymous, as_user, becomes_true }
 import ./main
 import ./plan { Job, Link, Plan }
 
@@ -39,6 +39,7 @@ pub fn open_week(center: TestClient, starts_at: Str, closes_at: Str) -> Reply {
 }
 
 pub const plan_path = "/weeks/2027-03-08/plan"
+pub const decisions_path = "/weeks/2027-03-08/decisions"
 
 // Protects a bank's two sites, and opens the week of March 8, which closes in under a day.
 pub fn set_up_center() -> TestClient {
@@ -71,4 +72,8 @@ pub fn line_plan(carrier: Str, take jobs: List<Job>) -> Text {
     Link { id: "{carrier}-spur", a: "hub", b: "york" },
   ]
   json.encode(Plan { junctions: ["hub"], links, jobs })
+}
+
+pub fn until_decided(center: TestClient) {
+  expect becomes_true(5m, () => center.get("/weeks/2027-03-08").text_at("stage") == "decided")
 }

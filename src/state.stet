@@ -3,6 +3,7 @@ import error
 import server/private_rows { Private }
 import server/saved_state { Tx }
 import server/store
+import ./decision { Decision }
 import ./names { Name }
 import ./plan { Plan }
 import ./week { Week, WeekId }
@@ -25,13 +26,30 @@ pub data Pair { customer: Name, a: Name, b: Name } where a != b
 // It has the carrier's name, since a closed week's plan outlasts the carrier's membership.
 pub data Sealed { carrier: Name, plan: Plan }
 
+// What's fixed at closing: the ids of the carriers that have sealed, in the order in which they
+// take turns, and the pairs that are protected.
+pub data Closing { turns: List<Text>, pairs: List<Pair> }
+
+pub data Decisions { jobs: List<Decision> }
+
+pub data WeekIndexes { closes: store.Due }
+
+pub WeekIndexes is store.Indexes<WeekId, Week> {
+  fn add_keys(edit self, _id: WeekId, week: Week) {
+    // A change's time is in whole milliseconds.
+    if week.stage is :open { @closes.add(week.closes_at.round_up(1ms)) }
+  }
+}
+
 // Only access.stet can look inside a `Private` row.
 pub type State {
   pub sites: store.Table<Name, Site> = store.Table(),
   pub carriers: store.Table<Text, Carrier> = store.Table(),  // by member id
   pub pairs: store.Table<Text, Pair> = store.Table(),
-  pub weeks: store.Table<WeekId, Week> = store.Table(),
+  pub weeks: store.Table<WeekId, Week, store.InMemory, WeekIndexes> = store.Table(),
   pub plans: store.Table<(WeekId, Text), Private<Sealed>> = store.Table(),  // by week and carrier
+  pub closings: store.Table<WeekId, Closing> = store.Table(),
+  pub decisions: store.Table<(WeekId, Text), Private<Decisions>> = store.Table(),
 }
 
 pub State is store.Tables
@@ -45,12 +63,20 @@ pub fn State.open_week(self, id: WeekId, now: Moment) -> Week {
   week
 }
 
+// Fails unless there's such a week, and its decisions have been saved.
+pub fn State.expect_decided(self, id: WeekId) {
+  if error.found(@weeks.get(id)).stage is not :decided {
+    fail error.conflict("the week hasn't been decided yet", code: "not_decided")
+  }
+}
+
 pub State is saved_state.Stored {
   keeps_members = true
+  keeps_jobs = true
 
   fn rules(before: State, after: State, edit tx: Tx) {
     // A new table won't compile until it's listed here.
-    State { sites, carriers, pairs, weeks, plans } = after
+    State { sites, carriers, pairs, weeks, plans, closings, decisions } = after
     is_center = tx.role >= center_role
 
     // Sealed plans refer to sites, so none is ever removed.
@@ -69,10 +95,16 @@ pub State is saved_state.Stored {
 
     weeks_move_on = weeks.all_changes(before.weeks, (_, was, now) => match (was, now) {
       (none, some(week)) | (some(week), none) => is_center and week.is_open(tx.now)
-      (some(_), some(_)) | (none, none) => false
+      (some(earlier), some(later)) => later == Week { ..earlier, stage: later.stage }
+        and match (earlier.stage, later.stage) {
+          (:open, :checking) => earlier.closes_at <= tx.now
+          (:checking, :decided) => true
+          else => false
+        }
+      (none, none) => true
     })
 
-    tx.guard_rule("the center opens and cancels weeks, and their times stay", weeks_move_on)
+    tx.guard_rule("a week keeps its times, and only moves forward", weeks_move_on)
 
     none_stranded = weeks.all_changes(before.weeks, (id, _, now) => {
       now is not none or plans.count_under(id) == 0
@@ -92,5 +124,23 @@ pub State is saved_state.Stored {
     })
 
     tx.guard_rule("no plan changes after closing", in_time)
+
+    closing_is_final = closings.all_changes(before.closings, (id, was, _) => {
+      was is none and before.weeks.get(id)?.stage == :open and weeks.get(id)?.stage == :checking
+    })
+
+    tx.guard_rule("what's fixed at closing stays fixed", closing_is_final)
+
+    decisions_are_final = decisions.all_changes(before.decisions, ((id, carrier), was, now) => {
+      was is none
+        and now?.owner == carrier
+        and before.weeks.get(id)?.stage == :checking
+        and weeks.get(id)?.stage == :decided
+    })
+
+    tx.guard_rule(
+      "decisions are saved as their week is decided, and never change",
+      decisions_are_final,
+    )
   }
 }

@@ -21,6 +21,8 @@ fn sample_state() -> State {
   state.weeks.put(decided_id, decided)
   state.plans.put((decided_id, "ann"), sealed_by("ann"))
   state.plans.put((busy_id, "ann"), sealed_by("ann"))
+  state.closings.put(decided_id, Closing { turns: ["ann"], pairs: [] })
+  state.decisions.put((decided_id, "ann"), Private("ann", Decisions { jobs: [] }))
   state
 }
 
@@ -58,12 +60,14 @@ test "only the center says which pairs are protected" {
   expect not is_allowed("center", state => for i in 0..2_001 { state.pairs.put("{i}", pair) })
 }
 
-test "the center opens and cancels weeks, and their times stay" {
+test "a week keeps its times, and only moves forward" {
   later = Week { ..open, closes_at: open.closes_at + 1m }
   expect is_allowed("center", state => state.weeks.remove(open_id))
   expect not is_allowed("ann", state => state.weeks.remove(open_id))
   expect not is_allowed("center", state => state.weeks.remove(decided_id))
   expect not is_allowed("center", state => state.weeks.put(open_id, later))
+  expect not is_allowed("", state => state.weeks.put(open_id, Week { ..open, stage: :checking }))
+  expect not is_allowed("", state => state.weeks.put(decided_id, Week { ..decided, stage: :open }))
 }
 
 test "a week that has plans stays" {
@@ -93,4 +97,18 @@ test "no plan changes after closing" {
     state => state.plans.put((decided_id, "ann"), sealed_by("ann", "new")),
   )
   expect not is_allowed("ann", state => state.plans.remove((decided_id, "ann")))
+}
+
+test "what's fixed at closing stays fixed" {
+  closing = Closing { turns: [], pairs: [] }
+  expect not is_allowed("", state => state.closings.put(decided_id, closing))
+  expect not is_allowed("", state => state.closings.put(open_id, closing))
+}
+
+test "decisions are saved as their week is decided, and never change" {
+  held = Decisions { jobs: [Decision { job: "splice", outcome: :held(:clash) }] }
+  expect not is_allowed("", state => state.decisions.put((decided_id, "ann"), Private("ann", held)))
+  expect not is_allowed("", state => state.decisions.put((decided_id, "bo"), Private("bo", held)))
+  expect not is_allowed("", state => state.decisions.put((busy_id, "ann"), Private("ann", held)))
+  expect not is_allowed("", state => state.decisions.remove((decided_id, "ann")))
 }

@@ -1,0 +1,68 @@
+// What happens at a week's closing time. One change freezes what the week is decided from, a job
+// does the long computation, and another change saves all of the decisions together.
+import cores
+import error
+import random
+import tasks
+import server/http
+import server/jobs
+import server/private_rows { Private }
+import server/saved_state { Tx }
+import ./access
+import ./state { Closing, database, Decisions, State }
+import ./week { WeekId }
+
+data Checks {}  // A job's value is the week's id.
+Checks is jobs.Queue { name = "checks" }
+
+pub fn add_tasks(edit router: http.Router<Text>) {
+  options = jobs.Options {
+    give_up: :not_ever,
+    max_concurrent: 1,
+    try_timeout: 2h,
+    limits: tasks.Limits { cpu: :total(1h) },
+  }
+
+  router.background(() => jobs.when_due(database, s => s.weeks.times(it => it.closes), close))
+  router.background(() => Checks {}.run(database, :exact, check, publish, options))
+}
+
+fn close(edit state: State, edit tx: Tx, id: WeekId) {
+  var week = state.weeks.get(id) else panic("a week that's due is there")
+  if week.stage is not :open { panic("only an open week is due") }
+  if tx.now < week.closes_at { fail error.unavailable("the clock has been set back") }
+
+  // The lot is drawn now, so that nobody gains by their name or by when they seal.
+  var turns = state.plans.all().under(id).keys().map(((_, carrier)) => carrier)
+  var rng = random.new(Random.below(1 << 62))
+  rng.shuffle(edit turns)
+
+  state.closings.insert(id, Closing { turns, pairs: state.pairs.all().values() })
+  week.stage = :checking
+  state.weeks.put(id, week)
+  Checks {}.add(edit tx, "center", "{id}")
+}
+
+// Returns each carrier's id and decisions.
+fn check(job: jobs.Job<Text>) -> List<(Text, Decisions)> {
+  unsealed = access.unseal(database.state(), week_id(job.value))
+  decided = cores.compute(() => unsealed.decide()) else fail error.stopped("the check was stopped")
+  List.filled_by(
+    decided.size,
+    i => (unsealed.entries[i].carrier_id, Decisions { jobs: decided[i] }),
+  )
+}
+
+fn publish(edit state: State, edit _tx: Tx, value: Text, decided: List<(Text, Decisions)>) {
+  id = week_id(value)
+  var week = state.weeks.get(id) else panic("a closed week stays")
+  if week.stage is not :checking { panic("a week is checked once") }
+
+  week.stage = :decided
+  state.weeks.put(id, week)
+  for (carrier, decisions) in decided {
+    state.decisions.insert((id, carrier), Private(carrier, decisions))
+  }
+}
+
+fn week_id(value: Str) -> WeekId { WeekId.parse(value) else panic("a check holds a week's id") }

@@ -1,0 +1,123 @@
+import json
+import time
+import server/scenarios { day, kill, move_clock, start, wait }
+import ./plan { Job }
+import ./scenes {
+  decisions_path, job, line_plan, new_carrier, plan_path, set_up_center, until_decided, with_server,
+}
+
+with scenarios
+
+test "a job is moved so that a rival's can go ahead, and each hears only of its own" {
+  with_server(() => {
+    center = set_up_center()
+    (ann, bo) = (new_carrier(center, "ann"), new_carrier(center, "bo"))
+    _ = ann.put(plan_path, line_plan("ann", [job("splice", "09T01:00")]))
+    _ = bo.put(plan_path, line_plan("bo", [job("swap", "09T03:15", ["09T03:29", "09T03:30"])]))
+    expect ann.get(decisions_path).text_at("error") == "not_decided"
+
+    wait(day)
+    until_decided(center)
+    expect ann.get(decisions_path).json_at("decisions")
+      == `[{"job":"splice","status":"approved","starts_at":"2027-03-09T01:00:00.000Z"}]`
+    expect bo.get(decisions_path).json_at("decisions")
+      == `[{"job":"swap","status":"moved","starts_at":"2027-03-09T03:30:00.000Z"}]`
+    expect new_carrier(center, "cy").get(decisions_path).status() == 404
+  })
+}
+
+test "work on the only sealed path is held, with its reason" {
+  with_server(() => {
+    center = set_up_center()
+    ann = new_carrier(center, "ann")
+    _ = ann.put(plan_path, line_plan("ann", [job("splice", "09T01:00", ["10T01:00"])]))
+    wait(day)
+    until_decided(center)
+    expect ann.get(decisions_path).json_at("decisions.0")
+      == json.object()
+        .put("job", "splice")
+        .put("status", "held")
+        .put("reason", "only_path")
+        .put("message", "This work would cut a protected customer off by itself, at any time.")
+        .finish()
+  })
+}
+
+test "a week closes even if the server was down at the time, and stays closed" {
+  with_server(() => {
+    center = set_up_center()
+    ann = new_carrier(center, "ann")
+    kill()
+    wait(day)
+    start([])
+    until_decided(center)
+    move_clock(-day)
+    expect ann.put(plan_path, line_plan("ann", [])).status() == 409
+  })
+}
+
+test "a plan that's sealed at the last moment is either refused or decided" {
+  with_server(() => {
+    center = set_up_center()
+    carriers = ["ann", "bo", "cy"].map(name => new_carrier(center, name))
+    move_clock(time_to_closing() - 2s)
+    wait(time_to_closing() - 10ms)
+    statuses = simulate(only: [], () => tasks.map_index(3, i => {
+      wait(8ms * i)
+      carriers[i].put(plan_path, line_plan("own", [job("splice", "09T01:00")])).status()
+    }))
+
+    until_decided(center)
+    for i, carrier in carriers {
+      expect (statuses[i], carrier.get(decisions_path).status()) is (204, 200) | (409, 404)
+    }
+  })
+}
+
+fn time_to_closing() -> Duration {
+  (time.parse("2027-03-02T08:00:00Z") else panic("a bad time"))
+    - Moment.from_ms(scenarios.checkpoint().at)
+}
+
+test "whatever fails at closing, exactly one of two clashing jobs is approved, for good" {
+  with_server(() => {
+    center = set_up_center()
+    carriers = ["ann", "bo"].map(name => new_carrier(center, name))
+    for carrier in carriers {
+      _ = carrier.put(plan_path, line_plan("own", [job("splice", "09T01:00")]))
+    }
+
+    early = simulate(() => {
+      move_clock(day)
+      wait(3s)
+      carriers.map(carrier => carrier.get(decisions_path))
+    })
+
+    until_decided(center)
+    final = carriers.map(carrier => carrier.get(decisions_path))
+    expect final.count(reply => reply.text_at("decisions.0.status") == "approved") == 1
+    expect final.count(reply => reply.contains(`"reason":"clash"`)) == 1
+    for i, reply in early {
+      if reply.end is :status(200) { expect reply.body == final[i].body }
+    }
+  })
+}
+
+test "the lot doesn't always favor the same carrier" {
+  with_server(() => {
+    center = set_up_center()
+    carriers = ["ann", "bo"].map(name => new_carrier(center, name))
+    weeks = List.filled_by(16, i => time.date(Moment.from_seconds(1_810_000_000) + day * 7 * i))
+    for id in weeks {
+      _ = scenes.open_week(center, "{id}T00:00:00Z", "2027-03-02T07:00:00Z")
+      plan = line_plan("own", [Job { ..job("splice", "09T01:00"), starts_at: id.start_of_day() }])
+      for carrier in carriers { expect carrier.put("/weeks/{id}/plan", plan).status() == 204 }
+    }
+
+    wait(day)
+    wins = weeks.count(
+      id => carriers[0].get("/weeks/{id}/decisions").text_at("decisions.0.status") == "approved"
+    )
+    expect 0 < wins < 16
+  })
+}
