@@ -7,4 +7,4 @@ limits src/main.stet
   // `including` lets an operator link a subfolder to another disk, which they name in MORE_DATA.
   may edit ($DATA or data) including $MORE_DATA
   // Nothing that answers a carrier can open the others' plans.
-  only src/closing may use src/access.unseal
+  only src/closing, src/reports may use src/access.unseal

@@ -21,6 +21,17 @@ pub fn own_decisions(state: State, caller: http.SignedIn<Text>, week: WeekId) ->
   stored.read(private_rows.read_as(caller.id))
 }
 
+// The center may read any carrier's decisions. Call this only for one that the week has decided.
+pub fn decisions_of(
+  state: State,
+  _center: http.Staff<Text>,
+  week: WeekId,
+  carrier: Str,
+) -> Decisions {
+  stored = state.decisions.get((week, carrier)) else panic("each sealed plan gets decisions")
+  stored.read(private_rows.read_as(carrier)) else panic("decisions are their carrier's")
+}
+
 // Opens every carrier's plan. package.stet says which modules may call this.
 pub fn unseal(state: State, id: WeekId) -> Unsealed {
   // No seal is broken before closing.

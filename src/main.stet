@@ -15,14 +15,20 @@ import ./accounts
 import ./carriers
 import ./closing
 import ./pairs
+import ./reports
 import ./results
 import ./sealing
 import ./sites
 import ./state { center_role, database }
 import ./weeks
 
-// These are the only ways into a private row, and each has a claim about whose rows it reads.
-claim never uses private_rows.read_as except [access.own_plan, access.own_decisions, access.unseal]
+// These are the only ways into a private row.
+claim never uses private_rows.read_as except [
+  access.own_plan,
+  access.own_decisions,
+  access.decisions_of,
+  access.unseal,
+]
 
 fn add_routes(edit router: http.Router<Text>) {
   accounts.add_routes(edit router)
@@ -33,6 +39,7 @@ fn add_routes(edit router: http.Router<Text>) {
   sealing.add_routes(edit router)
   closing.add_tasks(edit router)
   results.add_routes(edit router)
+  reports.add_routes(edit router)
   router.health("/healthz", () => true)
 }
 

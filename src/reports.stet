@@ -1,0 +1,93 @@
+// What the center is told after closing. It learns of jobs and their times, but never of links.
+import error
+import json { Json }
+import server/http { Request, Staff }
+import server/verbs { Verbs }
+import ./access
+import ./clashes { Finder, Search }
+import ./pool { Pool }
+import ./results { DecisionView }
+import ./state { database, Pair }
+import ./week { WeekId }
+import ./workload { Minutes, minutes_per_week }
+
+pub fn add_routes(edit router: http.Router<Text>) {
+  // These open every plan, so no carrier may call them.
+  claim before http.Router.adds(_, route, _) { route.entry is :staff }
+
+  router.read("GET /weeks/:week/schedule", show_schedule)
+  router.read("GET /weeks/:week/clashes", list_clashes)
+}
+
+data PairView is Json { customer: Text, a: Text, b: Text }
+
+fn pair_view(pair: Pair) -> PairView { PairView { customer: pair.customer, a: pair.a, b: pair.b } }
+
+data CarrierDecisions is Json { carrier: Text, decisions: List<DecisionView> }
+
+// The carriers are in the order in which they took turns.
+data Schedule is Json {
+  carriers: List<CarrierDecisions>,
+  protected: List<PairView>,
+  unprotected: List<PairView>,  // The sealed links give these no path at all.
+}
+
+fn show_schedule(center: Staff<Text>, request: Request, week: WeekId) -> Schedule {
+  state = database.state()
+  state.expect_decided(week)
+  unsealed = access.unseal(state, week)
+  carriers = unsealed.entries.map(entry => CarrierDecisions {
+    carrier: entry.carrier,
+    decisions: access.decisions_of(state, center, week, entry.carrier_id).jobs.map(results.view),
+  })
+
+  pathless = request.compute(() => Finder(unsealed.pool().workload).unprotected)
+  var report = Schedule { carriers, protected: [], unprotected: [] }
+  for i, pair in unsealed.pairs {
+    edit pairs = if pathless.has(i) { report.unprotected } else { report.protected }
+    pairs.push(pair_view(pair))
+  }
+
+  report
+}
+
+data JobView is Json { carrier: Text, job: Text }
+data ClashView is Json { from: Moment, to: Moment, pair: PairView, jobs: List<JobView> }
+data ClashList is Json { clashes: List<ClashView>, next: Text? }
+data Wanted is http.Query { from: Text? }
+
+const page_size = 50
+
+// The clashes that there would be if every job went ahead as requested. There can be millions, so
+// they aren't stored, and each page is worked out from what was fixed at closing.
+fn list_clashes(_: Staff<Text>, request: Request, week: WeekId, wanted: Wanted) -> ClashList {
+  search = error.check_field("from", search_from(wanted.from else "0.0"), "isn't a cursor")
+  unsealed = access.unseal(database.state(), week)
+  request.compute(() => {
+    Pool { workload, sources } = unsealed.pool()
+    requested = workload.jobs.map(job => job.starts.first())
+    found = Finder(workload).clashes(requested, search)
+    page = found.first_items(page_size).map(clash => ClashView {
+      from: unsealed.week.time_at(clash.from),
+      to: unsealed.week.time_at(clash.to),
+      pair: pair_view(unsealed.pairs[clash.pair]),
+      jobs: clash.jobs.map(j => JobView {
+        carrier: unsealed.entries[sources[j].entry].carrier,
+        job: unsealed.job(sources[j]).id,
+      }),
+    })
+
+    ClashList { clashes: page, next: found.get(page_size).map(next => "{next.from}.{next.pair}") }
+  })
+}
+
+// A cursor is the minute and the pair of the page's first clash.
+fn search_from(cursor: Str) -> Search? {
+  (minute, pair) = cursor.cut('.')
+  Search {
+    from: try Minutes.of(try minute.to_int()),
+    to: minutes_per_week,
+    limit: page_size + 1,
+    first_pair: try Size.of(try (try pair).to_int()),
+  }
+}
