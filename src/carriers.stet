@@ -47,12 +47,7 @@ fn remove(center: Staff<Text>, request: Request, id: Str) -> Response {
     state.carriers.remove(id)
 
     // If the carrier came back under a new account, its old links would pass for backups.
-    for week_id in state.weeks.all().keys() {
-      if state.weeks.get(week_id) is some(week) and week.is_open(tx.now) {
-        state.plans.remove((week_id, id))
-      }
-    }
-
+    state.withdraw_open_plans(id, tx.now)
     http.empty(204)
   })
 }

@@ -97,6 +97,8 @@ fn Finder.collect(
   search: Search,
   edit found: List<Clash>,
 ) {
+  decreases bounds.size
+
   if found.size >= search.limit { return }
 
   span = Span { from: bounds[0], to: bounds[bounds.size - 1] }
@@ -106,6 +108,8 @@ fn Finder.collect(
 
   if bounds.size > 2 {
     middle = bounds.size / 2
+
+    // allow(deep-input): Each call has half of the stretches.
     @collect(left, spans, bounds[..middle + 1], search, edit found)
     @collect(left, spans, bounds[middle..], search, edit found)
     return

@@ -60,7 +60,13 @@ fn publish(edit state: State, edit _tx: Tx, value: Text, decided: List<(Text, De
 
   week.stage = :decided
   state.weeks.put(id, week)
+  spec earlier = state.decisions
   for (carrier, decisions) in decided {
+    invariant every key: (WeekId, Text) {
+      identical(state.decisions.row(key), earlier.row(key))
+        or (earlier.row(key) is none and key.0 == id and state.decisions.row(key)?.owner == key.1)
+    }
+
     state.decisions.insert((id, carrier), Private(carrier, decisions))
   }
 }

@@ -109,11 +109,16 @@ fn Draft.make_room(edit self, job: Size, edit room: Rearranging) {
 // Tries the job at each of its other times, with up to `moves` moves of others. If none of that is
 // safe, it returns false and leaves the timetable as it was.
 fn Draft.try_moving(edit self, job: Size, moves: Int, edit room: Rearranging) -> Bool {
+  require moves >= 0
+  decreases (moves, 1)
+
   was = @timetable[job]
   room.pinned.push(job)
   for start in copy @starts(job) {
     if was == some(start) { continue }
     @timetable[job] = start
+
+    // allow(deep-input): Each level uses up one of at most `max_tries_per_job` tries.
     if @try_resolving(moves, edit room) { return true }
   }
 
@@ -124,6 +129,9 @@ fn Draft.try_moving(edit self, job: Size, moves: Int, edit room: Rearranging) ->
 
 // Any new clash is while a pinned job is under way, and lasts unless one of its own jobs moves.
 fn Draft.try_resolving(edit self, moves: Int, edit room: Rearranging) -> Bool {
+  require moves >= 0
+  decreases (moves, 0)
+
   for pinned in copy room.pinned {
     if room.tries_left == 0 { return false }
     room.tries_left -= 1

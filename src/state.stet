@@ -70,6 +70,28 @@ pub fn State.expect_decided(self, id: WeekId) {
   }
 }
 
+pub fn State.withdraw_open_plans(edit self, carrier: Str, now: Moment) {
+  claim identical(self, State { ..old self, plans: @plans })
+  claim only_withdrew(old self, self, carrier, now)
+
+  for id in @weeks.all().keys() {
+    invariant identical(self, State { ..old self, plans: @plans })
+    invariant only_withdrew(old self, self, carrier, now)
+
+    if @weeks.get(id) is some(week) and week.is_open(now) { @plans.remove((id, carrier)) }
+  }
+}
+
+spec fn only_withdrew(before: State, after: State, carrier: Str, now: Moment) -> Bool {
+  every key: (WeekId, Text) {
+    identical(after.plans.row(key), before.plans.row(key))
+      or (after.plans.row(key) is none
+        and key.1 == carrier
+        and before.weeks.row(key.0) is some(week)
+        and week.is_open(now))
+  }
+}
+
 pub State is saved_state.Stored {
   keeps_members = true
   keeps_jobs = true
@@ -104,32 +126,39 @@ pub State is saved_state.Stored {
       (none, none) => true
     })
 
-    tx.guard_rule("a week keeps its times, and only moves forward", weeks_move_on)
+    kept_weeks_move_on =
+      tx.keeps_rule("a week keeps its times, and only moves forward", weeks_move_on)
+    proved require kept_weeks_move_on
 
     none_stranded = weeks.all_changes(before.weeks, (id, _, now) => {
       now is not none or plans.count_under(id) == 0
     })
 
-    tx.guard_rule("a week that has plans stays", none_stranded)
+    kept_none_stranded = tx.keeps_rule("a week that has plans stays", none_stranded)
+    proved require kept_none_stranded
 
     own_plans = plans.all_changes(before.plans, ((_, carrier), _, now) => match now {
       some(stored) => carrier == tx.user_id and stored.owner == carrier and carriers.has(carrier)
       none => carrier == tx.user_id or not carriers.has(carrier)
     })
 
-    tx.guard_rule("a plan is changed only by its carrier, or removed with it", own_plans)
+    kept_own_plans =
+      tx.keeps_rule("a plan is changed only by its carrier, or removed with it", own_plans)
+    proved require kept_own_plans
 
     in_time = plans.all_changes(before.plans, ((id, _), _, _) => {
       before.weeks.get(id) is some(week) and week.stage is :open and tx.now < week.closes_at
     })
 
-    tx.guard_rule("no plan changes after closing", in_time)
+    kept_in_time = tx.keeps_rule("no plan changes after closing", in_time)
+    proved require kept_in_time
 
     closing_is_final = closings.all_changes(before.closings, (id, was, _) => {
       was is none and before.weeks.get(id)?.stage == :open and weeks.get(id)?.stage == :checking
     })
 
-    tx.guard_rule("what's fixed at closing stays fixed", closing_is_final)
+    kept_closing_is_final = tx.keeps_rule("what's fixed at closing stays fixed", closing_is_final)
+    proved require kept_closing_is_final
 
     decisions_are_final = decisions.all_changes(before.decisions, ((id, carrier), was, now) => {
       was is none
@@ -138,9 +167,10 @@ pub State is saved_state.Stored {
         and weeks.get(id)?.stage == :decided
     })
 
-    tx.guard_rule(
+    kept_decisions_are_final = tx.keeps_rule(
       "decisions are saved as their week is decided, and never change",
       decisions_are_final,
     )
+    proved require kept_decisions_are_final
   }
 }
