@@ -1,0 +1,125 @@
+// These tests find each route by themselves, including any that's added later. If one of them can't
+// make a request work, send that route one in `set_up_carrier`.
+import json
+import server/access_test { Customer }
+import server/request_search
+import server/scenarios { anonymous, day, move_clock, wait }
+import server/two_worlds
+import ./plan { Job }
+import ./scenes {
+  job, line_plan, log_in, new_carrier, plan_path, set_up_center, until_decided, with_server,
+}
+
+with scenarios
+
+fn with_center(scene: fn()) {
+  with_server(() => {
+    center = set_up_center()
+    expect scenes.open_week(center, "2027-06-07T12:00:00Z", "2027-06-04T12:00:00Z").status() == 201
+    scene()
+  })
+}
+
+// The carrier gets a decided week of its own, and a plan in June's open week.
+fn set_up_carrier(name: Str) -> Customer {
+  center = log_in("center")
+  passwords =
+    json.object().put("old_password", "{name} password").put("password", "{name} password")
+  expect new_carrier(center, name).put("/password", passwords.finish()).status() == 200
+  carrier = log_in(name)
+  now = Moment.from_ms(scenarios.checkpoint().at)
+  starts_at = now.round_down(24h) + day * 7 * (2 + center.get("/weeks").int_at("weeks.size"))
+  id = scenes.open_week(center, "{starts_at}", "{now + 2s}").text_at("id")
+  work = Job { ..job("{name}-job", "09T01:00"), links: ["line", "{name}-spur"], starts_at }
+  expect carrier.put("/weeks/{id}/plan", line_plan(name, [work])).status() == 204
+  expect carrier.put("/weeks/2027-06-07/plan", line_plan(name, [])).status() == 204
+  wait(4s)
+  expect carrier.get("/weeks/{id}/decisions").status() == 200
+  expect center.get("/weeks/{id}/clashes?from=0.0").status() == 200
+
+  spare = log_in(name)
+  Customer {
+    people: [carrier],
+    staff: [center],
+    staff_only: [
+      "/carriers/*",
+      "/pairs/*",
+      "POST /sites",
+      "POST /weeks",
+      "DELETE /weeks/:week",
+      "/weeks/:week/receipts",
+      "/weeks/:week/schedule",
+      "/weeks/:week/clashes",
+    ],
+    leavers: [(spare, spare.new_request("POST", "/logout", ""))],
+  }
+}
+
+test "each route keeps carriers apart" {
+  set_time_limit(5m)
+
+  // The sites and the calendar are the same for every carrier.
+  shared: List<access_test.Exception> = [
+    :shared_reply("GET /sites"),
+    :shared_reply("GET /weeks"),
+    :shared("GET /weeks/:week"),
+    :shared_input("POST /join", "code"),  // An unused invitation works for whoever is given it.
+  ]
+  access_test.run(with_center, set_up_carrier, shared)
+}
+
+test "no sequence of requests breaks a rule" (seed: request_search.Seed) {
+  request_search.run(with_center, seed, set_up_carrier, requests: 400)
+}
+
+test "before closing, a carrier can't tell whether a rival has sealed a plan" {
+  two_worlds.run(with_server, worlds => {
+    center = set_up_center()
+    (ann, bo) = (new_carrier(center, "ann"), new_carrier(center, "bo"))
+    _ = worlds.secretly(
+      owner: ann,
+      outsiders: [bo, anonymous()],
+      () => ann.put(plan_path, line_plan("ann", [job("splice", "09T01:00")])),
+    )
+
+    _ = bo.put(plan_path, line_plan("bo", [job("swap", "09T01:00")]))
+  })
+}
+
+test "a held carrier can't tell which links, job or hours it clashed with" {
+  two_worlds.run(with_server, worlds => {
+    center = set_up_center()
+    (ann, bo) = (new_carrier(center, "ann"), new_carrier(center, "bo"))
+    _ = worlds.secretly_either(
+      owner: ann,
+      outsiders: [bo, anonymous()],
+      () => ann.put(plan_path, line_plan("north", [job("splice", "09T00:00")])),
+      () => ann.put(plan_path, line_plan("south", [
+        job("repair", "09T02:00"),
+        job("test", "12T02:00"),
+      ])),
+    )
+
+    // The job that clashes is Bo's second, so it gives way whoever wins the lot.
+    _ = bo.put(plan_path, line_plan("bo", [job("paint", "14T01:00"), job("swap", "09T01:00")]))
+    move_clock(day)
+    until_decided(center)
+    expect bo.delete(plan_path).status() == 409
+    expect bo.get(scenes.decisions_path).text_at("decisions.1.reason") == "clash"
+  })
+}
+
+test "nothing from a plan is logged" {
+  with_server(() => {
+    center = set_up_center()
+    ann = new_carrier(center, "ann")
+    since = scenarios.checkpoint()
+    plan = line_plan("secret", [job("secret-job", "09T01:00")])
+    expect ann.put(plan_path, plan.replace("york", "secret-site")).status() == 400
+    expect ann.put(plan_path, plan.replace("york", "secret site")).status() == 400
+    expect ann.put(plan_path, plan).status() == 204
+    wait(day)
+    until_decided(center)
+    expect since.was_logged("/plan") and since.places_reached("secret").is_empty()
+  })
+}
