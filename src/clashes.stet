@@ -13,6 +13,9 @@ pub data Clash { from: Int, to: Int, pair: Size, jobs: List<Size> }
 // `first_pair` leaves out the lower pairs in the first stretch, so that a list can be resumed.
 pub data Search { from: Int, to: Int, limit: Size, first_pair: Size = 0 }
 
+// The clashes are in order of time, and then of pair. `steps` is roughly the work that it took.
+pub data Found { clashes: List<Clash> = [], steps: Int = 0 }
+
 // What's left of the network after some merging. The ids are the numbers in the workload.
 data Graph {
   node_count: Size = 0,
@@ -52,9 +55,8 @@ pub fn Finder.new(take workload: Workload) -> Finder {
   Finder { workload, unprotected, jobs_by_link, graph }
 }
 
-// Returns the clashes in order of time, and then of pair.
-pub fn Finder.clashes(self, timetable: [Minutes?], search: Search) -> List<Clash> {
-  if search.from >= search.to { return [] }
+pub fn Finder.find(self, timetable: [Minutes?], search: Search) -> Found {
+  if search.from >= search.to { return Found {} }
 
   var spans = List<Span>(), bounds: List<Int> = [search.from, search.to]
   for j, job in @workload.jobs {
@@ -66,7 +68,7 @@ pub fn Finder.clashes(self, timetable: [Minutes?], search: Search) -> List<Clash
 
   bounds.sort()
   bounds.dedup()
-  var found = List<Clash>()
+  var found = Found { steps: spans.size }
   @collect(@graph, spans, bounds, search, edit found)
   found
 }
@@ -74,11 +76,6 @@ pub fn Finder.clashes(self, timetable: [Minutes?], search: Search) -> List<Clash
 // Whether the job cuts a pair off by itself, in which case no time is safe for it.
 pub fn Finder.cuts_alone(self, job: Size) -> Bool {
   not @graph.merged(@graph.link_ids.map(link => @jobs_by_link[link].has(job))).pairs.is_empty()
-}
-
-// Roughly how many steps it takes to search a span that turns out to be safe.
-pub fn Finder.search_cost(self) -> Int {
-  1 + @graph.node_count + @graph.links.size + @graph.pairs.size + @workload.jobs.size
 }
 
 data Span { from: Int, to: Int }
@@ -95,15 +92,16 @@ fn Finder.collect(
   spans: [Span],
   bounds: [Int],
   search: Search,
-  edit found: List<Clash>,
+  edit found: Found,
 ) {
   decreases bounds.size
 
-  if found.size >= search.limit { return }
+  if found.clashes.size >= search.limit { return }
 
   span = Span { from: bounds[0], to: bounds[bounds.size - 1] }
   is_down = graph.link_ids.map(link => @jobs_by_link[link].any(job => spans[job].overlaps(span)))
   left = graph.merged(is_down)
+  found.steps += graph.node_count + graph.links.size + graph.pairs.size
   if left.pairs.is_empty() { return }
 
   if bounds.size > 2 {
@@ -116,14 +114,14 @@ fn Finder.collect(
   }
 
   for i, pair in left.pair_ids {
-    if found.size >= search.limit { return }
+    if found.clashes.size >= search.limit { return }
     if span.from == search.from and pair < search.first_pair { continue }
 
     var jobs = left.nearest_cut(left.pairs[i]).flat_map(link => @jobs_by_link[link])
     jobs.retain(job => spans[job].overlaps(span))
     jobs.sort()
     jobs.dedup()
-    found.push(Clash { from: span.from, to: span.to, pair, jobs })
+    found.clashes.push(Clash { from: span.from, to: span.to, pair, jobs })
   }
 }
 

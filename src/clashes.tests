@@ -6,8 +6,9 @@ const everything = Search { from: 0, to: 1_000, limit: 1_000 }
 
 test "a clash covers just the overlap, and includes the overrun" {
   finder = Finder(parallel_lines(2, [hour_on(0, [0], overrun: 30), hour_on(1, [0])]))
-  expect finder.clashes([0, 70], everything) == [Clash { from: 70, to: 90, pair: 0, jobs: [0, 1] }]
-  expect finder.clashes([0, 90], everything).is_empty()
+  expect finder.find([0, 70], everything).clashes
+    == [Clash { from: 70, to: 90, pair: 0, jobs: [0, 1] }]
+  expect finder.find([0, 90], everything).clashes.is_empty()
 }
 
 test "work on a dead end isn't blamed" {
@@ -15,14 +16,14 @@ test "work on a dead end isn't blamed" {
   week.node_count = 3
   week.links.push(Ends { a: 0, b: 2 })
   week.jobs.push(hour_on(1, [0]))
-  expect Finder(week).clashes([0, 0], everything).map(clash => clash.jobs) == [[0]]
+  expect Finder(week).find([0, 0], everything).clashes.map(clash => clash.jobs) == [[0]]
 }
 
 test "the clashes are those that the model finds, minute by minute" (seed: Int) {
   week = model.random_week(seed)
   timetable = week.jobs.map(job => job.starts.get(1))
   finder = Finder(week)
-  clashes = finder.clashes(timetable, everything)
+  clashes = finder.find(timetable, everything).clashes
   for minute in 0..model.last_minute {
     jobs = model.jobs_under_way(week, timetable, minute)
     for id, pair in week.pairs {
@@ -41,9 +42,9 @@ test "a search can be resumed at any clash" (seed: Int) {
   week = model.random_week(seed)
   timetable = week.jobs.map(job => job.starts.first())
   finder = Finder(week)
-  clashes = finder.clashes(timetable, everything)
+  clashes = finder.find(timetable, everything).clashes
   for i, clash in clashes {
     rest = Search { ..everything, from: clash.from, first_pair: clash.pair, limit: 2 }
-    expect finder.clashes(timetable, rest) == clashes[i..].first_items(2)
+    expect finder.find(timetable, rest).clashes == clashes[i..].first_items(2)
   }
 }

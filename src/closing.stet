@@ -16,11 +16,12 @@ data Checks {}  // A job's value is the week's id.
 Checks is jobs.Queue { name = "checks" }
 
 pub fn add_tasks(edit router: http.Router<Text>) {
+  // A check always ends, and one that was stopped for being slow would only be started again.
   options = jobs.Options {
     give_up: :not_ever,
     max_concurrent: 1,
-    try_timeout: 2h,
-    limits: tasks.Limits { cpu: :total(1h) },
+    try_timeout: forever,
+    limits: tasks.Limits { cpu: :total(forever) },
   }
 
   router.background(() => jobs.when_due(database, s => s.weeks.times(it => it.closes), close))

@@ -27,11 +27,12 @@ fn is_offered(workload: Workload, timetable: [Minutes?]) -> Bool {
 
 // Fitting in the most jobs is NP-hard, so the search for rearrangements has limits. They're counted
 // in steps and not seconds, so that the same plans get the same schedule on any machine.
-const total_effort = 1_000_000_000  // in the units of `Finder.search_cost`
+const total_steps = 2_000_000_000
 const max_tries_per_job = 10_000
 
-// A timetable in the making. It's safe, except while `make_room` is at work.
-type Draft { finder: Finder, timetable: List<Minutes?> }
+// A timetable in the making. It's safe, except while `make_room` is at work. `steps` is the work
+// that its searches have taken so far.
+type Draft { finder: Finder, timetable: List<Minutes?>, steps: Int = 0 }
 
 fn propose(take finder: Finder) -> Schedule {
   job_count = finder.workload.jobs.size
@@ -51,14 +52,13 @@ fn propose(take finder: Finder) -> Schedule {
     if draft.timetable[job] is none and not is_hopeless { waiting.push(job) }
   }
 
-  // Each job gets an equal share of the tries that are left.
-  var tries_left = total_effort / draft.finder.search_cost()
+  // Each job gets an equal share of the steps that are left.
+  var steps_left = total_steps
   for done, job in waiting {
-    if draft.improve(job) { continue }
-    share = min(tries_left / (waiting.size - done), max_tries_per_job)
-    var room = Rearranging { tries_left: share }
-    draft.make_room(job, edit room)
-    tries_left -= share - room.tries_left
+    if draft.improve(job) or steps_left <= 0 { continue }
+    steps_before = draft.steps
+    draft.make_room(job, steps_left / (waiting.size - done))
+    steps_left -= draft.steps - steps_before
   }
 
   draft.settle(cuts_alone)
@@ -96,10 +96,16 @@ fn Draft.try_start(edit self, job: Size, start: Minutes) -> Bool {
 }
 
 // `pinned` is the job that's being fitted in, and then those that have been moved for it.
-type Rearranging { tries_left: Int, pinned: List<Size> = [], wanted_more_moves: Bool = false }
+type Rearranging {
+  last_step: Int,
+  tries_left: Int = max_tries_per_job,
+  pinned: List<Size> = [],
+  wanted_more_moves: Bool = false,
+}
 
 // Fits a job in by moving as few others as it can to times that they offered. It never drops one.
-fn Draft.make_room(edit self, job: Size, edit room: Rearranging) {
+fn Draft.make_room(edit self, job: Size, steps: Int) {
+  var room = Rearranging { last_step: @steps + steps }
   for moves in 1..@timetable.size {
     room.wanted_more_moves = false
     if @try_moving(job, moves, edit room) or not room.wanted_more_moves { return }
@@ -133,7 +139,7 @@ fn Draft.try_resolving(edit self, moves: Int, edit room: Rearranging) -> Bool {
   decreases (moves, 0)
 
   for pinned in copy room.pinned {
-    if room.tries_left == 0 { return false }
+    if room.tries_left == 0 or @steps > room.last_step { return false }
     room.tries_left -= 1
     clash = @first_clash(pinned) else continue
     for job in reverse clash.jobs {
@@ -152,8 +158,10 @@ fn Draft.try_resolving(edit self, moves: Int, edit room: Rearranging) -> Bool {
 }
 
 // The first clash while this job is under way.
-fn Draft.first_clash(self, job: Size) -> Clash? {
+fn Draft.first_clash(edit self, job: Size) -> Clash? {
   from = try @timetable[job]
   to = @finder.workload.jobs[job].end(from)
-  @finder.clashes(@timetable, Search { from, to, limit: 1 }).first()
+  found = @finder.find(@timetable, Search { from, to, limit: 1 })
+  @steps += found.steps
+  found.clashes.first()
 }

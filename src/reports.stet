@@ -66,7 +66,7 @@ fn list_clashes(_: Staff<Text>, request: Request, week: WeekId, wanted: Wanted) 
   request.compute(() => {
     Pool { workload, sources } = unsealed.pool()
     requested = workload.jobs.map(job => job.starts.first())
-    found = Finder(workload).clashes(requested, search)
+    found = Finder(workload).find(requested, search).clashes
     page = found.first_items(page_size).map(clash => ClashView {
       from: unsealed.week.time_at(clash.from),
       to: unsealed.week.time_at(clash.to),
