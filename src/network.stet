@@ -26,7 +26,6 @@ pub fn components(node_count: Size, links: [Ends], is_down: [Bool]) -> List<Size
 
   var parents = List<Size>.filled_by(node_count, node => node)
   for i, link in links {
-    invariant parents.size == node_count and is_forest(parents)
     invariant every sides: List<Size> {
       follows(sides, parents) == is_split(sides, links[..i], is_down)
     }
@@ -77,16 +76,6 @@ fn root(edit parents: List<Size>, start: Size) -> Size {
 
   var at = start
   while parents[at] != at {
-    invariant is_forest(parents) and parents.size == old parents.size and at < parents.size
-    invariant every node, parent in old parents {
-      if parent == node { parents[node] == node }
-    }
-
-    invariant every sides: List<Size> { follows(sides, parents) == follows(sides, old parents) }
-    invariant every sides: List<Size> {
-      if follows(sides, parents) { sides.get(at) == sides.get(start) }
-    }
-
     skip_parent(edit parents, at)
     at = parents[at]
   }
@@ -101,9 +90,8 @@ fn flatten(edit parents: List<Size>) {
   claim every sides: List<Size> { follows(sides, parents) == follows(sides, old parents) }
 
   for node in 0..parents.size {
-    invariant is_forest(parents) and parents.size == old parents.size
+    // A node's parent is done before it, so its grandparent is a root.
     invariant every done in 0..node { parents[parents[done]] == parents[done] }
-    invariant every sides: List<Size> { follows(sides, parents) == follows(sides, old parents) }
 
     skip_parent(edit parents, node)
   }

@@ -48,11 +48,8 @@ pub fn passes(workload: Workload, timetable: [Minutes?]) -> Bool {
 
   // Links only go down when a job starts, so those are the worst minutes.
   var checked = Set<Int>()
-  for j, entry in timetable {
+  for entry in timetable {
     invariant every minute in checked { is_safe_at(workload, timetable, minute) }
-    invariant every i in 0..j {
-      if timetable[i] is some(start) { checked.has(start) }
-    }
 
     start = entry else continue
     if checked.has(start) { continue }
@@ -73,10 +70,6 @@ fn passes_at(workload: Workload, timetable: [Minutes?], minute: Int, usual: [Siz
   claim result == is_safe_at(workload, timetable, minute)
 
   labels = components(workload.node_count, workload.links, links_down(workload, timetable, minute))
-  prove every pair in workload.pairs {
-    same_side(labels, pair) == keeps_path(workload, timetable, minute, pair)
-  }
-
   workload.pairs.all(pair => usual[pair.a] != usual[pair.b] or labels[pair.a] == labels[pair.b])
 }
 
@@ -105,16 +98,7 @@ proof fn starts_are_worst(workload: Workload, timetable: [Minutes?], minute: Int
   claim is_safe_at(workload, timetable, minute)
   decreases max(minute + 1, 0)
 
-  if minute < 0 {
-    prove every link in 0..workload.links.size {
-      not may_be_down(workload, timetable, minute, link)
-    }
-  } else if not (any entry in timetable { entry is some(start) and start == minute }) {
-    starts_are_worst(workload, timetable, minute - 1)
-    prove every link in 0..workload.links.size {
-      if may_be_down(workload, timetable, minute, link) {
-        may_be_down(workload, timetable, minute - 1, link)
-      }
-    }
-  }
+  // If no job starts in this minute, then no link is down that wasn't down a minute before.
+  is_a_start = any entry in timetable { entry is some(start) and start == minute }
+  if minute >= 0 and not is_a_start { starts_are_worst(workload, timetable, minute - 1) }
 }

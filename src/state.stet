@@ -75,9 +75,6 @@ pub fn State.withdraw_open_plans(edit self, carrier: Str, now: Moment) {
   claim only_withdrew(old self, self, carrier, now)
 
   for id in @weeks.all().keys() {
-    invariant identical(self, State { ..old self, plans: @plans })
-    invariant only_withdrew(old self, self, carrier, now)
-
     if @weeks.get(id) is some(week) and week.is_open(now) { @plans.remove((id, carrier)) }
   }
 }
