@@ -8,3 +8,4 @@ limits src/main.stet
   may edit ($DATA or data) including $MORE_DATA
   // Nothing that answers a carrier can open the others' plans.
   only src/closing, src/reports may use src/access.unseal
+  nobody may use saved_state.Tx.skip_proof
