@@ -6,6 +6,8 @@
 - **May a customer's traffic use any link?** Here any chain of sealed links is a path, whoever owns
   them and whichever sites it crosses. If some links serve only some customers, the service will
   count a path that isn't there, and plans would need to say whom each link serves.
+- **Are two carriers' links really separate?** The service believes the plans. If one carrier resells
+  another's fiber, and both list it, it looks like a main line and a backup.
 - **What about a pair that has no path even with no work under way,** as when a carrier seals
   nothing? The service can't tell which work matters to it, so it holds none for that pair, and
   reports the pair to the center as unprotected. The alternative is to hold everyone's work.
@@ -23,3 +25,29 @@
    reason.
 5. Nobody else can write my plan, and nobody can change it after closing.
 6. Once I've been given a decision, it never changes.
+
+## Other rules
+- A week is 168 hours from a whole minute that the center chooses, and weeks don't overlap. Its
+  closing time is no later than its start, and can't be changed.
+- A job starts on a whole minute, and at each time that it offers, it and its overrun have to end
+  within the week. Another job may start in the minute that the overrun ends.
+- Each week's plan stands alone, so a carrier with no work still seals its links. Otherwise they
+  don't count as anyone's backup.
+- The pairs that are protected in a week are those listed when it closes. One that's added later is
+  protected from the next closing on.
+- Every carrier's first job has priority over anyone's second, and so on. A carrier's own jobs can
+  clash with each other, and the reason doesn't say whose work it was.
+- Jobs first get their requested times, in order of priority. Each of the rest then takes its best
+  safe alternative, or failing that, as few others as possible are moved to times that they offered.
+  No job is dropped to make room for another.
+- The search for such moves has a limit, so in a large, crowded week a job may be held though some
+  rearrangement had room for it.
+- A job goes ahead whole or not at all, and a held one isn't carried over to another week.
+- A listed clash names the jobs on one cut, the nearest to the pair's first site. Other jobs may cut
+  the same pair off at the same time.
+- A name has 1 to 64 lower-case letters, digits, dashes, underscores and dots. A new plan's junction
+  can't have a listed site's name. Sites are never removed.
+- A carrier has one account, and its invitation works once, within a week. The center can't reset a
+  password, since it could then read that carrier's plans, so it removes the carrier and invites it
+  again. That withdraws its plans from open weeks, and the new account can't read the old one's.
+- Closed weeks, with their plans and decisions, are kept for good.
