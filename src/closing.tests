@@ -74,6 +74,44 @@ test "a plan that's sealed at the last moment is either refused or decided" {
   })
 }
 
+type LastAct = seal | replace | withdraw
+
+// One request races the closing, so the runs are short and many more orders are tried.
+test "a last-moment change is decided if it's accepted, and leaves no trace if it's refused" {
+  (act, lead) = (each(LastAct.all), each(-1ms, 0ms, 1ms, 2ms, 3ms, 5ms, 8ms, 500ms))
+  with_server(() => {
+    center = set_up_center()
+    ann = new_carrier(center, "ann")
+    earlier = if act is :seal { none } else { some("early") }
+    if earlier is some(id) {
+      _ = ann.put(plan_path, line_plan("ann", [job(id, "09T01:00")]))
+    }
+
+    move_clock(time_to_closing() - 2s)
+    wait(time_to_closing() - lead)
+    late_plan = line_plan("ann", [job("late", "09T01:00")])
+    reply = simulate(only: [], () => {
+      if act is :withdraw { ann.delete(plan_path) } else { ann.put(plan_path, late_plan) }
+    })
+
+    if lead <= 0ms { expect reply.status() == 409 }
+    if lead == 500ms { expect reply.status() == 204 }
+    expected = match reply.status() {
+      204 => if act is :withdraw { none } else { some("late") }
+      409 => earlier
+      else => panic("a change is accepted, or refused as late")
+    }
+
+    until_decided(center)
+    (plan, decisions) = (ann.get(plan_path), ann.get(decisions_path))
+    if expected is some(id) {
+      expect plan.text_at("jobs.0.id") == id and decisions.text_at("decisions.0.job") == id
+    } else {
+      expect plan.status() == 404 and decisions.status() == 404
+    }
+  })
+}
+
 fn time_to_closing() -> Duration {
   (time.parse("2027-03-02T08:00:00Z") else panic("a bad time"))
     - Moment.from_ms(scenarios.checkpoint().at)
