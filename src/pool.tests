@@ -44,10 +44,25 @@ test "one carrier's first job comes before another's second" {
 }
 
 // The rest is a model that works on the plans and decisions as people see them, with no numbering.
+// Every job in a random week is over by this minute.
+const last_minute = 15
+
+// "hub" is a site too, so it means the site in any plan that has no junction of that name.
+fn random_week(seed: Int) -> Unsealed {
+  var rng = random.new(seed)
+  var sites: List<Name> = ["york", "hull", "leeds", "hub"]
+  pairs = List.filled_by(rng.between(1, 3), i => {
+    rng.shuffle(edit sites)
+    Pair { customer: "customer-{i}", a: sites[0], b: sites[1] }
+  })
+
+  Unsealed { ..unsealed(List.filled_by(rng.between(2, 4), _ => random_plan(edit rng))), pairs }
+}
+
 fn random_plan(edit rng: random.Rng) -> Plan {
   var ends: List<Name> = ["york", "hull", "leeds", "hub"]
-  var plan = Plan { junctions: ["hub"], links: [], jobs: [] }
-  for i in 0..rng.between(1, 3) {
+  var plan = Plan { junctions: if rng.below(3) == 0 { [] } else { ["hub"] }, links: [], jobs: [] }
+  for i in 0..rng.between(1, 4) {
     rng.shuffle(edit ends)
     plan.links.push(link("link-{i}", ends[0], ends[1]))
   }
@@ -56,7 +71,10 @@ fn random_plan(edit rng: random.Rng) -> Plan {
     start = rng.below(4)
     plan.jobs.push(Job {
       id: "job-{i}",
-      links: [plan.links[rng.below(plan.links.size)].id],
+      links: List<Name>.filled_by(
+        rng.between(1, 3),
+        _ => plan.links[rng.below(plan.links.size)].id,
+      ),
       starts_at: at(start),
       minutes: rng.between(1, 3),
       overrun_minutes: rng.below(3),
@@ -67,53 +85,103 @@ fn random_plan(edit rng: random.Rng) -> Plan {
   plan
 }
 
-fn bank_is_connected(plans: [Plan], is_down: fn(Int, Link) -> Bool) -> Bool {
-  var reached = Set<Text>.of(["york"])
-  for _ in 0..6 {
-    for carrier, plan in plans {
-      for each_link in plan.links {
-        ends = [each_link.a, each_link.b].map(end => end.replace("hub", "hub of {carrier}"))
-        if not is_down(carrier, each_link) and ends.any(end => reached.has(end)) {
-          reached.extend(ends)
-        }
-      }
-    }
-  }
+data Outage { carrier: Int, job: Job, start: Moment }
 
-  reached.has("hull")
+fn Outage.takes_down(self, carrier: Int, line: Link, moment: Moment) -> Bool {
+  @carrier == carrier
+    and @job.links.has(line.id)
+    and @start <= moment < @start + 1m * (@job.minutes + @job.overrun_minutes)
 }
 
-test "the decisions never cut the customer off, and use only offered times" (seed: Int) {
-  var rng = random.new(seed)
-  plans = List.filled_by(3, _ => random_plan(edit rng))
-  decisions = unsealed(plans).decide()
-  var outages = List<(Int, Text, Moment, Moment)>()
-  for carrier, plan in plans {
-    expect decisions[carrier].map(decision => decision.job) == plan.jobs.map(job => job.id)
-    for i, job in plan.jobs {
-      start = match decisions[carrier][i].outcome {
-        :approved(start) => {
-          expect start == job.starts_at
-          start
-        }
-        :moved(start) => {
-          expect job.alternatives.has(start)
-          start
-        }
-        :held(_) => continue
-      }
+fn is_connected(sealed: Unsealed, pair: Pair, is_down: fn(Int, Link) -> Bool) -> Bool {
+  var reached = Set<Text>.of([pair.a]), earlier_size = 0
+  while reached.size > earlier_size {
+    earlier_size = reached.size
+    for carrier, entry in sealed.entries {
+      for line in entry.plan.links {
+        if is_down(carrier, line) { continue }
+        ends = [line.a, line.b].map(end => {
+          if entry.plan.junctions.has(end) { "{end} of {carrier}" } else { "{end}" }
+        })
 
-      outages.push((carrier, job.links[0], start, start + 1m * (job.minutes + job.overrun_minutes)))
+        if ends.any(end => reached.has(end)) { reached.extend(ends) }
+      }
     }
   }
 
-  for minute in 0..15 {
-    is_connected = bank_is_connected(plans, (carrier, down) => {
-      outages.any(
-        ((owner, id, from, to)) => owner == carrier and id == down.id and from <= at(minute) < to
-      )
-    })
+  reached.has(pair.b)
+}
 
-    expect is_connected == bank_is_connected(plans, (_, _) => false)
+fn cuts_anyone_off(sealed: Unsealed, outages: [Outage]) -> Bool {
+  for pair in sealed.pairs {
+    if not is_connected(sealed, pair, (_, _) => false) { continue }
+    for minute in 0..last_minute {
+      is_served = is_connected(sealed, pair, (carrier, line) => {
+        outages.any(outage => outage.takes_down(carrier, line, at(minute)))
+      })
+
+      if not is_served { return true }
+    }
   }
+
+  false
+}
+
+fn approved_outages(sealed: Unsealed, decisions: [List<Decision>]) -> List<Outage> {
+  var outages = List<Outage>()
+  for carrier, entry in sealed.entries {
+    for i, job in entry.plan.jobs {
+      match decisions[carrier][i].outcome {
+        :approved(start) | :moved(start) => outages.push(Outage { carrier, job, start })
+        :held(_) => {}
+      }
+    }
+  }
+
+  outages
+}
+
+test "the decisions never cut a customer off, and use only offered times" (seed: Int) {
+  sealed = random_week(seed)
+  decisions = sealed.decide()
+  for carrier, entry in sealed.entries {
+    expect decisions[carrier].map(decision => decision.job) == entry.plan.jobs.map(job => job.id)
+    for i, job in entry.plan.jobs {
+      match decisions[carrier][i].outcome {
+        :approved(start) => expect start == job.starts_at
+        :moved(start) => expect job.alternatives.has(start)
+        :held(_) => {}
+      }
+    }
+  }
+
+  expect not cuts_anyone_off(sealed, approved_outages(sealed, decisions))
+}
+
+test "a job is moved or held only if its better times would cut a customer off" (seed: Int) {
+  sealed = random_week(seed)
+  decisions = sealed.decide()
+  outages = approved_outages(sealed, decisions)
+  for carrier, entry in sealed.entries {
+    for i, job in entry.plan.jobs {
+      outcome = decisions[carrier][i].outcome
+      alone = Outage { carrier, job, start: job.starts_at }
+      expect (outcome == :held(:only_path)) == cuts_anyone_off(sealed, [alone])
+
+      others = outages.filter(outage => outage.carrier != carrier or outage.job.id != job.id)
+      for start in [job.starts_at] + job.alternatives {
+        if outcome == :approved(start) or outcome == :moved(start) { break }
+        expect cuts_anyone_off(sealed, others + [Outage { carrier, job, start }])
+      }
+    }
+  }
+}
+
+test "the random weeks have every kind of decision" {
+  found = List
+    .filled_by(50, seed => random_week(seed).decide().flat_map(own => own))
+    .flat_map(decisions => decisions.map(decision => decision.outcome))
+  expect found.any(outcome => outcome is :approved(_))
+    and found.any(outcome => outcome is :moved(_))
+  expect found.has(:held(:only_path)) and found.has(:held(:clash))
 }
