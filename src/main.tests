@@ -86,27 +86,51 @@ test "before closing, a carrier can't tell whether a rival has sealed a plan" {
   })
 }
 
-test "a held carrier can't tell which links, job or hours it clashed with" {
+// Ann seals one of two plans, and Bo mustn't be able to tell which, even once the week is decided.
+// Bo's last job has to get the `status` that's given.
+fn expect_same_for_bo(either: Str, other: Str, bo_jobs: List<Job>, status: Str) {
   two_worlds.run(with_server, worlds => {
     center = set_up_center()
     (ann, bo) = (new_carrier(center, "ann"), new_carrier(center, "bo"))
     _ = worlds.secretly_either(
       owner: ann,
       outsiders: [bo, anonymous()],
-      () => ann.put(plan_path, line_plan("north", [job("splice", "09T00:00")])),
-      () => ann.put(plan_path, line_plan("south", [
-        job("repair", "09T02:00"),
-        job("test", "12T02:00"),
-      ])),
+      () => ann.put(plan_path, either),
+      () => ann.put(plan_path, other),
     )
 
-    // The job that clashes is Bo's second, so it gives way whoever wins the lot.
-    _ = bo.put(plan_path, line_plan("bo", [job("paint", "14T01:00"), job("swap", "09T01:00")]))
+    _ = bo.put(plan_path, line_plan("bo", bo_jobs))
     move_clock(day)
     until_decided(center)
     expect bo.delete(plan_path).status() == 409
-    expect bo.get(scenes.decisions_path).text_at("decisions.1.reason") == "clash"
+    last = "decisions.{bo_jobs.size - 1}"
+    decisions = bo.get(scenes.decisions_path)
+    expect decisions.text_at("{last}.status") == status
+    if status == "held" { expect decisions.text_at("{last}.reason") == "clash" }
   })
+}
+
+// The job that clashes is Bo's second, so it gives way whoever wins the lot.
+test "a held or moved carrier can't tell which links, job or hours it clashed with" {
+  is_moved = each(false, true)
+  swap = job("swap", "09T01:00", if is_moved { ["09T01:30", "10T01:00"] } else { [] })
+  expect_same_for_bo(
+    line_plan("north", [job("splice", "09T00:00")]),
+    line_plan("south", [job("repair", "09T02:00"), job("test", "12T02:00")]),
+    [job("paint", "14T01:00"), swap],
+    if is_moved { "moved" } else { "held" },
+  )
+}
+
+// The job that clashes is Ann's second, so it's moved or held whoever wins the lot.
+test "an approved carrier can't tell whether a rival gave way to it" {
+  repair = job("repair", "09T02:00", if each(false, true) { ["10T01:00"] } else { [] })
+  expect_same_for_bo(
+    line_plan("north", []),
+    line_plan("south", [job("test", "12T02:00"), repair]),
+    [job("swap", "09T01:00")],
+    "approved",
+  )
 }
 
 test "nothing from a plan is logged" {
