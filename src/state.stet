@@ -1,4 +1,6 @@
 // The stored data, and the rules that every change to it has to pass.
+part valid_state
+
 import error
 import server/private_rows { Private }
 import server/saved_state { Tx }
@@ -127,6 +129,17 @@ pub State is saved_state.Stored {
       tx.keeps_rule("a week keeps its times, and only moves forward", weeks_move_on)
     proved require kept_weeks_move_on
 
+    // Each week is checked by itself, so work in two that overlapped could clash unseen.
+    weeks_apart = weeks.all_changes(before.weeks, (id, was, now) => match (was, now) {
+      (none, some(week)) => weeks.all()
+        .to_list()
+        .all(((other_id, other)) => { other_id == id or are_apart(week, other) })
+      else => true
+    })
+
+    kept_weeks_apart = tx.keeps_rule("a new week overlaps no other", weeks_apart)
+    proved require kept_weeks_apart
+
     none_stranded = weeks.all_changes(before.weeks, (id, _, now) => {
       now is not none or plans.count_under(id) == 0
     })
@@ -169,5 +182,14 @@ pub State is saved_state.Stored {
       decisions_are_final,
     )
     proved require kept_decisions_are_final
+
+    if not tx.skips_proof {
+      proved require if before.weeks_are_apart() { after.weeks_are_apart() }
+    }
   }
+}
+
+// This doesn't call `Week.overlaps`, or a mistake there would change the rule along with the route.
+fn are_apart(one: Week, other: Week) -> Bool {
+  one.starts_at - other.starts_at >= 168h or other.starts_at - one.starts_at >= 168h
 }

@@ -70,6 +70,18 @@ test "a week keeps its times, and only moves forward" {
   expect not is_allowed("", state => state.weeks.put(decided_id, Week { ..decided, stage: :open }))
 }
 
+// Returns whether the center may add a week that starts this long after the epoch.
+fn may_open(start: Duration) -> Bool {
+  week = Week { ..open, starts_at: Moment.epoch() + start }
+  is_allowed("center", state => state.weeks.put(WeekId { year: 1971, month: 1, day: 1 }, week))
+}
+
+test "a new week overlaps no other" {
+  expect may_open(528h) and not may_open(528h - 1m)
+  expect may_open(-144h) and not may_open(-144h + 1m)
+  expect not may_open(192h)
+}
+
 test "a week that has plans stays" {
   expect not is_allowed("center", state => state.weeks.remove(busy_id))
 }
