@@ -28,6 +28,7 @@ claim never uses private_rows.read_as except [
   access.own_decisions,
   access.decisions_of,
   access.unseal,
+  state.State.rules,
 ]
 
 fn add_routes(edit router: http.Router<Text>) {

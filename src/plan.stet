@@ -2,7 +2,7 @@
 import error
 import json { Json }
 import ./names { Name }
-import ./week { Week }
+import ./week { micros_per_minute, Week }
 import ./workload { Minutes, minutes_per_week }
 
 // A link works both ways. Each end is a listed site, or one of the plan's own junctions.
@@ -33,10 +33,57 @@ pub Plan is Json
 
 pub fn Job.offered_times(self) -> List<Moment> { [@starts_at] + @alternatives }
 
+// What closing relies on: an id means one link or one job, and no work can reach outside the week.
+pub spec fn Plan.fits(self, week: Week) -> Bool {
+  @links.all_distinct(link => link.id)
+    and @jobs.all_distinct(job => job.id)
+    and every job in @jobs {
+      (every id in job.links {
+        any link in @links { link.id == id }
+      }) and job.has_fit_times(week)
+    }
+}
+
+pub spec fn Job.has_fit_times(self, week: Week) -> Bool {
+  @offers().all_distinct(time => time) and every time in @offers() {
+    (time.micros() - week.starts_at.micros()) % micros_per_minute == 0
+      and week.starts_at <= time
+      and time.micros() + @outage_micros() <= week.end_micros()
+  }
+}
+
+pub spec fn Job.offers(self) -> [Moment] { [@starts_at] + @alternatives }
+
+pub spec fn Job.outage_micros(self) -> Int { (@minutes + @overrun_minutes) * micros_per_minute }
+
+// Sites may be added later, so this is only asked of a plan as it's sealed.
+spec fn Plan.has_clear_ends(self, is_site: fn(Name) -> Bool) -> Bool {
+  @has_clear_junctions(is_site) and every link in @links { @knows_ends(link, is_site) }
+}
+
+spec fn Plan.has_clear_junctions(self, is_site: fn(Name) -> Bool) -> Bool {
+  @junctions.all_distinct(name => name) and every name in @junctions { not is_site(name) }
+}
+
+spec fn Plan.knows_ends(self, link: Link, is_site: fn(Name) -> Bool) -> Bool {
+  link.a != link.b
+    and (@junctions.has(link.a) or is_site(link.a))
+    and (@junctions.has(link.b) or is_site(link.b))
+}
+
 // Fails with 400, and the path of the first field that's wrong.
 pub fn Plan.validate(self, week: Week, is_site: fn(Name) -> Bool) {
+  claim succeeds == (@fits(week) and @has_clear_ends(is_site))
+
   var junctions = Set<Text>(), link_ids = Set<Text>(), job_ids = Set<Text>()
   for i, name in @junctions {
+    invariant every listed: Text {
+      junctions.has(listed) == any k in 0..i { @junctions[k] == listed }
+    }
+
+    invariant @junctions[..i].all_distinct(listed => listed)
+    invariant every k in 0..i { not is_site(@junctions[k]) }
+
     if is_site(name) {
       fail invalid("junctions[{i}]", "a junction can't have a site's name")
     }
@@ -46,10 +93,21 @@ pub fn Plan.validate(self, week: Week, is_site: fn(Name) -> Bool) {
     }
   }
 
+  prove @has_clear_junctions(is_site)
   for i, link in @links {
+    invariant every id: Text {
+      link_ids.has(id) == any k in 0..i { @links[k].id == id }
+    }
+
+    invariant @links[..i].all_distinct(earlier => earlier.id)
+    invariant every k in 0..i { @knows_ends(@links[k], is_site) }
+
     if not link_ids.add(link.id) { fail invalid("links[{i}].id", "another link has this id") }
+    prove junctions.has(link.a) == @junctions.has(link.a)
+    prove junctions.has(link.b) == @junctions.has(link.b)
     for (field, end) in [("a", link.a), ("b", link.b)] {
       if not junctions.has(end) and not is_site(end) {
+        prove not @knows_ends(link, is_site)
         fail invalid("links[{i}].{field}", "this isn't a listed site or one of your junctions")
       }
     }
@@ -57,13 +115,29 @@ pub fn Plan.validate(self, week: Week, is_site: fn(Name) -> Bool) {
     if link.a == link.b { fail invalid("links[{i}].b", "a link's ends must differ") }
   }
 
+  prove @has_clear_ends(is_site) and @links.all_distinct(link => link.id)
+  prove every id: Text {
+    link_ids.has(id) == any link in @links { link.id == id }
+  }
+
   for i, job in @jobs {
+    invariant every id: Text {
+      job_ids.has(id) == any k in 0..i { @jobs[k].id == id }
+    }
+
+    invariant @jobs[..i].all_distinct(earlier => earlier.id)
+    invariant every k in 0..i {
+      (every id in @jobs[k].links { link_ids.has(id) }) and @jobs[k].has_fit_times(week)
+    }
+
     if not job_ids.add(job.id) { fail invalid("jobs[{i}].id", "another job has this id") }
     job.validate("jobs[{i}]", week, link_ids)
   }
 }
 
 fn Job.validate(self, path: Str, week: Week, link_ids: Set<Text>) {
+  claim succeeds == ((every id in @links { link_ids.has(id) }) and @has_fit_times(week))
+
   for i, link in @links {
     if not link_ids.has(link) {
       fail invalid("{path}.links[{i}]", "the plan has no such link")

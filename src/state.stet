@@ -163,6 +163,19 @@ pub State is saved_state.Stored {
     kept_in_time = tx.keeps_rule("no plan changes after closing", in_time)
     proved require kept_in_time
 
+    plans_valid = plans.all_changes(before.plans, ((id, _), _, now) => {
+      stored = now else return true
+      sealed = stored.read(private_rows.read_as(stored.owner)) else return false
+      sealed.plan.validate(weeks.get(id) else return false, name => sites.has(name)) catch _ {
+        return false
+      }
+
+      true
+    })
+
+    kept_plans_valid = tx.keeps_rule("a plan is valid for its week", plans_valid)
+    proved require kept_plans_valid
+
     closing_is_final = closings.all_changes(before.closings, (id, was, _) => {
       was is none and before.weeks.get(id)?.stage == :open and weeks.get(id)?.stage == :checking
     })
@@ -185,6 +198,7 @@ pub State is saved_state.Stored {
 
     if not tx.skips_proof {
       proved require if before.weeks_are_apart() { after.weeks_are_apart() }
+      proved require if before.plans_fit() { after.plans_fit() }
     }
   }
 }

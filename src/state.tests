@@ -1,5 +1,6 @@
 // These tests break each rule in `State.rules` on purpose. The routes never do, so nothing else
 // would notice if a rule were weakened or removed.
+import ./plan { Job, Link }
 
 // The changes are made at the epoch. By then, two weeks are open and another has been decided.
 const open_id = WeekId { year: 1970, month: 1, day: 9 }
@@ -109,6 +110,27 @@ test "no plan changes after closing" {
     state => state.plans.put((decided_id, "ann"), sealed_by("ann", "new")),
   )
   expect not is_allowed("ann", state => state.plans.remove((decided_id, "ann")))
+}
+
+// Returns whether Ann may store a plan that has one link from York, and an hour's work.
+fn may_store(far_end: Name, works_on: Name, start: Duration) -> Bool {
+  starts_at = open.starts_at + start
+  job = Job { id: "splice", links: [works_on], starts_at, minutes: 45, overrun_minutes: 15 }
+  plan = Plan {
+    junctions: ["hub"],
+    links: [Link { id: "line", a: "york", b: far_end }],
+    jobs: [job],
+  }
+
+  stored = Private("ann", Sealed { carrier: "ann", plan })
+  is_allowed("ann", state => state.plans.put((open_id, "ann"), stored))
+}
+
+test "a plan is valid for its week" {
+  expect may_store("hub", "line", 0h) and may_store("hub", "line", 167h)
+  expect not may_store("hub", "line", -1m) and not may_store("hub", "line", 167h + 1m)
+  expect not may_store("hub", "spur", 0h)
+  expect not may_store("unlisted", "line", 0h)
 }
 
 test "what's fixed at closing stays fixed" {

@@ -2,7 +2,7 @@
 // new server, and `State.rules` has the proof that every route and job keeps it true.
 part of state
 
-pub spec fn State.is_valid(self) -> Bool { @weeks_are_apart() }
+pub spec fn State.is_valid(self) -> Bool { @weeks_are_apart() and @plans_fit() }
 
 pub proof fn new_state_is_valid() { claim State {}.is_valid() }
 
@@ -14,4 +14,20 @@ spec fn State.weeks_are_apart(self) -> Bool {
       }
     }
   }
+}
+
+spec fn State.plans_fit(self) -> Bool {
+  every key: (WeekId, Text) {
+    if @plans.row(key) is not none {
+      @weeks.row(key.0) is some(week)
+        and @sealed(key.0, key.1) is some(sealed)
+        and sealed.plan.fits(week)
+    }
+  }
+}
+
+// The plan that's stored under a week and a carrier. Only proofs can call this.
+pub spec fn State.sealed(self, id: WeekId, carrier: Text) -> Sealed? {
+  stored = try @plans.row((id, carrier))
+  stored.read(private_rows.read_as(carrier))
 }

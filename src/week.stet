@@ -14,6 +14,11 @@ pub type WeekId = time.Date
 
 pub fn Week.ends_at(self) -> Moment { @time_at(minutes_per_week) }
 
+pub const micros_per_minute = 60_000_000
+
+// Claims count in microseconds, since a Moment's own arithmetic is clamped at the ends of time.
+pub spec fn Week.end_micros(self) -> Int { @starts_at.micros() + 168 * 60 * micros_per_minute }
+
 pub fn Week.overlaps(self, other: Week) -> Bool {
   @starts_at < other.ends_at() and other.starts_at < @ends_at()
 }
@@ -29,6 +34,6 @@ pub fn Week.minute_of(self, moment: Moment) -> Minutes? {
   claim if result is some(minute) { @time_at(minute) == moment }
 
   micros = moment.micros() - @starts_at.micros()
-  if micros % 60_000_000 != 0 { return none }
-  Minutes.of(micros / 60_000_000)
+  if micros % micros_per_minute != 0 { return none }
+  Minutes.of(micros / micros_per_minute)
 }
