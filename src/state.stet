@@ -75,6 +75,9 @@ pub fn State.expect_decided(self, id: WeekId) {
 pub fn State.withdraw_open_plans(edit self, carrier: Str, now: Moment) {
   claim identical(self, State { ..old self, plans: @plans })
   claim only_withdrew(old self, self, carrier, now)
+  claim every id: WeekId {
+    if @weeks.row(id) is some(week) and week.is_open(now) { @plans.row((id, carrier)) is none }
+  }
 
   for id in @weeks.all().keys() {
     if @weeks.get(id) is some(week) and week.is_open(now) { @plans.remove((id, carrier)) }
@@ -155,6 +158,16 @@ pub State is saved_state.Stored {
     kept_own_plans =
       tx.keeps_rule("a plan is changed only by its carrier, or removed with it", own_plans)
     proved require kept_own_plans
+
+    // If the carrier came back under a new account, its old links would pass for backups.
+    none_left = carriers.all_changes(before.carriers, (carrier, _, now) => {
+      now is not none or weeks.all().to_list().all(((id, week)) => {
+        week.stage is not :open or week.closes_at <= tx.now or not plans.has((id, carrier))
+      })
+    })
+
+    kept_none_left = tx.keeps_rule("a removed carrier leaves no plan in an open week", none_left)
+    proved require kept_none_left
 
     in_time = plans.all_changes(before.plans, ((id, _), _, _) => {
       before.weeks.get(id) is some(week) and week.stage is :open and tx.now < week.closes_at

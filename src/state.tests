@@ -103,6 +103,16 @@ test "a plan is changed only by its carrier, or removed with it" {
   })
 }
 
+test "a removed carrier leaves no plan in an open week" {
+  expect is_allowed("center", state => state.carriers.remove("bo"))
+  expect not is_allowed("center", state => state.carriers.remove("ann"))
+  expect is_allowed("center", state => {
+    state.carriers.remove("ann")
+    state.withdraw_open_plans("ann", Moment.epoch())
+    expect state.plans.all().keys() == [(decided_id, "ann")]
+  })
+}
+
 test "no plan changes after closing" {
   expect not is_allowed("bo", state => state.plans.put((decided_id, "bo"), sealed_by("bo")))
   expect not is_allowed(
