@@ -34,14 +34,29 @@ fn close(edit state: State, edit tx: Tx, id: WeekId) {
   if tx.now < week.closes_at { fail error.unavailable("the clock has been set back") }
 
   // The lot is drawn now, so that nobody gains by their name or by when they seal.
-  var turns = state.plans.all().under(id).keys().map(((_, carrier)) => carrier)
-  var rng = random.new(Random.below(1 << 62))
-  rng.shuffle(edit turns)
-
+  turns = draw_turns(state, id, seed: Random.below(1 << 62))
   state.closings.insert(id, Closing { turns, pairs: state.pairs.all().values() })
   week.stage = :checking
   state.weeks.put(id, week)
   Checks {}.add(edit tx, "center", "{id}")
+}
+
+// Returns the carriers that have sealed a plan for the week, in a random order.
+fn draw_turns(state: State, id: WeekId, seed: Int) -> List<Text> {
+  claim state.has_one_turn_each(id, result)
+
+  keys = state.plans.all().under(id).keys()
+  var turns = keys.map(((_, carrier)) => carrier)
+  prove every key in keys { key.0 == id and state.plans.row(key) is not none }
+  prove every carrier: Text {
+    turns.has(carrier) == (state.plans.row((id, carrier)) is not none)
+  }
+
+  prove keys.all_distinct(key => key)
+  prove turns.all_distinct(turn => turn)
+  var rng = random.new(seed)
+  rng.shuffle(edit turns)
+  turns
 }
 
 // Returns each carrier's id and decisions.

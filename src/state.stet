@@ -189,6 +189,21 @@ pub State is saved_state.Stored {
     kept_plans_valid = tx.keeps_rule("a plan is valid for its week", plans_valid)
     proved require kept_plans_valid
 
+    closing_is_whole = weeks.all_changes(before.weeks, (id, was, now) => {
+      if was?.stage != :open or now?.stage != :checking { return true }
+      closing = closings.get(id) else return false
+      closing.pairs == pairs.all().values()
+        and closing.turns.all(carrier => plans.has((id, carrier)))
+        and plans.all().under(id).keys().all(((_, carrier)) => closing.turns.has(carrier))
+        and Set.of(closing.turns).size == closing.turns.size
+    })
+
+    kept_closing_is_whole = tx.keeps_rule(
+      "closing takes in every listed pair, and each sealed plan once",
+      closing_is_whole,
+    )
+    proved require kept_closing_is_whole
+
     closing_is_final = closings.all_changes(before.closings, (id, was, _) => {
       was is none and before.weeks.get(id)?.stage == :open and weeks.get(id)?.stage == :checking
     })
@@ -212,6 +227,7 @@ pub State is saved_state.Stored {
     if not tx.skips_proof {
       proved require if before.weeks_are_apart() { after.weeks_are_apart() }
       proved require if before.plans_fit() { after.plans_fit() }
+      proved require if before.closings_are_whole() { after.closings_are_whole() }
     }
   }
 }

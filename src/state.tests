@@ -29,9 +29,12 @@ fn sample_state() -> State {
 
 // Returns whether the rules let this user make this edit to the sample.
 fn is_allowed(user_id: Str, make_edit: fn(edit State)) -> Bool {
-  before = sample_state()
+  is_allowed_from(sample_state(), Moment.epoch(), user_id, make_edit)
+}
+
+fn is_allowed_from(before: State, now: Moment, user_id: Str, make_edit: fn(edit State)) -> Bool {
   role = if user_id == "center" { center_role } else { 0 }
-  var after = copy before, tx = saved_state.fake_tx(user_id, Moment.epoch(), role)
+  var after = copy before, tx = saved_state.fake_tx(user_id, now, role)
   make_edit(edit after)
   saved_state.run_rules(before, after, edit tx)
   tx.broken_rule is none
@@ -120,6 +123,17 @@ test "no plan changes after closing" {
     state => state.plans.put((decided_id, "ann"), sealed_by("ann", "new")),
   )
   expect not is_allowed("ann", state => state.plans.remove((decided_id, "ann")))
+
+  // The deadline counts even though the step that closes the week hasn't run.
+  for now in [open.closes_at - 1ms, open.closes_at] {
+    may_seal = is_allowed_from(
+      sample_state(),
+      now,
+      "bo",
+      state => state.plans.put((open_id, "bo"), sealed_by("bo")),
+    )
+    expect may_seal == (now < open.closes_at)
+  }
 }
 
 // Returns whether Ann may store a plan that has one link from York, and an hour's work.
@@ -141,6 +155,31 @@ test "a plan is valid for its week" {
   expect not may_store("hub", "line", -1m) and not may_store("hub", "line", 167h + 1m)
   expect not may_store("hub", "spur", 0h)
   expect not may_store("unlisted", "line", 0h)
+}
+
+const bank = Pair { customer: "bank", a: "york", b: "hull" }
+const shop = Pair { ..bank, customer: "shop" }
+
+// Returns whether a week may be closed like this, if Ann and Bo have sealed and two pairs are
+// listed.
+fn may_close(closing: Closing?, now: Moment = open.closes_at) -> Bool {
+  var before = sample_state()
+  before.plans.put((busy_id, "bo"), sealed_by("bo"))
+  for pair in [bank, shop] { before.pairs.put(pair.customer, pair) }
+  is_allowed_from(before, now, "", state => {
+    _ = state.weeks.update(busy_id, week => { week.stage = :checking })
+    if closing is some(fixed) { state.closings.put(busy_id, fixed) }
+  })
+}
+
+test "closing takes in every listed pair, and each sealed plan once" {
+  whole = Closing { turns: ["bo", "ann"], pairs: [bank, shop] }
+  expect may_close(whole) and not may_close(whole, open.closes_at - 1ms)
+  expect not may_close(none)
+  expect not may_close(Closing { ..whole, pairs: [bank] })
+  expect not may_close(Closing { ..whole, turns: ["bo"] })
+  expect not may_close(Closing { ..whole, turns: ["bo", "ann", "bo"] })
+  expect not may_close(Closing { ..whole, turns: ["bo", "ann", "cy"] })
 }
 
 test "what's fixed at closing stays fixed" {

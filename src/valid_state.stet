@@ -2,7 +2,9 @@
 // new server, and `State.rules` has the proof that every route and job keeps it true.
 part of state
 
-pub spec fn State.is_valid(self) -> Bool { @weeks_are_apart() and @plans_fit() }
+pub spec fn State.is_valid(self) -> Bool {
+  @weeks_are_apart() and @plans_fit() and @closings_are_whole()
+}
 
 pub proof fn new_state_is_valid() { claim State {}.is_valid() }
 
@@ -23,6 +25,21 @@ spec fn State.plans_fit(self) -> Bool {
         and @sealed(key.0, key.1) is some(sealed)
         and sealed.plan.fits(week)
     }
+  }
+}
+
+spec fn State.closings_are_whole(self) -> Bool {
+  every id: WeekId {
+    if @weeks.row(id) is some(week) and week.stage is not :open {
+      @closings.row(id) is some(closing) and @has_one_turn_each(id, closing.turns)
+    }
+  }
+}
+
+// Each carrier that has a plan for the week has one turn, and nobody else has any.
+pub spec fn State.has_one_turn_each(self, id: WeekId, turns: [Text]) -> Bool {
+  turns.all_distinct(turn => turn) and every carrier: Text {
+    turns.has(carrier) == (@plans.row((id, carrier)) is not none)
   }
 }
 
