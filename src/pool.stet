@@ -4,9 +4,10 @@ import ./decision { Decision, Outcome }
 import ./names { Name }
 import ./network { Ends }
 import ./plan { Job, Plan }
-import ./planner
+import ./planner { Schedule }
+import ./promises
 import ./state { Pair }
-import ./week { Week }
+import ./week { micros_per_minute, Week }
 import ./workload { Minutes, Work, Workload }
 
 pub data Entry { carrier_id: Text, carrier: Name, plan: Plan }
@@ -24,6 +25,11 @@ pub data Pool { workload: Workload, sources: List<Source> }
 type Node = site(Text) | junction(Size, Text)
 
 pub fn Unsealed.pool(self) -> Pool {
+  claim @lists_jobs(result.sources) and result.workload.jobs.size == result.sources.size
+  claim every j, source in result.sources {
+    has_times_of(result.workload.jobs[j], @entries[source.entry].plan.jobs[source.job], @week)
+  }
+
   var nodes = Map<Node, Size>(), links = List<Ends>(), link_numbers = List<Map<Text, Size>>()
   for index, entry in @entries {
     junctions = Set<Text>.of(entry.plan.junctions.map(name => Text(name)))
@@ -54,28 +60,75 @@ pub fn Unsealed.job(self, source: Source) -> read Job {
 
 // Returns the decisions for each entry, in the order of its plan's jobs.
 pub fn Unsealed.decide(self) -> List<List<Decision>> {
+  claim promises.answers_all(self, result)
+
   Pool { workload, sources } = @pool()
   schedule = planner.schedule(workload)
-  var decisions = List.filled(@entries.size, List<Decision>())
-  for j, source in sources {
-    outcome: Outcome = match schedule.timetable[j] {
-      some(start) if start == workload.jobs[j].starts[0] => :approved(@week.time_at(start))
-      some(start) => :moved(@week.time_at(start))
-      none => :held(if schedule.cuts_alone[j] { :only_path } else { :clash })
-    }
 
-    decisions[source.entry].push(Decision { job: @job(source).id, outcome })
+  // The loop replaces every one of these outcomes.
+  var decisions = @entries.map(entry => {
+    entry.plan.jobs.map(job => Decision { job: job.id, outcome: :held(:clash) })
+  })
+
+  for j, source in sources {
+    invariant promises.answers_all(self, decisions)
+
+    decisions[source.entry][source.job].outcome =
+      outcome_of(workload.jobs[j], @week, schedule.timetable[j], schedule.cuts_alone[j])
   }
 
   decisions
 }
 
+fn outcome_of(work: Work, week: Week, given: Minutes?, cuts_alone: Bool) -> Outcome {
+  match given {
+    some(start) if start == work.starts[0] => :approved(week.time_at(start))
+    some(start) => :moved(week.time_at(start))
+    none => :held(if cuts_alone { :only_path } else { :clash })
+  }
+}
+
+// Each job of each plan is in the list once.
+spec fn Unsealed.lists_jobs(self, sources: [Source]) -> Bool {
+  sources.all_distinct(source => source)
+    and every source: Source { sources.has(source) == @has_job(source) }
+}
+
+spec fn Unsealed.has_job(self, source: Source) -> Bool {
+  source.entry < @entries.size and source.job < @entries[source.entry].plan.jobs.size
+}
+
+spec fn has_times_of(work: Work, job: Job, week: Week) -> Bool {
+  work.duration == job.minutes
+    and work.overrun == job.overrun_minutes
+    and work.starts.size == job.offers().size
+    and every i, time in job.offers() {
+      time.micros() == week.starts_at.micros() + work.starts[i] * micros_per_minute
+    }
+}
+
 // Every carrier's first job comes before anyone's second, so a long plan can't crowd out the
 // others.
 fn Unsealed.in_turns(self) -> List<Source> {
+  claim @lists_jobs(result)
+
   var sources = List<Source>()
   for index, entry in @entries {
-    for job in 0..entry.plan.jobs.size { sources.push(Source { entry: index, job }) }
+    invariant sources.all_distinct(source => source)
+    invariant every source: Source {
+      sources.has(source) == (source.entry < index and @has_job(source))
+    }
+
+    for job in 0..entry.plan.jobs.size {
+      invariant sources.all_distinct(source => source)
+      invariant every source: Source {
+        sources.has(source)
+          == (@has_job(source)
+            and (source.entry < index or (source.entry == index and source.job < job)))
+      }
+
+      sources.push(Source { entry: index, job })
+    }
   }
 
   sources.sorted_by(source => (source.job, source.entry))
@@ -91,6 +144,8 @@ fn number_of(edit nodes: Map<Node, Size>, take node: Node) -> Size {
 }
 
 fn work_for(job: Job, week: Week, link_numbers: Map<Text, Size>) -> Work {
+  claim has_times_of(result, job, week)
+
   Work {
     links: job.links.map(id => link_numbers.get(id) else panic("a sealed job's links exist")),
     duration: job.minutes,
