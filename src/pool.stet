@@ -1,11 +1,14 @@
 // Pools a closed week's plans into one workload, and turns its schedule into each carrier's
 // decisions.
+part pool_proof
+
 import ./decision { Decision, Outcome }
 import ./names { Name }
-import ./network { Ends }
-import ./plan { Job, Plan }
+import ./network { Ends, same_side }
+import ./plan { Job, Link, Plan }
 import ./planner { Schedule }
 import ./promises
+import ./safety
 import ./state { Pair }
 import ./week { micros_per_minute, Week }
 import ./workload { Minutes, Work, Workload }
@@ -15,54 +18,47 @@ pub data Entry { carrier_id: Text, carrier: Name, plan: Plan }
 // Everything that a week is decided from. The entries are in the order in which they take turns.
 pub data Unsealed { week: Week, pairs: List<Pair>, entries: List<Entry> }
 
-// Where a job of the workload came from.
-pub data Source { entry: Size, job: Size }
+// Where a job or a link of the workload came from.
+pub data Source { entry: Size, index: Size }
 
 // The workload's pairs are in the same order as the week's, and `sources` has one for each job.
-pub data Pool { workload: Workload, sources: List<Source> }
+pub data Pool { workload: Workload, sources: List<Source>, numbering: ProofOnly<Numbering> }
 
 // A junction is known by its entry as well as its name, so that it's never taken for another's.
-type Node = site(Text) | junction(Size, Text)
+pub type Place = site(Text) | junction(Size, Text)
 
 pub fn Unsealed.pool(self) -> Pool {
-  claim @lists_jobs(result.sources) and result.workload.jobs.size == result.sources.size
-  claim every j, source in result.sources {
-    has_times_of(result.workload.jobs[j], @entries[source.entry].plan.jobs[source.job], @week)
-  }
+  claim @is_pooled(result)
 
-  var nodes = Map<Node, Size>(), links = List<Ends>(), link_numbers = List<Map<Text, Size>>()
-  for index, entry in @entries {
-    junctions = Set<Text>.of(entry.plan.junctions.map(name => Text(name)))
-    var numbers = Map<Text, Size>()
-    for link in entry.plan.links {
-      numbers[link.id] = links.size
-      a = number_of(edit nodes, node_named(link.a, index, junctions))
-      b = number_of(edit nodes, node_named(link.b, index, junctions))
-      links.push(Ends { a, b })
-    }
-
-    link_numbers.push(numbers)
-  }
-
-  pairs = @pairs.map(pair => Ends {
-    a: number_of(edit nodes, :site(pair.a)),
-    b: number_of(edit nodes, :site(pair.b)),
-  })
-
+  var places = Map<Place, Size>()
+  link_sources = @all_links()
+  links = @number_links(link_sources, edit places)
+  spec link_places = places
+  pairs = number_pairs(@pairs, edit places)
+  prove every i, source in link_sources { @has_ends(source, links[i], link_places) }
+  prove @has_links(links, link_sources, places)
+  link_numbers = @links_by_id(link_sources)
   sources = @in_turns()
   jobs = sources.map(source => work_for(@job(source), @week, link_numbers[source.entry]))
-  Pool { workload: Workload { node_count: nodes.size, links, pairs, jobs }, sources }
+  prove every j, source in sources { @has_work(source, jobs[j], link_sources) }
+  Pool {
+    workload: Workload { node_count: places.size, links, pairs, jobs },
+    sources,
+    numbering: proof_only(Numbering { places, links: link_sources }),
+  }
 }
 
 pub fn Unsealed.job(self, source: Source) -> read Job {
-  @entries[source.entry].plan.jobs[source.job]
+  @entries[source.entry].plan.jobs[source.index]
 }
 
 // Returns the decisions for each entry, in the order of its plan's jobs.
 pub fn Unsealed.decide(self) -> List<List<Decision>> {
   claim promises.answers_all(self, result)
+  claim if promises.plans_fit(self) { promises.is_safe(self, result) }
 
-  Pool { workload, sources } = @pool()
+  pool = @pool()
+  Pool { workload, sources, .. } = pool
   schedule = planner.schedule(workload)
 
   // The loop replaces every one of these outcomes.
@@ -72,9 +68,20 @@ pub fn Unsealed.decide(self) -> List<List<Decision>> {
 
   for j, source in sources {
     invariant promises.answers_all(self, decisions)
+    invariant every done in 0..j {
+      has_start(
+        decisions[sources[done].entry][sources[done].index].outcome,
+        schedule.timetable[done],
+        @week,
+      )
+    }
 
-    decisions[source.entry][source.job].outcome =
+    decisions[source.entry][source.index].outcome =
       outcome_of(workload.jobs[j], @week, schedule.timetable[j], schedule.cuts_alone[j])
+  }
+
+  prove if promises.plans_fit(self) { promises.is_safe(self, decisions) } by {
+    decisions_are_safe(self, pool, schedule.timetable, decisions)
   }
 
   decisions
@@ -86,25 +93,6 @@ fn outcome_of(work: Work, week: Week, given: Minutes?, cuts_alone: Bool) -> Outc
     some(start) => :moved(week.time_at(start))
     none => :held(if cuts_alone { :only_path } else { :clash })
   }
-}
-
-// Each job of each plan is in the list once.
-spec fn Unsealed.lists_jobs(self, sources: [Source]) -> Bool {
-  sources.all_distinct(source => source)
-    and every source: Source { sources.has(source) == @has_job(source) }
-}
-
-spec fn Unsealed.has_job(self, source: Source) -> Bool {
-  source.entry < @entries.size and source.job < @entries[source.entry].plan.jobs.size
-}
-
-spec fn has_times_of(work: Work, job: Job, week: Week) -> Bool {
-  work.duration == job.minutes
-    and work.overrun == job.overrun_minutes
-    and work.starts.size == job.offers().size
-    and every i, time in job.offers() {
-      time.micros() == week.starts_at.micros() + work.starts[i] * micros_per_minute
-    }
 }
 
 // Every carrier's first job comes before anyone's second, so a long plan can't crowd out the
@@ -124,27 +112,112 @@ fn Unsealed.in_turns(self) -> List<Source> {
       invariant every source: Source {
         sources.has(source)
           == (@has_job(source)
-            and (source.entry < index or (source.entry == index and source.job < job)))
+            and (source.entry < index or (source.entry == index and source.index < job)))
       }
 
-      sources.push(Source { entry: index, job })
+      sources.push(Source { entry: index, index: job })
     }
   }
 
-  sources.sorted_by(source => (source.job, source.entry))
+  sources.sorted_by(source => (source.index, source.entry))
 }
 
-fn node_named(name: Str, entry: Size, junctions: Set<Text>) -> Node {
+fn Unsealed.all_links(self) -> List<Source> {
+  claim @lists_links(result)
+
+  var sources = List<Source>()
+  for e, entry in @entries {
+    invariant sources.all_distinct(source => source)
+    invariant every source: Source {
+      sources.has(source) == (source.entry < e and @has_link(source))
+    }
+
+    for index in 0..entry.plan.links.size {
+      invariant sources.all_distinct(source => source)
+      invariant every source: Source {
+        sources.has(source)
+          == (@has_link(source)
+            and (source.entry < e or (source.entry == e and source.index < index)))
+      }
+
+      sources.push(Source { entry: e, index })
+    }
+  }
+
+  sources
+}
+
+fn Unsealed.link(self, source: Source) -> read Link {
+  @entries[source.entry].plan.links[source.index]
+}
+
+fn Unsealed.number_links(self, sources: [Source], edit places: Map<Place, Size>) -> List<Ends> {
+  proved require is_numbering(places)
+  claim is_numbering(places) and @has_links(result, sources, places)
+
+  junctions = @entries.map(entry => Set<Name>.of(entry.plan.junctions))
+  var links = List<Ends>()
+  for i, source in sources {
+    invariant is_numbering(places) and links.size == i
+    invariant every done in 0..i { @has_ends(sources[done], links[done], places) }
+
+    link = @link(source)
+    a = number_of(edit places, place_named(link.a, source.entry, junctions[source.entry]))
+    b = number_of(edit places, place_named(link.b, source.entry, junctions[source.entry]))
+    prove @has_ends(source, Ends { a, b }, places)
+    links.push(Ends { a, b })
+  }
+
+  links
+}
+
+fn number_pairs(pairs: [Pair], edit places: Map<Place, Size>) -> List<Ends> {
+  proved require is_numbering(places)
+  claim is_numbering(places) and extends(places, old places)
+  claim result.size == pairs.size and every p, pair in pairs { has_sites(pair, result[p], places) }
+
+  var numbered = List<Ends>()
+  for p, pair in pairs {
+    invariant is_numbering(places) and extends(places, old places) and numbered.size == p
+    invariant every done in 0..p { has_sites(pairs[done], numbered[done], places) }
+
+    a = number_of(edit places, :site(pair.a))
+    b = number_of(edit places, :site(pair.b))
+    numbered.push(Ends { a, b })
+  }
+
+  numbered
+}
+
+fn place_named(name: Name, entry: Size, junctions: Set<Name>) -> Place {
   if junctions.has(name) { :junction(entry, name) } else { :site(name) }
 }
 
-fn number_of(edit nodes: Map<Node, Size>, take node: Node) -> Size {
-  next = nodes.size
-  nodes.get_or_insert(node, next)
+fn number_of(edit places: Map<Place, Size>, take place: Place) -> Size {
+  proved require is_numbering(places)
+  claim is_numbering(places) and extends(places, old places) and places.get(old place) == result
+
+  next = places.size
+  places.get_or_insert(place, next)
+}
+
+// Returns, for each entry, the number of each of its links.
+fn Unsealed.links_by_id(self, sources: [Source]) -> List<Map<Text, Size>> {
+  claim result.size == @entries.size
+  claim every e, numbers in result {
+    every id: Text {
+      if numbers.get(id) is some(i) { @is_named(sources, i, e, id) }
+    }
+  }
+
+  var by_id = List.filled(@entries.size, Map<Text, Size>())
+  for i, source in sources { by_id[source.entry][@link(source).id] = i }
+  by_id
 }
 
 fn work_for(job: Job, week: Week, link_numbers: Map<Text, Size>) -> Work {
-  claim has_times_of(result, job, week)
+  claim has_times_of(result, job, week) and result.links.size == job.links.size
+  claim every n, id in job.links { link_numbers.get(id) == result.links[n] }
 
   Work {
     links: job.links.map(id => link_numbers.get(id) else panic("a sealed job's links exist")),

@@ -64,7 +64,7 @@ fn list_clashes(_: Staff<Text>, request: Request, week: WeekId, wanted: Wanted) 
   search = error.check_field("from", search_from(wanted.from else "0.0"), "isn't a cursor")
   unsealed = access.unseal(database.state(), week)
   request.compute(() => {
-    Pool { workload, sources } = unsealed.pool()
+    Pool { workload, sources, .. } = unsealed.pool()
     requested = workload.jobs.map(job => job.starts.first())
     found = Finder(workload).find(requested, search).clashes
     page = found.first_items(page_size).map(clash => ClashView {

@@ -1,0 +1,334 @@
+// Why a timetable for the numbered workload is safe just when the decisions that are made from it
+// are safe for the sealed plans.
+part of pool
+
+// What the workload's numbers stand for.
+pub data Numbering { places: Map<Place, Size>, links: List<Source> }
+
+// The places are numbered from 0, and no two have the same number.
+spec fn is_numbering(places: Map<Place, Size>) -> Bool {
+  every place: Place {
+    if places.get(place) is some(number) {
+      number < places.size and every other: Place {
+        if places.get(other) == number { other == place }
+      }
+    }
+  }
+}
+
+spec fn extends(places: Map<Place, Size>, earlier: Map<Place, Size>) -> Bool {
+  every place: Place {
+    if earlier.get(place) is some(number) { places.get(place) == number }
+  }
+}
+
+spec fn Unsealed.has_job(self, source: Source) -> Bool {
+  source.entry < @entries.size and source.index < @entries[source.entry].plan.jobs.size
+}
+
+spec fn Unsealed.has_link(self, source: Source) -> Bool {
+  source.entry < @entries.size and source.index < @entries[source.entry].plan.links.size
+}
+
+// Each job of each plan is in the list once.
+spec fn Unsealed.lists_jobs(self, sources: [Source]) -> Bool {
+  sources.all_distinct(source => source)
+    and every source: Source { sources.has(source) == @has_job(source) }
+}
+
+spec fn Unsealed.lists_links(self, sources: [Source]) -> Bool {
+  sources.all_distinct(source => source)
+    and every source: Source { sources.has(source) == @has_link(source) }
+}
+
+// Whether `ends` are the numbers of the ends of that link.
+spec fn Unsealed.has_ends(self, source: Source, ends: Ends, places: Map<Place, Size>) -> Bool {
+  if not @has_link(source) { return false }
+  plan = @entries[source.entry].plan
+  link = plan.links[source.index]
+  places.get(promises.place(source.entry, plan, link.a)) == ends.a
+    and places.get(promises.place(source.entry, plan, link.b)) == ends.b
+}
+
+spec fn Unsealed.has_links(
+  self,
+  links: [Ends],
+  sources: [Source],
+  places: Map<Place, Size>,
+) -> Bool {
+  links.size == sources.size and every i, source in sources { @has_ends(source, links[i], places) }
+}
+
+spec fn has_sites(pair: Pair, ends: Ends, places: Map<Place, Size>) -> Bool {
+  places.get(:site(pair.a)) == ends.a and places.get(:site(pair.b)) == ends.b
+}
+
+spec fn has_times_of(work: Work, job: Job, week: Week) -> Bool {
+  work.duration == job.minutes
+    and work.overrun == job.overrun_minutes
+    and work.starts.size == job.offers().size
+    and every i, time in job.offers() {
+      time.micros() == week.starts_at.micros() + work.starts[i] * micros_per_minute
+    }
+}
+
+// Whether link `i` of the workload is the one that has this id in that entry's plan.
+spec fn Unsealed.is_named(self, links: [Source], i: Int, entry: Int, id: Text) -> Bool {
+  links.get(i) is some(source)
+    and source.entry == entry
+    and @has_link(source)
+    and @entries[entry].plan.links[source.index].id == id
+}
+
+spec fn Unsealed.has_work(self, source: Source, work: Work, links: [Source]) -> Bool {
+  if not @has_job(source) { return false }
+  job = @entries[source.entry].plan.jobs[source.index]
+  has_times_of(work, job, @week)
+    and work.links.size == job.links.size
+    and every n, id in job.links { @is_named(links, work.links[n], source.entry, id) }
+}
+
+spec fn Unsealed.is_pooled(self, pool: Pool) -> Bool {
+  Pool { workload, sources, numbering } = pool
+  is_numbering(numbering.places)
+    and workload.node_count == numbering.places.size
+    and @lists_links(numbering.links)
+    and @has_links(workload.links, numbering.links, numbering.places)
+    and workload.pairs.size == @pairs.size
+    and (every p, pair in @pairs { has_sites(pair, workload.pairs[p], numbering.places) })
+    and @lists_jobs(sources)
+    and workload.jobs.size == sources.size
+    and every j, source in sources { @has_work(source, workload.jobs[j], numbering.links) }
+}
+
+// Whether each job's decision has the time that the timetable gives it.
+spec fn Unsealed.follows(
+  self,
+  decisions: [List<Decision>],
+  sources: [Source],
+  timetable: [Minutes?],
+) -> Bool {
+  promises.answers_all(self, decisions)
+    and timetable.size == sources.size
+    and every j, source in sources {
+      @has_job(source)
+        and has_start(decisions[source.entry][source.index].outcome, timetable[j], @week)
+    }
+}
+
+spec fn has_start(outcome: Outcome, given: Minutes?, week: Week) -> Bool {
+  match outcome {
+    :approved(start) | :moved(start) => given is some(minute)
+      and start.micros() == week.starts_at.micros() + minute * micros_per_minute
+    :held(_) => given is none
+  }
+}
+
+spec fn is_in_minute(micros: Int, minute: Int, week: Week) -> Bool {
+  0 <= micros - week.starts_at.micros() - minute * micros_per_minute < micros_per_minute
+}
+
+// The state of the network in both forms: the same links are down in each.
+spec data Outages {
+  timetable: List<Minutes?>,
+  minute: Int,
+  decisions: List<List<Decision>>,
+  micros: Int,
+}
+
+spec fn Unsealed.is_alike_at(self, pool: Pool, outages: Outages, i: Int) -> Bool {
+  source = pool.numbering.links.get(i) else return false
+  if not @has_link(source) { return false }
+  plan = @entries[source.entry].plan
+  safety.may_be_down(pool.workload, outages.timetable, outages.minute, i) == promises.may_be_down(
+    plan,
+    outages.decisions.get(source.entry) else [],
+    outages.micros,
+    plan.links[source.index],
+  )
+}
+
+spec fn Unsealed.are_alike(self, pool: Pool, outages: Outages) -> Bool {
+  every i in 0..pool.workload.links.size { @is_alike_at(pool, outages, i) }
+}
+
+proof fn link_is_alike(sealed: Unsealed, pool: Pool, outages: Outages, i: Int) {
+  require sealed.is_pooled(pool) and promises.plans_fit(sealed)
+  require sealed.follows(outages.decisions, pool.sources, outages.timetable)
+  require is_in_minute(outages.micros, outages.minute, sealed.week)
+  require 0 <= i < pool.workload.links.size
+  claim sealed.is_alike_at(pool, outages, i)
+
+  links = pool.numbering.links
+  source = links[i]
+  prove sealed.has_link(source)
+  plan = sealed.entries[source.entry].plan
+  id = plan.links[source.index].id
+  prove plan.links.all_distinct(link => link.id)
+  prove every other: Int {
+    if sealed.is_named(links, other, source.entry, id) { other == i }
+  }
+
+  prove every j, from in pool.sources {
+    sealed.has_job(from)
+      and pool.workload.jobs[j].links.any(each => each == i)
+        == (from.entry == source.entry and plan.jobs[from.index].links.has(id))
+  } by {
+    prove sealed.has_work(from, pool.workload.jobs[j], links)
+  }
+
+  prove every k in 0..plan.jobs.size { pool.sources.has(Source { entry: source.entry, index: k }) }
+}
+
+// Whether the places that are inside a border are just those on the side that has this number.
+spec fn is_same_border(
+  inside: [Place],
+  sides: [Size],
+  side: Size?,
+  places: Map<Place, Size>,
+) -> Bool {
+  every place: Place {
+    if places.get(place) is some(number) { inside.has(place) == (sides.get(number) == side) }
+  }
+}
+
+// A border that cuts a pair off in the plans also splits it in the workload.
+proof fn cut_to_numbers(
+  sealed: Unsealed,
+  pool: Pool,
+  outages: Outages,
+  p: Int,
+  inside: List<Place>,
+) {
+  require sealed.is_pooled(pool) and sealed.are_alike(pool, outages) and 0 <= p < sealed.pairs.size
+  require safety.keeps_path(
+    pool.workload,
+    outages.timetable,
+    outages.minute,
+    pool.workload.pairs[p],
+  )
+  require promises.divides(inside, sealed.pairs[p])
+  claim promises.is_crossed(sealed, outages.decisions, outages.micros, inside)
+
+  places = pool.numbering.places
+  sides: List<Size> = range_list(0, places.size)
+    .map(number => if inside.any(place => places.get(place) == number) { Size(1) } else { Size(0) })
+  prove is_same_border(inside, sides, 1, places)
+  prove not same_side(sides, pool.workload.pairs[p])
+  prove every i, link in pool.workload.links {
+    safety.may_be_down(pool.workload, outages.timetable, outages.minute, i)
+      or same_side(sides, link)
+      or promises.is_crossed(sealed, outages.decisions, outages.micros, inside)
+  } by {
+    prove sealed.is_alike_at(pool, outages, i)
+    prove sealed.has_ends(pool.numbering.links[i], link, places)
+  }
+}
+
+// A split that cuts a pair off in the workload also does so in the plans.
+proof fn cut_to_names(sealed: Unsealed, pool: Pool, outages: Outages, p: Int, sides: List<Size>) {
+  require sealed.is_pooled(pool) and sealed.are_alike(pool, outages) and 0 <= p < sealed.pairs.size
+  require promises.keeps_path(sealed, outages.decisions, outages.micros, sealed.pairs[p])
+  require every i, link in pool.workload.links {
+    safety.may_be_down(pool.workload, outages.timetable, outages.minute, i)
+      or same_side(sides, link)
+  }
+
+  claim same_side(sides, pool.workload.pairs[p])
+
+  places = pool.numbering.places
+  side = sides.get(pool.workload.pairs[p].a)
+  inside: List<Place> = places.keys().filter(place => sides.get(places.get(place) else 0) == side)
+  prove is_same_border(inside, sides, side, places)
+  prove every e, entry in sealed.entries {
+    every index, link in entry.plan.links {
+      not promises.crosses(inside, e, entry.plan, link)
+        or promises.may_be_down(entry.plan, outages.decisions.get(e) else [], outages.micros, link)
+    }
+  } by {
+    source = Source { entry: e, index }
+    prove pool.numbering.links.has(source)
+    i = pool.numbering.links.find(source) else 0
+    prove sealed.is_alike_at(pool, outages, i)
+    prove sealed.has_ends(source, pool.workload.links[i], places)
+  }
+
+  prove not promises.is_crossed(sealed, outages.decisions, outages.micros, inside)
+  prove not promises.divides(inside, sealed.pairs[p])
+}
+
+proof fn paths_are_alike(sealed: Unsealed, pool: Pool, outages: Outages, p: Int) {
+  require sealed.is_pooled(pool) and sealed.are_alike(pool, outages) and 0 <= p < sealed.pairs.size
+  claim promises.keeps_path(sealed, outages.decisions, outages.micros, sealed.pairs[p])
+    == safety.keeps_path(pool.workload, outages.timetable, outages.minute, pool.workload.pairs[p])
+
+  if safety.keeps_path(pool.workload, outages.timetable, outages.minute, pool.workload.pairs[p]) {
+    prove every inside: List<Place> {
+      if promises.divides(inside, sealed.pairs[p]) {
+        promises.is_crossed(sealed, outages.decisions, outages.micros, inside)
+      }
+    } by {
+      cut_to_numbers(sealed, pool, outages, p, inside)
+    }
+  }
+
+  if promises.keeps_path(sealed, outages.decisions, outages.micros, sealed.pairs[p]) {
+    prove every sides: List<Size> {
+      if every i, link in pool.workload.links {
+        safety.may_be_down(pool.workload, outages.timetable, outages.minute, i)
+          or same_side(sides, link)
+      } {
+        same_side(sides, pool.workload.pairs[p])
+      }
+    } by {
+      cut_to_names(sealed, pool, outages, p, sides)
+    }
+  }
+}
+
+proof fn safety_is_alike(sealed: Unsealed, pool: Pool, outages: Outages) {
+  require sealed.is_pooled(pool) and promises.plans_fit(sealed)
+  require sealed.follows(outages.decisions, pool.sources, outages.timetable)
+  require is_in_minute(outages.micros, outages.minute, sealed.week)
+  claim promises.is_safe_at(sealed, outages.decisions, outages.micros)
+    == safety.is_safe_at(pool.workload, outages.timetable, outages.minute)
+
+  no_work = Outages { timetable: [], minute: 0, decisions: [], micros: 0 }
+  prove sealed.are_alike(pool, no_work)
+  prove every p, pair in sealed.pairs {
+    promises.has_path(sealed, pair) == safety.has_path(pool.workload, pool.workload.pairs[p])
+  } by {
+    paths_are_alike(sealed, pool, no_work, p)
+    prove safety.has_path(pool.workload, pool.workload.pairs[p])
+      == safety.keeps_path(pool.workload, [], 0, pool.workload.pairs[p])
+  }
+
+  prove every i in 0..pool.workload.links.size { sealed.is_alike_at(pool, outages, i) } by {
+    link_is_alike(sealed, pool, outages, i)
+  }
+
+  prove every p, pair in sealed.pairs {
+    promises.keeps_path(sealed, outages.decisions, outages.micros, pair)
+      == safety.keeps_path(pool.workload, outages.timetable, outages.minute, pool.workload.pairs[p])
+  } by {
+    paths_are_alike(sealed, pool, outages, p)
+  }
+}
+
+proof fn decisions_are_safe(
+  sealed: Unsealed,
+  pool: Pool,
+  timetable: [Minutes?],
+  decisions: [List<Decision>],
+) {
+  require sealed.is_pooled(pool) and promises.plans_fit(sealed)
+  require sealed.follows(decisions, pool.sources, timetable)
+  require safety.is_safe(pool.workload, timetable)
+  claim promises.is_safe(sealed, decisions)
+
+  prove every micros: Int { promises.is_safe_at(sealed, decisions, micros) } by {
+    minute = (micros - sealed.week.starts_at.micros()).floor_div(micros_per_minute)
+    prove safety.is_safe_at(pool.workload, timetable, minute)
+    safety_is_alike(sealed, pool, Outages { timetable, minute, decisions, micros })
+  }
+}
