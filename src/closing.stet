@@ -9,7 +9,10 @@ import server/jobs
 import server/private_rows { Private }
 import server/saved_state { Tx }
 import ./access
-import ./state { Closing, database, Decisions, State }
+import ./decision { Decision }
+import ./pool { Entry, Unsealed }
+import ./promises
+import ./state { Closing, database, Decisions, Sealed, State }
 import ./week { WeekId }
 
 data Checks {}  // A job's value is the week's id.
@@ -59,31 +62,66 @@ fn draw_turns(state: State, id: WeekId, seed: Int) -> List<Text> {
   turns
 }
 
-// Returns each carrier's id and decisions.
-fn check(job: jobs.Job<Text>) -> List<(Text, Decisions)> {
-  unsealed = access.unseal(database.state(), week_id(job.value))
-  decided = cores.compute(() => unsealed.decide()) else fail error.stopped("the check was stopped")
-  List.filled_by(
-    decided.size,
-    i => (unsealed.entries[i].carrier_id, Decisions { jobs: decided[i] }),
-  )
+// A week's decisions, and what they were made from.
+type Verdict { sealed: Unsealed, decisions: List<List<Decision>> }
+  claim @decisions.size == @sealed.entries.size
+  claim if promises.plans_fit(@sealed) { promises.are_kept(@sealed, @decisions) }
+
+fn check(job: jobs.Job<Text>) -> Verdict {
+  sealed = access.unseal(database.state(), week_id(job.value))
+  decisions = cores.compute(() => sealed.decide()) else fail error.stopped("the check was stopped")
+  Verdict { sealed, decisions }
 }
 
-fn publish(edit state: State, edit _tx: Tx, value: Text, decided: List<(Text, Decisions)>) {
+fn publish(edit state: State, edit _tx: Tx, value: Text, verdict: Verdict) {
   id = week_id(value)
   var week = state.weeks.get(id) else panic("a closed week stays")
   if week.stage is not :checking { panic("a week is checked once") }
 
+  // The check ran outside this change, so this is what ties its verdict to the stored plans.
+  if not is_stored(state, id, verdict.sealed) { panic("a verdict is about its week as it closed") }
+
   week.stage = :decided
   state.weeks.put(id, week)
-  spec earlier = state.decisions
-  for (carrier, decisions) in decided {
-    invariant every key: (WeekId, Text) {
-      identical(state.decisions.row(key), earlier.row(key))
-        or (earlier.row(key) is none and key.0 == id and state.decisions.row(key)?.owner == key.1)
+  save_decisions(edit state, id, verdict)
+}
+
+fn is_stored(state: State, id: WeekId, sealed: Unsealed) -> Bool {
+  claim if result { state.holds_plans(id, sealed) }
+
+  turns = sealed.entries.map(entry => entry.carrier_id)
+  state.weeks.get(id) == sealed.week
+    and state.closings.get(id) == Closing { turns, pairs: sealed.pairs }
+    and sealed.entries.all(entry => {
+      Entry { carrier_id, carrier, plan } = entry
+      state.plans.get((id, carrier_id)) == Private(carrier_id, Sealed { carrier, plan })
+    })
+}
+
+fn save_decisions(edit state: State, id: WeekId, verdict: Verdict) {
+  claim identical(state, State { ..old state, decisions: state.decisions })
+  claim state.holds_decisions(id, verdict.sealed, verdict.decisions)
+  claim only_added(old state, state, id, verdict.sealed)
+
+  for e, entry in verdict.sealed.entries {
+    invariant identical(state, State { ..old state, decisions: state.decisions })
+    invariant only_added(old state, state, id, verdict.sealed)
+    invariant every done in 0..e {
+      state.told(id, verdict.sealed.entries[done].carrier_id)?.jobs == verdict.decisions[done]
     }
 
-    state.decisions.insert((id, carrier), Private(carrier, decisions))
+    stored = Private(entry.carrier_id, Decisions { jobs: verdict.decisions[e] })
+    state.decisions.insert((id, entry.carrier_id), stored)
+  }
+}
+
+spec fn only_added(before: State, after: State, id: WeekId, sealed: Unsealed) -> Bool {
+  every key: (WeekId, Text) {
+    identical(after.decisions.row(key), before.decisions.row(key))
+      or (before.decisions.row(key) is none
+        and key.0 == id
+        and after.decisions.row(key)?.owner == key.1
+        and any entry in sealed.entries { entry.carrier_id == key.1 })
   }
 }
 

@@ -1,7 +1,9 @@
 import json
 import time
 import server/scenarios { day, kill, move_clock, start, wait }
-import ./plan { Job }
+import ./plan { Job, Link, Plan }
+import ./state { Pair }
+import ./week { Week }
 import ./scenes {
   decisions_path, job, line_plan, new_carrier, plan_path, set_up_center, until_decided, with_server,
 }
@@ -158,4 +160,24 @@ test "the lot doesn't always favor the same carrier" {
     )
     expect 0 < wins < 16
   })
+}
+
+test "a verdict is only taken for the plans and pairs that were fixed at closing" {
+  id = WeekId { year: 1970, month: 1, day: 1 }
+  week = Week { starts_at: Moment.epoch(), closes_at: Moment.epoch(), stage: :checking }
+  pairs: List<Pair> = [Pair { customer: "bank", a: "leeds", b: "york" }]
+  plan = Plan { links: [], jobs: [] }
+  var state = State {}
+  state.weeks.put(id, week)
+  state.closings.put(id, Closing { turns: ["ann"], pairs })
+  state.plans.put((id, "ann"), Private("ann", Sealed { carrier: "ann", plan }))
+
+  sealed = access.unseal(state, id)
+  expect is_stored(state, id, sealed)
+  expect not is_stored(state, id, Unsealed { ..sealed, pairs: [] })
+  expect not is_stored(state, id, Unsealed { ..sealed, entries: [] })
+
+  var with_backup = copy sealed
+  with_backup.entries[0].plan.links = [Link { id: "line", a: "leeds", b: "york" }]
+  expect not is_stored(state, id, with_backup)
 }

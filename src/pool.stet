@@ -55,7 +55,7 @@ pub fn Unsealed.job(self, source: Source) -> read Job {
 // Returns the decisions for each entry, in the order of its plan's jobs.
 pub fn Unsealed.decide(self) -> List<List<Decision>> {
   claim promises.answers_all(self, result)
-  claim if promises.plans_fit(self) { promises.is_safe(self, result) }
+  claim if promises.plans_fit(self) { promises.are_kept(self, result) }
 
   pool = @pool()
   Pool { workload, sources, .. } = pool

@@ -6,6 +6,11 @@ import ./plan { Job, Link, Plan }
 import ./pool { Place, Unsealed }
 import ./state { Pair }
 
+pub spec fn are_kept(sealed: Unsealed, decisions: [List<Decision>]) -> Bool {
+  opaque
+  answers_all(sealed, decisions) and is_safe(sealed, decisions)
+}
+
 // Each carrier has a list of decisions that answers its own plan.
 pub spec fn answers_all(sealed: Unsealed, decisions: [List<Decision>]) -> Bool {
   decisions.size == sealed.entries.size

@@ -8,6 +8,8 @@ import server/store
 import ./decision { Decision }
 import ./names { Name }
 import ./plan { Plan }
+import ./pool { Unsealed }
+import ./promises
 import ./week { Week, WeekId }
 
 // The role of the operations center. Every other member is a carrier.
@@ -225,9 +227,7 @@ pub State is saved_state.Stored {
     proved require kept_decisions_are_final
 
     if not tx.skips_proof {
-      proved require if before.weeks_are_apart() { after.weeks_are_apart() }
-      proved require if before.plans_fit() { after.plans_fit() }
-      proved require if before.closings_are_whole() { after.closings_are_whole() }
+      proved require if before.is_valid() { after.is_valid() }
     }
   }
 }

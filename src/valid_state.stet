@@ -3,7 +3,11 @@
 part of state
 
 pub spec fn State.is_valid(self) -> Bool {
-  @weeks_are_apart() and @plans_fit() and @closings_are_whole()
+  @weeks_are_apart()
+    and @plans_fit()
+    and @closings_are_whole()
+    and @decisions_have_plans()
+    and @promises_are_kept()
 }
 
 pub proof fn new_state_is_valid() { claim State {}.is_valid() }
@@ -43,8 +47,60 @@ pub spec fn State.has_one_turn_each(self, id: WeekId, turns: [Text]) -> Bool {
   }
 }
 
-// The plan that's stored under a week and a carrier. Only proofs can call this.
+spec fn State.decisions_have_plans(self) -> Bool {
+  every key: (WeekId, Text) {
+    if @decisions.row(key) is not none {
+      @weeks.row(key.0)?.stage == :decided and @plans.row(key) is not none
+    }
+  }
+}
+
+spec fn State.promises_are_kept(self) -> Bool {
+  every id: WeekId {
+    if @weeks.row(id)?.stage == :decided { @keeps_promises(id) }
+  }
+}
+
+// Whether the week's saved decisions keep their promises to its saved plans and pairs.
+pub spec fn State.keeps_promises(self, id: WeekId) -> Bool {
+  any sealed: Unsealed {
+    any decisions: List<List<Decision>> {
+      @holds_plans(id, sealed)
+        and @holds_decisions(id, sealed, decisions)
+        and promises.are_kept(sealed, decisions)
+    }
+  }
+}
+
+// Whether `sealed` has the week's start, its pairs, and the plan of each carrier that has a turn.
+pub spec fn State.holds_plans(self, id: WeekId, sealed: Unsealed) -> Bool {
+  @weeks.row(id)?.starts_at == sealed.week.starts_at
+    and @closings.row(id) is some(closing)
+    and closing.pairs == sealed.pairs
+    and closing.turns.size == sealed.entries.size
+    and every e, entry in sealed.entries {
+      closing.turns[e] == entry.carrier_id and @sealed(id, entry.carrier_id)?.plan == entry.plan
+    }
+}
+
+// Whether each entry's decisions are saved under its carrier.
+pub spec fn State.holds_decisions(
+  self,
+  id: WeekId,
+  sealed: Unsealed,
+  decisions: [List<Decision>],
+) -> Bool {
+  decisions.size == sealed.entries.size
+    and every e, entry in sealed.entries { @told(id, entry.carrier_id)?.jobs == decisions[e] }
+}
+
+// The plan that's stored under a week and a carrier. Only proofs can call this, or the next.
 pub spec fn State.sealed(self, id: WeekId, carrier: Text) -> Sealed? {
   stored = try @plans.row((id, carrier))
+  stored.read(private_rows.read_as(carrier))
+}
+
+pub spec fn State.told(self, id: WeekId, carrier: Text) -> Decisions? {
+  stored = try @decisions.row((id, carrier))
   stored.read(private_rows.read_as(carrier))
 }
