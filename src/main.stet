@@ -14,6 +14,7 @@ import ./access
 import ./accounts
 import ./carriers
 import ./closing
+import ./harms
 import ./pairs
 import ./reports
 import ./results

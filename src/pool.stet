@@ -38,8 +38,14 @@ pub fn Unsealed.pool(self) -> Pool {
   prove every i, source in link_sources { @has_ends(source, links[i], link_places) }
   prove @has_links(links, link_sources, places)
   link_numbers = @links_by_id(link_sources)
+  prove every e, entry in @entries {
+    every index, link in entry.plan.links { link_numbers[e].has(link.id) }
+  } by {
+    prove link_sources.has(Source { entry: e, index })
+  }
+
   sources = @in_turns()
-  jobs = sources.map(source => work_for(@job(source), @week, link_numbers[source.entry]))
+  jobs = sources.map(source => @work_for(source, link_numbers[source.entry]))
   prove every j, source in sources { @has_work(source, jobs[j], link_sources) }
   Pool {
     workload: Workload { node_count: places.size, links, pairs, jobs },
@@ -210,21 +216,32 @@ fn Unsealed.links_by_id(self, sources: [Source]) -> List<Map<Text, Size>> {
     }
   }
 
+  claim every source in sources {
+    @has_link(source) and result[source.entry].has(@link(source).id)
+  }
+
   var by_id = List.filled(@entries.size, Map<Text, Size>())
   for i, source in sources { by_id[source.entry][@link(source).id] = i }
   by_id
 }
 
-fn work_for(job: Job, week: Week, link_numbers: Map<Text, Size>) -> Work {
-  claim has_times_of(result, job, week) and result.links.size == job.links.size
-  claim every n, id in job.links { link_numbers.get(id) == result.links[n] }
+// This panics only for a plan that doesn't fit its week, and no stored plan is like that.
+fn Unsealed.work_for(self, source: Source, link_numbers: Map<Text, Size>) -> Work {
+  proved require @has_job(source)
+  proved require every link in @entries[source.entry].plan.links { link_numbers.has(link.id) }
+  claim before unfit(_) { not promises.plans_fit(self) }
+  claim has_times_of(result, @job(source), @week) and result.links.size == @job(source).links.size
+  claim every n, id in @job(source).links { link_numbers.get(id) == result.links[n] }
 
+  job = @job(source)
   Work {
-    links: job.links.map(id => link_numbers.get(id) else panic("a sealed job's links exist")),
+    links: job.links.map(id => link_numbers.get(id) else unfit("a sealed job's links exist")),
     duration: job.minutes,
     overrun: job.overrun_minutes,
     starts: job.offered_times().map(time => {
-      week.minute_of(time) else panic("a sealed job's times are in its week")
+      @week.minute_of(time) else unfit("a sealed job's times are in its week")
     }),
   }
 }
+
+fn unfit(assumed: Literal) -> never { panic(assumed) }
