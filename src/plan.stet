@@ -57,7 +57,7 @@ pub spec fn Job.offers(self) -> [Moment] { [@starts_at] + @alternatives }
 pub spec fn Job.outage_micros(self) -> Int { (@minutes + @overrun_minutes) * micros_per_minute }
 
 // Sites may be added later, so this is only asked of a plan as it's sealed.
-spec fn Plan.has_clear_ends(self, is_site: fn(Name) -> Bool) -> Bool {
+pub spec fn Plan.has_clear_ends(self, is_site: fn(Name) -> Bool) -> Bool {
   @has_clear_junctions(is_site) and every link in @links { @knows_ends(link, is_site) }
 }
 

@@ -22,7 +22,20 @@ pub data DecisionView is Json {
 
 pub data DecisionList is Json { decisions: List<DecisionView> }
 
+// A held job has a reason and no time, and any other has just the time that was decided.
+spec fn shows(shown: DecisionView, decision: Decision) -> Bool {
+  shown.job == decision.job and match decision.outcome {
+    :approved(start) =>
+      shown.status == "approved" and shown.starts_at == start and shown.reason is none
+    :moved(start) => shown.status == "moved" and shown.starts_at == start and shown.reason is none
+    :held(reason) =>
+      shown.status == "held" and shown.starts_at is none and shown.reason == reason.name
+  }
+}
+
 pub fn view(decision: Decision) -> DecisionView {
+  claim shows(result, decision)
+
   job = decision.job
   match decision.outcome {
     :approved(starts_at) => DecisionView { job, status: "approved", starts_at }
@@ -42,7 +55,18 @@ table explain(reason: Reason) -> Str {
 }
 
 fn show(caller: SignedIn<Text>, week: WeekId) -> DecisionList {
-  state = database.state()
+  decisions_for(database.state(), caller, week)
+}
+
+pub fn decisions_for(state: State, caller: SignedIn<Text>, week: WeekId) -> DecisionList {
+  claim if state.weeks.row(week)?.stage == :decided and state.told(week, caller.id) is some(told) {
+    succeeds
+      and result.decisions.size == told.jobs.size
+      and every k, decision in told.jobs { shows(result.decisions[k], decision) }
+  } else {
+    fails
+  }
+
   state.expect_decided(week)
   DecisionList { decisions: error.found(access.own_decisions(state, caller, week)).jobs.map(view) }
 }
