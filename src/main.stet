@@ -16,6 +16,7 @@ import ./carriers
 import ./closing
 import ./harms
 import ./pairs
+import ./privacy
 import ./reports
 import ./results
 import ./sealing

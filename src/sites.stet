@@ -3,18 +3,20 @@ import json { Json }
 import server/http { Request, Response, SignedIn, Staff }
 import server/verbs { Verbs }
 import ./names { Name }
-import ./state { database, Site }
+import ./state { database, Site, State }
 
 pub fn add_routes(edit router: http.Router<Text>) {
   router.read("GET /sites", list)
   router.with(http.Options { max_body: 1 << 20 }, group => group.write("POST /sites", add))
 }
 
-data Sites is Json { sites: List<Name> }
+pub data Sites is Json { sites: List<Name> }
 
 fn list(_: SignedIn<Text>, request: Request) -> Sites {
-  database.read(request, state => Sites { sites: state.sites.all().keys() })
+  database.read(request, state => all_in(state))
 }
+
+pub fn all_in(state: State) -> Sites { Sites { sites: state.sites.all().keys() } }
 
 // A site that's already listed is left as it is.
 fn add(center: Staff<Text>, request: Request, new: Sites) -> Response {

@@ -4,7 +4,7 @@ import json { Json }
 import time
 import server/http { Created, Reply, Request, Response, SignedIn, Staff }
 import server/verbs { Verbs }
-import ./state { database }
+import ./state { database, State }
 import ./week { Stage, Week, WeekId }
 
 pub fn add_routes(edit router: http.Router<Text>) {
@@ -14,7 +14,7 @@ pub fn add_routes(edit router: http.Router<Text>) {
   router.write("DELETE /weeks/:week", cancel)
 }
 
-data WeekView is Json {
+pub data WeekView is Json {
   id: WeekId,
   starts_at: Moment,
   ends_at: Moment,
@@ -27,20 +27,22 @@ fn view(id: WeekId, week: Week) -> WeekView {
   WeekView { id, starts_at, ends_at: week.ends_at(), closes_at, stage }
 }
 
-data WeekList is Json { weeks: List<WeekView>, next: Text? }
+pub data WeekList is Json { weeks: List<WeekView>, next: Text? }
 data Wanted is http.Query { from: Text = "" }
 
-// The latest week is first.
 fn list(_: SignedIn<Text>, request: Request, wanted: Wanted) -> WeekList {
-  database.read(request, state => {
-    page = state.weeks.all().reversed().page(wanted.from, 50, (id, week) => view(id, week))
-    WeekList { weeks: page.items, next: page.next }
-  })
+  database.read(request, state => page_of(state, wanted.from))
 }
 
-fn show(_: SignedIn<Text>, week: WeekId) -> WeekView {
-  view(week, error.found(database.state().weeks.get(week)))
+// The latest week is first.
+pub fn page_of(state: State, from: Str) -> WeekList {
+  page = state.weeks.all().reversed().page(from, 50, (id, week) => view(id, week))
+  WeekList { weeks: page.items, next: page.next }
 }
+
+fn show(_: SignedIn<Text>, week: WeekId) -> WeekView { one_of(database.state(), week) }
+
+pub fn one_of(state: State, id: WeekId) -> WeekView { view(id, error.found(state.weeks.get(id))) }
 
 data NewWeek is Json { starts_at: Moment, closes_at: Moment }
 
