@@ -73,6 +73,8 @@ test "no sequence of requests breaks a rule" (seed: request_search.Seed) {
 }
 
 test "before closing, a carrier can't tell whether a rival has sealed a plan" {
+  // A carrier that has no plan gets other refusals than one that has.
+  bo_seals = each(false, true)
   two_worlds.run(with_server, worlds => {
     center = set_up_center()
     (ann, bo) = (new_carrier(center, "ann"), new_carrier(center, "bo"))
@@ -82,7 +84,10 @@ test "before closing, a carrier can't tell whether a rival has sealed a plan" {
       () => ann.put(plan_path, line_plan("ann", [job("splice", "09T01:00")])),
     )
 
-    _ = bo.put(plan_path, line_plan("bo", [job("swap", "09T01:00")]))
+    expect bo.get(plan_path).status() == 404 and bo.delete(plan_path).status() == 404
+    if bo_seals {
+      _ = bo.put(plan_path, line_plan("bo", [job("swap", "09T01:00")]))
+    }
   })
 }
 
