@@ -3,8 +3,11 @@
 // To search a span of time, it takes down the links of all the jobs that touch the span. If every
 // pair survives that, the whole span is safe. Otherwise it merges the nodes that are still joined,
 // which usually leaves a tiny graph, and searches each half of the span in that.
-import ./network { components, Ends }
-import ./workload { Minutes, Workload }
+part clashes_proof
+
+import ./network { components, Ends, same_side }
+import ./safety
+import ./workload { Minutes, Work, Workload }
 
 // No job starts or ends between `from` and `to`. `jobs` are enough to cut the pair off, and they're
 // the ones on the cut that's nearest to its first site.
@@ -23,6 +26,7 @@ data Graph {
   link_ids: List<Size> = [],
   pairs: List<Ends> = [],
   pair_ids: List<Size> = [],
+  nodes: ProofOnly<List<Size>> = proof_only([]),  // what each of the workload's was merged into
 }
 
 pub type Finder {
@@ -31,18 +35,36 @@ pub type Finder {
   jobs_by_link: List<List<Size>>,
   graph: Graph,  // It has only the links that some job takes down.
 }
+  claim @graph.stands_for(@workload) and lists_users(@jobs_by_link, @workload)
 
 pub fn Finder.new(take workload: Workload) -> Finder {
+  claim result.workload == old workload
+
   Workload { node_count, links, pairs, jobs } = workload
   var jobs_by_link = List.filled(links.size, List<Size>())
   for j, job in jobs {
-    for link in job.links { jobs_by_link[link].push(j) }
+    invariant lists_users(jobs_by_link, workload)
+
+    for link in job.links {
+      invariant lists_users(jobs_by_link, workload)
+
+      jobs_by_link[link].push(j)
+    }
   }
 
   usual = components(node_count, links, List.filled(links.size, false))
   var whole = Graph { node_count, links, link_ids: List<Size>.filled_by(links.size, i => i) }
+  whole.nodes = proof_only(range_list(0, node_count).map(node => Size(node)))
+  prove every pair in pairs {
+    if usual[pair.a] == usual[pair.b] { safety.has_path(workload, pair) }
+  }
+
+  prove every i in 0..links.size { whole.link_ids[i] == i and whole.link_ids.has(i) }
   var unprotected = List<Size>()
   for id, pair in pairs {
+    invariant are_merged(whole.pairs, whole.pair_ids, pairs, whole.nodes)
+    invariant every kept in whole.pair_ids { safety.has_path(workload, pairs[kept]) }
+
     if usual[pair.a] == usual[pair.b] {
       whole.pairs.push(pair)
       whole.pair_ids.push(id)
@@ -51,15 +73,26 @@ pub fn Finder.new(take workload: Workload) -> Finder {
     }
   }
 
+  prove whole.stands_for(workload)
   graph = whole.merged(jobs_by_link.map(on_link => not on_link.is_empty()))
   Finder { workload, unprotected, jobs_by_link, graph }
 }
 
 pub fn Finder.find(self, timetable: [Minutes?], search: Search) -> Found {
+  require search.from >= 0
+  claim every clash in result.clashes { is_real(clash, @workload, timetable) }
+
   if search.from >= search.to { return Found {} }
 
   var spans = List<Span>(), bounds: List<Int> = [search.from, search.to]
   for j, job in @workload.jobs {
+    invariant spans.size == j
+      and every done, span in spans { is_span(span, @workload.jobs[done], timetable.get(done)) }
+    invariant every bound in bounds { search.from <= bound <= search.to }
+    invariant every span in spans {
+      if search.from < span.from < search.to { bounds.has(span.from) }
+    }
+
     span = if timetable[j] is some(start) { Span { from: start, to: job.end(start) } } else { idle }
     spans.push(span)
     if search.from < span.from < search.to { bounds.push(span.from) }
@@ -68,8 +101,14 @@ pub fn Finder.find(self, timetable: [Minutes?], search: Search) -> Found {
 
   bounds.sort()
   bounds.dedup()
+  prove bounds.is_sorted()
+  prove every bound in bounds { search.from <= bound <= search.to }
+  prove every span in spans {
+    if search.from < span.from < search.to { bounds.has(span.from) }
+  }
+
   var found = Found { steps: spans.size }
-  @collect(@graph, spans, bounds, search, edit found)
+  @collect(@graph, proof_only(timetable), spans, bounds, search, edit found)
   found
 }
 
@@ -89,11 +128,16 @@ fn Span.overlaps(self, other: Span) -> Bool { @from < other.to and other.from < 
 fn Finder.collect(
   self,
   graph: Graph,
+  timetable: ProofOnly<List<Minutes?>>,
   spans: [Span],
   bounds: [Int],
   search: Search,
   edit found: Found,
 ) {
+  proved require graph.stands_for(@workload) and are_spans(spans, @workload, timetable)
+  proved require are_stretches(bounds, spans)
+  proved require every clash in found.clashes { is_real(clash, @workload, timetable) }
+  claim every clash in found.clashes { is_real(clash, @workload, timetable) }
   decreases bounds.size
 
   if found.clashes.size >= search.limit { return }
@@ -108,12 +152,24 @@ fn Finder.collect(
     middle = bounds.size / 2
 
     // allow(deep-input): Each call has half of the stretches.
-    @collect(left, spans, bounds[..middle + 1], search, edit found)
-    @collect(left, spans, bounds[middle..], search, edit found)
+    @collect(left, timetable, spans, bounds[..middle + 1], search, edit found)
+    @collect(left, timetable, spans, bounds[middle..], search, edit found)
     return
   }
 
+  prove every span_of_job in spans {
+    if span_of_job.overlaps(span) { span_of_job.from <= span.from }
+  }
+
+  prove every g, link in graph.link_ids {
+    if is_down[g] { safety.may_be_down(@workload, timetable, span.from, link) }
+  }
+
+  prove every link in left.link_ids { safety.may_be_down(@workload, timetable, span.from, link) }
   for i, pair in left.pair_ids {
+    invariant every clash in found.clashes { is_real(clash, @workload, timetable) }
+
+    proof apart_is_cut_off(left, @workload, timetable, span.from, i)
     if found.clashes.size >= search.limit { return }
     if span.from == search.from and pair < search.first_pair { continue }
 
@@ -128,22 +184,48 @@ fn Finder.collect(
 // Merges the nodes that working links join, and keeps only the links and pairs that are still
 // apart.
 fn Graph.merged(self, is_down: [Bool]) -> Graph {
+  claim every workload: Workload {
+    if @stands_for(workload) { result.stands_for(workload) }
+  }
+
+  claim every pair in result.pairs { pair.a != pair.b }
+  claim if not result.pairs.is_empty() { not @pairs.is_empty() }
+  claim every id in result.link_ids {
+    any g, link in @link_ids { link == id and is_down.get(g) == true }
+  }
+
   labels = components(@node_count, @links, is_down)
   if @pairs.all(pair => labels[pair.a] == labels[pair.b]) { return Graph {} }
 
   // A label is the lowest node that has it, so that node gets its new number first.
   var graph = Graph {}, numbers = List<Size>()
   for node, label in labels {
+    invariant numbers.size == node and every done in 0..node {
+      labels[done] <= done and numbers[done] == numbers[labels[done]]
+    }
+
     numbers.push(if label == node { graph.node_count } else { numbers[label] })
     if label == node { graph.node_count += 1 }
   }
 
+  graph.nodes = proof_only(@nodes.map(node => numbers.get(node) else 0))
   (graph.links, graph.link_ids) = still_apart(@links, @link_ids, numbers)
   (graph.pairs, graph.pair_ids) = still_apart(@pairs, @pair_ids, numbers)
   graph
 }
 
 fn still_apart(all: [Ends], ids: [Size], numbers: [Size]) -> (List<Ends>, List<Size>) {
+  claim result.0.size == result.1.size
+  claim every k, ends in result.0 {
+    ends.a != ends.b and any i, was in all {
+      ids.get(i) == result.1[k] and is_renumbered(ends, was, numbers)
+    }
+  }
+
+  claim every i, ends in all {
+    same_side(numbers, ends) or (ids.get(i) is some(id) and result.1.has(id))
+  }
+
   var kept = List<Ends>(), kept_ids = List<Size>()
   for i, ends in all {
     if numbers[ends.a] == numbers[ends.b] { continue }

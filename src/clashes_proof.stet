@@ -1,0 +1,76 @@
+// Why each clash that's found is real. That none is missed isn't proved, since safety.stet checks
+// each timetable by itself.
+part of clashes
+
+// The pair has a path, and loses it in the clash's first minute.
+pub spec fn is_real(clash: Clash, workload: Workload, timetable: [Minutes?]) -> Bool {
+  workload.pairs.get(clash.pair) is some(pair)
+    and safety.has_path(workload, pair)
+    and not safety.keeps_path(workload, timetable, clash.from, pair)
+}
+
+// Whether the graph is the network with some nodes merged, and some of its pairs that have a path.
+spec fn Graph.stands_for(self, workload: Workload) -> Bool {
+  @pairs.is_empty()
+    or (@nodes.size == workload.node_count <= Size.max_items()
+      and are_merged(@links, @link_ids, workload.links, @nodes)
+      and are_merged(@pairs, @pair_ids, workload.pairs, @nodes)
+      and (every i, link in workload.links { @link_ids.has(i) or @nodes[link.a] == @nodes[link.b] })
+      and every id in @pair_ids { safety.has_path(workload, workload.pairs[id]) })
+}
+
+spec fn are_merged(merged: [Ends], ids: [Size], all: [Ends], nodes: [Size]) -> Bool {
+  merged.size == ids.size and every i, id in ids {
+    all.get(id) is some(ends) and is_renumbered(merged[i], ends, nodes)
+  }
+}
+
+spec fn is_renumbered(now: Ends, was: Ends, numbers: [Size]) -> Bool {
+  numbers.get(was.a) == now.a and numbers.get(was.b) == now.b
+}
+
+spec fn lists_users(jobs_by_link: [List<Size>], workload: Workload) -> Bool {
+  every link, jobs in jobs_by_link {
+    every j in jobs { workload.jobs.get(j) is some(job) and job.links.has(link) }
+  }
+}
+
+spec fn are_spans(spans: [Span], workload: Workload, timetable: [Minutes?]) -> Bool {
+  spans.size == workload.jobs.size
+    and every j, span in spans { is_span(span, workload.jobs[j], timetable.get(j)) }
+}
+
+spec fn is_span(span: Span, job: Work, given: Minutes??) -> Bool {
+  if given is some(some(start)) {
+    span.from == start and span.to == start + job.duration + job.overrun
+  } else {
+    span == idle
+  }
+}
+
+// No job starts between one bound and the next.
+spec fn are_stretches(bounds: [Int], spans: [Span]) -> Bool {
+  (every bound in bounds { bound >= 0 }) and every i in 1..bounds.size {
+    every span in spans { not (bounds[i - 1] < span.from < bounds[i]) }
+  }
+}
+
+// If all of the graph's links are down, then each of its pairs whose ends are apart is cut off.
+proof fn apart_is_cut_off(
+  graph: Graph,
+  workload: Workload,
+  timetable: [Minutes?],
+  minute: Int,
+  p: Int,
+) {
+  require graph.stands_for(workload) and 0 <= p < graph.pairs.size
+  require graph.pairs[p].a != graph.pairs[p].b
+  require every link in graph.link_ids { safety.may_be_down(workload, timetable, minute, link) }
+  claim not safety.keeps_path(workload, timetable, minute, workload.pairs[graph.pair_ids[p]])
+
+  sides: List<Size> = graph.nodes
+  prove not same_side(sides, workload.pairs[graph.pair_ids[p]])
+  prove every i, link in workload.links {
+    safety.may_be_down(workload, timetable, minute, i) or same_side(sides, link)
+  }
+}
