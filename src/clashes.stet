@@ -81,6 +81,7 @@ pub fn Finder.new(take workload: Workload) -> Finder {
 pub fn Finder.find(self, timetable: [Minutes?], search: Search) -> Found {
   require search.from >= 0
   claim every clash in result.clashes { is_real(clash, @workload, timetable) }
+  claim if search.from >= search.to { result.clashes.is_empty() }
 
   if search.from >= search.to { return Found {} }
 
@@ -114,7 +115,13 @@ pub fn Finder.find(self, timetable: [Minutes?], search: Search) -> Found {
 
 // Whether the job cuts a pair off by itself, in which case no time is safe for it.
 pub fn Finder.cuts_alone(self, job: Size) -> Bool {
-  not @graph.merged(@graph.link_ids.map(link => @jobs_by_link[link].has(job))).pairs.is_empty()
+  claim if result and @workload.takes_time(job) { safety.is_hopeless(@workload, job) }
+
+  left = @graph.merged(@graph.link_ids.map(link => @jobs_by_link[link].has(job)))
+  if left.pairs.is_empty() { return false }
+
+  proof alone_is_hopeless(left, @workload, job)
+  true
 }
 
 data Span { from: Int, to: Int }

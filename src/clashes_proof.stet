@@ -74,3 +74,19 @@ proof fn apart_is_cut_off(
     safety.may_be_down(workload, timetable, minute, i) or same_side(sides, link)
   }
 }
+
+// Whenever such a job starts, all of the graph's links go down.
+proof fn alone_is_hopeless(graph: Graph, workload: Workload, j: Size) {
+  require graph.stands_for(workload) and graph.pairs.first() is some(pair) and pair.a != pair.b
+  require every link in graph.link_ids { workload.jobs.get(j) is some(job) and job.links.has(link) }
+  claim if workload.takes_time(j) { safety.is_hopeless(workload, j) }
+
+  if not workload.takes_time(j) { return }
+  prove every timetable: List<Minutes?> {
+    if timetable.get(j) is some(some(start)) { not safety.is_safe_at(workload, timetable, start) }
+  } by {
+    if timetable.get(j) is some(some(start)) {
+      apart_is_cut_off(graph, workload, timetable, start, 0)
+    }
+  }
+}

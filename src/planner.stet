@@ -8,10 +8,15 @@ import ./workload { Minutes, Workload }
 pub data Schedule { timetable: List<Minutes?>, cuts_alone: List<Bool> }
 
 pub fn schedule(workload: Workload) -> Schedule {
-  claim result.timetable.size == workload.jobs.size
+  claim result.timetable.size == workload.jobs.size and result.cuts_alone.size == workload.jobs.size
   claim safety.is_safe(workload, result.timetable)
   claim every j, job in workload.jobs {
     if result.timetable[j] is some(start) { job.starts.has(start) }
+  }
+
+  claim every j in 0..workload.jobs.size { safety.has_best_time(workload, result.timetable, j) }
+  claim every j, cuts_alone in result.cuts_alone {
+    if cuts_alone { safety.is_hopeless(workload, j) }
   }
 
   proposed = propose(Finder(workload))
@@ -35,6 +40,15 @@ const max_tries_per_job = 10_000
 type Draft { finder: Finder, timetable: List<Minutes?>, steps: Int = 0 }
 
 fn propose(take finder: Finder) -> Schedule {
+  claim result.cuts_alone.size == (old finder).workload.jobs.size
+  claim every j, is_hopeless in result.cuts_alone {
+    if is_hopeless {
+      safety.is_hopeless((old finder).workload, j)
+    } else {
+      safety.has_best_time((old finder).workload, result.timetable, j)
+    }
+  }
+
   job_count = finder.workload.jobs.size
   var draft = Draft { finder, timetable: List<Minutes?>.filled(job_count, none) }
   var cuts_alone = List.filled(job_count, false)
@@ -69,6 +83,10 @@ fn Draft.starts(self, job: Size) -> [Minutes] { @finder.workload.jobs[job].start
 
 // Gives jobs better times until none can have one. That ends, since no job ever gets a worse one.
 fn Draft.settle(edit self, cuts_alone: [Bool]) {
+  claim every j, is_hopeless in cuts_alone {
+    is_hopeless or safety.has_best_time(@finder.workload, @timetable, j)
+  }
+
   var has_changed = true
   while has_changed {
     has_changed = false
@@ -80,6 +98,10 @@ fn Draft.settle(edit self, cuts_alone: [Bool]) {
 
 // Moves the job to the time that it likes best of those that are safe. Returns whether it moved.
 fn Draft.improve(edit self, job: Size) -> Bool {
+  claim if not result {
+    @timetable == old @timetable and safety.has_best_time(@finder.workload, @timetable, job)
+  }
+
   for start in copy @starts(job) {
     if @timetable[job] == some(start) { return false }
     if @try_start(job, start) { return true }
@@ -89,6 +111,13 @@ fn Draft.improve(edit self, job: Size) -> Bool {
 }
 
 fn Draft.try_start(edit self, job: Size, start: Minutes) -> Bool {
+  claim if not result {
+    @timetable == old @timetable
+      and job < @timetable.size
+      and @finder.workload.takes_time(job)
+      and not safety.is_safe(@finder.workload, @timetable.with_item_at(job, some(start)))
+  }
+
   was = replace(edit @timetable[job], start)
   if @first_clash(job) is none { return true }
   @timetable[job] = was
@@ -159,6 +188,10 @@ fn Draft.try_resolving(edit self, moves: Int, edit room: Rearranging) -> Bool {
 
 // The first clash while this job is under way.
 fn Draft.first_clash(edit self, job: Size) -> Clash? {
+  claim if result is not none {
+    @finder.workload.takes_time(job) and not safety.is_safe(@finder.workload, @timetable)
+  }
+
   from = try @timetable[job]
   to = @finder.workload.jobs[job].end(from)
   found = @finder.find(@timetable, Search { from, to, limit: 1 })

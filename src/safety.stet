@@ -40,6 +40,22 @@ pub spec fn may_be_down(workload: Workload, timetable: [Minutes?], minute: Int, 
   }
 }
 
+// Each time that the job likes better than its own would be unsafe, with the others where they are.
+// If it's held, that's every time that it offered.
+pub spec fn has_best_time(workload: Workload, timetable: [Minutes?], j: Size) -> Bool {
+  workload.jobs.get(j) is some(job) and j < timetable.size and every i, start in job.starts {
+    (any better in 0..i + 1 { timetable[j] == job.starts[better] })
+      or not is_safe(workload, timetable.with_item_at(j, some(start)))
+  }
+}
+
+// No timetable in which the job goes ahead is safe.
+pub spec fn is_hopeless(workload: Workload, j: Size) -> Bool {
+  every timetable: List<Minutes?> {
+    if timetable.get(j) is some(some(_)) { not is_safe(workload, timetable) }
+  }
+}
+
 pub fn passes(workload: Workload, timetable: [Minutes?]) -> Bool {
   proved require timetable.size == workload.jobs.size
   claim result == is_safe(workload, timetable)

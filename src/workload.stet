@@ -21,3 +21,7 @@ pub type Timetable = List<Minutes?>
 
 // The first minute in which the job's links are sure to be back.
 pub fn Work.end(self, start: Minutes) -> Int { start + @duration + @overrun }
+
+pub spec fn Workload.takes_time(self, j: Size) -> Bool {
+  @jobs.get(j) is some(job) and job.duration + job.overrun > 0
+}
