@@ -11,7 +11,7 @@ import ./promises
 import ./safety
 import ./state { Pair }
 import ./week { micros_per_minute, Week }
-import ./workload { Minutes, Work, Workload }
+import ./workload { Minutes, minutes_per_week, Work, Workload }
 
 pub data Entry { carrier_id: Text, carrier: Name, plan: Plan }
 
@@ -82,12 +82,22 @@ pub fn Unsealed.decide(self) -> List<List<Decision>> {
       )
     }
 
+    invariant every each, from in sources {
+      if decisions[from.entry][from.index].outcome == :held(:only_path) {
+        schedule.cuts_alone[each]
+      }
+    }
+
     decisions[source.entry][source.index].outcome =
       outcome_of(workload.jobs[j], @week, schedule.timetable[j], schedule.cuts_alone[j])
   }
 
   prove if promises.plans_fit(self) { promises.is_safe(self, decisions) } by {
     decisions_are_safe(self, pool, schedule.timetable, decisions)
+  }
+
+  prove if promises.plans_fit(self) { promises.are_needed(self, decisions) } by {
+    decisions_are_needed(self, pool, schedule, decisions)
   }
 
   decisions

@@ -332,3 +332,123 @@ proof fn decisions_are_safe(
     safety_is_alike(sealed, pool, Outages { timetable, minute, decisions, micros })
   }
 }
+
+// The converse, which carries "that time would be unsafe" over to the plans.
+proof fn timetable_is_safe(
+  sealed: Unsealed,
+  pool: Pool,
+  timetable: [Minutes?],
+  decisions: [List<Decision>],
+) {
+  require sealed.is_pooled(pool) and promises.plans_fit(sealed)
+  require sealed.follows(decisions, pool.sources, timetable)
+  require promises.is_safe(sealed, decisions)
+  claim safety.is_safe(pool.workload, timetable)
+
+  prove every minute: Int { safety.is_safe_at(pool.workload, timetable, minute) } by {
+    if 0 <= minute <= 3 * minutes_per_week {
+      micros = sealed.week.starts_at.micros() + minute * micros_per_minute
+      prove promises.is_safe_at(sealed, decisions, micros)
+      safety_is_alike(sealed, pool, Outages { timetable, minute, decisions, micros })
+    } else {
+      prove every link: Int {
+        not safety.may_be_down(pool.workload, timetable, minute, link)
+      }
+    }
+  }
+}
+
+proof fn time_is_best(
+  sealed: Unsealed,
+  pool: Pool,
+  timetable: [Minutes?],
+  decisions: [List<Decision>],
+  j: Size,
+) {
+  require sealed.is_pooled(pool) and promises.plans_fit(sealed)
+  require sealed.follows(decisions, pool.sources, timetable)
+  require j < pool.sources.size and safety.has_best_time(pool.workload, timetable, j)
+  claim promises.has_best_time(
+    sealed,
+    decisions,
+    pool.sources[j].entry,
+    pool.sources[j].index,
+    sealed.job(pool.sources[j]),
+  )
+
+  Source { entry: e, index: k } = pool.sources[j]
+  job = sealed.job(pool.sources[j])
+  work = pool.workload.jobs[j]
+  prove has_times_of(work, job, sealed.week)
+  prove every i, time in job.offers() {
+    if promises.is_safe(sealed, promises.with_time(decisions, e, k, job, time)) {
+      safety.is_safe(pool.workload, timetable.with_item_at(j, some(work.starts[i])))
+    }
+  } by {
+    changed = promises.with_time(decisions, e, k, job, time)
+    prove promises.answers_all(sealed, changed)
+    prove sealed.follows(changed, pool.sources, timetable.with_item_at(j, some(work.starts[i])))
+    timetable_is_safe(sealed, pool, timetable.with_item_at(j, some(work.starts[i])), changed)
+  }
+}
+
+proof fn job_is_hopeless(sealed: Unsealed, pool: Pool, j: Size) {
+  require sealed.is_pooled(pool) and promises.plans_fit(sealed)
+  require j < pool.sources.size and safety.is_hopeless(pool.workload, j)
+  claim promises.is_hopeless(sealed, pool.sources[j].entry, pool.sources[j].index)
+
+  Source { entry: e, index: k } = pool.sources[j]
+  prove every others: List<List<Decision>> {
+    if promises.answers_all(sealed, others) and promises.start_at(others, e, k) is not none {
+      not promises.is_safe(sealed, others)
+    }
+  } by {
+    timetable: List<Minutes?> = pool.sources.map(source => minute_at(others, source, sealed.week))
+    prove every each, source in pool.sources {
+      sealed.has_job(source)
+        and has_start(others[source.entry][source.index].outcome, timetable[each], sealed.week)
+    } by {
+      prove sealed.has_work(source, pool.workload.jobs[each], pool.numbering.links)
+    }
+
+    prove not safety.is_safe(pool.workload, timetable)
+    if promises.is_safe(sealed, others) { timetable_is_safe(sealed, pool, timetable, others) }
+  }
+}
+
+spec fn minute_at(decisions: [List<Decision>], source: Source, week: Week) -> Minutes? {
+  week.minute_of(try promises.start_at(decisions, source.entry, source.index))
+}
+
+proof fn decisions_are_needed(
+  sealed: Unsealed,
+  pool: Pool,
+  schedule: Schedule,
+  decisions: [List<Decision>],
+) {
+  require sealed.is_pooled(pool) and promises.plans_fit(sealed)
+  require sealed.follows(decisions, pool.sources, schedule.timetable)
+  require every j, source in pool.sources {
+    safety.has_best_time(pool.workload, schedule.timetable, j)
+      and if decisions[source.entry][source.index].outcome == :held(:only_path) {
+        safety.is_hopeless(pool.workload, j)
+      }
+  }
+
+  claim promises.are_needed(sealed, decisions)
+
+  prove every e, entry in sealed.entries {
+    every k, job in entry.plan.jobs {
+      promises.has_best_time(sealed, decisions, e, k, job)
+        and if promises.outcome_at(decisions, e, k) == :held(:only_path) {
+          promises.is_hopeless(sealed, e, k)
+        }
+    }
+  } by {
+    source = Source { entry: e, index: k }
+    prove pool.sources.has(source)
+    j = pool.sources.find(source) else 0
+    time_is_best(sealed, pool, schedule.timetable, decisions, j)
+    if safety.is_hopeless(pool.workload, j) { job_is_hopeless(sealed, pool, j) }
+  }
+}

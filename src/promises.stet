@@ -8,7 +8,7 @@ import ./state { Pair }
 
 pub spec fn are_kept(sealed: Unsealed, decisions: [List<Decision>]) -> Bool {
   opaque
-  answers_all(sealed, decisions) and is_safe(sealed, decisions)
+  answers_all(sealed, decisions) and is_safe(sealed, decisions) and are_needed(sealed, decisions)
 }
 
 // Each carrier has a list of decisions that answers its own plan.
@@ -27,6 +27,64 @@ pub spec fn answers_job(job: Job, decision: Decision) -> Bool {
     :approved(start) => start == job.starts_at
     :moved(start) => start != job.starts_at and job.alternatives.has(start)
     :held(_) => true
+  }
+}
+
+// No job is moved or held for nothing, and `only_path` is never given falsely.
+pub spec fn are_needed(sealed: Unsealed, decisions: [List<Decision>]) -> Bool {
+  every e, entry in sealed.entries {
+    every k, job in entry.plan.jobs {
+      has_best_time(sealed, decisions, e, k, job)
+        and if outcome_at(decisions, e, k) == :held(:only_path) { is_hopeless(sealed, e, k) }
+    }
+  }
+}
+
+// Each time that job `k` of entry `e` likes better than its own would be unsafe, with the other
+// decisions as they are. If it's held, that's every time that it offered.
+pub spec fn has_best_time(
+  sealed: Unsealed,
+  decisions: [List<Decision>],
+  e: Size,
+  k: Size,
+  job: Job,
+) -> Bool {
+  every i, time in job.offers() {
+    (any better in 0..i + 1 { start_at(decisions, e, k) == job.offers()[better] })
+      or not is_safe(sealed, with_time(decisions, e, k, job, time))
+  }
+}
+
+// However the other jobs were decided, it would be unsafe for this one to go ahead.
+pub spec fn is_hopeless(sealed: Unsealed, e: Size, k: Size) -> Bool {
+  every others: List<List<Decision>> {
+    if answers_all(sealed, others) and start_at(others, e, k) is not none {
+      not is_safe(sealed, others)
+    }
+  }
+}
+
+pub spec fn with_time(
+  decisions: [List<Decision>],
+  e: Size,
+  k: Size,
+  job: Job,
+  time: Moment,
+) -> List<List<Decision>> {
+  own = decisions.get(e) else return []
+  if k >= own.size { return [] }
+  outcome: Outcome = if time == job.starts_at { :approved(time) } else { :moved(time) }
+  decisions.with_item_at(e, own.with_item_at(k, Decision { job: job.id, outcome }))
+}
+
+pub spec fn outcome_at(decisions: [List<Decision>], e: Size, k: Size) -> Outcome? {
+  decisions.get(e)?.get(k)?.outcome
+}
+
+pub spec fn start_at(decisions: [List<Decision>], e: Size, k: Size) -> Moment? {
+  match try outcome_at(decisions, e, k) {
+    :approved(start) | :moved(start) => start
+    :held(_) => none
   }
 }
 
