@@ -45,19 +45,12 @@ pub fn Finder.new(take workload: Workload) -> Finder {
   for j, job in jobs {
     invariant lists_users(jobs_by_link, workload)
 
-    for link in job.links {
-      invariant lists_users(jobs_by_link, workload)
-
-      jobs_by_link[link].push(j)
-    }
+    for link in job.links { jobs_by_link[link].push(j) }
   }
 
   usual = components(node_count, links, List.filled(links.size, false))
   var whole = Graph { node_count, links, link_ids: List<Size>.filled_by(links.size, i => i) }
   whole.nodes = proof_only(range_list(0, node_count).map(node => Size(node)))
-  prove every pair in pairs {
-    if usual[pair.a] == usual[pair.b] { safety.has_path(workload, pair) }
-  }
 
   prove every i in 0..links.size { whole.link_ids[i] == i and whole.link_ids.has(i) }
   var unprotected = List<Size>()
@@ -73,7 +66,6 @@ pub fn Finder.new(take workload: Workload) -> Finder {
     }
   }
 
-  prove whole.stands_for(workload)
   graph = whole.merged(jobs_by_link.map(on_link => not on_link.is_empty()))
   Finder { workload, unprotected, jobs_by_link, graph }
 }
@@ -89,7 +81,6 @@ pub fn Finder.find(self, timetable: [Minutes?], search: Search) -> Found {
   for j, job in @workload.jobs {
     invariant spans.size == j
       and every done, span in spans { is_span(span, @workload.jobs[done], timetable.get(done)) }
-    invariant every bound in bounds { search.from <= bound <= search.to }
     invariant every span in spans {
       if search.from < span.from < search.to { bounds.has(span.from) }
     }
@@ -102,11 +93,7 @@ pub fn Finder.find(self, timetable: [Minutes?], search: Search) -> Found {
 
   bounds.sort()
   bounds.dedup()
-  prove bounds.is_sorted()
   prove every bound in bounds { search.from <= bound <= search.to }
-  prove every span in spans {
-    if search.from < span.from < search.to { bounds.has(span.from) }
-  }
 
   var found = Found { steps: spans.size }
   @collect(@graph, proof_only(timetable), spans, bounds, search, edit found)
@@ -164,18 +151,9 @@ fn Finder.collect(
     return
   }
 
-  prove every span_of_job in spans {
-    if span_of_job.overlaps(span) { span_of_job.from <= span.from }
-  }
-
-  prove every g, link in graph.link_ids {
-    if is_down[g] { safety.may_be_down(@workload, timetable, span.from, link) }
-  }
-
   prove every link in left.link_ids { safety.may_be_down(@workload, timetable, span.from, link) }
   for i, pair in left.pair_ids {
-    invariant every clash in found.clashes { is_real(clash, @workload, timetable) }
-
+    // The prover can do without this step, but it's the reason why the clash is real.
     proof apart_is_cut_off(left, @workload, timetable, span.from, i)
     if found.clashes.size >= search.limit { return }
     if span.from == search.from and pair < search.first_pair { continue }

@@ -11,8 +11,6 @@ pub proof fn every_plan_is_answered(state: State, id: WeekId, carrier: Text) {
   claim if state.sealed(id, carrier) is some(sealed) {
     state.told(id, carrier) is some(told) and promises.answers(sealed.plan, told.jobs)
   }
-
-  prove state.keeps_promises(id)
 }
 
 // Each week is decided by itself, which would be unsafe if another week's work could run into it.
@@ -29,8 +27,6 @@ pub proof fn no_work_runs_into_another_week(
       and state.weeks.row(other_id) is some(other) {
     not (other.starts_at.micros() <= micros < other.end_micros())
   }
-
-  if state.weeks.row(id)?.stage == :decided { every_plan_is_answered(state, id, carrier) }
 }
 
 spec fn may_be_at_work(state: State, id: WeekId, carrier: Text, k: Size, micros: Int) -> Bool {

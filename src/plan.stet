@@ -103,11 +103,8 @@ pub fn Plan.validate(self, week: Week, is_site: fn(Name) -> Bool) {
     invariant every k in 0..i { @knows_ends(@links[k], is_site) }
 
     if not link_ids.add(link.id) { fail invalid("links[{i}].id", "another link has this id") }
-    prove junctions.has(link.a) == @junctions.has(link.a)
-    prove junctions.has(link.b) == @junctions.has(link.b)
     for (field, end) in [("a", link.a), ("b", link.b)] {
       if not junctions.has(end) and not is_site(end) {
-        prove not @knows_ends(link, is_site)
         fail invalid("links[{i}].{field}", "this isn't a listed site or one of your junctions")
       }
     }
@@ -115,7 +112,6 @@ pub fn Plan.validate(self, week: Week, is_site: fn(Name) -> Bool) {
     if link.a == link.b { fail invalid("links[{i}].b", "a link's ends must differ") }
   }
 
-  prove @has_clear_ends(is_site) and @links.all_distinct(link => link.id)
   prove every id: Text {
     link_ids.has(id) == any link in @links { link.id == id }
   }

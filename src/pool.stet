@@ -33,9 +33,7 @@ pub fn Unsealed.pool(self) -> Pool {
   var places = Map<Place, Size>()
   link_sources = @all_links()
   links = @number_links(link_sources, edit places)
-  spec link_places = places
   pairs = number_pairs(@pairs, edit places)
-  prove every i, source in link_sources { @has_ends(source, links[i], link_places) }
   prove @has_links(links, link_sources, places)
   link_numbers = @links_by_id(link_sources)
   prove every e, entry in @entries {
@@ -82,12 +80,6 @@ pub fn Unsealed.decide(self) -> List<List<Decision>> {
       )
     }
 
-    invariant every each, from in sources {
-      if decisions[from.entry][from.index].outcome == :held(:only_path) {
-        schedule.cuts_alone[each]
-      }
-    }
-
     decisions[source.entry][source.index].outcome =
       outcome_of(workload.jobs[j], @week, schedule.timetable[j], schedule.cuts_alone[j])
   }
@@ -119,12 +111,8 @@ fn Unsealed.in_turns(self) -> List<Source> {
   var sources = List<Source>()
   for index, entry in @entries {
     invariant sources.all_distinct(source => source)
-    invariant every source: Source {
-      sources.has(source) == (source.entry < index and @has_job(source))
-    }
 
     for job in 0..entry.plan.jobs.size {
-      invariant sources.all_distinct(source => source)
       invariant every source: Source {
         sources.has(source)
           == (@has_job(source)
@@ -143,13 +131,7 @@ fn Unsealed.all_links(self) -> List<Source> {
 
   var sources = List<Source>()
   for e, entry in @entries {
-    invariant sources.all_distinct(source => source)
-    invariant every source: Source {
-      sources.has(source) == (source.entry < e and @has_link(source))
-    }
-
     for index in 0..entry.plan.links.size {
-      invariant sources.all_distinct(source => source)
       invariant every source: Source {
         sources.has(source)
           == (@has_link(source)
@@ -180,7 +162,6 @@ fn Unsealed.number_links(self, sources: [Source], edit places: Map<Place, Size>)
     link = @link(source)
     a = number_of(edit places, place_named(link.a, source.entry, junctions[source.entry]))
     b = number_of(edit places, place_named(link.b, source.entry, junctions[source.entry]))
-    prove @has_ends(source, Ends { a, b }, places)
     links.push(Ends { a, b })
   }
 

@@ -161,13 +161,8 @@ proof fn link_is_alike(sealed: Unsealed, pool: Pool, outages: Outages, i: Int) {
 
   links = pool.numbering.links
   source = links[i]
-  prove sealed.has_link(source)
   plan = sealed.entries[source.entry].plan
   id = plan.links[source.index].id
-  prove plan.links.all_distinct(link => link.id)
-  prove every other: Int {
-    if sealed.is_named(links, other, source.entry, id) { other == i }
-  }
 
   prove every j, from in pool.sources {
     sealed.has_job(from)
@@ -215,14 +210,6 @@ proof fn cut_to_numbers(
     .map(number => if inside.any(place => places.get(place) == number) { Size(1) } else { Size(0) })
   prove is_same_border(inside, sides, 1, places)
   prove not same_side(sides, pool.workload.pairs[p])
-  prove every i, link in pool.workload.links {
-    safety.may_be_down(pool.workload, outages.timetable, outages.minute, i)
-      or same_side(sides, link)
-      or promises.is_crossed(sealed, outages.decisions, outages.micros, inside)
-  } by {
-    prove sealed.is_alike_at(pool, outages, i)
-    prove sealed.has_ends(pool.numbering.links[i], link, places)
-  }
 }
 
 // A split that cuts a pair off in the workload also does so in the plans.
@@ -248,13 +235,7 @@ proof fn cut_to_names(sealed: Unsealed, pool: Pool, outages: Outages, p: Int, si
   } by {
     source = Source { entry: e, index }
     prove pool.numbering.links.has(source)
-    i = pool.numbering.links.find(source) else 0
-    prove sealed.is_alike_at(pool, outages, i)
-    prove sealed.has_ends(source, pool.workload.links[i], places)
   }
-
-  prove not promises.is_crossed(sealed, outages.decisions, outages.micros, inside)
-  prove not promises.divides(inside, sealed.pairs[p])
 }
 
 proof fn paths_are_alike(sealed: Unsealed, pool: Pool, outages: Outages, p: Int) {
@@ -294,24 +275,14 @@ proof fn safety_is_alike(sealed: Unsealed, pool: Pool, outages: Outages) {
     == safety.is_safe_at(pool.workload, outages.timetable, outages.minute)
 
   no_work = Outages { timetable: [], minute: 0, decisions: [], micros: 0 }
-  prove sealed.are_alike(pool, no_work)
   prove every p, pair in sealed.pairs {
     promises.has_path(sealed, pair) == safety.has_path(pool.workload, pool.workload.pairs[p])
   } by {
     paths_are_alike(sealed, pool, no_work, p)
-    prove safety.has_path(pool.workload, pool.workload.pairs[p])
-      == safety.keeps_path(pool.workload, [], 0, pool.workload.pairs[p])
   }
 
   prove every i in 0..pool.workload.links.size { sealed.is_alike_at(pool, outages, i) } by {
     link_is_alike(sealed, pool, outages, i)
-  }
-
-  prove every p, pair in sealed.pairs {
-    promises.keeps_path(sealed, outages.decisions, outages.micros, pair)
-      == safety.keeps_path(pool.workload, outages.timetable, outages.minute, pool.workload.pairs[p])
-  } by {
-    paths_are_alike(sealed, pool, outages, p)
   }
 }
 
@@ -328,7 +299,6 @@ proof fn decisions_are_safe(
 
   prove every micros: Int { promises.is_safe_at(sealed, decisions, micros) } by {
     minute = (micros - sealed.week.starts_at.micros()).floor_div(micros_per_minute)
-    prove safety.is_safe_at(pool.workload, timetable, minute)
     safety_is_alike(sealed, pool, Outages { timetable, minute, decisions, micros })
   }
 }
@@ -346,14 +316,10 @@ proof fn timetable_is_safe(
   claim safety.is_safe(pool.workload, timetable)
 
   prove every minute: Int { safety.is_safe_at(pool.workload, timetable, minute) } by {
+    // No job is under way in any other minute.
     if 0 <= minute <= 3 * minutes_per_week {
       micros = sealed.week.starts_at.micros() + minute * micros_per_minute
-      prove promises.is_safe_at(sealed, decisions, micros)
       safety_is_alike(sealed, pool, Outages { timetable, minute, decisions, micros })
-    } else {
-      prove every link: Int {
-        not safety.may_be_down(pool.workload, timetable, minute, link)
-      }
     }
   }
 }
@@ -379,15 +345,12 @@ proof fn time_is_best(
   Source { entry: e, index: k } = pool.sources[j]
   job = sealed.job(pool.sources[j])
   work = pool.workload.jobs[j]
-  prove has_times_of(work, job, sealed.week)
   prove every i, time in job.offers() {
     if promises.is_safe(sealed, promises.with_time(decisions, e, k, job, time)) {
       safety.is_safe(pool.workload, timetable.with_item_at(j, some(work.starts[i])))
     }
   } by {
     changed = promises.with_time(decisions, e, k, job, time)
-    prove promises.answers_all(sealed, changed)
-    prove sealed.follows(changed, pool.sources, timetable.with_item_at(j, some(work.starts[i])))
     timetable_is_safe(sealed, pool, timetable.with_item_at(j, some(work.starts[i])), changed)
   }
 }
@@ -404,14 +367,7 @@ proof fn job_is_hopeless(sealed: Unsealed, pool: Pool, j: Size) {
     }
   } by {
     timetable: List<Minutes?> = pool.sources.map(source => minute_at(others, source, sealed.week))
-    prove every each, source in pool.sources {
-      sealed.has_job(source)
-        and has_start(others[source.entry][source.index].outcome, timetable[each], sealed.week)
-    } by {
-      prove sealed.has_work(source, pool.workload.jobs[each], pool.numbering.links)
-    }
 
-    prove not safety.is_safe(pool.workload, timetable)
     if promises.is_safe(sealed, others) { timetable_is_safe(sealed, pool, timetable, others) }
   }
 }
