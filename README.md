@@ -79,23 +79,68 @@ and 100 jobs, and a job 50 links and 7 alternatives. A week of that size took fr
 minutes to decide, and ten minutes when its jobs lasted for days, so close it well before it starts.
 
 ## What's proved, and what's tested
-**Checked at every closing:** at no minute does a protected pair that has a path lose every path,
-counting overruns, and each job's time is one that it offered. It's proved that the check accepts
-exactly the safe timetables, and that the planner returns none that hasn't passed it. Turning plans
-into a network, and the timetable into decisions, is only tested, against a plain model.
+The proofs assume that the libraries for storage, sign-in and HTTP work as their authors say. They
+don't show that closing finishes, or how soon.
 
-**Proved of every route and background job:**
+### A decided week
+These are proved of the saved plans, pairs and decisions. src/promises.stet states them.
+- Closing takes in every sealed plan once, and every pair that's listed when it runs. Each carrier
+  that sealed gets one decision for each of its own jobs, saved under its id, and nobody else does.
+- At no moment does a protected pair lose every path, counting overruns. A pair that the sealed
+  links give no path at all isn't covered.
+- An approved job has its requested time, and a moved one has one of its alternatives.
+- A job is moved or held only if each time that it preferred would be unsafe, with the other
+  decisions as they are.
+- The reason `only_path` is given only if the job would be unsafe however the others were decided.
+
+They rest on two **checks at every closing.** The planner's timetable is checked for safety and for
+offered times. Then, as the decisions are saved, the plans and pairs that they came from are
+compared with the stored ones. It's proved that the safety check accepts exactly the safe
+timetables, and that what passes both checks keeps the promises above. That they always pass is only
+tested. If one didn't, nothing would be saved, and the week would stay `checking`.
+
+### Every route and background job
+These are proved of every change to the stored data (src/state.stet).
 - A plan is written only by its carrier, and removed only by it or once it's no longer a carrier.
-- No plan changes after closing, and a week's times never change.
+- A stored plan is valid for its week: its ids are distinct, its jobs use its own links, and each
+  time that it offers ends within the week, overrun and all.
+- No two weeks overlap, so no work can run into another week.
+- Removing a carrier withdraws its plans from every week that still takes plans.
+- No plan changes after closing, a week's times never change, and a week that has plans stays.
 - A saved decision never changes.
 
-**Proved of reading:** a carrier's plan and decisions are read for a signed-in caller only under the
-caller's own id. The only other ways in are the center's read of decisions, and one function that
-opens all of a week's plans, and never while the week is open. The compiler keeps that function to
-the closing and the center's two reports. What the replies and the log then show is only tested: a
-held carrier gets the same bytes whichever of a rival's jobs it clashed with, and the center's
-reports have no links.
+What's proved of the data as a whole holds on a new server, and every change keeps it true
+(src/valid_state.stet). Nothing checks it again in a data folder that was written some other way.
 
-**Only tested:** that a job is moved or held only if its better times aren't safe; that others move
-to make room; the reasons; the list of clashes; taking turns; and that a crash or a failing disk at
-closing loses nothing.
+It's also proved that the code for sealing accepts a carrier's plan exactly when it's valid and in
+time, and stores it as it was sent. Reading it from the request's JSON is only tested.
+
+**Checked on every change, and not proved:** that only the center changes the sites, carriers and
+pairs, that no site is removed, and the limits on how many there are of each.
+
+### What a carrier sees
+- It's proved that a carrier is shown just the plan and the decisions that are saved under its id.
+- It's proved that no reply or refusal about sites, weeks, its plan or its decisions depends on who
+  the other carriers are, their plans or decisions, the order of turns or the pairs, except through
+  its own decisions. Those do depend on rivals' plans, but hold only its own job ids, times that it
+  offered, and one of two reasons.
+- Those proofs cover the seven routes that are listed in src/privacy.stet, from the function that
+  each handler calls. That the handlers pass on the real caller and add nothing is only tested. So
+  are the routes for accounts, and any route that isn't added to the list. The tests compare two
+  worlds, before closing and for a held, a moved and an approved job. Nothing checks what the time
+  that a reply takes, or a full disk, might give away.
+- The only other ways into a plan or a decision are the center's read of decisions, the store's own
+  rule that a plan is valid, and one function that opens all of a week's plans. It's proved that
+  this opens none while the week is open, and the compiler keeps it to the closing and the center's
+  two reports.
+
+### Only tested
+- That others move to make room for a job, that priority is followed, and that the lot varies.
+- That a job which would be unsafe by itself is told `only_path`, and not `clash`.
+- The center's reports, and that they have no links. It's proved that the search behind the list of
+  clashes finds only real ones, but not that it finds them all, or which jobs it names.
+- That nothing from a plan is logged.
+- That a crash or a failing disk at closing loses nothing.
+- That a plan which is sealed, replaced or withdrawn at the last moment gets a reply that matches
+  what's then decided. One such request races the closing in hundreds of task orders, and three at
+  once in about twenty.
