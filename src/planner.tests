@@ -30,6 +30,13 @@ test "a chain of twenty moves makes room" {
   expect timetable_for(2, jobs) == List<Minutes?>.filled_by(21, i => (i + 1) % 21 * 100)
 }
 
+test "a chain of moves makes room, however many other jobs simply take their alternatives" {
+  var jobs = List.filled_by(30, i => hour_on(i % 2, [i * 100, i * 100 + 100]))
+  jobs.push(hour_on(1, [0]))
+  for _ in 0..500 { jobs += [hour_on(0, [5_000]), hour_on(1, [5_000, 6_000])] }
+  expect timetable_for(2, jobs).count(start => start is none) == 0
+}
+
 test "a job goes back to its requested time once the clash has moved away" {
   jobs: List<Work> = [hour_on(0, [0, 500]), hour_on(1, [0, 100]), hour_on(1, [0])]
   expect timetable_for(2, jobs) == [500, 0, 0]
