@@ -19,7 +19,8 @@ pub fn schedule(workload: Workload) -> Schedule {
     if cuts_alone { safety.is_hopeless(workload, j) }
   }
 
-  proposed = propose(Finder(workload))
+  var steps_left = total_steps
+  proposed = propose(Finder(workload), edit steps_left)
   if not is_offered(workload, proposed.timetable) { panic("a job's time wasn't offered") }
   if not safety.passes(workload, proposed.timetable) { panic("the timetable isn't safe") }
   proposed
@@ -39,7 +40,7 @@ const max_tries_per_job = 10_000
 // that its searches have taken so far.
 type Draft { finder: Finder, timetable: List<Minutes?>, steps: Int = 0 }
 
-fn propose(take finder: Finder) -> Schedule {
+fn propose(take finder: Finder, edit steps_left: Int) -> Schedule {
   claim result.cuts_alone.size == (old finder).workload.jobs.size
   claim every j, is_hopeless in result.cuts_alone {
     if is_hopeless {
@@ -67,7 +68,6 @@ fn propose(take finder: Finder) -> Schedule {
   }
 
   // Each job gets an equal share of the steps that are left.
-  var steps_left = total_steps
   for done, job in waiting {
     if draft.improve(job) or steps_left <= 0 { continue }
     steps_before = draft.steps

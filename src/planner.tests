@@ -1,3 +1,4 @@
+import random
 import ./model
 import ./samples { hour_on, parallel_lines }
 import ./workload { Work }
@@ -92,13 +93,37 @@ fn can_all_go(week: Workload, timetable: [Minutes?], jobs: [Size]) -> Bool {
   })
 }
 
-test "in a small week, a job is held only if no rearrangement has room for it" (seed: Int) {
-  week = model.random_week(seed)
-  timetable = schedule(week).timetable
+fn could_fit_one_more(week: Workload, timetable: [Minutes?]) -> Bool {
   jobs = List<Size>.filled_by(timetable.size, job => job)
   approved = jobs.filter(job => timetable[job] is not none)
-  for job in jobs {
-    if approved.has(job) { continue }
-    expect not can_all_go(week, List<Minutes?>.filled(jobs.size, none), [job] + approved)
+  empty = List<Minutes?>.filled(jobs.size, none)
+  jobs.any(job => not approved.has(job) and can_all_go(week, empty, [job] + approved))
+}
+
+test "in a small week, a job is held only if no rearrangement has room for it" (seed: Int) {
+  week = model.random_week(seed)
+  expect not could_fit_one_more(week, schedule(week).timetable)
+}
+
+// Several jobs on two lines want the same few minutes, so one often needs others to make room.
+fn crowded_week(seed: Int) -> Workload {
+  var rng = random.new(seed)
+  jobs = List.filled_by(rng.between(4, 7), _ => Work {
+    links: [rng.below(2)],
+    duration: 1,
+    overrun: 0,
+    starts: List<Minutes>.filled_by(rng.between(1, 3), _ => rng.below(3)),
+  })
+
+  parallel_lines(2, jobs)
+}
+
+test "with few steps, a job that could fit is held only once they're all spent" (seed: Int) {
+  week = crowded_week(seed)
+  for steps in 0..200 by 10 {
+    var steps_left = steps
+    timetable = propose(Finder(week), edit steps_left).timetable
+    expect model.harms_nobody(week, timetable)
+    expect steps_left <= 0 or not could_fit_one_more(week, timetable)
   }
 }
