@@ -67,12 +67,10 @@ fn propose(take finder: Finder, edit steps_left: Int) -> Schedule {
     if draft.timetable[job] is none and not is_hopeless { waiting.push(job) }
   }
 
-  // Each job gets an equal share of the steps that are left.
-  for done, job in waiting {
-    if draft.improve(job) or steps_left <= 0 { continue }
-    steps_before = draft.steps
-    draft.make_room(job, steps_left / (waiting.size - done))
-    steps_left -= draft.steps - steps_before
+  // Most jobs need little of their share, so those that needed more go round again with the rest.
+  loop {
+    waiting = draft.fit_in(waiting, edit steps_left)
+    if waiting.is_empty() or steps_left <= 0 { break }
   }
 
   draft.settle(cuts_alone)
@@ -80,6 +78,22 @@ fn propose(take finder: Finder, edit steps_left: Int) -> Schedule {
 }
 
 fn Draft.starts(self, job: Size) -> [Minutes] { @finder.workload.jobs[job].starts }
+
+// Gives each job its best safe time, or else an equal share of the steps that are left to make room
+// for it. Returns the jobs that are still waiting because their share ran out.
+fn Draft.fit_in(edit self, waiting: [Size], edit steps_left: Int) -> List<Size> {
+  var cut_short = List<Size>()
+  for done, job in waiting {
+    if @improve(job) or steps_left <= 0 { continue }
+    (share, steps_before) = (steps_left / (waiting.size - done), @steps)
+    @make_room(job, share)
+    spent = @steps - steps_before
+    steps_left -= spent
+    if @timetable[job] is none and spent > share { cut_short.push(job) }
+  }
+
+  cut_short
+}
 
 // Gives jobs better times until none can have one. That ends, since no job ever gets a worse one.
 fn Draft.settle(edit self, cuts_alone: [Bool]) {
