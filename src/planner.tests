@@ -25,6 +25,15 @@ test "two jobs move to make room for a long one" {
   expect timetable_for(2, [hour_on(0, [0, 500]), hour_on(0, [100, 600]), long]) == [500, 600, 0]
 }
 
+test "six jobs that have many alternatives move to make room for a long one" {
+  var jobs = List.filled_by(6, i => {
+    hour_on(0, List<Minutes>.filled_by(8, choice => choice * 1_000 + i * 60))
+  })
+
+  jobs.push(Work { links: [1], duration: 360, overrun: 0, starts: [0] })
+  expect timetable_for(2, jobs) == [1_000, 1_060, 1_120, 1_180, 1_240, 1_300, 0]
+}
+
 test "a chain of twenty moves makes room" {
   var jobs = List.filled_by(20, i => hour_on(i % 2, [i * 100, i * 100 + 100]))
   jobs.push(hour_on(1, [0]))
