@@ -136,3 +136,40 @@ test "with few steps, a job that could fit is held only once they're all spent" 
     expect steps_left <= 0 or not could_fit_one_more(week, timetable)
   }
 }
+
+fn minute_on(link: Size, take starts: List<Minutes>) -> Work {
+  Work { links: [link], duration: 1, overrun: 0, starts }
+}
+
+// The last job is a long one, and each of its times has many short jobs in the way. At one of those
+// times they can all move, though up to two of them first need another job to move.
+fn week_with_room(seed: Int) -> Workload {
+  var rng = random.new(seed)
+  (taken, free, flexible) = (200, 300, 400)  // where the short jobs' alternatives are
+  var jobs: List<Work> = [Work { links: [1], duration: 100, overrun: 0, starts: [taken] }]
+  (times, length) = (List<Minutes>.filled_by(rng.between(1, 8), i => i * 20), rng.between(1, 20))
+  lucky = times[rng.below(times.size)]
+  for time in times {
+    awkward = List.filled_by(rng.between(1, 2), _ => rng.below(length))
+    for i in 0..length {
+      var others = List<Minutes>.filled_by(rng.below(7), n => n + taken)
+      if not awkward.has(i) {
+        others = others.map(other => if rng.below(2) == 0 { other } else { other - taken + free })
+        others.push(free + 7)
+      } else if time == lucky {
+        jobs.push(minute_on(1, [flexible + i, flexible + 100]))
+        others.push(flexible + i)
+      }
+
+      rng.shuffle(edit others)
+      jobs.push(minute_on(0, [time + i] + others))
+    }
+  }
+
+  jobs.push(Work { links: [1], duration: length, overrun: 0, starts: times })
+  parallel_lines(2, jobs)
+}
+
+test "no job is held in a week that was built to have room for them all" (seed: Int) {
+  expect schedule(week_with_room(seed)).timetable.all(start => start is not none)
+}
