@@ -40,8 +40,9 @@
 - Jobs first get their requested times, in order of priority. Each of the rest then takes its best
   safe alternative, or failing that, as few others as possible are moved to times that they offered.
   No job is dropped to make room for another.
-- The search for such moves has a limit, so in a large, crowded week a job may be held though some
-  rearrangement had room for it.
+- The search for such moves has limits. Where it takes many, more may be moved than were needed. In
+  a very large week, or where many of the jobs in the way need room made in turn, a job may be held
+  though some rearrangement had room for it.
 - A job goes ahead whole or not at all, and a held one isn't carried over to another week.
 - A listed clash names the jobs on one cut, the nearest to the pair's first site. Other jobs may cut
   the same pair off at the same time.

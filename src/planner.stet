@@ -138,21 +138,43 @@ fn Draft.try_start(edit self, job: Size, start: Minutes) -> Bool {
   false
 }
 
-// `pinned` is the job that's being fitted in, and then those that have been moved for it.
+// `pinned` is the job that's being fitted in, and then those that have been moved for it. A hasty
+// search sends any job that's in the way to a safe time if it has one. It doesn't count that as a
+// move or try that job's other times, so it's quick, but it can miss a way or a shorter one.
 type Rearranging {
   last_step: Int,
+  is_hasty: Bool,
   tries_left: Int = max_tries_per_job,
   pinned: List<Size> = [],
   wanted_more_moves: Bool = false,
 }
 
-// Fits a job in by moving as few others as it can to times that they offered. It never drops one.
+// Returns false if the search has reached a limit.
+fn Rearranging.take_try(edit self, steps: Int) -> Bool {
+  if @tries_left == 0 or steps > @last_step { return false }
+  @tries_left -= 1
+  true
+}
+
+// Fits a job in by moving others to times that they offered. It never drops one. Finding the fewest
+// moves takes too long if there are more than a few, so it first finds a way to fall back on.
 fn Draft.make_room(edit self, job: Size, steps: Int) {
-  var room = Rearranging { last_step: @steps + steps }
-  for moves in 1..@timetable.size {
+  last_step = @steps + steps
+  before = copy @timetable
+  _ = @rearrange(job, Rearranging { last_step, is_hasty: true })
+  fallback = replace(edit @timetable, before)
+  if not @rearrange(job, Rearranging { last_step, is_hasty: false }) { @timetable = fallback }
+}
+
+// Allows one more move each time, until the job fits or more wouldn't help.
+fn Draft.rearrange(edit self, job: Size, take room: Rearranging) -> Bool {
+  for moves in 0..@timetable.size {
     room.wanted_more_moves = false
-    if @try_moving(job, moves, edit room) or not room.wanted_more_moves { return }
+    if @try_moving(job, moves, edit room) { return true }
+    if not room.wanted_more_moves { break }
   }
+
+  false
 }
 
 // Tries the job at each of its other times, with up to `moves` moves of others. If none of that is
@@ -161,17 +183,19 @@ fn Draft.try_moving(edit self, job: Size, moves: Int, edit room: Rearranging) ->
   require moves >= 0
   decreases (moves, 1)
 
-  was = @timetable[job]
+  // Others may step aside too, so all of it is put back. That costs less than one search for a
+  // clash.
+  before = copy @timetable
   room.pinned.push(job)
   for start in copy @starts(job) {
-    if was == some(start) { continue }
+    if before[job] == some(start) { continue }
     @timetable[job] = start
 
     // allow(deep-input): Each level uses up one of at most `max_tries_per_job` tries.
     if @try_resolving(moves, edit room) { return true }
+    @timetable = before
   }
 
-  @timetable[job] = was
   _ = room.pinned.pop()
   false
 }
@@ -182,22 +206,39 @@ fn Draft.try_resolving(edit self, moves: Int, edit room: Rearranging) -> Bool {
   decreases (moves, 0)
 
   for pinned in copy room.pinned {
-    if room.tries_left == 0 or @steps > room.last_step { return false }
-    room.tries_left -= 1
-    clash = @first_clash(pinned) else continue
-    for job in reverse clash.jobs {
-      if room.pinned.has(job) or @starts(job).size == 1 { continue }
-      if moves == 0 {
-        room.wanted_more_moves = true
-      } else if @try_moving(job, moves - 1, edit room) {
-        return true
-      }
-    }
+    loop {
+      if not room.take_try(@steps) { return false }
+      clash = @first_clash(pinned) else break
+      movable =
+        clash.jobs.reversed().filter(job => { not room.pinned.has(job) and @starts(job).size > 1 })
 
-    return false
+      if room.is_hasty and @step_aside(movable, edit room) { continue }
+      for job in movable {
+        if moves == 0 {
+          room.wanted_more_moves = true
+        } else if @try_moving(job, moves - 1, edit room) {
+          return true
+        }
+      }
+
+      return false
+    }
   }
 
   true
+}
+
+// Moves the first of these jobs that has another safe time, to the best of those times.
+fn Draft.step_aside(edit self, jobs: [Size], edit room: Rearranging) -> Bool {
+  for job in jobs {
+    for start in copy @starts(job) {
+      if @timetable[job] == some(start) { continue }
+      if not room.take_try(@steps) { return false }
+      if @try_start(job, start) { return true }
+    }
+  }
+
+  false
 }
 
 // The first clash while this job is under way.

@@ -34,6 +34,12 @@ test "six jobs that have many alternatives move to make room for a long one" {
   expect timetable_for(2, jobs) == [1_000, 1_060, 1_120, 1_180, 1_240, 1_300, 0]
 }
 
+test "one job is moved to make room, and not two, if that's enough" {
+  long = Work { links: [1], duration: 200, overrun: 0, starts: [0, 300] }
+  jobs: List<Work> = [hour_on(0, [0, 700]), hour_on(0, [100, 800]), hour_on(0, [300, 900]), long]
+  expect timetable_for(2, jobs) == [0, 100, 900, 300]
+}
+
 test "a chain of twenty moves makes room" {
   var jobs = List.filled_by(20, i => hour_on(i % 2, [i * 100, i * 100 + 100]))
   jobs.push(hour_on(1, [0]))
