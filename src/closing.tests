@@ -1,6 +1,6 @@
 import json
 import time
-import server/scenarios { day, kill, move_clock, start, wait }
+import server/scenarios { day, kill, move_clock, set_disk_fault, start, wait }
 import ./plan { Job, Link, Plan }
 import ./state { Pair }
 import ./week { Week }
@@ -55,6 +55,25 @@ test "a week closes even if the server was down at the time, and stays closed" {
     until_decided(center)
     move_clock(-day)
     expect ann.put(plan_path, line_plan("ann", [])).status() == 409
+  })
+}
+
+test "a pair that's listed at the deadline is protected, even if the week is closed late" {
+  with_server(() => {
+    center = set_up_center()
+    _ = new_carrier(center, "ann").put(plan_path, line_plan("ann", [job("splice", "09T01:00")]))
+    pair = center.get("/pairs").text_at("pairs.0.id")
+    set_disk_fault(:full)
+    move_clock(day)
+    wait(5m)
+    set_disk_fault(:ok)
+    expect center.get("/weeks/2027-03-08").text_at("stage") == "open"
+    _ = center.delete("/pairs/{pair}")
+
+    until_decided(center)
+    schedule = center.get("/weeks/2027-03-08/schedule")
+    expect schedule.text_at("carriers.0.decisions.0.status") == "held"
+    expect center.delete("/pairs/{pair}").status() == 204
   })
 }
 
