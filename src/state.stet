@@ -119,6 +119,15 @@ pub State is saved_state.Stored {
     tx.guard_rule("only the center says which pairs are protected", center_protects)
     tx.guard_rule("the pairs fit", pairs.size() <= max_pairs, message: "There are too many pairs.")
 
+    // So the pairs that a week takes in are those listed at its deadline, however late it's closed.
+    pairs_wait = pairs.all_changes(before.pairs, (_, _, _) => {
+      before.weeks.all().values().all(week => week.stage is not :open or tx.now < week.closes_at)
+    })
+
+    kept_pairs_wait =
+      tx.keeps_rule("no pair changes between a deadline and its closing", pairs_wait)
+    proved require kept_pairs_wait
+
     weeks_move_on = weeks.all_changes(before.weeks, (_, was, now) => match (was, now) {
       (none, some(week)) | (some(week), none) => is_center and week.is_open(tx.now)
       (some(earlier), some(later)) => later == Week { ..earlier, stage: later.stage }

@@ -160,6 +160,15 @@ test "a plan is valid for its week" {
 const bank = Pair { customer: "bank", a: "york", b: "hull" }
 const shop = Pair { ..bank, customer: "shop" }
 
+test "no pair changes between a deadline and its closing" {
+  var before = sample_state()
+  before.pairs.put("bank", bank)
+  now = open.closes_at + each(-1ms, 0ms, 1h)
+  is_in_time = now < open.closes_at
+  expect is_allowed_from(before, now, "center", state => state.pairs.remove("bank")) == is_in_time
+  expect is_allowed_from(before, now, "center", state => state.pairs.put("2", shop)) == is_in_time
+}
+
 // Returns whether a week may be closed like this, if Ann and Bo have sealed and two pairs are
 // listed.
 fn may_close(closing: Closing?, now: Moment = open.closes_at) -> Bool {
