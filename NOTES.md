@@ -33,8 +33,8 @@
   within the week. Another job may start in the minute that the overrun ends.
 - Each week's plan stands alone, so a carrier with no work still seals its links. Otherwise they
   don't count as anyone's backup.
-- The pairs that are protected in a week are those listed when it closes. One that's added later is
-  protected from the next closing on.
+- The pairs that are protected in a week are those listed at its deadline. From then until the week
+  has been closed, which is usually at once, a change to the pairs gets 409 `closing`.
 - Every carrier's first job has priority over anyone's second, and so on. A carrier's own jobs can
   clash with each other, and the reason doesn't say whose work it was.
 - Jobs first get their requested times, in order of priority. Each of the rest then takes its best

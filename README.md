@@ -84,8 +84,9 @@ don't show that closing finishes, or how soon.
 
 ### A decided week
 These are proved of the saved plans, pairs and decisions. src/promises.stet states them.
-- Closing takes in every sealed plan once, and every pair that's listed when it runs. Each carrier
-  that sealed gets one decision for each of its own jobs, saved under its id, and nobody else does.
+- Closing takes in every sealed plan once, and every pair that's listed at the deadline. Each
+  carrier that sealed gets one decision for each of its own jobs, saved under its id, and nobody
+  else does.
 - At no moment does a protected pair lose every path, counting overruns. A pair that the sealed
   links give no path at all isn't covered.
 - An approved job has its requested time, and a moved one has one of its alternatives.

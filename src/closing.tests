@@ -68,7 +68,8 @@ test "a pair that's listed at the deadline is protected, even if the week is clo
     wait(5m)
     set_disk_fault(:ok)
     expect center.get("/weeks/2027-03-08").text_at("stage") == "open"
-    _ = center.delete("/pairs/{pair}")
+    expect center.delete("/pairs/{pair}").text_at("error") == "closing"
+    expect scenes.protect(center, "shop", "leeds", "york").text_at("error") == "closing"
 
     until_decided(center)
     schedule = center.get("/weeks/2027-03-08/schedule")

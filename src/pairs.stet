@@ -4,7 +4,7 @@ import json { Json }
 import server/http { Created, Reply, Request, Response, Staff }
 import server/verbs { Verbs }
 import ./names { Name }
-import ./state { database, Pair }
+import ./state { database, Pair, State }
 
 pub fn add_routes(edit router: http.Router<Text>) {
   router.read("GET /pairs", list)
@@ -36,6 +36,7 @@ fn add(center: Staff<Text>, request: Request, new: NewPair) -> Response {
   database.write(request, center, (state, tx) => {
     _ = error.check_field("a", state.sites.get(pair.a), "isn't a listed site")
     _ = error.check_field("b", state.sites.get(pair.b), "isn't a listed site")
+    expect_no_week_due(state, tx.now)
     id = tx.new_id()
     state.pairs.insert(id, pair)
     Created(view(id, pair)).respond()
@@ -43,9 +44,17 @@ fn add(center: Staff<Text>, request: Request, new: NewPair) -> Response {
 }
 
 fn remove(center: Staff<Text>, request: Request, id: Str) -> Response {
-  database.write(request, center, (state, _) => {
+  database.write(request, center, (state, tx) => {
     if not state.pairs.has(id) { fail error.not_found() }
+    expect_no_week_due(state, tx.now)
     state.pairs.remove(id)
     http.empty(204)
   })
+}
+
+// The step that closes a week may run late, and has to find the pairs as they were at the deadline.
+fn expect_no_week_due(state: State, now: Moment) {
+  if state.weeks.all().values().any(week => week.stage is :open and not week.is_open(now)) {
+    fail error.conflict("a week is being closed, so try again shortly", code: "closing")
+  }
 }
