@@ -6,6 +6,7 @@ import ./scenes {
 with scenarios
 
 const schedule_path = "/weeks/2027-03-08/schedule"
+const receipts_path = "/weeks/2027-03-08/receipts"
 const clashes_path = "/weeks/2027-03-08/clashes"
 
 test "the center sees the clashes and the schedule after closing, but no links" {
@@ -75,5 +76,17 @@ test "the clashes come in pages" {
     }
 
     expect center.get("{clashes_path}?from=10080.0").int_at("clashes.size") == 0
+  })
+}
+
+test "a carrier that's invited again after closing isn't reported as missing" {
+  with_server(() => {
+    center = set_up_center()
+    _ = new_carrier(center, "ann").put(plan_path, line_plan("ann", []))
+    wait(day)
+    until_decided(center)
+    _ = center.delete("/carriers/{center.get("/carriers").text_at("carriers.0.id")}")
+    _ = new_carrier(center, "ann")
+    expect center.get(receipts_path).body == `{"sealed":["ann"],"missing":[]}`
   })
 }
