@@ -1,4 +1,4 @@
-import server/scenarios { day, wait }
+import server/scenarios { TestClient, day, move_clock, wait }
 import ./scenes {
   job, line_plan, new_carrier, plan_path, protect, set_up_center, until_decided, with_server,
 }
@@ -88,5 +88,41 @@ test "a carrier that's invited again after closing isn't reported as missing" {
     _ = center.delete("/carriers/{center.get("/carriers").text_at("carriers.0.id")}")
     _ = new_carrier(center, "ann")
     expect center.get(receipts_path).body == `{"sealed":["ann"],"missing":[]}`
+  })
+}
+
+type Fate = stays | removed | invited_again
+
+fn befall(center: TestClient, name: Str, fate: Fate) {
+  if fate is :stays { return }
+  listed = center.get("/carriers")
+  for i in 0..listed.int_at("carriers.size") {
+    if listed.text_at("carriers.{i}.name") != name { continue }
+    expect center.delete("/carriers/{listed.text_at("carriers.{i}.id")}").status() == 204
+  }
+
+  if fate is :invited_again { expect scenes.send_invite(center, name).status() == 201 }
+}
+
+test "the receipts name just the plans that count, whatever becomes of a carrier" {
+  (seals, before_closing, after_closing) = (each(false, true), each(Fate.all), each(Fate.all))
+  with_server(() => {
+    center = set_up_center()
+    ann = new_carrier(center, "ann")
+    if seals {
+      expect ann.put(plan_path, line_plan("ann", [])).status() == 204
+    }
+
+    befall(center, "ann", before_closing)
+    move_clock(day)
+    until_decided(center)
+    befall(center, "ann", after_closing)
+
+    counts = center.get(schedule_path).contains(`"carrier":"ann"`)
+    is_listed = center.get("/carriers").contains(`"name":"ann"`)
+    receipts = center.get(receipts_path)
+    expect counts == (seals and before_closing is :stays)
+    expect receipts.json_at("sealed") == if counts { `["ann"]` } else { "[]" }
+    expect receipts.json_at("missing") == if is_listed and not counts { `["ann"]` } else { "[]" }
   })
 }
