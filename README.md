@@ -66,7 +66,7 @@ A week's id is the UTC date on which it starts. A list that has a `next` goes on
 | | `POST /sites` | Add sites |
 | | `POST`, `GET /pairs`, `DELETE /pairs/:id` | The protected pairs |
 | | `POST /weeks`, `DELETE /weeks/:week` | Open a week, or cancel an open one that has no plans |
-| | `GET /weeks/:week/receipts` | Who has sealed a plan, and who hasn't |
+| | `GET /weeks/:week/receipts` | Who has sealed a plan, and which of today's carriers haven't |
 | | `GET /weeks/:week/clashes` | Each stretch in which the requested times would cut a pair off |
 | | `GET /weeks/:week/schedule` | Every decision, and the pairs that had no path to protect |
 
@@ -133,7 +133,7 @@ pairs, that no site is removed, and the limits on how many there are of each.
 - The only other ways into a plan or a decision are the center's read of decisions, the store's own
   rule that a plan is valid, and one function that opens all of a week's plans. It's proved that
   this opens none while the week is open, and the compiler keeps it to the closing and the center's
-  two reports.
+  three reports.
 
 ### Only tested
 - That others move to make room for a job, that priority is followed, and that the lot varies.

@@ -1,4 +1,4 @@
-// What the center is told after closing. It learns of jobs and their times, but never of links.
+// What the center is told about a week. It learns of jobs and their times, but never of links.
 import error
 import json { Json }
 import server/http { Request, Staff }
@@ -15,8 +15,27 @@ pub fn add_routes(edit router: http.Router<Text>) {
   // These open every plan, so no carrier may call them.
   claim before http.Router.adds(_, route, _) { route.entry is :staff }
 
+  router.read("GET /weeks/:week/receipts", show_receipts)
   router.read("GET /weeks/:week/schedule", show_schedule)
   router.read("GET /weeks/:week/clashes", list_clashes)
+}
+
+data Receipts is Json { sealed: List<Text>, missing: List<Text> }
+
+// Tells the center whom to chase, since a missing plan hides paths that others' work relies on.
+fn show_receipts(_: Staff<Text>, week: WeekId) -> Receipts {
+  state = database.state()
+  carriers = state.carriers.all().to_list()
+
+  // A closed week's plans outlast the accounts that sealed them.
+  sealed: List<Text> = if error.found(state.weeks.get(week)).stage is :open {
+    carriers.filter(((id, _)) => state.plans.has((week, id))).map(((_, carrier)) => carrier.name)
+  } else {
+    access.unseal(state, week).entries.map(entry => entry.carrier)
+  }
+
+  names: List<Text> = carriers.map(((_, carrier)) => carrier.name)
+  Receipts { sealed, missing: names.filter(name => not sealed.has(name)) }
 }
 
 data PairView is Json { customer: Text, a: Text, b: Text }

@@ -1,7 +1,6 @@
 // Sealing a plan, and replacing or withdrawing it until the week closes.
 import error
-import json { Json }
-import server/http { Request, Response, SignedIn, Staff }
+import server/http { Request, Response, SignedIn }
 import server/private_rows { Private }
 import server/verbs { Verbs }
 import ./access
@@ -16,7 +15,6 @@ pub fn add_routes(edit router: http.Router<Text>) {
     group => group.write("PUT /weeks/:week/plan", seal),
   )
   router.write("DELETE /weeks/:week/plan", withdraw)
-  router.read("GET /weeks/:week/receipts", receipts)
 }
 
 fn show(caller: SignedIn<Text>, week: WeekId) -> Plan { plan_for(database.state(), caller, week) }
@@ -73,20 +71,4 @@ pub fn remove_plan(edit state: State, user_id: Text, now: Moment, id: WeekId) ->
   if not state.plans.has((id, user_id)) { fail error.not_found() }
   state.plans.remove((id, user_id))
   http.empty(204)
-}
-
-data Receipts is Json { sealed: List<Text>, missing: List<Text> }
-
-// Tells the center whom to chase, since a missing plan hides paths that others' work relies on.
-fn receipts(_: Staff<Text>, request: Request, week: WeekId) -> Receipts {
-  database.read(request, state => {
-    if not state.weeks.has(week) { fail error.not_found() }
-    var found = Receipts { sealed: [], missing: [] }
-    for (id, carrier) in state.carriers.all().to_list() {
-      edit names = if state.plans.has((week, id)) { found.sealed } else { found.missing }
-      names.push(carrier.name)
-    }
-
-    found
-  })
 }
