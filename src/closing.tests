@@ -1,6 +1,6 @@
 import json
 import time
-import server/scenarios { day, kill, move_clock, set_disk_fault, start, wait }
+import server/scenarios { TestClient, day, kill, move_clock, set_disk_fault, start, wait }
 import ./plan { Job, Link, Plan }
 import ./state { Pair }
 import ./week { Week }
@@ -58,16 +58,21 @@ test "a week closes even if the server was down at the time, and stays closed" {
   })
 }
 
+// Passes the deadline with a full disk, so that the step that closes the week waits to try again.
+fn delay_closing(center: TestClient) {
+  set_disk_fault(:full)
+  move_clock(day)
+  wait(5m)
+  set_disk_fault(:ok)
+  expect center.get("/weeks/2027-03-08").text_at("stage") == "open"
+}
+
 test "a pair that's listed at the deadline is protected, even if the week is closed late" {
   with_server(() => {
     center = set_up_center()
     _ = new_carrier(center, "ann").put(plan_path, line_plan("ann", [job("splice", "09T01:00")]))
     pair = center.get("/pairs").text_at("pairs.0.id")
-    set_disk_fault(:full)
-    move_clock(day)
-    wait(5m)
-    set_disk_fault(:ok)
-    expect center.get("/weeks/2027-03-08").text_at("stage") == "open"
+    delay_closing(center)
     expect center.delete("/pairs/{pair}").text_at("error") == "closing"
     expect scenes.protect(center, "shop", "leeds", "york").text_at("error") == "closing"
 
@@ -75,6 +80,24 @@ test "a pair that's listed at the deadline is protected, even if the week is clo
     schedule = center.get("/weeks/2027-03-08/schedule")
     expect schedule.text_at("carriers.0.decisions.0.status") == "held"
     expect center.delete("/pairs/{pair}").status() == 204
+  })
+}
+
+test "a carrier can't back itself up, even if closing is late and the clock is set back" {
+  with_server(() => {
+    center = set_up_center()
+    _ = new_carrier(center, "ann").put(plan_path, line_plan("ann", []))
+    id = center.get("/carriers").text_at("carriers.0.id")
+    delay_closing(center)
+    expect center.delete("/carriers/{id}").status() == 204
+
+    // The week takes plans again, and still has the one from Ann's old account.
+    move_clock(-day)
+    expect scenes.send_invite(center, "ann").status() == 409
+
+    move_clock(day)
+    until_decided(center)
+    expect new_carrier(center, "ann").put(plan_path, line_plan("ann", [])).status() == 409
   })
 }
 
