@@ -86,6 +86,14 @@ pub fn State.withdraw_open_plans(edit self, carrier: Str, now: Moment) {
   }
 }
 
+// A carrier that's removed while a week is overdue leaves its plan there, and that week takes plans
+// again if the clock is set back.
+pub fn State.has_abandoned_plan(self) -> Bool {
+  @plans.all()
+    .keys()
+    .any(((id, carrier)) => @weeks.get(id)?.stage == :open and not @carriers.has(carrier))
+}
+
 spec fn only_withdrew(before: State, after: State, carrier: Str, now: Moment) -> Bool {
   every key: (WeekId, Text) {
     identical(after.plans.row(key), before.plans.row(key))
@@ -179,6 +187,16 @@ pub State is saved_state.Stored {
 
     kept_none_left = tx.keeps_rule("a removed carrier leaves no plan in an open week", none_left)
     proved require kept_none_left
+
+    none_doubled = carriers.all_changes(before.carriers, (_, was, _) => {
+      was is not none or not before.has_abandoned_plan()
+    })
+
+    kept_none_doubled = tx.keeps_rule(
+      "nobody is admitted while an unclosed week has a removed carrier's plan",
+      none_doubled,
+    )
+    proved require kept_none_doubled
 
     in_time = plans.all_changes(before.plans, ((id, _), _, _) => {
       before.weeks.get(id) is some(week) and week.stage is :open and tx.now < week.closes_at

@@ -116,6 +116,17 @@ test "a removed carrier leaves no plan in an open week" {
   })
 }
 
+test "nobody is admitted while an unclosed week has a removed carrier's plan" {
+  id = each(open_id, decided_id)
+  var before = sample_state()
+  before.plans.put((id, "gone"), sealed_by("gone"))
+  may_admit = is_allowed_from(before, Moment.epoch(), "center", state => {
+    state.carriers.put("cy", Carrier { name: "cy" })
+  })
+
+  expect may_admit == (id == decided_id)
+}
+
 test "no plan changes after closing" {
   expect not is_allowed("bo", state => state.plans.put((decided_id, "bo"), sealed_by("bo")))
   expect not is_allowed(
