@@ -51,4 +51,6 @@
 - A carrier has one account, and its invitation works once, within a week. The center can't reset a
   password, since it could then read that carrier's plans, so it removes the carrier and invites it
   again. That withdraws its plans from open weeks, and the new account can't read the old one's.
+- A carrier that's removed after a week's deadline keeps its plan in that week. Until the week has
+  been closed, an invitation gets 409 `closing`.
 - Closed weeks, with their plans and decisions, are kept for good.

@@ -106,7 +106,8 @@ These are proved of every change to the stored data (src/state.stet).
 - A stored plan is valid for its week: its ids are distinct, its jobs use its own links, and each
   time that it offers ends within the week, overrun and all.
 - No two weeks overlap, so no work can run into another week.
-- Removing a carrier withdraws its plans from every week that still takes plans.
+- Removing a carrier withdraws its plans from every week that still takes plans. If a week that's
+  overdue keeps one, nobody is admitted until it has closed.
 - No plan changes after closing, a week's times never change, and a week that has plans stays.
 - A saved decision never changes.
 

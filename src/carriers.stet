@@ -33,6 +33,14 @@ fn invite(center: Staff<Text>, request: Request, new: NewCarrier) -> Response {
   code = auth.new_token()
   permission = members.as_staff(center)
   database.write(request, center, (state, tx) => {
+    // This may be that carrier coming back, and its old links would pass for backups.
+    if state.has_abandoned_plan() {
+      fail error.conflict(
+        "a week with a removed carrier's plan has to close first",
+        code: "closing",
+      )
+    }
+
     member = password_reset.invite_by_hand(edit tx, new.name, code, permission, database)
     state.carriers.put(member.id, Carrier { name: new.name })
     Created(CarrierView { id: member.id, name: new.name }).respond().with_token("code", code)
