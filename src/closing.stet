@@ -107,7 +107,8 @@ fn save_decisions(edit state: State, id: WeekId, verdict: Verdict) {
     invariant identical(state, State { ..old state, decisions: state.decisions })
     invariant only_added(old state, state, id, verdict.sealed)
     invariant every done in 0..e {
-      state.told(id, verdict.sealed.entries[done].carrier_id)?.jobs == verdict.decisions[done]
+      state.told(id, verdict.sealed.entries[done].carrier_id)
+        == Decisions { jobs: verdict.decisions[done] }
     }
 
     stored = Private(entry.carrier_id, Decisions { jobs: verdict.decisions[e] })

@@ -21,9 +21,10 @@ pub spec fn answers(plan: Plan, decisions: [Decision]) -> Bool {
   decisions.size == plan.jobs.size and every k, job in plan.jobs { answers_job(job, decisions[k]) }
 }
 
-// So a decision holds no name and no time that didn't come from its own job.
+// So a decision holds no name and no time that didn't come from its own job. It's compared
+// whole, so that a field that's added later can't carry anything else.
 pub spec fn answers_job(job: Job, decision: Decision) -> Bool {
-  decision.job == job.id and match decision.outcome {
+  decision == Decision { job: job.id, outcome: decision.outcome } and match decision.outcome {
     :approved(start) => start == job.starts_at
     :moved(start) => start != job.starts_at and job.alternatives.has(start)
     :held(_) => true

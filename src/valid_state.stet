@@ -83,15 +83,16 @@ pub spec fn State.holds_plans(self, id: WeekId, sealed: Unsealed) -> Bool {
     }
 }
 
-// Whether each entry's decisions are saved under its carrier.
+// Whether each entry's decisions are saved under its carrier, with nothing beside them.
 pub spec fn State.holds_decisions(
   self,
   id: WeekId,
   sealed: Unsealed,
   decisions: [List<Decision>],
 ) -> Bool {
-  decisions.size == sealed.entries.size
-    and every e, entry in sealed.entries { @told(id, entry.carrier_id)?.jobs == decisions[e] }
+  decisions.size == sealed.entries.size and every e, entry in sealed.entries {
+    @told(id, entry.carrier_id) == Decisions { jobs: decisions[e] }
+  }
 }
 
 // The plan that's stored under a week and a carrier. Only proofs can call this, or the next.
