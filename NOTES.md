@@ -6,15 +6,35 @@
 - **May a customer's traffic use any link?** Here any chain of sealed links is a path, whoever owns
   them and whichever sites it crosses. If some links serve only some customers, the service will
   count a path that isn't there, and plans would need to say whom each link serves.
-- **Are two carriers' links really separate?** The service believes the plans. If one carrier resells
-  another's fiber, and both list it, it looks like a main line and a backup.
+- **Are two carriers' links really separate?** The service believes the plans. If one carrier
+  resells another's fiber, and both list it, it looks like a main line and a backup.
 - **What about a pair that has no path even with no work under way,** as when a carrier seals
   nothing? The service can't tell which work matters to it, so it holds none for that pair, and
-  reports the pair to the center as unprotected. The alternative is to hold everyone's work.
+  reports the pair to the center as unprotected. So if a line is half North's and half South's, and
+  South seals nothing, North's work on it is approved. The alternative is to hold everyone's work.
+- **Should a pair that's added after a closing be protected in that week?** Decisions are final, so
+  work that's already approved may cut it off, and nobody is warned. The alternatives are to tell
+  the center which jobs would, or to take approvals back.
 - **How much may a reason say?** The customer or the hours of a clash could identify a rival's job,
   so a carrier is told neither. A decision still tells it something: that another path existed at
   that time, or didn't.
+- **What stops a carrier from probing?** Nothing does. With 96 made-up jobs, one found a rival's
+  work to within two hours, and with made-up links it learned which site a rival's link ran from.
+  Any honest answer allows some of that. The center can see such jobs in the schedule, but not such
+  links, so it needs a contract or an audit, or a much lower limit on jobs.
 - **Whose job gives way?** Carriers take turns, in an order that's drawn by lot at each closing.
+- **How long may closing take, and how hard should it look for room?** The search for room stops at
+  a fixed amount of work, so a crowded week at the full quotas had 400 of 5,000 jobs held that could
+  all have fitted. A higher limit would hold fewer and take longer. Giving each job its best time
+  (rule 4) has no limit, so one carrier's contrived plan can make closing 15 times slower. A limit
+  there would give up rule 4.
+- **Should closing have to come well before the week?** It may be as late as the week's start, so a
+  slow or late closing can approve a time that has passed. The alternative is a minimum notice.
+- **How long are closed weeks kept?** For good, and in memory, so a server that's never given more
+  will one day be unable to decide a week. The alternatives are to delete old plans, or to keep them
+  on disk, which the toolchain still calls experimental.
+- **Who can take away the center's access?** Nobody. A new `CENTER_NAME` adds a second account, but
+  no route removes the first, so a stolen one stays good. The alternative is a route that does.
 
 ## What must always hold
 1. The approved schedule never disconnects a protected pair of sites, even if every job uses all of
@@ -53,4 +73,3 @@
   again. That withdraws its plans from open weeks, and the new account can't read the old one's.
 - A carrier that's removed after a week's deadline keeps its plan in that week. Until the week has
   been closed, an invitation gets 409 `closing`.
-- Closed weeks, with their plans and decisions, are kept for good.

@@ -14,7 +14,11 @@ it to one of its alternative times, or holds it with a reason. Each carrier hear
 
 Those two settings make the center's account at the first start. `HOST` and `PORT` say where to
 listen (127.0.0.1:8080), and `DATA` is the folder for its data (data/). Its files aren't encrypted,
-so whoever runs the machine can read every plan.
+so whoever runs the machine can read every plan. It speaks plain HTTP, so put it behind TLS.
+
+Every week's plans stay in memory, which takes about 35 MB for a week of the largest size. Once
+three quarters of the memory limit (`STET_MEMORY`) is used, a week can't be decided until the server
+is restarted with more.
 
 This walks through a week, with curl, jq and GNU date. North and South each have one of a bank's two
 lines, and want to work on them on the same night.
@@ -76,7 +80,8 @@ pair off by itself, and `clash` if it would do so along with approved work at ea
 
 There may be 50 carriers, 10,000 sites and 2,000 pairs. A plan may have 2,000 links, 2,000 junctions
 and 100 jobs, and a job 50 links and 7 alternatives. A week of that size took from seconds to two
-minutes to decide, and ten minutes when its jobs lasted for days, so close it well before it starts.
+minutes to decide, and ten minutes when its jobs lasted for days. A contrived plan can multiply
+that, so close a week well before it starts.
 
 ## What's proved, and what's tested
 The proofs assume that the libraries for storage, sign-in and HTTP work as their authors say. They
@@ -125,7 +130,8 @@ pairs, that no site is removed, and the limits on how many there are of each.
 - It's proved that no reply or refusal about sites, weeks, its plan or its decisions depends on who
   the other carriers are, their plans or decisions, the order of turns or the pairs, except through
   its own decisions. Those do depend on rivals' plans, but hold only its own job ids, times that it
-  offered, and one of two reasons.
+  offered, and one of two reasons. A carrier can still learn from them, above all by sealing made-up
+  jobs and links (see NOTES.md).
 - Those proofs cover the seven routes that are listed in src/privacy.stet, from the function that
   each handler calls. That the handlers pass on the real caller and add nothing is only tested. So
   are the routes for accounts, and any route that isn't added to the list. The tests compare two
