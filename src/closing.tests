@@ -5,7 +5,8 @@ import ./plan { Job, Link, Plan }
 import ./state { Pair }
 import ./week { Week }
 import ./scenes {
-  decisions_path, job, line_plan, new_carrier, plan_path, set_up_center, until_decided, with_server,
+  decisions_path, job, line_plan, link_plan, new_carrier, plan_path, set_up_center, until_decided,
+  with_server,
 }
 
 with scenarios
@@ -42,6 +43,27 @@ test "work on the only sealed path is held, with its reason" {
         .put("reason", "only_path")
         .put("message", "This work would cut a protected customer off by itself, at any time.")
         .finish()
+  })
+}
+
+test "a main and a backup line aren't worked on together if the last stretch wasn't sealed" {
+  with_server(() => {
+    center = set_up_center()
+    _ = center.post("/sites", `{"sites":["hull","derby"]}`)
+    (north, south) = (new_carrier(center, "north"), new_carrier(center, "south"))
+    _ = new_carrier(center, "east")  // It has the link from hull to york, and seals nothing.
+    _ = north.put(plan_path, link_plan("leeds", "hull", [job("splice", "09T01:00")]))
+    _ = south.put(plan_path, link_plan("leeds", "hull", [job("swap", "09T01:00", ["09T03:30"])]))
+
+    wait(day)
+    until_decided(center)
+    expect north.get(decisions_path).json_at("decisions")
+      == `[{"job":"splice","status":"approved","starts_at":"2027-03-09T01:00:00.000Z"}]`
+    expect south.get(decisions_path).json_at("decisions")
+      == `[{"job":"swap","status":"moved","starts_at":"2027-03-09T03:30:00.000Z"}]`
+    expect center.get("/weeks/2027-03-08/schedule").json_at("unprotected")
+      == `[{"customer":"bank","a":"leeds","b":"york"}]`
+    expect center.get("/weeks/2027-03-08/clashes").json_at("clashes") == "[]"
   })
 }
 

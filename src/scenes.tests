@@ -3,6 +3,7 @@ import json
 import time
 import server/scenarios { Reply, TestClient, anonymous, as_user, becomes_true }
 import ./main
+import ./names { Name }
 import ./plan { Job, Link, Plan }
 
 pub fn with_server(scene: fn()) {
@@ -72,6 +73,11 @@ pub fn line_plan(carrier: Str, take jobs: List<Job>) -> Text {
     Link { id: "{carrier}-spur", a: "hub", b: "york" },
   ]
   json.encode(Plan { junctions: ["hub"], links, jobs })
+}
+
+// One link between two sites, and the work on it.
+pub fn link_plan(a: Name, b: Name, take jobs: List<Job>) -> Text {
+  json.encode(Plan { links: [Link { id: "line", a, b }], jobs })
 }
 
 pub fn until_decided(center: TestClient) {
