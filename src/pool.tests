@@ -48,19 +48,21 @@ test "one carrier's first job comes before another's second" {
 const last_minute = 15
 
 // "hub" is a site too, so it means the site in any plan that has no junction of that name.
+const sites: List<Name> = ["york", "hull", "leeds", "hub"]
+
 fn random_week(seed: Int) -> Unsealed {
   var rng = random.new(seed)
-  var sites: List<Name> = ["york", "hull", "leeds", "hub"]
+  var ends = copy sites
   pairs = List.filled_by(rng.between(1, 3), i => {
-    rng.shuffle(edit sites)
-    Pair { customer: "customer-{i}", a: sites[0], b: sites[1] }
+    rng.shuffle(edit ends)
+    Pair { customer: "customer-{i}", a: ends[0], b: ends[1] }
   })
 
   Unsealed { ..unsealed(List.filled_by(rng.between(2, 4), _ => random_plan(edit rng))), pairs }
 }
 
 fn random_plan(edit rng: random.Rng) -> Plan {
-  var ends: List<Name> = ["york", "hull", "leeds", "hub"]
+  var ends = copy sites
   var plan = Plan { junctions: if rng.below(3) == 0 { [] } else { ["hub"] }, links: [], jobs: [] }
   for i in 0..rng.between(1, 4) {
     rng.shuffle(edit ends)
@@ -156,6 +158,20 @@ test "the decisions never cut a customer off, and use only offered times" (seed:
   }
 
   expect not cuts_anyone_off(sealed, approved_outages(sealed, decisions))
+}
+
+// Each pair in turn is the only one, or the work that's held for the others would often shield it.
+test "no customer is cut off, whichever carriers keep their links to themselves" (seed: Int) {
+  week = random_week(seed)
+  for a in sites {
+    for b in sites.filter(other => a < other) {
+      whole = Unsealed { ..week, pairs: [Pair { customer: "bank", a, b }] }
+      for sealing in 1..whole.entries.size {
+        sealed = Unsealed { ..whole, entries: whole.entries[..sealing] }
+        expect not cuts_anyone_off(whole, approved_outages(sealed, sealed.decide()))
+      }
+    }
+  }
 }
 
 test "a job is moved or held only if its better times would cut a customer off" (seed: Int) {
