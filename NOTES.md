@@ -8,10 +8,6 @@
   count a path that isn't there, and plans would need to say whom each link serves.
 - **Are two carriers' links really separate?** The service believes the plans. If one carrier
   resells another's fiber, and both list it, it looks like a main line and a backup.
-- **What about a pair that has no path even with no work under way,** as when a carrier seals
-  nothing? The service can't tell which work matters to it, so it holds none for that pair, and
-  reports the pair to the center as unprotected. So if a line is half North's and half South's, and
-  South seals nothing, North's work on it is approved. The alternative is to hold everyone's work.
 - **Should a pair that's added after a closing be protected in that week?** Decisions are final, so
   work that's already approved may cut it off, and nobody is warned. The alternatives are to tell
   the center which jobs would, or to take approvals back.
@@ -38,8 +34,9 @@
 
 ## What must always hold
 1. The approved schedule never disconnects a protected pair of sites, even if every job uses all of
-   its overrun allowance.
-2. No carrier sees another's links, or the identity of the job that it clashed with.
+   its overrun allowance, and even where part of its route belongs to a carrier that sealed nothing.
+2. No carrier sees another's links, or the identity of the job that it clashed with. No decision
+   names a customer, a site, another carrier or its work.
 3. My job is only ever approved for a time that I offered.
 4. My job is moved or held only if the times that I preferred aren't safe, and a held job has a
    reason.
@@ -52,7 +49,7 @@
 - A job starts on a whole minute, and at each time that it offers, it and its overrun have to end
   within the week. Another job may start in the minute that the overrun ends.
 - Each week's plan stands alone, so a carrier with no work still seals its links. Otherwise they
-  don't count as anyone's backup.
+  don't count as anyone's backup, and a route that needs them brings in README.md's cautious rule.
 - The pairs that are protected in a week are those listed at its deadline. From then until the week
   has been closed, which is usually at once, a change to the pairs gets 409 `closing`.
 - Every carrier's first job has priority over anyone's second, and so on. A carrier's own jobs can

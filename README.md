@@ -72,11 +72,21 @@ A week's id is the UTC date on which it starts. A list that has a `next` goes on
 | | `POST /weeks`, `DELETE /weeks/:week` | Open a week, or cancel an open one that has no plans |
 | | `GET /weeks/:week/receipts` | Who has sealed a plan, and which of today's carriers haven't |
 | | `GET /weeks/:week/clashes` | Each stretch in which the requested times would cut a pair off |
-| | `GET /weeks/:week/schedule` | Every decision, and the pairs that had no path to protect |
+| | `GET /weeks/:week/schedule` | Every decision, and the pairs that had no sealed path |
 
 Each end of a link is a listed site, or one of the plan's `junctions`, which are private to it. Jobs
-and alternatives go in order of preference. A held job's `reason` is `only_path` if it would cut a
-pair off by itself, and `clash` if it would do so along with approved work at each time offered.
+and alternatives go in order of preference.
+
+**The cautious rule.** If any protected pair has no sealed path, the service can't know where the
+missing line runs. So in that week, approved work never separates any two listed sites that the
+sealed links join. The schedule lists such a pair under `unprotected`, and the list of clashes
+leaves it out. A carrier that seals only some of its links can still hide a route, as when an
+unsealed link ends at one of its junctions.
+
+A held job's `reason` is the first of these that's true:
+- `only_path`: by itself it would cut off a protected pair that has a sealed path.
+- `clash`: at each time that it offered, it would cut off such a pair along with the approved work.
+- `route_unknown`: it's held by the cautious rule.
 
 There may be 50 carriers, 10,000 sites and 2,000 pairs. A plan may have 2,000 links, 2,000 junctions
 and 100 jobs, and a job 50 links and 7 alternatives. A week of that size took from seconds to two
@@ -130,7 +140,7 @@ pairs, that no site is removed, and the limits on how many there are of each.
 - It's proved that no reply or refusal about sites, weeks, its plan or its decisions depends on who
   the other carriers are, their plans or decisions, the order of turns or the pairs, except through
   its own decisions. Those do depend on rivals' plans, but hold only its own job ids, times that it
-  offered, and one of two reasons. A carrier can still learn from them, above all by sealing made-up
+  offered, and one of three reasons. A carrier can still learn from them, above all by sealing made-up
   jobs and links (see NOTES.md).
 - Those proofs cover the seven routes that are listed in src/privacy.stet, from the function that
   each handler calls. That the handlers pass on the real caller and add nothing is only tested. So

@@ -67,6 +67,29 @@ test "a main and a backup line aren't worked on together if the last stretch was
   })
 }
 
+test "work on a partly sealed route is held with a reason that names nothing" {
+  with_server(() => {
+    center = set_up_center()
+    _ = center.post("/sites", `{"sites":["hull"]}`)
+    north = new_carrier(center, "north")
+    _ = north.put(plan_path, link_plan("leeds", "hull", [job("splice", "09T01:00", ["09T23:00"])]))
+    wait(day)
+    until_decided(center)
+    kill()
+    start([])
+    expect north.get(decisions_path).json_at("decisions.0")
+      == json.object()
+        .put("job", "splice")
+        .put("status", "held")
+        .put("reason", "route_unknown")
+        .put(
+          "message",
+          "A protected customer's route wasn't fully sealed this week, so this work can't be shown to be safe.",
+        )
+        .finish()
+  })
+}
+
 test "a week closes even if the server was down at the time, and stays closed" {
   with_server(() => {
     center = set_up_center()

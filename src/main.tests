@@ -7,7 +7,8 @@ import server/scenarios { anonymous, day, move_clock, wait }
 import server/two_worlds
 import ./plan { Job }
 import ./scenes {
-  job, line_plan, log_in, new_carrier, plan_path, set_up_center, until_decided, with_server,
+  job, line_plan, link_plan, log_in, new_carrier, plan_path, set_up_center, until_decided,
+  with_server,
 }
 
 with scenarios
@@ -125,6 +126,26 @@ test "a held or moved carrier can't tell which links, job or hours it clashed wi
     [job("paint", "14T01:00"), swap],
     if is_moved { "moved" } else { "held" },
   )
+}
+
+test "a carrier that's told `route_unknown` can't tell what a rival sealed" {
+  two_worlds.run(with_server, worlds => {
+    center = set_up_center()
+    _ = center.post("/sites", `{"sites":["hull","derby"]}`)
+    (ann, bo) = (new_carrier(center, "ann"), new_carrier(center, "bo"))
+    _ = worlds.secretly_either(
+      owner: ann,
+      outsiders: [bo, anonymous()],
+      () => ann.put(plan_path, link_plan("leeds", "hull", [job("splice", "09T00:00")])),
+      () => ann.put(plan_path, link_plan("derby", "york", [])),
+    )
+
+    _ = bo.put(plan_path, link_plan("hull", "derby", [job("swap", "09T01:00")]))
+    move_clock(day)
+    until_decided(center)
+    expect bo.delete(plan_path).status() == 409
+    expect bo.get(scenes.decisions_path).text_at("decisions.0.reason") == "route_unknown"
+  })
 }
 
 // The job that clashes is Ann's second, so it's moved or held whoever wins the lot.

@@ -2,6 +2,8 @@
 // decisions.
 part pool_proof
 
+import ./caution
+import ./clashes { Finder }
 import ./decision { Decision, Outcome }
 import ./names { Name }
 import ./network { Ends, same_side }
@@ -22,7 +24,13 @@ pub data Unsealed { week: Week, pairs: List<Pair>, entries: List<Entry> }
 pub data Source { entry: Size, index: Size }
 
 // The workload's pairs are in the same order as the week's, and `sources` has one for each job.
-pub data Pool { workload: Workload, sources: List<Source>, numbering: ProofOnly<Numbering> }
+// `sites` are the nodes that aren't junctions.
+pub data Pool {
+  workload: Workload,
+  sites: List<Size>,
+  sources: List<Source>,
+  numbering: ProofOnly<Numbering>,
+}
 
 // A junction is known by its entry as well as its name, so that it's never taken for another's.
 pub type Place = site(Text) | junction(Size, Text)
@@ -47,6 +55,7 @@ pub fn Unsealed.pool(self) -> Pool {
   prove every j, source in sources { @has_work(source, jobs[j], link_sources) }
   Pool {
     workload: Workload { node_count: places.size, links, pairs, jobs },
+    sites: places.filter_map((place, number) => if place is :site(_) { number } else { none }),
     sources,
     numbering: proof_only(Numbering { places, links: link_sources }),
   }
@@ -62,8 +71,9 @@ pub fn Unsealed.decide(self) -> List<List<Decision>> {
   claim if promises.plans_fit(self) { promises.are_kept(self, result) }
 
   pool = @pool()
-  Pool { workload, sources, .. } = pool
-  schedule = planner.schedule(workload)
+  Pool { workload, sites, sources, .. } = pool
+  finder = Finder(workload)
+  schedule = planner.schedule(caution.to_plan(finder, sites))
 
   // The loop replaces every one of these outcomes.
   var decisions = @entries.map(entry => {
@@ -80,8 +90,7 @@ pub fn Unsealed.decide(self) -> List<List<Decision>> {
       )
     }
 
-    decisions[source.entry][source.index].outcome =
-      outcome_of(workload.jobs[j], @week, schedule.timetable[j], schedule.cuts_alone[j])
+    decisions[source.entry][source.index].outcome = outcome_of(finder, schedule, j, @week)
   }
 
   prove if promises.plans_fit(self) { promises.is_safe(self, decisions) } by {
@@ -95,11 +104,11 @@ pub fn Unsealed.decide(self) -> List<List<Decision>> {
   decisions
 }
 
-fn outcome_of(work: Work, week: Week, given: Minutes?, cuts_alone: Bool) -> Outcome {
-  match given {
-    some(start) if start == work.starts[0] => :approved(week.time_at(start))
+fn outcome_of(finder: Finder, schedule: Schedule, job: Size, week: Week) -> Outcome {
+  match schedule.timetable[job] {
+    some(start) if start == finder.workload.jobs[job].starts[0] => :approved(week.time_at(start))
     some(start) => :moved(week.time_at(start))
-    none => :held(if cuts_alone { :only_path } else { :clash })
+    none => :held(caution.reason_for(finder, schedule, job))
   }
 }
 

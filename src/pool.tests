@@ -1,4 +1,5 @@
 import random
+import ./decision { Reason }
 import ./plan { Link }
 
 const first_week = Week { starts_at: Moment.epoch(), closes_at: Moment.epoch(), stage: :checking }
@@ -41,6 +42,80 @@ test "one carrier's first job comes before another's second" {
   long = Plan { links, jobs: [job_on("line", 0), job_on("line", 100)] }
   short = Plan { links, jobs: [job_on("line", 100)] }
   expect outcomes([long, short]) == [[:approved(at(0)), :held(:clash)], [:approved(at(100))]]
+}
+
+// Two hours of work, which may overrun by half an hour. It asks for 01:00.
+fn night_on(link_id: Name, alternatives: [Int] = []) -> Job {
+  Job {
+    ..job_on(link_id, 60),
+    id: link_id,
+    minutes: 120,
+    overrun_minutes: 30,
+    alternatives: alternatives.map(at),
+  }
+}
+
+fn line_from_leeds(end: Name, alternatives: [Int] = []) -> Plan {
+  Plan { links: [link("line", "leeds", end)], jobs: [night_on("line", alternatives)] }
+}
+
+const bank = Pair { customer: "bank", a: "leeds", b: "york" }
+const shop = Pair { customer: "shop", a: "leeds", b: "hull" }
+
+fn outcomes_for(pairs: [Pair], plans: [Plan]) -> List<List<Outcome>> {
+  week = Unsealed { ..unsealed(plans), pairs }
+  week.decide().map(decisions => decisions.map(decision => decision.outcome))
+}
+
+test "on a partly sealed route, the job that can move does, whoever has the first turn" {
+  (north, south) = (line_from_leeds("hull"), line_from_leeds("hull", [210]))
+  expect outcomes_for([bank], [north, south]) == [[:approved(at(60))], [:moved(at(210))]]
+  expect outcomes_for([bank], [south, north]) == [[:moved(at(210))], [:approved(at(60))]]
+}
+
+test "on a partly sealed route, the second in turn is held if moving can't clear the overrun" {
+  (north, south) = (line_from_leeds("hull"), line_from_leeds("hull", [209]))
+  for plans in [[north, south], [south, north]] {
+    expect outcomes_for([bank], plans) == [[:approved(at(60))], [:held(:route_unknown)]]
+  }
+}
+
+test "work on the only sealed link of a partly sealed route is held at any time" {
+  expect outcomes_for([bank], [line_from_leeds("hull", [23 * 60])]) == [[:held(:route_unknown)]]
+}
+
+test "a site may be cut off only if every pair has a sealed path, and a junction always may" {
+  north = Plan {
+    junctions: ["yard"],
+    links: [
+      link("line", "leeds", "york"),
+      link("spur", "leeds", "derby"),
+      link("stub", "leeds", "yard"),
+    ],
+    jobs: [night_on("spur"), night_on("stub")],
+  }
+
+  south = Plan { ..line_from_leeds("york"), jobs: [] }
+  expect outcomes_for([bank], [north, south])[0] == [:approved(at(60)), :approved(at(60))]
+  expect outcomes_for([bank, shop], [north, south])[0] == [:held(:route_unknown), :approved(at(60))]
+}
+
+test "a pair that has a sealed path gives the usual reasons, though another has none" {
+  line = line_from_leeds("york")
+  expect outcomes_for([bank, shop], [line]) == [[:held(:only_path)]]
+  expect outcomes_for([bank, shop], [line, line]) == [[:approved(at(60))], [:held(:clash)]]
+}
+
+test "a job that cuts a site off by itself is told `clash` only if it clashes at every time" {
+  alternatives: List<Int> = each([], [209], [210])
+  both = Plan {
+    links: [link("line", "leeds", "york"), link("spur", "leeds", "derby")],
+    jobs: [Job { ..night_on("line", alternatives), links: ["line", "spur"] }],
+  }
+
+  reason: Reason = if alternatives.has(210) { :route_unknown } else { :clash }
+  expect outcomes_for([bank, shop], [both, line_from_leeds("york")])
+    == [[:held(reason)], [:approved(at(60))]]
 }
 
 // The rest is a model that works on the plans and decisions as people see them, with no numbering.
@@ -129,6 +204,19 @@ fn cuts_anyone_off(sealed: Unsealed, outages: [Outage]) -> Bool {
   false
 }
 
+// If any pair has no sealed path, every two sites are treated as a protected pair.
+fn is_unsafe(sealed: Unsealed, outages: [Outage]) -> Bool {
+  if sealed.pairs.all(pair => is_connected(sealed, pair, (_, _) => false)) {
+    return cuts_anyone_off(sealed, outages)
+  }
+
+  cuts_anyone_off(Unsealed { ..sealed, pairs: every_two_sites() }, outages)
+}
+
+fn every_two_sites() -> List<Pair> {
+  sites.flat_map(a => sites.filter(b => a < b).map(b => Pair { customer: "anyone", a, b }))
+}
+
 fn approved_outages(sealed: Unsealed, decisions: [List<Decision>]) -> List<Outage> {
   var outages = List<Outage>()
   for carrier, entry in sealed.entries {
@@ -158,18 +246,17 @@ test "the decisions never cut a customer off, and use only offered times" (seed:
   }
 
   expect not cuts_anyone_off(sealed, approved_outages(sealed, decisions))
+  expect not is_unsafe(sealed, approved_outages(sealed, decisions))
 }
 
 // Each pair in turn is the only one, or the work that's held for the others would often shield it.
 test "no customer is cut off, whichever carriers keep their links to themselves" (seed: Int) {
   week = random_week(seed)
-  for a in sites {
-    for b in sites.filter(other => a < other) {
-      whole = Unsealed { ..week, pairs: [Pair { customer: "bank", a, b }] }
-      for sealing in 1..whole.entries.size {
-        sealed = Unsealed { ..whole, entries: whole.entries[..sealing] }
-        expect not cuts_anyone_off(whole, approved_outages(sealed, sealed.decide()))
-      }
+  for pair in every_two_sites() {
+    whole = Unsealed { ..week, pairs: [pair] }
+    for sealing in 1..whole.entries.size {
+      sealed = Unsealed { ..whole, entries: whole.entries[..sealing] }
+      expect not cuts_anyone_off(whole, approved_outages(sealed, sealed.decide()))
     }
   }
 }
@@ -187,7 +274,13 @@ test "a job is moved or held only if its better times would cut a customer off" 
       others = outages.filter(outage => outage.carrier != carrier or outage.job.id != job.id)
       for start in [job.starts_at] + job.alternatives {
         if outcome == :approved(start) or outcome == :moved(start) { break }
-        expect cuts_anyone_off(sealed, others + [Outage { carrier, job, start }])
+        expect is_unsafe(sealed, others + [Outage { carrier, job, start }])
+      }
+
+      if outcome is :held(reason) and reason is not :only_path {
+        always_clashes = job.offered_times()
+          .all(start => cuts_anyone_off(sealed, others + [Outage { carrier, job, start }]))
+        expect reason == if always_clashes { :clash } else { :route_unknown }
       }
     }
   }
@@ -199,5 +292,5 @@ test "the random weeks have every kind of decision" {
     .flat_map(decisions => decisions.map(decision => decision.outcome))
   expect found.any(outcome => outcome is :approved(_))
     and found.any(outcome => outcome is :moved(_))
-  expect found.has(:held(:only_path)) and found.has(:held(:clash))
+  expect Reason.all.all(reason => found.has(:held(reason)))
 }

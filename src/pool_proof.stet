@@ -22,6 +22,12 @@ spec fn extends(places: Map<Place, Size>, earlier: Map<Place, Size>) -> Bool {
   }
 }
 
+spec fn lists_sites(sites: [Size], places: Map<Place, Size>) -> Bool {
+  every number: Size {
+    sites.has(number) == any name: Text { places.get(:site(name)) == number }
+  }
+}
+
 spec fn Unsealed.has_job(self, source: Source) -> Bool {
   source.entry < @entries.size and source.index < @entries[source.entry].plan.jobs.size
 }
@@ -89,9 +95,10 @@ spec fn Unsealed.has_work(self, source: Source, work: Work, links: [Source]) -> 
 }
 
 spec fn Unsealed.is_pooled(self, pool: Pool) -> Bool {
-  Pool { workload, sources, numbering } = pool
+  Pool { workload, sites, sources, numbering } = pool
   is_numbering(numbering.places)
     and workload.node_count == numbering.places.size
+    and lists_sites(sites, numbering.places)
     and @lists_links(numbering.links)
     and @has_links(workload.links, numbering.links, numbering.places)
     and workload.pairs.size == @pairs.size

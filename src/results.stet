@@ -50,8 +50,9 @@ pub fn view(decision: Decision) -> DecisionView {
 }
 
 table explain(reason: Reason) -> Str {
-  :only_path => "This work would cut a protected customer off by itself, at any time."
-  :clash     => "At each time offered, this and other approved work would cut a protected customer off."
+  :only_path     => "This work would cut a protected customer off by itself, at any time."
+  :clash         => "At each time offered, this and other approved work would cut a protected customer off."
+  :route_unknown => "A protected customer's route wasn't fully sealed this week, so this work can't be shown to be safe."
 }
 
 fn show(caller: SignedIn<Text>, week: WeekId) -> DecisionList {
