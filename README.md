@@ -102,12 +102,14 @@ These are proved of the saved plans, pairs and decisions. src/promises.stet stat
 - Closing takes in every sealed plan once, and every pair that's listed at the deadline. Each
   carrier that sealed gets one decision for each of its own jobs, saved under its id, and nobody
   else does.
-- At no moment does a protected pair lose every path, counting overruns. A pair that the sealed
-  links give no path at all isn't covered.
+- At no moment does a protected pair that has a sealed path lose every one, counting overruns. If
+  any pair has none, the same goes for every two listed sites.
 - An approved job has its requested time, and a moved one has one of its alternatives.
 - A job is moved or held only if each time that it preferred would be unsafe, with the other
-  decisions as they are.
-- The reason `only_path` is given only if the job would be unsafe however the others were decided.
+  decisions as they are. The cautious rule makes a time unsafe only if some pair has no sealed path.
+- The reason `only_path` is given only if the job would cut a pair off however the others were
+  decided, `clash` only if it would at each time offered, and `route_unknown` only in a week under
+  the cautious rule.
 
 They rest on two **checks at every closing.** The planner's timetable is checked for safety and for
 offered times. Then, as the decisions are saved, the plans and pairs that they came from are
@@ -154,7 +156,7 @@ pairs, that no site is removed, and the limits on how many there are of each.
 
 ### Only tested
 - That others move to make room for a job, that priority is followed, and that the lot varies.
-- That a job which would be unsafe by itself is told `only_path`, and not `clash`.
+- That a held job is told the first of the reasons that's true, and not a later one.
 - The center's reports, and that they have no links. It's proved that the search behind the list of
   clashes finds only real ones, but not that it finds them all, or which jobs it names.
 - That nothing from a plan is logged.

@@ -36,6 +36,8 @@ pub type Finder {
   graph: Graph,  // It has only the links that some job takes down.
 }
   claim @graph.stands_for(@workload) and lists_users(@jobs_by_link, @workload)
+  claim @unprotected.is_empty()
+    == every pair in @workload.pairs { safety.has_path(@workload, pair) }
 
 pub fn Finder.new(take workload: Workload) -> Finder {
   claim result.workload == old workload
@@ -57,6 +59,8 @@ pub fn Finder.new(take workload: Workload) -> Finder {
   for id, pair in pairs {
     invariant are_merged(whole.pairs, whole.pair_ids, pairs, whole.nodes)
     invariant every kept in whole.pair_ids { safety.has_path(workload, pairs[kept]) }
+    invariant unprotected.is_empty()
+      == every done in 0..id { safety.has_path(workload, pairs[done]) }
 
     if usual[pair.a] == usual[pair.b] {
       whole.pairs.push(pair)

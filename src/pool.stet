@@ -73,7 +73,8 @@ pub fn Unsealed.decide(self) -> List<List<Decision>> {
   pool = @pool()
   Pool { workload, sites, sources, .. } = pool
   finder = Finder(workload)
-  schedule = planner.schedule(caution.to_plan(finder, sites))
+  planned = caution.to_plan(finder, sites)
+  schedule = planner.schedule(planned)
 
   // The loop replaces every one of these outcomes.
   var decisions = @entries.map(entry => {
@@ -90,21 +91,28 @@ pub fn Unsealed.decide(self) -> List<List<Decision>> {
       )
     }
 
+    invariant every done in 0..j {
+      if decisions[sources[done].entry][sources[done].index].outcome is :held(reason) {
+        caution.is_true(reason, workload, schedule.timetable, done)
+      }
+    }
+
     decisions[source.entry][source.index].outcome = outcome_of(finder, schedule, j, @week)
   }
 
   prove if promises.plans_fit(self) { promises.is_safe(self, decisions) } by {
-    decisions_are_safe(self, pool, schedule.timetable, decisions)
+    decisions_are_safe(self, pool, planned, schedule.timetable, decisions)
   }
 
   prove if promises.plans_fit(self) { promises.are_needed(self, decisions) } by {
-    decisions_are_needed(self, pool, schedule, decisions)
+    decisions_are_needed(self, pool, planned, schedule.timetable, decisions)
   }
 
   decisions
 }
 
-fn outcome_of(finder: Finder, schedule: Schedule, job: Size, week: Week) -> Outcome {
+// It's inline so that `decide` proves what `reason_for` requires.
+inline fn outcome_of(finder: Finder, schedule: Schedule, job: Size, week: Week) -> Outcome {
   match schedule.timetable[job] {
     some(start) if start == finder.workload.jobs[job].starts[0] => :approved(week.time_at(start))
     some(start) => :moved(week.time_at(start))

@@ -66,7 +66,11 @@ spec fn Unsealed.has_links(
 }
 
 spec fn has_sites(pair: Pair, ends: Ends, places: Map<Place, Size>) -> Bool {
-  places.get(:site(pair.a)) == ends.a and places.get(:site(pair.b)) == ends.b
+  are_numbered(pair.a, pair.b, ends, places)
+}
+
+spec fn are_numbered(a: Text, b: Text, ends: Ends, places: Map<Place, Size>) -> Bool {
+  places.get(:site(a)) == ends.a and places.get(:site(b)) == ends.b
 }
 
 spec fn has_times_of(work: Work, job: Job, week: Week) -> Bool {
@@ -194,44 +198,51 @@ spec fn is_same_border(
   }
 }
 
-// A border that cuts a pair off in the plans also splits it in the workload.
+// A border that separates two sites in the plans also splits them in the workload.
 proof fn cut_to_numbers(
   sealed: Unsealed,
   pool: Pool,
   outages: Outages,
-  p: Int,
+  a: Text,
+  b: Text,
+  ends: Ends,
   inside: List<Place>,
 ) {
-  require sealed.is_pooled(pool) and sealed.are_alike(pool, outages) and 0 <= p < sealed.pairs.size
-  require safety.keeps_path(
-    pool.workload,
-    outages.timetable,
-    outages.minute,
-    pool.workload.pairs[p],
-  )
-  require promises.divides(inside, sealed.pairs[p])
+  require sealed.is_pooled(pool) and sealed.are_alike(pool, outages)
+  require are_numbered(a, b, ends, pool.numbering.places)
+  require safety.keeps_path(pool.workload, outages.timetable, outages.minute, ends)
+  require inside.has(:site(a)) != inside.has(:site(b))
   claim promises.is_crossed(sealed, outages.decisions, outages.micros, inside)
 
   places = pool.numbering.places
   sides: List<Size> = range_list(0, places.size)
     .map(number => if inside.any(place => places.get(place) == number) { Size(1) } else { Size(0) })
   prove is_same_border(inside, sides, 1, places)
-  prove not same_side(sides, pool.workload.pairs[p])
+  prove not same_side(sides, ends)
 }
 
-// A split that cuts a pair off in the workload also does so in the plans.
-proof fn cut_to_names(sealed: Unsealed, pool: Pool, outages: Outages, p: Int, sides: List<Size>) {
-  require sealed.is_pooled(pool) and sealed.are_alike(pool, outages) and 0 <= p < sealed.pairs.size
-  require promises.keeps_path(sealed, outages.decisions, outages.micros, sealed.pairs[p])
+// A split that separates two sites in the workload also does so in the plans.
+proof fn cut_to_names(
+  sealed: Unsealed,
+  pool: Pool,
+  outages: Outages,
+  a: Text,
+  b: Text,
+  ends: Ends,
+  sides: List<Size>,
+) {
+  require sealed.is_pooled(pool) and sealed.are_alike(pool, outages)
+  require are_numbered(a, b, ends, pool.numbering.places)
+  require promises.keeps_path(sealed, outages.decisions, outages.micros, :site(a), :site(b))
   require every i, link in pool.workload.links {
     safety.may_be_down(pool.workload, outages.timetable, outages.minute, i)
       or same_side(sides, link)
   }
 
-  claim same_side(sides, pool.workload.pairs[p])
+  claim same_side(sides, ends)
 
   places = pool.numbering.places
-  side = sides.get(pool.workload.pairs[p].a)
+  side = sides.get(ends.a)
   inside: List<Place> = places.keys().filter(place => sides.get(places.get(place) else 0) == side)
   prove is_same_border(inside, sides, side, places)
   prove every e, entry in sealed.entries {
@@ -245,32 +256,134 @@ proof fn cut_to_names(sealed: Unsealed, pool: Pool, outages: Outages, p: Int, si
   }
 }
 
-proof fn paths_are_alike(sealed: Unsealed, pool: Pool, outages: Outages, p: Int) {
-  require sealed.is_pooled(pool) and sealed.are_alike(pool, outages) and 0 <= p < sealed.pairs.size
-  claim promises.keeps_path(sealed, outages.decisions, outages.micros, sealed.pairs[p])
-    == safety.keeps_path(pool.workload, outages.timetable, outages.minute, pool.workload.pairs[p])
+proof fn paths_are_alike(
+  sealed: Unsealed,
+  pool: Pool,
+  outages: Outages,
+  a: Text,
+  b: Text,
+  ends: Ends,
+) {
+  require sealed.is_pooled(pool) and sealed.are_alike(pool, outages)
+  require are_numbered(a, b, ends, pool.numbering.places)
+  claim promises.keeps_path(sealed, outages.decisions, outages.micros, :site(a), :site(b))
+    == safety.keeps_path(pool.workload, outages.timetable, outages.minute, ends)
 
-  if safety.keeps_path(pool.workload, outages.timetable, outages.minute, pool.workload.pairs[p]) {
+  if safety.keeps_path(pool.workload, outages.timetable, outages.minute, ends) {
     prove every inside: List<Place> {
-      if promises.divides(inside, sealed.pairs[p]) {
+      if inside.has(:site(a)) != inside.has(:site(b)) {
         promises.is_crossed(sealed, outages.decisions, outages.micros, inside)
       }
     } by {
-      cut_to_numbers(sealed, pool, outages, p, inside)
+      cut_to_numbers(sealed, pool, outages, a, b, ends, inside)
     }
   }
 
-  if promises.keeps_path(sealed, outages.decisions, outages.micros, sealed.pairs[p]) {
+  if promises.keeps_path(sealed, outages.decisions, outages.micros, :site(a), :site(b)) {
     prove every sides: List<Size> {
       if every i, link in pool.workload.links {
         safety.may_be_down(pool.workload, outages.timetable, outages.minute, i)
           or same_side(sides, link)
       } {
-        same_side(sides, pool.workload.pairs[p])
+        same_side(sides, ends)
       }
     } by {
-      cut_to_names(sealed, pool, outages, p, sides)
+      cut_to_names(sealed, pool, outages, a, b, ends, sides)
     }
+  }
+}
+
+proof fn usual_paths_are_alike(sealed: Unsealed, pool: Pool, a: Text, b: Text, ends: Ends) {
+  require sealed.is_pooled(pool) and are_numbered(a, b, ends, pool.numbering.places)
+  claim promises.has_path(sealed, :site(a), :site(b)) == safety.has_path(pool.workload, ends)
+
+  no_work = Outages { timetable: [], minute: 0, decisions: [], micros: 0 }
+  paths_are_alike(sealed, pool, no_work, a, b, ends)
+}
+
+proof fn routes_are_alike(sealed: Unsealed, pool: Pool) {
+  require sealed.is_pooled(pool)
+  claim promises.has_unknown_route(sealed) == caution.has_unknown_route(pool.workload)
+
+  prove every p, pair in sealed.pairs {
+    promises.has_path(sealed, :site(pair.a), :site(pair.b))
+      == safety.has_path(pool.workload, pool.workload.pairs[p])
+  } by {
+    usual_paths_are_alike(sealed, pool, pair.a, pair.b, pool.workload.pairs[p])
+  }
+}
+
+// A site that has no number has no link, so a border around it alone is never crossed.
+proof fn unnumbered_is_alone(sealed: Unsealed, pool: Pool, name: Text) {
+  require sealed.is_pooled(pool) and pool.numbering.places.get(:site(name)) is none
+  claim every other: Place {
+    other == :site(name)
+      or not (promises.has_path(sealed, :site(name), other)
+        or promises.has_path(sealed, other, :site(name)))
+  }
+
+  inside: List<Place> = [:site(name)]
+  prove every e, entry in sealed.entries {
+    every index, link in entry.plan.links { not promises.crosses(inside, e, entry.plan, link) }
+  } by {
+    prove pool.numbering.links.has(Source { entry: e, index })
+  }
+
+  prove not promises.is_crossed(sealed, [], 0, inside)
+}
+
+proof fn joins_are_alike(
+  sealed: Unsealed,
+  pool: Pool,
+  outages: Outages,
+  a: Text,
+  b: Text,
+  ends: Ends,
+) {
+  require sealed.is_pooled(pool) and sealed.are_alike(pool, outages)
+  require are_numbered(a, b, ends, pool.numbering.places)
+  claim promises.stay_joined(sealed, outages.decisions, outages.micros, a, b)
+    == if safety.has_path(pool.workload, ends) {
+      safety.keeps_path(pool.workload, outages.timetable, outages.minute, ends)
+    }
+
+  usual_paths_are_alike(sealed, pool, a, b, ends)
+  paths_are_alike(sealed, pool, outages, a, b, ends)
+}
+
+proof fn sites_are_alike(sealed: Unsealed, pool: Pool, outages: Outages) {
+  require sealed.is_pooled(pool) and sealed.are_alike(pool, outages)
+  claim promises.keeps_sites_joined(sealed, outages.decisions, outages.micros)
+    == caution.keeps_sites_joined(pool.workload, pool.sites, outages.timetable, outages.minute)
+
+  places = pool.numbering.places
+  prove every a: Text {
+    every b: Text {
+      promises.stay_joined(sealed, outages.decisions, outages.micros, a, b)
+        == if places.get(:site(a)) is some(from)
+            and places.get(:site(b)) is some(to)
+            and safety.has_path(pool.workload, Ends { a: from, b: to }) {
+              safety.keeps_path(pool.workload, outages.timetable, outages.minute, Ends {
+                a: from,
+                b: to,
+              })
+            }
+    }
+  } by {
+    match (places.get(:site(a)), places.get(:site(b))) {
+      (some(from), some(to)) =>
+        joins_are_alike(sealed, pool, outages, a, b, Ends { a: from, b: to })
+      (none, _) => unnumbered_is_alone(sealed, pool, a)
+      (_, none) => unnumbered_is_alone(sealed, pool, b)
+    }
+  }
+
+  prove every name: Text {
+    if places.get(:site(name)) is some(number) { pool.sites.has(number) }
+  }
+
+  prove every number in pool.sites {
+    any name: Text { places.get(:site(name)) == number }
   }
 }
 
@@ -278,32 +391,40 @@ proof fn safety_is_alike(sealed: Unsealed, pool: Pool, outages: Outages) {
   require sealed.is_pooled(pool) and promises.plans_fit(sealed)
   require sealed.follows(outages.decisions, pool.sources, outages.timetable)
   require is_in_minute(outages.micros, outages.minute, sealed.week)
-  claim promises.is_safe_at(sealed, outages.decisions, outages.micros)
+  claim promises.serves_pairs_at(sealed, outages.decisions, outages.micros)
     == safety.is_safe_at(pool.workload, outages.timetable, outages.minute)
-
-  no_work = Outages { timetable: [], minute: 0, decisions: [], micros: 0 }
-  prove every p, pair in sealed.pairs {
-    promises.has_path(sealed, pair) == safety.has_path(pool.workload, pool.workload.pairs[p])
-  } by {
-    paths_are_alike(sealed, pool, no_work, p)
-  }
+  claim promises.keeps_sites_joined(sealed, outages.decisions, outages.micros)
+    == caution.keeps_sites_joined(pool.workload, pool.sites, outages.timetable, outages.minute)
 
   prove every i in 0..pool.workload.links.size { sealed.is_alike_at(pool, outages, i) } by {
     link_is_alike(sealed, pool, outages, i)
+  }
+
+  sites_are_alike(sealed, pool, outages)
+  prove every p, pair in sealed.pairs {
+    promises.stay_joined(sealed, outages.decisions, outages.micros, pair.a, pair.b)
+      == if safety.has_path(pool.workload, pool.workload.pairs[p]) {
+        safety.keeps_path(pool.workload, outages.timetable, outages.minute, pool.workload.pairs[p])
+      }
+  } by {
+    joins_are_alike(sealed, pool, outages, pair.a, pair.b, pool.workload.pairs[p])
   }
 }
 
 proof fn decisions_are_safe(
   sealed: Unsealed,
   pool: Pool,
-  timetable: [Minutes?],
+  planned: Workload,
+  timetable: List<Minutes?>,
   decisions: [List<Decision>],
 ) {
   require sealed.is_pooled(pool) and promises.plans_fit(sealed)
   require sealed.follows(decisions, pool.sources, timetable)
-  require safety.is_safe(pool.workload, timetable)
+  require caution.applies_rule(planned, pool.workload, pool.sites)
+  require safety.is_safe(planned, timetable)
   claim promises.is_safe(sealed, decisions)
 
+  routes_are_alike(sealed, pool)
   prove every micros: Int { promises.is_safe_at(sealed, decisions, micros) } by {
     minute = (micros - sealed.week.starts_at.micros()).floor_div(micros_per_minute)
     safety_is_alike(sealed, pool, Outages { timetable, minute, decisions, micros })
@@ -314,16 +435,39 @@ proof fn decisions_are_safe(
 proof fn timetable_is_safe(
   sealed: Unsealed,
   pool: Pool,
+  planned: Workload,
+  timetable: List<Minutes?>,
+  decisions: [List<Decision>],
+) {
+  require sealed.is_pooled(pool) and promises.plans_fit(sealed)
+  require sealed.follows(decisions, pool.sources, timetable)
+  require caution.applies_rule(planned, pool.workload, pool.sites)
+  require promises.is_safe(sealed, decisions)
+  claim safety.is_safe(planned, timetable)
+
+  routes_are_alike(sealed, pool)
+  prove every minute: Int { safety.is_safe_at(planned, timetable, minute) } by {
+    // No job is under way in any other minute.
+    if 0 <= minute <= 3 * minutes_per_week {
+      micros = sealed.week.starts_at.micros() + minute * micros_per_minute
+      safety_is_alike(sealed, pool, Outages { timetable, minute, decisions, micros })
+    }
+  }
+}
+
+// The same for "that time would cut a protected pair off".
+proof fn timetable_serves_pairs(
+  sealed: Unsealed,
+  pool: Pool,
   timetable: [Minutes?],
   decisions: [List<Decision>],
 ) {
   require sealed.is_pooled(pool) and promises.plans_fit(sealed)
   require sealed.follows(decisions, pool.sources, timetable)
-  require promises.is_safe(sealed, decisions)
+  require promises.serves_pairs(sealed, decisions)
   claim safety.is_safe(pool.workload, timetable)
 
   prove every minute: Int { safety.is_safe_at(pool.workload, timetable, minute) } by {
-    // No job is under way in any other minute.
     if 0 <= minute <= 3 * minutes_per_week {
       micros = sealed.week.starts_at.micros() + minute * micros_per_minute
       safety_is_alike(sealed, pool, Outages { timetable, minute, decisions, micros })
@@ -334,13 +478,15 @@ proof fn timetable_is_safe(
 proof fn time_is_best(
   sealed: Unsealed,
   pool: Pool,
-  timetable: [Minutes?],
+  planned: Workload,
+  timetable: List<Minutes?>,
   decisions: [List<Decision>],
   j: Size,
 ) {
   require sealed.is_pooled(pool) and promises.plans_fit(sealed)
   require sealed.follows(decisions, pool.sources, timetable)
-  require j < pool.sources.size and safety.has_best_time(pool.workload, timetable, j)
+  require caution.applies_rule(planned, pool.workload, pool.sites)
+  require j < pool.sources.size and safety.has_best_time(planned, timetable, j)
   claim promises.has_best_time(
     sealed,
     decisions,
@@ -354,11 +500,50 @@ proof fn time_is_best(
   work = pool.workload.jobs[j]
   prove every i, time in job.offers() {
     if promises.is_safe(sealed, promises.with_time(decisions, e, k, job, time)) {
+      safety.is_safe(planned, timetable.with_item_at(j, some(work.starts[i])))
+    }
+  } by {
+    changed = promises.with_time(decisions, e, k, job, time)
+    timetable_is_safe(
+      sealed,
+      pool,
+      planned,
+      timetable.with_item_at(j, some(work.starts[i])),
+      changed,
+    )
+  }
+}
+
+proof fn job_always_clashes(
+  sealed: Unsealed,
+  pool: Pool,
+  timetable: [Minutes?],
+  decisions: [List<Decision>],
+  j: Size,
+) {
+  require sealed.is_pooled(pool) and promises.plans_fit(sealed)
+  require sealed.follows(decisions, pool.sources, timetable)
+  require j < pool.sources.size
+    and timetable[j] is none
+    and safety.has_best_time(pool.workload, timetable, j)
+  claim promises.always_clashes(
+    sealed,
+    decisions,
+    pool.sources[j].entry,
+    pool.sources[j].index,
+    sealed.job(pool.sources[j]),
+  )
+
+  Source { entry: e, index: k } = pool.sources[j]
+  job = sealed.job(pool.sources[j])
+  work = pool.workload.jobs[j]
+  prove every i, time in job.offers() {
+    if promises.serves_pairs(sealed, promises.with_time(decisions, e, k, job, time)) {
       safety.is_safe(pool.workload, timetable.with_item_at(j, some(work.starts[i])))
     }
   } by {
     changed = promises.with_time(decisions, e, k, job, time)
-    timetable_is_safe(sealed, pool, timetable.with_item_at(j, some(work.starts[i])), changed)
+    timetable_serves_pairs(sealed, pool, timetable.with_item_at(j, some(work.starts[i])), changed)
   }
 }
 
@@ -370,12 +555,14 @@ proof fn job_is_hopeless(sealed: Unsealed, pool: Pool, j: Size) {
   Source { entry: e, index: k } = pool.sources[j]
   prove every others: List<List<Decision>> {
     if promises.answers_all(sealed, others) and promises.start_at(others, e, k) is not none {
-      not promises.is_safe(sealed, others)
+      not promises.serves_pairs(sealed, others)
     }
   } by {
     timetable: List<Minutes?> = pool.sources.map(source => minute_at(others, source, sealed.week))
 
-    if promises.is_safe(sealed, others) { timetable_is_safe(sealed, pool, timetable, others) }
+    if promises.serves_pairs(sealed, others) {
+      timetable_serves_pairs(sealed, pool, timetable, others)
+    }
   }
 }
 
@@ -386,32 +573,36 @@ spec fn minute_at(decisions: [List<Decision>], source: Source, week: Week) -> Mi
 proof fn decisions_are_needed(
   sealed: Unsealed,
   pool: Pool,
-  schedule: Schedule,
+  planned: Workload,
+  timetable: List<Minutes?>,
   decisions: [List<Decision>],
 ) {
   require sealed.is_pooled(pool) and promises.plans_fit(sealed)
-  require sealed.follows(decisions, pool.sources, schedule.timetable)
+  require sealed.follows(decisions, pool.sources, timetable)
+  require caution.applies_rule(planned, pool.workload, pool.sites)
   require every j, source in pool.sources {
-    safety.has_best_time(pool.workload, schedule.timetable, j)
-      and if decisions[source.entry][source.index].outcome == :held(:only_path) {
-        safety.is_hopeless(pool.workload, j)
+    safety.has_best_time(planned, timetable, j)
+      and if decisions[source.entry][source.index].outcome is :held(reason) {
+        caution.is_true(reason, pool.workload, timetable, j)
       }
   }
 
   claim promises.are_needed(sealed, decisions)
 
+  routes_are_alike(sealed, pool)
   prove every e, entry in sealed.entries {
     every k, job in entry.plan.jobs {
       promises.has_best_time(sealed, decisions, e, k, job)
-        and if promises.outcome_at(decisions, e, k) == :held(:only_path) {
-          promises.is_hopeless(sealed, e, k)
-        }
+        and promises.has_true_reason(sealed, decisions, e, k, job)
     }
   } by {
     source = Source { entry: e, index: k }
     prove pool.sources.has(source)
     j = pool.sources.find(source) else 0
-    time_is_best(sealed, pool, schedule.timetable, decisions, j)
-    if safety.is_hopeless(pool.workload, j) { job_is_hopeless(sealed, pool, j) }
+    time_is_best(sealed, pool, planned, timetable, decisions, j)
+    if decisions[e][k].outcome == :held(:only_path) { job_is_hopeless(sealed, pool, j) }
+    if decisions[e][k].outcome == :held(:clash) {
+      job_always_clashes(sealed, pool, timetable, decisions, j)
+    }
   }
 }

@@ -4,7 +4,6 @@ import ./decision { Decision, Outcome }
 import ./names { Name }
 import ./plan { Job, Link, Plan }
 import ./pool { Place, Unsealed }
-import ./state { Pair }
 
 pub spec fn are_kept(sealed: Unsealed, decisions: [List<Decision>]) -> Bool {
   opaque
@@ -31,13 +30,27 @@ pub spec fn answers_job(job: Job, decision: Decision) -> Bool {
   }
 }
 
-// No job is moved or held for nothing, and `only_path` is never given falsely.
+// No job is moved or held for nothing, and no reason is given falsely.
 pub spec fn are_needed(sealed: Unsealed, decisions: [List<Decision>]) -> Bool {
   every e, entry in sealed.entries {
     every k, job in entry.plan.jobs {
-      has_best_time(sealed, decisions, e, k, job)
-        and if outcome_at(decisions, e, k) == :held(:only_path) { is_hopeless(sealed, e, k) }
+      has_best_time(sealed, decisions, e, k, job) and has_true_reason(sealed, decisions, e, k, job)
     }
+  }
+}
+
+pub spec fn has_true_reason(
+  sealed: Unsealed,
+  decisions: [List<Decision>],
+  e: Size,
+  k: Size,
+  job: Job,
+) -> Bool {
+  match outcome_at(decisions, e, k) {
+    some(:held(:only_path)) => is_hopeless(sealed, e, k)
+    some(:held(:clash)) => always_clashes(sealed, decisions, e, k, job)
+    some(:held(:route_unknown)) => has_unknown_route(sealed)
+    else => true
   }
 }
 
@@ -56,12 +69,25 @@ pub spec fn has_best_time(
   }
 }
 
-// However the other jobs were decided, it would be unsafe for this one to go ahead.
+// However the other jobs were decided, this one would cut a protected pair off.
 pub spec fn is_hopeless(sealed: Unsealed, e: Size, k: Size) -> Bool {
   every others: List<List<Decision>> {
     if answers_all(sealed, others) and start_at(others, e, k) is not none {
-      not is_safe(sealed, others)
+      not serves_pairs(sealed, others)
     }
+  }
+}
+
+// At each time that it offered, it would cut a protected pair off along with the approved work.
+pub spec fn always_clashes(
+  sealed: Unsealed,
+  decisions: [List<Decision>],
+  e: Size,
+  k: Size,
+  job: Job,
+) -> Bool {
+  every time in job.offers() {
+    not serves_pairs(sealed, with_time(decisions, e, k, job, time))
   }
 }
 
@@ -93,29 +119,62 @@ pub spec fn plans_fit(sealed: Unsealed) -> Bool {
   every entry in sealed.entries { entry.plan.fits(sealed.week) }
 }
 
-// At no moment does a protected pair lose every path, unless it had none to lose.
 pub spec fn is_safe(sealed: Unsealed, decisions: [List<Decision>]) -> Bool {
   every micros: Int { is_safe_at(sealed, decisions, micros) }
 }
 
 pub spec fn is_safe_at(sealed: Unsealed, decisions: [List<Decision>], micros: Int) -> Bool {
-  every pair in sealed.pairs {
-    if has_path(sealed, pair) { keeps_path(sealed, decisions, micros, pair) }
+  serves_pairs_at(sealed, decisions, micros)
+    and if has_unknown_route(sealed) { keeps_sites_joined(sealed, decisions, micros) }
+}
+
+// At no moment does a protected pair that has a sealed path lose every one.
+pub spec fn serves_pairs(sealed: Unsealed, decisions: [List<Decision>]) -> Bool {
+  every micros: Int { serves_pairs_at(sealed, decisions, micros) }
+}
+
+pub spec fn serves_pairs_at(sealed: Unsealed, decisions: [List<Decision>], micros: Int) -> Bool {
+  every pair in sealed.pairs { stay_joined(sealed, decisions, micros, pair.a, pair.b) }
+}
+
+pub spec fn has_unknown_route(sealed: Unsealed) -> Bool {
+  any pair in sealed.pairs { not has_path(sealed, :site(pair.a), :site(pair.b)) }
+}
+
+// The cautious rule.
+pub spec fn keeps_sites_joined(sealed: Unsealed, decisions: [List<Decision>], micros: Int) -> Bool {
+  every a: Text {
+    every b: Text { stay_joined(sealed, decisions, micros, a, b) }
+  }
+}
+
+pub spec fn stay_joined(
+  sealed: Unsealed,
+  decisions: [List<Decision>],
+  micros: Int,
+  a: Text,
+  b: Text,
+) -> Bool {
+  if has_path(sealed, :site(a), :site(b)) {
+    keeps_path(sealed, decisions, micros, :site(a), :site(b))
   }
 }
 
 // With no decisions, no link is down.
-pub spec fn has_path(sealed: Unsealed, pair: Pair) -> Bool { keeps_path(sealed, [], 0, pair) }
+pub spec fn has_path(sealed: Unsealed, a: Place, b: Place) -> Bool {
+  keeps_path(sealed, [], 0, a, b)
+}
 
-// Wherever a border is drawn between the pair's sites, a link that's sure to be working crosses it.
+// Wherever a border is drawn between the two places, a link that's sure to be working crosses it.
 pub spec fn keeps_path(
   sealed: Unsealed,
   decisions: [List<Decision>],
   micros: Int,
-  pair: Pair,
+  a: Place,
+  b: Place,
 ) -> Bool {
   every inside: List<Place> {
-    if divides(inside, pair) { is_crossed(sealed, decisions, micros, inside) }
+    if inside.has(a) != inside.has(b) { is_crossed(sealed, decisions, micros, inside) }
   }
 }
 
@@ -135,10 +194,6 @@ pub spec fn is_crossed(
 
 pub spec fn crosses(inside: [Place], e: Size, plan: Plan, link: Link) -> Bool {
   inside.has(place(e, plan, link.a)) != inside.has(place(e, plan, link.b))
-}
-
-pub spec fn divides(inside: [Place], pair: Pair) -> Bool {
-  inside.has(:site(pair.a)) != inside.has(:site(pair.b))
 }
 
 // The place that a name means in the plan of entry `e`.
