@@ -104,6 +104,8 @@ These are proved of the saved plans, pairs and decisions. src/promises.stet stat
   else does.
 - At no moment does a protected pair that has a sealed path lose every one, counting overruns. If
   any pair has none, the same goes for every two listed sites.
+- So no pair is cut off in the real network either, whatever links the carriers that sealed nothing
+  have, so long as those stay up (src/harms.stet).
 - An approved job has its requested time, and a moved one has one of its alternatives.
 - A job is moved or held only if each time that it preferred would be unsafe, with the other
   decisions as they are. The cautious rule makes a time unsafe only if some pair has no sealed path.

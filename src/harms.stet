@@ -1,5 +1,7 @@
 // What can never be true of the stored data, worded from the side of those whom it would hurt.
 // Nothing calls these: `stet prove` proves them.
+import ./decision { Decision }
+import ./pool { Place, Unsealed }
 import ./promises
 import ./state { State }
 import ./week { WeekId }
@@ -33,4 +35,121 @@ spec fn may_be_at_work(state: State, id: WeekId, carrier: Text, k: Size, micros:
   state.sealed(id, carrier)?.plan.jobs.get(k) is some(job)
     and state.told(id, carrier)?.jobs.get(k) is some(decision)
     and promises.may_be_under_way(job, decision.outcome, micros)
+}
+
+// A customer isn't cut off because some carriers sealed nothing. `whole` is the real network, which
+// has their links too, and `places` is any list that has all of its places.
+pub proof fn no_unsealed_route_is_cut(
+  sealed: Unsealed,
+  decisions: [List<Decision>],
+  whole: Unsealed,
+  places: List<Place>,
+) {
+  require promises.are_kept(sealed, decisions)
+  require adds_carriers(whole, sealed) and lists_places(places, whole)
+  claim promises.serves_pairs(whole, decisions)
+
+  prove promises.answers_all(sealed, decisions) and promises.is_safe(sealed, decisions) by {
+    unfold promises.are_kept(sealed, decisions)
+  }
+
+  prove every micros: Int {
+    every pair in whole.pairs {
+      every inside: List<Place> {
+        if promises.has_path(whole, :site(pair.a), :site(pair.b))
+            and inside.has(:site(pair.a)) != inside.has(:site(pair.b)) {
+          promises.is_crossed(whole, decisions, micros, inside)
+        }
+      }
+    }
+  } by {
+    prove promises.is_safe_at(sealed, decisions, micros)
+    if promises.has_unknown_route(sealed)
+        and not promises.is_crossed(whole, decisions, micros, inside) {
+      border_was_never_crossed(sealed, decisions, micros, whole, places, inside)
+    }
+  }
+}
+
+spec fn adds_carriers(whole: Unsealed, sealed: Unsealed) -> Bool {
+  whole.pairs == sealed.pairs
+    and whole.entries.size >= sealed.entries.size
+    and every e, entry in sealed.entries { identical(whole.entries[e], entry) }
+}
+
+spec fn lists_places(places: [Place], whole: Unsealed) -> Bool {
+  (every pair in whole.pairs { places.has(:site(pair.a)) and places.has(:site(pair.b)) })
+    and every e, entry in whole.entries {
+      every link in entry.plan.links {
+        places.has(promises.place(e, entry.plan, link.a))
+          and places.has(promises.place(e, entry.plan, link.b))
+      }
+    }
+}
+
+// Under the cautious rule, a border that no working link crosses can be redrawn around the sealed
+// junctions so that no link crosses it at all. So it separates only sites that never had a path.
+proof fn border_was_never_crossed(
+  sealed: Unsealed,
+  decisions: [List<Decision>],
+  micros: Int,
+  whole: Unsealed,
+  places: List<Place>,
+  inside: List<Place>,
+) {
+  require adds_carriers(whole, sealed) and lists_places(places, whole)
+  require decisions.size == sealed.entries.size
+    and promises.keeps_sites_joined(sealed, decisions, micros)
+  require not promises.is_crossed(whole, decisions, micros, inside)
+  claim every pair in whole.pairs {
+    if inside.has(:site(pair.a)) != inside.has(:site(pair.b)) {
+      not promises.has_path(whole, :site(pair.a), :site(pair.b))
+    }
+  }
+
+  prove not promises.is_crossed(sealed, decisions, micros, inside)
+  prove every name: Text {
+    leads_inside(sealed, :site(name), inside) == inside.has(:site(name))
+  }
+
+  redrawn: List<Place> = places.filter(place => is_in_redrawn(sealed, place, inside))
+  prove every e, entry in whole.entries {
+    every link in entry.plan.links { not promises.crosses(redrawn, e, entry.plan, link) }
+  } by {
+    (a, b) = (promises.place(e, entry.plan, link.a), promises.place(e, entry.plan, link.b))
+    if e < sealed.entries.size {
+      prove promises.has_path(sealed, a, b)
+      ends_lead_alike(sealed, a, b, inside)
+    } else {
+      prove not promises.crosses(inside, e, entry.plan, link)
+    }
+
+    prove is_in_redrawn(sealed, a, inside) == is_in_redrawn(sealed, b, inside)
+  }
+
+  prove not promises.is_crossed(whole, [], 0, redrawn)
+}
+
+spec fn is_in_redrawn(sealed: Unsealed, place: Place, inside: [Place]) -> Bool {
+  if place is :junction(e, _) and e < sealed.entries.size {
+    leads_inside(sealed, place, inside)
+  } else {
+    inside.has(place)
+  }
+}
+
+// Whether sealed links join the place to a site that's inside the border.
+spec fn leads_inside(sealed: Unsealed, place: Place, inside: [Place]) -> Bool {
+  any name: Text {
+    inside.has(:site(name)) and promises.has_path(sealed, place, :site(name))
+  }
+}
+
+proof fn ends_lead_alike(sealed: Unsealed, a: Place, b: Place, inside: [Place]) {
+  require promises.has_path(sealed, a, b)
+  claim leads_inside(sealed, a, inside) == leads_inside(sealed, b, inside)
+
+  prove every name: Text {
+    promises.has_path(sealed, a, :site(name)) == promises.has_path(sealed, b, :site(name))
+  }
 }
