@@ -131,7 +131,8 @@ These are proved of every change to the stored data (src/state.stet).
 - A saved decision never changes.
 
 What's proved of the data as a whole holds on a new server, and every change keeps it true
-(src/valid_state.stet). Nothing checks it again in a data folder that was written some other way.
+(src/valid_state.stet). Nothing checks it again in a data folder that was written some other way. A
+week that was decided before there was a cautious rule stays as it was, and may break that rule.
 
 It's also proved that the code for sealing accepts a carrier's plan exactly when it's valid and in
 time, and stores it as it was sent. Reading it from the request's JSON is only tested.

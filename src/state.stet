@@ -254,7 +254,9 @@ pub State is saved_state.Stored {
     proved require kept_decisions_are_final
 
     if not tx.skips_proof {
-      proved require if before.is_valid() { after.is_valid() }
+      proved require if before.is_valid() {
+        after.is_valid() and after.carries_promises_from(before)
+      }
     }
   }
 }

@@ -7,7 +7,7 @@ pub spec fn State.is_valid(self) -> Bool {
     and @plans_fit()
     and @closings_are_whole()
     and @decisions_have_plans()
-    and @promises_are_kept()
+    and @plans_are_answered()
 }
 
 pub proof fn new_state_is_valid() { claim State {}.is_valid() }
@@ -55,9 +55,24 @@ spec fn State.decisions_have_plans(self) -> Bool {
   }
 }
 
-spec fn State.promises_are_kept(self) -> Bool {
+spec fn State.plans_are_answered(self) -> Bool {
   every id: WeekId {
-    if @weeks.row(id)?.stage == :decided { @keeps_promises(id) }
+    every carrier: Text {
+      if @weeks.row(id)?.stage == :decided and @sealed(id, carrier) is some(sealed) {
+        @told(id, carrier) is some(told) and promises.answers(sealed.plan, told.jobs)
+      }
+    }
+  }
+}
+
+// A week keeps its promises when it's decided, and from then on. That isn't part of `is_valid`,
+// since a data folder may have weeks that an earlier release decided without the cautious rule.
+spec fn State.carries_promises_from(self, before: State) -> Bool {
+  every id: WeekId {
+    if @weeks.row(id)?.stage == :decided
+        and (before.weeks.row(id)?.stage != :decided or before.keeps_promises(id)) {
+      @keeps_promises(id)
+    }
   }
 }
 
