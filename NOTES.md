@@ -29,8 +29,6 @@
 - **How long are closed weeks kept?** For good, and in memory, so a server that's never given more
   will one day be unable to decide a week. The alternatives are to delete old plans, or to keep them
   on disk, which the toolchain still calls experimental.
-- **Who can take away the center's access?** Nobody. A new `CENTER_NAME` adds a second account, but
-  no route removes the first, so a stolen one stays good. The alternative is a route that does.
 
 ## What must always hold
 1. The approved schedule never disconnects a protected pair of sites, even if every job uses all of
@@ -42,6 +40,7 @@
    reason.
 5. Nobody else can write my plan, and nobody can change it after closing.
 6. Once I've been given a decision, it never changes.
+7. Once the center has been replaced, the old account can read and change nothing.
 
 ## Other rules
 - A week is 168 hours from a whole minute that the center chooses, and weeks don't overlap. Its
@@ -70,3 +69,7 @@
   again. That withdraws its plans from open weeks, and the new account can't read the old one's.
 - A carrier that's removed after a week's deadline keeps its plan in that week. Until the week has
   been closed, an invitation gets 409 `closing`.
+- `CENTER_NAME` ignores case, as logging in does. If it names an existing center account, the others
+  are ended whatever `CENTER_PASSWORD` is. A start that can't save the new account or the ending
+  exits without serving.
+- An ended center's name is free for a carrier, and the invitations that it gave still work.

@@ -56,6 +56,18 @@ send $south GET /weeks/$week/decisions  # moved to 23:00, since North may overru
 send $center GET /weeks/$week/clashes   # the bank, from 03:00 to 03:30
 ```
 
+### If the center's password is stolen or lost
+1. Restart with a `CENTER_NAME` that isn't the stolen account's or a carrier's, and a new
+   `CENTER_PASSWORD`. That ends every other center account before any request is served, so their
+   tokens and passwords get 401. A new password alone does nothing, since a start never changes one.
+2. Check that the new account can log in and `GET /pairs`. If the name is a carrier's, as a thief
+   could arrange, or the name or password can't be used, the server logs a warning and serves with
+   the old account still good. Restart with others.
+3. Keep the new name in the settings. A start with an ended name makes it a new account with that
+   start's password, which may be the stolen one, and ends yours.
+4. Go through the pairs, the open weeks and the carriers, since what the thief changed stays. Remove
+   any carrier that they may have invited, even under a name that you know.
+
 ## Routes
 A week's id is the UTC date on which it starts. A list that has a `next` goes on at `?from=NEXT`.
 
@@ -163,6 +175,8 @@ pairs, that no site is removed, and the limits on how many there are of each.
 - The center's reports, and that they have no links. It's proved that the search behind the list of
   clashes finds only real ones, but not that it finds them all, or which jobs it names.
 - That nothing from a plan is logged.
+- That a start ends the center's other accounts and no carrier's, even with a crash or a failing
+  disk.
 - That a crash or a failing disk at closing loses nothing.
 - That a plan which is sealed, replaced or withdrawn at the last moment gets a reply that matches
   what's then decided. One such request races the closing in hundreds of task orders, and three at

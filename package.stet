@@ -8,4 +8,6 @@ limits src/main.stet
   may edit ($DATA or data) including $MORE_DATA
   // Nothing that answers a carrier can open the others' plans.
   only src/closing, src/reports may use src/access.unseal
+  // Only a start can make or end a center account.
+  only src/center may use members.allowed_by_app
   nobody may use saved_state.Tx.skip_proof

@@ -1,7 +1,10 @@
 import json
 import random
-import server/scenarios { Reply, TestClient, anonymous, as_user, start }
-import ./scenes { log_in, new_carrier, set_up_center, with_server }
+import server/scenarios { Reply, TestClient, anonymous, as_user, day, kill, move_clock, start }
+import ./scenes {
+  decisions_path, job, line_plan, log_in, new_carrier, plan_path, set_up_center, until_decided,
+  with_server,
+}
 
 with scenarios
 
@@ -20,6 +23,59 @@ test "a stolen account can't change anything once the center has a new one" {
 
 fn try_login(name: Str, password: Str) -> Reply {
   anonymous().post("/login", json.object().put("name", name).put("password", password).finish())
+}
+
+test "a new center has the old one's data, and only a center's name replaces it" {
+  with_server(() => {
+    first = set_up_center()
+    north = new_carrier(first, "north")
+    invitation = scenes.send_invite(first, "south")
+    _ = north.put(plan_path, line_plan("north", [job("splice", "09T01:00")]))
+    move_clock(day)
+    until_decided(first)
+    paths = ["/pairs", "/carriers", "/sites", "/weeks", "/weeks/2027-03-08/schedule"]
+    seen = paths.map(path => first.get(path).body)
+    norths = [plan_path, decisions_path].map(path => north.get(path).body)
+
+    start(["CENTER_NAME=center2", "CENTER_PASSWORD=center2 password"])
+    expect first.get("/pairs").status() == 401
+    expect try_login("center", "center password").status() == 401
+    second = log_in("center2")
+    expect paths.map(path => second.get(path).body) == seen
+    expect [plan_path, decisions_path].map(path => north.get(path).body) == norths
+    expect scenes.accept(invitation, "south password").status() == 204
+
+    // Names that differ only in case are the same name.
+    for name in ["", "center2", "CENTER2", "north", "not a/name"] {
+      password = if name == "" { "" } else { "another password" }
+      start(["CENTER_NAME={name}", "CENTER_PASSWORD={password}"])
+      expect second.get("/pairs").status() == 200
+      expect log_in("center2").get("/pairs").status() == 200
+      expect north.get("/pairs").status() == 403
+    }
+
+    start(["CENTER_NAME=center", "CENTER_PASSWORD=a new password"])
+    third = anonymous().with_login(try_login("center", "a new password"))
+    expect third.get("/pairs").body == seen[0]
+    expect try_login("center", "center password").status() == 401
+    expect second.get("/pairs").status() == 401 and first.get("/pairs").status() == 401
+  })
+}
+
+test "whatever fails as the center is replaced, the old account is never served" {
+  name = each("center3", "center")  // a new name, and one that has been ended
+  with_server(() => {
+    start(["CENTER_NAME=center2", "CENTER_PASSWORD=center2 password"])
+    thief = log_in("center2")
+    kill()
+    simulate(() => {
+      start(["CENTER_NAME={name}", "CENTER_PASSWORD={name} password"])
+      expect thief.get("/pairs").end is not :status(200)
+    })
+
+    expect thief.get("/pairs").status() == 401
+    expect log_in(name).get("/pairs").status() == 200
+  })
 }
 
 data Login { name: Text, password: Text }

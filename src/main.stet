@@ -13,6 +13,7 @@ import server/saved_state
 import ./access
 import ./accounts
 import ./carriers
+import ./center
 import ./closing
 import ./harms
 import ./pairs
@@ -59,7 +60,7 @@ pub fn main() {
   // Check the settings first, since opening the data may upgrade it, and that can't be undone.
   http_config.validate(host)
   with saved_state.Store = database.open() {
-    members.add_admin_from_env("CENTER_NAME", "CENTER_PASSWORD", database, role: center_role)
+    center.set_up_account()
     cores.each(config.core_count(port), _ => {
       http.serve(
         host,
