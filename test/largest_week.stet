@@ -111,7 +111,10 @@ fn check_size(client: web.Client, path: Url, field: Str, size: Int) {
   if listed.at(field).items().count() != size { panic("a list has the wrong size") }
 }
 
-fn main() {
+fn main() { run(are_routes_sealed: true) }
+
+// Unless the routes are sealed, each customer's far site is one that no sealed link reaches.
+pub fn run(are_routes_sealed: Bool) {
   url = settings.url("URL") else panic("URL isn't set")
   var server = start()
   center = log_in(url, "center")
@@ -119,7 +122,8 @@ fn main() {
   _ = call(center, "POST", "/sites", json.object().put("sites", sites).finish())
   for couple in 0..carrier_count / 2 {
     for route in 0..routes {
-      ends = json.object().put("a", site(couple, route, 0)).put("b", site(couple, route, 1))
+      far_site = if are_routes_sealed { site(couple, route, 1) } else { sites[sites.size - 1] }
+      ends = json.object().put("a", site(couple, route, 0)).put("b", far_site)
       _ = call(center, "POST", "/pairs", ends.put("customer", longest("customer")).finish())
     }
   }
@@ -151,8 +155,13 @@ fn main() {
   check_size(center, "/sites", "sites", 10_000)
   check_size(center, "/pairs", "pairs", 2_000)
   check_size(center, "/weeks/{week}/receipts", "sealed", 50)
-  check_size(center, "/weeks/{week}/schedule", "protected", 2_000)
-  check_size(center, "/weeks/{week}/clashes", "clashes", 50)
+  check_size(
+    center,
+    "/weeks/{week}/schedule",
+    if are_routes_sealed { "protected" } else { "unprotected" },
+    2_000,
+  )
+  check_size(center, "/weeks/{week}/clashes", "clashes", if are_routes_sealed { 50 } else { 0 })
   check_size(carriers[0], "/weeks/{week}/plan", "links", 2_000)
 
   if exec.stop(server, :term, 10s) is not :exited(0) { panic("the server didn't stop cleanly") }
