@@ -1,34 +1,9 @@
 # Notes
 
 ## Open questions about the spec
-- **Who names the sites and the protected pairs?** The spec doesn't say. Here the center does.
-  Carriers see the sites' names, which their links have to use, and never see the pairs.
 - **May a customer's traffic use any link?** Here any chain of sealed links is a path, whoever owns
   them and whichever sites it crosses. If some links serve only some customers, the service will
   count a path that isn't there, and plans would need to say whom each link serves.
-- **Are two carriers' links really separate?** The service believes the plans. If one carrier
-  resells another's fiber, and both list it, it looks like a main line and a backup.
-- **Should a pair that's added after a closing be protected in that week?** Decisions are final, so
-  work that's already approved may cut it off, and nobody is warned. The alternatives are to tell
-  the center which jobs would, or to take approvals back.
-- **How much may a reason say?** The customer or the hours of a clash could identify a rival's job,
-  so a carrier is told neither. A decision still tells it something: that another path existed at
-  that time, or didn't.
-- **What stops a carrier from probing?** Nothing does. With 96 made-up jobs, one found a rival's
-  work to within two hours, and with made-up links it learned which site a rival's link ran from.
-  Any honest answer allows some of that. The center can see such jobs in the schedule, but not such
-  links, so it needs a contract or an audit, or a much lower limit on jobs.
-- **Whose job gives way?** Carriers take turns, in an order that's drawn by lot at each closing.
-- **How long may closing take, and how hard should it look for room?** The search for room stops at
-  a fixed amount of work, so a crowded week at the full quotas had 400 of 5,000 jobs held that could
-  all have fitted. A higher limit would hold fewer and take longer. Giving each job its best time
-  (rule 4) has no limit, so one carrier's contrived plan can make closing 15 times slower. A limit
-  there would give up rule 4.
-- **Should closing have to come well before the week?** It may be as late as the week's start, so a
-  slow or late closing can approve a time that has passed. The alternative is a minimum notice.
-- **How long are closed weeks kept?** For good, and in memory, so a server that's never given more
-  will one day be unable to decide a week. The alternatives are to delete old plans, or to keep them
-  on disk, which the toolchain still calls experimental.
 
 ## What must always hold
 1. The approved schedule never disconnects a protected pair of sites, even if every job uses all of
@@ -43,22 +18,34 @@
 7. Once the center has been replaced, the old account can read and change nothing.
 
 ## Other rules
+- The center names the sites and the protected pairs. Carriers see the sites' names, which their
+  links have to use, and never see the pairs.
+- The service believes the plans. If one carrier resells another's fiber, and both list it, it looks
+  like a main line and a backup. That's a matter for the carriers' contract.
+- A reason names no customer or hours. A decision still tells a carrier whether another path existed
+  at that time, and `route_unknown` that some pair had no sealed path. So with made-up jobs and links
+  it can learn roughly when a rival works, and where its links run. That's for the contract too.
 - A week is 168 hours from a whole minute that the center chooses, and weeks don't overlap. Its
-  closing time is no later than its start, and can't be changed.
+  closing time is no later than its start, and can't be changed. The center chooses how early to
+  close, and a slow or late closing can approve a time that has passed.
+- Closed weeks are kept for good.
 - A job starts on a whole minute, and at each time that it offers, it and its overrun have to end
   within the week. Another job may start in the minute that the overrun ends.
 - Each week's plan stands alone, so a carrier with no work still seals its links. Otherwise they
   don't count as anyone's backup, and a route that needs them brings in README.md's cautious rule.
 - The pairs that are protected in a week are those listed at its deadline. From then until the week
-  has been closed, which is usually at once, a change to the pairs gets 409 `closing`.
-- Every carrier's first job has priority over anyone's second, and so on. A carrier's own jobs can
-  clash with each other, and the reason doesn't say whose work it was.
+  has been closed, which is usually at once, a change to the pairs gets 409 `closing`. One that's
+  added later isn't protected in that week, and nobody is warned of work that would cut it off.
+- Carriers take turns, in an order that's drawn by lot at each closing. Every carrier's first job
+  has priority over anyone's second, and so on. A carrier's own jobs can clash with each other, and
+  the reason doesn't say whose work it was.
 - Jobs first get their requested times, in order of priority. Each of the rest then takes its best
   safe alternative, or failing that, as few others as possible are moved to times that they offered.
   No job is dropped to make room for another.
 - The search for such moves has limits. Where it takes many, more may be moved than were needed. In
   a very large week, or where many of the jobs in the way need room made in turn, a job may be held
-  though some rearrangement had room for it.
+  though some rearrangement had room for it. Giving each job its best time (rule 4) has no limit, so
+  a contrived plan can make closing many times slower.
 - A job goes ahead whole or not at all, and a held one isn't carried over to another week.
 - A listed clash names the jobs on one cut, the nearest to the pair's first site. Other jobs may cut
   the same pair off at the same time.

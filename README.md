@@ -18,7 +18,8 @@ so whoever runs the machine can read every plan. It speaks plain HTTP, so put it
 
 Every week's plans stay in memory, which takes about 35 MB for a week of the largest size. Once
 three quarters of the memory limit (`STET_MEMORY`) is used, a week can't be decided until the server
-is restarted with more.
+is restarted with more. Once a job has been held with `route_unknown`, a release from before that
+reason can't open the data.
 
 This walks through a week, with curl, jq and GNU date. North and South each have one of a bank's two
 lines, and want to work on them on the same night.
