@@ -49,9 +49,7 @@ pub proof fn no_unsealed_route_is_cut(
   require adds_carriers(whole, sealed) and lists_places(places, whole)
   claim promises.serves_pairs(whole, decisions)
 
-  prove promises.answers_all(sealed, decisions) and promises.is_safe(sealed, decisions) by {
-    unfold promises.are_kept(sealed, decisions)
-  }
+  prove promises.answers_all(sealed, decisions) and promises.is_safe(sealed, decisions)
 
   prove every micros: Int {
     every pair in whole.pairs {
@@ -108,6 +106,8 @@ proof fn border_was_never_crossed(
   }
 
   prove not promises.is_crossed(sealed, decisions, micros, inside)
+
+  // This is where the rule is used: no sealed path joins a site outside the border to one inside.
   prove every name: Text {
     leads_inside(sealed, :site(name), inside) == inside.has(:site(name))
   }
@@ -117,12 +117,7 @@ proof fn border_was_never_crossed(
     every link in entry.plan.links { not promises.crosses(redrawn, e, entry.plan, link) }
   } by {
     (a, b) = (promises.place(e, entry.plan, link.a), promises.place(e, entry.plan, link.b))
-    if e < sealed.entries.size {
-      prove promises.has_path(sealed, a, b)
-      ends_lead_alike(sealed, a, b, inside)
-    } else {
-      prove not promises.crosses(inside, e, entry.plan, link)
-    }
+    if e < sealed.entries.size { ends_lead_alike(sealed, a, b, inside) }
 
     prove is_in_redrawn(sealed, a, inside) == is_in_redrawn(sealed, b, inside)
   }
@@ -148,8 +143,4 @@ spec fn leads_inside(sealed: Unsealed, place: Place, inside: [Place]) -> Bool {
 proof fn ends_lead_alike(sealed: Unsealed, a: Place, b: Place, inside: [Place]) {
   require promises.has_path(sealed, a, b)
   claim leads_inside(sealed, a, inside) == leads_inside(sealed, b, inside)
-
-  prove every name: Text {
-    promises.has_path(sealed, a, :site(name)) == promises.has_path(sealed, b, :site(name))
-  }
 }

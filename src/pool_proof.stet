@@ -218,7 +218,6 @@ proof fn cut_to_numbers(
   sides: List<Size> = range_list(0, places.size)
     .map(number => if inside.any(place => places.get(place) == number) { Size(1) } else { Size(0) })
   prove is_same_border(inside, sides, 1, places)
-  prove not same_side(sides, ends)
 }
 
 // A split that separates two sites in the workload also does so in the plans.
@@ -301,18 +300,6 @@ proof fn usual_paths_are_alike(sealed: Unsealed, pool: Pool, a: Text, b: Text, e
   paths_are_alike(sealed, pool, no_work, a, b, ends)
 }
 
-proof fn routes_are_alike(sealed: Unsealed, pool: Pool) {
-  require sealed.is_pooled(pool)
-  claim promises.has_unknown_route(sealed) == caution.has_unknown_route(pool.workload)
-
-  prove every p, pair in sealed.pairs {
-    promises.has_path(sealed, :site(pair.a), :site(pair.b))
-      == safety.has_path(pool.workload, pool.workload.pairs[p])
-  } by {
-    usual_paths_are_alike(sealed, pool, pair.a, pair.b, pool.workload.pairs[p])
-  }
-}
-
 // A site that has no number has no link, so a border around it alone is never crossed.
 proof fn unnumbered_is_alone(sealed: Unsealed, pool: Pool, name: Text) {
   require sealed.is_pooled(pool) and pool.numbering.places.get(:site(name)) is none
@@ -328,8 +315,6 @@ proof fn unnumbered_is_alone(sealed: Unsealed, pool: Pool, name: Text) {
   } by {
     prove pool.numbering.links.has(Source { entry: e, index })
   }
-
-  prove not promises.is_crossed(sealed, [], 0, inside)
 }
 
 proof fn joins_are_alike(
@@ -424,7 +409,6 @@ proof fn decisions_are_safe(
   require safety.is_safe(planned, timetable)
   claim promises.is_safe(sealed, decisions)
 
-  routes_are_alike(sealed, pool)
   prove every micros: Int { promises.is_safe_at(sealed, decisions, micros) } by {
     minute = (micros - sealed.week.starts_at.micros()).floor_div(micros_per_minute)
     safety_is_alike(sealed, pool, Outages { timetable, minute, decisions, micros })
@@ -445,7 +429,6 @@ proof fn timetable_is_safe(
   require promises.is_safe(sealed, decisions)
   claim safety.is_safe(planned, timetable)
 
-  routes_are_alike(sealed, pool)
   prove every minute: Int { safety.is_safe_at(planned, timetable, minute) } by {
     // No job is under way in any other minute.
     if 0 <= minute <= 3 * minutes_per_week {
@@ -589,7 +572,6 @@ proof fn decisions_are_needed(
 
   claim promises.are_needed(sealed, decisions)
 
-  routes_are_alike(sealed, pool)
   prove every e, entry in sealed.entries {
     every k, job in entry.plan.jobs {
       promises.has_best_time(sealed, decisions, e, k, job)
