@@ -23,7 +23,7 @@
 - The service believes the plans. If one carrier resells another's fiber, and both list it, it looks
   like a main line and a backup. That's a matter for the carriers' contract.
 - A reason names no customer or hours. A decision still tells a carrier whether another path existed
-  at that time, and `route_unknown` that some pair had no sealed path. So with made-up jobs and links
+  at that time, and `route_unknown` that some pair had no sealed path. With made-up jobs and links
   it can learn roughly when a rival works, and where its links run. That's for the contract too.
 - A week is 168 hours from a whole minute that the center chooses, and weeks don't overlap. Its
   closing time is no later than its start, and can't be changed. The center chooses how early to

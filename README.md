@@ -158,8 +158,8 @@ pairs, that no site is removed, and the limits on how many there are of each.
 - It's proved that no reply or refusal about sites, weeks, its plan or its decisions depends on who
   the other carriers are, their plans or decisions, the order of turns or the pairs, except through
   its own decisions. Those do depend on rivals' plans, but hold only its own job ids, times that it
-  offered, and one of three reasons. A carrier can still learn from them, above all by sealing made-up
-  jobs and links (see NOTES.md).
+  offered, and one of three reasons. A carrier can still learn from them, above all by sealing
+  made-up jobs and links (see NOTES.md).
 - Those proofs cover the seven routes that are listed in src/privacy.stet, from the function that
   each handler calls. That the handlers pass on the real caller and add nothing is only tested. So
   are the routes for accounts, and any route that isn't added to the list. The tests compare two

@@ -78,6 +78,21 @@ test "whatever fails as the center is replaced, the old account is never served"
   })
 }
 
+test "a start that's cut short never leaves the center with both accounts" {
+  with_server(() => {
+    thief = log_in("center")
+    kill()
+    simulate(() => {
+      start(["CENTER_NAME=center2", "CENTER_PASSWORD=center2 password"])
+      kill()
+      start(["CENTER_NAME=", "CENTER_PASSWORD="])
+    })
+
+    statuses = (try_login("center2", "center2 password").status(), thief.get("/pairs").status())
+    expect statuses is (200, 401) | (401, 200)
+  })
+}
+
 data Login { name: Text, password: Text }
 
 test "after any series of starts, only the last center that was named has access" (seed: Int) {
