@@ -1,14 +1,15 @@
 # Notes
 
 ## Open questions about the spec
-- **May a customer's traffic use any link?** Here any chain of sealed links is a path, whoever owns
-  them and whichever sites it crosses. If some links serve only some customers, the service will
-  count a path that isn't there, and plans would need to say whom each link serves.
+None.
 
 ## What must always hold
 1. The approved schedule never disconnects a protected pair of sites, even if every job uses all of
    its overrun allowance, and even where part of its route belongs to a carrier that sealed nothing.
-2. No carrier sees another's links, or the identity of the job that it clashed with. No decision
+   A fixed pair is disconnected once the links that name its customer give it no path, whatever
+   other links join its sites.
+2. No carrier sees another's links, or the identity of the job that it clashed with. Apart from its
+   own decisions, nothing tells it whether a name is protected or whom a rival carries. No decision
    names a customer, a site, another carrier or its work.
 3. My job is only ever approved for a time that I offered.
 4. My job is moved or held only if the times that I preferred aren't safe, and a held job has a
@@ -20,6 +21,13 @@
 ## Other rules
 - The center names the sites and the protected pairs. Carriers see the sites' names, which their
   links have to use, and never see the pairs.
+- An `any` pair may use every sealed link, and a `fixed` pair only those that name its customer. A
+  job takes a link down for all of its customers.
+- A fixed pair with no sealed path brings in the cautious rule twice: over all sealed links, and
+  over just those that name its customer. Other customers' links get no such rule of their own.
+- A pair's route can't be changed, so the center removes the pair and adds it again.
+- A plan that names too many customers is refused for that, before a repeated name is looked for.
+- No report or log shows a link, or any name from a link's list but a protected pair's customer.
 - The service believes the plans. If one carrier resells another's fiber, and both list it, it looks
   like a main line and a backup. That's a matter for the carriers' contract.
 - A reason names no customer or hours. A decision still tells a carrier whether another path existed
