@@ -6,7 +6,10 @@ import ./week { micros_per_minute, Week }
 import ./workload { Minutes, minutes_per_week }
 
 // A link works both ways. Each end is a listed site, or one of the plan's own junctions.
-pub data Link { id: Name, a: Name, b: Name }
+// `customers` says whose circuits ride on it.
+pub data Link { id: Name, a: Name, b: Name, customers: List<Name> = [] }
+
+const max_customer_entries = 10_000  // in all of a plan's links together
 
 pub type WorkMinutes = Int where 1 <= it <= minutes_per_week
 pub type JobLinks = List<Name> where 1 <= it.size <= 50, "must have 1 to 50 links"
@@ -71,10 +74,16 @@ spec fn Plan.knows_ends(self, link: Link, is_site: fn(Name) -> Bool) -> Bool {
     and (@junctions.has(link.b) or is_site(link.b))
 }
 
+pub spec fn Plan.has_clear_customers(self) -> Bool {
+  @links.sum(link => link.customers.size) <= 10_000
+    and every link in @links { link.customers.all_distinct(name => name) }
+}
+
 // Fails with 400, and the path of the first field that's wrong.
 pub fn Plan.validate(self, week: Week, is_site: fn(Name) -> Bool) {
-  claim succeeds == (@fits(week) and @has_clear_ends(is_site))
+  claim succeeds == (@fits(week) and @has_clear_ends(is_site) and @has_clear_customers())
 
+  @validate_customers()
   var junctions = Set<Text>(), link_ids = Set<Text>(), job_ids = Set<Text>()
   for i, name in @junctions {
     invariant every listed: Text {
@@ -129,6 +138,38 @@ pub fn Plan.validate(self, week: Week, is_site: fn(Name) -> Bool) {
     if not job_ids.add(job.id) { fail invalid("jobs[{i}].id", "another job has this id") }
     job.validate("jobs[{i}]", week, link_ids)
   }
+}
+
+// Any name will do, or a refusal would tell the carrier who is protected.
+fn Plan.validate_customers(self) {
+  claim succeeds == @has_clear_customers()
+
+  if @links.sum(link => link.customers.size) > max_customer_entries {
+    fail invalid("links", "the lists of customers may have at most 10,000 entries in all")
+  }
+
+  for i, link in @links {
+    if first_repeat(link.customers) is some(n) {
+      fail invalid("links[{i}].customers[{n}]", "the link names this customer twice")
+    }
+  }
+}
+
+fn first_repeat(names: [Name]) -> Size? {
+  claim (result is none) == names.all_distinct(name => name)
+
+  var seen = Set<Text>()
+  for i, name in names {
+    invariant every listed: Text {
+      seen.has(listed) == any k in 0..i { names[k] == listed }
+    }
+
+    invariant names[..i].all_distinct(listed => listed)
+
+    if not seen.add(name) { return i }
+  }
+
+  none
 }
 
 fn Job.validate(self, path: Str, week: Week, link_ids: Set<Text>) {

@@ -20,22 +20,26 @@ fn refused_field(was: Str, now: Str) -> Text {
 }
 
 test refused_field {
-  "hub", "depot"                                   => ""
-  `["hub"]`, `["hub", "york"]`                     => "junctions[1]"
-  `["hub"]`, `["hub", "hub"]`                      => "junctions[1]"
-  `["hub"]`, "[]"                                  => "links[0].b"
-  "york", "yrok"                                   => "links[0].a"
-  "hull", "hub"                                    => "links[1].b"
-  "l2", "l1"                                       => "links[1].id"
-  "j2", "j1"                                       => "jobs[1].id"
-  `["l2"]`, `["l2", "l3"]`                         => "jobs[1].links[1]"
-  `["l2"]`, "[]"                                   => "jobs[1].links"
-  `"minutes": 1,`, `"minutes": 0,`                 => "jobs[1].minutes"
-  `"overrun_minutes": 30,`, ""                     => "jobs[0].overrun_minutes"
-  `"overrun_minutes": 30`, `"overrun_minutes": -1` => "jobs[0].overrun_minutes"
-  `"overrun_minutes": 30`, `"overrun_minutes": 31` => "jobs[0].alternatives[0]"
+  "hub", "depot"                                    => ""
+  `["hub"]`, `["hub", "york"]`                      => "junctions[1]"
+  `["hub"]`, `["hub", "hub"]`                       => "junctions[1]"
+  `["hub"]`, "[]"                                   => "links[0].b"
+  "york", "yrok"                                    => "links[0].a"
+  "hull", "hub"                                     => "links[1].b"
+  "l2", "l1"                                        => "links[1].id"
+  `"hull"`, `"hull", "customers": ["bank", "shop"]` => ""
+  `"b":`, `"customers": ["bank"], "b":`             => ""
+  `"hull"`, `"hull", "customers": ["bank", "shop", "bank"]` => "links[1].customers[2]"
+  `"hull"`, `"hull", "customers": ["bank", ""]`     => "links[1].customers[1]"
+  "j2", "j1"                                        => "jobs[1].id"
+  `["l2"]`, `["l2", "l3"]`                          => "jobs[1].links[1]"
+  `["l2"]`, "[]"                                    => "jobs[1].links"
+  `"minutes": 1,`, `"minutes": 0,`                  => "jobs[1].minutes"
+  `"overrun_minutes": 30,`, ""                      => "jobs[0].overrun_minutes"
+  `"overrun_minutes": 30`, `"overrun_minutes": -1`  => "jobs[0].overrun_minutes"
+  `"overrun_minutes": 30`, `"overrun_minutes": 31`  => "jobs[0].alternatives[0]"
   "1970-01-01T00:00:00Z", "1970-01-01T00:00:00+00:01" => "jobs[0].starts_at"
-  "1970-01-01T00:00:00Z", "1970-01-01T00:00:01Z"   => "jobs[0].starts_at"
-  "1970-01-01T00:00:00Z", "9999-01-01T00:00:00Z"   => "jobs[0].starts_at"
+  "1970-01-01T00:00:00Z", "1970-01-01T00:00:01Z"    => "jobs[0].starts_at"
+  "1970-01-01T00:00:00Z", "9999-01-01T00:00:00Z"    => "jobs[0].starts_at"
   "1970-01-07T22:30:00Z", "1970-01-01T01:00:00+01:00" => "jobs[0].alternatives[0]"
 }

@@ -55,7 +55,8 @@ pub fn store_plan(
       and state.weeks.row(id) is some(week)
       and week.is_open(now)
       and plan.fits(week)
-      and plan.has_clear_ends(name => state.sites.has(name)))
+      and plan.has_clear_ends(name => state.sites.has(name))
+      and plan.has_clear_customers())
   claim if succeeds { state.sealed(id, user_id)?.plan == plan }
 
   carrier = state.carriers.get(user_id) else fail error.forbidden(code: "not_a_carrier")

@@ -1,5 +1,8 @@
+import json
 import tasks
 import server/scenarios { day, wait }
+import ./names { Name }
+import ./plan { Link, Plan }
 import ./scenes { job, line_plan, new_carrier, plan_path, set_up_center, with_server }
 
 with scenarios
@@ -21,6 +24,44 @@ test "a carrier can replace and withdraw its plan, which only it can read" {
     expect bo.delete(plan_path).status() == 404
     expect ann.delete(plan_path).status() == 204
     expect ann.get(plan_path).status() == 404
+  })
+}
+
+fn plan_naming(customers: Str) -> Text {
+  `{"links":[{"id":"line","a":"leeds","b":"york","customers":` + customers + `}],"jobs":[]}`
+}
+
+test "a link may name any customers once each, and they read back in the order sent" {
+  with_server(() => {
+    ann = new_carrier(set_up_center(), "ann")
+    _ = ann.put(plan_path, `{"links":[{"id":"line","a":"leeds","b":"york"}],"jobs":[]}`)
+    expect ann.get(plan_path).json_at("links.0.customers") == "[]"
+    expect ann.put(plan_path, plan_naming(`["shop","bank"]`)).status() == 204
+    for (customers, field) in [
+      (`["bank","bank"]`, "links[0].customers[1]"),
+      (`["Bank"]`, "links[0].customers[0]"),
+    ] {
+      refusal = ann.put(plan_path, plan_naming(customers))
+      expect refusal.status() == 400 and refusal.text_at("field") == field
+    }
+
+    expect ann.get(plan_path).json_at("links.0.customers") == `["shop","bank"]`
+  })
+}
+
+test "a plan's links may name 10,000 customers in all" {
+  with_server(() => {
+    ann = new_carrier(set_up_center(), "ann")
+    customers: List<Name> = ["shop", "bank", "mill", "clinic", "farm"]
+    links = List.filled_by(2_000, i => Link { id: "line-{i}", a: "leeds", b: "york", customers })
+    full = Plan { links, jobs: [] }
+    expect ann.put(plan_path, json.encode(full)).status() == 204
+
+    var overfull = copy full
+    overfull.links[7].customers.push("school")
+    refusal = ann.put(plan_path, json.encode(overfull))
+    expect refusal.status() == 400 and refusal.text_at("field") == "links"
+    expect json.decode<Plan>(ann.get(plan_path).body) == full
   })
 }
 
