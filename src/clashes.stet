@@ -42,7 +42,7 @@ pub type Finder {
 pub fn Finder.new(take workload: Workload) -> Finder {
   claim result.workload == old workload
 
-  Workload { node_count, links, pairs, jobs } = workload
+  Workload { node_count, links, originals, pairs, jobs } = workload
   var jobs_by_link = List.filled(links.size, List<Size>())
   for j, job in jobs {
     invariant lists_users(jobs_by_link, workload)
@@ -70,7 +70,7 @@ pub fn Finder.new(take workload: Workload) -> Finder {
     }
   }
 
-  graph = whole.merged(jobs_by_link.map(on_link => not on_link.is_empty()))
+  graph = whole.merged(originals.map(original => not jobs_by_link[original].is_empty()))
   Finder { workload, unprotected, jobs_by_link, graph }
 }
 
@@ -108,12 +108,14 @@ pub fn Finder.find(self, timetable: [Minutes?], search: Search) -> Found {
 pub fn Finder.cuts_alone(self, job: Size) -> Bool {
   claim if result and @workload.takes_time(job) { safety.is_hopeless(@workload, job) }
 
-  left = @graph.merged(@graph.link_ids.map(link => @jobs_by_link[link].has(job)))
+  left = @graph.merged(@graph.link_ids.map(link => @jobs_on(link).has(job)))
   if left.pairs.is_empty() { return false }
 
   proof alone_is_hopeless(left, @workload, job)
   true
 }
+
+fn Finder.jobs_on(self, link: Size) -> [Size] { @jobs_by_link[@workload.originals[link]] }
 
 data Span { from: Int, to: Int }
 
@@ -141,7 +143,7 @@ fn Finder.collect(
   if found.clashes.size >= search.limit { return }
 
   span = Span { from: bounds[0], to: bounds[bounds.size - 1] }
-  is_down = graph.link_ids.map(link => @jobs_by_link[link].any(job => spans[job].overlaps(span)))
+  is_down = graph.link_ids.map(link => @jobs_on(link).any(job => spans[job].overlaps(span)))
   left = graph.merged(is_down)
   found.steps += graph.node_count + graph.links.size + graph.pairs.size
   if left.pairs.is_empty() { return }
@@ -162,7 +164,7 @@ fn Finder.collect(
     if found.clashes.size >= search.limit { return }
     if span.from == search.from and pair < search.first_pair { continue }
 
-    var jobs = left.nearest_cut(left.pairs[i]).flat_map(link => @jobs_by_link[link])
+    var jobs = left.nearest_cut(left.pairs[i]).flat_map(link => @jobs_on(link))
     jobs.retain(job => spans[job].overlaps(span))
     jobs.sort()
     jobs.dedup()

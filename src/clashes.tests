@@ -1,6 +1,6 @@
 import ./model
 import ./safety
-import ./samples { hour_on, parallel_lines }
+import ./samples { copied_lines, hour_on, parallel_lines }
 
 const everything = Search { from: 0, to: 1_000, limit: 1_000 }
 
@@ -12,11 +12,16 @@ test "a clash covers just the overlap, and includes the overrun" {
 }
 
 test "work on a dead end isn't blamed" {
-  var week = parallel_lines(1, [hour_on(0, [0])])
+  var week = parallel_lines(2, [hour_on(0, [0]), hour_on(1, [0])])
   week.node_count = 3
-  week.links.push(Ends { a: 0, b: 2 })
-  week.jobs.push(hour_on(1, [0]))
+  week.links[1] = Ends { a: 0, b: 2 }
   expect Finder(week).find([0, 0], everything).clashes.map(clash => clash.jobs) == [[0]]
+}
+
+test "a clash on copies of links names the jobs on their originals" {
+  finder = Finder(copied_lines([hour_on(0, [0]), hour_on(1, [0])]))
+  expect finder.find([0, 30], everything).clashes
+    == [Clash { from: 30, to: 60, pair: 1, jobs: [0, 1] }]
 }
 
 test "the clashes are those that the model finds, minute by minute" (seed: Int) {

@@ -78,7 +78,7 @@ proof fn apart_is_cut_off(
 // Whenever such a job starts, all of the graph's links go down.
 proof fn alone_is_hopeless(graph: Graph, workload: Workload, j: Size) {
   require graph.stands_for(workload) and graph.pairs.first() is some(pair) and pair.a != pair.b
-  require every link in graph.link_ids { workload.jobs.get(j) is some(job) and job.links.has(link) }
+  require every link in graph.link_ids { workload.takes_down(j, link) }
   claim if workload.takes_time(j) { safety.is_hopeless(workload, j) }
 
   if not workload.takes_time(j) { return }

@@ -19,7 +19,15 @@ pub fn random_week(seed: Int) -> Workload {
     starts: List<Minutes>.filled_by(rng.between(1, 3), _ => rng.below(7)),
   })
 
-  Workload { node_count, links, pairs, jobs }
+  // Half of the weeks also have copies of some links.
+  copied = List<Size>.filled_by(rng.below(2) * rng.between(1, 3), _ => rng.below(links.size))
+  Workload {
+    node_count,
+    links: links + copied.map(_ => random_ends(edit rng, node_count)),
+    originals: List<Size>.filled_by(links.size, link => link) + copied,
+    pairs,
+    jobs,
+  }
 }
 
 fn random_ends(edit rng: random.Rng, node_count: Size) -> Ends {
@@ -42,7 +50,7 @@ pub fn can_reach(week: Workload, jobs: [Size], pair: Ends) -> Bool {
   reached[pair.a] = true
   for _ in 0..week.node_count {
     for i, link in week.links {
-      if jobs.any(j => week.jobs[j].links.has(i)) { continue }
+      if jobs.any(j => week.jobs[j].links.has(week.originals[i])) { continue }
       if reached[link.a] { reached[link.b] = true }
       if reached[link.b] { reached[link.a] = true }
     }

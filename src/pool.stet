@@ -53,8 +53,9 @@ pub fn Unsealed.pool(self) -> Pool {
   sources = @in_turns()
   jobs = sources.map(source => @work_for(source, link_numbers[source.entry]))
   prove every j, source in sources { @has_work(source, jobs[j], link_sources) }
+  originals = List<Size>.filled_by(links.size, link => link)
   Pool {
-    workload: Workload { node_count: places.size, links, pairs, jobs },
+    workload: Workload { node_count: places.size, links, originals, pairs, jobs },
     sites: places.filter_map((place, number) => if place is :site(_) { number } else { none }),
     sources,
     numbering: proof_only(Numbering { places, links: link_sources }),

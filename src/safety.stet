@@ -36,7 +36,7 @@ pub spec fn may_be_down(workload: Workload, timetable: [Minutes?], minute: Int, 
   any j, job in workload.jobs {
     timetable.get(j) is some(some(start))
       and start <= minute < start + job.duration + job.overrun
-      and job.links.any(each => each == link)
+      and workload.takes_down(j, link)
   }
 }
 
@@ -101,7 +101,7 @@ fn links_down(workload: Workload, timetable: [Minutes?], minute: Int) -> List<Bo
     }
   }
 
-  is_down
+  workload.originals.map(original => is_down[original])
 }
 
 // Every job that's under way in a minute was already under way at the last start before it.

@@ -5,7 +5,20 @@ import ./workload { Minutes, Work, Workload }
 // One protected pair, joined by this many separate lines.
 pub fn parallel_lines(count: Size, take jobs: List<Work>) -> Workload {
   ends = Ends { a: 0, b: 1 }
-  Workload { node_count: 2, links: List.filled(count, ends), pairs: [ends], jobs }
+  originals = List<Size>.filled_by(count, link => link)
+  Workload { node_count: 2, links: List.filled(count, ends), originals, pairs: [ends], jobs }
+}
+
+// Three lines, and a second pair that has copies of just the first two.
+pub fn copied_lines(take jobs: List<Work>) -> Workload {
+  (first, second) = (Ends { a: 0, b: 1 }, Ends { a: 2, b: 3 })
+  Workload {
+    node_count: 4,
+    links: [first, first, first, second, second],
+    originals: [0, 1, 2, 0, 1],
+    pairs: [first, second],
+    jobs,
+  }
 }
 
 pub fn hour_on(link: Size, take starts: List<Minutes>, overrun: Minutes = 0) -> Work {

@@ -10,9 +10,18 @@ pub type Minutes = Int where 0 <= it <= minutes_per_week
 // in order of preference.
 pub data Work { links: List<Size>, duration: Minutes, overrun: Minutes, starts: List<Minutes> }
 
-// The jobs are in order of priority.
-pub data Workload { node_count: Size, links: List<Ends>, pairs: List<Ends>, jobs: List<Work> }
+// The jobs are in order of priority. A link may be a copy of another, between other nodes, and is
+// then down whenever a job takes its original down. Any other link is its own original.
+pub data Workload {
+  node_count: Size,
+  links: List<Ends>,
+  originals: List<Size>,
+  pairs: List<Ends>,
+  jobs: List<Work>,
+}
   where links.all(link => link.a < node_count and link.b < node_count)
+    and originals.size == links.size
+    and originals.all(link => link < links.size)
     and pairs.all(pair => pair.a < node_count and pair.b < node_count)
     and jobs.all(job => not job.starts.is_empty() and job.links.all(link => link < links.size))
 
@@ -24,4 +33,8 @@ pub fn Work.end(self, start: Minutes) -> Int { start + @duration + @overrun }
 
 pub spec fn Workload.takes_time(self, j: Size) -> Bool {
   @jobs.get(j) is some(job) and job.duration + job.overrun > 0
+}
+
+pub spec fn Workload.takes_down(self, j: Int, link: Int) -> Bool {
+  @jobs.get(j) is some(job) and @originals.get(link) is some(original) and job.links.has(original)
 }
