@@ -13,7 +13,7 @@ import ./promises
 import ./safety
 import ./state { Pair }
 import ./week { micros_per_minute, Week }
-import ./workload { Minutes, minutes_per_week, Work, Workload }
+import ./workload { Layer, Minutes, minutes_per_week, Work, Workload }
 
 pub data Entry { carrier_id: Text, carrier: Name, plan: Plan }
 
@@ -35,14 +35,22 @@ pub data Pool {
 // A junction is known by its entry as well as its name, so that it's never taken for another's.
 pub type Place = site(Text) | junction(Size, Text)
 
+pub data Node { layer: Layer, place: Place }
+
+// A link of the workload, which is a sealed link as it appears in one layer.
+pub data Strand { original: Size, layer: Layer }
+
 pub fn Unsealed.pool(self) -> Pool {
   claim @is_pooled(result)
 
-  var places = Map<Place, Size>()
+  var nodes = Map<Node, Size>()
+  customers = number_customers(@pairs)
   link_sources = @all_links()
-  links = @number_links(link_sources, edit places)
-  pairs = number_pairs(@pairs, edit places)
-  prove @has_links(links, link_sources, places)
+  strands = @all_strands(link_sources, customers)
+  links = @number_links(strands, link_sources, edit nodes)
+  pair_layers = @pairs.map(pair => layer_for(pair, customers))
+  pairs = number_pairs(@pairs, pair_layers, edit nodes)
+  prove @has_links(links, strands, link_sources, nodes)
   link_numbers = @links_by_id(link_sources)
   prove every e, entry in @entries {
     every index, link in entry.plan.links { link_numbers[e].has(link.id) }
@@ -53,12 +61,14 @@ pub fn Unsealed.pool(self) -> Pool {
   sources = @in_turns()
   jobs = sources.map(source => @work_for(source, link_numbers[source.entry]))
   prove every j, source in sources { @has_work(source, jobs[j], link_sources) }
-  originals = List<Size>.filled_by(links.size, link => link)
+  originals = strands.map(strand => strand.original)
   Pool {
-    workload: Workload { node_count: places.size, links, originals, pairs, jobs },
-    sites: places.filter_map((place, number) => if place is :site(_) { number } else { none }),
+    workload: Workload { node_count: nodes.size, links, originals, pairs, jobs },
+    sites: nodes.filter_map((node, number) => {
+      if node.layer is :whole and node.place is :site(_) { number } else { none }
+    }),
     sources,
-    numbering: proof_only(Numbering { places, links: link_sources }),
+    numbering: proof_only(Numbering { nodes, customers, links: link_sources, strands }),
   }
 }
 
@@ -167,37 +177,84 @@ fn Unsealed.link(self, source: Source) -> read Link {
   @entries[source.entry].plan.links[source.index]
 }
 
-fn Unsealed.number_links(self, sources: [Source], edit places: Map<Place, Size>) -> List<Ends> {
-  proved require is_numbering(places)
-  claim is_numbering(places) and @has_links(result, sources, places)
+// Gives each customer that has a fixed pair the number of one such pair.
+fn number_customers(pairs: [Pair]) -> Map<Text, Size> {
+  claim numbers_customers(result, pairs)
+
+  var customers = Map<Text, Size>()
+  for p, pair in pairs {
+    invariant numbers_customers(customers, pairs[..p])
+
+    if pair.route is :fixed { customers[pair.customer] = p }
+  }
+
+  customers
+}
+
+fn layer_for(pair: Pair, customers: Map<Text, Size>) -> Layer {
+  match pair.route {
+    :any => :whole
+    :fixed => :customer(customers.get(pair.customer) else panic("a fixed pair has a layer"))
+  }
+}
+
+// The sealed links come first, so that each keeps its number, and then their copies.
+fn Unsealed.all_strands(self, sources: [Source], customers: Map<Text, Size>) -> List<Strand> {
+  claim every strand: Strand {
+    result.has(strand) == @has_strand(strand, sources, customers)
+  }
+
+  var strands = List.filled_by(sources.size, original => Strand { original, layer: :whole })
+  for original, source in sources {
+    for name in @link(source).customers {
+      if customers.get(name) is some(number) {
+        strands.push(Strand { original, layer: :customer(number) })
+      }
+    }
+  }
+
+  strands
+}
+
+fn Unsealed.number_links(
+  self,
+  strands: [Strand],
+  sources: [Source],
+  edit nodes: Map<Node, Size>,
+) -> List<Ends> {
+  proved require is_numbering(nodes)
+  claim is_numbering(nodes) and @has_links(result, strands, sources, nodes)
 
   junctions = @entries.map(entry => Set<Name>.of(entry.plan.junctions))
   var links = List<Ends>()
-  for i, source in sources {
-    invariant is_numbering(places) and links.size == i
-    invariant every done in 0..i { @has_ends(sources[done], links[done], places) }
+  for i, strand in strands {
+    invariant is_numbering(nodes) and links.size == i
+    invariant every done in 0..i { @has_ends(strands[done], links[done], sources, nodes) }
 
+    source = sources[strand.original]
     link = @link(source)
-    a = number_of(edit places, place_named(link.a, source.entry, junctions[source.entry]))
-    b = number_of(edit places, place_named(link.b, source.entry, junctions[source.entry]))
+    own = junctions[source.entry]
+    a = number_of(edit nodes, strand.layer, place_named(link.a, source.entry, own))
+    b = number_of(edit nodes, strand.layer, place_named(link.b, source.entry, own))
     links.push(Ends { a, b })
   }
 
   links
 }
 
-fn number_pairs(pairs: [Pair], edit places: Map<Place, Size>) -> List<Ends> {
-  proved require is_numbering(places)
-  claim is_numbering(places) and extends(places, old places)
-  claim result.size == pairs.size and every p, pair in pairs { has_sites(pair, result[p], places) }
+fn number_pairs(pairs: [Pair], layers: [Layer], edit nodes: Map<Node, Size>) -> List<Ends> {
+  proved require is_numbering(nodes) and layers.size == pairs.size
+  claim is_numbering(nodes) and extends(nodes, old nodes)
+  claim result.size == pairs.size
+    and every p, pair in pairs { has_sites(pair, layers[p], result[p], nodes) }
 
   var numbered = List<Ends>()
   for p, pair in pairs {
-    invariant is_numbering(places) and extends(places, old places) and numbered.size == p
-    invariant every done in 0..p { has_sites(pairs[done], numbered[done], places) }
+    invariant is_numbering(nodes) and extends(nodes, old nodes) and numbered.size == p
+    invariant every done in 0..p { has_sites(pairs[done], layers[done], numbered[done], nodes) }
 
-    a = number_of(edit places, :site(pair.a))
-    b = number_of(edit places, :site(pair.b))
+    a = number_of(edit nodes, layers[p], :site(pair.a))
+    b = number_of(edit nodes, layers[p], :site(pair.b))
     numbered.push(Ends { a, b })
   }
 
@@ -208,12 +265,13 @@ fn place_named(name: Name, entry: Size, junctions: Set<Name>) -> Place {
   if junctions.has(name) { :junction(entry, name) } else { :site(name) }
 }
 
-fn number_of(edit places: Map<Place, Size>, take place: Place) -> Size {
-  proved require is_numbering(places)
-  claim is_numbering(places) and extends(places, old places) and places.get(old place) == result
+fn number_of(edit nodes: Map<Node, Size>, layer: Layer, take place: Place) -> Size {
+  proved require is_numbering(nodes)
+  claim is_numbering(nodes) and extends(nodes, old nodes)
+  claim nodes.get(Node { layer, place: old place }) == result
 
-  next = places.size
-  places.get_or_insert(place, next)
+  next = nodes.size
+  nodes.get_or_insert(Node { layer, place }, next)
 }
 
 // Returns, for each entry, the number of each of its links.

@@ -118,6 +118,66 @@ test "a job that cuts a site off by itself is told `clash` only if it clashes at
     == [[:held(reason)], [:approved(at(60))]]
 }
 
+const fixed_bank = Pair { ..bank, route: :fixed }
+
+fn carrying(customers: [Name], take plan: Plan) -> Plan {
+  for edit line in plan.links { line.customers = customers }
+  plan
+}
+
+fn without_work(take plan: Plan) -> Plan { Plan { ..plan, jobs: [] } }
+
+// Expects these outcomes for each plan in every order of turns.
+fn expect_in_any_order(pairs: [Pair], plans: [Plan], expected: [List<Outcome>]) {
+  var left = List<Size>.filled_by(plans.size, i => i)
+  turns = List<Size>.filled_by(plans.size, _ => left.remove(each(0..left.size)))
+  expect outcomes_for(pairs, turns.map(i => plans[i])) == turns.map(i => expected[i])
+}
+
+test "a link that doesn't name the customer is a backup only if the pair's route is `any`" {
+  plans: List<Plan> = [
+    carrying(["bank"], line_from_leeds("york")),
+    carrying(["bank"], line_from_leeds("york", [210])),
+    carrying(each(["shop"], []), without_work(line_from_leeds("york"))),
+  ]
+
+  pairs: List<Pair> = each([bank], [fixed_bank], [bank, fixed_bank])
+  south: Outcome = if pairs.has(fixed_bank) { :moved(at(210)) } else { :approved(at(60)) }
+  expect_in_any_order(pairs, plans, [[:approved(at(60))], [south], []])
+}
+
+test "a backup whose name is misspelt leaves a fixed pair with one path" {
+  plans: List<Plan> = [
+    carrying(["bank"], line_from_leeds("york")),
+    carrying(["bnak"], line_from_leeds("york", [210])),
+    carrying(["shop"], without_work(line_from_leeds("york"))),
+  ]
+
+  expect_in_any_order([fixed_bank], plans, [[:held(:only_path)], [:approved(at(60))], []])
+}
+
+test "a job takes a link down for all of its customers, and a fixed route may cross a junction" {
+  by_hub = Plan {
+    junctions: ["hub"],
+    links: [link("west", "leeds", "hub"), link("line", "hub", "york")],
+    jobs: [night_on("line")],
+  }
+
+  plans: List<Plan> = [
+    carrying(["shop", "bank"], line_from_leeds("york", [210])),
+    carrying(["bank"], by_hub),
+    carrying(["shop"], line_from_leeds("york")),
+  ]
+
+  pairs: List<Pair> = [fixed_bank, Pair { ..fixed_bank, customer: "shop" }]
+  expect_in_any_order(pairs, plans, [[:moved(at(210))], [:approved(at(60))], [:approved(at(60))]])
+}
+
+test "a fixed pair that no link names brings in the cautious rule" {
+  line = line_from_leeds("york")
+  expect outcomes_for([fixed_bank], [line, line]) == [[:approved(at(60))], [:held(:route_unknown)]]
+}
+
 // The rest is a model that works on the plans and decisions as people see them, with no numbering.
 // Every job in a random week is over by this minute.
 const last_minute = 15

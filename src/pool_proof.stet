@@ -3,28 +3,43 @@
 part of pool
 
 // What the workload's numbers stand for.
-pub data Numbering { places: Map<Place, Size>, links: List<Source> }
+pub data Numbering {
+  nodes: Map<Node, Size>,
+  customers: Map<Text, Size>,
+  links: List<Source>,  // the sealed links
+  strands: List<Strand>,
+}
 
-// The places are numbered from 0, and no two have the same number.
-spec fn is_numbering(places: Map<Place, Size>) -> Bool {
-  every place: Place {
-    if places.get(place) is some(number) {
-      number < places.size and every other: Place {
-        if places.get(other) == number { other == place }
+spec fn Numbering.number(self, place: Place) -> Size? { @nodes.get(Node { layer: :whole, place }) }
+
+// The nodes are numbered from 0, and no two have the same number.
+spec fn is_numbering(nodes: Map<Node, Size>) -> Bool {
+  every node: Node {
+    if nodes.get(node) is some(number) {
+      number < nodes.size and every other: Node {
+        if nodes.get(other) == number { other == node }
       }
     }
   }
 }
 
-spec fn extends(places: Map<Place, Size>, earlier: Map<Place, Size>) -> Bool {
-  every place: Place {
-    if earlier.get(place) is some(number) { places.get(place) == number }
+spec fn extends(nodes: Map<Node, Size>, earlier: Map<Node, Size>) -> Bool {
+  every node: Node {
+    if earlier.get(node) is some(number) { nodes.get(node) == number }
   }
 }
 
-spec fn lists_sites(sites: [Size], places: Map<Place, Size>) -> Bool {
+// Each customer that has a fixed pair has a number, and no two have the same.
+spec fn numbers_customers(customers: Map<Text, Size>, pairs: [Pair]) -> Bool {
+  (every pair in pairs { pair.route is :any or customers.has(pair.customer) })
+    and every name: Text {
+      if customers.get(name) is some(p) { p < pairs.size and pairs[p].customer == name }
+    }
+}
+
+spec fn lists_sites(sites: [Size], numbering: Numbering) -> Bool {
   every number: Size {
-    sites.has(number) == any name: Text { places.get(:site(name)) == number }
+    sites.has(number) == any name: Text { numbering.number(:site(name)) == number }
   }
 }
 
@@ -47,30 +62,55 @@ spec fn Unsealed.lists_links(self, sources: [Source]) -> Bool {
     and every source: Source { sources.has(source) == @has_link(source) }
 }
 
-// Whether `ends` are the numbers of the ends of that link.
-spec fn Unsealed.has_ends(self, source: Source, ends: Ends, places: Map<Place, Size>) -> Bool {
+// Whether there's such a sealed link, and it belongs in that layer.
+spec fn Unsealed.has_strand(
+  self,
+  strand: Strand,
+  sources: [Source],
+  customers: Map<Text, Size>,
+) -> Bool {
+  source = sources.get(strand.original) else return false
+  :customer(number) = strand.layer else return true
+  @has_link(source) and any name in @entries[source.entry].plan.links[source.index].customers {
+    customers.get(name) == number
+  }
+}
+
+// Whether `ends` are the numbers of the ends of that link, in its layer.
+spec fn Unsealed.has_ends(
+  self,
+  strand: Strand,
+  ends: Ends,
+  sources: [Source],
+  nodes: Map<Node, Size>,
+) -> Bool {
+  Strand { original, layer } = strand
+  source = sources.get(original) else return false
   if not @has_link(source) { return false }
   plan = @entries[source.entry].plan
   link = plan.links[source.index]
-  places.get(promises.place(source.entry, plan, link.a)) == ends.a
-    and places.get(promises.place(source.entry, plan, link.b)) == ends.b
+  nodes.get(Node { layer, place: promises.place(source.entry, plan, link.a) }) == ends.a
+    and nodes.get(Node { layer, place: promises.place(source.entry, plan, link.b) }) == ends.b
 }
 
 spec fn Unsealed.has_links(
   self,
   links: [Ends],
+  strands: [Strand],
   sources: [Source],
-  places: Map<Place, Size>,
+  nodes: Map<Node, Size>,
 ) -> Bool {
-  links.size == sources.size and every i, source in sources { @has_ends(source, links[i], places) }
+  links.size == strands.size
+    and every i, strand in strands { @has_ends(strand, links[i], sources, nodes) }
 }
 
-spec fn has_sites(pair: Pair, ends: Ends, places: Map<Place, Size>) -> Bool {
-  are_numbered(pair.a, pair.b, ends, places)
+spec fn has_sites(pair: Pair, layer: Layer, ends: Ends, nodes: Map<Node, Size>) -> Bool {
+  nodes.get(Node { layer, place: :site(pair.a) }) == ends.a
+    and nodes.get(Node { layer, place: :site(pair.b) }) == ends.b
 }
 
-spec fn are_numbered(a: Text, b: Text, ends: Ends, places: Map<Place, Size>) -> Bool {
-  places.get(:site(a)) == ends.a and places.get(:site(b)) == ends.b
+spec fn are_numbered(a: Text, b: Text, ends: Ends, numbering: Numbering) -> Bool {
+  numbering.number(:site(a)) == ends.a and numbering.number(:site(b)) == ends.b
 }
 
 spec fn has_times_of(work: Work, job: Job, week: Week) -> Bool {
@@ -100,16 +140,20 @@ spec fn Unsealed.has_work(self, source: Source, work: Work, links: [Source]) -> 
 
 spec fn Unsealed.is_pooled(self, pool: Pool) -> Bool {
   Pool { workload, sites, sources, numbering } = pool
-  is_numbering(numbering.places)
-    and workload.node_count == numbering.places.size
-    and lists_sites(sites, numbering.places)
-    and @lists_links(numbering.links)
-    and @has_links(workload.links, numbering.links, numbering.places)
+  Numbering { nodes, customers, links, strands } = numbering
+  is_numbering(nodes)
+    and workload.node_count == nodes.size
+    and numbers_customers(customers, @pairs)
+    and lists_sites(sites, numbering)
+    and @lists_links(links)
+    and (every strand: Strand { strands.has(strand) == @has_strand(strand, links, customers) })
+    and @has_links(workload.links, strands, links, nodes)
+    and (every i, strand in strands { workload.originals.get(i) == strand.original })
     and workload.pairs.size == @pairs.size
-    and (every p, pair in @pairs { has_sites(pair, workload.pairs[p], numbering.places) })
+    and (every p, pair in @pairs { are_numbered(pair.a, pair.b, workload.pairs[p], numbering) })
     and @lists_jobs(sources)
     and workload.jobs.size == sources.size
-    and every j, source in sources { @has_work(source, workload.jobs[j], numbering.links) }
+    and every j, source in sources { @has_work(source, workload.jobs[j], links) }
 }
 
 // Whether each job's decision has the time that the timetable gives it.
@@ -187,14 +231,9 @@ proof fn link_is_alike(sealed: Unsealed, pool: Pool, outages: Outages, i: Int) {
 }
 
 // Whether the places that are inside a border are just those on the side that has this number.
-spec fn is_same_border(
-  inside: [Place],
-  sides: [Size],
-  side: Size?,
-  places: Map<Place, Size>,
-) -> Bool {
+spec fn is_same_border(inside: [Place], sides: [Size], side: Size?, numbering: Numbering) -> Bool {
   every place: Place {
-    if places.get(place) is some(number) { inside.has(place) == (sides.get(number) == side) }
+    if numbering.number(place) is some(number) { inside.has(place) == (sides.get(number) == side) }
   }
 }
 
@@ -209,15 +248,20 @@ proof fn cut_to_numbers(
   inside: List<Place>,
 ) {
   require sealed.is_pooled(pool) and sealed.are_alike(pool, outages)
-  require are_numbered(a, b, ends, pool.numbering.places)
+  require are_numbered(a, b, ends, pool.numbering)
   require safety.keeps_path(pool.workload, outages.timetable, outages.minute, ends)
   require inside.has(:site(a)) != inside.has(:site(b))
   claim promises.is_crossed(sealed, outages.decisions, outages.micros, inside)
 
-  places = pool.numbering.places
-  sides: List<Size> = range_list(0, places.size)
-    .map(number => if inside.any(place => places.get(place) == number) { Size(1) } else { Size(0) })
-  prove is_same_border(inside, sides, 1, places)
+  numbering = pool.numbering
+  sides: List<Size> = range_list(0, numbering.nodes.size)
+    .map(number => if inside.any(place => numbering.number(place) == number) {
+      Size(1)
+    } else {
+      Size(0)
+    })
+
+  prove is_same_border(inside, sides, 1, numbering)
 }
 
 // A split that separates two sites in the workload also does so in the plans.
@@ -231,7 +275,7 @@ proof fn cut_to_names(
   sides: List<Size>,
 ) {
   require sealed.is_pooled(pool) and sealed.are_alike(pool, outages)
-  require are_numbered(a, b, ends, pool.numbering.places)
+  require are_numbered(a, b, ends, pool.numbering)
   require promises.keeps_path(sealed, outages.decisions, outages.micros, :site(a), :site(b))
   require every i, link in pool.workload.links {
     safety.may_be_down(pool.workload, outages.timetable, outages.minute, i)
@@ -240,10 +284,12 @@ proof fn cut_to_names(
 
   claim same_side(sides, ends)
 
-  places = pool.numbering.places
+  numbering = pool.numbering
   side = sides.get(ends.a)
-  inside: List<Place> = places.keys().filter(place => sides.get(places.get(place) else 0) == side)
-  prove is_same_border(inside, sides, side, places)
+  inside: List<Place> = numbering.nodes.keys()
+    .map(node => node.place)
+    .filter(place => sides.get(numbering.number(place) else 0) == side)
+  prove is_same_border(inside, sides, side, numbering)
   prove every e, entry in sealed.entries {
     every index, link in entry.plan.links {
       not promises.crosses(inside, e, entry.plan, link)
@@ -264,7 +310,7 @@ proof fn paths_are_alike(
   ends: Ends,
 ) {
   require sealed.is_pooled(pool) and sealed.are_alike(pool, outages)
-  require are_numbered(a, b, ends, pool.numbering.places)
+  require are_numbered(a, b, ends, pool.numbering)
   claim promises.keeps_path(sealed, outages.decisions, outages.micros, :site(a), :site(b))
     == safety.keeps_path(pool.workload, outages.timetable, outages.minute, ends)
 
@@ -293,7 +339,7 @@ proof fn paths_are_alike(
 }
 
 proof fn usual_paths_are_alike(sealed: Unsealed, pool: Pool, a: Text, b: Text, ends: Ends) {
-  require sealed.is_pooled(pool) and are_numbered(a, b, ends, pool.numbering.places)
+  require sealed.is_pooled(pool) and are_numbered(a, b, ends, pool.numbering)
   claim promises.has_path(sealed, :site(a), :site(b)) == safety.has_path(pool.workload, ends)
 
   no_work = Outages { timetable: [], minute: 0, decisions: [], micros: 0 }
@@ -302,7 +348,7 @@ proof fn usual_paths_are_alike(sealed: Unsealed, pool: Pool, a: Text, b: Text, e
 
 // A site that has no number has no link, so a border around it alone is never crossed.
 proof fn unnumbered_is_alone(sealed: Unsealed, pool: Pool, name: Text) {
-  require sealed.is_pooled(pool) and pool.numbering.places.get(:site(name)) is none
+  require sealed.is_pooled(pool) and pool.numbering.number(:site(name)) is none
   claim every other: Place {
     other == :site(name)
       or not (promises.has_path(sealed, :site(name), other)
@@ -326,7 +372,7 @@ proof fn joins_are_alike(
   ends: Ends,
 ) {
   require sealed.is_pooled(pool) and sealed.are_alike(pool, outages)
-  require are_numbered(a, b, ends, pool.numbering.places)
+  require are_numbered(a, b, ends, pool.numbering)
   claim promises.stay_joined(sealed, outages.decisions, outages.micros, a, b)
     == if safety.has_path(pool.workload, ends) {
       safety.keeps_path(pool.workload, outages.timetable, outages.minute, ends)
@@ -341,12 +387,12 @@ proof fn sites_are_alike(sealed: Unsealed, pool: Pool, outages: Outages) {
   claim promises.keeps_sites_joined(sealed, outages.decisions, outages.micros)
     == caution.keeps_sites_joined(pool.workload, pool.sites, outages.timetable, outages.minute)
 
-  places = pool.numbering.places
+  numbering = pool.numbering
   prove every a: Text {
     every b: Text {
       promises.stay_joined(sealed, outages.decisions, outages.micros, a, b)
-        == if places.get(:site(a)) is some(from)
-            and places.get(:site(b)) is some(to)
+        == if numbering.number(:site(a)) is some(from)
+            and numbering.number(:site(b)) is some(to)
             and safety.has_path(pool.workload, Ends { a: from, b: to }) {
               safety.keeps_path(pool.workload, outages.timetable, outages.minute, Ends {
                 a: from,
@@ -355,7 +401,7 @@ proof fn sites_are_alike(sealed: Unsealed, pool: Pool, outages: Outages) {
             }
     }
   } by {
-    match (places.get(:site(a)), places.get(:site(b))) {
+    match (numbering.number(:site(a)), numbering.number(:site(b))) {
       (some(from), some(to)) =>
         joins_are_alike(sealed, pool, outages, a, b, Ends { a: from, b: to })
       (none, _) => unnumbered_is_alone(sealed, pool, a)
@@ -364,11 +410,11 @@ proof fn sites_are_alike(sealed: Unsealed, pool: Pool, outages: Outages) {
   }
 
   prove every name: Text {
-    if places.get(:site(name)) is some(number) { pool.sites.has(number) }
+    if numbering.number(:site(name)) is some(number) { pool.sites.has(number) }
   }
 
   prove every number in pool.sites {
-    any name: Text { places.get(:site(name)) == number }
+    any name: Text { numbering.number(:site(name)) == number }
   }
 }
 

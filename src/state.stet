@@ -24,8 +24,11 @@ pub data Site {}
 
 pub data Carrier { name: Name }
 
+// Whether a pair may use any sealed link, or only those that name its customer.
+pub type Route = any | fixed
+
 // Two of a customer's sites, which work must never cut off from each other.
-pub data Pair { customer: Name, a: Name, b: Name } where a != b
+pub data Pair { customer: Name, a: Name, b: Name, route: Route = :any } where a != b
 
 // It has the carrier's name, since a closed week's plan outlasts the carrier's membership.
 pub data Sealed { carrier: Name, plan: Plan }

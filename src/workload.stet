@@ -10,6 +10,11 @@ pub type Minutes = Int where 0 <= it <= minutes_per_week
 // in order of preference.
 pub data Work { links: List<Size>, duration: Minutes, overrun: Minutes, starts: List<Minutes> }
 
+// The network is laid out in layers that share no node, so a pair can only use the links of its
+// own. One has all the sealed links. Each customer that has a fixed pair has another, with copies
+// of the links that name it.
+pub type Layer = whole | customer(Size)
+
 // The jobs are in order of priority. A link may be a copy of another, between other nodes, and is
 // then down whenever a job takes its original down. Any other link is its own original.
 pub data Workload {
