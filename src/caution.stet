@@ -1,86 +1,121 @@
 // The cautious rule, for a week in which some protected pair has no sealed path. The missing line
-// could run between any listed sites, so no two that the sealed links join may be separated.
+// could run between any listed sites, so no two that the sealed links join may be separated. If
+// the pair is fixed, the same goes for the links that name its customer.
 import ./clashes { Finder, Search }
 import ./decision { Reason }
 import ./network { components, Ends }
 import ./planner { Schedule }
 import ./safety
-import ./workload { Minutes, Workload }
+import ./workload { Layer, Minutes, Workload }
+
+// A node that isn't a junction.
+pub data Site { node: Size, layer: Layer }
+
+// The sites of every layer, and the layer that each of the workload's pairs is in.
+pub data Layout { sites: List<Site>, pair_layers: List<Layer> }
 
 pub spec fn has_unknown_route(workload: Workload) -> Bool {
   any pair in workload.pairs { not safety.has_path(workload, pair) }
 }
 
+// A pair that has no path puts its own layer under the rule, and the whole network too.
+pub spec fn is_under_rule(workload: Workload, layout: Layout, layer: Layer) -> Bool {
+  any p, pair in workload.pairs {
+    not safety.has_path(workload, pair) and (layer is :whole or layout.pair_layers.get(p) == layer)
+  }
+}
+
 pub spec fn keeps_sites_joined(
   workload: Workload,
-  sites: [Size],
+  sites: [Site],
+  layer: Layer,
   timetable: [Minutes?],
   minute: Int,
 ) -> Bool {
   every a in sites {
     every b in sites {
-      if safety.has_path(workload, Ends { a, b }) {
-        safety.keeps_path(workload, timetable, minute, Ends { a, b })
+      ends = Ends { a: a.node, b: b.node }
+      if a.layer == layer and b.layer == layer and safety.has_path(workload, ends) {
+        safety.keeps_path(workload, timetable, minute, ends)
       }
     }
   }
 }
 
+pub spec fn keeps_rule(
+  workload: Workload,
+  layout: Layout,
+  timetable: [Minutes?],
+  minute: Int,
+) -> Bool {
+  every layer: Layer {
+    if is_under_rule(workload, layout, layer) {
+      keeps_sites_joined(workload, layout.sites, layer, timetable, minute)
+    }
+  }
+}
+
 // Whether what's safe for `planned` is just what's safe for the workload under the rule.
-pub spec fn applies_rule(planned: Workload, workload: Workload, sites: [Size]) -> Bool {
+pub spec fn applies_rule(planned: Workload, workload: Workload, layout: Layout) -> Bool {
   planned.jobs == workload.jobs and every timetable: List<Minutes?> {
     every minute: Int {
       safety.is_safe_at(planned, timetable, minute)
         == (safety.is_safe_at(workload, timetable, minute)
-          and if has_unknown_route(workload) {
-            keeps_sites_joined(workload, sites, timetable, minute)
-          })
+          and keeps_rule(workload, layout, timetable, minute))
     }
   }
 }
 
 // The workload to give the planner. Under the cautious rule it has more pairs, so a time that would
-// break the rule is unsafe like any other. `sites` are the nodes that aren't junctions.
-pub fn to_plan(finder: Finder, sites: [Size]) -> Workload {
-  claim applies_rule(result, finder.workload, sites)
+// break the rule is unsafe like any other.
+pub fn to_plan(finder: Finder, layout: Layout) -> Workload {
+  claim applies_rule(result, finder.workload, layout)
   claim if not has_unknown_route(finder.workload) { result == finder.workload }
 
   workload = finder.workload
   if finder.unprotected.is_empty() { return workload }
+  pathless = Set<Layer>.of(finder.unprotected.map(pair => layout.pair_layers[pair]))
+  sites = layout.sites.filter(site => site.layer is :whole or pathless.has(site.layer))
   Workload { ..workload, pairs: workload.pairs + site_pairs(workload, sites) }
 }
 
-// Pairs each site with the first that it's joined to. While those stay joined, so do all the rest.
-fn site_pairs(workload: Workload, sites: [Size]) -> List<Ends> {
+// Pairs each site with the first in its layer that it's joined to. While those stay joined, so do
+// all the rest.
+fn site_pairs(workload: Workload, sites: [Site]) -> List<Ends> {
   claim are_site_pairs(result, workload, sites)
 
   labels = components(workload.node_count, workload.links, List.filled(workload.links.size, false))
-  var firsts = Map<Size, Size>(), pairs = List<Ends>()
+  var firsts = Map<(Layer, Size), Size>(), pairs = List<Ends>()
   for i, site in sites {
-    invariant every label: Size {
-      if firsts.get(label) is some(first) { sites.has(first) and labels.get(first) == label }
+    invariant every key: (Layer, Size) {
+      if firsts.get(key) is some(first) {
+        sites.has(Site { node: first, layer: key.0 }) and labels.get(first) == key.1
+      }
     }
 
     invariant pairs.size == i and every done in 0..i {
-      pairs[done].b == sites[done]
-        and labels.get(sites[done]) is some(label)
-        and firsts.get(label) == pairs[done].a
+      pairs[done].b == sites[done].node
+        and labels.get(sites[done].node) is some(label)
+        and firsts.get((sites[done].layer, label)) == pairs[done].a
     }
 
-    first = firsts.get_or_insert(labels[site], site)
-    pairs.push(Ends { a: first, b: site })
+    first = firsts.get_or_insert((site.layer, labels[site.node]), site.node)
+    pairs.push(Ends { a: first, b: site.node })
   }
 
   pairs
 }
 
-spec fn are_site_pairs(pairs: [Ends], workload: Workload, sites: [Size]) -> Bool {
+spec fn are_site_pairs(pairs: [Ends], workload: Workload, sites: [Site]) -> Bool {
   pairs.size == sites.size and every i, pair in pairs {
-    pair.b == sites[i]
-      and sites.has(pair.a)
+    pair.b == sites[i].node
+      and sites.has(Site { node: pair.a, layer: sites[i].layer })
       and safety.has_path(workload, pair)
-      and every other in pairs {
-        if safety.has_path(workload, Ends { a: pair.b, b: other.b }) { other.a == pair.a }
+      and every k, other in pairs {
+        if sites[k].layer == sites[i].layer
+            and safety.has_path(workload, Ends { a: pair.b, b: other.b }) {
+          other.a == pair.a
+        }
       }
   }
 }

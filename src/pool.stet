@@ -2,7 +2,7 @@
 // decisions.
 part pool_proof
 
-import ./caution
+import ./caution { Layout, Site }
 import ./clashes { Finder }
 import ./decision { Decision, Outcome }
 import ./names { Name }
@@ -24,10 +24,9 @@ pub data Unsealed { week: Week, pairs: List<Pair>, entries: List<Entry> }
 pub data Source { entry: Size, index: Size }
 
 // The workload's pairs are in the same order as the week's, and `sources` has one for each job.
-// `sites` are the nodes that aren't junctions.
 pub data Pool {
   workload: Workload,
-  sites: List<Size>,
+  layout: Layout,
   sources: List<Source>,
   numbering: ProofOnly<Numbering>,
 }
@@ -62,11 +61,13 @@ pub fn Unsealed.pool(self) -> Pool {
   jobs = sources.map(source => @work_for(source, link_numbers[source.entry]))
   prove every j, source in sources { @has_work(source, jobs[j], link_sources) }
   originals = strands.map(strand => strand.original)
+  sites = nodes.filter_map((node, number) => {
+    if node.place is :site(_) { Site { node: number, layer: node.layer } } else { none }
+  })
+
   Pool {
     workload: Workload { node_count: nodes.size, links, originals, pairs, jobs },
-    sites: nodes.filter_map((node, number) => {
-      if node.layer is :whole and node.place is :site(_) { number } else { none }
-    }),
+    layout: Layout { sites, pair_layers },
     sources,
     numbering: proof_only(Numbering { nodes, customers, links: link_sources, strands }),
   }
@@ -82,9 +83,9 @@ pub fn Unsealed.decide(self) -> List<List<Decision>> {
   claim if promises.plans_fit(self) { promises.are_kept(self, result) }
 
   pool = @pool()
-  Pool { workload, sites, sources, .. } = pool
+  Pool { workload, layout, sources, .. } = pool
   finder = Finder(workload)
-  planned = caution.to_plan(finder, sites)
+  planned = caution.to_plan(finder, layout)
   schedule = planner.schedule(planned)
 
   // The loop replaces every one of these outcomes.

@@ -1,6 +1,7 @@
 import random
 import ./decision { Reason }
 import ./plan { Link }
+import ./state { Route }
 
 const first_week = Week { starts_at: Moment.epoch(), closes_at: Moment.epoch(), stage: :checking }
 
@@ -120,8 +121,8 @@ test "a job that cuts a site off by itself is told `clash` only if it clashes at
 
 const fixed_bank = Pair { ..bank, route: :fixed }
 
-fn carrying(customers: [Name], take plan: Plan) -> Plan {
-  for edit line in plan.links { line.customers = customers }
+fn carrying(names: [Name], take plan: Plan) -> Plan {
+  for edit line in plan.links { line.customers = names }
   plan
 }
 
@@ -178,6 +179,31 @@ test "a fixed pair that no link names brings in the cautious rule" {
   expect outcomes_for([fixed_bank], [line, line]) == [[:approved(at(60))], [:held(:route_unknown)]]
 }
 
+// West's links join all three sites, and name nobody.
+fn two_lines_to_hull() -> List<Plan> {
+  line = carrying(["bank"], line_from_leeds("hull"))
+  west = Plan { links: [link("near", "leeds", "hull"), link("far", "hull", "york")], jobs: [] }
+  [line, line, west]
+}
+
+test "a partly sealed fixed route keeps its main or its backup line, whatever else joins its sites" {
+  expect outcomes_for([fixed_bank], two_lines_to_hull())
+    == [[:approved(at(60))], [:held(:route_unknown)], []]
+
+  east = Plan { links: [Link { ..link("last", "hull", "york"), customers: ["bank"] }], jobs: [] }
+  expect outcomes_for([fixed_bank], two_lines_to_hull() + [east])
+    == [[:approved(at(60))], [:held(:clash)], [], []]
+}
+
+test "a customer's own links are under the cautious rule only if its fixed pair has no path" {
+  other =
+    each(Pair { ..fixed_bank, customer: "shop" }, Pair { customer: "bank", a: "leeds", b: "derby" })
+
+  line = carrying(["bank"], without_work(line_from_leeds("york")))
+  expect outcomes_for([fixed_bank, other], two_lines_to_hull() + [line])
+    == [[:approved(at(60))], [:approved(at(60))], [], []]
+}
+
 // The rest is a model that works on the plans and decisions as people see them, with no numbering.
 // Every job in a random week is over by this minute.
 const last_minute = 15
@@ -194,6 +220,31 @@ fn random_week(seed: Int) -> Unsealed {
   })
 
   Unsealed { ..unsealed(List.filled_by(rng.between(2, 4), _ => random_plan(edit rng))), pairs }
+}
+
+const customers: List<Name> = ["bank", "shop", "mill"]
+
+// The same week with names on its links, and most of its pairs fixed. No pair is the mill's.
+fn with_fixed_routes(take week: Unsealed, seed: Int) -> Unsealed {
+  var rng = random.new(~seed)
+  for edit pair in week.pairs {
+    pair.customer = customers[rng.below(2)]
+    pair.route = if rng.below(4) == 0 { :any } else { :fixed }
+  }
+
+  for edit entry in week.entries {
+    for edit line in entry.plan.links {
+      for name in customers {
+        if rng.below(3) > 0 { line.customers.push(name) }
+      }
+    }
+  }
+
+  week
+}
+
+fn random_week_of_kind(seed: Int, has_fixed_routes: Bool) -> Unsealed {
+  if has_fixed_routes { with_fixed_routes(random_week(seed), seed) } else { random_week(seed) }
 }
 
 fn random_plan(edit rng: random.Rng) -> Plan {
@@ -237,6 +288,7 @@ fn is_connected(sealed: Unsealed, pair: Pair, is_down: fn(Int, Link) -> Bool) ->
     for carrier, entry in sealed.entries {
       for line in entry.plan.links {
         if is_down(carrier, line) { continue }
+        if pair.route is :fixed and not line.customers.has(pair.customer) { continue }
         ends = [line.a, line.b].map(end => {
           if entry.plan.junctions.has(end) { "{end} of {carrier}" } else { "{end}" }
         })
@@ -264,17 +316,21 @@ fn cuts_anyone_off(sealed: Unsealed, outages: [Outage]) -> Bool {
   false
 }
 
-// If any pair has no sealed path, every two sites are treated as a protected pair.
+// If any pair has no sealed path, every two sites are treated as a protected pair. If it's fixed,
+// they're also treated as a fixed pair of its customer's.
 fn is_unsafe(sealed: Unsealed, outages: [Outage]) -> Bool {
-  if sealed.pairs.all(pair => is_connected(sealed, pair, (_, _) => false)) {
-    return cuts_anyone_off(sealed, outages)
+  var pairs = copy sealed.pairs
+  for pair in sealed.pairs {
+    if is_connected(sealed, pair, (_, _) => false) { continue }
+    for sites_pair in every_two_sites("anyone", :any) { pairs.push_unique(sites_pair) }
+    if pair.route is :fixed { pairs += every_two_sites(pair.customer, :fixed) }
   }
 
-  cuts_anyone_off(Unsealed { ..sealed, pairs: every_two_sites() }, outages)
+  cuts_anyone_off(Unsealed { ..sealed, pairs }, outages)
 }
 
-fn every_two_sites() -> List<Pair> {
-  sites.flat_map(a => sites.filter(b => a < b).map(b => Pair { customer: "anyone", a, b }))
+fn every_two_sites(customer: Name, route: Route) -> List<Pair> {
+  sites.flat_map(a => sites.filter(b => a < b).map(b => Pair { customer, a, b, route }))
 }
 
 fn approved_outages(sealed: Unsealed, decisions: [List<Decision>]) -> List<Outage> {
@@ -292,7 +348,7 @@ fn approved_outages(sealed: Unsealed, decisions: [List<Decision>]) -> List<Outag
 }
 
 test "the decisions never cut a customer off, and use only offered times" (seed: Int) {
-  sealed = random_week(seed)
+  sealed = random_week_of_kind(seed, has_fixed_routes: each(false, true))
   decisions = sealed.decide()
   for carrier, entry in sealed.entries {
     expect decisions[carrier].map(decision => decision.job) == entry.plan.jobs.map(job => job.id)
@@ -311,8 +367,8 @@ test "the decisions never cut a customer off, and use only offered times" (seed:
 
 // Each pair in turn is the only one, or the work that's held for the others would often shield it.
 test "no customer is cut off, whichever carriers keep their links to themselves" (seed: Int) {
-  week = random_week(seed)
-  for pair in every_two_sites() {
+  week = with_fixed_routes(random_week(seed), seed)
+  for pair in every_two_sites("bank", each(Route.all)) {
     whole = Unsealed { ..week, pairs: [pair] }
     for sealing in 1..whole.entries.size {
       sealed = Unsealed { ..whole, entries: whole.entries[..sealing] }
@@ -322,7 +378,7 @@ test "no customer is cut off, whichever carriers keep their links to themselves"
 }
 
 test "a job is moved or held only if its better times would cut a customer off" (seed: Int) {
-  sealed = random_week(seed)
+  sealed = random_week_of_kind(seed, has_fixed_routes: each(false, true))
   decisions = sealed.decide()
   outages = approved_outages(sealed, decisions)
   for carrier, entry in sealed.entries {
@@ -346,9 +402,19 @@ test "a job is moved or held only if its better times would cut a customer off" 
   }
 }
 
+test "names on links change nothing in a week that has no fixed pair" (seed: Int) {
+  plain = random_week(seed)
+  expect Unsealed { ..with_fixed_routes(plain, seed), pairs: plain.pairs }.decide()
+    == plain.decide()
+}
+
 test "the random weeks have every kind of decision" {
+  has_fixed_routes = each(false, true)
   found = List
-    .filled_by(50, seed => random_week(seed).decide().flat_map(own => own))
+    .filled_by(
+      50,
+      seed => random_week_of_kind(seed, has_fixed_routes).decide().flat_map(own => own),
+    )
     .flat_map(decisions => decisions.map(decision => decision.outcome))
   expect found.any(outcome => outcome is :approved(_))
     and found.any(outcome => outcome is :moved(_))

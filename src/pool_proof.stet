@@ -37,9 +37,11 @@ spec fn numbers_customers(customers: Map<Text, Size>, pairs: [Pair]) -> Bool {
     }
 }
 
-spec fn lists_sites(sites: [Size], numbering: Numbering) -> Bool {
-  every number: Size {
-    sites.has(number) == any name: Text { numbering.number(:site(name)) == number }
+spec fn lists_sites(sites: [Site], nodes: Map<Node, Size>) -> Bool {
+  every site: Site {
+    sites.has(site) == any name: Text {
+      nodes.get(Node { layer: site.layer, place: :site(name) }) == site.node
+    }
   }
 }
 
@@ -139,12 +141,12 @@ spec fn Unsealed.has_work(self, source: Source, work: Work, links: [Source]) -> 
 }
 
 spec fn Unsealed.is_pooled(self, pool: Pool) -> Bool {
-  Pool { workload, sites, sources, numbering } = pool
+  Pool { workload, layout, sources, numbering } = pool
   Numbering { nodes, customers, links, strands } = numbering
   is_numbering(nodes)
     and workload.node_count == nodes.size
     and numbers_customers(customers, @pairs)
-    and lists_sites(sites, numbering)
+    and lists_sites(layout.sites, nodes)
     and @lists_links(links)
     and (every strand: Strand { strands.has(strand) == @has_strand(strand, links, customers) })
     and @has_links(workload.links, strands, links, nodes)
@@ -385,7 +387,9 @@ proof fn joins_are_alike(
 proof fn sites_are_alike(sealed: Unsealed, pool: Pool, outages: Outages) {
   require sealed.is_pooled(pool) and sealed.are_alike(pool, outages)
   claim promises.keeps_sites_joined(sealed, outages.decisions, outages.micros)
-    == caution.keeps_sites_joined(pool.workload, pool.sites, outages.timetable, outages.minute)
+    == caution.keeps_sites_joined(
+      pool.workload, pool.layout.sites, :whole, outages.timetable, outages.minute,
+    )
 
   numbering = pool.numbering
   prove every a: Text {
@@ -408,14 +412,6 @@ proof fn sites_are_alike(sealed: Unsealed, pool: Pool, outages: Outages) {
       (_, none) => unnumbered_is_alone(sealed, pool, b)
     }
   }
-
-  prove every name: Text {
-    if numbering.number(:site(name)) is some(number) { pool.sites.has(number) }
-  }
-
-  prove every number in pool.sites {
-    any name: Text { numbering.number(:site(name)) == number }
-  }
 }
 
 proof fn safety_is_alike(sealed: Unsealed, pool: Pool, outages: Outages) {
@@ -425,7 +421,9 @@ proof fn safety_is_alike(sealed: Unsealed, pool: Pool, outages: Outages) {
   claim promises.serves_pairs_at(sealed, outages.decisions, outages.micros)
     == safety.is_safe_at(pool.workload, outages.timetable, outages.minute)
   claim promises.keeps_sites_joined(sealed, outages.decisions, outages.micros)
-    == caution.keeps_sites_joined(pool.workload, pool.sites, outages.timetable, outages.minute)
+    == caution.keeps_sites_joined(
+      pool.workload, pool.layout.sites, :whole, outages.timetable, outages.minute,
+    )
 
   prove every i in 0..pool.workload.links.size { sealed.is_alike_at(pool, outages, i) } by {
     link_is_alike(sealed, pool, outages, i)
@@ -451,7 +449,7 @@ proof fn decisions_are_safe(
 ) {
   require sealed.is_pooled(pool) and promises.plans_fit(sealed)
   require sealed.follows(decisions, pool.sources, timetable)
-  require caution.applies_rule(planned, pool.workload, pool.sites)
+  require caution.applies_rule(planned, pool.workload, pool.layout)
   require safety.is_safe(planned, timetable)
   claim promises.is_safe(sealed, decisions)
 
@@ -471,7 +469,7 @@ proof fn timetable_is_safe(
 ) {
   require sealed.is_pooled(pool) and promises.plans_fit(sealed)
   require sealed.follows(decisions, pool.sources, timetable)
-  require caution.applies_rule(planned, pool.workload, pool.sites)
+  require caution.applies_rule(planned, pool.workload, pool.layout)
   require promises.is_safe(sealed, decisions)
   claim safety.is_safe(planned, timetable)
 
@@ -514,7 +512,7 @@ proof fn time_is_best(
 ) {
   require sealed.is_pooled(pool) and promises.plans_fit(sealed)
   require sealed.follows(decisions, pool.sources, timetable)
-  require caution.applies_rule(planned, pool.workload, pool.sites)
+  require caution.applies_rule(planned, pool.workload, pool.layout)
   require j < pool.sources.size and safety.has_best_time(planned, timetable, j)
   claim promises.has_best_time(
     sealed,
@@ -608,7 +606,7 @@ proof fn decisions_are_needed(
 ) {
   require sealed.is_pooled(pool) and promises.plans_fit(sealed)
   require sealed.follows(decisions, pool.sources, timetable)
-  require caution.applies_rule(planned, pool.workload, pool.sites)
+  require caution.applies_rule(planned, pool.workload, pool.layout)
   require every j, source in pool.sources {
     safety.has_best_time(planned, timetable, j)
       and if decisions[source.entry][source.index].outcome is :held(reason) {
