@@ -62,7 +62,7 @@ test "a main and a backup line aren't worked on together if the last stretch was
     expect south.get(decisions_path).json_at("decisions")
       == `[{"job":"swap","status":"moved","starts_at":"2027-03-09T03:30:00.000Z"}]`
     expect center.get("/weeks/2027-03-08/schedule").json_at("unprotected")
-      == `[{"customer":"bank","a":"leeds","b":"york"}]`
+      == `[{"customer":"bank","a":"leeds","b":"york","route":"any"}]`
     expect center.get("/weeks/2027-03-08/clashes").json_at("clashes") == "[]"
   })
 }

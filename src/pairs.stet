@@ -4,7 +4,7 @@ import json { Json }
 import server/http { Created, Reply, Request, Response, Staff }
 import server/verbs { Verbs }
 import ./names { Name }
-import ./state { database, Pair, State }
+import ./state { database, Pair, Route, State }
 
 pub fn add_routes(edit router: http.Router<Text>) {
   router.read("GET /pairs", list)
@@ -12,11 +12,11 @@ pub fn add_routes(edit router: http.Router<Text>) {
   router.write("DELETE /pairs/:id", remove)
 }
 
-data PairView is Json { id: Text, customer: Text, a: Text, b: Text }
+data PairView is Json { id: Text, customer: Text, a: Text, b: Text, route: Route }
 data PairList is Json { pairs: List<PairView> }
 
 fn view(id: Str, pair: Pair) -> PairView {
-  PairView { id, customer: pair.customer, a: pair.a, b: pair.b }
+  PairView { id, customer: pair.customer, a: pair.a, b: pair.b, route: pair.route }
 }
 
 fn list(_: Staff<Text>, request: Request) -> PairList {
@@ -25,14 +25,14 @@ fn list(_: Staff<Text>, request: Request) -> PairList {
   })
 }
 
-data NewPair is Json { customer: Name, a: Name, b: Name }
+data NewPair is Json { customer: Name, a: Name, b: Name, route: Route = :any }
 
 fn add(center: Staff<Text>, request: Request, new: NewPair) -> Response {
   if new.a == new.b {
     fail error.with_field(error.bad_request("the sites must differ"), "b")
   }
 
-  pair = Pair { customer: new.customer, a: new.a, b: new.b }
+  pair = Pair { customer: new.customer, a: new.a, b: new.b, route: new.route }
   database.write(request, center, (state, tx) => {
     _ = error.check_field("a", state.sites.get(pair.a), "isn't a listed site")
     _ = error.check_field("b", state.sites.get(pair.b), "isn't a listed site")

@@ -7,7 +7,7 @@ import ./access
 import ./clashes { Finder, Search }
 import ./pool { Pool }
 import ./results { DecisionView }
-import ./state { database, Pair }
+import ./state { database, Pair, Route }
 import ./week { WeekId }
 import ./workload { Minutes, minutes_per_week }
 
@@ -38,9 +38,11 @@ fn show_receipts(_: Staff<Text>, week: WeekId) -> Receipts {
   Receipts { sealed, missing: names.filter(name => not sealed.has(name)) }
 }
 
-data PairView is Json { customer: Text, a: Text, b: Text }
+data PairView is Json { customer: Text, a: Text, b: Text, route: Route }
 
-fn pair_view(pair: Pair) -> PairView { PairView { customer: pair.customer, a: pair.a, b: pair.b } }
+fn pair_view(pair: Pair) -> PairView {
+  PairView { customer: pair.customer, a: pair.a, b: pair.b, route: pair.route }
+}
 
 data CarrierDecisions is Json { carrier: Text, decisions: List<DecisionView> }
 

@@ -23,7 +23,8 @@ test "the center sees the clashes and the schedule after closing, but no links" 
     expect listed.int_at("clashes.size") == 1
     expect listed.text_at("clashes.0.from") == "2027-03-09T03:15:00.000Z"
     expect listed.text_at("clashes.0.to") == "2027-03-09T03:30:00.000Z"
-    expect listed.json_at("clashes.0.pair") == `{"customer":"bank","a":"leeds","b":"york"}`
+    expect listed.json_at("clashes.0.pair")
+      == `{"customer":"bank","a":"leeds","b":"york","route":"any"}`
     expect listed.contains(`{"carrier":"ann","job":"splice"}`)
     expect listed.contains(`{"carrier":"bo","job":"swap"}`)
 
@@ -47,8 +48,10 @@ test "a pair with no sealed path is reported, and later changes don't alter the 
     wait(day)
     until_decided(center)
     report = center.get(schedule_path)
-    expect report.json_at("protected") == `[{"customer":"bank","a":"leeds","b":"york"}]`
-    expect report.json_at("unprotected") == `[{"customer":"clinic","a":"york","b":"hull"}]`
+    expect report.json_at("protected")
+      == `[{"customer":"bank","a":"leeds","b":"york","route":"any"}]`
+    expect report.json_at("unprotected")
+      == `[{"customer":"clinic","a":"york","b":"hull","route":"any"}]`
 
     expect center.delete("/pairs/{id}").status() == 204
     carrier = center.get("/carriers").text_at("carriers.0.id")

@@ -2,6 +2,7 @@
 part valid_state
 
 import error
+import json { Json }
 import server/private_rows { Private }
 import server/saved_state { Tx }
 import server/store
@@ -26,6 +27,7 @@ pub data Carrier { name: Name }
 
 // Whether a pair may use any sealed link, or only those that name its customer.
 pub type Route = any | fixed
+pub Route is Json
 
 // Two of a customer's sites, which work must never cut off from each other.
 pub data Pair { customer: Name, a: Name, b: Name, route: Route = :any } where a != b
