@@ -5,7 +5,7 @@ import server/http { Request, Staff }
 import server/verbs { Verbs }
 import ./access
 import ./clashes { Finder, Search }
-import ./pool { Pool }
+import ./pool { Pool, Unsealed }
 import ./results { DecisionView }
 import ./state { database, Pair, Route }
 import ./week { WeekId }
@@ -38,7 +38,14 @@ fn show_receipts(_: Staff<Text>, week: WeekId) -> Receipts {
   Receipts { sealed, missing: names.filter(name => not sealed.has(name)) }
 }
 
-data PairView is Json { customer: Text, a: Text, b: Text, route: Route }
+// Only a fixed pair has `carriers`, and only in the schedule.
+data PairView is Json {
+  customer: Text,
+  a: Text,
+  b: Text,
+  route: Route,
+  carriers: List<Text>? = none,
+}
 
 fn pair_view(pair: Pair) -> PairView {
   PairView { customer: pair.customer, a: pair.a, b: pair.b, route: pair.route }
@@ -63,13 +70,31 @@ fn show_schedule(center: Staff<Text>, request: Request, week: WeekId) -> Schedul
   })
 
   pathless = request.compute(() => Finder(unsealed.pool().workload).unprotected)
+  named_by = request.compute(() => carriers_by_customer(unsealed))
   var report = Schedule { carriers, protected: [], unprotected: [] }
   for i, pair in unsealed.pairs {
     edit pairs = if pathless.has(i) { report.unprotected } else { report.protected }
-    pairs.push(pair_view(pair))
+    var view = pair_view(pair)
+    if pair.route is :fixed { view.carriers = named_by.get(pair.customer) }
+    pairs.push(view)
   }
 
   report
+}
+
+// For each pair's customer, the carriers that have a link that names it, in order of name.
+fn carriers_by_customer(unsealed: Unsealed) -> Map<Text, List<Text>> {
+  var named_by = Map<Text, List<Text>>.of(unsealed.pairs, pair => (pair.customer, []))
+  for entry in unsealed.entries {
+    for link in entry.plan.links {
+      for customer in link.customers {
+        if edit named_by.get(customer) is some(carriers) { carriers.push_unique(entry.carrier) }
+      }
+    }
+  }
+
+  for _, edit carriers in named_by { carriers.sort() }
+  named_by
 }
 
 data JobView is Json { carrier: Text, job: Text }

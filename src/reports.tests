@@ -1,6 +1,10 @@
-import server/scenarios { TestClient, day, move_clock, wait }
+import json
+import server/scenarios { Reply, TestClient, day, move_clock, wait }
+import ./names { Name }
+import ./plan { Job, Link, Plan }
 import ./scenes {
-  job, line_plan, new_carrier, plan_path, protect, set_up_center, until_decided, with_server,
+  job, line_plan, link_plan, new_carrier, plan_path, protect, set_up_center, set_up_fixed_bank,
+  until_decided, with_server,
 }
 
 with scenarios
@@ -57,6 +61,169 @@ test "a pair with no sealed path is reported, and later changes don't alter the 
     carrier = center.get("/carriers").text_at("carriers.0.id")
     expect center.delete("/carriers/{carrier}").status() == 204
     expect center.get(schedule_path).body == report.body
+  })
+}
+
+fn seal(center: TestClient, name: Str, plan: Str) -> TestClient {
+  carrier = new_carrier(center, name)
+  expect carrier.put(plan_path, plan).status() == 204
+  carrier
+}
+
+fn close_week(center: TestClient) {
+  move_clock(day)
+  until_decided(center)
+}
+
+// What became of the carrier's first job: its status, and then its start or its reason.
+fn outcome(carrier: TestClient, week: Str = "2027-03-08") -> Text {
+  decisions = carrier.get("/weeks/{week}/decisions")
+  status = decisions.text_at("decisions.0.status")
+  detail = if status == "held" { "reason" } else { "starts_at" }
+  "{status} {decisions.text_at("decisions.0.{detail}")}"
+}
+
+const as_asked = "approved 2027-03-09T01:00:00.000Z"
+const moved_later = "moved 2027-03-09T03:30:00.000Z"
+
+fn fixed_pair(customer: Str, carriers: [Text]) -> Text {
+  pair = json.object().put("customer", customer).put("a", "leeds").put("b", "york")
+  pair.put("route", "fixed").put("carriers", carriers).finish()
+}
+
+// Expects that clash to be a fixed pair's, from 01:00 to 03:30, between these carriers' jobs.
+fn expect_clash(listed: Reply, index: Int, customer: Str, carriers: [Text]) {
+  clash = "clashes.{index}"
+  expect listed.text_at("{clash}.from") == "2027-03-09T01:00:00.000Z"
+  expect listed.text_at("{clash}.to") == "2027-03-09T03:30:00.000Z"
+  expect listed.json_at("{clash}.pair")
+    == `{"customer":"` + customer + `","a":"leeds","b":"york","route":"fixed"}`
+  found = List.filled_by(
+    listed.int_at("{clash}.jobs.size"),
+    i => listed.text_at("{clash}.jobs.{i}.carrier"),
+  )
+  expect found.sorted() == carriers
+}
+
+// North's, South's and East's plans for the night of that day in March. Each has a line from leeds
+// to york. North's carries the bank, and East's the shop.
+fn three_lines(date: Str, south_customer: Name = "bank") -> List<(Text, Text)> {
+  swap = job("swap", "{date}T01:00", ["{date}T03:30"])
+  [
+    ("north", link_plan("leeds", "york", [job("splice", "{date}T01:00")], ["bank"])),
+    ("south", link_plan("leeds", "york", [swap], [south_customer])),
+    ("east", link_plan("leeds", "york", [], ["shop"])),
+  ]
+}
+
+test "another customer's line is a backup only in a week when the pair isn't fixed" {
+  with_server(() => {
+    center = set_up_fixed_bank()
+    carriers = three_lines("09").map(((name, plan)) => seal(center, name, plan))
+    close_week(center)
+    expect outcome(carriers[0]) == as_asked and outcome(carriers[1]) == moved_later
+    (schedule, listed) = (center.get(schedule_path), center.get(clashes_path))
+    expect listed.int_at("clashes.size") == 1
+    expect_clash(listed, 0, "bank", ["north", "south"])
+    expect schedule.json_at("protected") == "[{fixed_pair("bank", ["north", "south"])}]"
+    for report in [schedule, listed, center.get(receipts_path)] {
+      expect not report.body.contains("shop") and not report.body.contains("line")
+    }
+
+    expect center.delete("/pairs/{center.get("/pairs").text_at("pairs.0.id")}").status() == 204
+    expect protect(center, "bank", "leeds", "york").status() == 201
+    _ = scenes.open_week(center, "2027-03-15T12:00:00Z", "2027-03-03T08:00:00Z")
+    for i, (_, plan) in three_lines("16") {
+      expect carriers[i].put("/weeks/2027-03-15/plan", plan).status() == 204
+    }
+
+    wait(day)
+    for carrier in carriers[..2] {
+      expect outcome(carrier, "2027-03-15") == "approved 2027-03-16T01:00:00.000Z"
+    }
+
+    expect center.get("/weeks/2027-03-15/clashes").json_at("clashes") == "[]"
+    expect center.get("/weeks/2027-03-15/schedule").json_at("protected")
+      == `[{"customer":"bank","a":"leeds","b":"york","route":"any"}]`
+    expect center.get(schedule_path).body == schedule.body
+    expect center.get(clashes_path).body == listed.body
+  })
+}
+
+test "a carrier that misspelt a customer is missing from its pair's carriers" {
+  with_server(() => {
+    center = set_up_fixed_bank()
+    carriers = three_lines("09", "bnak").map(((name, plan)) => seal(center, name, plan))
+    close_week(center)
+    expect outcome(carriers[0]) == "held only_path" and outcome(carriers[1]) == as_asked
+    schedule = center.get(schedule_path)
+    expect schedule.json_at("protected") == "[{fixed_pair("bank", ["north"])}]"
+    expect not schedule.body.contains("bnak")
+  })
+}
+
+test "a job on a shared link clashes for each customer, whose carriers are listed once each" {
+  with_server(() => {
+    center = set_up_fixed_bank()
+    _ = scenes.protect_fixed(center, "shop")
+    (splice, swap) = (job("splice", "09T01:00", ["09T03:30"]), job("swap", "09T01:00"))
+    north = seal(center, "north", link_plan("leeds", "york", [splice], ["shop", "bank"]))
+    south =
+      seal(center, "south", line_plan("south", [Job { ..swap, links: ["south-spur"] }], ["bank"]))
+    east = seal(center, "east", link_plan("leeds", "york", [swap], ["shop"]))
+    close_week(center)
+    expect outcome(north) == moved_later
+      and outcome(south) == as_asked
+      and outcome(east) == as_asked
+
+    listed = center.get(clashes_path)
+    expect listed.int_at("clashes.size") == 2
+    expect_clash(listed, 0, "bank", ["north", "south"])
+    expect_clash(listed, 1, "shop", ["east", "north"])
+    expect center.get(schedule_path).json_at("protected")
+      == "[{fixed_pair("bank", ["north", "south"])},{fixed_pair("shop", ["east", "north"])}]"
+  })
+}
+
+test "a fixed pair whose last stretch isn't sealed is unprotected, though other links join its sites" {
+  east_seals = each(false, true)
+  with_server(() => {
+    center = set_up_fixed_bank()
+    plan = link_plan("leeds", "hull", [job("splice", "09T01:00")], ["bank"])
+    carriers = ["north", "south"].map(name => seal(center, name, plan))
+    links: List<Link> = [
+      Link { id: "near", a: "leeds", b: "hull" },
+      Link { id: "far", a: "hull", b: "york" },
+    ]
+    _ = seal(center, "west", json.encode(Plan { links, jobs: [] }))
+    east = new_carrier(center, "east")
+    if east_seals {
+      _ = east.put(plan_path, link_plan("hull", "york", [], ["bank"]))
+    }
+
+    close_week(center)
+
+    outcomes = carriers.map(carrier => outcome(carrier)).sorted()
+    (schedule, listed) = (center.get(schedule_path), center.get(clashes_path))
+    if east_seals {
+      expect outcomes == [as_asked, "held clash"]
+      expect schedule.json_at("protected") == "[{fixed_pair("bank", ["east", "north", "south"])}]"
+    } else {
+      expect outcomes == [as_asked, "held route_unknown"]
+      expect schedule.json_at("unprotected") == "[{fixed_pair("bank", ["north", "south"])}]"
+      expect listed.json_at("clashes") == "[]"
+    }
+  })
+}
+
+test "a fixed pair that no link names is unprotected, and has no carriers" {
+  with_server(() => {
+    center = set_up_fixed_bank()
+    plan = link_plan("leeds", "york", [job("splice", "09T01:00")])
+    carriers = ["north", "south"].map(name => seal(center, name, plan))
+    close_week(center)
+    expect carriers.map(carrier => outcome(carrier)).sorted() == [as_asked, "held route_unknown"]
+    expect center.get(schedule_path).json_at("unprotected") == "[{fixed_pair("bank", [])}]"
   })
 }
 

@@ -34,6 +34,12 @@ pub fn protect(center: TestClient, customer: Str, a: Str, b: Str) -> Reply {
   center.post("/pairs", json.object().put("customer", customer).put("a", a).put("b", b).finish())
 }
 
+// Adds a fixed pair from leeds to york.
+pub fn protect_fixed(center: TestClient, customer: Str) -> Reply {
+  pair = json.object().put("customer", customer).put("a", "leeds").put("b", "york")
+  center.post("/pairs", pair.put("route", "fixed").finish())
+}
+
 pub fn open_week(center: TestClient, starts_at: Str, closes_at: Str) -> Reply {
   week = json.object().put("starts_at", starts_at).put("closes_at", closes_at)
   center.post("/weeks", week.finish())
@@ -47,6 +53,15 @@ pub fn set_up_center() -> TestClient {
   center = log_in("center")
   expect center.post("/sites", `{"sites":["leeds","york"]}`).status() == 204
   expect protect(center, "bank", "leeds", "york").status() == 201
+  expect open_week(center, "2027-03-08T12:00:00Z", "2027-03-02T08:00:00Z").status() == 201
+  center
+}
+
+// The same, but the bank's pair is fixed, and hull is listed too.
+pub fn set_up_fixed_bank() -> TestClient {
+  center = log_in("center")
+  expect center.post("/sites", `{"sites":["leeds","hull","york"]}`).status() == 204
+  expect protect_fixed(center, "bank").status() == 201
   expect open_week(center, "2027-03-08T12:00:00Z", "2027-03-02T08:00:00Z").status() == 201
   center
 }
@@ -67,17 +82,17 @@ pub fn job(id: Str, starts_at: Str, alternatives: [Str] = []) -> Job {
 fn in_march(when: Str) -> Moment { time.parse("2027-03-{when}:00Z") else panic("a bad time") }
 
 // A carrier's own route between the bank's sites.
-pub fn line_plan(carrier: Str, take jobs: List<Job>) -> Text {
+pub fn line_plan(carrier: Str, take jobs: List<Job>, customers: [Name] = []) -> Text {
   links: List<Link> = [
-    Link { id: "line", a: "leeds", b: "hub" },
-    Link { id: "{carrier}-spur", a: "hub", b: "york" },
+    Link { id: "line", a: "leeds", b: "hub", customers },
+    Link { id: "{carrier}-spur", a: "hub", b: "york", customers },
   ]
   json.encode(Plan { junctions: ["hub"], links, jobs })
 }
 
 // One link between two sites, and the work on it.
-pub fn link_plan(a: Name, b: Name, take jobs: List<Job>) -> Text {
-  json.encode(Plan { links: [Link { id: "line", a, b }], jobs })
+pub fn link_plan(a: Name, b: Name, take jobs: List<Job>, customers: [Name] = []) -> Text {
+  json.encode(Plan { links: [Link { id: "line", a, b, customers }], jobs })
 }
 
 pub fn until_decided(center: TestClient) {
