@@ -3,7 +3,7 @@
 import json
 import server/access_test { Customer }
 import server/request_search
-import server/scenarios { anonymous, day, move_clock, wait }
+import server/scenarios { TestClient, anonymous, day, move_clock, wait }
 import server/two_worlds
 import ./plan { Job }
 import ./scenes {
@@ -34,6 +34,9 @@ fn set_up_carrier(name: Str) -> Customer {
   work = Job { ..job("{name}-job", "09T01:00"), links: ["line", "{name}-spur"], starts_at }
   expect carrier.put("/weeks/{id}/plan", line_plan(name, [work])).status() == 204
   expect carrier.put("/weeks/2027-06-07/plan", line_plan(name, [])).status() == 204
+  expect carrier.delete("/weeks/2027-06-07/plan").status() == 204
+  expect carrier.put("/weeks/2027-06-07/plan", line_plan(name, [], ["{name}-customer"])).status()
+    == 204
   wait(4s)
   expect carrier.get("/weeks/{id}/decisions").status() == 200
   expect center.get("/weeks/{id}/clashes?from=0.0").status() == 200
@@ -148,6 +151,48 @@ test "a carrier that's told `route_unknown` can't tell what a rival sealed" {
   })
 }
 
+// Bo's links name the bank and the shop, and Ann's are their backup.
+fn expect_approved_for_bo(center: TestClient, bo: TestClient) {
+  expect bo.put(plan_path, line_plan("bo", [], ["shop", "shop"])).status() == 400
+  plan = line_plan("bo", [job("swap", "09T01:00")], ["bank", "shop"])
+  expect bo.put(plan_path, plan).status() == 204
+  move_clock(day)
+  until_decided(center)
+  expect bo.delete(plan_path).status() == 409
+  expect bo.get(scenes.decisions_path).text_at("decisions.0.status") == "approved"
+}
+
+test "a carrier can't tell whether a customer that it names is protected" {
+  two_worlds.run(with_server, worlds => {
+    center = scenes.set_up_fixed_bank()
+    (ann, bo) = (new_carrier(center, "ann"), new_carrier(center, "bo"))
+    _ = ann.put(plan_path, line_plan("ann", [], ["bank", "shop", "mill"]))
+    _ = worlds.secretly_either(
+      owner: center,
+      outsiders: [bo, anonymous()],
+      () => scenes.protect_fixed(center, "shop"),
+      () => scenes.protect_fixed(center, "mill"),
+    )
+
+    expect_approved_for_bo(center, bo)
+  })
+}
+
+test "a carrier can't tell whom a rival carries" {
+  two_worlds.run(with_server, worlds => {
+    center = scenes.set_up_fixed_bank()
+    (ann, bo) = (new_carrier(center, "ann"), new_carrier(center, "bo"))
+    _ = worlds.secretly_either(
+      owner: ann,
+      outsiders: [bo, anonymous()],
+      () => ann.put(plan_path, line_plan("ann", [], ["bank", "shop"])),
+      () => ann.put(plan_path, line_plan("ann", [], ["mill", "bank"])),
+    )
+
+    expect_approved_for_bo(center, bo)
+  })
+}
+
 // The job that clashes is Ann's second, so it's moved or held whoever wins the lot.
 test "an approved carrier can't tell whether a rival gave way to it" {
   repair = job("repair", "09T02:00", if each(false, true) { ["10T01:00"] } else { [] })
@@ -164,7 +209,9 @@ test "nothing from a plan is logged" {
     center = set_up_center()
     ann = new_carrier(center, "ann")
     since = scenarios.checkpoint()
-    plan = line_plan("secret", [job("secret-job", "09T01:00")])
+    plan = line_plan("secret", [job("secret-job", "09T01:00")], ["secret-bank", "secret-shop"])
+    expect ann.put(plan_path, plan.replace("shop", "bank")).status() == 400
+    expect ann.put(plan_path, plan.replace("shop", "Shop")).status() == 400
     expect ann.put(plan_path, plan.replace("york", "secret-site")).status() == 400
     expect ann.put(plan_path, plan.replace("york", "secret site")).status() == 400
     expect ann.put(plan_path, plan).status() == 204
