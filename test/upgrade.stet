@@ -12,7 +12,7 @@ import web
 const old_files = embed "old_data/"
 const password = "a long password"
 
-fn start(center_name: Literal) -> exec.Child {
+pub fn start(center_name: Literal) -> exec.Child {
   program = settings.program("PROGRAM") else panic("PROGRAM isn't set")
   options = exec.Start {
     output: :pipe,
@@ -30,7 +30,7 @@ fn start(center_name: Literal) -> exec.Child {
 }
 
 // Returns none if the login gets 401.
-fn log_in(url: Url, name: Str) -> web.Client? {
+pub fn log_in(url: Url, name: Str) -> web.Client? {
   var client = web.Client { site: web.site(url) }
   login = json.object().put("name", name).put("password", password).finish()
   :response(reply) =
@@ -40,7 +40,7 @@ fn log_in(url: Url, name: Str) -> web.Client? {
   client
 }
 
-fn get(client: web.Client, path: Url) -> json.Doc { json.parse(client.get(path).body) }
+pub fn get(client: web.Client, path: Url) -> json.Doc { json.parse(client.get(path).body) }
 
 fn check_approved(decisions: json.Node) {
   first = decisions.at("decisions").item(0)

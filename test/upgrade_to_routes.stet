@@ -1,0 +1,61 @@
+// Starts the built server on a data folder from before pairs had routes and links had customers.
+//
+// That release wrote data_before_routes/. It has the bank's pair, the decided week of February 22,
+// and the week of March 8, which was still open when the server stopped and is now overdue. In that
+// one North, South and East each have a line from leeds to york, and North and South ask for 01:00.
+import exec
+import io
+import json
+import settings
+import web
+import ./upgrade { get, log_in, start }
+
+const old_files = embed "data_before_routes/"
+
+fn check_field(client: web.Client, path: Url, field: Str, expected: Str) {
+  if get(client, path).at(field).json() != expected { panic("a reply has changed") }
+}
+
+fn check_decision(carrier: web.Client, week: Str, job: Str, status: Str, time: Str) {
+  decision =
+    json.object().put("job", job).put("status", status).put("starts_at", "{week}T{time}:00.000Z")
+  check_field(carrier, "/weeks/{week}/decisions", "decisions", "[{decision.finish()}]")
+}
+
+fn wait_until_decided(center: web.Client) {
+  for _ in 0..600 {
+    if get(center, "/weeks/2027-03-08").at("stage").text() == "decided" { return }
+    _ = Timer.sleep(50ms)
+  }
+
+  panic("the week is stuck")
+}
+
+fn main() {
+  url = settings.url("URL") else panic("URL isn't set")
+  io.make_folders("data")
+  for (name, bytes) in old_files { io.save("data/{name}", bytes) }
+
+  server = start("center")
+  center = log_in(url, "center") else panic("the center can't log in")
+  north = log_in(url, "north") else panic("a carrier can't log in")
+  south = log_in(url, "south") else panic("a carrier can't log in")
+  if get(center, "/pairs").at("pairs").item(0).at("route").text() != "any" {
+    panic("an old pair should be `any`")
+  }
+
+  wait_until_decided(center)
+  for week in ["2027-02-22", "2027-03-08"] {
+    links = `[{"id":"line","a":"leeds","b":"york","customers":[]}]`
+    check_field(north, "/weeks/{week}/plan", "links", links)
+    check_field(south, "/weeks/{week}/plan", "links", links)
+    pairs = `[{"customer":"bank","a":"leeds","b":"york","route":"any"}]`
+    check_field(center, "/weeks/{week}/schedule", "protected", pairs)
+  }
+
+  check_decision(north, "2027-02-22", "splice", "approved", "01:00")
+  check_decision(south, "2027-02-22", "swap", "moved", "03:30")
+  check_decision(north, "2027-03-08", "splice", "approved", "01:00")
+  check_decision(south, "2027-03-08", "swap", "approved", "01:00")
+  if exec.stop(server, :term, 10s) is not :exited(0) { panic("the server didn't stop cleanly") }
+}
