@@ -108,7 +108,7 @@ pub fn Finder.find(self, timetable: [Minutes?], search: Search) -> Found {
 pub fn Finder.cuts_alone(self, job: Size) -> Bool {
   claim if result and @workload.takes_time(job) { safety.is_hopeless(@workload, job) }
 
-  left = @graph.merged(@graph.link_ids.map(link => @jobs_on(link).has(job)))
+  left = @graph.merged(@are_down(@graph.link_ids, other => other == job))
   if left.pairs.is_empty() { return false }
 
   proof alone_is_hopeless(left, @workload, job)
@@ -116,6 +116,27 @@ pub fn Finder.cuts_alone(self, job: Size) -> Bool {
 }
 
 fn Finder.jobs_on(self, link: Size) -> [Size] { @jobs_by_link[@workload.originals[link]] }
+
+// Whether each of these links has a job that's at work. A trunk may have thousands of copies, which
+// are next to each other, so its jobs are only gone through for the first.
+fn Finder.are_down(self, links: [Size], is_at_work: fn(Size) -> Bool) -> List<Bool> {
+  claim result.size == links.size
+  claim every i, link in links { result[i] == @jobs_on(link).any(job => is_at_work(job)) }
+
+  (originals, jobs_by_link) = (@workload.originals[..], @jobs_by_link[..])
+  var are_down = List.filled(links.size, false), last = -1, is_down = false
+  for i, link in links {
+    original = originals[link]
+    if original != last {
+      last = original
+      is_down = jobs_by_link[original].any(job => is_at_work(job))
+    }
+
+    are_down[i] = is_down
+  }
+
+  are_down
+}
 
 data Span { from: Int, to: Int }
 
@@ -143,7 +164,7 @@ fn Finder.collect(
   if found.clashes.size >= search.limit { return }
 
   span = Span { from: bounds[0], to: bounds[bounds.size - 1] }
-  is_down = graph.link_ids.map(link => @jobs_on(link).any(job => spans[job].overlaps(span)))
+  is_down = @are_down(graph.link_ids, job => spans[job].overlaps(span))
   left = graph.merged(is_down)
   found.steps += graph.node_count + graph.links.size + graph.pairs.size
   if left.pairs.is_empty() { return }

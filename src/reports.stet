@@ -16,8 +16,12 @@ pub fn add_routes(edit router: http.Router<Text>) {
   claim before http.Router.adds(_, route, _) { route.entry is :staff }
 
   router.read("GET /weeks/:week/receipts", show_receipts)
-  router.read("GET /weeks/:week/schedule", show_schedule)
-  router.read("GET /weeks/:week/clashes", list_clashes)
+
+  // These pool the week again, which can have half a million copies of links.
+  router.with(http.Options { memory: 1 << 30 }, group => {
+    group.read("GET /weeks/:week/schedule", show_schedule)
+    group.read("GET /weeks/:week/clashes", list_clashes)
+  })
 }
 
 data Receipts is Json { sealed: List<Text>, missing: List<Text> }

@@ -2,4 +2,6 @@
 // move.
 import ./largest_week
 
-fn main() { largest_week.run(are_routes_sealed: false) }
+fn main() {
+  largest_week.run(largest_week.Shape { are_routes_sealed: false })
+}

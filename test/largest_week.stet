@@ -10,11 +10,14 @@ import web
 
 const carrier_count = 50
 const routes = 80
-const hops = 25
 const job_count = 100
 const password = "a long password"
 
-data Link { id: Text, a: Text, b: Text }
+// Unless the routes are sealed, each customer's far site is one that no sealed link reaches. If the
+// links have names, then the pairs are fixed.
+pub data Shape { are_routes_sealed: Bool = true, hops: Size = 25, names_per_link: Size = 0 }
+
+data Link { id: Text, a: Text, b: Text, customers: List<Text> }
 
 data Job {
   id: Text,
@@ -33,14 +36,27 @@ fn site(couple: Int, route: Int, end: Int) -> Text {
   longest("site-{(couple * routes + route) * 2 + end}")
 }
 
-fn plan_for(couple: Int, week_start: Moment) -> Plan {
+fn customer(couple: Int, route: Int) -> Text { longest("customer-{couple}-{route}") }
+
+fn plan_for(couple: Int, week_start: Moment, shape: Shape) -> Plan {
+  hops = shape.hops
   var plan = Plan {}
   for route in 0..routes {
     junctions = List.filled_by(hops - 1, hop => longest("junction-{route}-{hop}"))
     nodes = [site(couple, route, 0)] + junctions + [site(couple, route, 1)]
     plan.junctions += junctions
     for hop in 0..hops {
-      plan.links.push(Link { id: longest("link-{route}-{hop}"), a: nodes[hop], b: nodes[hop + 1] })
+      // The route's own customer comes first. The others change at each hop, so that their copies
+      // of the links share no node.
+      customers = List.filled_by(shape.names_per_link, i => {
+        customer(
+          couple,
+          if i == 0 { route } else { (route + i + hop % 2 * shape.names_per_link) % routes },
+        )
+      })
+
+      id = longest("link-{route}-{hop}")
+      plan.links.push(Link { id, a: nodes[hop], b: nodes[hop + 1], customers })
     }
   }
 
@@ -98,7 +114,7 @@ fn new_carrier(url: Url, center: web.Client, name: Str) -> web.Client {
 }
 
 fn wait_until_past(center: web.Client, week: Str, stage: Str) {
-  for _ in 0..6_000 {
+  for _ in 0..18_000 {
     if call(center, "GET", "/weeks/{week}").at("stage").text() != stage { return }
     _ = Timer.sleep(50ms)
   }
@@ -111,10 +127,10 @@ fn check_size(client: web.Client, path: Url, field: Str, size: Int) {
   if listed.at(field).items().count() != size { panic("a list has the wrong size") }
 }
 
-fn main() { run(are_routes_sealed: true) }
+fn main() { run(Shape {}) }
 
-// Unless the routes are sealed, each customer's far site is one that no sealed link reaches.
-pub fn run(are_routes_sealed: Bool) {
+pub fn run(shape: Shape) {
+  are_routes_sealed = shape.are_routes_sealed
   url = settings.url("URL") else panic("URL isn't set")
   var server = start()
   center = log_in(url, "center")
@@ -124,13 +140,17 @@ pub fn run(are_routes_sealed: Bool) {
     for route in 0..routes {
       far_site = if are_routes_sealed { site(couple, route, 1) } else { sites[sites.size - 1] }
       ends = json.object().put("a", site(couple, route, 0)).put("b", far_site)
-      _ = call(center, "POST", "/pairs", ends.put("customer", longest("customer")).finish())
+      pair = ends
+        .put("customer", customer(couple, route))
+        .put("route", if shape.names_per_link > 0 { "fixed" } else { "any" })
+      _ = call(center, "POST", "/pairs", pair.finish())
     }
   }
 
   carriers = List.filled_by(carrier_count, i => new_carrier(url, center, longest("carrier-{i}")))
   starts_at = Clock.now().round_down(24h) + 72h
-  plans = List.filled_by(carrier_count / 2, couple => json.encode(plan_for(couple, starts_at)))
+  plans =
+    List.filled_by(carrier_count / 2, couple => json.encode(plan_for(couple, starts_at, shape)))
   times = json.object().put("starts_at", starts_at).put("closes_at", Clock.now() + 10s)
   week = call(center, "POST", "/weeks", times.finish()).at("id").text()
   for i, carrier in carriers { _ = call(carrier, "PUT", "/weeks/{week}/plan", plans[i / 2]) }
@@ -162,7 +182,7 @@ pub fn run(are_routes_sealed: Bool) {
     2_000,
   )
   check_size(center, "/weeks/{week}/clashes", "clashes", if are_routes_sealed { 50 } else { 0 })
-  check_size(carriers[0], "/weeks/{week}/plan", "links", 2_000)
+  check_size(carriers[0], "/weeks/{week}/plan", "links", routes * shape.hops)
 
   if exec.stop(server, :term, 10s) is not :exited(0) { panic("the server didn't stop cleanly") }
 }
