@@ -76,7 +76,59 @@ pub fn to_plan(finder: Finder, layout: Layout) -> Workload {
   if finder.unprotected.is_empty() { return workload }
   pathless = Set<Layer>.of(finder.unprotected.map(pair => layout.pair_layers[pair]))
   sites = layout.sites.filter(site => site.layer is :whole or pathless.has(site.layer))
-  Workload { ..workload, pairs: workload.pairs + site_pairs(workload, sites) }
+  prove every layer: Layer {
+    is_under_rule(workload, layout, layer) == (layer is :whole or pathless.has(layer))
+  }
+
+  prove every site: Site {
+    sites.has(site) == (layout.sites.has(site) and is_under_rule(workload, layout, site.layer))
+  }
+
+  added = site_pairs(workload, sites)
+  prove every timetable: List<Minutes?> {
+    every minute: Int {
+      keeps_rule(workload, layout, timetable, minute)
+        == every pair in added { safety.keeps_path(workload, timetable, minute, pair) }
+    }
+  } by {
+    site_pairs_keep_rule(workload, layout, sites, added, timetable, minute)
+  }
+
+  Workload { ..workload, pairs: workload.pairs + added }
+}
+
+proof fn site_pairs_keep_rule(
+  workload: Workload,
+  layout: Layout,
+  sites: [Site],
+  pairs: [Ends],
+  timetable: [Minutes?],
+  minute: Int,
+) {
+  require are_site_pairs(pairs, workload, sites)
+  require every site: Site {
+    sites.has(site) == (layout.sites.has(site) and is_under_rule(workload, layout, site.layer))
+  }
+
+  claim keeps_rule(workload, layout, timetable, minute)
+    == every pair in pairs { safety.keeps_path(workload, timetable, minute, pair) }
+
+  if keeps_rule(workload, layout, timetable, minute) {
+    prove every i, pair in pairs { safety.keeps_path(workload, timetable, minute, pair) } by {
+      prove sites.has(sites[i])
+      prove keeps_sites_joined(workload, layout.sites, sites[i].layer, timetable, minute)
+    }
+  } else if every pair in pairs { safety.keeps_path(workload, timetable, minute, pair) } {
+    prove every layer: Layer {
+      if is_under_rule(workload, layout, layer) {
+        keeps_sites_joined(workload, sites, layer, timetable, minute)
+      }
+    }
+
+    prove every site in layout.sites {
+      if is_under_rule(workload, layout, site.layer) { sites.has(site) }
+    }
+  }
 }
 
 // Pairs each site with the first in its layer that it's joined to. While those stay joined, so do

@@ -36,6 +36,7 @@ pub type Finder {
   graph: Graph,  // It has only the links that some job takes down.
 }
   claim @graph.stands_for(@workload) and lists_users(@jobs_by_link, @workload)
+  claim lists_pathless(@unprotected, @workload, @workload.pairs.size)
   claim @unprotected.is_empty()
     == every pair in @workload.pairs { safety.has_path(@workload, pair) }
 
@@ -59,6 +60,7 @@ pub fn Finder.new(take workload: Workload) -> Finder {
   for id, pair in pairs {
     invariant are_merged(whole.pairs, whole.pair_ids, pairs, whole.nodes)
     invariant every kept in whole.pair_ids { safety.has_path(workload, pairs[kept]) }
+    invariant lists_pathless(unprotected, workload, id)
     invariant unprotected.is_empty()
       == every done in 0..id { safety.has_path(workload, pairs[done]) }
 
@@ -121,11 +123,15 @@ fn Finder.jobs_on(self, link: Size) -> [Size] { @jobs_by_link[@workload.original
 // are next to each other, so its jobs are only gone through for the first.
 fn Finder.are_down(self, links: [Size], is_at_work: fn(Size) -> Bool) -> List<Bool> {
   claim result.size == links.size
-  claim every i, link in links { result[i] == @jobs_on(link).any(job => is_at_work(job)) }
+  claim every i, link in links { result[i] == @has_job_on(link, is_at_work) }
 
   (originals, jobs_by_link) = (@workload.originals[..], @jobs_by_link[..])
   var are_down = List.filled(links.size, false), last = -1, is_down = false
   for i, link in links {
+    invariant every done in 0..i { are_down[done] == @has_job_on(links[done], is_at_work) }
+    invariant last == -1
+      or (jobs_by_link.get(last) is some(jobs) and is_down == any job in jobs { is_at_work(job) })
+
     original = originals[link]
     if original != last {
       last = original

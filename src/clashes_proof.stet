@@ -29,10 +29,23 @@ spec fn is_renumbered(now: Ends, was: Ends, numbers: [Size]) -> Bool {
   numbers.get(was.a) == now.a and numbers.get(was.b) == now.b
 }
 
+// Whether the list has just those of the first `count` pairs that have no path.
+spec fn lists_pathless(listed: [Size], workload: Workload, count: Int) -> Bool {
+  (every id in listed { id < count }) and every id, pair in workload.pairs {
+    if id < count { listed.has(id) == not safety.has_path(workload, pair) }
+  }
+}
+
 spec fn lists_users(jobs_by_link: [List<Size>], workload: Workload) -> Bool {
   every link, jobs in jobs_by_link {
     every j in jobs { workload.jobs.get(j) is some(job) and job.links.has(link) }
   }
+}
+
+spec fn Finder.has_job_on(self, link: Size, is_wanted: fn(Size) -> Bool) -> Bool {
+  @workload.originals.get(link) is some(original)
+    and @jobs_by_link.get(original) is some(jobs)
+    and any job in jobs { is_wanted(job) }
 }
 
 spec fn are_spans(spans: [Span], workload: Workload, timetable: [Minutes?]) -> Bool {
@@ -78,7 +91,12 @@ proof fn apart_is_cut_off(
 // Whenever such a job starts, all of the graph's links go down.
 proof fn alone_is_hopeless(graph: Graph, workload: Workload, j: Size) {
   require graph.stands_for(workload) and graph.pairs.first() is some(pair) and pair.a != pair.b
-  require every link in graph.link_ids { workload.takes_down(j, link) }
+  require every link in graph.link_ids {
+    workload.originals.get(link) is some(original)
+      and workload.jobs.get(j) is some(job)
+      and job.links.has(original)
+  }
+
   claim if workload.takes_time(j) { safety.is_hopeless(workload, j) }
 
   if not workload.takes_time(j) { return }

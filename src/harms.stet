@@ -2,7 +2,7 @@
 // Nothing calls these: `stet prove` proves them.
 import ./decision { Decision }
 import ./pool { Place, Unsealed }
-import ./promises
+import ./promises { Scope, scope_of }
 import ./state { State }
 import ./week { WeekId }
 
@@ -37,8 +37,9 @@ spec fn may_be_at_work(state: State, id: WeekId, carrier: Text, k: Size, micros:
     and promises.may_be_under_way(job, decision.outcome, micros)
 }
 
-// A customer isn't cut off because some carriers sealed nothing. `whole` is the real network, which
-// has their links too, and `places` is any list that has all of its places.
+// A customer isn't cut off because some carriers sealed nothing, whether its route is fixed or not.
+// `whole` is the real network, which has their links too, and `places` is any list that has all of
+// its places.
 pub proof fn no_unsealed_route_is_cut(
   sealed: Unsealed,
   decisions: [List<Decision>],
@@ -54,17 +55,17 @@ pub proof fn no_unsealed_route_is_cut(
   prove every micros: Int {
     every pair in whole.pairs {
       every inside: List<Place> {
-        if promises.has_path(whole, :site(pair.a), :site(pair.b))
+        if promises.has_route(whole, pair)
             and inside.has(:site(pair.a)) != inside.has(:site(pair.b)) {
-          promises.is_crossed(whole, decisions, micros, inside)
+          promises.is_crossed(whole, decisions, micros, scope_of(pair), inside)
         }
       }
     }
   } by {
     prove promises.is_safe_at(sealed, decisions, micros)
-    if promises.has_unknown_route(sealed)
-        and not promises.is_crossed(whole, decisions, micros, inside) {
-      border_was_never_crossed(sealed, decisions, micros, whole, places, inside)
+    if not promises.has_route(sealed, pair)
+        and not promises.is_crossed(whole, decisions, micros, scope_of(pair), inside) {
+      border_was_never_crossed(sealed, decisions, micros, scope_of(pair), whole, places, inside)
     }
   }
 }
@@ -91,56 +92,59 @@ proof fn border_was_never_crossed(
   sealed: Unsealed,
   decisions: [List<Decision>],
   micros: Int,
+  scope: Scope,
   whole: Unsealed,
   places: List<Place>,
   inside: List<Place>,
 ) {
   require adds_carriers(whole, sealed) and lists_places(places, whole)
   require decisions.size == sealed.entries.size
-    and promises.keeps_sites_joined(sealed, decisions, micros)
-  require not promises.is_crossed(whole, decisions, micros, inside)
+    and promises.keeps_sites_joined(sealed, decisions, micros, scope)
+  require not promises.is_crossed(whole, decisions, micros, scope, inside)
   claim every pair in whole.pairs {
     if inside.has(:site(pair.a)) != inside.has(:site(pair.b)) {
-      not promises.has_path(whole, :site(pair.a), :site(pair.b))
+      not promises.has_path(whole, scope, :site(pair.a), :site(pair.b))
     }
   }
 
-  prove not promises.is_crossed(sealed, decisions, micros, inside)
+  prove not promises.is_crossed(sealed, decisions, micros, scope, inside)
 
   // This is where the rule is used: no sealed path joins a site outside the border to one inside.
   prove every name: Text {
-    leads_inside(sealed, :site(name), inside) == inside.has(:site(name))
+    leads_inside(sealed, scope, :site(name), inside) == inside.has(:site(name))
   }
 
-  redrawn: List<Place> = places.filter(place => is_in_redrawn(sealed, place, inside))
+  redrawn: List<Place> = places.filter(place => is_in_redrawn(sealed, scope, place, inside))
   prove every e, entry in whole.entries {
-    every link in entry.plan.links { not promises.crosses(redrawn, e, entry.plan, link) }
+    every link in entry.plan.links {
+      if promises.counts(scope, link) { not promises.crosses(redrawn, e, entry.plan, link) }
+    }
   } by {
     (a, b) = (promises.place(e, entry.plan, link.a), promises.place(e, entry.plan, link.b))
-    if e < sealed.entries.size { ends_lead_alike(sealed, a, b, inside) }
+    if e < sealed.entries.size { ends_lead_alike(sealed, scope, a, b, inside) }
 
-    prove is_in_redrawn(sealed, a, inside) == is_in_redrawn(sealed, b, inside)
+    prove is_in_redrawn(sealed, scope, a, inside) == is_in_redrawn(sealed, scope, b, inside)
   }
 
-  prove not promises.is_crossed(whole, [], 0, redrawn)
+  prove not promises.is_crossed(whole, [], 0, scope, redrawn)
 }
 
-spec fn is_in_redrawn(sealed: Unsealed, place: Place, inside: [Place]) -> Bool {
+spec fn is_in_redrawn(sealed: Unsealed, scope: Scope, place: Place, inside: [Place]) -> Bool {
   if place is :junction(e, _) and e < sealed.entries.size {
-    leads_inside(sealed, place, inside)
+    leads_inside(sealed, scope, place, inside)
   } else {
     inside.has(place)
   }
 }
 
 // Whether sealed links join the place to a site that's inside the border.
-spec fn leads_inside(sealed: Unsealed, place: Place, inside: [Place]) -> Bool {
+spec fn leads_inside(sealed: Unsealed, scope: Scope, place: Place, inside: [Place]) -> Bool {
   any name: Text {
-    inside.has(:site(name)) and promises.has_path(sealed, place, :site(name))
+    inside.has(:site(name)) and promises.has_path(sealed, scope, place, :site(name))
   }
 }
 
-proof fn ends_lead_alike(sealed: Unsealed, a: Place, b: Place, inside: [Place]) {
-  require promises.has_path(sealed, a, b)
-  claim leads_inside(sealed, a, inside) == leads_inside(sealed, b, inside)
+proof fn ends_lead_alike(sealed: Unsealed, scope: Scope, a: Place, b: Place, inside: [Place]) {
+  require promises.has_path(sealed, scope, a, b)
+  claim leads_inside(sealed, scope, a, inside) == leads_inside(sealed, scope, b, inside)
 }

@@ -159,6 +159,7 @@ fn expect_approved_for_bo(center: TestClient, bo: TestClient) {
   move_clock(day)
   until_decided(center)
   expect bo.delete(plan_path).status() == 409
+  expect bo.delete("/weeks/2027-03-08").status() == 403
   expect bo.get(scenes.decisions_path).text_at("decisions.0.status") == "approved"
 }
 

@@ -9,7 +9,7 @@ import ./names { Name }
 import ./network { Ends, same_side }
 import ./plan { Job, Link, Plan }
 import ./planner { Schedule }
-import ./promises
+import ./promises { Scope, scope_of }
 import ./safety
 import ./state { Pair }
 import ./week { micros_per_minute, Week }
@@ -207,14 +207,27 @@ fn Unsealed.all_strands(self, sources: [Source], customers: Map<Text, Size>) -> 
 
   var strands = List.filled_by(sources.size, original => Strand { original, layer: :whole })
   for original, source in sources {
-    for name in @link(source).customers {
-      if customers.get(name) is some(number) {
-        strands.push(Strand { original, layer: :customer(number) })
-      }
+    invariant every strand: Strand {
+      strands.has(strand)
+        == (@has_strand(strand, sources, customers)
+          and (strand.layer is :whole or strand.original < original))
     }
+
+    strands += copies_of(original, @link(source), customers)
   }
 
   strands
+}
+
+fn copies_of(original: Size, link: Link, customers: Map<Text, Size>) -> List<Strand> {
+  claim every strand: Strand {
+    result.has(strand)
+      == (strand.original == original
+        and strand.layer is :customer(number)
+        and any name in link.customers { customers.get(name) == number })
+  }
+
+  link.customers.filter_map(name => Strand { original, layer: :customer(try customers.get(name)) })
 }
 
 fn Unsealed.number_links(

@@ -10,7 +10,17 @@ pub data Numbering {
   strands: List<Strand>,
 }
 
-spec fn Numbering.number(self, place: Place) -> Size? { @nodes.get(Node { layer: :whole, place }) }
+// The layer that has just the links of this scope, if there's one.
+spec fn Numbering.layer(self, scope: Scope) -> Layer? {
+  match scope {
+    :all_links => :whole
+    :naming(name) => :customer(try @customers.get(name))
+  }
+}
+
+spec fn Numbering.number(self, scope: Scope, place: Place) -> Size? {
+  @nodes.get(Node { layer: try @layer(scope), place })
+}
 
 // The nodes are numbered from 0, and no two have the same number.
 spec fn is_numbering(nodes: Map<Node, Size>) -> Bool {
@@ -111,8 +121,8 @@ spec fn has_sites(pair: Pair, layer: Layer, ends: Ends, nodes: Map<Node, Size>) 
     and nodes.get(Node { layer, place: :site(pair.b) }) == ends.b
 }
 
-spec fn are_numbered(a: Text, b: Text, ends: Ends, numbering: Numbering) -> Bool {
-  numbering.number(:site(a)) == ends.a and numbering.number(:site(b)) == ends.b
+spec fn are_numbered(scope: Scope, a: Text, b: Text, ends: Ends, numbering: Numbering) -> Bool {
+  numbering.number(scope, :site(a)) == ends.a and numbering.number(scope, :site(b)) == ends.b
 }
 
 spec fn has_times_of(work: Work, job: Job, week: Week) -> Bool {
@@ -152,7 +162,11 @@ spec fn Unsealed.is_pooled(self, pool: Pool) -> Bool {
     and @has_links(workload.links, strands, links, nodes)
     and (every i, strand in strands { workload.originals.get(i) == strand.original })
     and workload.pairs.size == @pairs.size
-    and (every p, pair in @pairs { are_numbered(pair.a, pair.b, workload.pairs[p], numbering) })
+    and layout.pair_layers.size == @pairs.size
+    and (every p, pair in @pairs {
+      numbering.layer(scope_of(pair)) == layout.pair_layers[p]
+        and has_sites(pair, layout.pair_layers[p], workload.pairs[p], nodes)
+    })
     and @lists_jobs(sources)
     and workload.jobs.size == sources.size
     and every j, source in sources { @has_work(source, workload.jobs[j], links) }
@@ -194,7 +208,8 @@ spec data Outages {
 }
 
 spec fn Unsealed.is_alike_at(self, pool: Pool, outages: Outages, i: Int) -> Bool {
-  source = pool.numbering.links.get(i) else return false
+  strand = pool.numbering.strands.get(i) else return false
+  source = pool.numbering.links.get(strand.original) else return false
   if not @has_link(source) { return false }
   plan = @entries[source.entry].plan
   safety.may_be_down(pool.workload, outages.timetable, outages.minute, i) == promises.may_be_down(
@@ -217,13 +232,14 @@ proof fn link_is_alike(sealed: Unsealed, pool: Pool, outages: Outages, i: Int) {
   claim sealed.is_alike_at(pool, outages, i)
 
   links = pool.numbering.links
-  source = links[i]
+  original = pool.numbering.strands[i].original
+  source = links[original]
   plan = sealed.entries[source.entry].plan
   id = plan.links[source.index].id
 
   prove every j, from in pool.sources {
     sealed.has_job(from)
-      and pool.workload.jobs[j].links.any(each => each == i)
+      and pool.workload.jobs[j].links.has(original)
         == (from.entry == source.entry and plan.jobs[from.index].links.has(id))
   } by {
     prove sealed.has_work(from, pool.workload.jobs[j], links)
@@ -232,10 +248,39 @@ proof fn link_is_alike(sealed: Unsealed, pool: Pool, outages: Outages, i: Int) {
   prove every k in 0..plan.jobs.size { pool.sources.has(Source { entry: source.entry, index: k }) }
 }
 
+// Each link that counts in a scope is in that scope's layer.
+proof fn link_is_in_layer(
+  sealed: Unsealed,
+  pool: Pool,
+  scope: Scope,
+  layer: Layer,
+  source: Source,
+) {
+  require sealed.is_pooled(pool) and pool.numbering.layer(scope) == layer
+  require sealed.has_link(source)
+    and promises.counts(scope, sealed.entries[source.entry].plan.links[source.index])
+  claim any strand in pool.numbering.strands {
+    strand.layer == layer and pool.numbering.links.get(strand.original) == source
+  }
+
+  prove pool.numbering.links.has(source)
+
+  original = pool.numbering.links.find(source) else 0
+  prove pool.numbering.strands.has(Strand { original, layer })
+}
+
 // Whether the places that are inside a border are just those on the side that has this number.
-spec fn is_same_border(inside: [Place], sides: [Size], side: Size?, numbering: Numbering) -> Bool {
+spec fn is_same_border(
+  inside: [Place],
+  sides: [Size],
+  side: Size?,
+  layer: Layer,
+  nodes: Map<Node, Size>,
+) -> Bool {
   every place: Place {
-    if numbering.number(place) is some(number) { inside.has(place) == (sides.get(number) == side) }
+    if nodes.get(Node { layer, place }) is some(number) {
+      inside.has(place) == (sides.get(number) == side)
+    }
   }
 }
 
@@ -244,26 +289,41 @@ proof fn cut_to_numbers(
   sealed: Unsealed,
   pool: Pool,
   outages: Outages,
+  scope: Scope,
   a: Text,
   b: Text,
   ends: Ends,
   inside: List<Place>,
 ) {
   require sealed.is_pooled(pool) and sealed.are_alike(pool, outages)
-  require are_numbered(a, b, ends, pool.numbering)
+  require are_numbered(scope, a, b, ends, pool.numbering)
   require safety.keeps_path(pool.workload, outages.timetable, outages.minute, ends)
   require inside.has(:site(a)) != inside.has(:site(b))
-  claim promises.is_crossed(sealed, outages.decisions, outages.micros, inside)
+  claim promises.is_crossed(sealed, outages.decisions, outages.micros, scope, inside)
 
-  numbering = pool.numbering
-  sides: List<Size> = range_list(0, numbering.nodes.size)
-    .map(number => if inside.any(place => numbering.number(place) == number) {
-      Size(1)
-    } else {
-      Size(0)
-    })
+  nodes = pool.numbering.nodes
+  layer = pool.numbering.layer(scope) else return
+  sides: List<Size> = range_list(0, nodes.size).map(number => {
+    if inside.any(place => nodes.get(Node { layer, place }) == number) { Size(1) } else { Size(0) }
+  })
 
-  prove is_same_border(inside, sides, 1, numbering)
+  prove is_same_border(inside, sides, 1, layer, nodes)
+
+  // The other layers are wholly outside, so none of their links crosses the border.
+  prove every node: Node {
+    if node.layer != layer and nodes.get(node) is some(number) { sides.get(number) == 0 }
+  }
+
+  if promises.is_crossed(sealed, outages.decisions, outages.micros, scope, inside) { return }
+  prove every i, link in pool.workload.links {
+    safety.may_be_down(pool.workload, outages.timetable, outages.minute, i)
+      or same_side(sides, link)
+  } by {
+    strand = pool.numbering.strands[i]
+    prove pool.numbering.strands.has(strand)
+    prove sealed.has_ends(strand, link, pool.numbering.links, nodes)
+    prove sealed.is_alike_at(pool, outages, i)
+  }
 }
 
 // A split that separates two sites in the workload also does so in the plans.
@@ -271,14 +331,15 @@ proof fn cut_to_names(
   sealed: Unsealed,
   pool: Pool,
   outages: Outages,
+  scope: Scope,
   a: Text,
   b: Text,
   ends: Ends,
   sides: List<Size>,
 ) {
   require sealed.is_pooled(pool) and sealed.are_alike(pool, outages)
-  require are_numbered(a, b, ends, pool.numbering)
-  require promises.keeps_path(sealed, outages.decisions, outages.micros, :site(a), :site(b))
+  require are_numbered(scope, a, b, ends, pool.numbering)
+  require promises.keeps_path(sealed, outages.decisions, outages.micros, scope, :site(a), :site(b))
   require every i, link in pool.workload.links {
     safety.may_be_down(pool.workload, outages.timetable, outages.minute, i)
       or same_side(sides, link)
@@ -286,20 +347,27 @@ proof fn cut_to_names(
 
   claim same_side(sides, ends)
 
-  numbering = pool.numbering
+  nodes = pool.numbering.nodes
+  layer = pool.numbering.layer(scope) else return
   side = sides.get(ends.a)
-  inside: List<Place> = numbering.nodes.keys()
+  inside: List<Place> = nodes.keys()
     .map(node => node.place)
-    .filter(place => sides.get(numbering.number(place) else 0) == side)
-  prove is_same_border(inside, sides, side, numbering)
+    .filter(place => sides.get(nodes.get(Node { layer, place }) else 0) == side)
+  prove is_same_border(inside, sides, side, layer, nodes)
   prove every e, entry in sealed.entries {
     every index, link in entry.plan.links {
-      not promises.crosses(inside, e, entry.plan, link)
-        or promises.may_be_down(entry.plan, outages.decisions.get(e) else [], outages.micros, link)
+      if promises.counts(scope, link) {
+        not promises.crosses(inside, e, entry.plan, link)
+          or promises.may_be_down(
+            entry.plan,
+            outages.decisions.get(e) else [],
+            outages.micros,
+            link,
+          )
+      }
     }
   } by {
-    source = Source { entry: e, index }
-    prove pool.numbering.links.has(source)
+    link_is_in_layer(sealed, pool, scope, layer, Source { entry: e, index })
   }
 }
 
@@ -307,26 +375,27 @@ proof fn paths_are_alike(
   sealed: Unsealed,
   pool: Pool,
   outages: Outages,
+  scope: Scope,
   a: Text,
   b: Text,
   ends: Ends,
 ) {
   require sealed.is_pooled(pool) and sealed.are_alike(pool, outages)
-  require are_numbered(a, b, ends, pool.numbering)
-  claim promises.keeps_path(sealed, outages.decisions, outages.micros, :site(a), :site(b))
+  require are_numbered(scope, a, b, ends, pool.numbering)
+  claim promises.keeps_path(sealed, outages.decisions, outages.micros, scope, :site(a), :site(b))
     == safety.keeps_path(pool.workload, outages.timetable, outages.minute, ends)
 
   if safety.keeps_path(pool.workload, outages.timetable, outages.minute, ends) {
     prove every inside: List<Place> {
       if inside.has(:site(a)) != inside.has(:site(b)) {
-        promises.is_crossed(sealed, outages.decisions, outages.micros, inside)
+        promises.is_crossed(sealed, outages.decisions, outages.micros, scope, inside)
       }
     } by {
-      cut_to_numbers(sealed, pool, outages, a, b, ends, inside)
+      cut_to_numbers(sealed, pool, outages, scope, a, b, ends, inside)
     }
   }
 
-  if promises.keeps_path(sealed, outages.decisions, outages.micros, :site(a), :site(b)) {
+  if promises.keeps_path(sealed, outages.decisions, outages.micros, scope, :site(a), :site(b)) {
     prove every sides: List<Size> {
       if every i, link in pool.workload.links {
         safety.may_be_down(pool.workload, outages.timetable, outages.minute, i)
@@ -335,33 +404,44 @@ proof fn paths_are_alike(
         same_side(sides, ends)
       }
     } by {
-      cut_to_names(sealed, pool, outages, a, b, ends, sides)
+      cut_to_names(sealed, pool, outages, scope, a, b, ends, sides)
     }
   }
 }
 
-proof fn usual_paths_are_alike(sealed: Unsealed, pool: Pool, a: Text, b: Text, ends: Ends) {
-  require sealed.is_pooled(pool) and are_numbered(a, b, ends, pool.numbering)
-  claim promises.has_path(sealed, :site(a), :site(b)) == safety.has_path(pool.workload, ends)
+proof fn usual_paths_are_alike(
+  sealed: Unsealed,
+  pool: Pool,
+  scope: Scope,
+  a: Text,
+  b: Text,
+  ends: Ends,
+) {
+  require sealed.is_pooled(pool) and are_numbered(scope, a, b, ends, pool.numbering)
+  claim promises.has_path(sealed, scope, :site(a), :site(b)) == safety.has_path(pool.workload, ends)
 
   no_work = Outages { timetable: [], minute: 0, decisions: [], micros: 0 }
-  paths_are_alike(sealed, pool, no_work, a, b, ends)
+  paths_are_alike(sealed, pool, no_work, scope, a, b, ends)
 }
 
-// A site that has no number has no link, so a border around it alone is never crossed.
-proof fn unnumbered_is_alone(sealed: Unsealed, pool: Pool, name: Text) {
-  require sealed.is_pooled(pool) and pool.numbering.number(:site(name)) is none
+// A site that has no number in a layer has no link there, so a border around it alone is never
+// crossed.
+proof fn unnumbered_is_alone(sealed: Unsealed, pool: Pool, scope: Scope, layer: Layer, name: Text) {
+  require sealed.is_pooled(pool) and pool.numbering.layer(scope) == layer
+  require pool.numbering.number(scope, :site(name)) is none
   claim every other: Place {
     other == :site(name)
-      or not (promises.has_path(sealed, :site(name), other)
-        or promises.has_path(sealed, other, :site(name)))
+      or not (promises.has_path(sealed, scope, :site(name), other)
+        or promises.has_path(sealed, scope, other, :site(name)))
   }
 
   inside: List<Place> = [:site(name)]
   prove every e, entry in sealed.entries {
-    every index, link in entry.plan.links { not promises.crosses(inside, e, entry.plan, link) }
+    every index, link in entry.plan.links {
+      if promises.counts(scope, link) { not promises.crosses(inside, e, entry.plan, link) }
+    }
   } by {
-    prove pool.numbering.links.has(Source { entry: e, index })
+    link_is_in_layer(sealed, pool, scope, layer, Source { entry: e, index })
   }
 }
 
@@ -369,34 +449,42 @@ proof fn joins_are_alike(
   sealed: Unsealed,
   pool: Pool,
   outages: Outages,
+  scope: Scope,
   a: Text,
   b: Text,
   ends: Ends,
 ) {
   require sealed.is_pooled(pool) and sealed.are_alike(pool, outages)
-  require are_numbered(a, b, ends, pool.numbering)
-  claim promises.stay_joined(sealed, outages.decisions, outages.micros, a, b)
+  require are_numbered(scope, a, b, ends, pool.numbering)
+  claim promises.stay_joined(sealed, outages.decisions, outages.micros, scope, a, b)
     == if safety.has_path(pool.workload, ends) {
       safety.keeps_path(pool.workload, outages.timetable, outages.minute, ends)
     }
 
-  usual_paths_are_alike(sealed, pool, a, b, ends)
-  paths_are_alike(sealed, pool, outages, a, b, ends)
+  usual_paths_are_alike(sealed, pool, scope, a, b, ends)
+  paths_are_alike(sealed, pool, outages, scope, a, b, ends)
 }
 
-proof fn sites_are_alike(sealed: Unsealed, pool: Pool, outages: Outages) {
+proof fn sites_are_alike(
+  sealed: Unsealed,
+  pool: Pool,
+  outages: Outages,
+  scope: Scope,
+  layer: Layer,
+) {
   require sealed.is_pooled(pool) and sealed.are_alike(pool, outages)
-  claim promises.keeps_sites_joined(sealed, outages.decisions, outages.micros)
+  require pool.numbering.layer(scope) == layer
+  claim promises.keeps_sites_joined(sealed, outages.decisions, outages.micros, scope)
     == caution.keeps_sites_joined(
-      pool.workload, pool.layout.sites, :whole, outages.timetable, outages.minute,
+      pool.workload, pool.layout.sites, layer, outages.timetable, outages.minute,
     )
 
-  numbering = pool.numbering
+  nodes = pool.numbering.nodes
   prove every a: Text {
     every b: Text {
-      promises.stay_joined(sealed, outages.decisions, outages.micros, a, b)
-        == if numbering.number(:site(a)) is some(from)
-            and numbering.number(:site(b)) is some(to)
+      promises.stay_joined(sealed, outages.decisions, outages.micros, scope, a, b)
+        == if nodes.get(Node { layer, place: :site(a) }) is some(from)
+            and nodes.get(Node { layer, place: :site(b) }) is some(to)
             and safety.has_path(pool.workload, Ends { a: from, b: to }) {
               safety.keeps_path(pool.workload, outages.timetable, outages.minute, Ends {
                 a: from,
@@ -405,12 +493,50 @@ proof fn sites_are_alike(sealed: Unsealed, pool: Pool, outages: Outages) {
             }
     }
   } by {
-    match (numbering.number(:site(a)), numbering.number(:site(b))) {
+    match (pool.numbering.number(scope, :site(a)), pool.numbering.number(scope, :site(b))) {
       (some(from), some(to)) =>
-        joins_are_alike(sealed, pool, outages, a, b, Ends { a: from, b: to })
-      (none, _) => unnumbered_is_alone(sealed, pool, a)
-      (_, none) => unnumbered_is_alone(sealed, pool, b)
+        joins_are_alike(sealed, pool, outages, scope, a, b, Ends { a: from, b: to })
+      (none, _) => unnumbered_is_alone(sealed, pool, scope, layer, a)
+      (_, none) => unnumbered_is_alone(sealed, pool, scope, layer, b)
     }
+  }
+
+  prove every name: Text {
+    if nodes.get(Node { layer, place: :site(name) }) is some(node) {
+      pool.layout.sites.has(Site { node, layer })
+    }
+  }
+
+  prove every site in pool.layout.sites {
+    any name: Text {
+      nodes.get(Node { layer: site.layer, place: :site(name) }) == site.node
+    }
+  }
+}
+
+proof fn routes_are_alike(sealed: Unsealed, pool: Pool) {
+  require sealed.is_pooled(pool)
+  claim every p, pair in sealed.pairs {
+    promises.has_route(sealed, pair) == safety.has_path(pool.workload, pool.workload.pairs[p])
+  } by {
+    usual_paths_are_alike(sealed, pool, scope_of(pair), pair.a, pair.b, pool.workload.pairs[p])
+  }
+}
+
+proof fn rule_is_alike(sealed: Unsealed, pool: Pool, outages: Outages) {
+  require sealed.is_pooled(pool) and sealed.are_alike(pool, outages)
+  claim promises.is_cautious_at(sealed, outages.decisions, outages.micros)
+    == caution.keeps_rule(pool.workload, pool.layout, outages.timetable, outages.minute)
+
+  Outages { timetable, minute, decisions, micros } = outages
+  Layout { sites, pair_layers } = pool.layout
+  routes_are_alike(sealed, pool)
+  sites_are_alike(sealed, pool, outages, :all_links, :whole)
+  prove every p, pair in sealed.pairs {
+    promises.keeps_sites_joined(sealed, decisions, micros, scope_of(pair))
+      == caution.keeps_sites_joined(pool.workload, sites, pair_layers[p], timetable, minute)
+  } by {
+    sites_are_alike(sealed, pool, outages, scope_of(pair), pair_layers[p])
   }
 }
 
@@ -420,23 +546,21 @@ proof fn safety_is_alike(sealed: Unsealed, pool: Pool, outages: Outages) {
   require is_in_minute(outages.micros, outages.minute, sealed.week)
   claim promises.serves_pairs_at(sealed, outages.decisions, outages.micros)
     == safety.is_safe_at(pool.workload, outages.timetable, outages.minute)
-  claim promises.keeps_sites_joined(sealed, outages.decisions, outages.micros)
-    == caution.keeps_sites_joined(
-      pool.workload, pool.layout.sites, :whole, outages.timetable, outages.minute,
-    )
+  claim promises.is_cautious_at(sealed, outages.decisions, outages.micros)
+    == caution.keeps_rule(pool.workload, pool.layout, outages.timetable, outages.minute)
 
   prove every i in 0..pool.workload.links.size { sealed.is_alike_at(pool, outages, i) } by {
     link_is_alike(sealed, pool, outages, i)
   }
 
-  sites_are_alike(sealed, pool, outages)
+  rule_is_alike(sealed, pool, outages)
   prove every p, pair in sealed.pairs {
-    promises.stay_joined(sealed, outages.decisions, outages.micros, pair.a, pair.b)
+    promises.stay_joined(sealed, outages.decisions, outages.micros, scope_of(pair), pair.a, pair.b)
       == if safety.has_path(pool.workload, pool.workload.pairs[p]) {
         safety.keeps_path(pool.workload, outages.timetable, outages.minute, pool.workload.pairs[p])
       }
   } by {
-    joins_are_alike(sealed, pool, outages, pair.a, pair.b, pool.workload.pairs[p])
+    joins_are_alike(sealed, pool, outages, scope_of(pair), pair.a, pair.b, pool.workload.pairs[p])
   }
 }
 
@@ -616,6 +740,7 @@ proof fn decisions_are_needed(
 
   claim promises.are_needed(sealed, decisions)
 
+  routes_are_alike(sealed, pool)
   prove every e, entry in sealed.entries {
     every k, job in entry.plan.jobs {
       promises.has_best_time(sealed, decisions, e, k, job)

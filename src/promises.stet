@@ -4,6 +4,24 @@ import ./decision { Decision, Outcome }
 import ./names { Name }
 import ./plan { Job, Link, Plan }
 import ./pool { Place, Unsealed }
+import ./state { Pair }
+
+// Which of the sealed links count.
+pub type Scope = all_links | naming(Text)
+
+pub spec fn scope_of(pair: Pair) -> Scope {
+  match pair.route {
+    :any => :all_links
+    :fixed => :naming(pair.customer)
+  }
+}
+
+pub spec fn counts(scope: Scope, link: Link) -> Bool {
+  match scope {
+    :all_links => true
+    :naming(customer) => any name in link.customers { name == customer }
+  }
+}
 
 pub spec fn are_kept(sealed: Unsealed, decisions: [List<Decision>]) -> Bool {
   opaque
@@ -124,27 +142,46 @@ pub spec fn is_safe(sealed: Unsealed, decisions: [List<Decision>]) -> Bool {
 }
 
 pub spec fn is_safe_at(sealed: Unsealed, decisions: [List<Decision>], micros: Int) -> Bool {
-  serves_pairs_at(sealed, decisions, micros)
-    and if has_unknown_route(sealed) { keeps_sites_joined(sealed, decisions, micros) }
+  serves_pairs_at(sealed, decisions, micros) and is_cautious_at(sealed, decisions, micros)
 }
 
-// At no moment does a protected pair that has a sealed path lose every one.
+// At no moment does a protected pair that has a sealed path lose every one that it may use.
 pub spec fn serves_pairs(sealed: Unsealed, decisions: [List<Decision>]) -> Bool {
   every micros: Int { serves_pairs_at(sealed, decisions, micros) }
 }
 
 pub spec fn serves_pairs_at(sealed: Unsealed, decisions: [List<Decision>], micros: Int) -> Bool {
-  every pair in sealed.pairs { stay_joined(sealed, decisions, micros, pair.a, pair.b) }
+  every pair in sealed.pairs {
+    stay_joined(sealed, decisions, micros, scope_of(pair), pair.a, pair.b)
+  }
+}
+
+pub spec fn has_route(sealed: Unsealed, pair: Pair) -> Bool {
+  has_path(sealed, scope_of(pair), :site(pair.a), :site(pair.b))
 }
 
 pub spec fn has_unknown_route(sealed: Unsealed) -> Bool {
-  any pair in sealed.pairs { not has_path(sealed, :site(pair.a), :site(pair.b)) }
+  any pair in sealed.pairs { not has_route(sealed, pair) }
 }
 
-// The cautious rule.
-pub spec fn keeps_sites_joined(sealed: Unsealed, decisions: [List<Decision>], micros: Int) -> Bool {
+// The cautious rule, over all the sealed links and over those that the pair may use.
+pub spec fn is_cautious_at(sealed: Unsealed, decisions: [List<Decision>], micros: Int) -> Bool {
+  every pair in sealed.pairs {
+    if not has_route(sealed, pair) {
+      keeps_sites_joined(sealed, decisions, micros, :all_links)
+        and keeps_sites_joined(sealed, decisions, micros, scope_of(pair))
+    }
+  }
+}
+
+pub spec fn keeps_sites_joined(
+  sealed: Unsealed,
+  decisions: [List<Decision>],
+  micros: Int,
+  scope: Scope,
+) -> Bool {
   every a: Text {
-    every b: Text { stay_joined(sealed, decisions, micros, a, b) }
+    every b: Text { stay_joined(sealed, decisions, micros, scope, a, b) }
   }
 }
 
@@ -152,29 +189,32 @@ pub spec fn stay_joined(
   sealed: Unsealed,
   decisions: [List<Decision>],
   micros: Int,
+  scope: Scope,
   a: Text,
   b: Text,
 ) -> Bool {
-  if has_path(sealed, :site(a), :site(b)) {
-    keeps_path(sealed, decisions, micros, :site(a), :site(b))
+  if has_path(sealed, scope, :site(a), :site(b)) {
+    keeps_path(sealed, decisions, micros, scope, :site(a), :site(b))
   }
 }
 
 // With no decisions, no link is down.
-pub spec fn has_path(sealed: Unsealed, a: Place, b: Place) -> Bool {
-  keeps_path(sealed, [], 0, a, b)
+pub spec fn has_path(sealed: Unsealed, scope: Scope, a: Place, b: Place) -> Bool {
+  keeps_path(sealed, [], 0, scope, a, b)
 }
 
-// Wherever a border is drawn between the two places, a link that's sure to be working crosses it.
+// Wherever a border is drawn between the two places, it's crossed by a link that counts and is sure
+// to be working.
 pub spec fn keeps_path(
   sealed: Unsealed,
   decisions: [List<Decision>],
   micros: Int,
+  scope: Scope,
   a: Place,
   b: Place,
 ) -> Bool {
   every inside: List<Place> {
-    if inside.has(a) != inside.has(b) { is_crossed(sealed, decisions, micros, inside) }
+    if inside.has(a) != inside.has(b) { is_crossed(sealed, decisions, micros, scope, inside) }
   }
 }
 
@@ -182,11 +222,13 @@ pub spec fn is_crossed(
   sealed: Unsealed,
   decisions: [List<Decision>],
   micros: Int,
+  scope: Scope,
   inside: [Place],
 ) -> Bool {
   any e, entry in sealed.entries {
     any link in entry.plan.links {
-      crosses(inside, e, entry.plan, link)
+      counts(scope, link)
+        and crosses(inside, e, entry.plan, link)
         and not may_be_down(entry.plan, decisions.get(e) else [], micros, link)
     }
   }

@@ -33,10 +33,20 @@ pub spec fn keeps_path(workload: Workload, timetable: [Minutes?], minute: Int, p
 }
 
 pub spec fn may_be_down(workload: Workload, timetable: [Minutes?], minute: Int, link: Int) -> Bool {
+  workload.originals.get(link) is some(original)
+    and is_worked_on(workload, timetable, minute, original)
+}
+
+pub spec fn is_worked_on(
+  workload: Workload,
+  timetable: [Minutes?],
+  minute: Int,
+  link: Int,
+) -> Bool {
   any j, job in workload.jobs {
     timetable.get(j) is some(some(start))
       and start <= minute < start + job.duration + job.overrun
-      and workload.takes_down(j, link)
+      and job.links.any(each => each == link)
   }
 }
 
@@ -94,6 +104,15 @@ fn links_down(workload: Workload, timetable: [Minutes?], minute: Int) -> List<Bo
   claim result.size == workload.links.size
   claim every link, is_down in result { is_down == may_be_down(workload, timetable, minute, link) }
 
+  worked_on = links_worked_on(workload, timetable, minute)
+  workload.originals.map(original => worked_on[original])
+}
+
+fn links_worked_on(workload: Workload, timetable: [Minutes?], minute: Int) -> List<Bool> {
+  proved require timetable.size == workload.jobs.size
+  claim result.size == workload.links.size
+  claim every link, is_down in result { is_down == is_worked_on(workload, timetable, minute, link) }
+
   var is_down = List.filled(workload.links.size, false)
   for j, job in workload.jobs {
     if timetable[j] is some(start) and start <= minute < job.end(start) {
@@ -101,7 +120,7 @@ fn links_down(workload: Workload, timetable: [Minutes?], minute: Int) -> List<Bo
     }
   }
 
-  workload.originals.map(original => is_down[original])
+  is_down
 }
 
 // Every job that's under way in a minute was already under way at the last start before it.

@@ -39,7 +39,3 @@ pub fn Work.end(self, start: Minutes) -> Int { start + @duration + @overrun }
 pub spec fn Workload.takes_time(self, j: Size) -> Bool {
   @jobs.get(j) is some(job) and job.duration + job.overrun > 0
 }
-
-pub spec fn Workload.takes_down(self, j: Int, link: Int) -> Bool {
-  @jobs.get(j) is some(job) and @originals.get(link) is some(original) and job.links.has(original)
-}
