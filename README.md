@@ -16,13 +16,14 @@ Those two settings make the center's account at the first start. `HOST` and `POR
 listen (127.0.0.1:8080), and `DATA` is the folder for its data (data/). Its files aren't encrypted,
 so whoever runs the machine can read every plan. It speaks plain HTTP, so put it behind TLS.
 
-Every week's plans stay in memory, which takes about 35 MB for a week of the largest size. Once
-three quarters of the memory limit (`STET_MEMORY`) is used, a week can't be decided until the server
-is restarted with more. Once a job has been held with `route_unknown`, a release from before that
-reason can't open the data.
+Every week's plans stay in memory, which takes about 35 MB for a week of the largest size, or 80 MB
+if its links name as many customers as they may. Deciding or reporting on such a week can take
+400 MB more. Once three quarters of the memory limit (`STET_MEMORY`) is used, a week can't be
+decided until the server is restarted with more. Once the data has a job that was held with
+`route_unknown`, a link's `customers` or a pair's `route`, a release from before that can't open it.
 
 This walks through a week, with curl, jq and GNU date. North and South each have one of a bank's two
-lines, and want to work on them on the same night.
+lines, and want to work on them on the same night. The lines are leased, so the bank's pair is fixed.
 
 ```sh
 api=127.0.0.1:8080
@@ -36,18 +37,19 @@ admit() {
 
 center=$(log_in center); north=$(admit north); south=$(admit south)
 send $center POST /sites '{"sites":["leeds","york"]}'
-send $center POST /pairs '{"customer":"bank","a":"leeds","b":"york"}'
+send $center POST /pairs '{"customer":"bank","a":"leeds","b":"york","route":"fixed"}'
 
 week=$(date -u -d '+7 days' +%F); soon=$(date -u -d '+30 seconds' +%FT%TZ)
 send $center POST /weeks '{"starts_at":"'$week'T00:00:00Z","closes_at":"'$soon'"}'
 
 send $north PUT /weeks/$week/plan '{
-  "links": [{"id":"main","a":"leeds","b":"york"}],
+  "links": [{"id":"main","a":"leeds","b":"york","customers":["bank","shop"]}],
   "jobs": [{"id":"splice","links":["main"],"starts_at":"'$week'T01:00:00Z",
             "minutes":120,"overrun_minutes":30}]}'
 send $south PUT /weeks/$week/plan '{
   "junctions": ["hub"],
-  "links": [{"id":"west","a":"leeds","b":"hub"}, {"id":"east","a":"hub","b":"york"}],
+  "links": [{"id":"west","a":"leeds","b":"hub","customers":["bank"]},
+            {"id":"east","a":"hub","b":"york","customers":["bank"]}],
   "jobs": [{"id":"swap","links":["east"],"starts_at":"'$week'T03:00:00Z",
             "minutes":60,"overrun_minutes":15,"alternatives":["'$week'T23:00:00Z"]}]}'
 
@@ -55,6 +57,7 @@ sleep 32
 send $north GET /weeks/$week/decisions  # approved for 01:00
 send $south GET /weeks/$week/decisions  # moved to 23:00, since North may overrun until 03:30
 send $center GET /weeks/$week/clashes   # the bank, from 03:00 to 03:30
+send $center GET /weeks/$week/schedule  # the bank is protected, and its carriers are north and south
 ```
 
 ### If the center's password is stolen or lost
@@ -85,14 +88,24 @@ A week's id is the UTC date on which it starts. A list that has a `next` goes on
 | | `POST /weeks`, `DELETE /weeks/:week` | Open a week, or cancel an open one that has no plans |
 | | `GET /weeks/:week/receipts` | Who has sealed a plan, and which of today's carriers haven't |
 | | `GET /weeks/:week/clashes` | Each stretch in which the requested times would cut a pair off |
-| | `GET /weeks/:week/schedule` | Every decision, and the pairs that had no sealed path |
+| | `GET /weeks/:week/schedule` | Every decision, the pairs that had no sealed path, and each fixed pair's carriers |
 
 Each end of a link is a listed site, or one of the plan's `junctions`, which are private to it. Jobs
 and alternatives go in order of preference.
 
+**Fixed routes.** A pair's `route` is `any` (the default) or `fixed`. An `any` pair may use every
+sealed link. A fixed pair may use only the links whose `customers` name its customer, whoever owns
+them, so the customer gives its carriers the name that the center knows it by. Each pair is judged
+over the links that it may use. In the schedule, a fixed pair's `carriers` are those that named its
+customer that week, so the center can chase one that forgot or misspelt it.
+- The service believes the names, so one that's left off can hide part of a route.
+- Sealing accepts any well-formed name, protected or not. But made-up jobs can reveal, through their
+  decisions, that a name is protected.
+
 **The cautious rule.** If any protected pair has no sealed path, the service can't know where the
 missing line runs. So in that week, approved work never separates any two listed sites that the
-sealed links join. The schedule lists such a pair under `unprotected`, and the list of clashes
+sealed links join. If the pair is fixed, the same also goes for the links that name its customer,
+counted by themselves. The schedule lists such a pair under `unprotected`, and the list of clashes
 leaves it out. A carrier that seals only some of its links can still hide a route, as when an
 unsealed link ends at one of its junctions.
 
@@ -101,10 +114,19 @@ A held job's `reason` is the first of these that's true:
 - `clash`: at each time that it offered, it would cut off such a pair along with the approved work.
 - `route_unknown`: it's held by the cautious rule.
 
-There may be 50 carriers, 10,000 sites and 2,000 pairs. A plan may have 2,000 links, 2,000 junctions
-and 100 jobs, and a job 50 links and 7 alternatives. A week of that size took from seconds to two
-minutes to decide, and ten minutes when its jobs lasted for days. A contrived plan can multiply
-that, so close a week well before it starts.
+There may be 50 carriers, 10,000 sites and 2,000 pairs. A plan may have 2,000 links, 2,000
+junctions, 100 jobs and 10,000 entries in its links' `customers`, and a job 50 links and 7
+alternatives. With no fixed pair, a week of that size took from seconds to two minutes to decide,
+and ten minutes when its jobs lasted for days. A contrived plan can multiply that, so close a week
+well before it starts.
+
+A week of 5,000 jobs and 2,000 fixed pairs, each with two circuits of five links, took from seconds
+to six minutes. Each entry that names a fixed pair's customer costs about as much as another link,
+so the largest week takes some ten times as long when all 500,000 of them do. To run that one, which
+takes minutes, build the server, and then from an empty folder:
+
+    PROGRAM=PROJECT/tmp/main PORT=8080 URL=http://127.0.0.1:8080 \
+      stet run PROJECT/slow/largest_fixed_week.stet
 
 ## What's proved, and what's tested
 The proofs assume that the libraries for storage, sign-in and HTTP work as their authors say. They
@@ -115,10 +137,11 @@ These are proved of the saved plans, pairs and decisions. src/promises.stet stat
 - Closing takes in every sealed plan once, and every pair that's listed at the deadline. Each
   carrier that sealed gets one decision for each of its own jobs, saved under its id, and nobody
   else does.
-- At no moment does a protected pair that has a sealed path lose every one, counting overruns. If
-  any pair has none, the same goes for every two listed sites.
-- So no pair is cut off in the real network either, whatever links the carriers that sealed nothing
-  have, so long as those stay up (src/harms.stet).
+- At no moment does a protected pair that has a sealed path lose every one, counting overruns. A
+  fixed pair's paths use only links that name its customer. If any pair has none, the same goes for
+  every two listed sites, both over all the sealed links and over those that the pair may use.
+- So no pair, fixed or not, is cut off in the real network either, whatever links the carriers that
+  sealed nothing have, so long as those stay up and the sealed names are right (src/harms.stet).
 - An approved job has its requested time, and a moved one has one of its alternatives.
 - A job is moved or held only if each time that it preferred would be unsafe, with the other
   decisions as they are. The cautious rule makes a time unsafe only if some pair has no sealed path.
@@ -148,7 +171,8 @@ What's proved of the data as a whole holds on a new server, and every change kee
 week that was decided before there was a cautious rule stays as it was, and may break that rule.
 
 It's also proved that the code for sealing accepts a carrier's plan exactly when it's valid and in
-time, and stores it as it was sent. Reading it from the request's JSON is only tested.
+time, whether or not the customers that it names are protected, and stores it as it was sent.
+Reading it from the request's JSON is only tested.
 
 **Checked on every change, and not proved:** that only the center changes the sites, carriers and
 pairs, that no site is removed, and the limits on how many there are of each.
@@ -173,8 +197,10 @@ pairs, that no site is removed, and the limits on how many there are of each.
 ### Only tested
 - That others move to make room for a job, that priority is followed, and that the lot varies.
 - That a held job is told the first of the reasons that's true, and not a later one.
-- The center's reports, and that they have no links. It's proved that the search behind the list of
-  clashes finds only real ones, but not that it finds them all, or which jobs it names.
+- The center's reports, including a fixed pair's `carriers`, and that they have no links and no
+  other names from them. It's proved that the search behind the list of clashes finds only real
+  ones, but not that it finds them all, or which jobs it names.
+- That a pair is saved with the route that was sent, and that older data opens with every pair `any`.
 - That nothing from a plan is logged.
 - That a start ends the center's other accounts and no carrier's, even with a crash or a failing
   disk.
