@@ -112,23 +112,6 @@ proof fn site_pairs_keep_rule(
 
   claim keeps_rule(workload, layout, timetable, minute)
     == every pair in pairs { safety.keeps_path(workload, timetable, minute, pair) }
-
-  if keeps_rule(workload, layout, timetable, minute) {
-    prove every i, pair in pairs { safety.keeps_path(workload, timetable, minute, pair) } by {
-      prove sites.has(sites[i])
-      prove keeps_sites_joined(workload, layout.sites, sites[i].layer, timetable, minute)
-    }
-  } else if every pair in pairs { safety.keeps_path(workload, timetable, minute, pair) } {
-    prove every layer: Layer {
-      if is_under_rule(workload, layout, layer) {
-        keeps_sites_joined(workload, sites, layer, timetable, minute)
-      }
-    }
-
-    prove every site in layout.sites {
-      if is_under_rule(workload, layout, site.layer) { sites.has(site) }
-    }
-  }
 }
 
 // Pairs each site with the first in its layer that it's joined to. While those stay joined, so do

@@ -59,7 +59,6 @@ pub fn Finder.new(take workload: Workload) -> Finder {
   var unprotected = List<Size>()
   for id, pair in pairs {
     invariant are_merged(whole.pairs, whole.pair_ids, pairs, whole.nodes)
-    invariant every kept in whole.pair_ids { safety.has_path(workload, pairs[kept]) }
     invariant lists_pathless(unprotected, workload, id)
     invariant unprotected.is_empty()
       == every done in 0..id { safety.has_path(workload, pairs[done]) }

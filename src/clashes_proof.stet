@@ -81,6 +81,7 @@ proof fn apart_is_cut_off(
   require every link in graph.link_ids { safety.may_be_down(workload, timetable, minute, link) }
   claim not safety.keeps_path(workload, timetable, minute, workload.pairs[graph.pair_ids[p]])
 
+  // The merged nodes are a split that no working link crosses.
   sides: List<Size> = graph.nodes
   prove not same_side(sides, workload.pairs[graph.pair_ids[p]])
   prove every i, link in workload.links {

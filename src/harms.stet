@@ -50,8 +50,6 @@ pub proof fn no_unsealed_route_is_cut(
   require adds_carriers(whole, sealed) and lists_places(places, whole)
   claim promises.serves_pairs(whole, decisions)
 
-  prove promises.answers_all(sealed, decisions) and promises.is_safe(sealed, decisions)
-
   prove every micros: Int {
     every pair in whole.pairs {
       every inside: List<Place> {
@@ -122,8 +120,6 @@ proof fn border_was_never_crossed(
   } by {
     (a, b) = (promises.place(e, entry.plan, link.a), promises.place(e, entry.plan, link.b))
     if e < sealed.entries.size { ends_lead_alike(sealed, scope, a, b, inside) }
-
-    prove is_in_redrawn(sealed, scope, a, inside) == is_in_redrawn(sealed, scope, b, inside)
   }
 
   prove not promises.is_crossed(whole, [], 0, scope, redrawn)

@@ -184,8 +184,6 @@ fn number_customers(pairs: [Pair]) -> Map<Text, Size> {
 
   var customers = Map<Text, Size>()
   for p, pair in pairs {
-    invariant numbers_customers(customers, pairs[..p])
-
     if pair.route is :fixed { customers[pair.customer] = p }
   }
 

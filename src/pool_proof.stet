@@ -241,8 +241,6 @@ proof fn link_is_alike(sealed: Unsealed, pool: Pool, outages: Outages, i: Int) {
     sealed.has_job(from)
       and pool.workload.jobs[j].links.has(original)
         == (from.entry == source.entry and plan.jobs[from.index].links.has(id))
-  } by {
-    prove sealed.has_work(from, pool.workload.jobs[j], links)
   }
 
   prove every k in 0..plan.jobs.size { pool.sources.has(Source { entry: source.entry, index: k }) }
@@ -262,8 +260,6 @@ proof fn link_is_in_layer(
   claim any strand in pool.numbering.strands {
     strand.layer == layer and pool.numbering.links.get(strand.original) == source
   }
-
-  prove pool.numbering.links.has(source)
 
   original = pool.numbering.links.find(source) else 0
   prove pool.numbering.strands.has(Strand { original, layer })
@@ -322,7 +318,6 @@ proof fn cut_to_numbers(
     strand = pool.numbering.strands[i]
     prove pool.numbering.strands.has(strand)
     prove sealed.has_ends(strand, link, pool.numbering.links, nodes)
-    prove sealed.is_alike_at(pool, outages, i)
   }
 }
 
@@ -536,6 +531,7 @@ proof fn rule_is_alike(sealed: Unsealed, pool: Pool, outages: Outages) {
     promises.keeps_sites_joined(sealed, decisions, micros, scope_of(pair))
       == caution.keeps_sites_joined(pool.workload, sites, pair_layers[p], timetable, minute)
   } by {
+    // The prover can do without this step, but it's what ties a pair's scope to its layer.
     sites_are_alike(sealed, pool, outages, scope_of(pair), pair_layers[p])
   }
 }
