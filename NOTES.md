@@ -21,10 +21,9 @@ None.
 ## Other rules
 - The center names the sites and the protected pairs. Carriers see the sites' names, which their
   links have to use, and never see the pairs.
-- An `any` pair may use every sealed link, and a `fixed` pair only those that name its customer. A
-  job takes a link down for all of its customers.
-- A fixed pair with no sealed path brings in the cautious rule twice: over all sealed links, and
-  over just those that name its customer. Other customers' links get no such rule of their own.
+- A job takes a link down for all of its customers, and a customer may have pairs of both kinds.
+- A customer's own links come under the cautious rule only if one of its fixed pairs has no sealed
+  path. Another customer's pair, or its own `any` pair, brings in just the rule over all links.
 - A pair's route can't be changed, so the center removes the pair and adds it again.
 - A plan that names too many customers is refused for that, before a repeated name is looked for.
 - No report or log shows a link, or any name from a link's list but a protected pair's customer.
