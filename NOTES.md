@@ -17,6 +17,10 @@ None.
 5. Nobody else can write my plan, and nobody can change it after closing.
 6. Once I've been given a decision, it never changes.
 7. Once the center has been replaced, the old account can read and change nothing.
+8. Only the center can move a closing time, and doing so never moves the week's start or loses a
+   sealed plan.
+9. A week closes by the last time that the service accepted for it, and no sooner, even after a
+   restart.
 
 ## Other rules
 - The center names the sites and the protected pairs. Carriers see the sites' names, which their
@@ -33,8 +37,12 @@ None.
   at that time, and `route_unknown` that some pair had no sealed path. With made-up jobs and links
   it can learn roughly when a rival works, and where its links run. That's for the contract too.
 - A week is 168 hours from a whole minute that the center chooses, and weeks don't overlap. Its
-  closing time is no later than its start, and can't be changed. The center chooses how early to
-  close, and a slow or late closing can approve a time that has passed.
+  closing time is no later than its start. The center chooses how early to close, and a slow or late
+  closing can approve a time that has passed.
+- A closing time can be moved only until it comes, even if the step that closes the week is late,
+  since nobody can change a plan after closing. A bad time gets 400 before any 409.
+- If the clock is set back while an overdue week has a removed carrier's plan, moving that week's
+  closing time later gets 409 `closing`. The plan could neither count nor be dropped.
 - Closed weeks are kept for good.
 - A job starts on a whole minute, and at each time that it offers, it and its overrun have to end
   within the week. Another job may start in the minute that the overrun ends.
