@@ -202,10 +202,7 @@ test "a last-moment change is decided if it's accepted, and leaves no trace if i
   })
 }
 
-fn time_to_closing() -> Duration {
-  (time.parse("2027-03-02T08:00:00Z") else panic("a bad time"))
-    - Moment.from_ms(scenarios.checkpoint().at)
-}
+fn time_to_closing() -> Duration { scenes.in_march("02T08:00") - scenes.now() }
 
 test "whatever fails at closing, exactly one of two clashing jobs is approved, for good" {
   with_server(() => {

@@ -28,7 +28,7 @@ fn set_up_carrier(name: Str) -> Customer {
     json.object().put("old_password", "{name} password").put("password", "{name} password")
   expect new_carrier(center, name).put("/password", passwords.finish()).status() == 200
   carrier = log_in(name)
-  now = Moment.from_ms(scenarios.checkpoint().at)
+  now = scenes.now()
   starts_at = now.round_down(24h) + day * 7 * (2 + center.get("/weeks").int_at("weeks.size"))
   id = scenes.open_week(center, "{starts_at}", "{now + 2s}").text_at("id")
   work = Job { ..job("{name}-job", "09T01:00"), links: ["line", "{name}-spur"], starts_at }
@@ -37,6 +37,7 @@ fn set_up_carrier(name: Str) -> Customer {
   expect carrier.delete("/weeks/2027-06-07/plan").status() == 204
   expect carrier.put("/weeks/2027-06-07/plan", line_plan(name, [], ["{name}-customer"])).status()
     == 204
+  expect scenes.move_closing(center, now + day * 90, "2027-06-07").status() == 200
   wait(4s)
   expect carrier.get("/weeks/{id}/decisions").status() == 200
   expect center.get("/weeks/{id}/clashes?from=0.0").status() == 200
@@ -50,6 +51,7 @@ fn set_up_carrier(name: Str) -> Customer {
       "/pairs/*",
       "POST /sites",
       "POST /weeks",
+      "PUT /weeks/:week/closing",
       "DELETE /weeks/:week",
       "/weeks/:week/receipts",
       "/weeks/:week/schedule",
@@ -160,6 +162,7 @@ fn expect_approved_for_bo(center: TestClient, bo: TestClient) {
   until_decided(center)
   expect bo.delete(plan_path).status() == 409
   expect bo.delete("/weeks/2027-03-08").status() == 403
+  expect scenes.move_closing(bo, scenes.now() + day).status() == 403
   expect bo.get(scenes.decisions_path).text_at("decisions.0.status") == "approved"
 }
 

@@ -45,6 +45,12 @@ pub fn open_week(center: TestClient, starts_at: Str, closes_at: Str) -> Reply {
   center.post("/weeks", week.finish())
 }
 
+pub fn move_closing(client: TestClient, closes_at: Moment, week: Str = "2027-03-08") -> Reply {
+  client.put("/weeks/{week}/closing", json.object().put("closes_at", closes_at).finish())
+}
+
+pub fn now() -> Moment { Moment.from_ms(scenarios.checkpoint().at) }
+
 pub const plan_path = "/weeks/2027-03-08/plan"
 pub const decisions_path = "/weeks/2027-03-08/decisions"
 
@@ -79,7 +85,7 @@ pub fn job(id: Str, starts_at: Str, alternatives: [Str] = []) -> Job {
   }
 }
 
-fn in_march(when: Str) -> Moment { time.parse("2027-03-{when}:00Z") else panic("a bad time") }
+pub fn in_march(when: Str) -> Moment { time.parse("2027-03-{when}:00Z") else panic("a bad time") }
 
 // A carrier's own route between the bank's sites.
 pub fn line_plan(carrier: Str, take jobs: List<Job>, customers: [Name] = []) -> Text {

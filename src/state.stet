@@ -143,8 +143,9 @@ pub State is saved_state.Stored {
 
     weeks_move_on = weeks.all_changes(before.weeks, (_, was, now) => match (was, now) {
       (none, some(week)) | (some(week), none) => is_center and week.is_open(tx.now)
-      (some(earlier), some(later)) => later == Week { ..earlier, stage: later.stage }
+      (some(earlier), some(later)) => later.starts_at == earlier.starts_at
         and match (earlier.stage, later.stage) {
+          (:open, :open) => is_center
           (:open, :checking) => earlier.closes_at <= tx.now
           (:checking, :decided) => true
           else => false
@@ -153,8 +154,23 @@ pub State is saved_state.Stored {
     })
 
     kept_weeks_move_on =
-      tx.keeps_rule("a week keeps its times, and only moves forward", weeks_move_on)
+      tx.keeps_rule("a week keeps its start, and only moves forward", weeks_move_on)
     proved require kept_weeks_move_on
+
+    // A deadline that has come is final, even if the step that closes the week is late.
+    deadlines_move_in_time = weeks.all_changes(before.weeks, (_, was, now) => match (was, now) {
+      (some(earlier), some(later)) if later.closes_at != earlier.closes_at => is_center
+        and earlier.stage is :open
+        and tx.now < earlier.closes_at
+        and tx.now < later.closes_at <= later.starts_at
+      else => true
+    })
+
+    kept_deadlines_move_in_time = tx.keeps_rule(
+      "only the center moves a deadline, before it comes, to between now and the week's start",
+      deadlines_move_in_time,
+    )
+    proved require kept_deadlines_move_in_time
 
     // Each week is checked by itself, so work in two that overlapped could clash unseen.
     weeks_apart = weeks.all_changes(before.weeks, (id, was, now) => match (was, now) {

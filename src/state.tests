@@ -64,14 +64,41 @@ test "only the center says which pairs are protected" {
   expect not is_allowed("center", state => for i in 0..2_001 { state.pairs.put("{i}", pair) })
 }
 
-test "a week keeps its times, and only moves forward" {
-  later = Week { ..open, closes_at: open.closes_at + 1m }
+test "a week keeps its start, and only moves forward" {
+  earlier = Week { ..open, starts_at: open.starts_at - 1m }
   expect is_allowed("center", state => state.weeks.remove(open_id))
   expect not is_allowed("ann", state => state.weeks.remove(open_id))
   expect not is_allowed("center", state => state.weeks.remove(decided_id))
-  expect not is_allowed("center", state => state.weeks.put(open_id, later))
+  expect not is_allowed("center", state => state.weeks.put(open_id, earlier))
   expect not is_allowed("", state => state.weeks.put(open_id, Week { ..open, stage: :checking }))
   expect not is_allowed("", state => state.weeks.put(decided_id, Week { ..decided, stage: :open }))
+}
+
+// Returns whether this user may give the open week this closing time.
+fn may_move(user_id: Str, closes_at: Moment, now: Moment = Moment.epoch()) -> Bool {
+  is_allowed_from(sample_state(), now, user_id, state => {
+    state.weeks.put(open_id, Week { ..open, closes_at })
+  })
+}
+
+test "only the center moves a deadline, before it comes, to between now and the week's start" {
+  later = open.closes_at + 1m
+  expect may_move("center", later) and not may_move("ann", later) and not may_move("", later)
+  expect may_move("center", Moment.epoch() + 1ms) and not may_move("center", Moment.epoch())
+  expect may_move("center", open.starts_at) and not may_move("center", open.starts_at + 1ms)
+  expect may_move("center", later, open.closes_at - 1ms)
+  expect not may_move("center", later, open.closes_at)
+
+  // Setting the clock back doesn't help, even along with a step that the week may take.
+  var before = sample_state()
+  before.weeks.put(open_id, Week { ..open, stage: :checking })
+  for closes_at in [open.closes_at, later] {
+    may_decide = is_allowed_from(before, Moment.epoch(), "center", state => {
+      state.weeks.put(open_id, Week { ..open, closes_at, stage: :decided })
+    })
+
+    expect may_decide == (closes_at == open.closes_at)
+  }
 }
 
 // Returns whether the center may add a week that starts this long after the epoch.

@@ -11,6 +11,7 @@ pub fn add_routes(edit router: http.Router<Text>) {
   router.read("GET /weeks", list)
   router.read("GET /weeks/:week", show)
   router.write("POST /weeks", open)
+  router.write("PUT /weeks/:week/closing", move_deadline)
   router.write("DELETE /weeks/:week", cancel)
 }
 
@@ -63,6 +64,37 @@ fn open(center: Staff<Text>, request: Request, new: NewWeek) -> Response {
     state.weeks.insert(id, week)
     Created(view(id, week)).respond()
   })
+}
+
+data NewClosing is Json { closes_at: Moment }
+
+fn move_deadline(
+  center: Staff<Text>,
+  request: Request,
+  week: WeekId,
+  body: http.Later<NewClosing>,
+) -> Response {
+  new = body.read() catch refusal {
+    // A body that's empty, or isn't an object, has no time either.
+    if refusal.status != 400 or not error.field_of(refusal).is_empty() { fail refusal }
+    fail error.with_field(error.bad_request("is needed"), "closes_at")
+  }
+
+  database.write(request, center, (state, tx) => {
+    set_closing_time(edit state, tx.now, week, new.closes_at)
+    http.json_of(200, one_of(state, week))
+  })
+}
+
+// The step that closes a week finds it by an index on this time, so it needn't be told.
+fn set_closing_time(edit state: State, now: Moment, id: WeekId, closes_at: Moment) {
+  week = error.found(state.weeks.get(id))
+  if closes_at <= now or closes_at > week.starts_at {
+    refusal = error.bad_request("must be in the future, and no later than the week's start")
+    fail error.with_field(refusal, "closes_at")
+  }
+
+  state.weeks.put(id, Week { ..state.open_week(id, now), closes_at })
 }
 
 // This is for a week that was opened by mistake.
