@@ -1,7 +1,8 @@
-import server/scenarios { anonymous, day, move_clock, wait }
+import server/scenarios { TestClient, anonymous, day, kill, move_clock, power_loss, start, wait }
+import ./plan { Job }
 import ./scenes {
-  in_march, log_in, move_closing, new_carrier, now, open_week, set_up_center, until_decided,
-  with_server,
+  in_march, job, link_plan, log_in, move_closing, new_carrier, now, open_week, set_up_center,
+  until_decided, with_server,
 }
 
 with scenarios
@@ -114,5 +115,116 @@ test "a closed week's time can't be moved, even if the clock is set back" {
     expect refusal.status() == 409 and refusal.text_at("error") == "closed"
     expect move_closing(center, in_march("09T17:00")).status() == 400
     expect center.get("/weeks/2027-03-08").body == before
+  })
+}
+
+// These tests' week starts at midnight on March 9.
+const week_path = "/weeks/2027-03-09"
+
+fn bank_line(take jobs: List<Job>) -> Text { link_plan("leeds", "york", jobs, ["bank"]) }
+
+// The bank's pair is fixed, and North has sealed work on one of its lines. Returns the center,
+// North, and the time at which the week was opened.
+fn set_up_north(closes_in: Duration) -> (TestClient, TestClient, Moment) {
+  center = log_in("center")
+  expect center.post("/sites", `{"sites":["leeds","york"]}`).status() == 204
+  expect scenes.protect_fixed(center, "bank").status() == 201
+  north = new_carrier(center, "north")
+  opened_at = now()
+  expect open_week(center, "2027-03-09T00:00:00Z", "{opened_at + closes_in}").status() == 201
+  expect north.put("{week_path}/plan", bank_line([job("splice", "09T01:00")])).status() == 204
+  (center, north, opened_at)
+}
+
+fn expect_moved(center: TestClient, closes_at: Moment) {
+  moved = move_closing(center, closes_at, "2027-03-09")
+  expect moved.status() == 200 and time.parse(moved.text_at("closes_at")) == closes_at
+}
+
+fn wait_until(moment: Moment) { wait(moment - now()) }
+
+fn stage_at(moment: Moment, client: TestClient) -> Text {
+  wait_until(moment)
+  client.get(week_path).text_at("stage")
+}
+
+test "a late carrier's plan counts once the closing time has been put off" {
+  with_server(() => {
+    (center, north, opened_at) = set_up_north(10s)
+    south = new_carrier(center, "south")
+    expect_moved(center, opened_at + 30s)
+
+    wait_until(opened_at + 15s)
+    early = north.get("{week_path}/decisions")
+    expect early.status() == 409 and early.text_at("error") == "not_decided"
+    expect south.put("{week_path}/plan", bank_line([])).status() == 204
+
+    expect stage_at(opened_at + 30s - 100ms, north) == "open"
+    expect stage_at(opened_at + 31s, north) == "decided"
+    expect south.delete("{week_path}/plan").status() == 409
+    expect north.get("{week_path}/decisions").json_at("decisions")
+      == `[{"job":"splice","status":"approved","starts_at":"2027-03-09T01:00:00.000Z"}]`
+    expect center.get("{week_path}/schedule").json_at("protected.0.carriers") == `["north","south"]`
+  })
+}
+
+test "a week closes early if its closing time is brought forward" {
+  with_server(() => {
+    (center, north, opened_at) = set_up_north(day)
+    expect_moved(center, opened_at + 5s)
+    expect stage_at(opened_at + 5s - 100ms, north) == "open"
+    expect stage_at(opened_at + 6s, north) == "decided"
+    decisions = north.get("{week_path}/decisions")
+    expect decisions.text_at("decisions.0.status") == "held"
+    expect decisions.text_at("decisions.0.reason") == "only_path"
+  })
+}
+
+test "a week closes by the last of several times, and keeps its plans, even after a restart" {
+  with_server(() => {
+    (center, north, opened_at) = set_up_north(10s)
+    for closes_in in [day, 30s, 30s] { expect_moved(center, opened_at + closes_in) }
+    if each(false, true) { power_loss() } else { kill() }
+    start([])
+
+    expect stage_at(opened_at + 15s, north) == "open"
+    expect time.parse(north.get(week_path).text_at("closes_at")) == opened_at + 30s
+    expect north.get("{week_path}/plan").body == bank_line([job("splice", "09T01:00")])
+    expect stage_at(opened_at + 30s - 100ms, north) == "open"
+    expect stage_at(opened_at + 31s, north) == "decided"
+  })
+}
+
+test "the protected pairs, and what removing a carrier does, go by the new closing time" {
+  with_server(() => {
+    (center, _, opened_at) = set_up_north(10s)
+    (south, east) = (new_carrier(center, "south"), new_carrier(center, "east"))
+    expect east.put("{week_path}/plan", bank_line([])).status() == 204
+    expect_moved(center, opened_at + 30s)
+
+    wait_until(opened_at + 15s)
+    expect south.put("{week_path}/plan", bank_line([])).status() == 204
+    expect scenes.protect(center, "shop", "leeds", "york").status() == 201
+    east_id = center.get("/carriers").text_at("carriers.2.id")
+    expect center.delete("/carriers/{east_id}").status() == 204
+
+    expect stage_at(opened_at + 31s, center) == "decided"
+    schedule = center.get("{week_path}/schedule")
+    expect [0, 1].map(i => schedule.text_at("protected.{i}.customer")) == ["bank", "shop"]
+    expect schedule.int_at("carriers.size") == 2
+    expect [0, 1].map(i => schedule.text_at("carriers.{i}.carrier")).sorted() == ["north", "south"]
+  })
+}
+
+test "moving one week's closing time leaves the next week's alone" {
+  with_server(() => {
+    (center, _, opened_at) = set_up_north(10s)
+    expect open_week(center, "2027-03-16T00:00:00Z", "{opened_at + 15s}").status() == 201
+    expect_moved(center, opened_at + 30s)
+
+    expect stage_at(opened_at + 20s, center) == "open"
+    next = center.get("/weeks/2027-03-16")
+    expect next.text_at("stage") == "decided"
+    expect time.parse(next.text_at("closes_at")) == opened_at + 15s
   })
 }
