@@ -5,8 +5,8 @@ import ./plan { Job, Link, Plan }
 import ./state { Pair }
 import ./week { Week }
 import ./scenes {
-  decisions_path, job, line_plan, link_plan, new_carrier, plan_path, set_up_center, until_decided,
-  with_server,
+  decisions_path, in_march, job, line_plan, link_plan, move_closing, new_carrier, now, plan_path,
+  set_up_center, until_decided, with_server,
 }
 
 with scenarios
@@ -146,6 +146,41 @@ test "a carrier can't back itself up, even if closing is late and the clock is s
   })
 }
 
+test "a deadline that has passed can't be moved, even if the week is closed late" {
+  with_server(() => {
+    center = set_up_center()
+    _ = scenes.open_week(center, "2027-03-15T12:00:00Z", "2027-03-12T12:00:00Z")
+    delay_closing(center)
+    expect move_closing(center, in_march("05T17:00")).text_at("error") == "closed"
+    expect move_closing(center, in_march("05T17:00"), "2027-03-15").status() == 200
+    until_decided(center)
+    expect center.get("/weeks/2027-03-08").text_at("closes_at") == "2027-03-02T08:00:00.000Z"
+  })
+}
+
+test "a week that has a removed carrier's plan can't be put off, even if the clock is set back" {
+  with_server(() => {
+    center = set_up_center()
+    _ = scenes.open_week(center, "2027-03-15T12:00:00Z", "2027-03-12T12:00:00Z")
+    _ = new_carrier(center, "ann").put(plan_path, line_plan("ann", []))
+    id = center.get("/carriers").text_at("carriers.0.id")
+    delay_closing(center)
+    expect center.delete("/carriers/{id}").status() == 204
+
+    // By the later time, Ann would have been removed before the deadline, and her plan would count.
+    move_clock(-day)
+    refusal = move_closing(center, in_march("05T17:00"))
+    expect refusal.status() == 409 and refusal.text_at("error") == "closing"
+    expect center.get("/weeks/2027-03-08").text_at("closes_at") == "2027-03-02T08:00:00.000Z"
+    expect move_closing(center, in_march("13T12:00"), "2027-03-15").status() == 200
+
+    expect move_closing(center, in_march("02T08:00")).status() == 200
+    expect move_closing(center, now() + 5s).status() == 200
+    until_decided(center)
+    expect center.get("/weeks/2027-03-08/receipts").json_at("sealed") == `["ann"]`
+  })
+}
+
 test "a plan that's sealed at the last moment is either refused or decided" {
   with_server(() => {
     center = set_up_center()
@@ -202,7 +237,7 @@ test "a last-moment change is decided if it's accepted, and leaves no trace if i
   })
 }
 
-fn time_to_closing() -> Duration { scenes.in_march("02T08:00") - scenes.now() }
+fn time_to_closing() -> Duration { in_march("02T08:00") - now() }
 
 test "whatever fails at closing, exactly one of two clashing jobs is approved, for good" {
   with_server(() => {

@@ -99,6 +99,10 @@ pub fn State.has_abandoned_plan(self) -> Bool {
     .any(((id, carrier)) => @weeks.get(id)?.stage == :open and not @carriers.has(carrier))
 }
 
+pub fn State.has_abandoned_plan_for(self, id: WeekId) -> Bool {
+  @plans.all().under(id).keys().any(((_, carrier)) => not @carriers.has(carrier))
+}
+
 spec fn only_withdrew(before: State, after: State, carrier: Str, now: Moment) -> Bool {
   every key: (WeekId, Text) {
     identical(after.plans.row(key), before.plans.row(key))
@@ -218,6 +222,17 @@ pub State is saved_state.Stored {
       none_doubled,
     )
     proved require kept_none_doubled
+
+    // By the later deadline the carrier was removed in time, and yet its links would count.
+    none_put_off = weeks.all_changes(before.weeks, (id, was, now) => match (was, now) {
+      (some(earlier), some(later)) if later.closes_at > earlier.closes_at =>
+        not before.has_abandoned_plan_for(id)
+      else => true
+    })
+
+    kept_none_put_off =
+      tx.keeps_rule("a week that has a removed carrier's plan isn't put off", none_put_off)
+    proved require kept_none_put_off
 
     in_time = plans.all_changes(before.plans, ((id, _), _, _) => {
       before.weeks.get(id) is some(week) and week.stage is :open and tx.now < week.closes_at

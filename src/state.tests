@@ -154,6 +154,17 @@ test "nobody is admitted while an unclosed week has a removed carrier's plan" {
   expect may_admit == (id == decided_id)
 }
 
+test "a week that has a removed carrier's plan isn't put off" {
+  (id, shift) = (each(open_id, busy_id), each(-1ms, 0ms, 1ms))
+  var before = sample_state()
+  before.plans.put((id, "gone"), sealed_by("gone"))
+  may_shift = is_allowed_from(before, Moment.epoch(), "center", state => {
+    _ = state.weeks.update(busy_id, week => { week.closes_at += shift })
+  })
+
+  expect may_shift == (id != busy_id or shift <= 0ms)
+}
+
 test "no plan changes after closing" {
   expect not is_allowed("bo", state => state.plans.put((decided_id, "bo"), sealed_by("bo")))
   expect not is_allowed(

@@ -94,7 +94,12 @@ fn set_closing_time(edit state: State, now: Moment, id: WeekId, closes_at: Momen
     fail error.with_field(refusal, "closes_at")
   }
 
-  state.weeks.put(id, Week { ..state.open_week(id, now), closes_at })
+  _ = state.open_week(id, now)
+  if closes_at > week.closes_at and state.has_abandoned_plan_for(id) {
+    fail error.conflict("a week with a removed carrier's plan can't be put off", code: "closing")
+  }
+
+  state.weeks.put(id, Week { ..week, closes_at })
 }
 
 // This is for a week that was opened by mistake.
