@@ -1,3 +1,4 @@
+import tasks
 import server/scenarios { TestClient, anonymous, day, kill, move_clock, power_loss, start, wait }
 import ./plan { Job }
 import ./scenes {
@@ -188,7 +189,7 @@ test "a week closes by the last of several times, and keeps its plans, even afte
     start([])
 
     expect stage_at(opened_at + 15s, north) == "open"
-    expect time.parse(north.get(week_path).text_at("closes_at")) == opened_at + 30s
+    expect closing_time(north) == opened_at + 30s
     expect north.get("{week_path}/plan").body == bank_line([job("splice", "09T01:00")])
     expect stage_at(opened_at + 30s - 100ms, north) == "open"
     expect stage_at(opened_at + 31s, north) == "decided"
@@ -226,5 +227,69 @@ test "moving one week's closing time leaves the next week's alone" {
     next = center.get("/weeks/2027-03-16")
     expect next.text_at("stage") == "decided"
     expect time.parse(next.text_at("closes_at")) == opened_at + 15s
+  })
+}
+
+fn closing_time(client: TestClient) -> Moment {
+  time.parse(client.get(week_path).text_at("closes_at")) else panic("a bad time")
+}
+
+fn expect_closes_at(closes_at: Moment, north: TestClient) {
+  expect closing_time(north) == closes_at
+  if now() < closes_at - 100ms { expect stage_at(closes_at - 100ms, north) == "open" }
+  expect stage_at(max(now(), closes_at) + 1s, north) == "decided"
+  expect north.get("{week_path}/decisions").text_at("decisions.0.job") == "splice"
+}
+
+test "a last-moment move puts the closing off if it's accepted, and not if it's refused" {
+  lead = each(-1ms, 0ms, 1ms, 2ms, 3ms, 5ms, 8ms, 500ms)
+  with_server(() => {
+    (center, north, opened_at) = set_up_north(2s)
+    wait_until(opened_at + 2s - lead)
+    reply = simulate(only: [], () => move_closing(center, opened_at + 10s, "2027-03-09"))
+
+    if lead <= 0ms { expect reply.status() == 409 }
+    if lead == 500ms { expect reply.status() == 200 }
+    closes_in = match reply.status() {
+      200 => 10s
+      409 => 2s
+      else => panic("a move is accepted, or refused as late")
+    }
+
+    expect_closes_at(opened_at + closes_in, north)
+  })
+}
+
+test "two moves and a plan that come at once leave one of the times, and lose no plan" {
+  with_server(() => {
+    (center, north, opened_at) = set_up_north(10s)
+    south = new_carrier(center, "south")
+    times = [opened_at + 5s, opened_at + 15s]
+    statuses = simulate(only: [], () => tasks.map_index(3, i => {
+      if i == 2 { return south.put("{week_path}/plan", bank_line([])).status() }
+      move_closing(center, times[i], "2027-03-09").status()
+    }))
+
+    expect statuses == [200, 200, 204] and times.has(closing_time(north))
+    expect_closes_at(closing_time(north), north)
+    expect center.get("{week_path}/schedule").json_at("protected.0.carriers") == `["north","south"]`
+  })
+}
+
+test "whatever fails during a move, an accepted time is kept, and the week closes by it" {
+  closes_in = each(2h, 4h)
+  with_server(() => {
+    (center, north, opened_at) = set_up_north(3h)
+    (earlier, wanted) = (opened_at + 3h, opened_at + closes_in)
+    reply = simulate(() => move_closing(center, wanted, "2027-03-09"))
+
+    shown = closing_time(north)
+    match reply.end {
+      :status(200) => expect shown == wanted
+      :status(507) => expect shown == earlier
+      else => expect shown == wanted or shown == earlier  // The center wasn't told which.
+    }
+
+    expect_closes_at(shown, north)
   })
 }
