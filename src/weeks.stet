@@ -88,6 +88,28 @@ fn move_deadline(
 
 // The step that closes a week finds it by an index on this time, so it needn't be told.
 fn set_closing_time(edit state: State, now: Moment, id: WeekId, closes_at: Moment) {
+  // A good time is never refused for a week that takes plans, and it's stored as it was sent.
+  claim succeeds
+    == (old state.weeks.row(id) is some(was)
+      and was.is_open(now)
+      and now < closes_at <= was.starts_at
+      and (closes_at <= was.closes_at or every carrier: Text {
+        if state.plans.row((id, carrier)) is not none { state.carriers.row(carrier) is not none }
+      }))
+
+  claim if succeeds {
+    old state.weeks.row(id) is some(was) and state.weeks.row(id) == Week { ..was, closes_at }
+  } else {
+    identical(state, old state)
+  }
+
+  // Nobody loses a plan or a decision, and no other week is touched.
+  claim identical(state, State { ..old state, weeks: state.weeks })
+  claim state.weeks.differs_only_at(old state.weeks, id)
+
+  // Plans that were final stay final, and no carrier is shut out on the spot.
+  claim state.weeks.row(id)?.is_open(now) == old state.weeks.row(id)?.is_open(now)
+
   week = error.found(state.weeks.get(id))
   if closes_at <= now or closes_at > week.starts_at {
     refusal = error.bad_request("must be in the future, and no later than the week's start")
