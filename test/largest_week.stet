@@ -151,9 +151,15 @@ pub fn run(shape: Shape) {
   starts_at = Clock.now().round_down(24h) + 72h
   plans =
     List.filled_by(carrier_count / 2, couple => json.encode(plan_for(couple, starts_at, shape)))
-  times = json.object().put("starts_at", starts_at).put("closes_at", Clock.now() + 10s)
+  times = json.object().put("starts_at", starts_at).put("closes_at", Clock.now() + 10m)
   week = call(center, "POST", "/weeks", times.finish()).at("id").text()
   for i, carrier in carriers { _ = call(carrier, "PUT", "/weeks/{week}/plan", plans[i / 2]) }
+
+  // Every plan is in, so the center puts the closing off as far as it can, and then closes early.
+  for closes_at in [starts_at, Clock.now() + 5s] {
+    closing = json.object().put("closes_at", closes_at).finish()
+    _ = call(center, "PUT", "/weeks/{week}/closing", closing)
+  }
 
   wait_until_past(center, week, "open")
   _ = exec.stop(server, :kill, 0s)
