@@ -60,6 +60,21 @@ send $center GET /weeks/$week/clashes   # the bank, from 03:00 to 03:30
 send $center GET /weeks/$week/schedule  # the bank is protected, and its carriers are north and south
 ```
 
+### If a carrier's plan will be late
+Until a week's closing time comes, the center can move it. Before the `sleep` above, this would
+give every carrier another hour:
+
+```sh
+send $center GET /weeks/$week/receipts  # who is still missing
+later=$(date -u -d '+1 hour' +%FT%TZ)
+send $center PUT /weeks/$week/closing '{"closes_at":"'$later'"}'  # the week, with its new time
+```
+
+The new time may be later or earlier, but has to be in the future and no later than the week's
+start. It can be moved again, as to close once the late plan is in. Sealed plans stay as they are.
+Carriers see the new time wherever the week is shown, but not who was late. Once the closing time
+has come, a move gets 409 `closed`.
+
 ### If the center's password is stolen or lost
 1. Restart with a `CENTER_NAME` that isn't the stolen account's or a carrier's, and a new
    `CENTER_PASSWORD`. That ends every other center account before any request is served, so their
@@ -86,6 +101,7 @@ A week's id is the UTC date on which it starts. A list that has a `next` goes on
 | | `POST /sites` | Add sites |
 | | `POST`, `GET /pairs`, `DELETE /pairs/:id` | The protected pairs |
 | | `POST /weeks`, `DELETE /weeks/:week` | Open a week, or cancel an open one that has no plans |
+| | `PUT /weeks/:week/closing` | Move an open week's `closes_at` |
 | | `GET /weeks/:week/receipts` | Who has sealed a plan, and which of today's carriers haven't |
 | | `GET /weeks/:week/clashes` | Each stretch in which the requested times would cut a pair off |
 | | `GET /weeks/:week/schedule` | Every decision, the pairs that had no sealed path, and each fixed pair's carriers |
@@ -163,7 +179,9 @@ These are proved of every change to the stored data (src/state.stet).
 - No two weeks overlap, so no work can run into another week.
 - Removing a carrier withdraws its plans from every week that still takes plans. If a week that's
   overdue keeps one, nobody is admitted until it has closed.
-- No plan changes after closing, a week's times never change, and a week that has plans stays.
+- No plan changes after closing, a week's start never changes, and a week that has plans stays.
+- Only the center moves a closing time, only before that time has come, and only to one that's in
+  the future and no later than the week's start. A week is never closed before its stored time.
 - A saved decision never changes.
 
 What's proved of the data as a whole holds on a new server, and every change keeps it true
@@ -173,6 +191,11 @@ week that was decided before there was a cautious rule stays as it was, and may 
 It's also proved that the code for sealing accepts a carrier's plan exactly when it's valid and in
 time, whether or not the customers that it names are protected, and stores it as it was sent.
 Reading it from the request's JSON is only tested.
+
+Likewise, the code for moving a closing time accepts any such time for a week that still takes
+plans, unless it would put off a week that has a removed carrier's plan (see NOTES.md). It stores
+that time, and changes no plan, no other week and nothing else. Reading the request, and which
+refusal it gets, are only tested.
 
 **Checked on every change, and not proved:** that only the center changes the sites, carriers and
 pairs, that no site is removed, and the limits on how many there are of each.
@@ -205,6 +228,8 @@ pairs, that no site is removed, and the limits on how many there are of each.
 - That a start ends the center's other accounts and no carrier's, even with a crash or a failing
   disk.
 - That a crash or a failing disk at closing loses nothing.
+- That a week is closed promptly at the last time that was accepted for it, even after a crash, or
+  if the move raced the closing or another move.
 - That a plan which is sealed, replaced or withdrawn at the last moment gets a reply that matches
   what's then decided. One such request races the closing in hundreds of task orders, and three at
   once in about twenty.
