@@ -154,10 +154,14 @@ These are proved of the saved plans, pairs and decisions. src/promises.stet stat
   carrier that sealed gets one decision for each of its own jobs, saved under its id, and nobody
   else does.
 - At no moment does a protected pair that has a sealed path lose every one, counting overruns. A
-  fixed pair's paths use only links that name its customer. If any pair has none, the same goes for
-  every two listed sites, both over all the sealed links and over those that the pair may use.
-- So no pair, fixed or not, is cut off in the real network either, whatever links the carriers that
-  sealed nothing have, so long as those stay up and the sealed names are right (src/harms.stet).
+  fixed pair's paths use only links that name its customer.
+- If some pair has no sealed path, no two listed sites that the sealed links join are separated.
+  That also holds counting just the links that this pair may use.
+- So a carrier that seals nothing can't get a pair cut off, so long as its links stay up
+  (src/harms.stet). This assumes that each sealed plan has all of its carrier's links, with the
+  right customers. It also assumes that no other carrier's link and no pair really ends at a
+  junction, since a junction stays private even if a site of that name is listed later. Otherwise
+  approved work can cut a pair off.
 - An approved job has its requested time, and a moved one has one of its alternatives.
 - A job is moved or held only if each time that it preferred would be unsafe, with the other
   decisions as they are. The cautious rule makes a time unsafe only if some pair has no sealed path.
@@ -202,16 +206,16 @@ pairs, that no site is removed, and the limits on how many there are of each.
 
 ### What a carrier sees
 - It's proved that a carrier is shown just the plan and the decisions that are saved under its id.
-- It's proved that no reply or refusal about sites, weeks, its plan or its decisions depends on who
-  the other carriers are, their plans or decisions, the order of turns or the pairs, except through
-  its own decisions. Those do depend on rivals' plans, but hold only its own job ids, times that it
-  offered, and one of three reasons. A carrier can still learn from them, above all by sealing
-  made-up jobs and links (see NOTES.md).
+- It's proved that the replies and refusals that it gets depend on nothing stored but the sites, the
+  weeks' times and stages, and its own membership, plans and decisions.
+- Its decisions do depend on rivals' plans and on the pairs. It's proved that they hold only its own
+  job ids, times that it offered, and one of three reasons. A carrier can still learn from them,
+  above all by sealing made-up jobs and links (see NOTES.md).
 - Those proofs cover the seven routes that are listed in src/privacy.stet, from the function that
   each handler calls. That the handlers pass on the real caller and add nothing is only tested. So
   are the routes for accounts, and any route that isn't added to the list. The tests compare two
-  worlds, before closing and for a held, a moved and an approved job. Nothing checks what the time
-  that a reply takes, or a full disk, might give away.
+  worlds, before closing and for a held, a moved and an approved job. Nothing checks what a carrier
+  might learn from a slow reply, a week that stays `checking` for long, or a full disk.
 - The only other ways into a plan or a decision are the center's read of decisions, the store's own
   rule that a plan is valid, and one function that opens all of a week's plans. It's proved that
   this opens none while the week is open, and the compiler keeps it to the closing and the center's
@@ -221,8 +225,8 @@ pairs, that no site is removed, and the limits on how many there are of each.
 - That others move to make room for a job, that priority is followed, and that the lot varies.
 - That a held job is told the first of the reasons that's true, and not a later one.
 - The center's reports, including a fixed pair's `carriers`, and that they have no links and no
-  other names from them. It's proved that the search behind the list of clashes finds only real
-  ones, but not that it finds them all, or which jobs it names.
+  other names from them. It's proved that each clash that the search finds is real in its first
+  minute, but not how long it lasts, which jobs it names, or that none is missed.
 - That a pair is saved with the route that was sent, and that older data opens with every pair `any`.
 - That nothing from a plan is logged.
 - That a start ends the center's other accounts and no carrier's, even with a crash or a failing
