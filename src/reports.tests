@@ -227,6 +227,53 @@ test "a fixed pair that no link names is unprotected, and has no carriers" {
   })
 }
 
+fn links_to_hull(junctions: [Name], take links: List<Link>) -> Text {
+  json.encode(Plan { junctions, links, jobs: [job("splice", "09T01:00")] })
+}
+
+test "work on a pair's only line is held, though its end was sealed as a junction" {
+  seals_again = each(false, true)
+  with_server(() => {
+    center = scenes.log_in("center")
+    _ = center.post("/sites", `{"sites":["leeds","york"]}`)
+    _ = scenes.open_week(center, "2027-03-08T12:00:00Z", "2027-03-02T08:00:00Z")
+    line = Link { id: "line", a: "leeds", b: "hull" }
+    north = seal(center, "north", links_to_hull(["hull"], [line]))
+    expect center.post("/sites", `{"sites":["hull"]}`).status() == 204
+    expect protect(center, "bank", "leeds", "hull").status() == 201
+    if seals_again {
+      expect north.put(plan_path, links_to_hull([], [line])).status() == 204
+    }
+
+    close_week(center)
+    expect outcome(north) == if seals_again { "held only_path" } else { "held route_unknown" }
+    expect center.get(schedule_path).json_at(if seals_again { "protected" } else { "unprotected" })
+      == `[{"customer":"bank","a":"leeds","b":"hull","route":"any"}]`
+  })
+}
+
+test "work on a fixed route is held if a rival carries it on from a site with a junction's name" {
+  east_seals = each(false, true)
+  with_server(() => {
+    center = scenes.log_in("center")
+    _ = center.post("/sites", `{"sites":["leeds","york"]}`)
+    _ = scenes.protect_fixed(center, "bank")
+    _ = scenes.open_week(center, "2027-03-08T12:00:00Z", "2027-03-02T08:00:00Z")
+    line = Link { id: "line", a: "leeds", b: "hull", customers: ["bank"] }
+    spare = Link { id: "spare", a: "leeds", b: "hull" }
+    north = seal(center, "north", links_to_hull(["hull"], [line, spare]))
+    expect center.post("/sites", `{"sites":["hull"]}`).status() == 204
+    _ = seal(center, "south", link_plan("hull", "york", [], ["bank"]))
+    if east_seals {
+      _ = seal(center, "east", link_plan("leeds", "york", [], ["bank"]))
+    }
+
+    close_week(center)
+    expect outcome(north) == if east_seals { as_asked } else { "held route_unknown" }
+    expect center.get(schedule_path).int_at("protected.size") == if east_seals { 1 } else { 0 }
+  })
+}
+
 test "the clashes come in pages" {
   with_server(() => {
     center = set_up_center()
