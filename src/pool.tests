@@ -377,6 +377,21 @@ test "no customer is cut off, whichever carriers keep their links to themselves"
   }
 }
 
+// In the real network, any of the junctions called "hub" may be the site of that name.
+test "no customer is cut off, whichever junctions are really sites" (seed: Int) {
+  week = with_fixed_routes(random_week(seed), seed)
+  var rng = random.new(seed)
+  for pair in every_two_sites("bank", each(Route.all)) {
+    var whole = Unsealed { ..week, pairs: [pair] }
+    sealed = Unsealed { ..whole, entries: whole.entries[..rng.between(1, whole.entries.size)] }
+    for edit entry in whole.entries {
+      if rng.below(3) > 0 { entry.plan.junctions = [] }
+    }
+
+    expect not cuts_anyone_off(whole, approved_outages(sealed, sealed.decide()))
+  }
+}
+
 test "a job is moved or held only if its better times would cut a customer off" (seed: Int) {
   sealed = random_week_of_kind(seed, has_fixed_routes: each(false, true))
   decisions = sealed.decide()
