@@ -21,6 +21,8 @@ None.
    sealed plan.
 9. A week closes by the last time that the service accepted for it, and no sooner, even after a
    restart.
+10. Approved work never cuts off a protected pair because a site was listed after a plan had used
+    its name for a junction.
 
 ## Other rules
 - The center names the sites and the protected pairs. Carriers see the sites' names, which their
@@ -66,6 +68,8 @@ None.
   the same pair off at the same time.
 - A name has 1 to 64 lower-case letters, digits, dashes, underscores and dots. A new plan's junction
   can't have a listed site's name. Sites are never removed.
+- A site that's listed after a week's deadline doesn't count in that week, even if it's closed late.
+  If it can't be told which came first, as for a site that an earlier release listed, it counts.
 - A carrier has one account, and its invitation works once, within a week. The center can't reset a
   password, since it could then read that carrier's plans, so it removes the carrier and invites it
   again. That withdraws its plans from open weeks, and the new account can't read the old one's.

@@ -122,8 +122,13 @@ customer that week, so the center can chase one that forgot or misspelt it.
 missing line runs. So in that week, approved work never separates any two listed sites that the
 sealed links join. If the pair is fixed, the same also goes for the links that name its customer,
 counted by themselves. The schedule lists such a pair under `unprotected`, and the list of clashes
-leaves it out. A carrier that seals only some of its links can still hide a route, as when an
-unsealed link ends at one of its junctions.
+leaves it out.
+
+The center may list a site after a plan has used its name for a junction, and isn't told so. If
+that's by the week's deadline, the junction stays private and joins nobody else's links, but the
+cautious rule counts it as one more listed site. The carrier can seal again, with it as a site.
+A route can still be hidden where it leaves a plan at any other junction, as when a link that
+wasn't sealed, or another carrier's, ends there.
 
 A held job's `reason` is the first of these that's true:
 - `only_path`: by itself it would cut off a protected pair that has a sealed path.

@@ -51,5 +51,5 @@ pub fn unseal(state: State, id: WeekId) -> Unsealed {
     Entry { carrier_id, carrier: sealed.carrier, plan: sealed.plan }
   })
 
-  Unsealed { week, pairs: closing.pairs, entries }
+  Unsealed { week, pairs: closing.pairs, sites: state.sites_for(closing), entries }
 }

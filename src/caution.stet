@@ -8,7 +8,7 @@ import ./planner { Schedule }
 import ./safety
 import ./workload { Layer, Minutes, Workload }
 
-// A node that isn't a junction.
+// A node that's a listed site, or a junction that has the name of one.
 pub data Site { node: Size, layer: Layer }
 
 // The sites of every layer, and the layer that each of the workload's pairs is in.

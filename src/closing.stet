@@ -38,7 +38,8 @@ fn close(edit state: State, edit tx: Tx, id: WeekId) {
 
   // The lot is drawn now, so that nobody gains by their name or by when they seal.
   turns = draw_turns(state, id, seed: Random.below(1 << 62))
-  state.closings.insert(id, Closing { turns, pairs: state.pairs.all().values() })
+  sites = state.sites_listed_by(week.closes_at, tx.now)
+  state.closings.insert(id, Closing { turns, pairs: state.pairs.all().values(), sites })
   week.stage = :checking
   state.weeks.put(id, week)
   Checks {}.add(edit tx, "center", "{id}")
@@ -89,9 +90,11 @@ fn publish(edit state: State, edit _tx: Tx, value: Text, verdict: Verdict) {
 fn is_stored(state: State, id: WeekId, sealed: Unsealed) -> Bool {
   claim if result { state.holds_plans(id, sealed) }
 
-  turns = sealed.entries.map(entry => entry.carrier_id)
+  closing = state.closings.get(id) else return false
   state.weeks.get(id) == sealed.week
-    and state.closings.get(id) == Closing { turns, pairs: sealed.pairs }
+    and closing.turns == sealed.entries.map(entry => entry.carrier_id)
+    and closing.pairs == sealed.pairs
+    and state.sites_for(closing) == sealed.sites
     and sealed.entries.all(entry => {
       Entry { carrier_id, carrier, plan } = entry
       state.plans.get((id, carrier_id)) == Private(carrier_id, Sealed { carrier, plan })

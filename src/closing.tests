@@ -128,6 +128,28 @@ test "a pair that's listed at the deadline is protected, even if the week is clo
   })
 }
 
+test "a junction counts as a site only if its name was listed by the deadline, however late the closing" {
+  is_in_time = each(false, true)
+  with_server(() => {
+    center = set_up_center()
+    ann = new_carrier(center, "ann")
+    links: List<Link> = [Link { id: "line", a: "leeds", b: "hull" }]
+    plan = Plan { junctions: ["hull"], links, jobs: [job("splice", "09T01:00")] }
+    expect ann.put(plan_path, json.encode(plan)).status() == 204
+    if is_in_time {
+      expect center.post("/sites", `{"sites":["hull"]}`).status() == 204
+    }
+
+    delay_closing(center)
+    expect center.post("/sites", `{"sites":["hull"]}`).status() == 204
+    expect center.get("/weeks/2027-03-08").text_at("stage") == "open"
+
+    until_decided(center)
+    expect ann.get(decisions_path).text_at("decisions.0.status")
+      == if is_in_time { "held" } else { "approved" }
+  })
+}
+
 test "a carrier can't back itself up, even if closing is late and the clock is set back" {
   with_server(() => {
     center = set_up_center()
@@ -282,19 +304,20 @@ test "the lot doesn't always favor the same carrier" {
   })
 }
 
-test "a verdict is only taken for the plans and pairs that were fixed at closing" {
+test "a verdict is only taken for the plans, pairs and sites that were fixed at closing" {
   id = WeekId { year: 1970, month: 1, day: 1 }
   week = Week { starts_at: Moment.epoch(), closes_at: Moment.epoch(), stage: :checking }
   pairs: List<Pair> = [Pair { customer: "bank", a: "leeds", b: "york" }]
   plan = Plan { links: [], jobs: [] }
   var state = State {}
   state.weeks.put(id, week)
-  state.closings.put(id, Closing { turns: ["ann"], pairs })
+  state.closings.put(id, Closing { turns: ["ann"], pairs, sites: ["leeds", "york"] })
   state.plans.put((id, "ann"), Private("ann", Sealed { carrier: "ann", plan }))
 
   sealed = access.unseal(state, id)
   expect is_stored(state, id, sealed)
   expect not is_stored(state, id, Unsealed { ..sealed, pairs: [] })
+  expect not is_stored(state, id, Unsealed { ..sealed, sites: [] })
   expect not is_stored(state, id, Unsealed { ..sealed, entries: [] })
 
   var with_backup = copy sealed

@@ -97,6 +97,22 @@ test "before closing, a carrier can't tell whether a rival has sealed a plan" {
   })
 }
 
+test "listing a site doesn't tell the center whether a junction has its name" {
+  two_worlds.run(with_server, worlds => {
+    center = set_up_center()
+    ann = new_carrier(center, "ann")
+    plan = line_plan("ann", [])
+    _ = worlds.secretly_either(
+      owner: ann,
+      outsiders: [center],
+      () => ann.put(plan_path, plan),
+      () => ann.put(plan_path, plan.replace("hub", "yard")),
+    )
+
+    expect center.post("/sites", `{"sites":["hub"]}`).status() == 204
+  })
+}
+
 // Ann seals one of two plans, and Bo mustn't be able to tell which, even once the week is decided.
 // Bo's last job has to get the `status` that's given.
 fn expect_same_for_bo(either: Str, other: Str, bo_jobs: List<Job>, status: Str) {

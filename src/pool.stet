@@ -17,8 +17,9 @@ import ./workload { Layer, Minutes, minutes_per_week, Work, Workload }
 
 pub data Entry { carrier_id: Text, carrier: Name, plan: Plan }
 
-// Everything that a week is decided from. The entries are in the order in which they take turns.
-pub data Unsealed { week: Week, pairs: List<Pair>, entries: List<Entry> }
+// Everything that a week is decided from. The entries are in the order in which they take turns,
+// and the sites are those that were listed by the deadline.
+pub data Unsealed { week: Week, pairs: List<Pair>, sites: List<Name>, entries: List<Entry> }
 
 // Where a job or a link of the workload came from.
 pub data Source { entry: Size, index: Size }
@@ -61,13 +62,9 @@ pub fn Unsealed.pool(self) -> Pool {
   jobs = sources.map(source => @work_for(source, link_numbers[source.entry]))
   prove every j, source in sources { @has_work(source, jobs[j], link_sources) }
   originals = strands.map(strand => strand.original)
-  sites = nodes.filter_map((node, number) => {
-    if node.place is :site(_) { Site { node: number, layer: node.layer } } else { none }
-  })
-
   Pool {
     workload: Workload { node_count: nodes.size, links, originals, pairs, jobs },
-    layout: Layout { sites, pair_layers },
+    layout: Layout { sites: @sites_among(nodes), pair_layers },
     sources,
     numbering: proof_only(Numbering { nodes, customers, links: link_sources, strands }),
   }
@@ -271,6 +268,18 @@ fn number_pairs(pairs: [Pair], layers: [Layer], edit nodes: Map<Node, Size>) -> 
   }
 
   numbered
+}
+
+// A junction may really be the site that was listed under its name after it was sealed. It still
+// joins nobody else's links, but the cautious rule has to keep it joined as it would that site.
+fn Unsealed.sites_among(self, nodes: Map<Node, Size>) -> List<Site> {
+  claim @lists_sites(result, nodes)
+
+  listed = Set<Text>.of(@sites)
+  nodes.filter_map((node, number) => {
+    if node.place is :junction(_, name) and not listed.has(name) { return none }
+    Site { node: number, layer: node.layer }
+  })
 }
 
 fn place_named(name: Name, entry: Size, junctions: Set<Name>) -> Place {

@@ -17,6 +17,7 @@ fn unsealed(plans: [Plan]) -> Unsealed {
   Unsealed {
     week: first_week,
     pairs: [Pair { customer: "bank", a: "york", b: "hull" }],
+    sites,
     entries: plans.map(plan => Entry { carrier_id: "id", carrier: "name", plan }),
   }
 }
@@ -204,11 +205,20 @@ test "a customer's own links are under the cautious rule only if its fixed pair 
     == [[:approved(at(60))], [:approved(at(60))], [], []]
 }
 
+test "a junction may be cut off under the cautious rule unless a listed site has its name" {
+  stub = Plan { ..line_from_leeds("yard"), junctions: ["yard"] }
+  week = Unsealed { ..unsealed([stub]), pairs: [bank] }
+  expect week.decide()[0][0].outcome == :approved(at(60))
+  expect Unsealed { ..week, sites: sites + ["yard"] }.decide()[0][0].outcome
+    == :held(:route_unknown)
+}
+
 // The rest is a model that works on the plans and decisions as people see them, with no numbering.
 // Every job in a random week is over by this minute.
 const last_minute = 15
 
-// "hub" is a site too, so it means the site in any plan that has no junction of that name.
+// "hub" is a site too, so it means the site in any plan that has no junction of that name. In some
+// weeks it's left off the list, so that those junctions are ordinary ones.
 const sites: List<Name> = ["york", "hull", "leeds", "hub"]
 
 fn random_week(seed: Int) -> Unsealed {
@@ -244,7 +254,8 @@ fn with_fixed_routes(take week: Unsealed, seed: Int) -> Unsealed {
 }
 
 fn random_week_of_kind(seed: Int, has_fixed_routes: Bool) -> Unsealed {
-  if has_fixed_routes { with_fixed_routes(random_week(seed), seed) } else { random_week(seed) }
+  week = Unsealed { ..random_week(seed), sites: sites[..if seed % 2 == 0 { 3 } else { 4 }] }
+  if has_fixed_routes { with_fixed_routes(week, seed) } else { week }
 }
 
 fn random_plan(edit rng: random.Rng) -> Plan {
@@ -290,7 +301,7 @@ fn is_connected(sealed: Unsealed, pair: Pair, is_down: fn(Int, Link) -> Bool) ->
         if is_down(carrier, line) { continue }
         if pair.route is :fixed and not line.customers.has(pair.customer) { continue }
         ends = [line.a, line.b].map(end => {
-          if entry.plan.junctions.has(end) { "{end} of {carrier}" } else { "{end}" }
+          if entry.plan.junctions.has(end) { "{end}-of-{carrier}" } else { "{end}" }
         })
 
         if ends.any(end => reached.has(end)) { reached.extend(ends) }
@@ -317,20 +328,27 @@ fn cuts_anyone_off(sealed: Unsealed, outages: [Outage]) -> Bool {
 }
 
 // If any pair has no sealed path, every two sites are treated as a protected pair. If it's fixed,
-// they're also treated as a fixed pair of its customer's.
+// they're also treated as a fixed pair of its customer's. Each junction that has a listed name is
+// one more site.
 fn is_unsafe(sealed: Unsealed, outages: [Outage]) -> Bool {
-  var pairs = copy sealed.pairs
+  var pairs = copy sealed.pairs, places = copy sites
+  for carrier, entry in sealed.entries {
+    for name in entry.plan.junctions {
+      if sealed.sites.has(name) { places.push("{name}-of-{carrier}") }
+    }
+  }
+
   for pair in sealed.pairs {
     if is_connected(sealed, pair, (_, _) => false) { continue }
-    for sites_pair in every_two_sites("anyone", :any) { pairs.push_unique(sites_pair) }
-    if pair.route is :fixed { pairs += every_two_sites(pair.customer, :fixed) }
+    for sites_pair in every_two_sites("anyone", :any, places) { pairs.push_unique(sites_pair) }
+    if pair.route is :fixed { pairs += every_two_sites(pair.customer, :fixed, places) }
   }
 
   cuts_anyone_off(Unsealed { ..sealed, pairs }, outages)
 }
 
-fn every_two_sites(customer: Name, route: Route) -> List<Pair> {
-  sites.flat_map(a => sites.filter(b => a < b).map(b => Pair { customer, a, b, route }))
+fn every_two_sites(customer: Name, route: Route, among: [Name] = sites) -> List<Pair> {
+  among.flat_map(a => among.filter(b => a < b).map(b => Pair { customer, a, b, route }))
 }
 
 fn approved_outages(sealed: Unsealed, decisions: [List<Decision>]) -> List<Outage> {

@@ -47,10 +47,11 @@ spec fn numbers_customers(customers: Map<Text, Size>, pairs: [Pair]) -> Bool {
     }
 }
 
-spec fn lists_sites(sites: [Site], nodes: Map<Node, Size>) -> Bool {
+spec fn Unsealed.lists_sites(self, sites: [Site], nodes: Map<Node, Size>) -> Bool {
   every site: Site {
-    sites.has(site) == any name: Text {
-      nodes.get(Node { layer: site.layer, place: :site(name) }) == site.node
+    sites.has(site) == any place: Place {
+      promises.may_be_site(self, place)
+        and nodes.get(Node { layer: site.layer, place }) == site.node
     }
   }
 }
@@ -121,8 +122,8 @@ spec fn has_sites(pair: Pair, layer: Layer, ends: Ends, nodes: Map<Node, Size>) 
     and nodes.get(Node { layer, place: :site(pair.b) }) == ends.b
 }
 
-spec fn are_numbered(scope: Scope, a: Text, b: Text, ends: Ends, numbering: Numbering) -> Bool {
-  numbering.number(scope, :site(a)) == ends.a and numbering.number(scope, :site(b)) == ends.b
+spec fn are_numbered(scope: Scope, a: Place, b: Place, ends: Ends, numbering: Numbering) -> Bool {
+  numbering.number(scope, a) == ends.a and numbering.number(scope, b) == ends.b
 }
 
 spec fn has_times_of(work: Work, job: Job, week: Week) -> Bool {
@@ -156,7 +157,7 @@ spec fn Unsealed.is_pooled(self, pool: Pool) -> Bool {
   is_numbering(nodes)
     and workload.node_count == nodes.size
     and numbers_customers(customers, @pairs)
-    and lists_sites(layout.sites, nodes)
+    and @lists_sites(layout.sites, nodes)
     and @lists_links(links)
     and (every strand: Strand { strands.has(strand) == @has_strand(strand, links, customers) })
     and @has_links(workload.links, strands, links, nodes)
@@ -280,21 +281,21 @@ spec fn is_same_border(
   }
 }
 
-// A border that separates two sites in the plans also splits them in the workload.
+// A border that separates two places in the plans also splits them in the workload.
 proof fn cut_to_numbers(
   sealed: Unsealed,
   pool: Pool,
   outages: Outages,
   scope: Scope,
-  a: Text,
-  b: Text,
+  a: Place,
+  b: Place,
   ends: Ends,
   inside: List<Place>,
 ) {
   require sealed.is_pooled(pool) and sealed.are_alike(pool, outages)
   require are_numbered(scope, a, b, ends, pool.numbering)
   require safety.keeps_path(pool.workload, outages.timetable, outages.minute, ends)
-  require inside.has(:site(a)) != inside.has(:site(b))
+  require inside.has(a) != inside.has(b)
   claim promises.is_crossed(sealed, outages.decisions, outages.micros, scope, inside)
 
   nodes = pool.numbering.nodes
@@ -321,20 +322,20 @@ proof fn cut_to_numbers(
   }
 }
 
-// A split that separates two sites in the workload also does so in the plans.
+// A split that separates two places in the workload also does so in the plans.
 proof fn cut_to_names(
   sealed: Unsealed,
   pool: Pool,
   outages: Outages,
   scope: Scope,
-  a: Text,
-  b: Text,
+  a: Place,
+  b: Place,
   ends: Ends,
   sides: List<Size>,
 ) {
   require sealed.is_pooled(pool) and sealed.are_alike(pool, outages)
   require are_numbered(scope, a, b, ends, pool.numbering)
-  require promises.keeps_path(sealed, outages.decisions, outages.micros, scope, :site(a), :site(b))
+  require promises.keeps_path(sealed, outages.decisions, outages.micros, scope, a, b)
   require every i, link in pool.workload.links {
     safety.may_be_down(pool.workload, outages.timetable, outages.minute, i)
       or same_side(sides, link)
@@ -371,18 +372,18 @@ proof fn paths_are_alike(
   pool: Pool,
   outages: Outages,
   scope: Scope,
-  a: Text,
-  b: Text,
+  a: Place,
+  b: Place,
   ends: Ends,
 ) {
   require sealed.is_pooled(pool) and sealed.are_alike(pool, outages)
   require are_numbered(scope, a, b, ends, pool.numbering)
-  claim promises.keeps_path(sealed, outages.decisions, outages.micros, scope, :site(a), :site(b))
+  claim promises.keeps_path(sealed, outages.decisions, outages.micros, scope, a, b)
     == safety.keeps_path(pool.workload, outages.timetable, outages.minute, ends)
 
   if safety.keeps_path(pool.workload, outages.timetable, outages.minute, ends) {
     prove every inside: List<Place> {
-      if inside.has(:site(a)) != inside.has(:site(b)) {
+      if inside.has(a) != inside.has(b) {
         promises.is_crossed(sealed, outages.decisions, outages.micros, scope, inside)
       }
     } by {
@@ -390,7 +391,7 @@ proof fn paths_are_alike(
     }
   }
 
-  if promises.keeps_path(sealed, outages.decisions, outages.micros, scope, :site(a), :site(b)) {
+  if promises.keeps_path(sealed, outages.decisions, outages.micros, scope, a, b) {
     prove every sides: List<Size> {
       if every i, link in pool.workload.links {
         safety.may_be_down(pool.workload, outages.timetable, outages.minute, i)
@@ -408,29 +409,35 @@ proof fn usual_paths_are_alike(
   sealed: Unsealed,
   pool: Pool,
   scope: Scope,
-  a: Text,
-  b: Text,
+  a: Place,
+  b: Place,
   ends: Ends,
 ) {
   require sealed.is_pooled(pool) and are_numbered(scope, a, b, ends, pool.numbering)
-  claim promises.has_path(sealed, scope, :site(a), :site(b)) == safety.has_path(pool.workload, ends)
+  claim promises.has_path(sealed, scope, a, b) == safety.has_path(pool.workload, ends)
 
   no_work = Outages { timetable: [], minute: 0, decisions: [], micros: 0 }
   paths_are_alike(sealed, pool, no_work, scope, a, b, ends)
 }
 
-// A site that has no number in a layer has no link there, so a border around it alone is never
+// A place that has no number in a layer has no link there, so a border around it alone is never
 // crossed.
-proof fn unnumbered_is_alone(sealed: Unsealed, pool: Pool, scope: Scope, layer: Layer, name: Text) {
+proof fn unnumbered_is_alone(
+  sealed: Unsealed,
+  pool: Pool,
+  scope: Scope,
+  layer: Layer,
+  place: Place,
+) {
   require sealed.is_pooled(pool) and pool.numbering.layer(scope) == layer
-  require pool.numbering.number(scope, :site(name)) is none
+  require pool.numbering.number(scope, place) is none
   claim every other: Place {
-    other == :site(name)
-      or not (promises.has_path(sealed, scope, :site(name), other)
-        or promises.has_path(sealed, scope, other, :site(name)))
+    other == place
+      or not (promises.has_path(sealed, scope, place, other)
+        or promises.has_path(sealed, scope, other, place))
   }
 
-  inside: List<Place> = [:site(name)]
+  inside: List<Place> = [place]
   prove every e, entry in sealed.entries {
     every index, link in entry.plan.links {
       if promises.counts(scope, link) { not promises.crosses(inside, e, entry.plan, link) }
@@ -445,8 +452,8 @@ proof fn joins_are_alike(
   pool: Pool,
   outages: Outages,
   scope: Scope,
-  a: Text,
-  b: Text,
+  a: Place,
+  b: Place,
   ends: Ends,
 ) {
   require sealed.is_pooled(pool) and sealed.are_alike(pool, outages)
@@ -475,11 +482,11 @@ proof fn sites_are_alike(
     )
 
   nodes = pool.numbering.nodes
-  prove every a: Text {
-    every b: Text {
+  prove every a: Place {
+    every b: Place {
       promises.stay_joined(sealed, outages.decisions, outages.micros, scope, a, b)
-        == if nodes.get(Node { layer, place: :site(a) }) is some(from)
-            and nodes.get(Node { layer, place: :site(b) }) is some(to)
+        == if nodes.get(Node { layer, place: a }) is some(from)
+            and nodes.get(Node { layer, place: b }) is some(to)
             and safety.has_path(pool.workload, Ends { a: from, b: to }) {
               safety.keeps_path(pool.workload, outages.timetable, outages.minute, Ends {
                 a: from,
@@ -488,7 +495,7 @@ proof fn sites_are_alike(
             }
     }
   } by {
-    match (pool.numbering.number(scope, :site(a)), pool.numbering.number(scope, :site(b))) {
+    match (pool.numbering.number(scope, a), pool.numbering.number(scope, b)) {
       (some(from), some(to)) =>
         joins_are_alike(sealed, pool, outages, scope, a, b, Ends { a: from, b: to })
       (none, _) => unnumbered_is_alone(sealed, pool, scope, layer, a)
@@ -496,15 +503,16 @@ proof fn sites_are_alike(
     }
   }
 
-  prove every name: Text {
-    if nodes.get(Node { layer, place: :site(name) }) is some(node) {
+  prove every place: Place {
+    if promises.may_be_site(sealed, place) and nodes.get(Node { layer, place }) is some(node) {
       pool.layout.sites.has(Site { node, layer })
     }
   }
 
   prove every site in pool.layout.sites {
-    any name: Text {
-      nodes.get(Node { layer: site.layer, place: :site(name) }) == site.node
+    any place: Place {
+      promises.may_be_site(sealed, place)
+        and nodes.get(Node { layer: site.layer, place }) == site.node
     }
   }
 }
@@ -514,7 +522,14 @@ proof fn routes_are_alike(sealed: Unsealed, pool: Pool) {
   claim every p, pair in sealed.pairs {
     promises.has_route(sealed, pair) == safety.has_path(pool.workload, pool.workload.pairs[p])
   } by {
-    usual_paths_are_alike(sealed, pool, scope_of(pair), pair.a, pair.b, pool.workload.pairs[p])
+    usual_paths_are_alike(
+      sealed,
+      pool,
+      scope_of(pair),
+      :site(pair.a),
+      :site(pair.b),
+      pool.workload.pairs[p],
+    )
   }
 }
 
@@ -551,12 +566,27 @@ proof fn safety_is_alike(sealed: Unsealed, pool: Pool, outages: Outages) {
 
   rule_is_alike(sealed, pool, outages)
   prove every p, pair in sealed.pairs {
-    promises.stay_joined(sealed, outages.decisions, outages.micros, scope_of(pair), pair.a, pair.b)
+    promises.stay_joined(
+      sealed,
+      outages.decisions,
+      outages.micros,
+      scope_of(pair),
+      :site(pair.a),
+      :site(pair.b),
+    )
       == if safety.has_path(pool.workload, pool.workload.pairs[p]) {
         safety.keeps_path(pool.workload, outages.timetable, outages.minute, pool.workload.pairs[p])
       }
   } by {
-    joins_are_alike(sealed, pool, outages, scope_of(pair), pair.a, pair.b, pool.workload.pairs[p])
+    joins_are_alike(
+      sealed,
+      pool,
+      outages,
+      scope_of(pair),
+      :site(pair.a),
+      :site(pair.b),
+      pool.workload.pairs[p],
+    )
   }
 }
 

@@ -152,7 +152,7 @@ pub spec fn serves_pairs(sealed: Unsealed, decisions: [List<Decision>]) -> Bool 
 
 pub spec fn serves_pairs_at(sealed: Unsealed, decisions: [List<Decision>], micros: Int) -> Bool {
   every pair in sealed.pairs {
-    stay_joined(sealed, decisions, micros, scope_of(pair), pair.a, pair.b)
+    stay_joined(sealed, decisions, micros, scope_of(pair), :site(pair.a), :site(pair.b))
   }
 }
 
@@ -180,8 +180,19 @@ pub spec fn keeps_sites_joined(
   micros: Int,
   scope: Scope,
 ) -> Bool {
-  every a: Text {
-    every b: Text { stay_joined(sealed, decisions, micros, scope, a, b) }
+  every a: Place {
+    every b: Place {
+      if may_be_site(sealed, a) and may_be_site(sealed, b) {
+        stay_joined(sealed, decisions, micros, scope, a, b)
+      }
+    }
+  }
+}
+
+pub spec fn may_be_site(sealed: Unsealed, place: Place) -> Bool {
+  match place {
+    :site(_) => true
+    :junction(_, name) => any site in sealed.sites { site == name }
   }
 }
 
@@ -190,12 +201,10 @@ pub spec fn stay_joined(
   decisions: [List<Decision>],
   micros: Int,
   scope: Scope,
-  a: Text,
-  b: Text,
+  a: Place,
+  b: Place,
 ) -> Bool {
-  if has_path(sealed, scope, :site(a), :site(b)) {
-    keeps_path(sealed, decisions, micros, scope, :site(a), :site(b))
-  }
+  if has_path(sealed, scope, a, b) { keeps_path(sealed, decisions, micros, scope, a, b) }
 }
 
 // With no decisions, no link is down.

@@ -18,11 +18,12 @@ fn list(_: SignedIn<Text>, request: Request) -> Sites {
 
 pub fn all_in(state: State) -> Sites { Sites { sites: state.sites.all().keys() } }
 
-// A site that's already listed is left as it is.
+// A site that's already listed is left as it is. Nothing here may look at a plan, or the center
+// could probe for the names of junctions.
 fn add(center: Staff<Text>, request: Request, new: Sites) -> Response {
-  database.write(request, center, (state, _) => {
+  database.write(request, center, (state, tx) => {
     for name in new.sites {
-      if not state.sites.has(name) { state.sites.insert(name, Site {}) }
+      if not state.sites.has(name) { state.sites.insert(name, Site { listed_at: tx.now }) }
     }
 
     http.empty(204)

@@ -20,8 +20,9 @@ pub const max_carriers = 50
 pub const max_sites = 10_000
 pub const max_pairs = 2_000
 
-// A place where carriers' links can meet, such as a customer's building or an exchange.
-pub data Site {}
+// A place where carriers' links can meet, such as a customer's building or an exchange. Earlier
+// releases didn't save when it was listed.
+pub data Site { listed_at: Moment? = none }
 
 pub data Carrier { name: Name }
 
@@ -36,8 +37,9 @@ pub data Pair { customer: Name, a: Name, b: Name, route: Route = :any } where a 
 pub data Sealed { carrier: Name, plan: Plan }
 
 // What's fixed at closing: the ids of the carriers that have sealed, in the order in which they
-// take turns, and the pairs that are protected.
-pub data Closing { turns: List<Text>, pairs: List<Pair> }
+// take turns, the pairs that are protected, and the sites that were listed by the deadline. Earlier
+// releases didn't save the sites.
+pub data Closing { turns: List<Text>, pairs: List<Pair>, sites: List<Name>? = none }
 
 pub data Decisions { jobs: List<Decision> }
 
@@ -77,6 +79,19 @@ pub fn State.expect_decided(self, id: WeekId) {
   if error.found(@weeks.get(id)).stage is not :decided {
     fail error.conflict("the week hasn't been decided yet", code: "not_decided")
   }
+}
+
+// The step that closes a week may run late, so this leaves out the sites that have been listed
+// since the deadline. One whose time is still to come was listed before the clock was set back.
+pub fn State.sites_listed_by(self, deadline: Moment, now: Moment) -> List<Name> {
+  @sites.all().keys().filter(name => {
+    not (@sites.get(name)?.listed_at is some(listed_at) and deadline < listed_at <= now)
+  })
+}
+
+// If an earlier release closed the week, it's all the sites that were listed under that release.
+pub fn State.sites_for(self, closing: Closing) -> List<Name> {
+  closing.sites else @sites.all().keys().filter(name => @sites.get(name)?.listed_at is none)
 }
 
 pub fn State.withdraw_open_plans(edit self, carrier: Str, now: Moment) {
@@ -258,13 +273,14 @@ pub State is saved_state.Stored {
       if was?.stage != :open or now?.stage != :checking { return true }
       closing = closings.get(id) else return false
       closing.pairs == pairs.all().values()
+        and closing.sites == before.sites_listed_by(now?.closes_at else return false, tx.now)
         and closing.turns.all(carrier => plans.has((id, carrier)))
         and plans.all().under(id).keys().all(((_, carrier)) => closing.turns.has(carrier))
         and Set.of(closing.turns).size == closing.turns.size
     })
 
     kept_closing_is_whole = tx.keeps_rule(
-      "closing takes in every listed pair, and each sealed plan once",
+      "closing takes in every listed site and pair, and each sealed plan once",
       closing_is_whole,
     )
     proved require kept_closing_is_whole

@@ -230,14 +230,26 @@ fn may_close(closing: Closing?, now: Moment = open.closes_at) -> Bool {
   })
 }
 
-test "closing takes in every listed pair, and each sealed plan once" {
-  whole = Closing { turns: ["bo", "ann"], pairs: [bank, shop] }
+test "closing takes in every listed site and pair, and each sealed plan once" {
+  whole = Closing { turns: ["bo", "ann"], pairs: [bank, shop], sites: ["york"] }
   expect may_close(whole) and not may_close(whole, open.closes_at - 1ms)
   expect not may_close(none)
+  expect not may_close(Closing { ..whole, sites: [] })
+  expect not may_close(Closing { ..whole, sites: none })
   expect not may_close(Closing { ..whole, pairs: [bank] })
   expect not may_close(Closing { ..whole, turns: ["bo"] })
   expect not may_close(Closing { ..whole, turns: ["bo", "ann", "bo"] })
   expect not may_close(Closing { ..whole, turns: ["bo", "ann", "cy"] })
+}
+
+test "a site counts for a week unless it was listed between the deadline and the closing" {
+  var state = sample_state()
+  for minute in 0..4 {
+    state.sites.put("{minute}", Site { listed_at: open.closes_at + 1m * minute })
+  }
+
+  expect state.sites_listed_by(open.closes_at, open.closes_at + 2m) == ["0", "3", "york"]
+  expect state.sites_for(Closing { turns: [], pairs: [] }) == ["york"]
 }
 
 test "what's fixed at closing stays fixed" {
