@@ -155,18 +155,18 @@ don't show that closing finishes, or how soon.
 
 ### A decided week
 These are proved of the saved plans, pairs and decisions. src/promises.stet states them.
-- Closing takes in every sealed plan once, and every pair that's listed at the deadline. Each
-  carrier that sealed gets one decision for each of its own jobs, saved under its id, and nobody
-  else does.
+- Closing takes in every sealed plan once, every pair that's listed at the deadline, and every site
+  whose saved time of listing is no later. Each carrier that sealed gets one decision for each of
+  its own jobs, saved under its id, and nobody else does.
 - At no moment does a protected pair that has a sealed path lose every one, counting overruns. A
   fixed pair's paths use only links that name its customer.
 - If some pair has no sealed path, no two listed sites that the sealed links join are separated.
-  That also holds counting just the links that this pair may use.
-- So a carrier that seals nothing can't get a pair cut off, so long as its links stay up
-  (src/harms.stet). This assumes that each sealed plan has all of its carrier's links, with the
-  right customers. It also assumes that no other carrier's link and no pair really ends at a
-  junction, since a junction stays private even if a site of that name is listed later. Otherwise
-  approved work can cut a pair off.
+  That also holds counting just the links that this pair may use, and a junction that has the name
+  of one of the week's sites counts as one more.
+- So a carrier that seals nothing can't get a pair cut off, so long as its links stay up. Nor can
+  any such junction, whether or not it's really that site (src/harms.stet). This assumes that each
+  sealed plan has all of its carrier's links, with the right customers, and that no other carrier's
+  link and no pair really ends at any other junction. Otherwise approved work can cut a pair off.
 - An approved job has its requested time, and a moved one has one of its alternatives.
 - A job is moved or held only if each time that it preferred would be unsafe, with the other
   decisions as they are. The cautious rule makes a time unsafe only if some pair has no sealed path.
@@ -175,8 +175,8 @@ These are proved of the saved plans, pairs and decisions. src/promises.stet stat
   the cautious rule.
 
 They rest on two **checks at every closing.** The planner's timetable is checked for safety and for
-offered times. Then, as the decisions are saved, the plans and pairs that they came from are
-compared with the stored ones. It's proved that the safety check accepts exactly the safe
+offered times. Then, as the decisions are saved, the plans, pairs and sites that they came from
+are compared with the stored ones. It's proved that the safety check accepts exactly the safe
 timetables, and that what passes both checks keeps the promises above. That they always pass is only
 tested. If one didn't, nothing would be saved, and the week would stay `checking`.
 
@@ -233,6 +233,8 @@ pairs, that no site is removed, and the limits on how many there are of each.
   other names from them. It's proved that each clash that the search finds is real in its first
   minute, but not how long it lasts, which jobs it names, or that none is missed.
 - That a pair is saved with the route that was sent, and that older data opens with every pair `any`.
+- That a site is saved with the time of its listing, and that the reply doesn't depend on a plan.
+- That a week which an earlier release closed is decided with the sites that it had listed.
 - That nothing from a plan is logged.
 - That a start ends the center's other accounts and no carrier's, even with a crash or a failing
   disk.

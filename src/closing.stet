@@ -48,6 +48,7 @@ fn close(edit state: State, edit tx: Tx, id: WeekId) {
 // Returns the carriers that have sealed a plan for the week, in a random order.
 fn draw_turns(state: State, id: WeekId, seed: Int) -> List<Text> {
   claim state.has_one_turn_each(id, result)
+  claim every key in state.plans.all().under(id).keys() { result.has(key.1) }
 
   keys = state.plans.all().under(id).keys()
   var turns = keys.map(((_, carrier)) => carrier)

@@ -1,9 +1,10 @@
 // What can never be true of the stored data, worded from the side of those whom it would hurt.
 // Nothing calls these: `stet prove` proves them.
 import ./decision { Decision }
+import ./names { Name }
 import ./pool { Place, Unsealed }
 import ./promises { Scope, scope_of }
-import ./state { State }
+import ./state { Pair, State }
 import ./week { WeekId }
 
 // A carrier that sealed a plan isn't left without an answer, or given the answer to another's.
@@ -37,17 +38,19 @@ spec fn may_be_at_work(state: State, id: WeekId, carrier: Text, k: Size, micros:
     and promises.may_be_under_way(job, decision.outcome, micros)
 }
 
-// A customer isn't cut off because some carriers sealed nothing, whether its route is fixed or not.
-// `whole` is the real network, which has their links too, and `places` is any list that has all of
-// its places.
-pub proof fn no_unsealed_route_is_cut(
+// A customer isn't cut off because some carriers sealed nothing, or because a site was listed after
+// a plan had used its name for a junction, whether its route is fixed or not. `whole` is the real
+// network, and `places` is any list that has all of its places and the sealed ones.
+pub proof fn no_real_route_is_cut(
   sealed: Unsealed,
   decisions: [List<Decision>],
   whole: Unsealed,
   places: List<Place>,
 ) {
   require promises.are_kept(sealed, decisions)
-  require adds_carriers(whole, sealed) and lists_places(places, whole)
+  require may_be_real(whole, sealed)
+    and lists_places(places, whole)
+    and lists_places(places, sealed)
   claim promises.serves_pairs(whole, decisions)
 
   prove every micros: Int {
@@ -61,17 +64,38 @@ pub proof fn no_unsealed_route_is_cut(
     }
   } by {
     prove promises.is_safe_at(sealed, decisions, micros)
-    if not promises.has_route(sealed, pair)
-        and not promises.is_crossed(whole, decisions, micros, scope_of(pair), inside) {
-      border_was_never_crossed(sealed, decisions, micros, scope_of(pair), whole, places, inside)
+    if promises.has_route(whole, pair) and inside.has(:site(pair.a)) != inside.has(:site(pair.b)) {
+      border_is_crossed(sealed, decisions, micros, pair, whole, places, inside)
     }
   }
 }
 
-spec fn adds_carriers(whole: Unsealed, sealed: Unsealed) -> Bool {
+// The real network may have more carriers, and any junction that has a listed site's name may be
+// that site.
+spec fn may_be_real(whole: Unsealed, sealed: Unsealed) -> Bool {
   whole.pairs == sealed.pairs
     and whole.entries.size >= sealed.entries.size
-    and every e, entry in sealed.entries { identical(whole.entries[e], entry) }
+    and every e, entry in sealed.entries {
+      real = whole.entries[e].plan
+      identical(real.links, entry.plan.links)
+        and identical(real.jobs, entry.plan.jobs)
+        and every name: Name {
+          real.junctions.has(name) == entry.plan.junctions.has(name)
+            or (entry.plan.junctions.has(name) and sealed.sites.has(name))
+        }
+    }
+}
+
+// What a place in the sealed plans is in the real network.
+spec fn real_place(whole: Unsealed, sealed: Unsealed, place: Place) -> Place {
+  if place is :junction(e, name)
+      and promises.may_be_site(sealed, place)
+      and whole.entries.get(e) is some(entry)
+      and not any junction in entry.plan.junctions { junction == name } {
+    :site(name)
+  } else {
+    place
+  }
 }
 
 spec fn lists_places(places: [Place], whole: Unsealed) -> Bool {
@@ -84,6 +108,62 @@ spec fn lists_places(places: [Place], whole: Unsealed) -> Bool {
     }
 }
 
+// Whether `seen` is the real network's border `inside`, as the sealed plans would draw it.
+spec fn is_seen_as(
+  inside: [Place],
+  seen: [Place],
+  whole: Unsealed,
+  sealed: Unsealed,
+  places: [Place],
+) -> Bool {
+  every place in places {
+    seen.has(place) == inside.has(real_place(whole, sealed, place))
+  }
+}
+
+proof fn ends_are_real(whole: Unsealed, sealed: Unsealed, e: Size, name: Name) {
+  require may_be_real(whole, sealed) and e < sealed.entries.size
+  claim promises.place(e, whole.entries[e].plan, name)
+    == real_place(whole, sealed, promises.place(e, sealed.entries[e].plan, name))
+}
+
+proof fn border_is_crossed(
+  sealed: Unsealed,
+  decisions: [List<Decision>],
+  micros: Int,
+  pair: Pair,
+  whole: Unsealed,
+  places: List<Place>,
+  inside: List<Place>,
+) {
+  require may_be_real(whole, sealed)
+    and lists_places(places, whole)
+    and lists_places(places, sealed)
+  require promises.is_safe_at(sealed, decisions, micros) and decisions.size == sealed.entries.size
+  require sealed.pairs.has(pair) and promises.has_route(whole, pair)
+  require inside.has(:site(pair.a)) != inside.has(:site(pair.b))
+  claim promises.is_crossed(whole, decisions, micros, scope_of(pair), inside)
+
+  scope = scope_of(pair)
+  if promises.is_crossed(whole, decisions, micros, scope, inside) { return }
+  seen: List<Place> = places.filter(place => inside.has(real_place(whole, sealed, place)))
+  prove is_seen_as(inside, seen, whole, sealed, places)
+  prove every e, entry in sealed.entries {
+    every link in entry.plan.links {
+      promises.crosses(seen, e, entry.plan, link)
+        == promises.crosses(inside, e, whole.entries[e].plan, link)
+    }
+  } by {
+    ends_are_real(whole, sealed, e, link.a)
+    ends_are_real(whole, sealed, e, link.b)
+  }
+
+  prove not promises.is_crossed(sealed, decisions, micros, scope, seen)
+  prove seen.has(:site(pair.a)) != seen.has(:site(pair.b))
+  prove not promises.has_route(sealed, pair)
+  border_was_never_crossed(sealed, decisions, micros, scope, whole, places, inside, seen)
+}
+
 // Under the cautious rule, a border that no working link crosses can be redrawn around the sealed
 // junctions so that no link crosses it at all. So it separates only sites that never had a path.
 proof fn border_was_never_crossed(
@@ -94,49 +174,65 @@ proof fn border_was_never_crossed(
   whole: Unsealed,
   places: List<Place>,
   inside: List<Place>,
+  seen: List<Place>,
 ) {
-  require adds_carriers(whole, sealed) and lists_places(places, whole)
+  require may_be_real(whole, sealed)
+    and lists_places(places, whole)
+    and lists_places(places, sealed)
+  require is_seen_as(inside, seen, whole, sealed, places)
   require decisions.size == sealed.entries.size
     and promises.keeps_sites_joined(sealed, decisions, micros, scope)
   require not promises.is_crossed(whole, decisions, micros, scope, inside)
+  require not promises.is_crossed(sealed, decisions, micros, scope, seen)
   claim every pair in whole.pairs {
     if inside.has(:site(pair.a)) != inside.has(:site(pair.b)) {
       not promises.has_path(whole, scope, :site(pair.a), :site(pair.b))
     }
   }
 
-  prove not promises.is_crossed(sealed, decisions, micros, scope, inside)
-
   // This is where the rule is used: no sealed path joins a site outside the border to one inside.
-  prove every name: Text {
-    leads_inside(sealed, scope, :site(name), inside) == inside.has(:site(name))
+  prove every place: Place {
+    if promises.may_be_site(sealed, place) {
+      leads_inside(sealed, scope, place, seen) == seen.has(place)
+    }
   }
 
-  redrawn: List<Place> = places.filter(place => is_in_redrawn(sealed, scope, place, inside))
+  redrawn: List<Place> = places.filter(place => {
+    if place is :junction(e, _) and e < sealed.entries.size {
+      leads_inside(sealed, scope, place, seen)
+    } else {
+      inside.has(place)
+    }
+  })
+
+  prove every place in places {
+    real = real_place(whole, sealed, place)
+    if places.has(real) and (place is not :junction(e, _) or e < sealed.entries.size) {
+      redrawn.has(real) == leads_inside(sealed, scope, place, seen)
+    }
+  }
+
   prove every e, entry in whole.entries {
     every link in entry.plan.links {
       if promises.counts(scope, link) { not promises.crosses(redrawn, e, entry.plan, link) }
     }
   } by {
-    (a, b) = (promises.place(e, entry.plan, link.a), promises.place(e, entry.plan, link.b))
-    if e < sealed.entries.size { ends_lead_alike(sealed, scope, a, b, inside) }
+    if e < sealed.entries.size and promises.counts(scope, link) {
+      plan = sealed.entries[e].plan
+      ends_are_real(whole, sealed, e, link.a)
+      ends_are_real(whole, sealed, e, link.b)
+      (a, b) = (promises.place(e, plan, link.a), promises.place(e, plan, link.b))
+      ends_lead_alike(sealed, scope, a, b, seen)
+    }
   }
 
   prove not promises.is_crossed(whole, [], 0, scope, redrawn)
 }
 
-spec fn is_in_redrawn(sealed: Unsealed, scope: Scope, place: Place, inside: [Place]) -> Bool {
-  if place is :junction(e, _) and e < sealed.entries.size {
-    leads_inside(sealed, scope, place, inside)
-  } else {
-    inside.has(place)
-  }
-}
-
-// Whether sealed links join the place to a site that's inside the border.
+// Whether sealed links join the place to one that's inside the border, and may be a site.
 spec fn leads_inside(sealed: Unsealed, scope: Scope, place: Place, inside: [Place]) -> Bool {
-  any name: Text {
-    inside.has(:site(name)) and promises.has_path(sealed, scope, place, :site(name))
+  any site in inside {
+    promises.may_be_site(sealed, site) and promises.has_path(sealed, scope, place, site)
   }
 }
 

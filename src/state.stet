@@ -84,6 +84,12 @@ pub fn State.expect_decided(self, id: WeekId) {
 // The step that closes a week may run late, so this leaves out the sites that have been listed
 // since the deadline. One whose time is still to come was listed before the clock was set back.
 pub fn State.sites_listed_by(self, deadline: Moment, now: Moment) -> List<Name> {
+  claim every name: Name {
+    result.has(name)
+      == (@sites.row(name) is some(site)
+        and (site.listed_at is not some(listed_at) or listed_at <= deadline or now < listed_at))
+  }
+
   @sites.all().keys().filter(name => {
     not (@sites.get(name)?.listed_at is some(listed_at) and deadline < listed_at <= now)
   })
@@ -273,17 +279,26 @@ pub State is saved_state.Stored {
       if was?.stage != :open or now?.stage != :checking { return true }
       closing = closings.get(id) else return false
       closing.pairs == pairs.all().values()
-        and closing.sites == before.sites_listed_by(now?.closes_at else return false, tx.now)
         and closing.turns.all(carrier => plans.has((id, carrier)))
         and plans.all().under(id).keys().all(((_, carrier)) => closing.turns.has(carrier))
         and Set.of(closing.turns).size == closing.turns.size
     })
 
     kept_closing_is_whole = tx.keeps_rule(
-      "closing takes in every listed site and pair, and each sealed plan once",
+      "closing takes in every listed pair, and each sealed plan once",
       closing_is_whole,
     )
     proved require kept_closing_is_whole
+
+    sites_taken_in = closings.all_changes(before.closings, (id, _, now) => {
+      closing = now else return true
+      week = before.weeks.get(id) else return false
+      closing.sites == before.sites_listed_by(week.closes_at, tx.now)
+    })
+
+    kept_sites_taken_in =
+      tx.keeps_rule("closing takes in the sites that were listed by the deadline", sites_taken_in)
+    proved require kept_sites_taken_in
 
     closing_is_final = closings.all_changes(before.closings, (id, was, _) => {
       was is none and before.weeks.get(id)?.stage == :open and weeks.get(id)?.stage == :checking

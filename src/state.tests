@@ -230,7 +230,7 @@ fn may_close(closing: Closing?, now: Moment = open.closes_at) -> Bool {
   })
 }
 
-test "closing takes in every listed site and pair, and each sealed plan once" {
+test "closing takes in every listed pair and site, and each sealed plan once" {
   whole = Closing { turns: ["bo", "ann"], pairs: [bank, shop], sites: ["york"] }
   expect may_close(whole) and not may_close(whole, open.closes_at - 1ms)
   expect not may_close(none)
