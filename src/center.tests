@@ -62,6 +62,19 @@ test "a new center has the old one's data, and only a center's name replaces it"
   })
 }
 
+test "the server keeps starting after the center takes an address as its name" {
+  name = each("ops@example.com", "ops@noc")
+  with_server(() => {
+    old_center = set_up_center()
+    for _ in 0..3 {
+      start(["CENTER_NAME={name}", "CENTER_PASSWORD=a new password"])
+      expect anonymous().with_login(try_login(name, "a new password")).get("/pairs").status() == 200
+      expect try_login("center", "center password").status() == 401
+      expect old_center.get("/pairs").status() == 401
+    }
+  })
+}
+
 test "whatever fails as the center is replaced, the old account is never served" {
   name = each("center3", "center")  // a new name, and one that has been ended
   with_server(() => {
