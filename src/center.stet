@@ -16,7 +16,9 @@ pub fn set_up_account() {
   }
 
   name = settings.text("CENTER_NAME") else return
-  named = database.members().by_name(name) else return replace_center(name)
+
+  // A name that has an @ is never confirmed as an address, and only a start can give one out.
+  named = database.members().any_by_name(name) else return replace_center(name)
   if named.role < center_role { return warn("CENTER_NAME is a carrier's name") }
   if other_centers(database.members(), named.id).is_empty() { return }
   database.change(rules.no_caller(), (_, tx) => end_other_centers(edit tx, named.id))

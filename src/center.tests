@@ -63,11 +63,11 @@ test "a new center has the old one's data, and only a center's name replaces it"
 }
 
 test "the server keeps starting after the center takes an address as its name" {
-  name = each("ops@example.com", "ops@noc")
+  name: Text = each("ops@example.com", "ops@noc")
   with_server(() => {
     old_center = set_up_center()
-    for _ in 0..3 {
-      start(["CENTER_NAME={name}", "CENTER_PASSWORD=a new password"])
+    for spelling in [name, name, name, name.upper_ascii()] {
+      start(["CENTER_NAME={spelling}", "CENTER_PASSWORD=a new password"])
       expect anonymous().with_login(try_login(name, "a new password")).get("/pairs").status() == 200
       expect try_login("center", "center password").status() == 401
       expect old_center.get("/pairs").status() == 401
@@ -119,7 +119,7 @@ test "after any series of starts, only the last center that was named has access
     var rng = random.new(seed)
     for i in 0..8 {
       // Each start has a password of its own, which may be too short for a new account.
-      name = ["", "north", "center", "center2", "center3"][rng.below(5)]
+      name = ["", "north", "center", "center2", "center3", "center@example.com"][rng.below(6)]
       password = if rng.below(4) == 0 { "short" } else { "the password of start {i}" }
       start(["CENTER_NAME={name}", "CENTER_PASSWORD={password}"])
       if name != "" { logins.push(Login { name, password }) }
