@@ -169,6 +169,46 @@ test "a late carrier's plan counts once the closing time has been put off" {
   })
 }
 
+test "a week that closed with no plans can be canceled, and opened afresh" {
+  with_server(() => {
+    center = log_in("center")
+    _ = center.post("/sites", `{"sites":["leeds","york"]}`)
+    _ = scenes.protect_fixed(center, "bank")
+    north = new_carrier(center, "north")
+    _ = open_week(center, "2027-03-09T00:00:00Z", "{now() + 1s}")
+    expect stage_at(now() + 2s, center) == "decided"
+    expect north.delete(week_path).status() == 403
+    expect center.delete(week_path).status() == 204
+    expect center.get(week_path).status() == 404
+
+    closes_at = now() + 20s
+    expect open_week(center, "2027-03-09T00:00:00Z", "{closes_at}").status() == 201
+    expect north.put("{week_path}/plan", bank_line([job("splice", "09T01:00")])).status() == 204
+    kill()
+    start([])
+    expect_closes_at(closes_at, north)
+    expect north.get("{week_path}/decisions").text_at("decisions.0.reason") == "only_path"
+    refusal = center.delete(week_path)
+    expect refusal.status() == 409 and refusal.text_at("error") == "closed"
+  })
+}
+
+test "a decided week whose one plan is empty can't be canceled, even once its carrier has gone" {
+  with_server(() => {
+    (center, north, opened_at) = set_up_north(10s)
+    expect north.put("{week_path}/plan", `{"links":[],"jobs":[]}`).status() == 204
+    expect center.delete(week_path).text_at("error") == "has_plans"
+    expect stage_at(opened_at + 11s, center) == "decided"
+    if each(false, true) {
+      expect center.delete("/carriers/{center.get("/carriers").text_at("carriers.0.id")}").status()
+        == 204
+    }
+
+    refusal = center.delete(week_path)
+    expect refusal.status() == 409 and refusal.text_at("error") == "closed"
+  })
+}
+
 test "a week closes early if its closing time is brought forward" {
   with_server(() => {
     (center, north, opened_at) = set_up_north(day)
