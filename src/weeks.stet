@@ -127,12 +127,33 @@ fn set_closing_time(edit state: State, now: Moment, id: WeekId, closes_at: Momen
 // This is for a week that was opened by mistake.
 fn cancel(center: Staff<Text>, request: Request, week: WeekId) -> Response {
   database.write(request, center, (state, tx) => {
-    _ = state.open_week(week, tx.now)
-    if state.plans.count_under(week) > 0 {
-      fail error.conflict("plans have been sealed for it", code: "has_plans")
-    }
-
-    state.weeks.remove(week)
+    remove_week(edit state, tx.now, week)
     http.empty(204)
   })
+}
+
+fn remove_week(edit state: State, now: Moment, id: WeekId) {
+  // Nothing but a plan can keep the center from having those days back.
+  claim succeeds
+    == (old state.weeks.row(id) is not none
+      and every carrier: Text { state.plans.row((id, carrier)) is none })
+
+  // Nothing is left that a week which is opened in its place would take for its own.
+  claim if succeeds {
+    state.weeks.row(id) is none and state.closings.row(id) is none
+  } else {
+    identical(state, old state)
+  }
+
+  // Nobody loses a plan or a decision, and no other week is touched.
+  claim identical(state, State { ..old state, weeks: state.weeks, closings: state.closings })
+  claim state.weeks.differs_only_at(old state.weeks, id)
+  claim state.closings.differs_only_at(old state.closings, id)
+
+  _ = state.open_week(id, now)
+  if state.plans.count_under(id) > 0 {
+    fail error.conflict("plans have been sealed for it", code: "has_plans")
+  }
+
+  state.weeks.remove(id)
 }
