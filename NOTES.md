@@ -23,6 +23,7 @@ None.
    restart.
 10. Approved work never cuts off a protected pair because a site was listed after a plan had used
     its name for a junction.
+11. Canceling a week never loses a sealed plan or a decision.
 
 ## Other rules
 - The center names the sites and the protected pairs. Carriers see the sites' names, which their
@@ -45,7 +46,8 @@ None.
   since nobody can change a plan after closing. A bad time gets 400 before any 409.
 - If the clock is set back while an overdue week has a removed carrier's plan, moving that week's
   closing time later gets 409 `closing`. The plan could neither count nor be dropped.
-- Closed weeks are kept for good.
+- A closed week that has any plan, even an empty one or a removed carrier's, is kept for good.
+  Canceling it gets 409 `closed`, and canceling an open one that has a plan gets 409 `has_plans`.
 - A job starts on a whole minute, and at each time that it offers, it and its overrun have to end
   within the week. Another job may start in the minute that the overrun ends.
 - Each week's plan stands alone, so a carrier with no work still seals its links. Otherwise they

@@ -73,7 +73,7 @@ send $center PUT /weeks/$week/closing '{"closes_at":"'$later'"}'  # the week, wi
 The new time may be later or earlier, but has to be in the future and no later than the week's
 start. It can be moved again, as to close once the late plan is in. Sealed plans stay as they are.
 Carriers see the new time wherever the week is shown, but not who was late. Once the closing time
-has come, a move gets 409 `closed`.
+has come, a move gets 409 `closed`. If nobody had sealed by then, cancel the week and open it afresh.
 
 ### If the center's password is stolen or lost
 1. Restart with a `CENTER_NAME` that isn't the stolen account's or a carrier's, and a new
@@ -100,7 +100,7 @@ A week's id is the UTC date on which it starts. A list that has a `next` goes on
 | The center | `POST`, `GET /carriers`, `DELETE /carriers/:id` | Invite, list and remove carriers |
 | | `POST /sites` | Add sites |
 | | `POST`, `GET /pairs`, `DELETE /pairs/:id` | The protected pairs |
-| | `POST /weeks`, `DELETE /weeks/:week` | Open a week, or cancel an open one that has no plans |
+| | `POST /weeks`, `DELETE /weeks/:week` | Open a week, or cancel one that has no plans, at any stage |
 | | `PUT /weeks/:week/closing` | Move an open week's `closes_at` |
 | | `GET /weeks/:week/receipts` | Who has sealed a plan, and which of today's carriers haven't |
 | | `GET /weeks/:week/clashes` | Each stretch in which the requested times would cut a pair off |
@@ -205,6 +205,10 @@ Likewise, the code for moving a closing time accepts any such time for a week th
 plans, unless it would put off a week that has a removed carrier's plan (see NOTES.md). It stores
 that time, and changes no plan, no other week and nothing else. Reading the request, and which
 refusal it gets, are only tested.
+
+The code for canceling accepts a week exactly when it has no plans, and changes no plan, no decision
+and no other week. Which refusal it gets is only tested, and so is that a canceled week's check
+doesn't disturb one that's opened in its place.
 
 **Checked on every change, and not proved:** that only the center changes the sites, carriers and
 pairs, that no site is removed, and the limits on how many there are of each.

@@ -69,15 +69,23 @@ type Verdict { sealed: Unsealed, decisions: List<List<Decision>> }
   claim @decisions.size == @sealed.entries.size
   claim if promises.plans_fit(@sealed) { promises.are_kept(@sealed, @decisions) }
 
-fn check(job: jobs.Job<Text>) -> Verdict {
-  sealed = access.unseal(database.state(), week_id(job.value))
+// A check outlives a week that's canceled, and then returns none. If the week is opened again, its
+// next closing adds another check, and whichever of them runs first decides it.
+fn check(job: jobs.Job<Text>) -> Verdict? {
+  (state, id) = (database.state(), week_id(job.value))
+  if state.weeks.get(id)?.stage != :checking { return none }
+  sealed = access.unseal(state, id)
   decisions = cores.compute(() => sealed.decide()) else fail error.stopped("the check was stopped")
   Verdict { sealed, decisions }
 }
 
-fn publish(edit state: State, edit _tx: Tx, value: Text, verdict: Verdict) {
+fn publish(edit state: State, edit _tx: Tx, value: Text, found: Verdict?) {
   id = week_id(value)
-  var week = state.weeks.get(id) else panic("a closed week stays")
+  verdict = found else return
+
+  // The week may have been canceled during the check, and even opened again.
+  var week = state.weeks.get(id) else return
+  if week != verdict.sealed.week { return }
   if week.stage is not :checking { panic("a week is checked once") }
 
   // The check ran outside this change, so this is what ties its verdict to the stored plans.

@@ -259,6 +259,61 @@ test "a last-moment change is decided if it's accepted, and leaves no trace if i
   })
 }
 
+test "an overdue week can be canceled unless it has a plan" {
+  has_plan = each(false, true)
+  with_server(() => {
+    center = set_up_center()
+    if has_plan {
+      _ = new_carrier(center, "ann").put(plan_path, line_plan("ann", []))
+    }
+
+    delay_closing(center)
+    reply = center.delete("/weeks/2027-03-08")
+    if has_plan { expect reply.text_at("error") == "closed" } else { expect reply.status() == 204 }
+  })
+}
+
+test "a week that's canceled as it closes leaves nothing that upsets the one opened in its place" {
+  lag = each(0ms, 2ms, 5ms, 10ms)
+  with_server(() => {
+    center = set_up_center()
+    ann = new_carrier(center, "ann")
+    move_clock(time_to_closing() - 2s)
+    wait(time_to_closing() + lag)
+    since = scenarios.checkpoint()
+    simulate(only: [], () => {
+      expect center.delete("/weeks/2027-03-08").status() == 204
+      expect scenes.open_week(center, "2027-03-08T12:00:00Z", "{now() + 5s}").status() == 201
+    })
+
+    expect ann.put(plan_path, line_plan("ann", [job("splice", "09T01:00")])).status() == 204
+    wait(3s)
+    expect center.get("/weeks/2027-03-08").text_at("stage") == "open"
+    wait(3s)
+    expect ann.get(decisions_path).text_at("decisions.0.reason") == "only_path"
+    expect not since.was_logged("checks")
+  })
+}
+
+test "a plan that races the canceling of its week is refused or kept" {
+  with_server(() => {
+    center = set_up_center()
+    ann = new_carrier(center, "ann")
+    statuses = simulate(only: [], () => tasks.map_index(2, i => {
+      reply = if i == 0 {
+        ann.put(plan_path, line_plan("ann", []))
+      } else {
+        center.delete("/weeks/2027-03-08")
+      }
+
+      reply.status()
+    }))
+
+    expect (statuses[0], statuses[1], ann.get(plan_path).status()) is (204, 409, 200)
+      | (404, 204, 404)
+  })
+}
+
 fn time_to_closing() -> Duration { in_march("02T08:00") - now() }
 
 test "whatever fails at closing, exactly one of two clashing jobs is approved, for good" {
@@ -323,4 +378,16 @@ test "a verdict is only taken for the plans, pairs and sites that were fixed at 
   var with_backup = copy sealed
   with_backup.entries[0].plan.links = [Link { id: "line", a: "leeds", b: "york" }]
   expect not is_stored(state, id, with_backup)
+}
+
+test "a verdict on a week that has since been canceled changes nothing" {
+  id = WeekId { year: 1970, month: 1, day: 1 }
+  week = Week { starts_at: Moment.epoch() + 1h, closes_at: Moment.epoch(), stage: :checking }
+  verdict = Verdict { sealed: Unsealed { week, pairs: [], sites: [], entries: [] }, decisions: [] }
+  var state = State {}, tx = saved_state.fake_tx("", Moment.epoch(), 0)
+  reopened: Week? =
+    each(none, Week { ..week, stage: :open }, Week { ..week, closes_at: week.starts_at })
+  if reopened is some(row) { state.weeks.put(id, row) }
+  publish(edit state, edit tx, "{id}", verdict)
+  expect state.weeks.get(id) == reopened
 }

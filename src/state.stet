@@ -167,7 +167,8 @@ pub State is saved_state.Stored {
     proved require kept_pairs_wait
 
     weeks_move_on = weeks.all_changes(before.weeks, (_, was, now) => match (was, now) {
-      (none, some(week)) | (some(week), none) => is_center and week.is_open(tx.now)
+      (none, some(week)) => is_center and week.is_open(tx.now)
+      (some(_), none) => is_center
       (some(earlier), some(later)) => later.starts_at == earlier.starts_at
         and match (earlier.stage, later.stage) {
           (:open, :open) => is_center
@@ -300,11 +301,13 @@ pub State is saved_state.Stored {
       tx.keeps_rule("closing takes in the sites that were listed by the deadline", sites_taken_in)
     proved require kept_sites_taken_in
 
-    closing_is_final = closings.all_changes(before.closings, (id, was, _) => {
+    closing_is_final = closings.all_changes(before.closings, (id, was, now) => {
+      if now is none { return not weeks.has(id) }
       was is none and before.weeks.get(id)?.stage == :open and weeks.get(id)?.stage == :checking
     })
 
-    kept_closing_is_final = tx.keeps_rule("what's fixed at closing stays fixed", closing_is_final)
+    kept_closing_is_final =
+      tx.keeps_rule("what's fixed at closing stays fixed while its week stays", closing_is_final)
     proved require kept_closing_is_final
 
     decisions_are_final = decisions.all_changes(before.decisions, ((id, carrier), was, now) => {

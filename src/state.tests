@@ -115,6 +115,26 @@ test "a new week overlaps no other" {
 
 test "a week that has plans stays" {
   expect not is_allowed("center", state => state.weeks.remove(busy_id))
+  expect not is_allowed("center", state => {
+    state.weeks.remove(decided_id)
+    state.closings.remove(decided_id)
+    state.carriers.remove("ann")
+    for id in [decided_id, busy_id] { state.plans.remove((id, "ann")) }
+    state.decisions.remove((decided_id, "ann"))
+  })
+}
+
+test "only the center cancels a closed week that has no plans" {
+  var before = sample_state()
+  before.weeks.put(open_id, Week { ..open, stage: each(:checking, :decided) })
+  before.closings.put(open_id, Closing { turns: [], pairs: [] })
+  user_id = each("center", "ann", "")
+  may_cancel = is_allowed_from(before, open.closes_at, user_id, state => {
+    state.weeks.remove(open_id)
+    state.closings.remove(open_id)
+  })
+
+  expect may_cancel == (user_id == "center")
 }
 
 test "a plan is changed only by its carrier, or removed with it" {
@@ -256,6 +276,7 @@ test "what's fixed at closing stays fixed" {
   closing = Closing { turns: [], pairs: [] }
   expect not is_allowed("", state => state.closings.put(decided_id, closing))
   expect not is_allowed("", state => state.closings.put(open_id, closing))
+  expect not is_allowed("center", state => state.closings.remove(decided_id))
 }
 
 test "decisions are saved as their week is decided, and never change" {

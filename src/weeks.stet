@@ -124,7 +124,7 @@ fn set_closing_time(edit state: State, now: Moment, id: WeekId, closes_at: Momen
   state.weeks.put(id, Week { ..week, closes_at })
 }
 
-// This is for a week that was opened by mistake.
+// This is for a week that was opened by mistake, or that closed before anyone had sealed.
 fn cancel(center: Staff<Text>, request: Request, week: WeekId) -> Response {
   database.write(request, center, (state, tx) => {
     remove_week(edit state, tx.now, week)
@@ -150,10 +150,12 @@ fn remove_week(edit state: State, now: Moment, id: WeekId) {
   claim state.weeks.differs_only_at(old state.weeks, id)
   claim state.closings.differs_only_at(old state.closings, id)
 
-  _ = state.open_week(id, now)
+  if not state.weeks.has(id) { fail error.not_found() }
   if state.plans.count_under(id) > 0 {
+    _ = state.open_week(id, now)
     fail error.conflict("plans have been sealed for it", code: "has_plans")
   }
 
   state.weeks.remove(id)
+  state.closings.remove(id)
 }

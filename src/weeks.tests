@@ -41,14 +41,15 @@ test "a week's times have to make sense" {
   })
 }
 
-test "a week can be canceled until it closes" {
+test "a week with no plans can be canceled before it closes, and after" {
   with_server(() => {
     center = log_in("center")
     _ = open_week(center, "2027-03-08T12:00:00Z", "2027-03-02T08:00:00Z")
     expect center.delete("/weeks/2027-03-08").status() == 204
     expect open_week(center, "2027-03-08T18:00:00Z", "2027-03-02T08:00:00Z").status() == 201
     wait(day)
-    expect center.delete("/weeks/2027-03-08").status() == 409
+    expect center.delete("/weeks/2027-03-08").status() == 204
+    expect center.delete("/weeks/2027-03-08").status() == 404
   })
 }
 
