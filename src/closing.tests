@@ -103,6 +103,69 @@ test "a week closes even if the server was down at the time, and stays closed" {
   })
 }
 
+// The week of March 8 starts and closes at this time.
+fn noon() -> Moment { in_march("08T12:00") }
+
+fn half_hour(id: Str, starts_at: Moment, take alternatives: List<Moment> = []) -> Job {
+  Job { id, links: ["line"], starts_at, minutes: 30, overrun_minutes: 0, alternatives }
+}
+
+// North and South each have one of the bank's lines. Returns the center, North and South.
+fn close_at_noon(norths: List<Job>, souths: List<Job>) -> (TestClient, TestClient, TestClient) {
+  center = scenes.set_up_fixed_bank()
+  expect move_closing(center, noon()).status() == 200
+  move_clock(noon() - now() - 1m)
+  (north, south) = (new_carrier(center, "north"), new_carrier(center, "south"))
+  expect north.put(plan_path, link_plan("leeds", "york", norths, ["bank"])).status() == 204
+  expect south.put(plan_path, link_plan("leeds", "york", souths, ["bank"])).status() == 204
+  (center, north, south)
+}
+
+fn stay_down_until(moment: Moment) {
+  kill()
+  wait(moment - now())
+  start([])
+}
+
+test "a job isn't given a time that passed while the server was down" {
+  with_server(() => {
+    (center, north, south) = close_at_noon(
+      [half_hour("a", noon(), [noon() + day]), half_hour("b", noon())],
+      [half_hour("c", noon() + 10m)],
+    )
+
+    stay_down_until(noon() + 65s)
+    until_decided(center)
+    for _ in 0..2 {
+      norths = north.get(decisions_path)
+      expect norths.json_at("decisions.0")
+        == `{"job":"a","status":"moved","starts_at":"2027-03-09T12:00:00.000Z"}`
+      expect norths.text_at("decisions.1.status") == "held"
+      expect norths.text_at("decisions.1.reason") == "too_late"
+      expect south.get(decisions_path).json_at("decisions")
+        == `[{"job":"c","status":"approved","starts_at":"2027-03-08T12:10:00.000Z"}]`
+
+      // The clashes go by the requested times.
+      listed = center.get("/weeks/2027-03-08/clashes")
+      expect listed.int_at("clashes.size") == 1 and listed.int_at("clashes.0.jobs.size") == 3
+      expect listed.text_at("clashes.0.from") == "2027-03-08T12:10:00.000Z"
+      stay_down_until(now() + 1h)
+    }
+  })
+}
+
+test "a week that closes on time at its start can have work in its first minute" {
+  with_server(() => {
+    (center, north, _) =
+      close_at_noon([half_hour("a", noon(), [noon() + day]), half_hour("b", noon())], [])
+    until_decided(center)
+    for i, id in ["a", "b"] {
+      expect north.get(decisions_path).json_at("decisions.{i}")
+        == `{"job":"` + id + `","status":"approved","starts_at":"2027-03-08T12:00:00.000Z"}`
+    }
+  })
+}
+
 // Passes the deadline with a full disk, so that the step that closes the week waits to try again.
 fn delay_closing(center: TestClient) {
   set_disk_fault(:full)
