@@ -1,6 +1,7 @@
 import json
+import random
 import time
-import server/scenarios { TestClient, day, kill, move_clock, set_disk_fault, start, wait }
+import server/scenarios { Reply, TestClient, day, kill, move_clock, set_disk_fault, start, wait }
 import ./plan { Job, Link, Plan }
 import ./state { Pair }
 import ./week { Week }
@@ -162,6 +163,51 @@ test "a week that closes on time at its start can have work in its first minute"
     for i, id in ["a", "b"] {
       expect north.get(decisions_path).json_at("decisions.{i}")
         == `{"job":"` + id + `","status":"approved","starts_at":"2027-03-08T12:00:00.000Z"}`
+    }
+  })
+}
+
+// Up to three jobs of a minute, which each offer some of the week's first six minutes.
+fn random_jobs(edit rng: random.Rng) -> List<Job> {
+  var times = List.filled_by(6, minute => noon() + 1m * minute)
+  List.filled_by(rng.between(1, 3), i => {
+    rng.shuffle(edit times)
+    Job { ..half_hour("job-{i}", times[0], times[1..rng.between(1, 3)]), minutes: 1 }
+  })
+}
+
+// The start that each of a carrier's jobs was given.
+fn starts_in(decisions: Reply) -> List<Moment?> {
+  List.filled_by(decisions.int_at("decisions.size"), i => {
+    if decisions.text_at("decisions.{i}.status") == "held" { return none }
+    time.parse(decisions.text_at("decisions.{i}.starts_at"))
+  })
+}
+
+test "however late the check, each job gets its best time that's safe and isn't over" (seed: Int) {
+  with_server(() => {
+    var rng = random.new(seed)
+    plans = [random_jobs(edit rng), random_jobs(edit rng)]
+    (center, north, south) = close_at_noon(plans[0], plans[1])
+    this_minute = noon() + 1m * rng.below(7)
+    stay_down_until(this_minute + 1s * rng.below(55))
+    until_decided(center)
+
+    replies = [north.get(decisions_path), south.get(decisions_path)]
+    for own, jobs in plans {
+      (reply, rivals) = (replies[own], starts_in(replies[1 - own]))
+      for i, work in jobs {
+        left = work.offered_times().filter(offered => offered >= this_minute)
+        best = left.filter(offered => not rivals.has(offered)).first()
+        expect starts_in(reply)[i] == best
+        if best is none {
+          expect reply.text_at("decisions.{i}.reason")
+            == if left.is_empty() { "too_late" } else { "clash" }
+        } else {
+          expect reply.text_at("decisions.{i}.status")
+            == if best == work.starts_at { "approved" } else { "moved" }
+        }
+      }
     }
   })
 }
