@@ -12,8 +12,8 @@ None.
    own decisions, nothing tells it whether a name is protected or whom a rival carries. No decision
    names a customer, a site, another carrier or its work.
 3. My job is only ever approved for a time that I offered.
-4. My job is moved or held only if the times that I preferred aren't safe, and a held job has a
-   reason.
+4. My job is never given a time that had passed, and is moved or held only if each time that I
+   preferred had passed or wasn't safe. A held job has a reason.
 5. Nobody else can write my plan, and nobody can change it after closing.
 6. Once I've been given a decision, it never changes.
 7. Once the center has been replaced, the old account can read and change nothing.
@@ -40,8 +40,7 @@ None.
   at that time, and `route_unknown` that some pair had no sealed path. With made-up jobs and links
   it can learn roughly when a rival works, and where its links run. That's for the contract too.
 - A week is 168 hours from a whole minute that the center chooses, and weeks don't overlap. Its
-  closing time is no later than its start. The center chooses how early to close, and a slow or late
-  closing can approve a time that has passed.
+  closing time is no later than its start. The center chooses how early to close.
 - A closing time can be moved only until it comes, even if the step that closes the week is late,
   since nobody can change a plan after closing. A bad time gets 400 before any 409.
 - If the clock is set back while an overdue week has a removed carrier's plan, moving that week's
@@ -60,7 +59,8 @@ None.
   the reason doesn't say whose work it was.
 - Jobs first get their requested times, in order of priority. Each of the rest then takes its best
   safe alternative, or failing that, as few others as possible are moved to times that they offered.
-  No job is dropped to make room for another.
+  No job is dropped to make room for another. A job whose requested time has passed is one of the
+  rest, so its alternative doesn't come before another job's requested time.
 - The search for such moves has limits. Where it takes many, more may be moved than were needed. In
   a very large week, or where many of the jobs in the way need room made in turn, a job may be held
   though some rearrangement had room for it. Giving each job its best time (rule 4) has no limit, so

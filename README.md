@@ -19,8 +19,8 @@ so whoever runs the machine can read every plan. It speaks plain HTTP, so put it
 Every week's plans stay in memory, which takes about 35 MB for a week of the largest size, or 80 MB
 if its links name as many customers as they may. Deciding or reporting on such a week can take
 400 MB more. Once three quarters of the memory limit (`STET_MEMORY`) is used, a week can't be
-decided until the server is restarted with more. Once the data has a job that was held with
-`route_unknown`, a link's `customers` or a pair's `route`, a release from before that can't open it.
+decided until the server is restarted with more. Once this release has saved a site or a week, an
+earlier one can't open the data.
 
 This walks through a week, with curl, jq and GNU date. North and South each have one of a bank's two
 lines, and want to work on them on the same night. The lines are leased, so the bank's pair is fixed.
@@ -130,9 +130,15 @@ cautious rule counts it as one more listed site. The carrier can seal again, wit
 A route can still be hidden where it leaves a plan at any other junction, as when a link that
 wasn't sealed, or another carrier's, ends there.
 
+**Times that have passed.** An offered time has passed if its minute is over when the check that
+decides the week begins, as after the server was down over the deadline. No job is given such a
+time. A job is decided over the times that it has left, and is `moved` if it gets an alternative.
+The list of clashes still goes by the requested times. A time can still pass during a slow check.
+
 A held job's `reason` is the first of these that's true:
+- `too_late`: each time that it offered has passed.
 - `only_path`: by itself it would cut off a protected pair that has a sealed path.
-- `clash`: at each time that it offered, it would cut off such a pair along with the approved work.
+- `clash`: at each time that it has left, it would cut off such a pair along with the approved work.
 - `route_unknown`: it's held by the cautious rule.
 
 There may be 50 carriers, 10,000 sites and 2,000 pairs. A plan may have 2,000 links, 2,000

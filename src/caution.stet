@@ -156,7 +156,10 @@ spec fn are_site_pairs(pairs: [Ends], workload: Workload, sites: [Site]) -> Bool
 }
 
 pub spec fn is_true(reason: Reason, workload: Workload, timetable: [Minutes?], j: Size) -> Bool {
+  job = workload.jobs.get(j) else return false
+  if job.starts.is_empty() { return reason is :too_late }
   match reason {
+    :too_late => false
     :only_path => safety.is_hopeless(workload, j)
     :clash => safety.has_best_time(workload, timetable, j)
     :route_unknown => has_unknown_route(workload)
@@ -166,7 +169,6 @@ pub spec fn is_true(reason: Reason, workload: Workload, timetable: [Minutes?], j
 // Why a job was held. The finder knows only of the protected pairs, and the schedule is for the
 // workload that `to_plan` made from it.
 pub fn reason_for(finder: Finder, schedule: Schedule, job: Size) -> Reason {
-  proved require finder.workload.takes_time(job)
   proved require if not has_unknown_route(finder.workload) {
     safety.has_best_time(finder.workload, schedule.timetable, job)
       and if schedule.cuts_alone.get(job) == true { safety.is_hopeless(finder.workload, job) }
@@ -174,14 +176,14 @@ pub fn reason_for(finder: Finder, schedule: Schedule, job: Size) -> Reason {
 
   claim is_true(result, finder.workload, schedule.timetable, job)
 
+  starts = finder.workload.jobs[job].starts
+  if starts.is_empty() { return :too_late }
   if finder.unprotected.is_empty() {
     return if schedule.cuts_alone[job] { :only_path } else { :clash }
   }
 
   if schedule.cuts_alone[job] and finder.cuts_alone(job) { return :only_path }
-  is_clash = finder.workload.jobs[job].starts.all(
-    start => clashes_at(finder, schedule.timetable, job, start)
-  )
+  is_clash = starts.all(start => clashes_at(finder, schedule.timetable, job, start))
   if is_clash { :clash } else { :route_unknown }
 }
 

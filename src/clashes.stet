@@ -107,7 +107,7 @@ pub fn Finder.find(self, timetable: [Minutes?], search: Search) -> Found {
 
 // Whether the job cuts a pair off by itself, in which case no time is safe for it.
 pub fn Finder.cuts_alone(self, job: Size) -> Bool {
-  claim if result and @workload.takes_time(job) { safety.is_hopeless(@workload, job) }
+  claim if result { safety.is_hopeless(@workload, job) }
 
   left = @graph.merged(@are_down(@graph.link_ids, other => other == job))
   if left.pairs.is_empty() { return false }

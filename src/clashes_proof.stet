@@ -98,9 +98,8 @@ proof fn alone_is_hopeless(graph: Graph, workload: Workload, j: Size) {
       and job.links.has(original)
   }
 
-  claim if workload.takes_time(j) { safety.is_hopeless(workload, j) }
+  claim safety.is_hopeless(workload, j)
 
-  if not workload.takes_time(j) { return }
   prove every timetable: List<Minutes?> {
     if timetable.get(j) is some(some(start)) { not safety.is_safe_at(workload, timetable, start) }
   } by {

@@ -13,7 +13,7 @@ import ./decision { Decision }
 import ./pool { Entry, Unsealed }
 import ./promises
 import ./state { Closing, database, Decisions, Sealed, State }
-import ./week { WeekId }
+import ./week { Week, WeekId }
 
 data Checks {}  // A job's value is the week's id.
 Checks is jobs.Queue { name = "checks" }
@@ -66,7 +66,7 @@ fn draw_turns(state: State, id: WeekId, seed: Int) -> List<Text> {
 
 // A week's decisions, and what they were made from.
 type Verdict { sealed: Unsealed, decisions: List<List<Decision>> }
-  claim @decisions.size == @sealed.entries.size
+  claim @decisions.size == @sealed.entries.size and @sealed.week.checked_at is not none
   claim if promises.plans_fit(@sealed) { promises.are_kept(@sealed, @decisions) }
 
 // A check outlives a week that's canceled, and then returns none. If the week is opened again, its
@@ -74,7 +74,9 @@ type Verdict { sealed: Unsealed, decisions: List<List<Decision>> }
 fn check(job: jobs.Job<Text>) -> Verdict? {
   (state, id) = (database.state(), week_id(job.value))
   if state.weeks.get(id)?.stage != :checking { return none }
-  sealed = access.unseal(state, id)
+  began = Clock.now()
+  var sealed = access.unseal(state, id)
+  sealed.week.checked_at = began
   decisions = cores.compute(() => sealed.decide()) else fail error.stopped("the check was stopped")
   Verdict { sealed, decisions }
 }
@@ -84,15 +86,13 @@ fn publish(edit state: State, edit _tx: Tx, value: Text, found: Verdict?) {
   verdict = found else return
 
   // The week may have been canceled during the check, and even opened again.
-  var week = state.weeks.get(id) else return
-  if week != verdict.sealed.week { return }
+  week = verdict.sealed.week
+  if state.weeks.get(id) != Week { ..week, checked_at: none } { return }
   if week.stage is not :checking { panic("a week is checked once") }
+  state.weeks.put(id, Week { ..week, stage: :decided })
 
   // The check ran outside this change, so this is what ties its verdict to the stored plans.
   if not is_stored(state, id, verdict.sealed) { panic("a verdict is about its week as it closed") }
-
-  week.stage = :decided
-  state.weeks.put(id, week)
   save_decisions(edit state, id, verdict)
 }
 
@@ -100,7 +100,7 @@ fn is_stored(state: State, id: WeekId, sealed: Unsealed) -> Bool {
   claim if result { state.holds_plans(id, sealed) }
 
   closing = state.closings.get(id) else return false
-  state.weeks.get(id) == sealed.week
+  state.weeks.get(id) == Week { ..sealed.week, stage: :decided }
     and closing.turns == sealed.entries.map(entry => entry.carrier_id)
     and closing.pairs == sealed.pairs
     and state.sites_for(closing) == sealed.sites

@@ -4,7 +4,6 @@ import time
 import server/scenarios { Reply, TestClient, day, kill, move_clock, set_disk_fault, start, wait }
 import ./plan { Job, Link, Plan }
 import ./state { Pair }
-import ./week { Week }
 import ./scenes {
   decisions_path, in_march, job, line_plan, link_plan, move_closing, new_carrier, now, plan_path,
   set_up_center, until_decided, with_server,
@@ -470,7 +469,7 @@ test "the lot doesn't always favor the same carrier" {
 
 test "a verdict is only taken for the plans, pairs and sites that were fixed at closing" {
   id = WeekId { year: 1970, month: 1, day: 1 }
-  week = Week { starts_at: Moment.epoch(), closes_at: Moment.epoch(), stage: :checking }
+  week = Week { starts_at: Moment.epoch(), closes_at: Moment.epoch(), stage: :decided }
   pairs: List<Pair> = [Pair { customer: "bank", a: "leeds", b: "york" }]
   plan = Plan { links: [], jobs: [] }
   var state = State {}
@@ -492,7 +491,12 @@ test "a verdict is only taken for the plans, pairs and sites that were fixed at 
 test "a verdict on a week that has since been canceled changes nothing" {
   id = WeekId { year: 1970, month: 1, day: 1 }
   week = Week { starts_at: Moment.epoch() + 1h, closes_at: Moment.epoch(), stage: :checking }
-  verdict = Verdict { sealed: Unsealed { week, pairs: [], sites: [], entries: [] }, decisions: [] }
+  checked = Week { ..week, checked_at: Moment.epoch() }
+  verdict = Verdict {
+    sealed: Unsealed { week: checked, pairs: [], sites: [], entries: [] },
+    decisions: [],
+  }
+
   var state = State {}, tx = saved_state.fake_tx("", Moment.epoch(), 0)
   reopened: Week? =
     each(none, Week { ..week, stage: :open }, Week { ..week, closes_at: week.starts_at })

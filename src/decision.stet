@@ -2,6 +2,6 @@
 // customer, another job or the hours of a clash.
 import ./names { Name }
 
-pub type Reason = only_path | clash | route_unknown
+pub type Reason = only_path | clash | route_unknown | too_late
 pub type Outcome = approved(Moment) | moved(Moment) | held(Reason)
 pub data Decision { job: Name, outcome: Outcome }

@@ -52,19 +52,18 @@ fn propose(take finder: Finder, edit steps_left: Int) -> Schedule {
 
   job_count = finder.workload.jobs.size
   var draft = Draft { finder, timetable: List<Minutes?>.filled(job_count, none) }
-  var cuts_alone = List.filled(job_count, false)
+  var cuts_alone = List.filled(job_count, false), waiting = List<Size>()
 
   // Requested times go first, so that nobody's alternative takes another's first choice for
   // nothing.
   for job in 0..job_count {
-    if not draft.try_start(job, draft.starts(job)[0]) {
-      cuts_alone[job] = draft.finder.cuts_alone(job)
+    first = draft.starts(job).first() else continue
+    if not draft.finder.workload.jobs[job].has_request_passed and draft.try_start(job, first) {
+      continue
     }
-  }
 
-  var waiting = List<Size>()
-  for job, is_hopeless in cuts_alone {
-    if draft.timetable[job] is none and not is_hopeless { waiting.push(job) }
+    cuts_alone[job] = draft.finder.cuts_alone(job)
+    if not cuts_alone[job] { waiting.push(job) }
   }
 
   // Most jobs need little of their share, so those that needed more go round again with the rest.
@@ -128,7 +127,6 @@ fn Draft.try_start(edit self, job: Size, start: Minutes) -> Bool {
   claim if not result {
     @timetable == old @timetable
       and job < @timetable.size
-      and @finder.workload.takes_time(job)
       and not safety.is_safe(@finder.workload, @timetable.with_item_at(job, some(start)))
   }
 
@@ -243,9 +241,7 @@ fn Draft.step_aside(edit self, jobs: [Size], edit room: Rearranging) -> Bool {
 
 // The first clash while this job is under way.
 fn Draft.first_clash(edit self, job: Size) -> Clash? {
-  claim if result is not none {
-    @finder.workload.takes_time(job) and not safety.is_safe(@finder.workload, @timetable)
-  }
+  claim if result is not none { not safety.is_safe(@finder.workload, @timetable) }
 
   from = try @timetable[job]
   to = @finder.workload.jobs[job].end(from)

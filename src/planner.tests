@@ -16,6 +16,13 @@ test "an alternative doesn't take another job's requested time" {
   expect timetable_for(2, jobs) == [0, 200, 100]
 }
 
+test "an alternative doesn't take another job's requested time, even if its own has passed" {
+  late = Work { ..hour_on(0, [100, 200]), has_request_passed: true }
+  expect timetable_for(2, [late, hour_on(1, [100, 300])]) == [200, 100]
+  expect timetable_for(2, [Work { ..late, starts: [100] }, hour_on(1, [100, 300])]) == [100, 300]
+  expect timetable_for(2, [Work { ..late, starts: [] }, hour_on(1, [100, 300])]) == [none, 100]
+}
+
 test "a job with priority moves to make room for one that can't" {
   expect timetable_for(2, [hour_on(0, [0, 100]), hour_on(1, [0])]) == [100, 0]
 }

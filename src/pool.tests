@@ -213,6 +213,30 @@ test "a junction may be cut off under the cautious rule unless a listed site has
     == :held(:route_unknown)
 }
 
+fn outcomes_when(checked_at: Moment, plans: [Plan]) -> List<Outcome> {
+  week = Unsealed { ..unsealed(plans), week: Week { ..first_week, checked_at }, pairs: [bank] }
+  week.decide().map(decisions => decisions[0].outcome)
+}
+
+test "a time has passed once its minute is over, and that reason comes before any other" {
+  line = line_from_leeds("york")
+  plans: List<Plan> = [line, line]
+  expect outcomes_when(at(61) - 1us, plans) == [:approved(at(60)), :held(:clash)]
+  expect outcomes_when(at(61), plans) == [:held(:too_late), :held(:too_late)]
+  expect outcomes_when(at(61), [line_from_leeds(each("york", "hull"))]) == [:held(:too_late)]
+  expect outcomes_when(at(61), [line_from_leeds("york", [61])]) == [:held(:only_path)]
+}
+
+test "no job is moved to a time that has passed to make room for another" {
+  plans: List<Plan> = [
+    Plan { ..line_from_leeds("york"), jobs: [Job { ..night_on("line", [0]), minutes: 1 }] },
+    line_from_leeds("york"),
+  ]
+
+  expect outcomes_when(at(0), plans) == [:moved(at(0)), :approved(at(60))]
+  expect outcomes_when(at(1), plans) == [:approved(at(60)), :held(:clash)]
+}
+
 // The rest is a model that works on the plans and decisions as people see them, with no numbering.
 // Every job in a random week is over by this minute.
 const last_minute = 15
@@ -253,8 +277,9 @@ fn with_fixed_routes(take week: Unsealed, seed: Int) -> Unsealed {
   week
 }
 
-fn random_week_of_kind(seed: Int, has_fixed_routes: Bool) -> Unsealed {
-  week = Unsealed { ..random_week(seed), sites: sites[..if seed % 2 == 0 { 3 } else { 4 }] }
+fn random_week_of_kind(seed: Int, has_fixed_routes: Bool, is_late: Bool) -> Unsealed {
+  var week = Unsealed { ..random_week(seed), sites: sites[..if seed % 2 == 0 { 3 } else { 4 }] }
+  if is_late { week.week.checked_at = at(1) + 30s * seed.floor_mod(7) }
   if has_fixed_routes { with_fixed_routes(week, seed) } else { week }
 }
 
@@ -365,15 +390,23 @@ fn approved_outages(sealed: Unsealed, decisions: [List<Decision>]) -> List<Outag
   outages
 }
 
-test "the decisions never cut a customer off, and use only offered times" (seed: Int) {
-  sealed = random_week_of_kind(seed, has_fixed_routes: each(false, true))
+fn times_left(sealed: Unsealed, job: Job) -> List<Moment> {
+  this_minute = (sealed.week.checked_at else at(0)).round_down(1m)
+  ([job.starts_at] + job.alternatives).filter(time => time >= this_minute)
+}
+
+test "the decisions never cut a customer off, and use only offered times that haven't passed" (
+  seed: Int,
+) {
+  sealed =
+    random_week_of_kind(seed, has_fixed_routes: each(false, true), is_late: each(false, true))
   decisions = sealed.decide()
   for carrier, entry in sealed.entries {
     expect decisions[carrier].map(decision => decision.job) == entry.plan.jobs.map(job => job.id)
     for i, job in entry.plan.jobs {
       match decisions[carrier][i].outcome {
-        :approved(start) => expect start == job.starts_at
-        :moved(start) => expect job.alternatives.has(start)
+        :approved(start) => expect start == job.starts_at and times_left(sealed, job).has(start)
+        :moved(start) => expect job.alternatives.has(start) and times_left(sealed, job).has(start)
         :held(_) => {}
       }
     }
@@ -410,25 +443,32 @@ test "no customer is cut off, whichever junctions are really sites" (seed: Int) 
   }
 }
 
-test "a job is moved or held only if its better times would cut a customer off" (seed: Int) {
-  sealed = random_week_of_kind(seed, has_fixed_routes: each(false, true))
+test "a job is moved or held only if its better times have passed or would cut a customer off" (
+  seed: Int,
+) {
+  sealed =
+    random_week_of_kind(seed, has_fixed_routes: each(false, true), is_late: each(false, true))
   decisions = sealed.decide()
   outages = approved_outages(sealed, decisions)
   for carrier, entry in sealed.entries {
     for i, job in entry.plan.jobs {
       outcome = decisions[carrier][i].outcome
+      times = times_left(sealed, job)
+      expect (outcome == :held(:too_late)) == times.is_empty()
+      if times.is_empty() { continue }
+
       alone = Outage { carrier, job, start: job.starts_at }
       expect (outcome == :held(:only_path)) == cuts_anyone_off(sealed, [alone])
 
       others = outages.filter(outage => outage.carrier != carrier or outage.job.id != job.id)
-      for start in [job.starts_at] + job.alternatives {
+      for start in times {
         if outcome == :approved(start) or outcome == :moved(start) { break }
         expect is_unsafe(sealed, others + [Outage { carrier, job, start }])
       }
 
       if outcome is :held(reason) and reason is not :only_path {
-        always_clashes = job.offered_times()
-          .all(start => cuts_anyone_off(sealed, others + [Outage { carrier, job, start }]))
+        always_clashes =
+          times.all(start => cuts_anyone_off(sealed, others + [Outage { carrier, job, start }]))
         expect reason == if always_clashes { :clash } else { :route_unknown }
       }
     }
@@ -446,7 +486,9 @@ test "the random weeks have every kind of decision" {
   found = List
     .filled_by(
       50,
-      seed => random_week_of_kind(seed, has_fixed_routes).decide().flat_map(own => own),
+      seed => random_week_of_kind(seed, has_fixed_routes, is_late: seed % 3 == 0)
+        .decide()
+        .flat_map(own => own),
     )
     .flat_map(decisions => decisions.map(decision => decision.outcome))
   expect found.any(outcome => outcome is :approved(_))

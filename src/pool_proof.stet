@@ -127,10 +127,12 @@ spec fn are_numbered(scope: Scope, a: Place, b: Place, ends: Ends, numbering: Nu
 }
 
 spec fn has_times_of(work: Work, job: Job, week: Week) -> Bool {
+  times = promises.times_left(week, job)
   work.duration == job.minutes
     and work.overrun == job.overrun_minutes
-    and work.starts.size == job.offers().size
-    and every i, time in job.offers() {
+    and work.has_request_passed == promises.had_passed(week, job.starts_at)
+    and work.starts.size == times.size
+    and every i, time in times {
       time.micros() == week.starts_at.micros() + work.starts[i] * micros_per_minute
     }
 }
@@ -675,7 +677,7 @@ proof fn time_is_best(
   Source { entry: e, index: k } = pool.sources[j]
   job = sealed.job(pool.sources[j])
   work = pool.workload.jobs[j]
-  prove every i, time in job.offers() {
+  prove every i, time in promises.times_left(sealed.week, job) {
     if promises.is_safe(sealed, promises.with_time(decisions, e, k, job, time)) {
       safety.is_safe(planned, timetable.with_item_at(j, some(work.starts[i])))
     }
@@ -714,7 +716,7 @@ proof fn job_always_clashes(
   Source { entry: e, index: k } = pool.sources[j]
   job = sealed.job(pool.sources[j])
   work = pool.workload.jobs[j]
-  prove every i, time in job.offers() {
+  prove every i, time in promises.times_left(sealed.week, job) {
     if promises.serves_pairs(sealed, promises.with_time(decisions, e, k, job, time)) {
       safety.is_safe(pool.workload, timetable.with_item_at(j, some(work.starts[i])))
     }

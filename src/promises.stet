@@ -5,6 +5,7 @@ import ./names { Name }
 import ./plan { Job, Link, Plan }
 import ./pool { Place, Unsealed }
 import ./state { Pair }
+import ./week { micros_per_minute, Week }
 
 // Which of the sealed links count.
 pub type Scope = all_links | naming(Text)
@@ -25,7 +26,10 @@ pub spec fn counts(scope: Scope, link: Link) -> Bool {
 
 pub spec fn are_kept(sealed: Unsealed, decisions: [List<Decision>]) -> Bool {
   opaque
-  answers_all(sealed, decisions) and is_safe(sealed, decisions) and are_needed(sealed, decisions)
+  answers_all(sealed, decisions)
+    and are_in_time(sealed, decisions)
+    and is_safe(sealed, decisions)
+    and are_needed(sealed, decisions)
 }
 
 // Each carrier has a list of decisions that answers its own plan.
@@ -48,6 +52,24 @@ pub spec fn answers_job(job: Job, decision: Decision) -> Bool {
   }
 }
 
+// No job is given a time that had passed.
+pub spec fn are_in_time(sealed: Unsealed, decisions: [List<Decision>]) -> Bool {
+  every e, entry in sealed.entries {
+    every k in 0..entry.plan.jobs.size {
+      if start_at(decisions, e, k) is some(start) { not had_passed(sealed.week, start) }
+    }
+  }
+}
+
+// Whether that time's minute was over when the check began.
+pub spec fn had_passed(week: Week, time: Moment) -> Bool {
+  week.checked_at is some(began) and time.micros() + micros_per_minute <= began.micros()
+}
+
+pub spec fn times_left(week: Week, job: Job) -> [Moment] {
+  job.offers().filter(time => not had_passed(week, time))
+}
+
 // No job is moved or held for nothing, and no reason is given falsely.
 pub spec fn are_needed(sealed: Unsealed, decisions: [List<Decision>]) -> Bool {
   every e, entry in sealed.entries {
@@ -64,7 +86,12 @@ pub spec fn has_true_reason(
   k: Size,
   job: Job,
 ) -> Bool {
+  if times_left(sealed.week, job).is_empty() {
+    return outcome_at(decisions, e, k) == :held(:too_late)
+  }
+
   match outcome_at(decisions, e, k) {
+    some(:held(:too_late)) => false
     some(:held(:only_path)) => is_hopeless(sealed, e, k)
     some(:held(:clash)) => always_clashes(sealed, decisions, e, k, job)
     some(:held(:route_unknown)) => has_unknown_route(sealed)
@@ -72,8 +99,8 @@ pub spec fn has_true_reason(
   }
 }
 
-// Each time that job `k` of entry `e` likes better than its own would be unsafe, with the other
-// decisions as they are. If it's held, that's every time that it offered.
+// Each time that job `k` of entry `e` likes better than its own had passed, or would be unsafe with
+// the other decisions as they are. If it's held, that's every time that it offered.
 pub spec fn has_best_time(
   sealed: Unsealed,
   decisions: [List<Decision>],
@@ -81,8 +108,9 @@ pub spec fn has_best_time(
   k: Size,
   job: Job,
 ) -> Bool {
-  every i, time in job.offers() {
-    (any better in 0..i + 1 { start_at(decisions, e, k) == job.offers()[better] })
+  times = times_left(sealed.week, job)
+  every i, time in times {
+    (any better in 0..i + 1 { start_at(decisions, e, k) == times[better] })
       or not is_safe(sealed, with_time(decisions, e, k, job, time))
   }
 }
@@ -96,7 +124,7 @@ pub spec fn is_hopeless(sealed: Unsealed, e: Size, k: Size) -> Bool {
   }
 }
 
-// At each time that it offered, it would cut a protected pair off along with the approved work.
+// At each time that it had left, it would cut a protected pair off along with the approved work.
 pub spec fn always_clashes(
   sealed: Unsealed,
   decisions: [List<Decision>],
@@ -104,7 +132,7 @@ pub spec fn always_clashes(
   k: Size,
   job: Job,
 ) -> Bool {
-  every time in job.offers() {
+  every time in times_left(sealed.week, job) {
     not serves_pairs(sealed, with_time(decisions, e, k, job, time))
   }
 }

@@ -115,7 +115,7 @@ fn list_clashes(_: Staff<Text>, request: Request, week: WeekId, wanted: Wanted) 
   unsealed = access.unseal(database.state(), week)
   request.compute(() => {
     Pool { workload, sources, .. } = unsealed.pool()
-    requested = workload.jobs.map(job => job.starts.first())
+    requested = sources.map(source => unsealed.week.minute_of(unsealed.job(source).starts_at))
     found = Finder(workload).find(requested, search).clashes
     page = found.first_items(page_size).map(clash => ClashView {
       from: unsealed.week.time_at(clash.from),

@@ -53,6 +53,7 @@ table explain(reason: Reason) -> Str {
   :only_path     => "This work would cut a protected customer off by itself, at any time."
   :clash         => "At each time offered, this and other approved work would cut a protected customer off."
   :route_unknown => "A protected customer's route wasn't fully sealed this week, so this work can't be shown to be safe."
+  :too_late      => "Each time offered had passed when the week was checked."
 }
 
 fn show(caller: SignedIn<Text>, week: WeekId) -> DecisionList {

@@ -173,7 +173,7 @@ pub State is saved_state.Stored {
         and match (earlier.stage, later.stage) {
           (:open, :open) => is_center
           (:open, :checking) => earlier.closes_at <= tx.now
-          (:checking, :decided) => true
+          (:checking, :decided) => later.checked_at is not none
           else => false
         }
       (none, none) => true

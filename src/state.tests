@@ -94,11 +94,22 @@ test "only the center moves a deadline, before it comes, to between now and the 
   before.weeks.put(open_id, Week { ..open, stage: :checking })
   for closes_at in [open.closes_at, later] {
     may_decide = is_allowed_from(before, Moment.epoch(), "center", state => {
-      state.weeks.put(open_id, Week { ..open, closes_at, stage: :decided })
+      state.weeks.put(open_id, Week { ..open, closes_at, stage: :decided, checked_at: closes_at })
     })
 
     expect may_decide == (closes_at == open.closes_at)
   }
+}
+
+test "a week that's decided has the time of its check" {
+  var before = sample_state()
+  before.weeks.put(open_id, Week { ..open, stage: :checking })
+  checked_at: Moment? = each(none, open.closes_at)
+  may_decide = is_allowed_from(before, open.closes_at, "", state => {
+    state.weeks.put(open_id, Week { ..open, stage: :decided, checked_at })
+  })
+
+  expect may_decide == (checked_at is not none)
 }
 
 // Returns whether the center may add a week that starts this long after the epoch.

@@ -87,10 +87,11 @@ pub spec fn State.keeps_promises(self, id: WeekId) -> Bool {
   }
 }
 
-// Whether `sealed` has the week's start, its pairs and sites, and the plan of each carrier that has
-// a turn.
+// Whether `sealed` has the week's start, the time of its check, its pairs and sites, and the plan
+// of each carrier that has a turn.
 pub spec fn State.holds_plans(self, id: WeekId, sealed: Unsealed) -> Bool {
   @weeks.row(id)?.starts_at == sealed.week.starts_at
+    and @weeks.row(id)?.checked_at == sealed.week.checked_at
     and @closings.row(id) is some(closing)
     and closing.pairs == sealed.pairs
     and (closing.sites is none or closing.sites == sealed.sites)

@@ -7,7 +7,13 @@ import ./workload { Minutes, minutes_per_week }
 pub type Stage = open | checking | decided
 pub Stage is Json
 
-pub data Week { starts_at: Moment, closes_at: Moment, stage: Stage = :open }
+// `checked_at` is when the check that decided it began, which earlier releases didn't save.
+pub data Week {
+  starts_at: Moment,
+  closes_at: Moment,
+  stage: Stage = :open,
+  checked_at: Moment? = none,
+}
 
 // A week is known by the UTC date on which it starts.
 pub type WeekId = time.Date
@@ -26,6 +32,11 @@ pub fn Week.overlaps(self, other: Week) -> Bool {
 // The deadline counts even if the step that closes the week is late. Once that step has run,
 // setting the clock back doesn't open the week again.
 pub fn Week.is_open(self, now: Moment) -> Bool { @stage is :open and now < @closes_at }
+
+// Whether the minute that starts at this time was over when the week's check began.
+pub fn Week.has_passed(self, start: Moment) -> Bool {
+  @checked_at is some(began) and began.micros() - start.micros() >= micros_per_minute
+}
 
 pub fn Week.time_at(self, minute: Int) -> Moment { @starts_at + 1m * minute }
 

@@ -24,7 +24,7 @@ pub data WeekView is Json {
 }
 
 fn view(id: WeekId, week: Week) -> WeekView {
-  Week { starts_at, closes_at, stage } = week
+  Week { starts_at, closes_at, stage, .. } = week
   WeekView { id, starts_at, ends_at: week.ends_at(), closes_at, stage }
 }
 

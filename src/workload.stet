@@ -7,8 +7,14 @@ pub const minutes_per_week = 7 * 24 * 60
 pub type Minutes = Int where 0 <= it <= minutes_per_week
 
 // A job takes all of its `links` down. `starts` has the requested time, and then the alternatives
-// in order of preference.
-pub data Work { links: List<Size>, duration: Minutes, overrun: Minutes, starts: List<Minutes> }
+// in order of preference, but none that has passed.
+pub data Work {
+  links: List<Size>,
+  duration: Minutes,
+  overrun: Minutes,
+  starts: List<Minutes>,
+  has_request_passed: Bool = false,
+} where duration > 0 and (has_request_passed or not starts.is_empty())
 
 // The network is laid out in layers that share no node, so a pair can only use the links of its
 // own. One has all the sealed links. Each customer that has a fixed pair has another, with copies
@@ -28,14 +34,10 @@ pub data Workload {
     and originals.size == links.size
     and originals.all(link => link < links.size)
     and pairs.all(pair => pair.a < node_count and pair.b < node_count)
-    and jobs.all(job => not job.starts.is_empty() and job.links.all(link => link < links.size))
+    and jobs.all(job => job.links.all(link => link < links.size))
 
 // When each job starts, or none if it doesn't go ahead.
 pub type Timetable = List<Minutes?>
 
 // The first minute in which the job's links are sure to be back.
 pub fn Work.end(self, start: Minutes) -> Int { start + @duration + @overrun }
-
-pub spec fn Workload.takes_time(self, j: Size) -> Bool {
-  @jobs.get(j) is some(job) and job.duration + job.overrun > 0
-}
