@@ -174,11 +174,14 @@ These are proved of the saved plans, pairs and decisions. src/promises.stet stat
   sealed plan has all of its carrier's links, with the right customers, and that no other carrier's
   link and no pair really ends at any other junction. Otherwise approved work can cut a pair off.
 - An approved job has its requested time, and a moved one has one of its alternatives.
-- A job is moved or held only if each time that it preferred would be unsafe, with the other
-  decisions as they are. The cautious rule makes a time unsafe only if some pair has no sealed path.
-- The reason `only_path` is given only if the job would cut a pair off however the others were
-  decided, `clash` only if it would at each time offered, and `route_unknown` only in a week under
-  the cautious rule.
+- No job is given a time that had passed by the week's saved time of checking. That time is one
+  that the check read from the clock. That it's read as the check begins is only tested.
+- A job is moved or held only if each time that it preferred had passed, or would be unsafe with the
+  other decisions as they are. The cautious rule makes a time unsafe only if some pair has no sealed
+  path.
+- The reason `too_late` is given exactly when all of a job's times had passed. `only_path` is given
+  only if the job would cut a pair off however the others were decided, `clash` only if it would at
+  each time that it had left, and `route_unknown` only in a week under the cautious rule.
 
 They rest on two **checks at every closing.** The planner's timetable is checked for safety and for
 offered times. Then, as the decisions are saved, the plans, pairs and sites that they came from
@@ -201,7 +204,8 @@ These are proved of every change to the stored data (src/state.stet).
 
 What's proved of the data as a whole holds on a new server, and every change keeps it true
 (src/valid_state.stet). Nothing checks it again in a data folder that was written some other way. A
-week that was decided before there was a cautious rule stays as it was, and may break that rule.
+week that an earlier release decided stays as it was. It may break the cautious rule, or have given
+a job a time that had passed.
 
 It's also proved that the code for sealing accepts a carrier's plan exactly when it's valid and in
 time, whether or not the customers that it names are protected, and stores it as it was sent.
@@ -224,7 +228,7 @@ pairs, that no site is removed, and the limits on how many there are of each.
 - It's proved that the replies and refusals that it gets depend on nothing stored but the sites, the
   weeks' times and stages, and its own membership, plans and decisions.
 - Its decisions do depend on rivals' plans and on the pairs. It's proved that they hold only its own
-  job ids, times that it offered, and one of three reasons. A carrier can still learn from them,
+  job ids, times that it offered, and one of four reasons. A carrier can still learn from them,
   above all by sealing made-up jobs and links (see NOTES.md).
 - Those proofs cover the seven routes that are listed in src/privacy.stet, from the function that
   each handler calls. That the handlers pass on the real caller and add nothing is only tested. So
@@ -238,7 +242,7 @@ pairs, that no site is removed, and the limits on how many there are of each.
 
 ### Only tested
 - That others move to make room for a job, that priority is followed, and that the lot varies.
-- That a held job is told the first of the reasons that's true, and not a later one.
+- That a held job that had a time left is told the first of the reasons that's true.
 - The center's reports, including a fixed pair's `carriers`, and that they have no links and no
   other names from them. It's proved that each clash that the search finds is real in its first
   minute, but not how long it lasts, which jobs it names, or that none is missed.

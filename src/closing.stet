@@ -72,6 +72,10 @@ type Verdict { sealed: Unsealed, decisions: List<List<Decision>> }
 // A check outlives a week that's canceled, and then returns none. If the week is opened again, its
 // next closing adds another check, and whichever of them runs first decides it.
 fn check(job: jobs.Job<Text>) -> Verdict? {
+  claim if succeeds and result is some(verdict) {
+    verdict.sealed.week.checked_at is some(began) and Clock.now returned began
+  }
+
   (state, id) = (database.state(), week_id(job.value))
   if state.weeks.get(id)?.stage != :checking { return none }
   began = Clock.now()
@@ -86,10 +90,12 @@ fn publish(edit state: State, edit _tx: Tx, value: Text, found: Verdict?) {
   verdict = found else return
 
   // The week may have been canceled during the check, and even opened again.
-  week = verdict.sealed.week
-  if state.weeks.get(id) != Week { ..week, checked_at: none } { return }
+  var week = state.weeks.get(id) else return
+  week.checked_at = verdict.sealed.week.checked_at
+  if week != verdict.sealed.week { return }
   if week.stage is not :checking { panic("a week is checked once") }
-  state.weeks.put(id, Week { ..week, stage: :decided })
+  week.stage = :decided
+  state.weeks.put(id, week)
 
   // The check ran outside this change, so this is what ties its verdict to the stored plans.
   if not is_stored(state, id, verdict.sealed) { panic("a verdict is about its week as it closed") }

@@ -115,8 +115,9 @@ fn Draft.improve(edit self, job: Size) -> Bool {
     @timetable == old @timetable and safety.has_best_time(@finder.workload, @timetable, job)
   }
 
+  given = @timetable[job]
   for start in copy @starts(job) {
-    if @timetable[job] == some(start) { return false }
+    if given == some(start) { return false }
     if @try_start(job, start) { return true }
   }
 

@@ -109,6 +109,10 @@ pub fn Unsealed.decide(self) -> List<List<Decision>> {
     decisions[source.entry][source.index].outcome = outcome_of(finder, schedule, j, @week)
   }
 
+  prove promises.are_in_time(self, decisions) by {
+    decisions_are_in_time(self, pool, schedule.timetable, decisions)
+  }
+
   prove if promises.plans_fit(self) { promises.is_safe(self, decisions) } by {
     decisions_are_safe(self, pool, planned, schedule.timetable, decisions)
   }

@@ -592,6 +592,33 @@ proof fn safety_is_alike(sealed: Unsealed, pool: Pool, outages: Outages) {
   }
 }
 
+spec fn uses_own_starts(workload: Workload, timetable: [Minutes?]) -> Bool {
+  every j, job in workload.jobs {
+    if timetable.get(j) is some(some(start)) { job.starts.has(start) }
+  }
+}
+
+proof fn decisions_are_in_time(
+  sealed: Unsealed,
+  pool: Pool,
+  timetable: [Minutes?],
+  decisions: [List<Decision>],
+) {
+  require sealed.is_pooled(pool) and sealed.follows(decisions, pool.sources, timetable)
+  require uses_own_starts(pool.workload, timetable)
+  claim promises.are_in_time(sealed, decisions)
+
+  prove every e, entry in sealed.entries {
+    every k, job in entry.plan.jobs {
+      if promises.start_at(decisions, e, k) is some(start) {
+        promises.times_left(sealed.week, job).has(start)
+      }
+    }
+  } by {
+    prove pool.sources.has(Source { entry: e, index: k })
+  }
+}
+
 proof fn decisions_are_safe(
   sealed: Unsealed,
   pool: Pool,
@@ -759,6 +786,7 @@ proof fn decisions_are_needed(
   require sealed.is_pooled(pool) and promises.plans_fit(sealed)
   require sealed.follows(decisions, pool.sources, timetable)
   require caution.applies_rule(planned, pool.workload, pool.layout)
+  require uses_own_starts(pool.workload, timetable)
   require every j, source in pool.sources {
     safety.has_best_time(planned, timetable, j)
       and if decisions[source.entry][source.index].outcome is :held(reason) {

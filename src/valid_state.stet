@@ -66,7 +66,7 @@ spec fn State.plans_are_answered(self) -> Bool {
 }
 
 // A week keeps its promises when it's decided, and from then on. That isn't part of `is_valid`,
-// since a data folder may have weeks that an earlier release decided without the cautious rule.
+// since a data folder may have weeks that an earlier release decided by other rules.
 spec fn State.carries_promises_from(self, before: State) -> Bool {
   every id: WeekId {
     if @weeks.row(id)?.stage == :decided
