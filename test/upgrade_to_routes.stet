@@ -1,8 +1,9 @@
 // Starts the built server on a data folder from before pairs had routes and links had customers.
 //
 // That release wrote data_before_routes/. It has the bank's pair, the decided week of February 22,
-// and the week of March 8, which was still open when the server stopped and is now overdue. In that
-// one North, South and East each have a line from leeds to york, and North and South ask for 01:00.
+// and one that was still open when the server stopped and is now overdue. That one starts in 2999,
+// so that its times don't pass. In it North, South and East each have a line from leeds to york,
+// and North and South ask for 01:00.
 import exec
 import io
 import json
@@ -24,7 +25,7 @@ fn check_decision(carrier: web.Client, week: Str, job: Str, status: Str, time: S
 
 fn wait_until_decided(center: web.Client) {
   for _ in 0..600 {
-    if get(center, "/weeks/2027-03-08").at("stage").text() == "decided" { return }
+    if get(center, "/weeks/2999-03-08").at("stage").text() == "decided" { return }
     _ = Timer.sleep(50ms)
   }
 
@@ -45,7 +46,7 @@ fn main() {
   }
 
   wait_until_decided(center)
-  for week in ["2027-02-22", "2027-03-08"] {
+  for week in ["2027-02-22", "2999-03-08"] {
     links = `[{"id":"line","a":"leeds","b":"york","customers":[]}]`
     check_field(north, "/weeks/{week}/plan", "links", links)
     check_field(south, "/weeks/{week}/plan", "links", links)
@@ -55,7 +56,7 @@ fn main() {
 
   check_decision(north, "2027-02-22", "splice", "approved", "01:00")
   check_decision(south, "2027-02-22", "swap", "moved", "03:30")
-  check_decision(north, "2027-03-08", "splice", "approved", "01:00")
-  check_decision(south, "2027-03-08", "swap", "approved", "01:00")
+  check_decision(north, "2999-03-08", "splice", "approved", "01:00")
+  check_decision(south, "2999-03-08", "swap", "approved", "01:00")
   if exec.stop(server, :term, 10s) is not :exited(0) { panic("the server didn't stop cleanly") }
 }

@@ -1,3 +1,2 @@
 
-3663578594 9223 6 3 8624
-8
+918734741 11793 27 2 5008
