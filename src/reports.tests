@@ -274,6 +274,61 @@ test "work on a fixed route is held if a rival carries it on from a site with a 
   })
 }
 
+fn plain_job(id: Str, starts_at: Moment, minutes: Int) -> Job {
+  Job { id, links: ["line"], starts_at, minutes, overrun_minutes: 0 }
+}
+
+// Each clash on every page, as its hours, its customer and its jobs.
+fn all_clashes(center: TestClient) -> List<Text> {
+  var all = List<Text>(), page = center.get(clashes_path)
+  loop {
+    for i in 0..page.int_at("clashes.size") {
+      (from, to) = (page.text_at("clashes.{i}.from"), page.text_at("clashes.{i}.to"))
+      jobs = List.filled_by(
+        page.int_at("clashes.{i}.jobs.size"),
+        j => page.text_at("clashes.{i}.jobs.{j}.job"),
+      )
+      all.push(
+        "{from[11..16]}-{to[11..16]} {page.text_at("clashes.{i}.pair.customer")} {jobs.sorted().join(",")}"
+      )
+    }
+
+    if not page.body.contains(`"next"`) { return all }
+    page = center.get("{clashes_path}?from={page.text_at("next")}")
+  }
+}
+
+test "a long job's clash is listed once for each pair, whatever unrelated work comes and goes" {
+  others = List<Name>.filled_by(each(0, 59), i => "customer-{i}")
+  with_server(() => {
+    center = set_up_fixed_bank()
+    for name in others { _ = scenes.protect_fixed(center, name) }
+    customers: List<Name> = ["bank"] + others
+    midnight = scenes.in_march("09T00:00")
+    _ = seal(
+      center,
+      "north",
+      link_plan("leeds", "york", [plain_job("long", midnight, 480)], customers),
+    )
+    short_jobs = List.filled_by(100, i => plain_job("short-{i}", midnight + 2m + 4m * i, 2))
+    _ = seal(center, "south", link_plan("leeds", "york", short_jobs, ["shop"]))
+    close_week(center)
+    expect all_clashes(center) == customers.map(name => "00:00-08:00 {name} long")
+  })
+}
+
+test "clashes that follow each other are listed apart if they name different jobs" {
+  with_server(() => {
+    center = set_up_fixed_bank()
+    one = scenes.in_march("09T01:00")
+    _ = seal(center, "north", link_plan("leeds", "york", [plain_job("long", one, 120)], ["bank"]))
+    hours: List<Job> = [plain_job("first", one, 60), plain_job("second", one + 1h, 60)]
+    _ = seal(center, "south", link_plan("leeds", "york", hours, ["bank"]))
+    close_week(center)
+    expect all_clashes(center) == ["01:00-02:00 bank first,long", "02:00-03:00 bank long,second"]
+  })
+}
+
 test "the clashes come in pages" {
   with_server(() => {
     center = set_up_center()
