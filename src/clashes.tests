@@ -1,3 +1,4 @@
+import random
 import ./model
 import ./safety
 import ./samples { copied_lines, hour_on, parallel_lines }
@@ -41,6 +42,45 @@ test "the clashes are those that the model finds, minute by minute" (seed: Int) 
   }
 
   expect safety.passes(week, timetable) == model.harms_nobody(week, timetable)
+}
+
+// A tree with a few more links, so that most jobs cut something off, and cuts hide one another.
+fn sparse_week(seed: Int) -> Workload {
+  var rng = random.new(seed)
+  var links = List.filled_by(8, i => Ends { a: i + 1, b: rng.below(i + 1) })
+  for _ in 0..rng.below(4) { links.push(model.random_ends(edit rng, 9)) }
+  pairs = List.filled_by(rng.between(1, 6), _ => model.random_ends(edit rng, 9))
+  jobs = List.filled_by(rng.between(2, 12), _ => {
+    start = rng.below(model.last_minute)
+    Work {
+      links: List<Size>.filled_by(rng.between(1, 3), _ => rng.below(links.size)),
+      duration: rng.between(1, model.last_minute - start),
+      overrun: 0,
+      starts: [start],
+    }
+  })
+
+  Workload {
+    node_count: 9,
+    links,
+    originals: List<Size>.filled_by(links.size, i => i),
+    pairs,
+    jobs,
+  }
+}
+
+test "the list is the model's, with one entry for each clash, from any place on" (seed: Int) {
+  week = if each(false, true) { sparse_week(seed) } else { model.random_week(seed) }
+  timetable = week.jobs.map(job => job.starts.first())
+  (finder, expected) = (Finder(week), model.listed_clashes(week, timetable))
+  expect finder.find(timetable, everything).clashes == expected
+  for from in 0..model.last_minute {
+    for first_pair in 0..week.pairs.size {
+      page = Search { ..everything, from, first_pair, limit: 2 }
+      rest = expected.filter(clash => (clash.from, clash.pair) >= (from, first_pair))
+      expect finder.find(timetable, page).clashes == rest.first_items(2)
+    }
+  }
 }
 
 test "a search can be resumed at any clash" (seed: Int) {

@@ -1,6 +1,7 @@
-// A slow, plain model of the spec, which shares no code with the program, and random weeks that are
+// A slow, plain model of the spec, which shares only types with the program, and random weeks that are
 // small enough for it.
 import random
+import ./clashes { Clash }
 import ./network { Ends }
 import ./workload { Minutes, Work, Workload }
 
@@ -30,7 +31,7 @@ pub fn random_week(seed: Int) -> Workload {
   }
 }
 
-fn random_ends(edit rng: random.Rng, node_count: Size) -> Ends {
+pub fn random_ends(edit rng: random.Rng, node_count: Size) -> Ends {
   a = rng.below(node_count)
   Ends { a, b: (a + rng.between(1, node_count - 1)) % node_count }
 }
@@ -45,18 +46,26 @@ pub fn jobs_under_way(week: Workload, timetable: [Minutes?], minute: Int) -> Lis
   jobs
 }
 
-pub fn can_reach(week: Workload, jobs: [Size], pair: Ends) -> Bool {
+fn takes_down(week: Workload, job: Size, link: Size) -> Bool {
+  week.jobs[job].links.has(week.originals[link])
+}
+
+fn reached_from(week: Workload, start: Size, is_barred: fn(Size) -> Bool) -> List<Bool> {
   var reached = List.filled(week.node_count, false)
-  reached[pair.a] = true
+  reached[start] = true
   for _ in 0..week.node_count {
     for i, link in week.links {
-      if jobs.any(j => week.jobs[j].links.has(week.originals[i])) { continue }
+      if is_barred(i) { continue }
       if reached[link.a] { reached[link.b] = true }
       if reached[link.b] { reached[link.a] = true }
     }
   }
 
-  reached[pair.b]
+  reached
+}
+
+pub fn can_reach(week: Workload, jobs: [Size], pair: Ends) -> Bool {
+  reached_from(week, pair.a, link => jobs.any(job => takes_down(week, job, link)))[pair.b]
 }
 
 pub fn cut_off(week: Workload, jobs: [Size], pair: Ends) -> Bool {
@@ -70,4 +79,31 @@ pub fn harms_nobody(week: Workload, timetable: [Minutes?]) -> Bool {
   }
 
   true
+}
+
+// Those of the jobs that are on the cut that's nearest to the pair's first site.
+fn jobs_to_blame(week: Workload, jobs: [Size], pair: Ends) -> List<Size> {
+  near = reached_from(week, pair.a, link => jobs.any(job => takes_down(week, job, link)))
+  far = reached_from(week, pair.b, link => near[week.links[link].a] or near[week.links[link].b])
+  jobs.filter(job => any i, link in week.links {
+    takes_down(week, job, i) and ((near[link.a] and far[link.b]) or (near[link.b] and far[link.a]))
+  })
+}
+
+// The center's list: a minute lengthens the entry before it if that has the same pair and jobs.
+pub fn listed_clashes(week: Workload, timetable: [Minutes?]) -> List<Clash> {
+  var listed = List<Clash>()
+  for minute in 0..last_minute {
+    under_way = jobs_under_way(week, timetable, minute)
+    for pair, ends in week.pairs {
+      if not cut_off(week, under_way, ends) { continue }
+      jobs = jobs_to_blame(week, under_way, ends)
+      match listed.find_where(clash => clash.to == minute and clash.pair == pair and clash.jobs == jobs) {
+        some(i) => listed[i].to += 1
+        none => listed.push(Clash { from: minute, to: minute + 1, pair, jobs })
+      }
+    }
+  }
+
+  listed
 }
