@@ -109,6 +109,9 @@ A week's id is the UTC date on which it starts. A list that has a `next` goes on
 Each end of a link is a listed site, or one of the plan's `junctions`, which are private to it. Jobs
 and alternatives go in order of preference.
 
+A clash is one entry for as long as it names the same pair and the same jobs, even across pages.
+The list is in order of `from`.
+
 **Fixed routes.** A pair's `route` is `any` (the default) or `fixed`. An `any` pair may use every
 sealed link. A fixed pair may use only the links whose `customers` name its customer, whoever owns
 them, so the customer gives its carriers the name that the center knows it by. Each pair is judged

@@ -3,23 +3,24 @@
 // To search a span of time, it takes down the links of all the jobs that touch the span. If every
 // pair survives that, the whole span is safe. Otherwise it merges the nodes that are still joined,
 // which usually leaves a tiny graph, and searches each half of the span in that.
-part clashes_proof
+part clashes_list, clashes_proof
 
 import ./network { components, Ends, same_side }
 import ./safety
-import ./workload { Minutes, Work, Workload }
+import ./workload { Minutes, minutes_per_week, Work, Workload }
 
-// No job starts or ends between `from` and `to`. `jobs` are enough to cut the pair off, and they're
-// the ones on the cut that's nearest to its first site.
+// From `from` until `to`, `jobs` are enough to cut the pair off, and they're the ones on the cut
+// that's nearest to its first site.
 pub data Clash { from: Int, to: Int, pair: Size, jobs: List<Size> }
 
-// `first_pair` leaves out the lower pairs in the first stretch, so that a list can be resumed.
-pub data Search { from: Int, to: Int, limit: Size, first_pair: Size = 0 }
+pub data Search { from: Int, to: Int, limit: Size }
 
-// The clashes are in order of time, and then of pair. `steps` is roughly the work that it took.
+// The clashes are in order of time, and then of pair, and each covers just one stretch in which no
+// job starts or ends. `steps` is roughly the work that it took.
 pub data Found { clashes: List<Clash> = [], steps: Int = 0 }
 
-// What's left of the network after some merging. The ids are the numbers in the workload.
+// What's left of the network after some merging. The ids are the numbers in the workload, in
+// order.
 data Graph {
   node_count: Size = 0,
   links: List<Ends> = [],
@@ -82,27 +83,35 @@ pub fn Finder.find(self, timetable: [Minutes?], search: Search) -> Found {
 
   if search.from >= search.to { return Found {} }
 
-  var spans = List<Span>(), bounds: List<Int> = [search.from, search.to]
+  (spans, bounds) = @stretches(timetable, Span { from: search.from, to: search.to })
+  var found = Found { steps: spans.size }
+  @collect(@graph, proof_only(timetable), spans, bounds, search.limit, edit found)
+  found
+}
+
+// Returns each job's span, and the bounds at which those divide up the window.
+fn Finder.stretches(self, timetable: [Minutes?], window: Span) -> (List<Span>, List<Int>) {
+  proved require 0 <= window.from < window.to
+  claim are_spans(result.0, @workload, timetable) and are_stretches(result.1, result.0)
+
+  var spans = List<Span>(), bounds: List<Int> = [window.from, window.to]
   for j, job in @workload.jobs {
     invariant spans.size == j
       and every done, span in spans { is_span(span, @workload.jobs[done], timetable.get(done)) }
     invariant every span in spans {
-      if search.from < span.from < search.to { bounds.has(span.from) }
+      if window.from < span.from < window.to { bounds.has(span.from) }
     }
 
     span = if timetable[j] is some(start) { Span { from: start, to: job.end(start) } } else { idle }
     spans.push(span)
-    if search.from < span.from < search.to { bounds.push(span.from) }
-    if search.from < span.to < search.to { bounds.push(span.to) }
+    if window.from < span.from < window.to { bounds.push(span.from) }
+    if window.from < span.to < window.to { bounds.push(span.to) }
   }
 
   bounds.sort()
   bounds.dedup()
-  prove every bound in bounds { search.from <= bound <= search.to }
-
-  var found = Found { steps: spans.size }
-  @collect(@graph, proof_only(timetable), spans, bounds, search, edit found)
-  found
+  prove every bound in bounds { window.from <= bound <= window.to }
+  (spans, bounds)
 }
 
 // Whether the job cuts a pair off by itself, in which case no time is safe for it.
@@ -157,7 +166,7 @@ fn Finder.collect(
   timetable: ProofOnly<List<Minutes?>>,
   spans: [Span],
   bounds: [Int],
-  search: Search,
+  limit: Size,
   edit found: Found,
 ) {
   proved require graph.stands_for(@workload) and are_spans(spans, @workload, timetable)
@@ -166,7 +175,7 @@ fn Finder.collect(
   claim every clash in found.clashes { is_real(clash, @workload, timetable) }
   decreases bounds.size
 
-  if found.clashes.size >= search.limit { return }
+  if found.clashes.size >= limit { return }
 
   span = Span { from: bounds[0], to: bounds[bounds.size - 1] }
   is_down = @are_down(graph.link_ids, job => spans[job].overlaps(span))
@@ -178,24 +187,29 @@ fn Finder.collect(
     middle = bounds.size / 2
 
     // allow(deep-input): Each call has half of the stretches.
-    @collect(left, timetable, spans, bounds[..middle + 1], search, edit found)
-    @collect(left, timetable, spans, bounds[middle..], search, edit found)
+    @collect(left, timetable, spans, bounds[..middle + 1], limit, edit found)
+    @collect(left, timetable, spans, bounds[middle..], limit, edit found)
     return
   }
 
   prove every link in left.link_ids { safety.may_be_down(@workload, timetable, span.from, link) }
+  exits = left.exits()
   for i, pair in left.pair_ids {
     // The prover can do without this step, but it's the reason why the clash is real.
     proof apart_is_cut_off(left, @workload, timetable, span.from, i)
-    if found.clashes.size >= search.limit { return }
-    if span.from == search.from and pair < search.first_pair { continue }
-
-    var jobs = left.nearest_cut(left.pairs[i]).flat_map(link => @jobs_on(link))
-    jobs.retain(job => spans[job].overlaps(span))
-    jobs.sort()
-    jobs.dedup()
+    if found.clashes.size >= limit { return }
+    jobs = @jobs_during(span, left.nearest_cut(left.pairs[i], exits), spans)
     found.clashes.push(Clash { from: span.from, to: span.to, pair, jobs })
   }
+}
+
+// The jobs that take any of these links down in the span, in order.
+fn Finder.jobs_during(self, span: Span, links: [Size], spans: [Span]) -> List<Size> {
+  var jobs = links.flat_map(link => @jobs_on(link))
+  jobs.retain(job => spans[job].overlaps(span))
+  jobs.sort()
+  jobs.dedup()
+  jobs
 }
 
 // Merges the nodes that working links join, and keeps only the links and pairs that are still
@@ -253,14 +267,36 @@ fn still_apart(all: [Ends], ids: [Size], numbers: [Size]) -> (List<Ends>, List<S
   (kept, kept_ids)
 }
 
+// The links at each node, as linked lists. Exit `2 * i` leaves link i's `a`, and the next its `b`.
+data Exits { first: List<Size?>, next: List<Size?> }
+
+fn Graph.exits(self) -> Exits {
+  var first = List<Size?>.filled(@node_count, none), next = List<Size?>()
+  for link in @links {
+    for node in [link.a, link.b] { next.push(replace(edit first[node], some(next.size))) }
+  }
+
+  Exits { first, next }
+}
+
 // Returns the links out of the pair's first node that lead on to its second, and not to a dead end.
-fn Graph.nearest_cut(self, pair: Ends) -> List<Size> {
-  leaves_a = @links.map(link => link.a == pair.a or link.b == pair.a)
-  labels = components(@node_count, @links, leaves_a)
-  var cut = List<Size>()
-  for i, link in @links {
-    far_end = if link.a == pair.a { link.b } else { link.a }
-    if leaves_a[i] and labels[far_end] == labels[pair.b] { cut.push(@link_ids[i]) }
+// It walks back from the second, so it never visits the graph's other layers.
+fn Graph.nearest_cut(self, pair: Ends, exits: Exits) -> List<Size> {
+  var cut = List<Size>(), waiting: List<Size> = [pair.b], seen = List.filled(@node_count, false)
+  seen[pair.b] = true
+  while waiting.pop() is some(node) {
+    var next = exits.first[node]
+    while next is some(exit) {
+      link = @links[exit / 2]
+      far_end = if link.a == node { link.b } else { link.a }
+      if far_end == pair.a {
+        cut.push(@link_ids[exit / 2])
+      } else if not replace(edit seen[far_end], true) {
+        waiting.push(far_end)
+      }
+
+      next = exits.next[exit]
+    }
   }
 
   cut

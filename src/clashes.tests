@@ -73,23 +73,23 @@ test "the list is the model's, with one entry for each clash, from any place on"
   week = if each(false, true) { sparse_week(seed) } else { model.random_week(seed) }
   timetable = week.jobs.map(job => job.starts.first())
   (finder, expected) = (Finder(week), model.listed_clashes(week, timetable))
-  expect finder.find(timetable, everything).clashes == expected
-  for from in 0..model.last_minute {
-    for first_pair in 0..week.pairs.size {
-      page = Search { ..everything, from, first_pair, limit: 2 }
-      rest = expected.filter(clash => (clash.from, clash.pair) >= (from, first_pair))
-      expect finder.find(timetable, page).clashes == rest.first_items(2)
+  for minute in 0..model.last_minute {
+    for pair in 0..week.pairs.size {
+      rest = expected.filter(clash => (clash.from, clash.pair) >= (minute, pair))
+      for limit in [1, 2, 5, 1_000] {
+        expect finder.list(timetable, Cursor { minute, pair }, limit) == rest.first_items(limit)
+      }
     }
   }
 }
 
-test "a search can be resumed at any clash" (seed: Int) {
+test "the list can be resumed at any clash" (seed: Int) {
   week = model.random_week(seed)
   timetable = week.jobs.map(job => job.starts.first())
   finder = Finder(week)
-  clashes = finder.find(timetable, everything).clashes
+  clashes = finder.list(timetable, Cursor { minute: 0, pair: 0 }, 1_000)
   for i, clash in clashes {
-    rest = Search { ..everything, from: clash.from, first_pair: clash.pair, limit: 2 }
-    expect finder.find(timetable, rest).clashes == clashes[i..].first_items(2)
+    expect finder.list(timetable, Cursor { minute: clash.from, pair: clash.pair }, 2)
+      == clashes[i..].first_items(2)
   }
 }

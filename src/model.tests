@@ -1,5 +1,5 @@
-// A slow, plain model of the spec, which shares only types with the program, and random weeks that are
-// small enough for it.
+// A slow, plain model of the spec, which shares only types with the program, and random weeks that
+// are small enough for it.
 import random
 import ./clashes { Clash }
 import ./network { Ends }
@@ -98,7 +98,9 @@ pub fn listed_clashes(week: Workload, timetable: [Minutes?]) -> List<Clash> {
     for pair, ends in week.pairs {
       if not cut_off(week, under_way, ends) { continue }
       jobs = jobs_to_blame(week, under_way, ends)
-      match listed.find_where(clash => clash.to == minute and clash.pair == pair and clash.jobs == jobs) {
+      match listed.find_where(
+        clash => clash.to == minute and clash.pair == pair and clash.jobs == jobs
+      ) {
         some(i) => listed[i].to += 1
         none => listed.push(Clash { from: minute, to: minute + 1, pair, jobs })
       }

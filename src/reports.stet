@@ -4,12 +4,12 @@ import json { Json }
 import server/http { Request, Staff }
 import server/verbs { Verbs }
 import ./access
-import ./clashes { Finder, Search }
+import ./clashes { Cursor, Finder }
 import ./pool { Pool, Unsealed }
 import ./results { DecisionView }
 import ./state { database, Pair, Route }
 import ./week { WeekId }
-import ./workload { Minutes, minutes_per_week }
+import ./workload { Minutes }
 
 pub fn add_routes(edit router: http.Router<Text>) {
   // These open every plan, so no carrier may call them.
@@ -111,12 +111,12 @@ const page_size = 50
 // The clashes that there would be if every job went ahead as requested. There can be millions, so
 // they aren't stored, and each page is worked out from what was fixed at closing.
 fn list_clashes(_: Staff<Text>, request: Request, week: WeekId, wanted: Wanted) -> ClashList {
-  search = error.check_field("from", search_from(wanted.from else "0.0"), "isn't a cursor")
+  start = error.check_field("from", parse_cursor(wanted.from else "0.0"), "isn't a cursor")
   unsealed = access.unseal(database.state(), week)
   request.compute(() => {
     Pool { workload, sources, .. } = unsealed.pool()
     requested = sources.map(source => unsealed.week.minute_of(unsealed.job(source).starts_at))
-    found = Finder(workload).find(requested, search).clashes
+    found = Finder(workload).list(requested, start, page_size + 1)
     page = found.first_items(page_size).map(clash => ClashView {
       from: unsealed.week.time_at(clash.from),
       to: unsealed.week.time_at(clash.to),
@@ -132,12 +132,7 @@ fn list_clashes(_: Staff<Text>, request: Request, week: WeekId, wanted: Wanted) 
 }
 
 // A cursor is the minute and the pair of the page's first clash.
-fn search_from(cursor: Str) -> Search? {
+fn parse_cursor(cursor: Str) -> Cursor? {
   (minute, pair) = cursor.cut('.')
-  Search {
-    from: try Minutes.of(try minute.to_int()),
-    to: minutes_per_week,
-    limit: page_size + 1,
-    first_pair: try Size.of(try (try pair).to_int()),
-  }
+  Cursor { minute: try Minutes.of(try minute.to_int()), pair: try Size.of(try (try pair).to_int()) }
 }
