@@ -227,8 +227,21 @@ fn Graph.merged(self, is_down: [Bool]) -> Graph {
 
   labels = components(@node_count, @links, is_down)
   if @pairs.all(pair => labels[pair.a] == labels[pair.b]) { return Graph {} }
+  @grouped(labels)
+}
 
-  // A label is the lowest node that has it, so that node gets its new number first.
+// Merges the nodes that have the same label, which has to be the lowest of them.
+fn Graph.grouped(self, labels: [Size]) -> Graph {
+  claim every workload: Workload {
+    if @stands_for(workload) { result.stands_for(workload) }
+  }
+
+  claim every pair in result.pairs { pair.a != pair.b }
+  claim if not result.pairs.is_empty() { not @pairs.is_empty() }
+  claim every id in result.link_ids {
+    any g, link in @links { @link_ids.get(g) == id and not same_side(labels, link) }
+  }
+
   var graph = Graph {}, numbers = List<Size>()
   for node, label in labels {
     invariant numbers.size == node and every done in 0..node {

@@ -93,3 +93,23 @@ test "the list can be resumed at any clash" (seed: Int) {
       == clashes[i..].first_items(2)
   }
 }
+
+test "the most pairs, each cut off all week among the most jobs, are listed once each" {
+  pairs = List.filled_by(2_000, i => Ends { a: 0, b: 1 + i })
+  links = pairs + [Ends { a: 0, b: 2_001 }]
+  originals = List<Size>.filled(2_000, 0) + [2_000]
+  var jobs =
+    List.filled_by(5_000, i => Work { links: [2_000], duration: 1, overrun: 0, starts: [2 * i] })
+  jobs[0] = Work { links: [0], duration: minutes_per_week, overrun: 0, starts: [0] }
+  finder = Finder(Workload { node_count: 2_002, links, originals, pairs, jobs })
+  timetable = jobs.map(job => job.starts.first())
+  for first in 0..2_000 by 50 {
+    expect finder.list(timetable, Cursor { minute: 0, pair: first }, 51)
+      == List.filled_by(min(51, 2_000 - first), i => Clash {
+        from: 0,
+        to: minutes_per_week,
+        pair: first + i,
+        jobs: [0],
+      })
+  }
+}

@@ -45,6 +45,7 @@ fn Finder.fill(
   if left.pairs.is_empty() { return }
 
   if bounds.size > 2 {
+    if left.pairs.size < graph.pairs.size { left = left.around_pairs() }
     middle = bounds.size / 2
 
     // allow(deep-input): Each call has half of the stretches.
@@ -112,6 +113,24 @@ fn Graph.retain_pairs(edit self, are_kept: [Bool]) {
 
   kept = List<Size>.filled_by(@pairs.size, i => i).filter(i => are_kept[i])
   (@pairs, @pair_ids) = (kept.map(i => @pairs[i]), kept.map(i => @pair_ids[i]))
+}
+
+// Merges all that no pair's sites lead to into one node, such as the layers of pairs that have
+// gone.
+fn Graph.around_pairs(self) -> Graph {
+  claim every workload: Workload {
+    if @stands_for(workload) { result.stands_for(workload) }
+  }
+
+  parts = components(@node_count, @links, List.filled(@links.size, false))
+  var has_pair = List.filled(@node_count, false)
+  for pair in @pairs { has_pair[parts[pair.a]] = true }
+  rest = parts.find_where(part => not has_pair[part]) else return self
+  @grouped(List<Size>.filled_by(@node_count, node => if has_pair[parts[node]] {
+    node
+  } else {
+    rest
+  }))
 }
 
 // Whether this link of the workload, which the graph must have, ends at that node of the graph.
