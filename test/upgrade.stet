@@ -42,6 +42,15 @@ pub fn log_in(url: Url, name: Str) -> web.Client? {
 
 pub fn get(client: web.Client, path: Url) -> json.Doc { json.parse(client.get(path).body) }
 
+pub fn wait_until_decided(center: web.Client, week: Str) {
+  for _ in 0..600 {
+    if get(center, "/weeks/{week}").at("stage").text() == "decided" { return }
+    _ = Timer.sleep(50ms)
+  }
+
+  panic("the week is stuck")
+}
+
 fn check_approved(decisions: json.Node) {
   first = decisions.at("decisions").item(0)
   if first.at("status").text() != "approved"

@@ -9,7 +9,7 @@ import io
 import json
 import settings
 import web
-import ./upgrade { get, log_in, start }
+import ./upgrade { get, log_in, start, wait_until_decided }
 
 const old_files = embed "data_before_routes/"
 
@@ -21,15 +21,6 @@ fn check_decision(carrier: web.Client, week: Str, job: Str, status: Str, time: S
   decision =
     json.object().put("job", job).put("status", status).put("starts_at", "{week}T{time}:00.000Z")
   check_field(carrier, "/weeks/{week}/decisions", "decisions", "[{decision.finish()}]")
-}
-
-fn wait_until_decided(center: web.Client) {
-  for _ in 0..600 {
-    if get(center, "/weeks/2999-03-08").at("stage").text() == "decided" { return }
-    _ = Timer.sleep(50ms)
-  }
-
-  panic("the week is stuck")
 }
 
 fn main() {
@@ -45,7 +36,7 @@ fn main() {
     panic("an old pair should be `any`")
   }
 
-  wait_until_decided(center)
+  wait_until_decided(center, "2999-03-08")
   for week in ["2027-02-22", "2999-03-08"] {
     links = `[{"id":"line","a":"leeds","b":"york","customers":[]}]`
     check_field(north, "/weeks/{week}/plan", "links", links)
