@@ -19,8 +19,8 @@ so whoever runs the machine can read every plan. It speaks plain HTTP, so put it
 Every week's plans stay in memory, which takes about 35 MB for a week of the largest size, or 80 MB
 if its links name as many customers as they may. Deciding or reporting on such a week can take
 400 MB more. Once three quarters of the memory limit (`STET_MEMORY`) is used, a week can't be
-decided until the server is restarted with more. Once this release has saved a site or a week, an
-earlier one can't open the data.
+decided until the server is restarted with more. Once this release has listed a site or closed a
+week, an earlier one can't open the data.
 
 This walks through a week, with curl, jq and GNU date. North and South each have one of a bank's two
 lines, and want to work on them on the same night. The lines are leased, so the bank's pair is fixed.
@@ -110,7 +110,7 @@ Each end of a link is a listed site, or one of the plan's `junctions`, which are
 and alternatives go in order of preference.
 
 A clash is one entry for as long as it names the same pair and the same jobs, even across pages.
-The list is in order of `from`.
+The list is in order of `from`. In a week of the largest size, a page took up to two seconds.
 
 **Fixed routes.** A pair's `route` is `any` (the default) or `fixed`. An `any` pair may use every
 sealed link. A fixed pair may use only the links whose `customers` name its customer, whoever owns
@@ -248,7 +248,7 @@ pairs, that no site is removed, and the limits on how many there are of each.
 - That a held job that had a time left is told the first of the reasons that's true.
 - The center's reports, including a fixed pair's `carriers`, and that they have no links and no
   other names from them. It's proved that each clash that the search finds is real in its first
-  minute, but not how long it lasts, which jobs it names, or that none is missed.
+  minute, but not how long it lasts, which jobs it names, or that each is listed exactly once.
 - That a pair is saved with the route that was sent, and that older data opens with every pair `any`.
 - That a site is saved with the time of its listing, and that the reply doesn't depend on a plan.
 - That a week which an earlier release closed is decided with the sites that it had listed.
