@@ -57,8 +57,7 @@ fn Finder.fill(
   prove every link in left.link_ids { safety.may_be_down(@workload, timetable, span.from, link) }
   exits = left.exits()
   for i, pair in left.pair_ids {
-    invariant every clash in page.clashes { is_real(clash, @workload, timetable) }
-
+    // The prover can do without this step, but it's the reason why the clash is real.
     proof apart_is_cut_off(left, @workload, timetable, span.from, i)
     page.end_clash(pair, span.from)
     if page.is_full() { continue }
@@ -126,11 +125,8 @@ fn Graph.around_pairs(self) -> Graph {
   var has_pair = List.filled(@node_count, false)
   for pair in @pairs { has_pair[parts[pair.a]] = true }
   rest = parts.find_where(part => not has_pair[part]) else return self
-  @grouped(List<Size>.filled_by(@node_count, node => if has_pair[parts[node]] {
-    node
-  } else {
-    rest
-  }))
+  labels = List<Size>.filled_by(@node_count, i => if has_pair[parts[i]] { i } else { rest })
+  @grouped(labels)
 }
 
 // Whether this link of the workload, which the graph must have, ends at that node of the graph.

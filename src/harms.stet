@@ -63,7 +63,6 @@ pub proof fn no_real_route_is_cut(
       }
     }
   } by {
-    prove promises.is_safe_at(sealed, decisions, micros)
     if promises.has_route(whole, pair) and inside.has(:site(pair.a)) != inside.has(:site(pair.b)) {
       border_is_crossed(sealed, decisions, micros, pair, whole, places, inside)
     }
@@ -155,11 +154,12 @@ proof fn border_is_crossed(
     }
   } by {
     ends_are_real(whole, sealed, e, link.a)
-    ends_are_real(whole, sealed, e, link.b)
+    ends_are_real(whole, sealed, e, link.b)  // The prover needs only one end, but both matter.
   }
 
   prove not promises.is_crossed(sealed, decisions, micros, scope, seen)
-  prove seen.has(:site(pair.a)) != seen.has(:site(pair.b))
+
+  // A sealed path would have been kept, so the week is under the cautious rule.
   prove not promises.has_route(sealed, pair)
   border_was_never_crossed(sealed, decisions, micros, scope, whole, places, inside, seen)
 }

@@ -121,6 +121,10 @@ pub fn State.has_abandoned_plan(self) -> Bool {
 }
 
 pub fn State.has_abandoned_plan_for(self, id: WeekId) -> Bool {
+  claim result == any carrier: Text {
+    @plans.row((id, carrier)) is not none and @carriers.row(carrier) is none
+  }
+
   @plans.all().under(id).keys().any(((_, carrier)) => not @carriers.has(carrier))
 }
 
