@@ -53,3 +53,12 @@ test "a new password ends the old sessions" {
     expect anonymous().with_login(changed).get("/sites").status() == 200
   })
 }
+
+test "logging out ends just that session" {
+  with_server(() => {
+    first = new_carrier(log_in("center"), "north")
+    second = log_in("north")
+    expect second.post("/logout", "").status() == 204
+    expect second.get("/sites").status() == 401 and first.get("/sites").status() == 200
+  })
+}

@@ -398,3 +398,64 @@ test "the receipts name just the plans that count, whatever becomes of a carrier
     expect receipts.json_at("missing") == if is_listed and not counts { `["ann"]` } else { "[]" }
   })
 }
+
+test "an open week has no clashes or schedule to show" {
+  with_server(() => {
+    center = set_up_fixed_bank()
+    for (path, code) in [(clashes_path, "not_closed"), (schedule_path, "not_decided")] {
+      refusal = center.get(path)
+      expect refusal.status() == 409 and refusal.text_at("error") == code
+    }
+  })
+}
+
+test "a clash names the cut that's nearest to its pair's first site" {
+  with_server(() => {
+    center = set_up_fixed_bank()
+    reversed = `{"customer":"bank","a":"york","b":"leeds","route":"fixed"}`
+    expect center.post("/pairs", reversed).status() == 201
+    links: List<Link> = [
+      Link { id: "first", a: "leeds", b: "hub", customers: ["bank"] },
+      Link { id: "second", a: "hub", b: "york", customers: ["bank"] },
+    ]
+    jobs: List<Job> = [
+      Job { ..plain_job("west", scenes.in_march("09T02:00"), 60), links: ["first"] },
+      Job { ..plain_job("east", scenes.in_march("09T01:00"), 180), links: ["second"] },
+    ]
+
+    _ = seal(center, "north", json.encode(Plan { junctions: ["hub"], links, jobs }))
+    close_week(center)
+    expect all_clashes(center) == [
+      "01:00-02:00 bank east",
+      "01:00-04:00 bank east",
+      "02:00-03:00 bank west",
+      "03:00-04:00 bank east",
+    ]
+
+    listed = center.get(clashes_path)
+    expect [0, 1, 2, 3].map(i => listed.text_at("clashes.{i}.pair.a"))
+      == ["leeds", "york", "leeds", "leeds"]
+  })
+}
+
+test "a carrier's own jobs can clash, and then its second is held" {
+  with_server(() => {
+    center = set_up_fixed_bank()
+    ids: List<Name> = ["main", "backup"]
+    links = ids.map(id => Link { id, a: "leeds", b: "york", customers: ["bank"] })
+    jobs = ids.map(id => Job { ..plain_job(id, scenes.in_march("09T01:00"), 120), links: [id] })
+    north = seal(center, "north", json.encode(Plan { links, jobs }))
+    close_week(center)
+    expect outcome(north) == as_asked
+    expect north.get(scenes.decisions_path).json_at("decisions.1")
+      == json.object()
+        .put("job", "backup")
+        .put("status", "held")
+        .put("reason", "clash")
+        .put(
+          "message",
+          "At each time offered, this and other approved work would cut a protected customer off.",
+        )
+        .finish()
+  })
+}

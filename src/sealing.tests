@@ -109,3 +109,86 @@ test "a removed carrier's plan is withdrawn, even if it's sealed at that moment"
     expect scenarios.stored_rows("plans").is_empty()
   })
 }
+
+test "a plan's body may have 2 MiB" {
+  with_server(() => {
+    ann = new_carrier(set_up_center(), "ann")
+    first = line_plan("ann", [job("first", "09T01:00")])
+    expect ann.put(plan_path, first.pad_end(2_097_152)).status() == 204
+
+    refusal = ann.put(plan_path, line_plan("ann", [job("second", "09T01:00")]).pad_end(2_097_153))
+    expect refusal.status() == 413 and refusal.text_at("error") == "too_large"
+    expect ann.get(plan_path).body == first
+  })
+}
+
+table PlanList | limit: Int | field: Str {
+  junctions    | 2_000      | "junctions"
+  links        | 2_000      | "links"
+  jobs         | 100        | "jobs"
+  job_links    | 50         | "jobs[0].links"
+  alternatives | 7          | "jobs[0].alternatives"
+}
+
+// These are a Job and a Plan without their limits.
+data LongJob {
+  id: Text,
+  links: List<Text> = ["link-0"],
+  starts_at: Moment,
+  minutes: Int = 60,
+  overrun_minutes: Int = 0,
+  alternatives: List<Moment> = [],
+}
+
+data LongPlan is json.Json { junctions: List<Text> = [], links: List<Link>, jobs: List<LongJob> }
+
+// A plan that's valid but for the size of that list.
+fn plan_with(list: PlanList, size: Size) -> Text {
+  starts_at = scenes.in_march("09T01:00")
+  links = List.filled_by(size, i => Link { id: "link-{i}", a: "leeds", b: "york" })
+  jobs = List.filled_by(size, i => LongJob { id: "job-{i}", starts_at })
+  var plan = LongPlan { links: links[..1], jobs: jobs[..1] }
+  match list {
+    :junctions => plan.junctions = List.filled_by(size, i => "junction-{i}")
+    :links => plan.links = links
+    :jobs => plan.jobs = jobs
+    :job_links => (plan.links, plan.jobs[0].links) = (links, links.map(link => "{link.id}"))
+    :alternatives => plan.jobs[0].alternatives = List.filled_by(size, i => starts_at + 1h * (i + 1))
+  }
+
+  json.encode(plan)
+}
+
+test "each of a plan's lists may reach its limit, and go no further" {
+  list = each(PlanList.all)
+  with_server(() => {
+    ann = new_carrier(set_up_center(), "ann")
+    expect ann.put(plan_path, plan_with(list, list.limit)).status() == 204
+    refusal = ann.put(plan_path, plan_with(list, list.limit + 1))
+    expect refusal.status() == 400 and refusal.text_at("field") == list.field
+  })
+}
+
+test "a plan's faults are found in its customers, its junctions, its links and then its jobs" {
+  with_server(() => {
+    ann = new_carrier(set_up_center(), "ann")
+    link = Link { id: "spur", a: "leeds", b: "nowhere", customers: ["bank", "bank"] }
+    var plan = Plan { junctions: ["york"], links: [link], jobs: [job("splice", "09T01:00")] }
+    expect ann.put(plan_path, json.encode(plan)).text_at("field") == "links[0].customers[1]"
+    plan.links[0].customers = ["bank"]
+    expect ann.put(plan_path, json.encode(plan)).text_at("field") == "junctions[0]"
+    plan.junctions = []
+    expect ann.put(plan_path, json.encode(plan)).text_at("field") == "links[0].b"
+    plan.links[0].b = "york"
+    expect ann.put(plan_path, json.encode(plan)).text_at("field") == "jobs[0].links[0]"
+    plan.links[0].id = "line"
+    expect ann.put(plan_path, json.encode(plan)).status() == 204
+  })
+}
+
+test "the center can't seal a plan" {
+  with_server(() => {
+    refusal = set_up_center().put(plan_path, line_plan("center", []))
+    expect refusal.status() == 403 and refusal.text_at("error") == "not_a_carrier"
+  })
+}

@@ -334,3 +334,40 @@ test "whatever fails during a move, an accepted time is kept, and the week close
     expect_closes_at(shown, north)
   })
 }
+
+test "the body of a move may have 64 KiB" {
+  with_server(() => {
+    center = set_up_center()
+    body = `{"closes_at":"2027-03-05T17:00:00Z"}`
+    moved = center.put("/weeks/2027-03-08/closing", body.pad_end(65_536))
+    expect moved.status() == 200
+
+    refusal = center.put("/weeks/2027-03-08/closing", body.replace("05T", "06T").pad_end(65_537))
+    expect refusal.status() == 413 and refusal.text_at("error") == "too_large"
+    expect center.get("/weeks/2027-03-08").body == moved.body
+  })
+}
+
+test "a week that starts a day after another is refused for its overlap" {
+  with_server(() => {
+    refusal = open_week(set_up_center(), "2027-03-09T12:00:00Z", "2027-03-02T08:00:00Z")
+    expect refusal.status() == 409 and refusal.text_at("error") == "overlap"
+  })
+}
+
+test "the weeks come in pages of 50, with the latest first" {
+  with_server(() => {
+    center = log_in("center")
+    ids = List.filled_by(51, i => {
+      open_week(center, "{in_march("08T12:00") + day * 7 * i}", "2027-03-02T08:00:00Z")
+        .text_at("id")
+    })
+
+    first = center.get("/weeks")
+    expect first.int_at("weeks.size") == 50
+    expect List.filled_by(50, i => first.text_at("weeks.{i}.id")) == ids[1..].reversed()
+    second = center.get("/weeks?from={first.text_at("next")}")
+    expect second.int_at("weeks.size") == 1 and second.text_at("weeks.0.id") == "2027-03-08"
+    expect not second.body.contains("next")
+  })
+}
