@@ -5,6 +5,7 @@
 // which usually leaves a tiny graph, and searches each half of the span in that.
 part clashes_list, clashes_proof
 
+import ./graph { are_merged, Graph }
 import ./network { components, Ends, same_side }
 import ./safety
 import ./workload { Minutes, minutes_per_week, Work, Workload }
@@ -18,17 +19,6 @@ pub data Search { from: Int, to: Int, limit: Size }
 // The clashes are in order of time, and then of pair, and each covers just one stretch in which no
 // job starts or ends. `steps` is roughly the work that it took.
 pub data Found { clashes: List<Clash> = [], steps: Int = 0 }
-
-// What's left of the network after some merging. The ids are the numbers in the workload, in
-// order.
-data Graph {
-  node_count: Size = 0,
-  links: List<Ends> = [],
-  link_ids: List<Size> = [],
-  pairs: List<Ends> = [],
-  pair_ids: List<Size> = [],
-  nodes: ProofOnly<List<Size>> = proof_only([]),  // what each of the workload's was merged into
-}
 
 pub type Finder {
   pub readonly workload: Workload,
@@ -210,107 +200,4 @@ fn Finder.jobs_during(self, span: Span, links: [Size], spans: [Span]) -> List<Si
   jobs.sort()
   jobs.dedup()
   jobs
-}
-
-// Merges the nodes that working links join, and keeps only the links and pairs that are still
-// apart.
-fn Graph.merged(self, is_down: [Bool]) -> Graph {
-  claim every workload: Workload {
-    if @stands_for(workload) { result.stands_for(workload) }
-  }
-
-  claim every pair in result.pairs { pair.a != pair.b }
-  claim if not result.pairs.is_empty() { not @pairs.is_empty() }
-  claim every id in result.link_ids {
-    any g, link in @link_ids { link == id and is_down.get(g) == true }
-  }
-
-  labels = components(@node_count, @links, is_down)
-  if @pairs.all(pair => labels[pair.a] == labels[pair.b]) { return Graph {} }
-  @grouped(labels)
-}
-
-// Merges the nodes that have the same label, which has to be the lowest of them.
-fn Graph.grouped(self, labels: [Size]) -> Graph {
-  claim every workload: Workload {
-    if @stands_for(workload) { result.stands_for(workload) }
-  }
-
-  claim every pair in result.pairs { pair.a != pair.b }
-  claim if not result.pairs.is_empty() { not @pairs.is_empty() }
-  claim every id in result.link_ids {
-    any g, link in @links { @link_ids.get(g) == id and not same_side(labels, link) }
-  }
-
-  var graph = Graph {}, numbers = List<Size>()
-  for node, label in labels {
-    invariant numbers.size == node and every done in 0..node {
-      labels[done] <= done and numbers[done] == numbers[labels[done]]
-    }
-
-    numbers.push(if label == node { graph.node_count } else { numbers[label] })
-    if label == node { graph.node_count += 1 }
-  }
-
-  graph.nodes = proof_only(@nodes.map(node => numbers.get(node) else 0))
-  (graph.links, graph.link_ids) = still_apart(@links, @link_ids, numbers)
-  (graph.pairs, graph.pair_ids) = still_apart(@pairs, @pair_ids, numbers)
-  graph
-}
-
-fn still_apart(all: [Ends], ids: [Size], numbers: [Size]) -> (List<Ends>, List<Size>) {
-  claim result.0.size == result.1.size
-  claim every k, ends in result.0 {
-    ends.a != ends.b and any i, was in all {
-      ids.get(i) == result.1[k] and is_renumbered(ends, was, numbers)
-    }
-  }
-
-  claim every i, ends in all {
-    same_side(numbers, ends) or (ids.get(i) is some(id) and result.1.has(id))
-  }
-
-  var kept = List<Ends>(), kept_ids = List<Size>()
-  for i, ends in all {
-    if numbers[ends.a] == numbers[ends.b] { continue }
-    kept.push(Ends { a: numbers[ends.a], b: numbers[ends.b] })
-    kept_ids.push(ids[i])
-  }
-
-  (kept, kept_ids)
-}
-
-// The links at each node, as linked lists. Exit `2 * i` leaves link i's `a`, and the next its `b`.
-data Exits { first: List<Size?>, next: List<Size?> }
-
-fn Graph.exits(self) -> Exits {
-  var first = List<Size?>.filled(@node_count, none), next = List<Size?>()
-  for link in @links {
-    for node in [link.a, link.b] { next.push(replace(edit first[node], some(next.size))) }
-  }
-
-  Exits { first, next }
-}
-
-// Returns the links out of the pair's first node that lead on to its second, and not to a dead end.
-// It walks back from the second, so it never visits the graph's other layers.
-fn Graph.nearest_cut(self, pair: Ends, exits: Exits) -> List<Size> {
-  var cut = List<Size>(), waiting: List<Size> = [pair.b], seen = List.filled(@node_count, false)
-  seen[pair.b] = true
-  while waiting.pop() is some(node) {
-    var next = exits.first[node]
-    while next is some(exit) {
-      link = @links[exit / 2]
-      far_end = if link.a == node { link.b } else { link.a }
-      if far_end == pair.a {
-        cut.push(@link_ids[exit / 2])
-      } else if not replace(edit seen[far_end], true) {
-        waiting.push(far_end)
-      }
-
-      next = exits.next[exit]
-    }
-  }
-
-  cut
 }

@@ -103,34 +103,3 @@ fn Page.add(edit self, take clash: Clash, take cut: List<Size>) {
   @latest[clash.pair] = Latest { cut, to: clash.to, place }
   if is_on_page { @clashes.push(clash) }
 }
-
-fn Graph.retain_pairs(edit self, are_kept: [Bool]) {
-  claim @link_ids == old @link_ids and every pair in @pairs { (old @pairs).has(pair) }
-  claim every workload: Workload {
-    if (old self).stands_for(workload) { @stands_for(workload) }
-  }
-
-  kept = List<Size>.filled_by(@pairs.size, i => i).filter(i => are_kept[i])
-  (@pairs, @pair_ids) = (kept.map(i => @pairs[i]), kept.map(i => @pair_ids[i]))
-}
-
-// Merges all that no pair's sites lead to into one node, such as the layers of pairs that have
-// gone.
-fn Graph.around_pairs(self) -> Graph {
-  claim every workload: Workload {
-    if @stands_for(workload) { result.stands_for(workload) }
-  }
-
-  parts = components(@node_count, @links, List.filled(@links.size, false))
-  var has_pair = List.filled(@node_count, false)
-  for pair in @pairs { has_pair[parts[pair.a]] = true }
-  rest = parts.find_where(part => not has_pair[part]) else return self
-  labels = List<Size>.filled_by(@node_count, i => if has_pair[parts[i]] { i } else { rest })
-  @grouped(labels)
-}
-
-// Whether this link of the workload, which the graph must have, ends at that node of the graph.
-fn Graph.ends_at(self, link: Size, node: Size) -> Bool {
-  ends = @links[@link_ids.partition_point(id => id < link)]
-  ends.a == node or ends.b == node
-}

@@ -9,26 +9,6 @@ pub spec fn is_real(clash: Clash, workload: Workload, timetable: [Minutes?]) -> 
     and not safety.keeps_path(workload, timetable, clash.from, pair)
 }
 
-// Whether the graph is the network with some nodes merged, and some of its pairs that have a path.
-spec fn Graph.stands_for(self, workload: Workload) -> Bool {
-  @pairs.is_empty()
-    or (@nodes.size == workload.node_count <= Size.max_items()
-      and are_merged(@links, @link_ids, workload.links, @nodes)
-      and are_merged(@pairs, @pair_ids, workload.pairs, @nodes)
-      and (every i, link in workload.links { @link_ids.has(i) or @nodes[link.a] == @nodes[link.b] })
-      and every id in @pair_ids { safety.has_path(workload, workload.pairs[id]) })
-}
-
-spec fn are_merged(merged: [Ends], ids: [Size], all: [Ends], nodes: [Size]) -> Bool {
-  merged.size == ids.size and every i, id in ids {
-    all.get(id) is some(ends) and is_renumbered(merged[i], ends, nodes)
-  }
-}
-
-spec fn is_renumbered(now: Ends, was: Ends, numbers: [Size]) -> Bool {
-  numbers.get(was.a) == now.a and numbers.get(was.b) == now.b
-}
-
 // Whether the list has just those of the first `count` pairs that have no path.
 spec fn lists_pathless(listed: [Size], workload: Workload, count: Int) -> Bool {
   (every id in listed { id < count }) and every id, pair in workload.pairs {
