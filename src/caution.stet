@@ -1,7 +1,7 @@
 // The cautious rule, for a week in which some protected pair has no sealed path. The missing line
 // could run between any listed sites, so no two that the sealed links join may be separated. If
 // the pair is fixed, the same goes for the links that name its customer.
-import ./clashes { Finder, Search }
+import ./clashes { Finder }
 import ./decision { Reason }
 import ./network { components, Ends }
 import ./planner { Schedule }
@@ -196,6 +196,5 @@ fn clashes_at(finder: Finder, timetable: [Minutes?], job: Size, start: Minutes) 
 
   var tried = copy timetable
   tried[job] = start
-  search = Search { from: start, to: finder.workload.jobs[job].end(start), limit: 1 }
-  finder.find(tried, search).clashes.first() is not none
+  finder.first_clash(tried, job).clash is not none
 }

@@ -1,24 +1,11 @@
-// Finds the stretches of a timetable in which a protected pair loses every path.
-//
-// To search a span of time, it takes down the links of all the jobs that touch the span. If every
-// pair survives that, the whole span is safe. Otherwise it merges the nodes that are still joined,
-// which usually leaves a tiny graph, and searches each half of the span in that.
-part clashes_list, clashes_proof
+// Finds the clashes in a timetable, which are the times when a protected pair loses every path. The
+// planner asks for a job's first clash, and the center for a list. One search answers both.
+part clashes_search, clashes_list, clashes_proof
 
 import ./graph { are_merged, Graph }
 import ./network { components, Ends, same_side }
 import ./safety
 import ./workload { Minutes, minutes_per_week, Work, Workload }
-
-// From `from` until `to`, `jobs` are enough to cut the pair off, and they're the ones on the cut
-// that's nearest to its first site.
-pub data Clash { from: Int, to: Int, pair: Size, jobs: List<Size> }
-
-pub data Search { from: Int, to: Int, limit: Size }
-
-// The clashes are in order of time, and then of pair, and each covers just one stretch in which no
-// job starts or ends. `steps` is roughly the work that it took.
-pub data Found { clashes: List<Clash> = [], steps: Int = 0 }
 
 pub type Finder {
   pub readonly workload: Workload,
@@ -66,42 +53,39 @@ pub fn Finder.new(take workload: Workload) -> Finder {
   Finder { workload, unprotected, jobs_by_link, graph }
 }
 
-pub fn Finder.find(self, timetable: [Minutes?], search: Search) -> Found {
-  require search.from >= 0
-  claim every clash in result.clashes { is_real(clash, @workload, timetable) }
-  claim if search.from >= search.to { result.clashes.is_empty() }
+// In this minute, `jobs` are enough to cut the pair off, and they're the ones on the cut that's
+// nearest to its first site.
+pub data FirstClash { minute: Int, pair: Size, jobs: List<Size> }
 
-  if search.from >= search.to { return Found {} }
+// `steps` is roughly the work that it took.
+pub data Found { clash: FirstClash? = none, steps: Int = 0 }
 
-  (spans, bounds) = @stretches(timetable, Span { from: search.from, to: search.to })
-  var found = Found { steps: spans.size }
-  @collect(@graph, proof_only(timetable), spans, bounds, search.limit, edit found)
-  found
-}
-
-// Returns each job's span, and the bounds at which those divide up the window.
-fn Finder.stretches(self, timetable: [Minutes?], window: Span) -> (List<Span>, List<Int>) {
-  proved require 0 <= window.from < window.to
-  claim are_spans(result.0, @workload, timetable) and are_stretches(result.1, result.0)
-
-  var spans = List<Span>(), bounds: List<Int> = [window.from, window.to]
-  for j, job in @workload.jobs {
-    invariant spans.size == j
-      and every done, span in spans { is_span(span, @workload.jobs[done], timetable.get(done)) }
-    invariant every span in spans {
-      if window.from < span.from < window.to { bounds.has(span.from) }
-    }
-
-    span = if timetable[j] is some(start) { Span { from: start, to: job.end(start) } } else { idle }
-    spans.push(span)
-    if window.from < span.from < window.to { bounds.push(span.from) }
-    if window.from < span.to < window.to { bounds.push(span.to) }
+// Looks for the first clash, in order of time and then of pair, while this job is under way.
+pub fn Finder.first_clash(self, timetable: [Minutes?], job: Size) -> Found {
+  claim if result.clash is some(clash) {
+    is_cut_off(@workload, timetable, clash.minute, clash.pair)
   }
 
-  bounds.sort()
-  bounds.dedup()
-  prove every bound in bounds { window.from <= bound <= window.to }
-  (spans, bounds)
+  from = timetable[job] else return Found {}
+  (spans, bounds) = @stretches(timetable, Span { from, to: @workload.jobs[job].end(from) })
+  var first = First {}
+  steps = @search(@graph, proof_only(timetable), spans, bounds, edit first)
+  Found { clash: first.clash, steps: spans.size + steps }
+}
+
+data First { clash: FirstClash? = none }
+
+First is Goal {
+  spec fn has_noted(self, minute: Int, pair: Size) -> Bool {
+    @clash is some(clash) and clash.minute == minute and clash.pair == pair
+  }
+
+  fn is_met(self) -> Bool { @clash is not none }
+
+  fn note(edit self, finder: Finder, left: Graph, stretch: Span, spans: [Span]) {
+    jobs = finder.jobs_during(stretch, left.nearest_cut(left.pairs[0], left.exits()), spans)
+    @clash = FirstClash { minute: stretch.from, pair: left.pair_ids[0], jobs }
+  }
 }
 
 // Whether the job cuts a pair off by itself, in which case no time is safe for it.
@@ -140,57 +124,6 @@ fn Finder.are_down(self, links: [Size], is_at_work: fn(Size) -> Bool) -> List<Bo
   }
 
   are_down
-}
-
-data Span { from: Int, to: Int }
-
-// The span of a job that doesn't go ahead. It overlaps nothing in the week.
-const idle = Span { from: 0, to: 0 }
-
-fn Span.overlaps(self, other: Span) -> Bool { @from < other.to and other.from < @to }
-
-// There's one stretch between each of the `bounds` and the next.
-fn Finder.collect(
-  self,
-  graph: Graph,
-  timetable: ProofOnly<List<Minutes?>>,
-  spans: [Span],
-  bounds: [Int],
-  limit: Size,
-  edit found: Found,
-) {
-  proved require graph.stands_for(@workload) and are_spans(spans, @workload, timetable)
-  proved require are_stretches(bounds, spans)
-  proved require every clash in found.clashes { is_real(clash, @workload, timetable) }
-  claim every clash in found.clashes { is_real(clash, @workload, timetable) }
-  decreases bounds.size
-
-  if found.clashes.size >= limit { return }
-
-  span = Span { from: bounds[0], to: bounds[bounds.size - 1] }
-  is_down = @are_down(graph.link_ids, job => spans[job].overlaps(span))
-  left = graph.merged(is_down)
-  found.steps += graph.node_count + graph.links.size + graph.pairs.size
-  if left.pairs.is_empty() { return }
-
-  if bounds.size > 2 {
-    middle = bounds.size / 2
-
-    // allow(deep-input): Each call has half of the stretches.
-    @collect(left, timetable, spans, bounds[..middle + 1], limit, edit found)
-    @collect(left, timetable, spans, bounds[middle..], limit, edit found)
-    return
-  }
-
-  prove every link in left.link_ids { safety.may_be_down(@workload, timetable, span.from, link) }
-  exits = left.exits()
-  for i, pair in left.pair_ids {
-    // The prover can do without this step, but it's the reason why the clash is real.
-    proof apart_is_cut_off(left, @workload, timetable, span.from, i)
-    if found.clashes.size >= limit { return }
-    jobs = @jobs_during(span, left.nearest_cut(left.pairs[i], exits), spans)
-    found.clashes.push(Clash { from: span.from, to: span.to, pair, jobs })
-  }
 }
 
 // The jobs that take any of these links down in the span, in order.

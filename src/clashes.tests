@@ -3,33 +3,36 @@ import ./model
 import ./safety
 import ./samples { copied_lines, hour_on, parallel_lines }
 
-const everything = Search { from: 0, to: 1_000, limit: 1_000 }
+fn Finder.list_all(self, timetable: [Minutes?]) -> List<Clash> {
+  @list(timetable, Cursor { minute: 0, pair: 0 }, 1_000)
+}
 
 test "a clash covers just the overlap, and includes the overrun" {
   finder = Finder(parallel_lines(2, [hour_on(0, [0], overrun: 30), hour_on(1, [0])]))
-  expect finder.find([0, 70], everything).clashes
-    == [Clash { from: 70, to: 90, pair: 0, jobs: [0, 1] }]
-  expect finder.find([0, 90], everything).clashes.is_empty()
+  expect finder.list_all([0, 70]) == [Clash { from: 70, to: 90, pair: 0, jobs: [0, 1] }]
+  expect finder.first_clash([0, 70], 0).clash == FirstClash { minute: 70, pair: 0, jobs: [0, 1] }
+  expect finder.list_all([0, 90]).is_empty() and finder.first_clash([0, 90], 0).clash is none
 }
 
 test "work on a dead end isn't blamed" {
   var week = parallel_lines(2, [hour_on(0, [0]), hour_on(1, [0])])
   week.node_count = 3
   week.links[1] = Ends { a: 0, b: 2 }
-  expect Finder(week).find([0, 0], everything).clashes.map(clash => clash.jobs) == [[0]]
+  expect Finder(week).list_all([0, 0]).map(clash => clash.jobs) == [[0]]
+  expect Finder(week).first_clash([0, 0], 1).clash?.jobs == [0]
 }
 
 test "a clash on copies of links names the jobs on their originals" {
   finder = Finder(copied_lines([hour_on(0, [0]), hour_on(1, [0])]))
-  expect finder.find([0, 30], everything).clashes
-    == [Clash { from: 30, to: 60, pair: 1, jobs: [0, 1] }]
+  expect finder.list_all([0, 30]) == [Clash { from: 30, to: 60, pair: 1, jobs: [0, 1] }]
+  expect finder.first_clash([0, 30], 1).clash == FirstClash { minute: 30, pair: 1, jobs: [0, 1] }
 }
 
 test "the clashes are those that the model finds, minute by minute" (seed: Int) {
   week = model.random_week(seed)
   timetable = week.jobs.map(job => job.starts.get(1))
   finder = Finder(week)
-  clashes = finder.find(timetable, everything).clashes
+  clashes = finder.list_all(timetable)
   for minute in 0..model.last_minute {
     jobs = model.jobs_under_way(week, timetable, minute)
     for id, pair in week.pairs {
@@ -66,6 +69,16 @@ fn sparse_week(seed: Int) -> Workload {
     originals: List<Size>.filled_by(links.size, i => i),
     pairs,
     jobs,
+  }
+}
+
+test "a job's first clash is the model's" (seed: Int) {
+  week = if each(false, true) { sparse_week(seed) } else { model.random_week(seed) }
+  choice = each(0, 1)  // Not every job has a second time, so some don't go ahead.
+  timetable = week.jobs.map(job => job.starts.get(choice))
+  finder = Finder(week)
+  for job in 0..week.jobs.size {
+    expect finder.first_clash(timetable, job).clash == model.first_clash(week, timetable, job)
   }
 }
 

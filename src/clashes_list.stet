@@ -1,8 +1,12 @@
 // The center's list, in which a clash is one entry for as long as it names the same jobs.
 //
-// It halves the week as the search does. But once a pair's clash has been found, the pair is left
-// out of any span through which that clash surely lasts, so unrelated work costs next to nothing.
+// Once a pair's clash has been found, the pair is left out of the search of any span through which
+// that clash surely lasts, so unrelated work costs next to nothing.
 part of clashes
+
+// From `from` until `to`, `jobs` are enough to cut the pair off, and they're the ones on the cut
+// that's nearest to its first site.
+pub data Clash { from: Int, to: Int, pair: Size, jobs: List<Size> }
 
 // A place in the list, which is in order of time, and then of pair.
 pub data Cursor { minute: Minutes, pair: Size }
@@ -15,56 +19,40 @@ data Page { start: Cursor, limit: Size, latest: List<Latest>, clashes: List<Clas
 
 // Returns up to `limit` clashes, from the first that begins at the cursor or after it.
 pub fn Finder.list(self, timetable: [Minutes?], start: Cursor, limit: Size) -> List<Clash> {
-  claim every clash in result { is_real(clash, @workload, timetable) }
+  claim every clash in result { is_cut_off(@workload, timetable, clash.from, clash.pair) }
 
   // It looks a minute back, so that a clash from an earlier page isn't taken for a new one.
   week = Span { from: max(start.minute - 1, 0), to: minutes_per_week }
   (spans, bounds) = @stretches(timetable, week)
   var page = Page { start, limit, latest: List.filled(@workload.pairs.size, Latest {}) }
-  @fill(@graph, proof_only(timetable), spans, bounds, edit page)
+  _ = @search(@graph, proof_only(timetable), spans, bounds, edit page)
   page.clashes
 }
 
-fn Finder.fill(
-  self,
-  graph: Graph,
-  timetable: ProofOnly<List<Minutes?>>,
-  spans: [Span],
-  bounds: [Int],
-  edit page: Page,
-) {
-  proved require graph.stands_for(@workload) and are_spans(spans, @workload, timetable)
-  proved require are_stretches(bounds, spans)
-  proved require every clash in page.clashes { is_real(clash, @workload, timetable) }
-  claim every clash in page.clashes { is_real(clash, @workload, timetable) }
-  decreases bounds.size
-
-  span = Span { from: bounds[0], to: bounds[bounds.size - 1] }
-  var left = graph.merged(@are_down(graph.link_ids, job => spans[job].overlaps(span)))
-  left.retain_pairs(List.filled_by(left.pairs.size, i => page.may_change(left, i, span)))
-  if left.pairs.is_empty() { return }
-
-  if bounds.size > 2 {
-    if left.pairs.size < graph.pairs.size { left = left.around_pairs() }
-    middle = bounds.size / 2
-
-    // allow(deep-input): Each call has half of the stretches.
-    @fill(left, timetable, spans, bounds[..middle + 1], edit page)
-    @fill(left, timetable, spans, bounds[middle..], edit page)
-    return
+// A page is never met, since even once it's full, it has to find where its clashes end.
+Page is Goal {
+  spec fn has_noted(self, minute: Int, pair: Size) -> Bool {
+    any clash in @clashes { clash.from == minute and clash.pair == pair }
   }
 
-  prove every link in left.link_ids { safety.may_be_down(@workload, timetable, span.from, link) }
-  exits = left.exits()
-  for i, pair in left.pair_ids {
-    // The prover can do without this step, but it's the reason why the clash is real.
-    proof apart_is_cut_off(left, @workload, timetable, span.from, i)
-    page.end_clash(pair, span.from)
-    if page.is_full() { continue }
+  fn narrow(self, edit left: Graph, graph: Graph, bounds: [Int]) {
+    span = span_of(bounds)
+    left.retain_pairs(List.filled_by(left.pairs.size, i => @may_change(left, i, span)))
 
-    cut = left.nearest_cut(left.pairs[i], exits)
-    jobs = @jobs_during(span, cut, spans)
-    page.add(Clash { from: span.from, to: @next_change(span.from, cut, spans), pair, jobs }, cut)
+    // This only pays if the span is to be halved again.
+    if bounds.size > 2 and 0 < left.pairs.size < graph.pairs.size { left = left.around_pairs() }
+  }
+
+  fn note(edit self, finder: Finder, left: Graph, stretch: Span, spans: [Span]) {
+    (from, exits) = (stretch.from, left.exits())
+    for i, pair in left.pair_ids {
+      @end_clash(pair, from)
+      if @is_full() { continue }
+
+      cut = left.nearest_cut(left.pairs[i], exits)
+      jobs = finder.jobs_during(stretch, cut, spans)
+      @add(Clash { from, to: finder.next_change(from, cut, spans), pair, jobs }, cut)
+    }
   }
 }
 

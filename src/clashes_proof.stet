@@ -2,11 +2,11 @@
 // each timetable by itself.
 part of clashes
 
-// The pair has a path, and loses it in the clash's first minute.
-pub spec fn is_real(clash: Clash, workload: Workload, timetable: [Minutes?]) -> Bool {
-  workload.pairs.get(clash.pair) is some(pair)
+// The pair has a path, and loses it in that minute.
+pub spec fn is_cut_off(workload: Workload, timetable: [Minutes?], minute: Int, p: Size) -> Bool {
+  workload.pairs.get(p) is some(pair)
     and safety.has_path(workload, pair)
-    and not safety.keeps_path(workload, timetable, clash.from, pair)
+    and not safety.keeps_path(workload, timetable, minute, pair)
 }
 
 // Whether the list has just those of the first `count` pairs that have no path.

@@ -24,6 +24,17 @@ pub spec fn Graph.stands_for(self, workload: Workload) -> Bool {
       and every id in @pair_ids { safety.has_path(workload, workload.pairs[id]) })
 }
 
+// Whether it has nothing that `whole` doesn't, and is as true to the network.
+pub spec fn Graph.is_part_of(self, whole: Graph) -> Bool {
+  (every workload: Workload {
+    if whole.stands_for(workload) { @stands_for(workload) }
+  })
+    and (every id in @link_ids { whole.link_ids.has(id) })
+    and if every pair in whole.pairs { pair.a != pair.b } {
+      every pair in @pairs { pair.a != pair.b }
+    }
+}
+
 pub spec fn are_merged(merged: [Ends], ids: [Size], all: [Ends], nodes: [Size]) -> Bool {
   merged.size == ids.size and every i, id in ids {
     all.get(id) is some(ends) and is_renumbered(merged[i], ends, nodes)
@@ -150,9 +161,7 @@ pub fn Graph.retain_pairs(edit self, are_kept: [Bool]) {
 // Merges all that no pair's sites lead to into one node, such as the layers of pairs that have
 // gone.
 pub fn Graph.around_pairs(self) -> Graph {
-  claim every workload: Workload {
-    if @stands_for(workload) { result.stands_for(workload) }
-  }
+  claim result.is_part_of(self)
 
   parts = components(@node_count, @links, List.filled(@links.size, false))
   var has_pair = List.filled(@node_count, false)

@@ -1,7 +1,7 @@
 // A slow, plain model of the spec, which shares only types with the program, and random weeks that
 // are small enough for it.
 import random
-import ./clashes { Clash }
+import ./clashes { Clash, FirstClash }
 import ./network { Ends }
 import ./workload { Minutes, Work, Workload }
 
@@ -88,6 +88,17 @@ fn jobs_to_blame(week: Workload, jobs: [Size], pair: Ends) -> List<Size> {
   jobs.filter(job => any i, link in week.links {
     takes_down(week, job, i) and ((near[link.a] and far[link.b]) or (near[link.b] and far[link.a]))
   })
+}
+
+pub fn first_clash(week: Workload, timetable: [Minutes?], job: Size) -> FirstClash? {
+  for minute in 0..last_minute {
+    under_way = jobs_under_way(week, timetable, minute)
+    if not under_way.has(job) { continue }
+    pair = week.pairs.find_where(ends => cut_off(week, under_way, ends)) else continue
+    return FirstClash { minute, pair, jobs: jobs_to_blame(week, under_way, week.pairs[pair]) }
+  }
+
+  none
 }
 
 // The center's list: a minute lengthens the entry before it if that has the same pair and jobs.

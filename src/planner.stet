@@ -1,6 +1,6 @@
 // Decides when each job goes ahead. The search only proposes a timetable, and safety.stet checks
 // it.
-import ./clashes { Clash, Finder, Search }
+import ./clashes { Finder, FirstClash }
 import ./safety
 import ./workload { Minutes, Workload }
 
@@ -241,12 +241,10 @@ fn Draft.step_aside(edit self, jobs: [Size], edit room: Rearranging) -> Bool {
 }
 
 // The first clash while this job is under way.
-fn Draft.first_clash(edit self, job: Size) -> Clash? {
+fn Draft.first_clash(edit self, job: Size) -> FirstClash? {
   claim if result is not none { not safety.is_safe(@finder.workload, @timetable) }
 
-  from = try @timetable[job]
-  to = @finder.workload.jobs[job].end(from)
-  found = @finder.find(@timetable, Search { from, to, limit: 1 })
+  found = @finder.first_clash(@timetable, job)
   @steps += found.steps
-  found.clashes.first()
+  found.clash
 }
