@@ -34,7 +34,7 @@ fn invite(center: Staff<Text>, request: Request, new: NewCarrier) -> Response {
   permission = members.as_staff(center)
   database.write(request, center, (state, tx) => {
     // This may be that carrier coming back, and its old links would pass for backups.
-    if state.has_abandoned_plan() {
+    if state.any_unclosed_week_has_abandoned_plan() {
       fail error.conflict(
         "a week with a removed carrier's plan has to close first",
         code: "closing",

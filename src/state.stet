@@ -70,9 +70,11 @@ pub const database = saved_state.Database<State>.new()
 // Fails unless there's such a week, and it still takes plans.
 pub fn State.open_week(self, id: WeekId, now: Moment) -> Week {
   week = error.found(@weeks.get(id))
-  if not week.is_open(now) { fail error.conflict("the week has closed", code: "closed") }
+  if not week.is_open(now) { fail week_has_closed() }
   week
 }
+
+pub fn week_has_closed() -> error.Error { error.conflict("the week has closed", code: "closed") }
 
 // Fails unless there's such a week, and its decisions have been saved.
 pub fn State.expect_decided(self, id: WeekId) {
@@ -112,20 +114,19 @@ pub fn State.withdraw_open_plans(edit self, carrier: Str, now: Moment) {
   }
 }
 
-// A carrier that's removed while a week is overdue leaves its plan there, and that week takes plans
-// again if the clock is set back.
-pub fn State.has_abandoned_plan(self) -> Bool {
-  @plans.all()
-    .keys()
-    .any(((id, carrier)) => @weeks.get(id)?.stage == :open and not @carriers.has(carrier))
-}
-
-pub fn State.has_abandoned_plan_for(self, id: WeekId) -> Bool {
+// Whether the week has a plan of a carrier that has since been removed, whatever its stage.
+pub fn State.has_abandoned_plan(self, id: WeekId) -> Bool {
   claim result == any carrier: Text {
     @plans.row((id, carrier)) is not none and @carriers.row(carrier) is none
   }
 
   @plans.all().under(id).keys().any(((_, carrier)) => not @carriers.has(carrier))
+}
+
+// A carrier that's removed while a week is overdue leaves its plan there, and that week takes plans
+// again if the clock is set back.
+pub fn State.any_unclosed_week_has_abandoned_plan(self) -> Bool {
+  @weeks.all().to_list().any(((id, week)) => week.stage is :open and @has_abandoned_plan(id))
 }
 
 spec fn only_withdrew(before: State, after: State, carrier: Str, now: Moment) -> Bool {

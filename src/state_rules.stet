@@ -30,7 +30,7 @@ inline fn guard_carriers(before: State, after: State, edit tx: Tx) {
   proved require kept_none_left
 
   none_doubled = carriers.all_changes(before.carriers, (_, was, _) => {
-    was is not none or not before.has_abandoned_plan()
+    was is not none or not before.any_unclosed_week_has_abandoned_plan()
   })
 
   kept_none_doubled = tx.keeps_rule(
@@ -130,7 +130,7 @@ inline fn guard_week_deadlines(before: State, after: State, edit tx: Tx) {
   // By the later deadline the carrier was removed in time, and yet its links would count.
   none_put_off = weeks.all_changes(before.weeks, (id, was, now) => match (was, now) {
     (some(earlier), some(later)) if later.closes_at > earlier.closes_at =>
-      not before.has_abandoned_plan_for(id)
+      not before.has_abandoned_plan(id)
     else => true
   })
 

@@ -4,7 +4,7 @@ import json { Json }
 import time
 import server/http { Created, Reply, Request, Response, SignedIn, Staff }
 import server/verbs { Verbs }
-import ./state { database, State }
+import ./state { database, State, week_has_closed }
 import ./week { Stage, Week, WeekId }
 
 pub fn add_routes(edit router: http.Router<Text>) {
@@ -117,7 +117,7 @@ fn set_closing_time(edit state: State, now: Moment, id: WeekId, closes_at: Momen
   }
 
   _ = state.open_week(id, now)
-  if closes_at > week.closes_at and state.has_abandoned_plan_for(id) {
+  if closes_at > week.closes_at and state.has_abandoned_plan(id) {
     fail error.conflict("a week with a removed carrier's plan can't be put off", code: "closing")
   }
 
@@ -150,9 +150,10 @@ fn remove_week(edit state: State, now: Moment, id: WeekId) {
   claim state.weeks.differs_only_at(old state.weeks, id)
   claim state.closings.differs_only_at(old state.closings, id)
 
-  if not state.weeks.has(id) { fail error.not_found() }
+  week = state.weeks.get(id) else fail error.not_found()
   if state.plans.count_under(id) > 0 {
-    _ = state.open_week(id, now)
+    // An open week's plans may yet be withdrawn, but a closed week's are kept for good.
+    if not week.is_open(now) { fail week_has_closed() }
     fail error.conflict("plans have been sealed for it", code: "has_plans")
   }
 
