@@ -157,7 +157,7 @@ spec fn are_site_pairs(pairs: [Ends], workload: Workload, sites: [Site]) -> Bool
 
 pub spec fn is_true(reason: Reason, workload: Workload, timetable: [Minutes?], j: Size) -> Bool {
   job = workload.jobs.get(j) else return false
-  if job.starts.is_empty() { return reason is :too_late }
+  if job.offers().is_empty() { return reason is :too_late }
   match reason {
     :too_late => false
     :only_path => safety.is_hopeless(workload, j)
@@ -176,7 +176,7 @@ pub fn reason_for(finder: Finder, schedule: Schedule, job: Size) -> Reason {
 
   claim is_true(result, finder.workload, schedule.timetable, job)
 
-  starts = finder.workload.jobs[job].starts
+  starts = finder.workload.jobs[job].starts()
   if starts.is_empty() { return :too_late }
   if finder.unprotected.is_empty() {
     return if schedule.cuts_alone[job] { :only_path } else { :clash }

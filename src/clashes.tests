@@ -1,7 +1,7 @@
 import random
 import ./model
 import ./safety
-import ./samples { copied_lines, hour_on, parallel_lines }
+import ./samples { copied_lines, hour_on, parallel_lines, work_on }
 
 fn Finder.list_all(self, timetable: [Minutes?]) -> List<Clash> {
   @list(timetable, Cursor { minute: 0, pair: 0 }, 1_000)
@@ -30,7 +30,7 @@ test "a clash on copies of links names the jobs on their originals" {
 
 test "the clashes are those that the model finds, minute by minute" (seed: Int) {
   week = model.random_week(seed)
-  timetable = week.jobs.map(job => job.starts.get(1))
+  timetable = week.jobs.map(job => job.starts().get(1))
   finder = Finder(week)
   clashes = finder.list_all(timetable)
   for minute in 0..model.last_minute {
@@ -59,7 +59,7 @@ fn sparse_week(seed: Int) -> Workload {
       links: List<Size>.filled_by(rng.between(1, 3), _ => rng.below(links.size)),
       duration: rng.between(1, model.last_minute - start),
       overrun: 0,
-      starts: [start],
+      requested: start,
     }
   })
 
@@ -75,7 +75,7 @@ fn sparse_week(seed: Int) -> Workload {
 test "a job's first clash is the model's" (seed: Int) {
   week = if each(false, true) { sparse_week(seed) } else { model.random_week(seed) }
   choice = each(0, 1)  // Not every job has a second time, so some don't go ahead.
-  timetable = week.jobs.map(job => job.starts.get(choice))
+  timetable = week.jobs.map(job => job.starts().get(choice))
   finder = Finder(week)
   for job in 0..week.jobs.size {
     expect finder.first_clash(timetable, job).clash == model.first_clash(week, timetable, job)
@@ -84,7 +84,7 @@ test "a job's first clash is the model's" (seed: Int) {
 
 test "the list is the model's, with one entry for each clash, from any place on" (seed: Int) {
   week = if each(false, true) { sparse_week(seed) } else { model.random_week(seed) }
-  timetable = week.jobs.map(job => job.starts.first())
+  timetable = week.jobs.map(job => job.requested)
   (finder, expected) = (Finder(week), model.listed_clashes(week, timetable))
   for minute in 0..model.last_minute {
     for pair in 0..week.pairs.size {
@@ -98,7 +98,7 @@ test "the list is the model's, with one entry for each clash, from any place on"
 
 test "the list can be resumed at any clash" (seed: Int) {
   week = model.random_week(seed)
-  timetable = week.jobs.map(job => job.starts.first())
+  timetable = week.jobs.map(job => job.requested)
   finder = Finder(week)
   clashes = finder.list(timetable, Cursor { minute: 0, pair: 0 }, 1_000)
   for i, clash in clashes {
@@ -111,11 +111,10 @@ test "the most pairs, each cut off all week among the most jobs, are listed once
   pairs = List.filled_by(2_000, i => Ends { a: 0, b: 1 + i })
   links = pairs + [Ends { a: 0, b: 2_001 }]
   originals = List<Size>.filled(2_000, 0) + [2_000]
-  var jobs =
-    List.filled_by(5_000, i => Work { links: [2_000], duration: 1, overrun: 0, starts: [2 * i] })
-  jobs[0] = Work { links: [0], duration: minutes_per_week, overrun: 0, starts: [0] }
+  var jobs = List.filled_by(5_000, i => work_on([2_000], 1, [2 * i]))
+  jobs[0] = work_on([0], minutes_per_week, [0])
   finder = Finder(Workload { node_count: 2_002, links, originals, pairs, jobs })
-  timetable = jobs.map(job => job.starts.first())
+  timetable = jobs.map(job => job.requested)
   for first in 0..2_000 by 50 {
     expect finder.list(timetable, Cursor { minute: 0, pair: first }, 51)
       == List.filled_by(min(51, 2_000 - first), i => Clash {

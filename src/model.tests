@@ -17,7 +17,8 @@ pub fn random_week(seed: Int) -> Workload {
     links: List<Size>.filled_by(rng.between(1, 2), _ => rng.below(links.size)),
     duration: rng.between(1, 3),
     overrun: rng.between(0, 2),
-    starts: List<Minutes>.filled_by(rng.between(1, 3), _ => rng.below(7)),
+    requested: rng.below(7),
+    alternatives: List<Minutes>.filled_by(rng.below(3), _ => rng.below(7)),
   })
 
   // Half of the weeks also have copies of some links.

@@ -2,7 +2,7 @@
 // it.
 import ./clashes { Finder, FirstClash }
 import ./safety
-import ./workload { Minutes, Workload }
+import ./workload { Minutes, Work, Workload }
 
 // `cuts_alone` says, for each job, whether it was held because no time could be safe for it.
 pub data Schedule { timetable: List<Minutes?>, cuts_alone: List<Bool> }
@@ -11,7 +11,7 @@ pub fn schedule(workload: Workload) -> Schedule {
   claim result.timetable.size == workload.jobs.size and result.cuts_alone.size == workload.jobs.size
   claim safety.is_safe(workload, result.timetable)
   claim every j, job in workload.jobs {
-    if result.timetable[j] is some(start) { job.starts.has(start) }
+    if result.timetable[j] is some(start) { job.offers().has(start) }
   }
 
   claim every j in 0..workload.jobs.size { safety.has_best_time(workload, result.timetable, j) }
@@ -28,7 +28,7 @@ pub fn schedule(workload: Workload) -> Schedule {
 
 fn is_offered(workload: Workload, timetable: [Minutes?]) -> Bool {
   timetable.size == workload.jobs.size
-    and every j, job in workload.jobs { timetable[j] is not some(start) or job.starts.has(start) }
+    and every j, job in workload.jobs { timetable[j] is not some(start) or job.starts().has(start) }
 }
 
 // Fitting in the most jobs is NP-hard, so the search for rearrangements has limits. They're counted
@@ -57,10 +57,8 @@ fn propose(take finder: Finder, edit steps_left: Int) -> Schedule {
   // Requested times go first, so that nobody's alternative takes another's first choice for
   // nothing.
   for job in 0..job_count {
-    first = draft.starts(job).first() else continue
-    if not draft.finder.workload.jobs[job].has_request_passed and draft.try_start(job, first) {
-      continue
-    }
+    if draft.work(job).start_count() == 0 { continue }
+    if draft.work(job).requested is some(start) and draft.try_start(job, start) { continue }
 
     cuts_alone[job] = draft.finder.cuts_alone(job)
     if not cuts_alone[job] { waiting.push(job) }
@@ -76,7 +74,7 @@ fn propose(take finder: Finder, edit steps_left: Int) -> Schedule {
   Schedule { timetable: draft.timetable, cuts_alone }
 }
 
-fn Draft.starts(self, job: Size) -> [Minutes] { @finder.workload.jobs[job].starts }
+fn Draft.work(self, job: Size) -> read Work { @finder.workload.jobs[job] }
 
 // Gives each job its best safe time, or else an equal share of the steps that are left to make room
 // for it. Returns the jobs that are still waiting because their share ran out.
@@ -116,7 +114,7 @@ fn Draft.improve(edit self, job: Size) -> Bool {
   }
 
   given = @timetable[job]
-  for start in copy @starts(job) {
+  for start in @work(job).starts() {
     if given == some(start) { return false }
     if @try_start(job, start) { return true }
   }
@@ -186,7 +184,7 @@ fn Draft.try_moving(edit self, job: Size, moves: Int, edit room: Rearranging) ->
   // clash.
   before = copy @timetable
   room.pinned.push(job)
-  for start in copy @starts(job) {
+  for start in @work(job).starts() {
     if before[job] == some(start) { continue }
     @timetable[job] = start
 
@@ -208,8 +206,8 @@ fn Draft.try_resolving(edit self, moves: Int, edit room: Rearranging) -> Bool {
     loop {
       if not room.take_try(@steps) { return false }
       clash = @first_clash(pinned) else break
-      movable =
-        clash.jobs.reversed().filter(job => { not room.pinned.has(job) and @starts(job).size > 1 })
+      movable = clash.jobs.reversed()
+        .filter(job => { not room.pinned.has(job) and @work(job).start_count() > 1 })
 
       if room.is_hasty and @step_aside(movable, edit room) { continue }
       for job in movable {
@@ -230,7 +228,7 @@ fn Draft.try_resolving(edit self, moves: Int, edit room: Rearranging) -> Bool {
 // Moves the first of these jobs that has another safe time, to the best of those times.
 fn Draft.step_aside(edit self, jobs: [Size], edit room: Rearranging) -> Bool {
   for job in jobs {
-    for start in copy @starts(job) {
+    for start in @work(job).starts() {
       if @timetable[job] == some(start) { continue }
       if not room.take_try(@steps) { return false }
       if @try_start(job, start) { return true }

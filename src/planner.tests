@@ -1,6 +1,6 @@
 import random
 import ./model
-import ./samples { hour_on, parallel_lines }
+import ./samples { hour_on, parallel_lines, work_on }
 import ./workload { Work }
 
 fn timetable_for(lines: Size, take jobs: List<Work>) -> List<Minutes?> {
@@ -17,10 +17,12 @@ test "an alternative doesn't take another job's requested time" {
 }
 
 test "an alternative doesn't take another job's requested time, even if its own has passed" {
-  late = Work { ..hour_on(0, [100, 200]), has_request_passed: true }
+  late = Work { ..hour_on(0, [0, 100, 200]), requested: none }
   expect timetable_for(2, [late, hour_on(1, [100, 300])]) == [200, 100]
-  expect timetable_for(2, [Work { ..late, starts: [100] }, hour_on(1, [100, 300])]) == [100, 300]
-  expect timetable_for(2, [Work { ..late, starts: [] }, hour_on(1, [100, 300])]) == [none, 100]
+  expect timetable_for(2, [Work { ..late, alternatives: [100] }, hour_on(1, [100, 300])])
+    == [100, 300]
+  expect timetable_for(2, [Work { ..late, alternatives: [] }, hour_on(1, [100, 300])])
+    == [none, 100]
 }
 
 test "a job with priority moves to make room for one that can't" {
@@ -28,7 +30,7 @@ test "a job with priority moves to make room for one that can't" {
 }
 
 test "two jobs move to make room for a long one" {
-  long = Work { links: [1], duration: 200, overrun: 0, starts: [0] }
+  long = work_on([1], 200, [0])
   expect timetable_for(2, [hour_on(0, [0, 500]), hour_on(0, [100, 600]), long]) == [500, 600, 0]
 }
 
@@ -37,12 +39,12 @@ test "six jobs that have many alternatives move to make room for a long one" {
     hour_on(0, List<Minutes>.filled_by(8, choice => choice * 1_000 + i * 60))
   })
 
-  jobs.push(Work { links: [1], duration: 360, overrun: 0, starts: [0] })
+  jobs.push(work_on([1], 360, [0]))
   expect timetable_for(2, jobs) == [1_000, 1_060, 1_120, 1_180, 1_240, 1_300, 0]
 }
 
 test "one job is moved to make room, and not two, if that's enough" {
-  long = Work { links: [1], duration: 200, overrun: 0, starts: [0, 300] }
+  long = work_on([1], 200, [0, 300])
   jobs: List<Work> = [hour_on(0, [0, 700]), hour_on(0, [100, 800]), hour_on(0, [300, 900]), long]
   expect timetable_for(2, jobs) == [0, 100, 900, 300]
 }
@@ -71,7 +73,8 @@ test "the search gives up on a hopeless puzzle" {
     links: List<Size>.filled_by(12, i => (own + 1 + i) % 13),
     duration: 60,
     overrun: 0,
-    starts: List<Minutes>.filled_by(12, i => i * 60),
+    requested: 0,
+    alternatives: List<Minutes>.filled_by(11, i => (i + 1) * 60),
   })
 
   expect timetable_for(13, jobs).count(start => start is none) == 1
@@ -95,7 +98,7 @@ test "a schedule harms nobody, and gives no job a worse time than it could have"
   expect model.harms_nobody(week, found.timetable)
   for j, job in week.jobs {
     expect found.cuts_alone[j] == week.pairs.any(pair => model.cut_off(week, [j], pair))
-    for start in job.starts {
+    for start in job.starts() {
       if found.timetable[j] == some(start) { break }
       var better = copy found.timetable
       better[j] = start
@@ -108,7 +111,7 @@ test "a schedule harms nobody, and gives no job a worse time than it could have"
 fn can_all_go(week: Workload, timetable: [Minutes?], jobs: [Size]) -> Bool {
   if not model.harms_nobody(week, timetable) { return false }
   job = jobs.first() else return true
-  week.jobs[job].starts.any(start => {
+  week.jobs[job].starts().any(start => {
     var more = copy timetable
     more[job] = start
     can_all_go(week, more, jobs[1..])
@@ -134,7 +137,8 @@ fn crowded_week(seed: Int) -> Workload {
     links: [rng.below(2)],
     duration: 1,
     overrun: 0,
-    starts: List<Minutes>.filled_by(rng.between(1, 3), _ => rng.below(3)),
+    requested: rng.below(3),
+    alternatives: List<Minutes>.filled_by(rng.below(3), _ => rng.below(3)),
   })
 
   parallel_lines(2, jobs)
@@ -150,16 +154,12 @@ test "with few steps, a job that could fit is held only once they're all spent" 
   }
 }
 
-fn minute_on(link: Size, take starts: List<Minutes>) -> Work {
-  Work { links: [link], duration: 1, overrun: 0, starts }
-}
-
 // The last job is a long one, and each of its times has many short jobs in the way. At one of those
 // times they can all move, though up to two of them first need another job to move.
 fn week_with_room(seed: Int) -> Workload {
   var rng = random.new(seed)
   (taken, free, flexible) = (200, 300, 400)  // where the short jobs' alternatives are
-  var jobs: List<Work> = [Work { links: [1], duration: 100, overrun: 0, starts: [taken] }]
+  var jobs: List<Work> = [work_on([1], 100, [taken])]
   (times, length) = (List<Minutes>.filled_by(rng.between(1, 8), i => i * 20), rng.between(1, 20))
   lucky = times[rng.below(times.size)]
   for time in times {
@@ -170,16 +170,16 @@ fn week_with_room(seed: Int) -> Workload {
         others = others.map(other => if rng.below(2) == 0 { other } else { other - taken + free })
         others.push(free + 7)
       } else if time == lucky {
-        jobs.push(minute_on(1, [flexible + i, flexible + 100]))
+        jobs.push(work_on([1], 1, [flexible + i, flexible + 100]))
         others.push(flexible + i)
       }
 
       rng.shuffle(edit others)
-      jobs.push(minute_on(0, [time + i] + others))
+      jobs.push(work_on([0], 1, [time + i] + others))
     }
   }
 
-  jobs.push(Work { links: [1], duration: length, overrun: 0, starts: times })
+  jobs.push(work_on([1], length, times))
   parallel_lines(2, jobs)
 }
 

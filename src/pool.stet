@@ -126,10 +126,8 @@ pub fn Unsealed.decide(self) -> List<List<Decision>> {
 
 // It's inline so that `decide` proves what `reason_for` requires.
 inline fn outcome_of(finder: Finder, schedule: Schedule, job: Size, week: Week) -> Outcome {
-  work = finder.workload.jobs[job]
   match schedule.timetable[job] {
-    some(start) if start == work.starts[0] and not work.has_request_passed =>
-      :approved(week.time_at(start))
+    some(start) if start == finder.workload.jobs[job].requested => :approved(week.time_at(start))
     some(start) => :moved(week.time_at(start))
     none => :held(caution.reason_for(finder, schedule, job))
   }
@@ -332,11 +330,19 @@ fn Unsealed.work_for(self, source: Source, link_numbers: Map<Text, Size>) -> Wor
     links: job.links.map(id => link_numbers.get(id) else unfit("a sealed job's links exist")),
     duration: job.minutes,
     overrun: job.overrun_minutes,
-    starts: job.offered_times().filter(time => not @week.has_passed(time)).map(time => {
-      @week.minute_of(time) else unfit("a sealed job's times are in its week")
-    }),
-    has_request_passed: @week.has_passed(job.starts_at),
+    requested: if @week.has_passed(job.starts_at) {
+      none
+    } else {
+      offered_minute(@week, job.starts_at)
+    },
+    alternatives: job.alternatives
+      .filter(time => not @week.has_passed(time))
+      .map(time => offered_minute(@week, time)),
   }
+}
+
+fn offered_minute(week: Week, time: Moment) -> Minutes {
+  week.minute_of(time) else unfit("a sealed job's times are in its week")
 }
 
 fn unfit(assumed: Literal) -> never { panic(assumed) }

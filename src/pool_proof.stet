@@ -130,10 +130,10 @@ spec fn has_times_of(work: Work, job: Job, week: Week) -> Bool {
   times = promises.times_left(week, job)
   work.duration == job.minutes
     and work.overrun == job.overrun_minutes
-    and work.has_request_passed == promises.had_passed(week, job.starts_at)
-    and work.starts.size == times.size
+    and (work.requested is none) == promises.had_passed(week, job.starts_at)
+    and work.offers().size == times.size
     and every i, time in times {
-      time.micros() == week.starts_at.micros() + work.starts[i] * micros_per_minute
+      time.micros() == week.starts_at.micros() + work.offers()[i] * micros_per_minute
     }
 }
 
@@ -594,7 +594,7 @@ proof fn safety_is_alike(sealed: Unsealed, pool: Pool, outages: Outages) {
 
 spec fn uses_own_starts(workload: Workload, timetable: [Minutes?]) -> Bool {
   every j, job in workload.jobs {
-    if timetable.get(j) is some(some(start)) { job.starts.has(start) }
+    if timetable.get(j) is some(some(start)) { job.offers().has(start) }
   }
 }
 
@@ -706,7 +706,7 @@ proof fn time_is_best(
   work = pool.workload.jobs[j]
   prove every i, time in promises.times_left(sealed.week, job) {
     if promises.is_safe(sealed, promises.with_time(decisions, e, k, job, time)) {
-      safety.is_safe(planned, timetable.with_item_at(j, some(work.starts[i])))
+      safety.is_safe(planned, timetable.with_item_at(j, some(work.offers()[i])))
     }
   } by {
     changed = promises.with_time(decisions, e, k, job, time)
@@ -714,7 +714,7 @@ proof fn time_is_best(
       sealed,
       pool,
       planned,
-      timetable.with_item_at(j, some(work.starts[i])),
+      timetable.with_item_at(j, some(work.offers()[i])),
       changed,
     )
   }
@@ -745,11 +745,11 @@ proof fn job_always_clashes(
   work = pool.workload.jobs[j]
   prove every i, time in promises.times_left(sealed.week, job) {
     if promises.serves_pairs(sealed, promises.with_time(decisions, e, k, job, time)) {
-      safety.is_safe(pool.workload, timetable.with_item_at(j, some(work.starts[i])))
+      safety.is_safe(pool.workload, timetable.with_item_at(j, some(work.offers()[i])))
     }
   } by {
     changed = promises.with_time(decisions, e, k, job, time)
-    timetable_serves_pairs(sealed, pool, timetable.with_item_at(j, some(work.starts[i])), changed)
+    timetable_serves_pairs(sealed, pool, timetable.with_item_at(j, some(work.offers()[i])), changed)
   }
 }
 

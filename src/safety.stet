@@ -53,8 +53,8 @@ pub spec fn is_worked_on(
 // Each time that the job likes better than its own would be unsafe, with the others where they are.
 // If it's held, that's every time that it offered.
 pub spec fn has_best_time(workload: Workload, timetable: [Minutes?], j: Size) -> Bool {
-  workload.jobs.get(j) is some(job) and j < timetable.size and every i, start in job.starts {
-    (any better in 0..i + 1 { timetable[j] == job.starts[better] })
+  workload.jobs.get(j) is some(job) and j < timetable.size and every i, start in job.offers() {
+    (any better in 0..i + 1 { timetable[j] == job.offers()[better] })
       or not is_safe(workload, timetable.with_item_at(j, some(start)))
   }
 }

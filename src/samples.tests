@@ -21,6 +21,16 @@ pub fn copied_lines(take jobs: List<Work>) -> Workload {
   }
 }
 
-pub fn hour_on(link: Size, take starts: List<Minutes>, overrun: Minutes = 0) -> Work {
-  Work { links: [link], duration: 60, overrun, starts }
+// The first of `starts` is the requested time.
+pub fn work_on(
+  take links: List<Size>,
+  duration: Minutes,
+  starts: [Minutes],
+  overrun: Minutes = 0,
+) -> Work {
+  Work { links, duration, overrun, requested: starts[0], alternatives: starts[1..] }
+}
+
+pub fn hour_on(link: Size, starts: [Minutes], overrun: Minutes = 0) -> Work {
+  work_on([link], 60, starts, overrun)
 }

@@ -6,15 +6,14 @@ pub const minutes_per_week = 7 * 24 * 60
 // A time counted from the start of the week, or a length of time.
 pub type Minutes = Int where 0 <= it <= minutes_per_week
 
-// A job takes all of its `links` down. `starts` has the requested time, and then the alternatives
-// in order of preference, but none that has passed.
+// A job takes all of its `links` down. It has no time that has passed, so `requested` may be none.
 pub data Work {
   links: List<Size>,
   duration: Minutes,
   overrun: Minutes,
-  starts: List<Minutes>,
-  has_request_passed: Bool = false,
-} where duration > 0 and (has_request_passed or not starts.is_empty())
+  requested: Minutes?,
+  alternatives: List<Minutes> = [],
+} where duration > 0
 
 // The network is laid out in layers that share no node, so a pair can only use the links of its
 // own. One has all the sealed links. Each customer that has a fixed pair has another, with copies
@@ -41,3 +40,20 @@ pub type Timetable = List<Minutes?>
 
 // The first minute in which the job's links are sure to be back.
 pub fn Work.end(self, start: Minutes) -> Int { start + @duration + @overrun }
+
+// The times that the job may be given, with the best first.
+pub fn Work.starts(self) -> List<Minutes> {
+  claim result == @offers()
+
+  if @requested is some(start) { [start] + @alternatives } else { @alternatives }
+}
+
+pub fn Work.start_count(self) -> Int {
+  claim result == @offers().size
+
+  @alternatives.size + if @requested is none { 0 } else { 1 }
+}
+
+pub spec fn Work.offers(self) -> [Minutes] {
+  if @requested is some(start) { [start] + @alternatives } else { @alternatives }
+}
