@@ -65,24 +65,22 @@ fn draw_turns(state: State, id: WeekId, seed: Int) -> List<Text> {
 }
 
 // A week's decisions, and what they were made from.
-type Verdict { sealed: Unsealed, decisions: List<List<Decision>> }
-  claim @decisions.size == @sealed.entries.size and @sealed.week.checked_at is not none
-  claim if promises.plans_fit(@sealed) { promises.are_kept(@sealed, @decisions) }
+type Verdict { sealed: Unsealed, checked_at: Moment, decisions: List<List<Decision>> }
+  claim @decisions.size == @sealed.entries.size
+  claim if promises.plans_fit(@sealed) { promises.are_kept(@sealed, @checked_at, @decisions) }
 
 // A check outlives a week that's canceled, and then returns none. If the week is opened again, its
 // next closing adds another check, and whichever of them runs first decides it.
 fn check(job: jobs.Job<Text>) -> Verdict? {
-  claim if succeeds and result is some(verdict) {
-    verdict.sealed.week.checked_at is some(began) and Clock.now returned began
-  }
+  claim if succeeds and result is some(verdict) { Clock.now returned verdict.checked_at }
 
   (state, id) = (database.state(), week_id(job.value))
   if state.weeks.get(id)?.stage != :checking { return none }
-  began = Clock.now()
-  var sealed = access.unseal(state, id)
-  sealed.week.checked_at = began
-  decisions = cores.compute(() => sealed.decide()) else fail error.stopped("the check was stopped")
-  Verdict { sealed, decisions }
+  checked_at = Clock.now()
+  sealed = access.unseal(state, id)
+  decisions =
+    cores.compute(() => sealed.decide(checked_at)) else fail error.stopped("the check was stopped")
+  Verdict { sealed, checked_at, decisions }
 }
 
 fn publish(edit state: State, edit _tx: Tx, value: Text, found: Verdict?) {
@@ -90,15 +88,13 @@ fn publish(edit state: State, edit _tx: Tx, value: Text, found: Verdict?) {
   verdict = found else return
 
   // The week may have been canceled during the check, and even opened again.
-  var week = state.weeks.get(id) else return
-  week.checked_at = verdict.sealed.week.checked_at
+  week = state.weeks.get(id) else return
   if week != verdict.sealed.week { return }
   if week.stage is not :checking { panic("a week is checked once") }
-  week.stage = :decided
-  state.weeks.put(id, week)
 
   // The check ran outside this change, so this is what ties its verdict to the stored plans.
   if not is_stored(state, id, verdict.sealed) { panic("a verdict is about its week as it closed") }
+  state.weeks.put(id, Week { ..week, stage: :decided, checked_at: verdict.checked_at })
   save_decisions(edit state, id, verdict)
 }
 
@@ -106,7 +102,7 @@ fn is_stored(state: State, id: WeekId, sealed: Unsealed) -> Bool {
   claim if result { state.holds_plans(id, sealed) }
 
   closing = state.closings.get(id) else return false
-  state.weeks.get(id) == Week { ..sealed.week, stage: :decided }
+  state.weeks.get(id) == sealed.week
     and closing.turns == sealed.entries.map(entry => entry.carrier_id)
     and closing.pairs == sealed.pairs
     and state.sites_for(closing) == sealed.sites

@@ -469,7 +469,7 @@ test "the lot doesn't always favor the same carrier" {
 
 test "a verdict is only taken for the plans, pairs and sites that were fixed at closing" {
   id = WeekId { year: 1970, month: 1, day: 1 }
-  week = Week { starts_at: Moment.epoch(), closes_at: Moment.epoch(), stage: :decided }
+  week = Week { starts_at: Moment.epoch(), closes_at: Moment.epoch(), stage: :checking }
   pairs: List<Pair> = [Pair { customer: "bank", a: "leeds", b: "york" }]
   plan = Plan { links: [], jobs: [] }
   var state = State {}
@@ -491,9 +491,9 @@ test "a verdict is only taken for the plans, pairs and sites that were fixed at 
 test "a verdict on a week that has since been canceled changes nothing" {
   id = WeekId { year: 1970, month: 1, day: 1 }
   week = Week { starts_at: Moment.epoch() + 1h, closes_at: Moment.epoch(), stage: :checking }
-  checked = Week { ..week, checked_at: Moment.epoch() }
   verdict = Verdict {
-    sealed: Unsealed { week: checked, pairs: [], sites: [], entries: [] },
+    sealed: Unsealed { week, pairs: [], sites: [], entries: [] },
+    checked_at: Moment.epoch(),
     decisions: [],
   }
 

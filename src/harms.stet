@@ -43,11 +43,12 @@ spec fn may_be_at_work(state: State, id: WeekId, carrier: Text, k: Size, micros:
 // network, and `places` is any list that has all of its places and the sealed ones.
 pub proof fn no_real_route_is_cut(
   sealed: Unsealed,
+  checked_at: Moment?,
   decisions: [List<Decision>],
   whole: Unsealed,
   places: List<Place>,
 ) {
-  require promises.are_kept(sealed, decisions)
+  require promises.are_kept(sealed, checked_at, decisions)
   require may_be_real(whole, sealed)
     and lists_places(places, whole)
     and lists_places(places, sealed)

@@ -25,10 +25,12 @@ pub data Unsealed { week: Week, pairs: List<Pair>, sites: List<Name>, entries: L
 pub data Source { entry: Size, index: Size }
 
 // The workload's pairs are in the same order as the week's, and `sources` has one for each job.
+// The jobs have none of the times that had passed by `checked_at`.
 pub data Pool {
   workload: Workload,
   layout: Layout,
   sources: List<Source>,
+  checked_at: Moment?,
   numbering: ProofOnly<Numbering>,
 }
 
@@ -40,8 +42,9 @@ pub data Node { layer: Layer, place: Place }
 // A link of the workload, which is a sealed link as it appears in one layer.
 pub data Strand { original: Size, layer: Layer }
 
-pub fn Unsealed.pool(self) -> Pool {
-  claim @is_pooled(result)
+// With no `checked_at`, no time has passed.
+pub fn Unsealed.pool(self, checked_at: Moment?) -> Pool {
+  claim @is_pooled(result) and result.checked_at == checked_at
 
   var nodes = Map<Node, Size>()
   customers = number_customers(@pairs)
@@ -59,13 +62,14 @@ pub fn Unsealed.pool(self) -> Pool {
   }
 
   sources = @in_turns()
-  jobs = sources.map(source => @work_for(source, link_numbers[source.entry]))
-  prove every j, source in sources { @has_work(source, jobs[j], link_sources) }
+  jobs = sources.map(source => @work_for(source, link_numbers[source.entry], checked_at))
+  prove every j, source in sources { @has_work(source, jobs[j], link_sources, checked_at) }
   originals = strands.map(strand => strand.original)
   Pool {
     workload: Workload { node_count: nodes.size, links, originals, pairs, jobs },
     layout: Layout { sites: @sites_among(nodes), pair_layers },
     sources,
+    checked_at,
     numbering: proof_only(Numbering { nodes, customers, links: link_sources, strands }),
   }
 }
@@ -74,12 +78,13 @@ pub fn Unsealed.job(self, source: Source) -> read Job {
   @entries[source.entry].plan.jobs[source.index]
 }
 
-// Returns the decisions for each entry, in the order of its plan's jobs.
-pub fn Unsealed.decide(self) -> List<List<Decision>> {
+// Returns the decisions for each entry, in the order of its plan's jobs. No job is given a time
+// that had passed by `checked_at`.
+pub fn Unsealed.decide(self, checked_at: Moment) -> List<List<Decision>> {
   claim promises.answers_all(self, result)
-  claim if promises.plans_fit(self) { promises.are_kept(self, result) }
+  claim if promises.plans_fit(self) { promises.are_kept(self, checked_at, result) }
 
-  pool = @pool()
+  pool = @pool(checked_at)
   Pool { workload, layout, sources, .. } = pool
   finder = Finder(workload)
   planned = caution.to_plan(finder, layout)
@@ -109,7 +114,7 @@ pub fn Unsealed.decide(self) -> List<List<Decision>> {
     decisions[source.entry][source.index].outcome = outcome_of(finder, schedule, j, @week)
   }
 
-  prove promises.are_in_time(self, decisions) by {
+  prove promises.are_in_time(self, checked_at, decisions) by {
     decisions_are_in_time(self, pool, schedule.timetable, decisions)
   }
 
@@ -117,7 +122,7 @@ pub fn Unsealed.decide(self) -> List<List<Decision>> {
     decisions_are_safe(self, pool, planned, schedule.timetable, decisions)
   }
 
-  prove if promises.plans_fit(self) { promises.are_needed(self, decisions) } by {
+  prove if promises.plans_fit(self) { promises.are_needed(self, checked_at, decisions) } by {
     decisions_are_needed(self, pool, planned, schedule.timetable, decisions)
   }
 
@@ -318,11 +323,17 @@ fn Unsealed.links_by_id(self, sources: [Source]) -> List<Map<Text, Size>> {
 }
 
 // This panics only for a plan that doesn't fit its week, and no stored plan is like that.
-fn Unsealed.work_for(self, source: Source, link_numbers: Map<Text, Size>) -> Work {
+fn Unsealed.work_for(
+  self,
+  source: Source,
+  link_numbers: Map<Text, Size>,
+  checked_at: Moment?,
+) -> Work {
   proved require @has_job(source)
   proved require every link in @entries[source.entry].plan.links { link_numbers.has(link.id) }
   claim before unfit(_) { not promises.plans_fit(self) }
-  claim has_times_of(result, @job(source), @week) and result.links.size == @job(source).links.size
+  claim has_times_of(result, @job(source), @week, checked_at)
+    and result.links.size == @job(source).links.size
   claim every n, id in @job(source).links { link_numbers.get(id) == result.links[n] }
 
   job = @job(source)
@@ -330,15 +341,20 @@ fn Unsealed.work_for(self, source: Source, link_numbers: Map<Text, Size>) -> Wor
     links: job.links.map(id => link_numbers.get(id) else unfit("a sealed job's links exist")),
     duration: job.minutes,
     overrun: job.overrun_minutes,
-    requested: if @week.has_passed(job.starts_at) {
+    requested: if has_passed(job.starts_at, checked_at) {
       none
     } else {
       offered_minute(@week, job.starts_at)
     },
     alternatives: job.alternatives
-      .filter(time => not @week.has_passed(time))
+      .filter(time => not has_passed(time, checked_at))
       .map(time => offered_minute(@week, time)),
   }
+}
+
+// Whether the minute that starts at this time was over when the check began.
+fn has_passed(start: Moment, checked_at: Moment?) -> Bool {
+  checked_at is some(began) and began.micros() - start.micros() >= micros_per_minute
 }
 
 fn offered_minute(week: Week, time: Moment) -> Minutes {

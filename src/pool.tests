@@ -23,7 +23,7 @@ fn unsealed(plans: [Plan]) -> Unsealed {
 }
 
 fn outcomes(plans: [Plan]) -> List<List<Outcome>> {
-  unsealed(plans).decide().map(decisions => decisions.map(decision => decision.outcome))
+  unsealed(plans).decide(at(0)).map(decisions => decisions.map(decision => decision.outcome))
 }
 
 test "a backup path may cross two carriers at a site, but not at junctions that share a name" {
@@ -66,7 +66,7 @@ const shop = Pair { customer: "shop", a: "leeds", b: "hull" }
 
 fn outcomes_for(pairs: [Pair], plans: [Plan]) -> List<List<Outcome>> {
   week = Unsealed { ..unsealed(plans), pairs }
-  week.decide().map(decisions => decisions.map(decision => decision.outcome))
+  week.decide(at(0)).map(decisions => decisions.map(decision => decision.outcome))
 }
 
 test "on a partly sealed route, the job that can move does, whoever has the first turn" {
@@ -208,14 +208,14 @@ test "a customer's own links are under the cautious rule only if its fixed pair 
 test "a junction may be cut off under the cautious rule unless a listed site has its name" {
   stub = Plan { ..line_from_leeds("yard"), junctions: ["yard"] }
   week = Unsealed { ..unsealed([stub]), pairs: [bank] }
-  expect week.decide()[0][0].outcome == :approved(at(60))
-  expect Unsealed { ..week, sites: sites + ["yard"] }.decide()[0][0].outcome
+  expect week.decide(at(0))[0][0].outcome == :approved(at(60))
+  expect Unsealed { ..week, sites: sites + ["yard"] }.decide(at(0))[0][0].outcome
     == :held(:route_unknown)
 }
 
 fn outcomes_when(checked_at: Moment, plans: [Plan]) -> List<Outcome> {
-  week = Unsealed { ..unsealed(plans), week: Week { ..first_week, checked_at }, pairs: [bank] }
-  week.decide().map(decisions => decisions[0].outcome)
+  week = Unsealed { ..unsealed(plans), pairs: [bank] }
+  week.decide(checked_at).map(decisions => decisions[0].outcome)
 }
 
 test "a time has passed once its minute is over, and that reason comes before any other" {
@@ -277,10 +277,13 @@ fn with_fixed_routes(take week: Unsealed, seed: Int) -> Unsealed {
   week
 }
 
-fn random_week_of_kind(seed: Int, has_fixed_routes: Bool, is_late: Bool) -> Unsealed {
-  var week = Unsealed { ..random_week(seed), sites: sites[..if seed % 2 == 0 { 3 } else { 4 }] }
-  if is_late { week.week.checked_at = at(1) + 30s * seed.floor_mod(7) }
+fn random_week_of_kind(seed: Int, has_fixed_routes: Bool) -> Unsealed {
+  week = Unsealed { ..random_week(seed), sites: sites[..if seed % 2 == 0 { 3 } else { 4 }] }
   if has_fixed_routes { with_fixed_routes(week, seed) } else { week }
+}
+
+fn check_time(seed: Int, is_late: Bool) -> Moment {
+  if is_late { at(1) + 30s * seed.floor_mod(7) } else { at(0) }
 }
 
 fn random_plan(edit rng: random.Rng) -> Plan {
@@ -390,23 +393,24 @@ fn approved_outages(sealed: Unsealed, decisions: [List<Decision>]) -> List<Outag
   outages
 }
 
-fn times_left(sealed: Unsealed, job: Job) -> List<Moment> {
-  this_minute = (sealed.week.checked_at else at(0)).round_down(1m)
+fn times_left(checked_at: Moment, job: Job) -> List<Moment> {
+  this_minute = checked_at.round_down(1m)
   ([job.starts_at] + job.alternatives).filter(time => time >= this_minute)
 }
 
 test "the decisions never cut a customer off, and use only offered times that haven't passed" (
   seed: Int,
 ) {
-  sealed =
-    random_week_of_kind(seed, has_fixed_routes: each(false, true), is_late: each(false, true))
-  decisions = sealed.decide()
+  sealed = random_week_of_kind(seed, has_fixed_routes: each(false, true))
+  checked_at = check_time(seed, is_late: each(false, true))
+  decisions = sealed.decide(checked_at)
   for carrier, entry in sealed.entries {
     expect decisions[carrier].map(decision => decision.job) == entry.plan.jobs.map(job => job.id)
     for i, job in entry.plan.jobs {
       match decisions[carrier][i].outcome {
-        :approved(start) => expect start == job.starts_at and times_left(sealed, job).has(start)
-        :moved(start) => expect job.alternatives.has(start) and times_left(sealed, job).has(start)
+        :approved(start) => expect start == job.starts_at and times_left(checked_at, job).has(start)
+        :moved(start) =>
+          expect job.alternatives.has(start) and times_left(checked_at, job).has(start)
         :held(_) => {}
       }
     }
@@ -423,7 +427,7 @@ test "no customer is cut off, whichever carriers keep their links to themselves"
     whole = Unsealed { ..week, pairs: [pair] }
     for sealing in 1..whole.entries.size {
       sealed = Unsealed { ..whole, entries: whole.entries[..sealing] }
-      expect not cuts_anyone_off(whole, approved_outages(sealed, sealed.decide()))
+      expect not cuts_anyone_off(whole, approved_outages(sealed, sealed.decide(at(0))))
     }
   }
 }
@@ -439,21 +443,21 @@ test "no customer is cut off, whichever junctions are really sites" (seed: Int) 
       if rng.below(3) > 0 { entry.plan.junctions = [] }
     }
 
-    expect not cuts_anyone_off(whole, approved_outages(sealed, sealed.decide()))
+    expect not cuts_anyone_off(whole, approved_outages(sealed, sealed.decide(at(0))))
   }
 }
 
 test "a job is moved or held only if its better times have passed or would cut a customer off" (
   seed: Int,
 ) {
-  sealed =
-    random_week_of_kind(seed, has_fixed_routes: each(false, true), is_late: each(false, true))
-  decisions = sealed.decide()
+  sealed = random_week_of_kind(seed, has_fixed_routes: each(false, true))
+  checked_at = check_time(seed, is_late: each(false, true))
+  decisions = sealed.decide(checked_at)
   outages = approved_outages(sealed, decisions)
   for carrier, entry in sealed.entries {
     for i, job in entry.plan.jobs {
       outcome = decisions[carrier][i].outcome
-      times = times_left(sealed, job)
+      times = times_left(checked_at, job)
       expect (outcome == :held(:too_late)) == times.is_empty()
       if times.is_empty() { continue }
 
@@ -477,8 +481,8 @@ test "a job is moved or held only if its better times have passed or would cut a
 
 test "names on links change nothing in a week that has no fixed pair" (seed: Int) {
   plain = random_week(seed)
-  expect Unsealed { ..with_fixed_routes(plain, seed), pairs: plain.pairs }.decide()
-    == plain.decide()
+  expect Unsealed { ..with_fixed_routes(plain, seed), pairs: plain.pairs }.decide(at(0))
+    == plain.decide(at(0))
 }
 
 test "the random weeks have every kind of decision" {
@@ -486,8 +490,8 @@ test "the random weeks have every kind of decision" {
   found = List
     .filled_by(
       50,
-      seed => random_week_of_kind(seed, has_fixed_routes, is_late: seed % 3 == 0)
-        .decide()
+      seed => random_week_of_kind(seed, has_fixed_routes)
+        .decide(check_time(seed, is_late: seed % 3 == 0))
         .flat_map(own => own),
     )
     .flat_map(decisions => decisions.map(decision => decision.outcome))

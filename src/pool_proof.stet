@@ -126,11 +126,11 @@ spec fn are_numbered(scope: Scope, a: Place, b: Place, ends: Ends, numbering: Nu
   numbering.number(scope, a) == ends.a and numbering.number(scope, b) == ends.b
 }
 
-spec fn has_times_of(work: Work, job: Job, week: Week) -> Bool {
-  times = promises.times_left(week, job)
+spec fn has_times_of(work: Work, job: Job, week: Week, checked_at: Moment?) -> Bool {
+  times = promises.times_left(checked_at, job)
   work.duration == job.minutes
     and work.overrun == job.overrun_minutes
-    and (work.requested is none) == promises.had_passed(week, job.starts_at)
+    and (work.requested is none) == promises.had_passed(checked_at, job.starts_at)
     and work.offers().size == times.size
     and every i, time in times {
       time.micros() == week.starts_at.micros() + work.offers()[i] * micros_per_minute
@@ -145,16 +145,22 @@ spec fn Unsealed.is_named(self, links: [Source], i: Int, entry: Int, id: Text) -
     and @entries[entry].plan.links[source.index].id == id
 }
 
-spec fn Unsealed.has_work(self, source: Source, work: Work, links: [Source]) -> Bool {
+spec fn Unsealed.has_work(
+  self,
+  source: Source,
+  work: Work,
+  links: [Source],
+  checked_at: Moment?,
+) -> Bool {
   if not @has_job(source) { return false }
   job = @entries[source.entry].plan.jobs[source.index]
-  has_times_of(work, job, @week)
+  has_times_of(work, job, @week, checked_at)
     and work.links.size == job.links.size
     and every n, id in job.links { @is_named(links, work.links[n], source.entry, id) }
 }
 
 spec fn Unsealed.is_pooled(self, pool: Pool) -> Bool {
-  Pool { workload, layout, sources, numbering } = pool
+  Pool { workload, layout, sources, checked_at, numbering } = pool
   Numbering { nodes, customers, links, strands } = numbering
   is_numbering(nodes)
     and workload.node_count == nodes.size
@@ -172,7 +178,7 @@ spec fn Unsealed.is_pooled(self, pool: Pool) -> Bool {
     })
     and @lists_jobs(sources)
     and workload.jobs.size == sources.size
-    and every j, source in sources { @has_work(source, workload.jobs[j], links) }
+    and every j, source in sources { @has_work(source, workload.jobs[j], links, checked_at) }
 }
 
 // Whether each job's decision has the time that the timetable gives it.
@@ -606,12 +612,12 @@ proof fn decisions_are_in_time(
 ) {
   require sealed.is_pooled(pool) and sealed.follows(decisions, pool.sources, timetable)
   require uses_own_starts(pool.workload, timetable)
-  claim promises.are_in_time(sealed, decisions)
+  claim promises.are_in_time(sealed, pool.checked_at, decisions)
 
   prove every e, entry in sealed.entries {
     every k, job in entry.plan.jobs {
       if promises.start_at(decisions, e, k) is some(start) {
-        promises.times_left(sealed.week, job).has(start)
+        promises.times_left(pool.checked_at, job).has(start)
       }
     }
   } by {
@@ -695,6 +701,7 @@ proof fn time_is_best(
   require j < pool.sources.size and safety.has_best_time(planned, timetable, j)
   claim promises.has_best_time(
     sealed,
+    pool.checked_at,
     decisions,
     pool.sources[j].entry,
     pool.sources[j].index,
@@ -704,7 +711,7 @@ proof fn time_is_best(
   Source { entry: e, index: k } = pool.sources[j]
   job = sealed.job(pool.sources[j])
   work = pool.workload.jobs[j]
-  prove every i, time in promises.times_left(sealed.week, job) {
+  prove every i, time in promises.times_left(pool.checked_at, job) {
     if promises.is_safe(sealed, promises.with_time(decisions, e, k, job, time)) {
       safety.is_safe(planned, timetable.with_item_at(j, some(work.offers()[i])))
     }
@@ -734,6 +741,7 @@ proof fn job_always_clashes(
     and safety.has_best_time(pool.workload, timetable, j)
   claim promises.always_clashes(
     sealed,
+    pool.checked_at,
     decisions,
     pool.sources[j].entry,
     pool.sources[j].index,
@@ -743,7 +751,7 @@ proof fn job_always_clashes(
   Source { entry: e, index: k } = pool.sources[j]
   job = sealed.job(pool.sources[j])
   work = pool.workload.jobs[j]
-  prove every i, time in promises.times_left(sealed.week, job) {
+  prove every i, time in promises.times_left(pool.checked_at, job) {
     if promises.serves_pairs(sealed, promises.with_time(decisions, e, k, job, time)) {
       safety.is_safe(pool.workload, timetable.with_item_at(j, some(work.offers()[i])))
     }
@@ -794,13 +802,13 @@ proof fn decisions_are_needed(
       }
   }
 
-  claim promises.are_needed(sealed, decisions)
+  claim promises.are_needed(sealed, pool.checked_at, decisions)
 
   routes_are_alike(sealed, pool)
   prove every e, entry in sealed.entries {
     every k, job in entry.plan.jobs {
-      promises.has_best_time(sealed, decisions, e, k, job)
-        and promises.has_true_reason(sealed, decisions, e, k, job)
+      promises.has_best_time(sealed, pool.checked_at, decisions, e, k, job)
+        and promises.has_true_reason(sealed, pool.checked_at, decisions, e, k, job)
     }
   } by {
     source = Source { entry: e, index: k }

@@ -5,7 +5,7 @@ import ./names { Name }
 import ./plan { Job, Link, Plan }
 import ./pool { Place, Unsealed }
 import ./state { Pair }
-import ./week { micros_per_minute, Week }
+import ./week { micros_per_minute }
 
 // Which of the sealed links count.
 pub type Scope = all_links | naming(Text)
@@ -24,12 +24,13 @@ pub spec fn counts(scope: Scope, link: Link) -> Bool {
   }
 }
 
-pub spec fn are_kept(sealed: Unsealed, decisions: [List<Decision>]) -> Bool {
+// `checked_at` is when the check began, and is none if an earlier release decided the week.
+pub spec fn are_kept(sealed: Unsealed, checked_at: Moment?, decisions: [List<Decision>]) -> Bool {
   opaque
   answers_all(sealed, decisions)
-    and are_in_time(sealed, decisions)
+    and are_in_time(sealed, checked_at, decisions)
     and is_safe(sealed, decisions)
-    and are_needed(sealed, decisions)
+    and are_needed(sealed, checked_at, decisions)
 }
 
 // Each carrier has a list of decisions that answers its own plan.
@@ -53,47 +54,53 @@ pub spec fn answers_job(job: Job, decision: Decision) -> Bool {
 }
 
 // No job is given a time that had passed.
-pub spec fn are_in_time(sealed: Unsealed, decisions: [List<Decision>]) -> Bool {
+pub spec fn are_in_time(
+  sealed: Unsealed,
+  checked_at: Moment?,
+  decisions: [List<Decision>],
+) -> Bool {
   every e, entry in sealed.entries {
     every k in 0..entry.plan.jobs.size {
-      if start_at(decisions, e, k) is some(start) { not had_passed(sealed.week, start) }
+      if start_at(decisions, e, k) is some(start) { not had_passed(checked_at, start) }
     }
   }
 }
 
 // Whether that time's minute was over when the check began.
-pub spec fn had_passed(week: Week, time: Moment) -> Bool {
-  week.checked_at is some(began) and time.micros() + micros_per_minute <= began.micros()
+pub spec fn had_passed(checked_at: Moment?, time: Moment) -> Bool {
+  checked_at is some(began) and time.micros() + micros_per_minute <= began.micros()
 }
 
-pub spec fn times_left(week: Week, job: Job) -> [Moment] {
-  job.offers().filter(time => not had_passed(week, time))
+pub spec fn times_left(checked_at: Moment?, job: Job) -> [Moment] {
+  job.offers().filter(time => not had_passed(checked_at, time))
 }
 
 // No job is moved or held for nothing, and no reason is given falsely.
-pub spec fn are_needed(sealed: Unsealed, decisions: [List<Decision>]) -> Bool {
+pub spec fn are_needed(sealed: Unsealed, checked_at: Moment?, decisions: [List<Decision>]) -> Bool {
   every e, entry in sealed.entries {
     every k, job in entry.plan.jobs {
-      has_best_time(sealed, decisions, e, k, job) and has_true_reason(sealed, decisions, e, k, job)
+      has_best_time(sealed, checked_at, decisions, e, k, job)
+        and has_true_reason(sealed, checked_at, decisions, e, k, job)
     }
   }
 }
 
 pub spec fn has_true_reason(
   sealed: Unsealed,
+  checked_at: Moment?,
   decisions: [List<Decision>],
   e: Size,
   k: Size,
   job: Job,
 ) -> Bool {
-  if times_left(sealed.week, job).is_empty() {
+  if times_left(checked_at, job).is_empty() {
     return outcome_at(decisions, e, k) == :held(:too_late)
   }
 
   match outcome_at(decisions, e, k) {
     some(:held(:too_late)) => false
     some(:held(:only_path)) => is_hopeless(sealed, e, k)
-    some(:held(:clash)) => always_clashes(sealed, decisions, e, k, job)
+    some(:held(:clash)) => always_clashes(sealed, checked_at, decisions, e, k, job)
     some(:held(:route_unknown)) => has_unknown_route(sealed)
     else => true
   }
@@ -103,12 +110,13 @@ pub spec fn has_true_reason(
 // the other decisions as they are. If it's held, that's every time that it offered.
 pub spec fn has_best_time(
   sealed: Unsealed,
+  checked_at: Moment?,
   decisions: [List<Decision>],
   e: Size,
   k: Size,
   job: Job,
 ) -> Bool {
-  times = times_left(sealed.week, job)
+  times = times_left(checked_at, job)
   every i, time in times {
     (any better in 0..i + 1 { start_at(decisions, e, k) == times[better] })
       or not is_safe(sealed, with_time(decisions, e, k, job, time))
@@ -127,12 +135,13 @@ pub spec fn is_hopeless(sealed: Unsealed, e: Size, k: Size) -> Bool {
 // At each time that it had left, it would cut a protected pair off along with the approved work.
 pub spec fn always_clashes(
   sealed: Unsealed,
+  checked_at: Moment?,
   decisions: [List<Decision>],
   e: Size,
   k: Size,
   job: Job,
 ) -> Bool {
-  every time in times_left(sealed.week, job) {
+  every time in times_left(checked_at, job) {
     not serves_pairs(sealed, with_time(decisions, e, k, job, time))
   }
 }

@@ -73,7 +73,7 @@ fn show_schedule(center: Staff<Text>, request: Request, week: WeekId) -> Schedul
     decisions: access.decisions_of(state, center, week, entry.carrier_id).jobs.map(results.view),
   })
 
-  pathless = request.compute(() => Finder(unsealed.pool().workload).unprotected)
+  pathless = request.compute(() => Finder(unsealed.pool(checked_at: none).workload).unprotected)
   named_by = request.compute(() => carriers_by_customer(unsealed))
   var report = Schedule { carriers, protected: [], unprotected: [] }
   for i, pair in unsealed.pairs {
@@ -108,14 +108,15 @@ data Wanted is http.Query { from: Text? }
 
 const page_size = 50
 
-// The clashes that there would be if every job went ahead as requested. There can be millions, so
-// they aren't stored, and each page is worked out from what was fixed at closing.
+// The clashes that there would be if every job went ahead as requested, even at a time that had
+// passed. There can be millions, so they aren't stored, and each page is worked out from what was
+// fixed at closing.
 fn list_clashes(_: Staff<Text>, request: Request, week: WeekId, wanted: Wanted) -> ClashList {
   start = error.check_field("from", parse_cursor(wanted.from else "0.0"), "isn't a cursor")
   unsealed = access.unseal(database.state(), week)
   request.compute(() => {
-    Pool { workload, sources, .. } = unsealed.pool()
-    requested = sources.map(source => unsealed.week.minute_of(unsealed.job(source).starts_at))
+    Pool { workload, sources, .. } = unsealed.pool(checked_at: none)
+    requested = workload.jobs.map(job => job.requested)
     found = Finder(workload).list(requested, start, page_size + 1)
     page = found.first_items(page_size).map(clash => ClashView {
       from: unsealed.week.time_at(clash.from),

@@ -76,22 +76,22 @@ spec fn State.carries_promises_from(self, before: State) -> Bool {
   }
 }
 
-// Whether the week's saved decisions keep their promises to its saved plans and pairs.
+// Whether the week's saved decisions keep their promises to its saved plans and pairs, by its
+// saved time of checking.
 pub spec fn State.keeps_promises(self, id: WeekId) -> Bool {
   any sealed: Unsealed {
     any decisions: List<List<Decision>> {
       @holds_plans(id, sealed)
         and @holds_decisions(id, sealed, decisions)
-        and promises.are_kept(sealed, decisions)
+        and promises.are_kept(sealed, @weeks.row(id)?.checked_at, decisions)
     }
   }
 }
 
-// Whether `sealed` has the week's start, the time of its check, its pairs and sites, and the plan
-// of each carrier that has a turn.
+// Whether `sealed` has the week's start, its pairs and sites, and the plan of each carrier that
+// has a turn.
 pub spec fn State.holds_plans(self, id: WeekId, sealed: Unsealed) -> Bool {
   @weeks.row(id)?.starts_at == sealed.week.starts_at
-    and @weeks.row(id)?.checked_at == sealed.week.checked_at
     and @closings.row(id) is some(closing)
     and closing.pairs == sealed.pairs
     and (closing.sites is none or closing.sites == sealed.sites)

@@ -33,11 +33,6 @@ pub fn Week.overlaps(self, other: Week) -> Bool {
 // setting the clock back doesn't open the week again.
 pub fn Week.is_open(self, now: Moment) -> Bool { @stage is :open and now < @closes_at }
 
-// Whether the minute that starts at this time was over when the week's check began.
-pub fn Week.has_passed(self, start: Moment) -> Bool {
-  @checked_at is some(began) and began.micros() - start.micros() >= micros_per_minute
-}
-
 pub fn Week.time_at(self, minute: Int) -> Moment { @starts_at + 1m * minute }
 
 // Returns none unless the moment is a whole number of minutes into the week.
