@@ -90,30 +90,24 @@ pub fn Unsealed.decide(self, checked_at: Moment) -> List<List<Decision>> {
   planned = caution.to_plan(finder, layout)
   schedule = planner.schedule(planned)
 
-  // The loop replaces every one of these outcomes.
-  var decisions = @entries.map(entry => {
-    entry.plan.jobs.map(job => Decision { job: job.id, outcome: :held(:clash) })
-  })
-
+  var outcomes = Map<Source, Outcome>()
   for j, source in sources {
-    invariant promises.answers_all(self, decisions)
     invariant every done in 0..j {
-      has_start(
-        decisions[sources[done].entry][sources[done].index].outcome,
-        schedule.timetable[done],
-        @week,
-      )
+      outcomes.get(sources[done]) is some(outcome)
+        and has_start(outcome, schedule.timetable[done], @week)
+        and promises.answers_job(@job(sources[done]), Decision {
+          job: @job(sources[done]).id,
+          outcome,
+        })
+        and if outcome is :held(reason) {
+          caution.is_true(reason, workload, schedule.timetable, done)
+        }
     }
 
-    invariant every done in 0..j {
-      if decisions[sources[done].entry][sources[done].index].outcome is :held(reason) {
-        caution.is_true(reason, workload, schedule.timetable, done)
-      }
-    }
-
-    decisions[source.entry][source.index].outcome = outcome_of(finder, schedule, j, @week)
+    outcomes[source] = outcome_of(finder, schedule, j, @week)
   }
 
+  decisions = @by_entry(outcomes)
   prove promises.are_in_time(self, checked_at, decisions) by {
     decisions_are_in_time(self, pool, schedule.timetable, decisions)
   }
@@ -136,6 +130,21 @@ inline fn outcome_of(finder: Finder, schedule: Schedule, job: Size, week: Week) 
     some(start) => :moved(week.time_at(start))
     none => :held(caution.reason_for(finder, schedule, job))
   }
+}
+
+fn Unsealed.by_entry(self, outcomes: Map<Source, Outcome>) -> List<List<Decision>> {
+  claim result.size == @entries.size and every e, entry in @entries {
+    result[e].size == entry.plan.jobs.size and every index, job in entry.plan.jobs {
+      outcomes.get(Source { entry: e, index }) is some(outcome)
+        and result[e][index] == Decision { job: job.id, outcome }
+    }
+  }
+
+  List.filled_by(@entries.size, entry => List.filled_by(@entries[entry].plan.jobs.size, index => {
+    source = Source { entry, index }
+    outcome = outcomes.get(source) else panic("each job has a turn")
+    Decision { job: @job(source).id, outcome }
+  }))
 }
 
 // Every carrier's first job comes before anyone's second, so a long plan can't crowd out the
