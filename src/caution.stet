@@ -171,18 +171,22 @@ pub spec fn is_true(reason: Reason, workload: Workload, timetable: [Minutes?], j
 pub fn reason_for(finder: Finder, schedule: Schedule, job: Size) -> Reason {
   proved require if not has_unknown_route(finder.workload) {
     safety.has_best_time(finder.workload, schedule.timetable, job)
-      and if schedule.cuts_alone.get(job) == true { safety.is_hopeless(finder.workload, job) }
+      and if schedule.hopeless.get(job) == true { safety.is_hopeless(finder.workload, job) }
   }
 
   claim is_true(result, finder.workload, schedule.timetable, job)
 
   starts = finder.workload.jobs[job].starts()
   if starts.is_empty() { return :too_late }
+
+  // Without the cautious rule, the planner had just the protected pairs, so its answers stand.
+  is_hopeless = schedule.hopeless[job]
   if finder.unprotected.is_empty() {
-    return if schedule.cuts_alone[job] { :only_path } else { :clash }
+    return if is_hopeless { :only_path } else { :clash }
   }
 
-  if schedule.cuts_alone[job] and finder.cuts_alone(job) { return :only_path }
+  // With the rule it had more, so the finder is asked whether a protected one is at stake.
+  if is_hopeless and finder.cuts_alone(job) { return :only_path }
   is_clash = starts.all(start => clashes_at(finder, schedule.timetable, job, start))
   if is_clash { :clash } else { :route_unknown }
 }

@@ -4,19 +4,20 @@ import ./clashes { Finder, FirstClash }
 import ./safety
 import ./workload { Minutes, Work, Workload }
 
-// `cuts_alone` says, for each job, whether it was held because no time could be safe for it.
-pub data Schedule { timetable: List<Minutes?>, cuts_alone: List<Bool> }
+// `hopeless` says, for each job, whether it was held because by itself it would cut off one of the
+// pairs that the planner was given.
+pub data Schedule { timetable: List<Minutes?>, hopeless: List<Bool> }
 
 pub fn schedule(workload: Workload) -> Schedule {
-  claim result.timetable.size == workload.jobs.size and result.cuts_alone.size == workload.jobs.size
+  claim result.timetable.size == workload.jobs.size and result.hopeless.size == workload.jobs.size
   claim safety.is_safe(workload, result.timetable)
   claim every j, job in workload.jobs {
     if result.timetable[j] is some(start) { job.offers().has(start) }
   }
 
   claim every j in 0..workload.jobs.size { safety.has_best_time(workload, result.timetable, j) }
-  claim every j, cuts_alone in result.cuts_alone {
-    if cuts_alone { safety.is_hopeless(workload, j) }
+  claim every j, is_hopeless in result.hopeless {
+    if is_hopeless { safety.is_hopeless(workload, j) }
   }
 
   var steps_left = total_steps
@@ -41,8 +42,8 @@ const max_tries_per_job = 10_000
 type Draft { finder: Finder, timetable: List<Minutes?>, steps: Int = 0 }
 
 fn propose(take finder: Finder, edit steps_left: Int) -> Schedule {
-  claim result.cuts_alone.size == (old finder).workload.jobs.size
-  claim every j, is_hopeless in result.cuts_alone {
+  claim result.hopeless.size == (old finder).workload.jobs.size
+  claim every j, is_hopeless in result.hopeless {
     if is_hopeless {
       safety.is_hopeless((old finder).workload, j)
     } else {
@@ -52,7 +53,7 @@ fn propose(take finder: Finder, edit steps_left: Int) -> Schedule {
 
   job_count = finder.workload.jobs.size
   var draft = Draft { finder, timetable: List<Minutes?>.filled(job_count, none) }
-  var cuts_alone = List.filled(job_count, false), waiting = List<Size>()
+  var hopeless = List.filled(job_count, false), waiting = List<Size>()
 
   // Requested times go first, so that nobody's alternative takes another's first choice for
   // nothing.
@@ -60,8 +61,8 @@ fn propose(take finder: Finder, edit steps_left: Int) -> Schedule {
     if draft.work(job).start_count() == 0 { continue }
     if draft.work(job).requested is some(start) and draft.try_start(job, start) { continue }
 
-    cuts_alone[job] = draft.finder.cuts_alone(job)
-    if not cuts_alone[job] { waiting.push(job) }
+    hopeless[job] = draft.finder.cuts_alone(job)
+    if not hopeless[job] { waiting.push(job) }
   }
 
   // Most jobs need little of their share, so those that needed more go round again with the rest.
@@ -70,8 +71,8 @@ fn propose(take finder: Finder, edit steps_left: Int) -> Schedule {
     if waiting.is_empty() or steps_left <= 0 { break }
   }
 
-  draft.settle(cuts_alone)
-  Schedule { timetable: draft.timetable, cuts_alone }
+  draft.settle(hopeless)
+  Schedule { timetable: draft.timetable, hopeless }
 }
 
 fn Draft.work(self, job: Size) -> read Work { @finder.workload.jobs[job] }
@@ -93,15 +94,15 @@ fn Draft.fit_in(edit self, waiting: [Size], edit steps_left: Int) -> List<Size> 
 }
 
 // Gives jobs better times until none can have one. That ends, since no job ever gets a worse one.
-fn Draft.settle(edit self, cuts_alone: [Bool]) {
-  claim every j, is_hopeless in cuts_alone {
+fn Draft.settle(edit self, hopeless: [Bool]) {
+  claim every j, is_hopeless in hopeless {
     is_hopeless or safety.has_best_time(@finder.workload, @timetable, j)
   }
 
   var has_changed = true
   while has_changed {
     has_changed = false
-    for job, is_hopeless in cuts_alone {
+    for job, is_hopeless in hopeless {
       if not is_hopeless and @improve(job) { has_changed = true }
     }
   }

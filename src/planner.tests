@@ -82,12 +82,12 @@ test "the search gives up on a hopeless puzzle" {
 
 test "when only one job can go, it's the one with priority" {
   found = schedule(parallel_lines(2, [hour_on(0, [0]), hour_on(1, [0])]))
-  expect found.timetable == [0, none] and found.cuts_alone == [false, false]
+  expect found.timetable == [0, none] and found.hopeless == [false, false]
 }
 
 test "work on a pair's only path is held" {
   found = schedule(parallel_lines(1, [hour_on(0, [0, 100])]))
-  expect found.timetable == [none] and found.cuts_alone == [true]
+  expect found.timetable == [none] and found.hopeless == [true]
 }
 
 test "a week with no work has an empty timetable" { expect timetable_for(0, []).is_empty() }
@@ -97,7 +97,7 @@ test "a schedule harms nobody, and gives no job a worse time than it could have"
   found = schedule(week)
   expect model.harms_nobody(week, found.timetable)
   for j, job in week.jobs {
-    expect found.cuts_alone[j] == week.pairs.any(pair => model.cut_off(week, [j], pair))
+    expect found.hopeless[j] == week.pairs.any(pair => model.cut_off(week, [j], pair))
     for start in job.starts() {
       if found.timetable[j] == some(start) { break }
       var better = copy found.timetable
