@@ -65,9 +65,9 @@ fn draw_turns(state: State, id: WeekId, seed: Int) -> List<Text> {
 }
 
 // A week's decisions, and what they were made from.
-type Verdict { sealed: Unsealed, checked_at: Moment, decisions: List<List<Decision>> }
-  claim @decisions.size == @sealed.entries.size
-  claim if promises.plans_fit(@sealed) { promises.are_kept(@sealed, @checked_at, @decisions) }
+type Verdict { unsealed: Unsealed, checked_at: Moment, decisions: List<List<Decision>> }
+  claim @decisions.size == @unsealed.entries.size
+  claim if promises.plans_fit(@unsealed) { promises.are_kept(@unsealed, @checked_at, @decisions) }
 
 // A check outlives a week that's canceled, and then returns none. If the week is opened again, its
 // next closing adds another check, and whichever of them runs first decides it.
@@ -77,10 +77,10 @@ fn check(job: jobs.Job<Text>) -> Verdict? {
   (state, id) = (database.state(), week_id(job.value))
   if state.weeks.get(id)?.stage != :checking { return none }
   checked_at = Clock.now()
-  sealed = access.unseal(state, id)
-  decisions =
-    cores.compute(() => sealed.decide(checked_at)) else fail error.stopped("the check was stopped")
-  Verdict { sealed, checked_at, decisions }
+  unsealed = access.unseal(state, id)
+  decisions = cores.compute(() => unsealed.decide(checked_at))
+    else fail error.stopped("the check was stopped")
+  Verdict { unsealed, checked_at, decisions }
 }
 
 fn publish(edit state: State, edit _tx: Tx, value: Text, found: Verdict?) {
@@ -89,24 +89,27 @@ fn publish(edit state: State, edit _tx: Tx, value: Text, found: Verdict?) {
 
   // The week may have been canceled during the check, and even opened again.
   week = state.weeks.get(id) else return
-  if week != verdict.sealed.week { return }
+  if week != verdict.unsealed.week { return }
   if week.stage is not :checking { panic("a week is checked once") }
 
   // The check ran outside this change, so this is what ties its verdict to the stored plans.
-  if not is_stored(state, id, verdict.sealed) { panic("a verdict is about its week as it closed") }
+  if not is_stored(state, id, verdict.unsealed) {
+    panic("a verdict is about its week as it closed")
+  }
+
   state.weeks.put(id, Week { ..week, stage: :decided, checked_at: verdict.checked_at })
   save_decisions(edit state, id, verdict)
 }
 
-fn is_stored(state: State, id: WeekId, sealed: Unsealed) -> Bool {
-  claim if result { state.holds_plans(id, sealed) }
+fn is_stored(state: State, id: WeekId, unsealed: Unsealed) -> Bool {
+  claim if result { state.holds_plans(id, unsealed) }
 
   closing = state.closings.get(id) else return false
-  state.weeks.get(id) == sealed.week
-    and closing.turns == sealed.entries.map(entry => entry.carrier_id)
-    and closing.pairs == sealed.pairs
-    and state.sites_for(closing) == sealed.sites
-    and sealed.entries.all(entry => {
+  state.weeks.get(id) == unsealed.week
+    and closing.turns == unsealed.entries.map(entry => entry.carrier_id)
+    and closing.pairs == unsealed.pairs
+    and state.sites_for(closing) == unsealed.sites
+    and unsealed.entries.all(entry => {
       Entry { carrier_id, carrier, plan } = entry
       state.plans.get((id, carrier_id)) == Private(carrier_id, Sealed { carrier, plan })
     })
@@ -114,14 +117,14 @@ fn is_stored(state: State, id: WeekId, sealed: Unsealed) -> Bool {
 
 fn save_decisions(edit state: State, id: WeekId, verdict: Verdict) {
   claim identical(state, State { ..old state, decisions: state.decisions })
-  claim state.holds_decisions(id, verdict.sealed, verdict.decisions)
-  claim only_added(old state, state, id, verdict.sealed)
+  claim state.holds_decisions(id, verdict.unsealed, verdict.decisions)
+  claim only_added(old state, state, id, verdict.unsealed)
 
-  for e, entry in verdict.sealed.entries {
+  for e, entry in verdict.unsealed.entries {
     invariant identical(state, State { ..old state, decisions: state.decisions })
-    invariant only_added(old state, state, id, verdict.sealed)
+    invariant only_added(old state, state, id, verdict.unsealed)
     invariant every done in 0..e {
-      state.told(id, verdict.sealed.entries[done].carrier_id)
+      state.told(id, verdict.unsealed.entries[done].carrier_id)
         == Decisions { jobs: verdict.decisions[done] }
     }
 
@@ -130,13 +133,13 @@ fn save_decisions(edit state: State, id: WeekId, verdict: Verdict) {
   }
 }
 
-spec fn only_added(before: State, after: State, id: WeekId, sealed: Unsealed) -> Bool {
+spec fn only_added(before: State, after: State, id: WeekId, unsealed: Unsealed) -> Bool {
   every key: (WeekId, Text) {
     identical(after.decisions.row(key), before.decisions.row(key))
       or (before.decisions.row(key) is none
         and key.0 == id
         and after.decisions.row(key)?.owner == key.1
-        and any entry in sealed.entries { entry.carrier_id == key.1 })
+        and any entry in unsealed.entries { entry.carrier_id == key.1 })
   }
 }
 

@@ -477,13 +477,13 @@ test "a verdict is only taken for the plans, pairs and sites that were fixed at 
   state.closings.put(id, Closing { turns: ["ann"], pairs, sites: ["leeds", "york"] })
   state.plans.put((id, "ann"), Private("ann", Sealed { carrier: "ann", plan }))
 
-  sealed = access.unseal(state, id)
-  expect is_stored(state, id, sealed)
-  expect not is_stored(state, id, Unsealed { ..sealed, pairs: [] })
-  expect not is_stored(state, id, Unsealed { ..sealed, sites: [] })
-  expect not is_stored(state, id, Unsealed { ..sealed, entries: [] })
+  unsealed = access.unseal(state, id)
+  expect is_stored(state, id, unsealed)
+  expect not is_stored(state, id, Unsealed { ..unsealed, pairs: [] })
+  expect not is_stored(state, id, Unsealed { ..unsealed, sites: [] })
+  expect not is_stored(state, id, Unsealed { ..unsealed, entries: [] })
 
-  var with_backup = copy sealed
+  var with_backup = copy unsealed
   with_backup.entries[0].plan.links = [Link { id: "line", a: "leeds", b: "york" }]
   expect not is_stored(state, id, with_backup)
 }
@@ -492,7 +492,7 @@ test "a verdict on a week that has since been canceled changes nothing" {
   id = WeekId { year: 1970, month: 1, day: 1 }
   week = Week { starts_at: Moment.epoch() + 1h, closes_at: Moment.epoch(), stage: :checking }
   verdict = Verdict {
-    sealed: Unsealed { week, pairs: [], sites: [], entries: [] },
+    unsealed: Unsealed { week, pairs: [], sites: [], entries: [] },
     checked_at: Moment.epoch(),
     decisions: [],
   }

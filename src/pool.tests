@@ -320,11 +320,11 @@ fn Outage.takes_down(self, carrier: Int, line: Link, moment: Moment) -> Bool {
     and @start <= moment < @start + 1m * (@job.minutes + @job.overrun_minutes)
 }
 
-fn is_connected(sealed: Unsealed, pair: Pair, is_down: fn(Int, Link) -> Bool) -> Bool {
+fn is_connected(unsealed: Unsealed, pair: Pair, is_down: fn(Int, Link) -> Bool) -> Bool {
   var reached = Set<Text>.of([pair.a]), earlier_size = 0
   while reached.size > earlier_size {
     earlier_size = reached.size
-    for carrier, entry in sealed.entries {
+    for carrier, entry in unsealed.entries {
       for line in entry.plan.links {
         if is_down(carrier, line) { continue }
         if pair.route is :fixed and not line.customers.has(pair.customer) { continue }
@@ -340,11 +340,11 @@ fn is_connected(sealed: Unsealed, pair: Pair, is_down: fn(Int, Link) -> Bool) ->
   reached.has(pair.b)
 }
 
-fn cuts_anyone_off(sealed: Unsealed, outages: [Outage]) -> Bool {
-  for pair in sealed.pairs {
-    if not is_connected(sealed, pair, (_, _) => false) { continue }
+fn cuts_anyone_off(unsealed: Unsealed, outages: [Outage]) -> Bool {
+  for pair in unsealed.pairs {
+    if not is_connected(unsealed, pair, (_, _) => false) { continue }
     for minute in 0..last_minute {
-      is_served = is_connected(sealed, pair, (carrier, line) => {
+      is_served = is_connected(unsealed, pair, (carrier, line) => {
         outages.any(outage => outage.takes_down(carrier, line, at(minute)))
       })
 
@@ -358,30 +358,30 @@ fn cuts_anyone_off(sealed: Unsealed, outages: [Outage]) -> Bool {
 // If any pair has no sealed path, every two sites are treated as a protected pair. If it's fixed,
 // they're also treated as a fixed pair of its customer's. Each junction that has a listed name is
 // one more site.
-fn is_unsafe(sealed: Unsealed, outages: [Outage]) -> Bool {
-  var pairs = copy sealed.pairs, places = copy sites
-  for carrier, entry in sealed.entries {
+fn is_unsafe(unsealed: Unsealed, outages: [Outage]) -> Bool {
+  var pairs = copy unsealed.pairs, places = copy sites
+  for carrier, entry in unsealed.entries {
     for name in entry.plan.junctions {
-      if sealed.sites.has(name) { places.push("{name}-of-{carrier}") }
+      if unsealed.sites.has(name) { places.push("{name}-of-{carrier}") }
     }
   }
 
-  for pair in sealed.pairs {
-    if is_connected(sealed, pair, (_, _) => false) { continue }
+  for pair in unsealed.pairs {
+    if is_connected(unsealed, pair, (_, _) => false) { continue }
     for sites_pair in every_two_sites("anyone", :any, places) { pairs.push_unique(sites_pair) }
     if pair.route is :fixed { pairs += every_two_sites(pair.customer, :fixed, places) }
   }
 
-  cuts_anyone_off(Unsealed { ..sealed, pairs }, outages)
+  cuts_anyone_off(Unsealed { ..unsealed, pairs }, outages)
 }
 
 fn every_two_sites(customer: Name, route: Route, among: [Name] = sites) -> List<Pair> {
   among.flat_map(a => among.filter(b => a < b).map(b => Pair { customer, a, b, route }))
 }
 
-fn approved_outages(sealed: Unsealed, decisions: [List<Decision>]) -> List<Outage> {
+fn approved_outages(unsealed: Unsealed, decisions: [List<Decision>]) -> List<Outage> {
   var outages = List<Outage>()
-  for carrier, entry in sealed.entries {
+  for carrier, entry in unsealed.entries {
     for i, job in entry.plan.jobs {
       match decisions[carrier][i].outcome {
         :approved(start) | :moved(start) => outages.push(Outage { carrier, job, start })
@@ -401,10 +401,10 @@ fn times_left(checked_at: Moment, job: Job) -> List<Moment> {
 test "the decisions never cut a customer off, and use only offered times that haven't passed" (
   seed: Int,
 ) {
-  sealed = random_week_of_kind(seed, has_fixed_routes: each(false, true))
+  unsealed = random_week_of_kind(seed, has_fixed_routes: each(false, true))
   checked_at = check_time(seed, is_late: each(false, true))
-  decisions = sealed.decide(checked_at)
-  for carrier, entry in sealed.entries {
+  decisions = unsealed.decide(checked_at)
+  for carrier, entry in unsealed.entries {
     expect decisions[carrier].map(decision => decision.job) == entry.plan.jobs.map(job => job.id)
     for i, job in entry.plan.jobs {
       match decisions[carrier][i].outcome {
@@ -416,8 +416,8 @@ test "the decisions never cut a customer off, and use only offered times that ha
     }
   }
 
-  expect not cuts_anyone_off(sealed, approved_outages(sealed, decisions))
-  expect not is_unsafe(sealed, approved_outages(sealed, decisions))
+  expect not cuts_anyone_off(unsealed, approved_outages(unsealed, decisions))
+  expect not is_unsafe(unsealed, approved_outages(unsealed, decisions))
 }
 
 // Each pair in turn is the only one, or the work that's held for the others would often shield it.
@@ -426,8 +426,8 @@ test "no customer is cut off, whichever carriers keep their links to themselves"
   for pair in every_two_sites("bank", each(Route.all)) {
     whole = Unsealed { ..week, pairs: [pair] }
     for sealing in 1..whole.entries.size {
-      sealed = Unsealed { ..whole, entries: whole.entries[..sealing] }
-      expect not cuts_anyone_off(whole, approved_outages(sealed, sealed.decide(at(0))))
+      unsealed = Unsealed { ..whole, entries: whole.entries[..sealing] }
+      expect not cuts_anyone_off(whole, approved_outages(unsealed, unsealed.decide(at(0))))
     }
   }
 }
@@ -438,23 +438,23 @@ test "no customer is cut off, whichever junctions are really sites" (seed: Int) 
   var rng = random.new(seed)
   for pair in every_two_sites("bank", each(Route.all)) {
     var whole = Unsealed { ..week, pairs: [pair] }
-    sealed = Unsealed { ..whole, entries: whole.entries[..rng.between(1, whole.entries.size)] }
+    unsealed = Unsealed { ..whole, entries: whole.entries[..rng.between(1, whole.entries.size)] }
     for edit entry in whole.entries {
       if rng.below(3) > 0 { entry.plan.junctions = [] }
     }
 
-    expect not cuts_anyone_off(whole, approved_outages(sealed, sealed.decide(at(0))))
+    expect not cuts_anyone_off(whole, approved_outages(unsealed, unsealed.decide(at(0))))
   }
 }
 
 test "a job is moved or held only if its better times have passed or would cut a customer off" (
   seed: Int,
 ) {
-  sealed = random_week_of_kind(seed, has_fixed_routes: each(false, true))
+  unsealed = random_week_of_kind(seed, has_fixed_routes: each(false, true))
   checked_at = check_time(seed, is_late: each(false, true))
-  decisions = sealed.decide(checked_at)
-  outages = approved_outages(sealed, decisions)
-  for carrier, entry in sealed.entries {
+  decisions = unsealed.decide(checked_at)
+  outages = approved_outages(unsealed, decisions)
+  for carrier, entry in unsealed.entries {
     for i, job in entry.plan.jobs {
       outcome = decisions[carrier][i].outcome
       times = times_left(checked_at, job)
@@ -462,17 +462,17 @@ test "a job is moved or held only if its better times have passed or would cut a
       if times.is_empty() { continue }
 
       alone = Outage { carrier, job, start: job.starts_at }
-      expect (outcome == :held(:only_path)) == cuts_anyone_off(sealed, [alone])
+      expect (outcome == :held(:only_path)) == cuts_anyone_off(unsealed, [alone])
 
       others = outages.filter(outage => outage.carrier != carrier or outage.job.id != job.id)
       for start in times {
         if outcome == :approved(start) or outcome == :moved(start) { break }
-        expect is_unsafe(sealed, others + [Outage { carrier, job, start }])
+        expect is_unsafe(unsealed, others + [Outage { carrier, job, start }])
       }
 
       if outcome is :held(reason) and reason is not :only_path {
         always_clashes =
-          times.all(start => cuts_anyone_off(sealed, others + [Outage { carrier, job, start }]))
+          times.all(start => cuts_anyone_off(unsealed, others + [Outage { carrier, job, start }]))
         expect reason == if always_clashes { :clash } else { :route_unknown }
       }
     }

@@ -233,21 +233,21 @@ spec fn Unsealed.are_alike(self, pool: Pool, outages: Outages) -> Bool {
   every i in 0..pool.workload.links.size { @is_alike_at(pool, outages, i) }
 }
 
-proof fn link_is_alike(sealed: Unsealed, pool: Pool, outages: Outages, i: Int) {
-  require sealed.is_pooled(pool) and promises.plans_fit(sealed)
-  require sealed.follows(outages.decisions, pool.sources, outages.timetable)
-  require is_in_minute(outages.micros, outages.minute, sealed.week)
+proof fn link_is_alike(unsealed: Unsealed, pool: Pool, outages: Outages, i: Int) {
+  require unsealed.is_pooled(pool) and promises.plans_fit(unsealed)
+  require unsealed.follows(outages.decisions, pool.sources, outages.timetable)
+  require is_in_minute(outages.micros, outages.minute, unsealed.week)
   require 0 <= i < pool.workload.links.size
-  claim sealed.is_alike_at(pool, outages, i)
+  claim unsealed.is_alike_at(pool, outages, i)
 
   links = pool.numbering.links
   original = pool.numbering.strands[i].original
   source = links[original]
-  plan = sealed.entries[source.entry].plan
+  plan = unsealed.entries[source.entry].plan
   id = plan.links[source.index].id
 
   prove every j, from in pool.sources {
-    sealed.has_job(from)
+    unsealed.has_job(from)
       and pool.workload.jobs[j].links.has(original)
         == (from.entry == source.entry and plan.jobs[from.index].links.has(id))
   }
@@ -257,15 +257,15 @@ proof fn link_is_alike(sealed: Unsealed, pool: Pool, outages: Outages, i: Int) {
 
 // Each link that counts in a scope is in that scope's layer.
 proof fn link_is_in_layer(
-  sealed: Unsealed,
+  unsealed: Unsealed,
   pool: Pool,
   scope: Scope,
   layer: Layer,
   source: Source,
 ) {
-  require sealed.is_pooled(pool) and pool.numbering.layer(scope) == layer
-  require sealed.has_link(source)
-    and promises.counts(scope, sealed.entries[source.entry].plan.links[source.index])
+  require unsealed.is_pooled(pool) and pool.numbering.layer(scope) == layer
+  require unsealed.has_link(source)
+    and promises.counts(scope, unsealed.entries[source.entry].plan.links[source.index])
   claim any strand in pool.numbering.strands {
     strand.layer == layer and pool.numbering.links.get(strand.original) == source
   }
@@ -291,7 +291,7 @@ spec fn is_same_border(
 
 // A border that separates two places in the plans also splits them in the workload.
 proof fn cut_to_numbers(
-  sealed: Unsealed,
+  unsealed: Unsealed,
   pool: Pool,
   outages: Outages,
   scope: Scope,
@@ -300,11 +300,11 @@ proof fn cut_to_numbers(
   ends: Ends,
   inside: List<Place>,
 ) {
-  require sealed.is_pooled(pool) and sealed.are_alike(pool, outages)
+  require unsealed.is_pooled(pool) and unsealed.are_alike(pool, outages)
   require are_numbered(scope, a, b, ends, pool.numbering)
   require safety.keeps_path(pool.workload, outages.timetable, outages.minute, ends)
   require inside.has(a) != inside.has(b)
-  claim promises.is_crossed(sealed, outages.decisions, outages.micros, scope, inside)
+  claim promises.is_crossed(unsealed, outages.decisions, outages.micros, scope, inside)
 
   nodes = pool.numbering.nodes
   layer = pool.numbering.layer(scope) else return
@@ -319,20 +319,20 @@ proof fn cut_to_numbers(
     if node.layer != layer and nodes.get(node) is some(number) { sides.get(number) == 0 }
   }
 
-  if promises.is_crossed(sealed, outages.decisions, outages.micros, scope, inside) { return }
+  if promises.is_crossed(unsealed, outages.decisions, outages.micros, scope, inside) { return }
   prove every i, link in pool.workload.links {
     safety.may_be_down(pool.workload, outages.timetable, outages.minute, i)
       or same_side(sides, link)
   } by {
     strand = pool.numbering.strands[i]
     prove pool.numbering.strands.has(strand)
-    prove sealed.has_ends(strand, link, pool.numbering.links, nodes)
+    prove unsealed.has_ends(strand, link, pool.numbering.links, nodes)
   }
 }
 
 // A split that separates two places in the workload also does so in the plans.
 proof fn cut_to_names(
-  sealed: Unsealed,
+  unsealed: Unsealed,
   pool: Pool,
   outages: Outages,
   scope: Scope,
@@ -341,9 +341,9 @@ proof fn cut_to_names(
   ends: Ends,
   sides: List<Size>,
 ) {
-  require sealed.is_pooled(pool) and sealed.are_alike(pool, outages)
+  require unsealed.is_pooled(pool) and unsealed.are_alike(pool, outages)
   require are_numbered(scope, a, b, ends, pool.numbering)
-  require promises.keeps_path(sealed, outages.decisions, outages.micros, scope, a, b)
+  require promises.keeps_path(unsealed, outages.decisions, outages.micros, scope, a, b)
   require every i, link in pool.workload.links {
     safety.may_be_down(pool.workload, outages.timetable, outages.minute, i)
       or same_side(sides, link)
@@ -358,7 +358,7 @@ proof fn cut_to_names(
     .map(node => node.place)
     .filter(place => sides.get(nodes.get(Node { layer, place }) else 0) == side)
   prove is_same_border(inside, sides, side, layer, nodes)
-  prove every e, entry in sealed.entries {
+  prove every e, entry in unsealed.entries {
     every index, link in entry.plan.links {
       if promises.counts(scope, link) {
         not promises.crosses(inside, e, entry.plan, link)
@@ -371,12 +371,12 @@ proof fn cut_to_names(
       }
     }
   } by {
-    link_is_in_layer(sealed, pool, scope, layer, Source { entry: e, index })
+    link_is_in_layer(unsealed, pool, scope, layer, Source { entry: e, index })
   }
 }
 
 proof fn paths_are_alike(
-  sealed: Unsealed,
+  unsealed: Unsealed,
   pool: Pool,
   outages: Outages,
   scope: Scope,
@@ -384,22 +384,22 @@ proof fn paths_are_alike(
   b: Place,
   ends: Ends,
 ) {
-  require sealed.is_pooled(pool) and sealed.are_alike(pool, outages)
+  require unsealed.is_pooled(pool) and unsealed.are_alike(pool, outages)
   require are_numbered(scope, a, b, ends, pool.numbering)
-  claim promises.keeps_path(sealed, outages.decisions, outages.micros, scope, a, b)
+  claim promises.keeps_path(unsealed, outages.decisions, outages.micros, scope, a, b)
     == safety.keeps_path(pool.workload, outages.timetable, outages.minute, ends)
 
   if safety.keeps_path(pool.workload, outages.timetable, outages.minute, ends) {
     prove every inside: List<Place> {
       if inside.has(a) != inside.has(b) {
-        promises.is_crossed(sealed, outages.decisions, outages.micros, scope, inside)
+        promises.is_crossed(unsealed, outages.decisions, outages.micros, scope, inside)
       }
     } by {
-      cut_to_numbers(sealed, pool, outages, scope, a, b, ends, inside)
+      cut_to_numbers(unsealed, pool, outages, scope, a, b, ends, inside)
     }
   }
 
-  if promises.keeps_path(sealed, outages.decisions, outages.micros, scope, a, b) {
+  if promises.keeps_path(unsealed, outages.decisions, outages.micros, scope, a, b) {
     prove every sides: List<Size> {
       if every i, link in pool.workload.links {
         safety.may_be_down(pool.workload, outages.timetable, outages.minute, i)
@@ -408,55 +408,55 @@ proof fn paths_are_alike(
         same_side(sides, ends)
       }
     } by {
-      cut_to_names(sealed, pool, outages, scope, a, b, ends, sides)
+      cut_to_names(unsealed, pool, outages, scope, a, b, ends, sides)
     }
   }
 }
 
 proof fn usual_paths_are_alike(
-  sealed: Unsealed,
+  unsealed: Unsealed,
   pool: Pool,
   scope: Scope,
   a: Place,
   b: Place,
   ends: Ends,
 ) {
-  require sealed.is_pooled(pool) and are_numbered(scope, a, b, ends, pool.numbering)
-  claim promises.has_path(sealed, scope, a, b) == safety.has_path(pool.workload, ends)
+  require unsealed.is_pooled(pool) and are_numbered(scope, a, b, ends, pool.numbering)
+  claim promises.has_path(unsealed, scope, a, b) == safety.has_path(pool.workload, ends)
 
   no_work = Outages { timetable: [], minute: 0, decisions: [], micros: 0 }
-  paths_are_alike(sealed, pool, no_work, scope, a, b, ends)
+  paths_are_alike(unsealed, pool, no_work, scope, a, b, ends)
 }
 
 // A place that has no number in a layer has no link there, so a border around it alone is never
 // crossed.
 proof fn unnumbered_is_alone(
-  sealed: Unsealed,
+  unsealed: Unsealed,
   pool: Pool,
   scope: Scope,
   layer: Layer,
   place: Place,
 ) {
-  require sealed.is_pooled(pool) and pool.numbering.layer(scope) == layer
+  require unsealed.is_pooled(pool) and pool.numbering.layer(scope) == layer
   require pool.numbering.number(scope, place) is none
   claim every other: Place {
     other == place
-      or not (promises.has_path(sealed, scope, place, other)
-        or promises.has_path(sealed, scope, other, place))
+      or not (promises.has_path(unsealed, scope, place, other)
+        or promises.has_path(unsealed, scope, other, place))
   }
 
   inside: List<Place> = [place]
-  prove every e, entry in sealed.entries {
+  prove every e, entry in unsealed.entries {
     every index, link in entry.plan.links {
       if promises.counts(scope, link) { not promises.crosses(inside, e, entry.plan, link) }
     }
   } by {
-    link_is_in_layer(sealed, pool, scope, layer, Source { entry: e, index })
+    link_is_in_layer(unsealed, pool, scope, layer, Source { entry: e, index })
   }
 }
 
 proof fn joins_are_alike(
-  sealed: Unsealed,
+  unsealed: Unsealed,
   pool: Pool,
   outages: Outages,
   scope: Scope,
@@ -464,27 +464,27 @@ proof fn joins_are_alike(
   b: Place,
   ends: Ends,
 ) {
-  require sealed.is_pooled(pool) and sealed.are_alike(pool, outages)
+  require unsealed.is_pooled(pool) and unsealed.are_alike(pool, outages)
   require are_numbered(scope, a, b, ends, pool.numbering)
-  claim promises.stay_joined(sealed, outages.decisions, outages.micros, scope, a, b)
+  claim promises.stay_joined(unsealed, outages.decisions, outages.micros, scope, a, b)
     == if safety.has_path(pool.workload, ends) {
       safety.keeps_path(pool.workload, outages.timetable, outages.minute, ends)
     }
 
-  usual_paths_are_alike(sealed, pool, scope, a, b, ends)
-  paths_are_alike(sealed, pool, outages, scope, a, b, ends)
+  usual_paths_are_alike(unsealed, pool, scope, a, b, ends)
+  paths_are_alike(unsealed, pool, outages, scope, a, b, ends)
 }
 
 proof fn sites_are_alike(
-  sealed: Unsealed,
+  unsealed: Unsealed,
   pool: Pool,
   outages: Outages,
   scope: Scope,
   layer: Layer,
 ) {
-  require sealed.is_pooled(pool) and sealed.are_alike(pool, outages)
+  require unsealed.is_pooled(pool) and unsealed.are_alike(pool, outages)
   require pool.numbering.layer(scope) == layer
-  claim promises.keeps_sites_joined(sealed, outages.decisions, outages.micros, scope)
+  claim promises.keeps_sites_joined(unsealed, outages.decisions, outages.micros, scope)
     == caution.keeps_sites_joined(
       pool.workload, pool.layout.sites, layer, outages.timetable, outages.minute,
     )
@@ -492,7 +492,7 @@ proof fn sites_are_alike(
   nodes = pool.numbering.nodes
   prove every a: Place {
     every b: Place {
-      promises.stay_joined(sealed, outages.decisions, outages.micros, scope, a, b)
+      promises.stay_joined(unsealed, outages.decisions, outages.micros, scope, a, b)
         == if nodes.get(Node { layer, place: a }) is some(from)
             and nodes.get(Node { layer, place: b }) is some(to)
             and safety.has_path(pool.workload, Ends { a: from, b: to }) {
@@ -505,33 +505,33 @@ proof fn sites_are_alike(
   } by {
     match (pool.numbering.number(scope, a), pool.numbering.number(scope, b)) {
       (some(from), some(to)) =>
-        joins_are_alike(sealed, pool, outages, scope, a, b, Ends { a: from, b: to })
-      (none, _) => unnumbered_is_alone(sealed, pool, scope, layer, a)
-      (_, none) => unnumbered_is_alone(sealed, pool, scope, layer, b)
+        joins_are_alike(unsealed, pool, outages, scope, a, b, Ends { a: from, b: to })
+      (none, _) => unnumbered_is_alone(unsealed, pool, scope, layer, a)
+      (_, none) => unnumbered_is_alone(unsealed, pool, scope, layer, b)
     }
   }
 
   prove every place: Place {
-    if promises.may_be_site(sealed, place) and nodes.get(Node { layer, place }) is some(node) {
+    if promises.may_be_site(unsealed, place) and nodes.get(Node { layer, place }) is some(node) {
       pool.layout.sites.has(Site { node, layer })
     }
   }
 
   prove every site in pool.layout.sites {
     any place: Place {
-      promises.may_be_site(sealed, place)
+      promises.may_be_site(unsealed, place)
         and nodes.get(Node { layer: site.layer, place }) == site.node
     }
   }
 }
 
-proof fn routes_are_alike(sealed: Unsealed, pool: Pool) {
-  require sealed.is_pooled(pool)
-  claim every p, pair in sealed.pairs {
-    promises.has_route(sealed, pair) == safety.has_path(pool.workload, pool.workload.pairs[p])
+proof fn routes_are_alike(unsealed: Unsealed, pool: Pool) {
+  require unsealed.is_pooled(pool)
+  claim every p, pair in unsealed.pairs {
+    promises.has_route(unsealed, pair) == safety.has_path(pool.workload, pool.workload.pairs[p])
   } by {
     usual_paths_are_alike(
-      sealed,
+      unsealed,
       pool,
       scope_of(pair),
       :site(pair.a),
@@ -541,41 +541,41 @@ proof fn routes_are_alike(sealed: Unsealed, pool: Pool) {
   }
 }
 
-proof fn rule_is_alike(sealed: Unsealed, pool: Pool, outages: Outages) {
-  require sealed.is_pooled(pool) and sealed.are_alike(pool, outages)
-  claim promises.is_cautious_at(sealed, outages.decisions, outages.micros)
+proof fn rule_is_alike(unsealed: Unsealed, pool: Pool, outages: Outages) {
+  require unsealed.is_pooled(pool) and unsealed.are_alike(pool, outages)
+  claim promises.is_cautious_at(unsealed, outages.decisions, outages.micros)
     == caution.keeps_rule(pool.workload, pool.layout, outages.timetable, outages.minute)
 
   Outages { timetable, minute, decisions, micros } = outages
   Layout { sites, pair_layers } = pool.layout
-  routes_are_alike(sealed, pool)
-  sites_are_alike(sealed, pool, outages, :all_links, :whole)
-  prove every p, pair in sealed.pairs {
-    promises.keeps_sites_joined(sealed, decisions, micros, scope_of(pair))
+  routes_are_alike(unsealed, pool)
+  sites_are_alike(unsealed, pool, outages, :all_links, :whole)
+  prove every p, pair in unsealed.pairs {
+    promises.keeps_sites_joined(unsealed, decisions, micros, scope_of(pair))
       == caution.keeps_sites_joined(pool.workload, sites, pair_layers[p], timetable, minute)
   } by {
     // The prover can do without this step, but it's what ties a pair's scope to its layer.
-    sites_are_alike(sealed, pool, outages, scope_of(pair), pair_layers[p])
+    sites_are_alike(unsealed, pool, outages, scope_of(pair), pair_layers[p])
   }
 }
 
-proof fn safety_is_alike(sealed: Unsealed, pool: Pool, outages: Outages) {
-  require sealed.is_pooled(pool) and promises.plans_fit(sealed)
-  require sealed.follows(outages.decisions, pool.sources, outages.timetable)
-  require is_in_minute(outages.micros, outages.minute, sealed.week)
-  claim promises.serves_pairs_at(sealed, outages.decisions, outages.micros)
+proof fn safety_is_alike(unsealed: Unsealed, pool: Pool, outages: Outages) {
+  require unsealed.is_pooled(pool) and promises.plans_fit(unsealed)
+  require unsealed.follows(outages.decisions, pool.sources, outages.timetable)
+  require is_in_minute(outages.micros, outages.minute, unsealed.week)
+  claim promises.serves_pairs_at(unsealed, outages.decisions, outages.micros)
     == safety.is_safe_at(pool.workload, outages.timetable, outages.minute)
-  claim promises.is_cautious_at(sealed, outages.decisions, outages.micros)
+  claim promises.is_cautious_at(unsealed, outages.decisions, outages.micros)
     == caution.keeps_rule(pool.workload, pool.layout, outages.timetable, outages.minute)
 
-  prove every i in 0..pool.workload.links.size { sealed.is_alike_at(pool, outages, i) } by {
-    link_is_alike(sealed, pool, outages, i)
+  prove every i in 0..pool.workload.links.size { unsealed.is_alike_at(pool, outages, i) } by {
+    link_is_alike(unsealed, pool, outages, i)
   }
 
-  rule_is_alike(sealed, pool, outages)
-  prove every p, pair in sealed.pairs {
+  rule_is_alike(unsealed, pool, outages)
+  prove every p, pair in unsealed.pairs {
     promises.stay_joined(
-      sealed,
+      unsealed,
       outages.decisions,
       outages.micros,
       scope_of(pair),
@@ -587,7 +587,7 @@ proof fn safety_is_alike(sealed: Unsealed, pool: Pool, outages: Outages) {
       }
   } by {
     joins_are_alike(
-      sealed,
+      unsealed,
       pool,
       outages,
       scope_of(pair),
@@ -605,16 +605,16 @@ spec fn uses_own_starts(workload: Workload, timetable: [Minutes?]) -> Bool {
 }
 
 proof fn decisions_are_in_time(
-  sealed: Unsealed,
+  unsealed: Unsealed,
   pool: Pool,
   timetable: [Minutes?],
   decisions: [List<Decision>],
 ) {
-  require sealed.is_pooled(pool) and sealed.follows(decisions, pool.sources, timetable)
+  require unsealed.is_pooled(pool) and unsealed.follows(decisions, pool.sources, timetable)
   require uses_own_starts(pool.workload, timetable)
-  claim promises.are_in_time(sealed, pool.checked_at, decisions)
+  claim promises.are_in_time(unsealed, pool.checked_at, decisions)
 
-  prove every e, entry in sealed.entries {
+  prove every e, entry in unsealed.entries {
     every k, job in entry.plan.jobs {
       if promises.start_at(decisions, e, k) is some(start) {
         promises.times_left(pool.checked_at, job).has(start)
@@ -626,99 +626,99 @@ proof fn decisions_are_in_time(
 }
 
 proof fn decisions_are_safe(
-  sealed: Unsealed,
+  unsealed: Unsealed,
   pool: Pool,
   planned: Workload,
   timetable: List<Minutes?>,
   decisions: [List<Decision>],
 ) {
-  require sealed.is_pooled(pool) and promises.plans_fit(sealed)
-  require sealed.follows(decisions, pool.sources, timetable)
+  require unsealed.is_pooled(pool) and promises.plans_fit(unsealed)
+  require unsealed.follows(decisions, pool.sources, timetable)
   require caution.applies_rule(planned, pool.workload, pool.layout)
   require safety.is_safe(planned, timetable)
-  claim promises.is_safe(sealed, decisions)
+  claim promises.is_safe(unsealed, decisions)
 
-  prove every micros: Int { promises.is_safe_at(sealed, decisions, micros) } by {
-    minute = (micros - sealed.week.starts_at.micros()).floor_div(micros_per_minute)
-    safety_is_alike(sealed, pool, Outages { timetable, minute, decisions, micros })
+  prove every micros: Int { promises.is_safe_at(unsealed, decisions, micros) } by {
+    minute = (micros - unsealed.week.starts_at.micros()).floor_div(micros_per_minute)
+    safety_is_alike(unsealed, pool, Outages { timetable, minute, decisions, micros })
   }
 }
 
 // The converse, which carries "that time would be unsafe" over to the plans.
 proof fn timetable_is_safe(
-  sealed: Unsealed,
+  unsealed: Unsealed,
   pool: Pool,
   planned: Workload,
   timetable: List<Minutes?>,
   decisions: [List<Decision>],
 ) {
-  require sealed.is_pooled(pool) and promises.plans_fit(sealed)
-  require sealed.follows(decisions, pool.sources, timetable)
+  require unsealed.is_pooled(pool) and promises.plans_fit(unsealed)
+  require unsealed.follows(decisions, pool.sources, timetable)
   require caution.applies_rule(planned, pool.workload, pool.layout)
-  require promises.is_safe(sealed, decisions)
+  require promises.is_safe(unsealed, decisions)
   claim safety.is_safe(planned, timetable)
 
   prove every minute: Int { safety.is_safe_at(planned, timetable, minute) } by {
     // No job is under way in any other minute.
     if 0 <= minute <= 3 * minutes_per_week {
-      micros = sealed.week.starts_at.micros() + minute * micros_per_minute
-      safety_is_alike(sealed, pool, Outages { timetable, minute, decisions, micros })
+      micros = unsealed.week.starts_at.micros() + minute * micros_per_minute
+      safety_is_alike(unsealed, pool, Outages { timetable, minute, decisions, micros })
     }
   }
 }
 
 // The same for "that time would cut a protected pair off".
 proof fn timetable_serves_pairs(
-  sealed: Unsealed,
+  unsealed: Unsealed,
   pool: Pool,
   timetable: [Minutes?],
   decisions: [List<Decision>],
 ) {
-  require sealed.is_pooled(pool) and promises.plans_fit(sealed)
-  require sealed.follows(decisions, pool.sources, timetable)
-  require promises.serves_pairs(sealed, decisions)
+  require unsealed.is_pooled(pool) and promises.plans_fit(unsealed)
+  require unsealed.follows(decisions, pool.sources, timetable)
+  require promises.serves_pairs(unsealed, decisions)
   claim safety.is_safe(pool.workload, timetable)
 
   prove every minute: Int { safety.is_safe_at(pool.workload, timetable, minute) } by {
     if 0 <= minute <= 3 * minutes_per_week {
-      micros = sealed.week.starts_at.micros() + minute * micros_per_minute
-      safety_is_alike(sealed, pool, Outages { timetable, minute, decisions, micros })
+      micros = unsealed.week.starts_at.micros() + minute * micros_per_minute
+      safety_is_alike(unsealed, pool, Outages { timetable, minute, decisions, micros })
     }
   }
 }
 
 proof fn time_is_best(
-  sealed: Unsealed,
+  unsealed: Unsealed,
   pool: Pool,
   planned: Workload,
   timetable: List<Minutes?>,
   decisions: [List<Decision>],
   j: Size,
 ) {
-  require sealed.is_pooled(pool) and promises.plans_fit(sealed)
-  require sealed.follows(decisions, pool.sources, timetable)
+  require unsealed.is_pooled(pool) and promises.plans_fit(unsealed)
+  require unsealed.follows(decisions, pool.sources, timetable)
   require caution.applies_rule(planned, pool.workload, pool.layout)
   require j < pool.sources.size and safety.has_best_time(planned, timetable, j)
   claim promises.has_best_time(
-    sealed,
+    unsealed,
     pool.checked_at,
     decisions,
     pool.sources[j].entry,
     pool.sources[j].index,
-    sealed.job(pool.sources[j]),
+    unsealed.job(pool.sources[j]),
   )
 
   Source { entry: e, index: k } = pool.sources[j]
-  job = sealed.job(pool.sources[j])
+  job = unsealed.job(pool.sources[j])
   work = pool.workload.jobs[j]
   prove every i, time in promises.times_left(pool.checked_at, job) {
-    if promises.is_safe(sealed, promises.with_time(decisions, e, k, job, time)) {
+    if promises.is_safe(unsealed, promises.with_time(decisions, e, k, job, time)) {
       safety.is_safe(planned, timetable.with_item_at(j, some(work.offers()[i])))
     }
   } by {
     changed = promises.with_time(decisions, e, k, job, time)
     timetable_is_safe(
-      sealed,
+      unsealed,
       pool,
       planned,
       timetable.with_item_at(j, some(work.offers()[i])),
@@ -728,54 +728,59 @@ proof fn time_is_best(
 }
 
 proof fn job_always_clashes(
-  sealed: Unsealed,
+  unsealed: Unsealed,
   pool: Pool,
   timetable: [Minutes?],
   decisions: [List<Decision>],
   j: Size,
 ) {
-  require sealed.is_pooled(pool) and promises.plans_fit(sealed)
-  require sealed.follows(decisions, pool.sources, timetable)
+  require unsealed.is_pooled(pool) and promises.plans_fit(unsealed)
+  require unsealed.follows(decisions, pool.sources, timetable)
   require j < pool.sources.size
     and timetable[j] is none
     and safety.has_best_time(pool.workload, timetable, j)
   claim promises.always_clashes(
-    sealed,
+    unsealed,
     pool.checked_at,
     decisions,
     pool.sources[j].entry,
     pool.sources[j].index,
-    sealed.job(pool.sources[j]),
+    unsealed.job(pool.sources[j]),
   )
 
   Source { entry: e, index: k } = pool.sources[j]
-  job = sealed.job(pool.sources[j])
+  job = unsealed.job(pool.sources[j])
   work = pool.workload.jobs[j]
   prove every i, time in promises.times_left(pool.checked_at, job) {
-    if promises.serves_pairs(sealed, promises.with_time(decisions, e, k, job, time)) {
+    if promises.serves_pairs(unsealed, promises.with_time(decisions, e, k, job, time)) {
       safety.is_safe(pool.workload, timetable.with_item_at(j, some(work.offers()[i])))
     }
   } by {
     changed = promises.with_time(decisions, e, k, job, time)
-    timetable_serves_pairs(sealed, pool, timetable.with_item_at(j, some(work.offers()[i])), changed)
+    timetable_serves_pairs(
+      unsealed,
+      pool,
+      timetable.with_item_at(j, some(work.offers()[i])),
+      changed,
+    )
   }
 }
 
-proof fn job_is_hopeless(sealed: Unsealed, pool: Pool, j: Size) {
-  require sealed.is_pooled(pool) and promises.plans_fit(sealed)
+proof fn job_is_hopeless(unsealed: Unsealed, pool: Pool, j: Size) {
+  require unsealed.is_pooled(pool) and promises.plans_fit(unsealed)
   require j < pool.sources.size and safety.is_hopeless(pool.workload, j)
-  claim promises.is_hopeless(sealed, pool.sources[j].entry, pool.sources[j].index)
+  claim promises.is_hopeless(unsealed, pool.sources[j].entry, pool.sources[j].index)
 
   Source { entry: e, index: k } = pool.sources[j]
   prove every others: List<List<Decision>> {
-    if promises.answers_all(sealed, others) and promises.start_at(others, e, k) is not none {
-      not promises.serves_pairs(sealed, others)
+    if promises.answers_all(unsealed, others) and promises.start_at(others, e, k) is not none {
+      not promises.serves_pairs(unsealed, others)
     }
   } by {
-    timetable: List<Minutes?> = pool.sources.map(source => minute_at(others, source, sealed.week))
+    timetable: List<Minutes?> = pool.sources.map(source => minute_at(others, source, unsealed.week))
 
-    if promises.serves_pairs(sealed, others) {
-      timetable_serves_pairs(sealed, pool, timetable, others)
+    if promises.serves_pairs(unsealed, others) {
+      timetable_serves_pairs(unsealed, pool, timetable, others)
     }
   }
 }
@@ -785,14 +790,14 @@ spec fn minute_at(decisions: [List<Decision>], source: Source, week: Week) -> Mi
 }
 
 proof fn decisions_are_needed(
-  sealed: Unsealed,
+  unsealed: Unsealed,
   pool: Pool,
   planned: Workload,
   timetable: List<Minutes?>,
   decisions: [List<Decision>],
 ) {
-  require sealed.is_pooled(pool) and promises.plans_fit(sealed)
-  require sealed.follows(decisions, pool.sources, timetable)
+  require unsealed.is_pooled(pool) and promises.plans_fit(unsealed)
+  require unsealed.follows(decisions, pool.sources, timetable)
   require caution.applies_rule(planned, pool.workload, pool.layout)
   require uses_own_starts(pool.workload, timetable)
   require every j, source in pool.sources {
@@ -802,22 +807,22 @@ proof fn decisions_are_needed(
       }
   }
 
-  claim promises.are_needed(sealed, pool.checked_at, decisions)
+  claim promises.are_needed(unsealed, pool.checked_at, decisions)
 
-  routes_are_alike(sealed, pool)
-  prove every e, entry in sealed.entries {
+  routes_are_alike(unsealed, pool)
+  prove every e, entry in unsealed.entries {
     every k, job in entry.plan.jobs {
-      promises.has_best_time(sealed, pool.checked_at, decisions, e, k, job)
-        and promises.has_true_reason(sealed, pool.checked_at, decisions, e, k, job)
+      promises.has_best_time(unsealed, pool.checked_at, decisions, e, k, job)
+        and promises.has_true_reason(unsealed, pool.checked_at, decisions, e, k, job)
     }
   } by {
     source = Source { entry: e, index: k }
     prove pool.sources.has(source)
     j = pool.sources.find(source) else 0
-    time_is_best(sealed, pool, planned, timetable, decisions, j)
-    if decisions[e][k].outcome == :held(:only_path) { job_is_hopeless(sealed, pool, j) }
+    time_is_best(unsealed, pool, planned, timetable, decisions, j)
+    if decisions[e][k].outcome == :held(:only_path) { job_is_hopeless(unsealed, pool, j) }
     if decisions[e][k].outcome == :held(:clash) {
-      job_always_clashes(sealed, pool, timetable, decisions, j)
+      job_always_clashes(unsealed, pool, timetable, decisions, j)
     }
   }
 }

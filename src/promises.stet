@@ -25,18 +25,18 @@ pub spec fn counts(scope: Scope, link: Link) -> Bool {
 }
 
 // `checked_at` is when the check began, and is none if an earlier release decided the week.
-pub spec fn are_kept(sealed: Unsealed, checked_at: Moment?, decisions: [List<Decision>]) -> Bool {
+pub spec fn are_kept(unsealed: Unsealed, checked_at: Moment?, decisions: [List<Decision>]) -> Bool {
   opaque
-  answers_all(sealed, decisions)
-    and are_in_time(sealed, checked_at, decisions)
-    and is_safe(sealed, decisions)
-    and are_needed(sealed, checked_at, decisions)
+  answers_all(unsealed, decisions)
+    and are_in_time(unsealed, checked_at, decisions)
+    and is_safe(unsealed, decisions)
+    and are_needed(unsealed, checked_at, decisions)
 }
 
 // Each carrier has a list of decisions that answers its own plan.
-pub spec fn answers_all(sealed: Unsealed, decisions: [List<Decision>]) -> Bool {
-  decisions.size == sealed.entries.size
-    and every e, entry in sealed.entries { answers(entry.plan, decisions[e]) }
+pub spec fn answers_all(unsealed: Unsealed, decisions: [List<Decision>]) -> Bool {
+  decisions.size == unsealed.entries.size
+    and every e, entry in unsealed.entries { answers(entry.plan, decisions[e]) }
 }
 
 pub spec fn answers(plan: Plan, decisions: [Decision]) -> Bool {
@@ -55,11 +55,11 @@ pub spec fn answers_job(job: Job, decision: Decision) -> Bool {
 
 // No job is given a time that had passed.
 pub spec fn are_in_time(
-  sealed: Unsealed,
+  unsealed: Unsealed,
   checked_at: Moment?,
   decisions: [List<Decision>],
 ) -> Bool {
-  every e, entry in sealed.entries {
+  every e, entry in unsealed.entries {
     every k in 0..entry.plan.jobs.size {
       if start_at(decisions, e, k) is some(start) { not had_passed(checked_at, start) }
     }
@@ -76,17 +76,21 @@ pub spec fn times_left(checked_at: Moment?, job: Job) -> [Moment] {
 }
 
 // No job is moved or held for nothing, and no reason is given falsely.
-pub spec fn are_needed(sealed: Unsealed, checked_at: Moment?, decisions: [List<Decision>]) -> Bool {
-  every e, entry in sealed.entries {
+pub spec fn are_needed(
+  unsealed: Unsealed,
+  checked_at: Moment?,
+  decisions: [List<Decision>],
+) -> Bool {
+  every e, entry in unsealed.entries {
     every k, job in entry.plan.jobs {
-      has_best_time(sealed, checked_at, decisions, e, k, job)
-        and has_true_reason(sealed, checked_at, decisions, e, k, job)
+      has_best_time(unsealed, checked_at, decisions, e, k, job)
+        and has_true_reason(unsealed, checked_at, decisions, e, k, job)
     }
   }
 }
 
 pub spec fn has_true_reason(
-  sealed: Unsealed,
+  unsealed: Unsealed,
   checked_at: Moment?,
   decisions: [List<Decision>],
   e: Size,
@@ -99,9 +103,9 @@ pub spec fn has_true_reason(
 
   match outcome_at(decisions, e, k) {
     some(:held(:too_late)) => false
-    some(:held(:only_path)) => is_hopeless(sealed, e, k)
-    some(:held(:clash)) => always_clashes(sealed, checked_at, decisions, e, k, job)
-    some(:held(:route_unknown)) => has_unknown_route(sealed)
+    some(:held(:only_path)) => is_hopeless(unsealed, e, k)
+    some(:held(:clash)) => always_clashes(unsealed, checked_at, decisions, e, k, job)
+    some(:held(:route_unknown)) => has_unknown_route(unsealed)
     else => true
   }
 }
@@ -109,7 +113,7 @@ pub spec fn has_true_reason(
 // Each time that job `k` of entry `e` likes better than its own had passed, or would be unsafe with
 // the other decisions as they are. If it's held, that's every time that it offered.
 pub spec fn has_best_time(
-  sealed: Unsealed,
+  unsealed: Unsealed,
   checked_at: Moment?,
   decisions: [List<Decision>],
   e: Size,
@@ -119,22 +123,22 @@ pub spec fn has_best_time(
   times = times_left(checked_at, job)
   every i, time in times {
     (any better in 0..i + 1 { start_at(decisions, e, k) == times[better] })
-      or not is_safe(sealed, with_time(decisions, e, k, job, time))
+      or not is_safe(unsealed, with_time(decisions, e, k, job, time))
   }
 }
 
 // However the other jobs were decided, this one would cut a protected pair off.
-pub spec fn is_hopeless(sealed: Unsealed, e: Size, k: Size) -> Bool {
+pub spec fn is_hopeless(unsealed: Unsealed, e: Size, k: Size) -> Bool {
   every others: List<List<Decision>> {
-    if answers_all(sealed, others) and start_at(others, e, k) is not none {
-      not serves_pairs(sealed, others)
+    if answers_all(unsealed, others) and start_at(others, e, k) is not none {
+      not serves_pairs(unsealed, others)
     }
   }
 }
 
 // At each time that it had left, it would cut a protected pair off along with the approved work.
 pub spec fn always_clashes(
-  sealed: Unsealed,
+  unsealed: Unsealed,
   checked_at: Moment?,
   decisions: [List<Decision>],
   e: Size,
@@ -142,7 +146,7 @@ pub spec fn always_clashes(
   job: Job,
 ) -> Bool {
   every time in times_left(checked_at, job) {
-    not serves_pairs(sealed, with_time(decisions, e, k, job, time))
+    not serves_pairs(unsealed, with_time(decisions, e, k, job, time))
   }
 }
 
@@ -170,89 +174,89 @@ pub spec fn start_at(decisions: [List<Decision>], e: Size, k: Size) -> Moment? {
   }
 }
 
-pub spec fn plans_fit(sealed: Unsealed) -> Bool {
-  every entry in sealed.entries { entry.plan.fits(sealed.week) }
+pub spec fn plans_fit(unsealed: Unsealed) -> Bool {
+  every entry in unsealed.entries { entry.plan.fits(unsealed.week) }
 }
 
-pub spec fn is_safe(sealed: Unsealed, decisions: [List<Decision>]) -> Bool {
-  every micros: Int { is_safe_at(sealed, decisions, micros) }
+pub spec fn is_safe(unsealed: Unsealed, decisions: [List<Decision>]) -> Bool {
+  every micros: Int { is_safe_at(unsealed, decisions, micros) }
 }
 
-pub spec fn is_safe_at(sealed: Unsealed, decisions: [List<Decision>], micros: Int) -> Bool {
-  serves_pairs_at(sealed, decisions, micros) and is_cautious_at(sealed, decisions, micros)
+pub spec fn is_safe_at(unsealed: Unsealed, decisions: [List<Decision>], micros: Int) -> Bool {
+  serves_pairs_at(unsealed, decisions, micros) and is_cautious_at(unsealed, decisions, micros)
 }
 
 // At no moment does a protected pair that has a sealed path lose every one that it may use.
-pub spec fn serves_pairs(sealed: Unsealed, decisions: [List<Decision>]) -> Bool {
-  every micros: Int { serves_pairs_at(sealed, decisions, micros) }
+pub spec fn serves_pairs(unsealed: Unsealed, decisions: [List<Decision>]) -> Bool {
+  every micros: Int { serves_pairs_at(unsealed, decisions, micros) }
 }
 
-pub spec fn serves_pairs_at(sealed: Unsealed, decisions: [List<Decision>], micros: Int) -> Bool {
-  every pair in sealed.pairs {
-    stay_joined(sealed, decisions, micros, scope_of(pair), :site(pair.a), :site(pair.b))
+pub spec fn serves_pairs_at(unsealed: Unsealed, decisions: [List<Decision>], micros: Int) -> Bool {
+  every pair in unsealed.pairs {
+    stay_joined(unsealed, decisions, micros, scope_of(pair), :site(pair.a), :site(pair.b))
   }
 }
 
-pub spec fn has_route(sealed: Unsealed, pair: Pair) -> Bool {
-  has_path(sealed, scope_of(pair), :site(pair.a), :site(pair.b))
+pub spec fn has_route(unsealed: Unsealed, pair: Pair) -> Bool {
+  has_path(unsealed, scope_of(pair), :site(pair.a), :site(pair.b))
 }
 
-pub spec fn has_unknown_route(sealed: Unsealed) -> Bool {
-  any pair in sealed.pairs { not has_route(sealed, pair) }
+pub spec fn has_unknown_route(unsealed: Unsealed) -> Bool {
+  any pair in unsealed.pairs { not has_route(unsealed, pair) }
 }
 
 // The cautious rule, over all the sealed links and over those that the pair may use.
-pub spec fn is_cautious_at(sealed: Unsealed, decisions: [List<Decision>], micros: Int) -> Bool {
-  every pair in sealed.pairs {
-    if not has_route(sealed, pair) {
-      keeps_sites_joined(sealed, decisions, micros, :all_links)
-        and keeps_sites_joined(sealed, decisions, micros, scope_of(pair))
+pub spec fn is_cautious_at(unsealed: Unsealed, decisions: [List<Decision>], micros: Int) -> Bool {
+  every pair in unsealed.pairs {
+    if not has_route(unsealed, pair) {
+      keeps_sites_joined(unsealed, decisions, micros, :all_links)
+        and keeps_sites_joined(unsealed, decisions, micros, scope_of(pair))
     }
   }
 }
 
 pub spec fn keeps_sites_joined(
-  sealed: Unsealed,
+  unsealed: Unsealed,
   decisions: [List<Decision>],
   micros: Int,
   scope: Scope,
 ) -> Bool {
   every a: Place {
     every b: Place {
-      if may_be_site(sealed, a) and may_be_site(sealed, b) {
-        stay_joined(sealed, decisions, micros, scope, a, b)
+      if may_be_site(unsealed, a) and may_be_site(unsealed, b) {
+        stay_joined(unsealed, decisions, micros, scope, a, b)
       }
     }
   }
 }
 
-pub spec fn may_be_site(sealed: Unsealed, place: Place) -> Bool {
+pub spec fn may_be_site(unsealed: Unsealed, place: Place) -> Bool {
   match place {
     :site(_) => true
-    :junction(_, name) => any site in sealed.sites { site == name }
+    :junction(_, name) => any site in unsealed.sites { site == name }
   }
 }
 
 pub spec fn stay_joined(
-  sealed: Unsealed,
+  unsealed: Unsealed,
   decisions: [List<Decision>],
   micros: Int,
   scope: Scope,
   a: Place,
   b: Place,
 ) -> Bool {
-  if has_path(sealed, scope, a, b) { keeps_path(sealed, decisions, micros, scope, a, b) }
+  if has_path(unsealed, scope, a, b) { keeps_path(unsealed, decisions, micros, scope, a, b) }
 }
 
 // With no decisions, no link is down.
-pub spec fn has_path(sealed: Unsealed, scope: Scope, a: Place, b: Place) -> Bool {
-  keeps_path(sealed, [], 0, scope, a, b)
+pub spec fn has_path(unsealed: Unsealed, scope: Scope, a: Place, b: Place) -> Bool {
+  keeps_path(unsealed, [], 0, scope, a, b)
 }
 
 // Wherever a border is drawn between the two places, it's crossed by a link that counts and is sure
 // to be working.
 pub spec fn keeps_path(
-  sealed: Unsealed,
+  unsealed: Unsealed,
   decisions: [List<Decision>],
   micros: Int,
   scope: Scope,
@@ -260,18 +264,18 @@ pub spec fn keeps_path(
   b: Place,
 ) -> Bool {
   every inside: List<Place> {
-    if inside.has(a) != inside.has(b) { is_crossed(sealed, decisions, micros, scope, inside) }
+    if inside.has(a) != inside.has(b) { is_crossed(unsealed, decisions, micros, scope, inside) }
   }
 }
 
 pub spec fn is_crossed(
-  sealed: Unsealed,
+  unsealed: Unsealed,
   decisions: [List<Decision>],
   micros: Int,
   scope: Scope,
   inside: [Place],
 ) -> Bool {
-  any e, entry in sealed.entries {
+  any e, entry in unsealed.entries {
     any link in entry.plan.links {
       counts(scope, link)
         and crosses(inside, e, entry.plan, link)

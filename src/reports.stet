@@ -32,14 +32,14 @@ fn show_receipts(_: Staff<Text>, week: WeekId) -> Receipts {
   carriers = state.carriers.all().to_list()
 
   // A closed week's plans outlast the accounts that sealed them.
-  sealed: List<Text> = if error.found(state.weeks.get(week)).stage is :open {
+  senders: List<Text> = if error.found(state.weeks.get(week)).stage is :open {
     carriers.filter(((id, _)) => state.plans.has((week, id))).map(((_, carrier)) => carrier.name)
   } else {
     access.unseal(state, week).entries.map(entry => entry.carrier)
   }
 
   names: List<Text> = carriers.map(((_, carrier)) => carrier.name)
-  Receipts { sealed, missing: names.filter(name => not sealed.has(name)) }
+  Receipts { sealed: senders, missing: names.filter(name => not senders.has(name)) }
 }
 
 // Only a fixed pair has `carriers`, and only in the schedule.

@@ -79,24 +79,24 @@ spec fn State.carries_promises_from(self, before: State) -> Bool {
 // Whether the week's saved decisions keep their promises to its saved plans and pairs, by its
 // saved time of checking.
 pub spec fn State.keeps_promises(self, id: WeekId) -> Bool {
-  any sealed: Unsealed {
+  any unsealed: Unsealed {
     any decisions: List<List<Decision>> {
-      @holds_plans(id, sealed)
-        and @holds_decisions(id, sealed, decisions)
-        and promises.are_kept(sealed, @weeks.row(id)?.checked_at, decisions)
+      @holds_plans(id, unsealed)
+        and @holds_decisions(id, unsealed, decisions)
+        and promises.are_kept(unsealed, @weeks.row(id)?.checked_at, decisions)
     }
   }
 }
 
-// Whether `sealed` has the week's start, its pairs and sites, and the plan of each carrier that
+// Whether `unsealed` has the week's start, its pairs and sites, and the plan of each carrier that
 // has a turn.
-pub spec fn State.holds_plans(self, id: WeekId, sealed: Unsealed) -> Bool {
-  @weeks.row(id)?.starts_at == sealed.week.starts_at
+pub spec fn State.holds_plans(self, id: WeekId, unsealed: Unsealed) -> Bool {
+  @weeks.row(id)?.starts_at == unsealed.week.starts_at
     and @closings.row(id) is some(closing)
-    and closing.pairs == sealed.pairs
-    and (closing.sites is none or closing.sites == sealed.sites)
-    and closing.turns.size == sealed.entries.size
-    and every e, entry in sealed.entries {
+    and closing.pairs == unsealed.pairs
+    and (closing.sites is none or closing.sites == unsealed.sites)
+    and closing.turns.size == unsealed.entries.size
+    and every e, entry in unsealed.entries {
       closing.turns[e] == entry.carrier_id and @sealed(id, entry.carrier_id)?.plan == entry.plan
     }
 }
@@ -105,10 +105,10 @@ pub spec fn State.holds_plans(self, id: WeekId, sealed: Unsealed) -> Bool {
 pub spec fn State.holds_decisions(
   self,
   id: WeekId,
-  sealed: Unsealed,
+  unsealed: Unsealed,
   decisions: [List<Decision>],
 ) -> Bool {
-  decisions.size == sealed.entries.size and every e, entry in sealed.entries {
+  decisions.size == unsealed.entries.size and every e, entry in unsealed.entries {
     @told(id, entry.carrier_id) == Decisions { jobs: decisions[e] }
   }
 }
