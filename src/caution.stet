@@ -4,15 +4,15 @@
 import ./clashes { Finder }
 import ./decision { Reason }
 import ./network { components, Ends }
-import ./planner { Schedule }
+import ./planner { Placement }
 import ./safety
 import ./workload { Layer, Minutes, Workload }
 
 // A node that's a listed site, or a junction that has the name of one.
-pub data Site { node: Size, layer: Layer }
+pub data SiteNode { node: Size, layer: Layer }
 
 // The sites of every layer, and the layer that each of the workload's pairs is in.
-pub data Layout { sites: List<Site>, pair_layers: List<Layer> }
+pub data Layout { sites: List<SiteNode>, pair_layers: List<Layer> }
 
 pub spec fn has_unknown_route(workload: Workload) -> Bool {
   any pair in workload.pairs { not safety.has_path(workload, pair) }
@@ -27,7 +27,7 @@ pub spec fn is_under_rule(workload: Workload, layout: Layout, layer: Layer) -> B
 
 pub spec fn keeps_sites_joined(
   workload: Workload,
-  sites: [Site],
+  sites: [SiteNode],
   layer: Layer,
   timetable: [Minutes?],
   minute: Int,
@@ -80,7 +80,7 @@ pub fn to_plan(finder: Finder, layout: Layout) -> Workload {
     is_under_rule(workload, layout, layer) == (layer is :whole or pathless.has(layer))
   }
 
-  prove every site: Site {
+  prove every site: SiteNode {
     sites.has(site) == (layout.sites.has(site) and is_under_rule(workload, layout, site.layer))
   }
 
@@ -100,13 +100,13 @@ pub fn to_plan(finder: Finder, layout: Layout) -> Workload {
 proof fn site_pairs_keep_rule(
   workload: Workload,
   layout: Layout,
-  sites: [Site],
+  sites: [SiteNode],
   pairs: [Ends],
   timetable: [Minutes?],
   minute: Int,
 ) {
   require are_site_pairs(pairs, workload, sites)
-  require every site: Site {
+  require every site: SiteNode {
     sites.has(site) == (layout.sites.has(site) and is_under_rule(workload, layout, site.layer))
   }
 
@@ -116,7 +116,7 @@ proof fn site_pairs_keep_rule(
 
 // Pairs each site with the first in its layer that it's joined to. While those stay joined, so do
 // all the rest.
-fn site_pairs(workload: Workload, sites: [Site]) -> List<Ends> {
+fn site_pairs(workload: Workload, sites: [SiteNode]) -> List<Ends> {
   claim are_site_pairs(result, workload, sites)
 
   labels = components(workload.node_count, workload.links, List.filled(workload.links.size, false))
@@ -124,7 +124,7 @@ fn site_pairs(workload: Workload, sites: [Site]) -> List<Ends> {
   for i, site in sites {
     invariant every key: (Layer, Size) {
       if firsts.get(key) is some(first) {
-        sites.has(Site { node: first, layer: key.0 }) and labels.get(first) == key.1
+        sites.has(SiteNode { node: first, layer: key.0 }) and labels.get(first) == key.1
       }
     }
 
@@ -141,10 +141,10 @@ fn site_pairs(workload: Workload, sites: [Site]) -> List<Ends> {
   pairs
 }
 
-spec fn are_site_pairs(pairs: [Ends], workload: Workload, sites: [Site]) -> Bool {
+spec fn are_site_pairs(pairs: [Ends], workload: Workload, sites: [SiteNode]) -> Bool {
   pairs.size == sites.size and every i, pair in pairs {
     pair.b == sites[i].node
-      and sites.has(Site { node: pair.a, layer: sites[i].layer })
+      and sites.has(SiteNode { node: pair.a, layer: sites[i].layer })
       and safety.has_path(workload, pair)
       and every k, other in pairs {
         if sites[k].layer == sites[i].layer
@@ -166,28 +166,28 @@ pub spec fn is_true(reason: Reason, workload: Workload, timetable: [Minutes?], j
   }
 }
 
-// Why a job was held. The finder knows only of the protected pairs, and the schedule is for the
+// Why a job was held. The finder knows only of the protected pairs, and the placement is for the
 // workload that `to_plan` made from it.
-pub fn reason_for(finder: Finder, schedule: Schedule, job: Size) -> Reason {
+pub fn reason_for(finder: Finder, placement: Placement, job: Size) -> Reason {
   proved require if not has_unknown_route(finder.workload) {
-    safety.has_best_time(finder.workload, schedule.timetable, job)
-      and if schedule.hopeless.get(job) == true { safety.is_hopeless(finder.workload, job) }
+    safety.has_best_time(finder.workload, placement.timetable, job)
+      and if placement.hopeless.get(job) == true { safety.is_hopeless(finder.workload, job) }
   }
 
-  claim is_true(result, finder.workload, schedule.timetable, job)
+  claim is_true(result, finder.workload, placement.timetable, job)
 
   starts = finder.workload.jobs[job].starts()
   if starts.is_empty() { return :too_late }
 
   // Without the cautious rule, the planner had just the protected pairs, so its answers stand.
-  is_hopeless = schedule.hopeless[job]
+  is_hopeless = placement.hopeless[job]
   if finder.unprotected.is_empty() {
     return if is_hopeless { :only_path } else { :clash }
   }
 
   // With the rule it had more, so the finder is asked whether a protected one is at stake.
   if is_hopeless and finder.cuts_alone(job) { return :only_path }
-  is_clash = starts.all(start => clashes_at(finder, schedule.timetable, job, start))
+  is_clash = starts.all(start => clashes_at(finder, placement.timetable, job, start))
   if is_clash { :clash } else { :route_unknown }
 }
 

@@ -6,9 +6,9 @@ import ./workload { Minutes, Work, Workload }
 
 // `hopeless` says, for each job, whether it was held because by itself it would cut off one of the
 // pairs that the planner was given.
-pub data Schedule { timetable: List<Minutes?>, hopeless: List<Bool> }
+pub data Placement { timetable: List<Minutes?>, hopeless: List<Bool> }
 
-pub fn schedule(workload: Workload) -> Schedule {
+pub fn place_jobs(workload: Workload) -> Placement {
   claim result.timetable.size == workload.jobs.size and result.hopeless.size == workload.jobs.size
   claim safety.is_safe(workload, result.timetable)
   claim every j, job in workload.jobs {
@@ -33,7 +33,7 @@ fn is_offered(workload: Workload, timetable: [Minutes?]) -> Bool {
 }
 
 // Fitting in the most jobs is NP-hard, so the search for rearrangements has limits. They're counted
-// in steps and not seconds, so that the same plans get the same schedule on any machine.
+// in steps and not seconds, so that the same plans get the same timetable on any machine.
 const total_steps = 2_000_000_000
 const max_tries_per_job = 10_000
 
@@ -41,7 +41,7 @@ const max_tries_per_job = 10_000
 // that its searches have taken so far.
 type Draft { finder: Finder, timetable: List<Minutes?>, steps: Int = 0 }
 
-fn propose(take finder: Finder, edit steps_left: Int) -> Schedule {
+fn propose(take finder: Finder, edit steps_left: Int) -> Placement {
   claim result.hopeless.size == (old finder).workload.jobs.size
   claim every j, is_hopeless in result.hopeless {
     if is_hopeless {
@@ -72,7 +72,7 @@ fn propose(take finder: Finder, edit steps_left: Int) -> Schedule {
   }
 
   draft.settle(hopeless)
-  Schedule { timetable: draft.timetable, hopeless }
+  Placement { timetable: draft.timetable, hopeless }
 }
 
 fn Draft.work(self, job: Size) -> read Work { @finder.workload.jobs[job] }

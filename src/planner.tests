@@ -4,7 +4,7 @@ import ./samples { hour_on, parallel_lines, work_on }
 import ./workload { Work }
 
 fn timetable_for(lines: Size, take jobs: List<Work>) -> List<Minutes?> {
-  schedule(parallel_lines(lines, jobs)).timetable
+  place_jobs(parallel_lines(lines, jobs)).timetable
 }
 
 test "a job moves to its first safe alternative, after the other's overrun" {
@@ -81,20 +81,20 @@ test "the search gives up on a hopeless puzzle" {
 }
 
 test "when only one job can go, it's the one with priority" {
-  found = schedule(parallel_lines(2, [hour_on(0, [0]), hour_on(1, [0])]))
+  found = place_jobs(parallel_lines(2, [hour_on(0, [0]), hour_on(1, [0])]))
   expect found.timetable == [0, none] and found.hopeless == [false, false]
 }
 
 test "work on a pair's only path is held" {
-  found = schedule(parallel_lines(1, [hour_on(0, [0, 100])]))
+  found = place_jobs(parallel_lines(1, [hour_on(0, [0, 100])]))
   expect found.timetable == [none] and found.hopeless == [true]
 }
 
 test "a week with no work has an empty timetable" { expect timetable_for(0, []).is_empty() }
 
-test "a schedule harms nobody, and gives no job a worse time than it could have" (seed: Int) {
+test "a placement harms nobody, and gives no job a worse time than it could have" (seed: Int) {
   week = model.random_week(seed)
-  found = schedule(week)
+  found = place_jobs(week)
   expect model.harms_nobody(week, found.timetable)
   for j, job in week.jobs {
     expect found.hopeless[j] == week.pairs.any(pair => model.cut_off(week, [j], pair))
@@ -127,7 +127,7 @@ fn could_fit_one_more(week: Workload, timetable: [Minutes?]) -> Bool {
 
 test "in a small week, a job is held only if no rearrangement has room for it" (seed: Int) {
   week = model.random_week(seed)
-  expect not could_fit_one_more(week, schedule(week).timetable)
+  expect not could_fit_one_more(week, place_jobs(week).timetable)
 }
 
 // Several jobs on two lines want the same few minutes, so one often needs others to make room.
@@ -184,5 +184,5 @@ fn week_with_room(seed: Int) -> Workload {
 }
 
 test "no job is held in a week that was built to have room for them all" (seed: Int) {
-  expect schedule(week_with_room(seed)).timetable.all(start => start is not none)
+  expect place_jobs(week_with_room(seed)).timetable.all(start => start is not none)
 }

@@ -1,14 +1,14 @@
-// Pools a closed week's plans into one workload, and turns its schedule into each carrier's
+// Pools a closed week's plans into one workload, and turns its timetable into each carrier's
 // decisions.
 part pool_proof
 
-import ./caution { Layout, Site }
+import ./caution { Layout, SiteNode }
 import ./clashes { Finder }
 import ./decision { Decision, Outcome }
 import ./names { Name }
 import ./network { Ends, same_side }
 import ./plan { Job, Link, Plan }
-import ./planner { Schedule }
+import ./planner { Placement }
 import ./promises { Scope, scope_of }
 import ./safety
 import ./state { Pair }
@@ -88,47 +88,47 @@ pub fn Unsealed.decide(self, checked_at: Moment) -> List<List<Decision>> {
   Pool { workload, layout, sources, .. } = pool
   finder = Finder(workload)
   planned = caution.to_plan(finder, layout)
-  schedule = planner.schedule(planned)
+  placement = planner.place_jobs(planned)
 
   var outcomes = Map<Source, Outcome>()
   for j, source in sources {
     invariant every done in 0..j {
       outcomes.get(sources[done]) is some(outcome)
-        and has_start(outcome, schedule.timetable[done], @week)
+        and has_start(outcome, placement.timetable[done], @week)
         and promises.answers_job(@job(sources[done]), Decision {
           job: @job(sources[done]).id,
           outcome,
         })
         and if outcome is :held(reason) {
-          caution.is_true(reason, workload, schedule.timetable, done)
+          caution.is_true(reason, workload, placement.timetable, done)
         }
     }
 
-    outcomes[source] = outcome_of(finder, schedule, j, @week)
+    outcomes[source] = outcome_of(finder, placement, j, @week)
   }
 
   decisions = @by_entry(outcomes)
   prove promises.are_in_time(self, checked_at, decisions) by {
-    decisions_are_in_time(self, pool, schedule.timetable, decisions)
+    decisions_are_in_time(self, pool, placement.timetable, decisions)
   }
 
   prove if promises.plans_fit(self) { promises.is_safe(self, decisions) } by {
-    decisions_are_safe(self, pool, planned, schedule.timetable, decisions)
+    decisions_are_safe(self, pool, planned, placement.timetable, decisions)
   }
 
   prove if promises.plans_fit(self) { promises.are_needed(self, checked_at, decisions) } by {
-    decisions_are_needed(self, pool, planned, schedule.timetable, decisions)
+    decisions_are_needed(self, pool, planned, placement.timetable, decisions)
   }
 
   decisions
 }
 
 // It's inline so that `decide` proves what `reason_for` requires.
-inline fn outcome_of(finder: Finder, schedule: Schedule, job: Size, week: Week) -> Outcome {
-  match schedule.timetable[job] {
+inline fn outcome_of(finder: Finder, placement: Placement, job: Size, week: Week) -> Outcome {
+  match placement.timetable[job] {
     some(start) if start == finder.workload.jobs[job].requested => :approved(week.time_at(start))
     some(start) => :moved(week.time_at(start))
-    none => :held(caution.reason_for(finder, schedule, job))
+    none => :held(caution.reason_for(finder, placement, job))
   }
 }
 
@@ -290,13 +290,13 @@ fn number_pairs(pairs: [Pair], layers: [Layer], edit nodes: Map<Node, Size>) -> 
 
 // A junction may really be the site that was listed under its name after it was sealed. It still
 // joins nobody else's links, but the cautious rule has to keep it joined as it would that site.
-fn Unsealed.sites_among(self, nodes: Map<Node, Size>) -> List<Site> {
+fn Unsealed.sites_among(self, nodes: Map<Node, Size>) -> List<SiteNode> {
   claim @lists_sites(result, nodes)
 
   listed = Set<Text>.of(@sites)
   nodes.filter_map((node, number) => {
     if node.place is :junction(_, name) and not listed.has(name) { return none }
-    Site { node: number, layer: node.layer }
+    SiteNode { node: number, layer: node.layer }
   })
 }
 

@@ -47,8 +47,8 @@ spec fn numbers_customers(customers: Map<Text, Size>, pairs: [Pair]) -> Bool {
     }
 }
 
-spec fn Unsealed.lists_sites(self, sites: [Site], nodes: Map<Node, Size>) -> Bool {
-  every site: Site {
+spec fn Unsealed.lists_sites(self, sites: [SiteNode], nodes: Map<Node, Size>) -> Bool {
+  every site: SiteNode {
     sites.has(site) == any place: Place {
       promises.may_be_site(self, place)
         and nodes.get(Node { layer: site.layer, place }) == site.node
@@ -513,7 +513,7 @@ proof fn sites_are_alike(
 
   prove every place: Place {
     if promises.may_be_site(unsealed, place) and nodes.get(Node { layer, place }) is some(node) {
-      pool.layout.sites.has(Site { node, layer })
+      pool.layout.sites.has(SiteNode { node, layer })
     }
   }
 
