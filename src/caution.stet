@@ -6,7 +6,7 @@ import ./decision { Reason }
 import ./network { components, Ends }
 import ./planner { Placement }
 import ./safety
-import ./workload { Layer, Minutes, Workload }
+import ./workload { Layer, Minutes, Timetable, Workload }
 
 // A node that's a listed site, or a junction that has the name of one.
 pub data SiteNode { node: Size, layer: Layer }
@@ -29,7 +29,7 @@ pub spec fn keeps_sites_joined(
   workload: Workload,
   sites: [SiteNode],
   layer: Layer,
-  timetable: [Minutes?],
+  timetable: Timetable,
   minute: Int,
 ) -> Bool {
   every a in sites {
@@ -45,7 +45,7 @@ pub spec fn keeps_sites_joined(
 pub spec fn keeps_rule(
   workload: Workload,
   layout: Layout,
-  timetable: [Minutes?],
+  timetable: Timetable,
   minute: Int,
 ) -> Bool {
   every layer: Layer {
@@ -57,7 +57,7 @@ pub spec fn keeps_rule(
 
 // Whether what's safe for `planned` is just what's safe for the workload under the rule.
 pub spec fn applies_rule(planned: Workload, workload: Workload, layout: Layout) -> Bool {
-  planned.jobs == workload.jobs and every timetable: List<Minutes?> {
+  planned.jobs == workload.jobs and every timetable: Timetable {
     every minute: Int {
       safety.is_safe_at(planned, timetable, minute)
         == (safety.is_safe_at(workload, timetable, minute)
@@ -85,7 +85,7 @@ pub fn to_plan(finder: Finder, layout: Layout) -> Workload {
   }
 
   added = site_pairs(workload, sites)
-  prove every timetable: List<Minutes?> {
+  prove every timetable: Timetable {
     every minute: Int {
       keeps_rule(workload, layout, timetable, minute)
         == every pair in added { safety.keeps_path(workload, timetable, minute, pair) }
@@ -102,7 +102,7 @@ proof fn site_pairs_keep_rule(
   layout: Layout,
   sites: [SiteNode],
   pairs: [Ends],
-  timetable: [Minutes?],
+  timetable: Timetable,
   minute: Int,
 ) {
   require are_site_pairs(pairs, workload, sites)
@@ -155,7 +155,7 @@ spec fn are_site_pairs(pairs: [Ends], workload: Workload, sites: [SiteNode]) -> 
   }
 }
 
-pub spec fn is_true(reason: Reason, workload: Workload, timetable: [Minutes?], j: Size) -> Bool {
+pub spec fn is_true(reason: Reason, workload: Workload, timetable: Timetable, j: Size) -> Bool {
   job = workload.jobs.get(j) else return false
   if job.offers().is_empty() { return reason is :too_late }
   match reason {
@@ -192,7 +192,7 @@ pub fn reason_for(finder: Finder, placement: Placement, job: Size) -> Reason {
 }
 
 // Whether a protected pair would be cut off while the job is under way, if it had this time.
-fn clashes_at(finder: Finder, timetable: [Minutes?], job: Size, start: Minutes) -> Bool {
+fn clashes_at(finder: Finder, timetable: Timetable, job: Size, start: Minutes) -> Bool {
   claim if result {
     job < timetable.size
       and not safety.is_safe(finder.workload, timetable.with_item_at(job, some(start)))

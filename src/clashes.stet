@@ -5,7 +5,7 @@ part clashes_search, clashes_list, clashes_proof
 import ./graph { are_merged, Graph }
 import ./network { components, Ends, same_side }
 import ./safety
-import ./workload { Minutes, minutes_per_week, Work, Workload }
+import ./workload { Minutes, minutes_per_week, Timetable, Work, Workload }
 
 pub type Finder {
   pub readonly workload: Workload,
@@ -61,7 +61,7 @@ pub data FirstClash { minute: Int, pair: Size, jobs: List<Size> }
 pub data Found { clash: FirstClash? = none, steps: Int = 0 }
 
 // Looks for the first clash, in order of time and then of pair, while this job is under way.
-pub fn Finder.first_clash(self, timetable: [Minutes?], job: Size) -> Found {
+pub fn Finder.first_clash(self, timetable: Timetable, job: Size) -> Found {
   claim if result.clash is some(clash) {
     is_cut_off(@workload, timetable, clash.minute, clash.pair)
   }

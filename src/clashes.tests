@@ -3,7 +3,7 @@ import ./model
 import ./safety
 import ./samples { copied_lines, hour_on, parallel_lines, work_on }
 
-fn Finder.list_all(self, timetable: [Minutes?]) -> List<Clash> {
+fn Finder.list_all(self, timetable: Timetable) -> List<Clash> {
   @list(timetable, Cursor { minute: 0, pair: 0 }, 1_000)
 }
 

@@ -18,7 +18,7 @@ data Latest { cut: List<Size> = [], to: Int = 0, place: Size? = none }
 data Page { start: Cursor, limit: Size, latest: List<Latest>, clashes: List<Clash> = [] }
 
 // Returns up to `limit` clashes, from the first that begins at the cursor or after it.
-pub fn Finder.list(self, timetable: [Minutes?], start: Cursor, limit: Size) -> List<Clash> {
+pub fn Finder.list(self, timetable: Timetable, start: Cursor, limit: Size) -> List<Clash> {
   claim every clash in result { is_cut_off(@workload, timetable, clash.from, clash.pair) }
 
   // It looks a minute back, so that a clash from an earlier page isn't taken for a new one.

@@ -3,7 +3,7 @@
 part of clashes
 
 // The pair has a path, and loses it in that minute.
-pub spec fn is_cut_off(workload: Workload, timetable: [Minutes?], minute: Int, p: Size) -> Bool {
+pub spec fn is_cut_off(workload: Workload, timetable: Timetable, minute: Int, p: Size) -> Bool {
   workload.pairs.get(p) is some(pair)
     and safety.has_path(workload, pair)
     and not safety.keeps_path(workload, timetable, minute, pair)
@@ -28,7 +28,7 @@ spec fn Finder.has_job_on(self, link: Size, is_wanted: fn(Size) -> Bool) -> Bool
     and any job in jobs { is_wanted(job) }
 }
 
-spec fn are_spans(spans: [Span], workload: Workload, timetable: [Minutes?]) -> Bool {
+spec fn are_spans(spans: [Span], workload: Workload, timetable: Timetable) -> Bool {
   spans.size == workload.jobs.size
     and every j, span in spans { is_span(span, workload.jobs[j], timetable.get(j)) }
 }
@@ -52,7 +52,7 @@ spec fn are_stretches(bounds: [Int], spans: [Span]) -> Bool {
 proof fn apart_is_cut_off(
   graph: Graph,
   workload: Workload,
-  timetable: [Minutes?],
+  timetable: Timetable,
   minute: Int,
   p: Int,
 ) {
@@ -80,7 +80,7 @@ proof fn alone_is_hopeless(graph: Graph, workload: Workload, j: Size) {
 
   claim safety.is_hopeless(workload, j)
 
-  prove every timetable: List<Minutes?> {
+  prove every timetable: Timetable {
     if timetable.get(j) is some(some(start)) { not safety.is_safe_at(workload, timetable, start) }
   } by {
     if timetable.get(j) is some(some(start)) {

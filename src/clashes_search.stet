@@ -17,7 +17,7 @@ fn Span.overlaps(self, other: Span) -> Bool { @from < other.to and other.from < 
 fn span_of(bounds: [Int]) -> Span { Span { from: bounds[0], to: bounds[bounds.size - 1] } }
 
 // Returns each job's span, and the bounds at which those divide up the window.
-fn Finder.stretches(self, timetable: [Minutes?], window: Span) -> (List<Span>, List<Int>) {
+fn Finder.stretches(self, timetable: Timetable, window: Span) -> (List<Span>, List<Int>) {
   proved require 0 <= window.from < window.to
   claim are_spans(result.0, @workload, timetable) and are_stretches(result.1, result.0)
 
@@ -65,7 +65,7 @@ trait Goal {
     }
 }
 
-spec fn are_real<G: Goal>(goal: G, workload: Workload, timetable: [Minutes?]) -> Bool {
+spec fn are_real<G: Goal>(goal: G, workload: Workload, timetable: Timetable) -> Bool {
   every minute: Int {
     every pair: Size {
       if goal.has_noted(minute, pair) { is_cut_off(workload, timetable, minute, pair) }
@@ -78,7 +78,7 @@ spec fn are_real<G: Goal>(goal: G, workload: Workload, timetable: [Minutes?]) ->
 fn Finder.search<G: Goal>(
   self,
   graph: Graph,
-  timetable: ProofOnly<List<Minutes?>>,
+  timetable: ProofOnly<Timetable>,
   spans: [Span],
   bounds: [Int],
   edit goal: G,

@@ -3,7 +3,7 @@
 import random
 import ./clashes { Clash, FirstClash }
 import ./network { Ends }
-import ./workload { Minutes, Work, Workload }
+import ./workload { Minutes, Timetable, Work, Workload }
 
 // Every job in a random week is over by this minute.
 pub const last_minute = 12
@@ -37,7 +37,7 @@ pub fn random_ends(edit rng: random.Rng, node_count: Size) -> Ends {
   Ends { a, b: (a + rng.between(1, node_count - 1)) % node_count }
 }
 
-pub fn jobs_under_way(week: Workload, timetable: [Minutes?], minute: Int) -> List<Size> {
+pub fn jobs_under_way(week: Workload, timetable: Timetable, minute: Int) -> List<Size> {
   var jobs = List<Size>()
   for j, job in week.jobs {
     start = timetable[j] else continue
@@ -73,7 +73,7 @@ pub fn cut_off(week: Workload, jobs: [Size], pair: Ends) -> Bool {
   can_reach(week, [], pair) and not can_reach(week, jobs, pair)
 }
 
-pub fn harms_nobody(week: Workload, timetable: [Minutes?]) -> Bool {
+pub fn harms_nobody(week: Workload, timetable: Timetable) -> Bool {
   for minute in 0..last_minute {
     jobs = jobs_under_way(week, timetable, minute)
     if week.pairs.any(pair => cut_off(week, jobs, pair)) { return false }
@@ -91,7 +91,7 @@ fn jobs_to_blame(week: Workload, jobs: [Size], pair: Ends) -> List<Size> {
   })
 }
 
-pub fn first_clash(week: Workload, timetable: [Minutes?], job: Size) -> FirstClash? {
+pub fn first_clash(week: Workload, timetable: Timetable, job: Size) -> FirstClash? {
   for minute in 0..last_minute {
     under_way = jobs_under_way(week, timetable, minute)
     if not under_way.has(job) { continue }
@@ -103,7 +103,7 @@ pub fn first_clash(week: Workload, timetable: [Minutes?], job: Size) -> FirstCla
 }
 
 // The center's list: a minute lengthens the entry before it if that has the same pair and jobs.
-pub fn listed_clashes(week: Workload, timetable: [Minutes?]) -> List<Clash> {
+pub fn listed_clashes(week: Workload, timetable: Timetable) -> List<Clash> {
   var listed = List<Clash>()
   for minute in 0..last_minute {
     under_way = jobs_under_way(week, timetable, minute)

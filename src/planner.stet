@@ -2,11 +2,11 @@
 // it.
 import ./clashes { Finder, FirstClash }
 import ./safety
-import ./workload { Minutes, Work, Workload }
+import ./workload { Minutes, Timetable, Work, Workload }
 
 // `hopeless` says, for each job, whether it was held because by itself it would cut off one of the
 // pairs that the planner was given.
-pub data Placement { timetable: List<Minutes?>, hopeless: List<Bool> }
+pub data Placement { timetable: Timetable, hopeless: List<Bool> }
 
 pub fn place_jobs(workload: Workload) -> Placement {
   claim result.timetable.size == workload.jobs.size and result.hopeless.size == workload.jobs.size
@@ -27,7 +27,7 @@ pub fn place_jobs(workload: Workload) -> Placement {
   proposed
 }
 
-fn is_offered(workload: Workload, timetable: [Minutes?]) -> Bool {
+fn is_offered(workload: Workload, timetable: Timetable) -> Bool {
   timetable.size == workload.jobs.size
     and every j, job in workload.jobs { timetable[j] is not some(start) or job.starts().has(start) }
 }
@@ -39,7 +39,7 @@ const max_tries_per_job = 10_000
 
 // A timetable in the making. It's safe, except while `make_room` is at work. `steps` is the work
 // that its searches have taken so far.
-type Draft { finder: Finder, timetable: List<Minutes?>, steps: Int = 0 }
+type Draft { finder: Finder, timetable: Timetable, steps: Int = 0 }
 
 fn propose(take finder: Finder, edit steps_left: Int) -> Placement {
   claim result.hopeless.size == (old finder).workload.jobs.size
@@ -52,7 +52,7 @@ fn propose(take finder: Finder, edit steps_left: Int) -> Placement {
   }
 
   job_count = finder.workload.jobs.size
-  var draft = Draft { finder, timetable: List<Minutes?>.filled(job_count, none) }
+  var draft = Draft { finder, timetable: Timetable.filled(job_count, none) }
   var hopeless = List.filled(job_count, false), waiting = List<Size>()
 
   // Requested times go first, so that nobody's alternative takes another's first choice for

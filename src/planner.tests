@@ -1,9 +1,8 @@
 import random
 import ./model
 import ./samples { hour_on, parallel_lines, work_on }
-import ./workload { Work }
 
-fn timetable_for(lines: Size, take jobs: List<Work>) -> List<Minutes?> {
+fn timetable_for(lines: Size, take jobs: List<Work>) -> Timetable {
   place_jobs(parallel_lines(lines, jobs)).timetable
 }
 
@@ -52,7 +51,7 @@ test "one job is moved to make room, and not two, if that's enough" {
 test "a chain of twenty moves makes room" {
   var jobs = List.filled_by(20, i => hour_on(i % 2, [i * 100, i * 100 + 100]))
   jobs.push(hour_on(1, [0]))
-  expect timetable_for(2, jobs) == List<Minutes?>.filled_by(21, i => (i + 1) % 21 * 100)
+  expect timetable_for(2, jobs) == Timetable.filled_by(21, i => (i + 1) % 21 * 100)
 }
 
 test "a chain of moves makes room, however many other jobs simply take their alternatives" {
@@ -108,7 +107,7 @@ test "a placement harms nobody, and gives no job a worse time than it could have
 }
 
 // Whether these jobs can all go ahead, along with those that are already in the timetable.
-fn can_all_go(week: Workload, timetable: [Minutes?], jobs: [Size]) -> Bool {
+fn can_all_go(week: Workload, timetable: Timetable, jobs: [Size]) -> Bool {
   if not model.harms_nobody(week, timetable) { return false }
   job = jobs.first() else return true
   week.jobs[job].starts().any(start => {
@@ -118,10 +117,10 @@ fn can_all_go(week: Workload, timetable: [Minutes?], jobs: [Size]) -> Bool {
   })
 }
 
-fn could_fit_one_more(week: Workload, timetable: [Minutes?]) -> Bool {
+fn could_fit_one_more(week: Workload, timetable: Timetable) -> Bool {
   jobs = List<Size>.filled_by(timetable.size, job => job)
   approved = jobs.filter(job => timetable[job] is not none)
-  empty = List<Minutes?>.filled(jobs.size, none)
+  empty = Timetable.filled(jobs.size, none)
   jobs.any(job => not approved.has(job) and can_all_go(week, empty, [job] + approved))
 }
 

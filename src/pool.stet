@@ -13,7 +13,7 @@ import ./promises { Scope, scope_of }
 import ./safety
 import ./state { Pair }
 import ./week { micros_per_minute, Week }
-import ./workload { Layer, Minutes, minutes_per_week, Work, Workload }
+import ./workload { Layer, Minutes, minutes_per_week, Timetable, Work, Workload }
 
 pub data Entry { carrier_id: Text, carrier: Name, plan: Plan }
 

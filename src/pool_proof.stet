@@ -186,7 +186,7 @@ spec fn Unsealed.follows(
   self,
   decisions: [List<Decision>],
   sources: [Source],
-  timetable: [Minutes?],
+  timetable: Timetable,
 ) -> Bool {
   promises.answers_all(self, decisions)
     and timetable.size == sources.size
@@ -210,7 +210,7 @@ spec fn is_in_minute(micros: Int, minute: Int, week: Week) -> Bool {
 
 // The state of the network in both forms: the same links are down in each.
 spec data Outages {
-  timetable: List<Minutes?>,
+  timetable: Timetable,
   minute: Int,
   decisions: List<List<Decision>>,
   micros: Int,
@@ -598,7 +598,7 @@ proof fn safety_is_alike(unsealed: Unsealed, pool: Pool, outages: Outages) {
   }
 }
 
-spec fn uses_own_starts(workload: Workload, timetable: [Minutes?]) -> Bool {
+spec fn uses_own_starts(workload: Workload, timetable: Timetable) -> Bool {
   every j, job in workload.jobs {
     if timetable.get(j) is some(some(start)) { job.offers().has(start) }
   }
@@ -607,7 +607,7 @@ spec fn uses_own_starts(workload: Workload, timetable: [Minutes?]) -> Bool {
 proof fn decisions_are_in_time(
   unsealed: Unsealed,
   pool: Pool,
-  timetable: [Minutes?],
+  timetable: Timetable,
   decisions: [List<Decision>],
 ) {
   require unsealed.is_pooled(pool) and unsealed.follows(decisions, pool.sources, timetable)
@@ -629,7 +629,7 @@ proof fn decisions_are_safe(
   unsealed: Unsealed,
   pool: Pool,
   planned: Workload,
-  timetable: List<Minutes?>,
+  timetable: Timetable,
   decisions: [List<Decision>],
 ) {
   require unsealed.is_pooled(pool) and promises.plans_fit(unsealed)
@@ -649,7 +649,7 @@ proof fn timetable_is_safe(
   unsealed: Unsealed,
   pool: Pool,
   planned: Workload,
-  timetable: List<Minutes?>,
+  timetable: Timetable,
   decisions: [List<Decision>],
 ) {
   require unsealed.is_pooled(pool) and promises.plans_fit(unsealed)
@@ -671,7 +671,7 @@ proof fn timetable_is_safe(
 proof fn timetable_serves_pairs(
   unsealed: Unsealed,
   pool: Pool,
-  timetable: [Minutes?],
+  timetable: Timetable,
   decisions: [List<Decision>],
 ) {
   require unsealed.is_pooled(pool) and promises.plans_fit(unsealed)
@@ -691,7 +691,7 @@ proof fn time_is_best(
   unsealed: Unsealed,
   pool: Pool,
   planned: Workload,
-  timetable: List<Minutes?>,
+  timetable: Timetable,
   decisions: [List<Decision>],
   j: Size,
 ) {
@@ -730,7 +730,7 @@ proof fn time_is_best(
 proof fn job_always_clashes(
   unsealed: Unsealed,
   pool: Pool,
-  timetable: [Minutes?],
+  timetable: Timetable,
   decisions: [List<Decision>],
   j: Size,
 ) {
@@ -777,7 +777,7 @@ proof fn job_is_hopeless(unsealed: Unsealed, pool: Pool, j: Size) {
       not promises.serves_pairs(unsealed, others)
     }
   } by {
-    timetable: List<Minutes?> = pool.sources.map(source => minute_at(others, source, unsealed.week))
+    timetable: Timetable = pool.sources.map(source => minute_at(others, source, unsealed.week))
 
     if promises.serves_pairs(unsealed, others) {
       timetable_serves_pairs(unsealed, pool, timetable, others)
@@ -793,7 +793,7 @@ proof fn decisions_are_needed(
   unsealed: Unsealed,
   pool: Pool,
   planned: Workload,
-  timetable: List<Minutes?>,
+  timetable: Timetable,
   decisions: [List<Decision>],
 ) {
   require unsealed.is_pooled(pool) and promises.plans_fit(unsealed)

@@ -1,14 +1,14 @@
 // What it means for a timetable to be safe, and the check that each one has to pass. The check
 // knows nothing of how a timetable was found, so keep the planner's shortcuts out of it.
 import ./network { components, Ends, same_side }
-import ./workload { Minutes, Workload }
+import ./workload { Minutes, Timetable, Workload }
 
 // At no minute does a protected pair lose every path, unless it had none to lose.
-pub spec fn is_safe(workload: Workload, timetable: [Minutes?]) -> Bool {
+pub spec fn is_safe(workload: Workload, timetable: Timetable) -> Bool {
   every minute: Int { is_safe_at(workload, timetable, minute) }
 }
 
-pub spec fn is_safe_at(workload: Workload, timetable: [Minutes?], minute: Int) -> Bool {
+pub spec fn is_safe_at(workload: Workload, timetable: Timetable, minute: Int) -> Bool {
   every pair in workload.pairs {
     if has_path(workload, pair) { keeps_path(workload, timetable, minute, pair) }
   }
@@ -22,7 +22,7 @@ pub spec fn has_path(workload: Workload, pair: Ends) -> Bool {
 }
 
 // The same, with only the links that are working in that minute.
-pub spec fn keeps_path(workload: Workload, timetable: [Minutes?], minute: Int, pair: Ends) -> Bool {
+pub spec fn keeps_path(workload: Workload, timetable: Timetable, minute: Int, pair: Ends) -> Bool {
   every sides: List<Size> {
     if every i, link in workload.links {
       may_be_down(workload, timetable, minute, i) or same_side(sides, link)
@@ -32,17 +32,12 @@ pub spec fn keeps_path(workload: Workload, timetable: [Minutes?], minute: Int, p
   }
 }
 
-pub spec fn may_be_down(workload: Workload, timetable: [Minutes?], minute: Int, link: Int) -> Bool {
+pub spec fn may_be_down(workload: Workload, timetable: Timetable, minute: Int, link: Int) -> Bool {
   workload.originals.get(link) is some(original)
     and is_worked_on(workload, timetable, minute, original)
 }
 
-pub spec fn is_worked_on(
-  workload: Workload,
-  timetable: [Minutes?],
-  minute: Int,
-  link: Int,
-) -> Bool {
+pub spec fn is_worked_on(workload: Workload, timetable: Timetable, minute: Int, link: Int) -> Bool {
   any j, job in workload.jobs {
     timetable.get(j) is some(some(start))
       and start <= minute < start + job.duration + job.overrun
@@ -52,7 +47,7 @@ pub spec fn is_worked_on(
 
 // Each time that the job likes better than its own would be unsafe, with the others where they are.
 // If it's held, that's every time that it offered.
-pub spec fn has_best_time(workload: Workload, timetable: [Minutes?], j: Size) -> Bool {
+pub spec fn has_best_time(workload: Workload, timetable: Timetable, j: Size) -> Bool {
   workload.jobs.get(j) is some(job) and j < timetable.size and every i, start in job.offers() {
     (any better in 0..i + 1 { timetable[j] == job.offers()[better] })
       or not is_safe(workload, timetable.with_item_at(j, some(start)))
@@ -61,12 +56,12 @@ pub spec fn has_best_time(workload: Workload, timetable: [Minutes?], j: Size) ->
 
 // No timetable in which the job goes ahead is safe.
 pub spec fn is_hopeless(workload: Workload, j: Size) -> Bool {
-  every timetable: List<Minutes?> {
+  every timetable: Timetable {
     if timetable.get(j) is some(some(_)) { not is_safe(workload, timetable) }
   }
 }
 
-pub fn passes(workload: Workload, timetable: [Minutes?]) -> Bool {
+pub fn passes(workload: Workload, timetable: Timetable) -> Bool {
   proved require timetable.size == workload.jobs.size
   claim result == is_safe(workload, timetable)
 
@@ -90,7 +85,7 @@ pub fn passes(workload: Workload, timetable: [Minutes?]) -> Bool {
   true
 }
 
-fn passes_at(workload: Workload, timetable: [Minutes?], minute: Int, usual: [Size]) -> Bool {
+fn passes_at(workload: Workload, timetable: Timetable, minute: Int, usual: [Size]) -> Bool {
   proved require timetable.size == workload.jobs.size and usual.size == workload.node_count
   proved require every pair in workload.pairs { same_side(usual, pair) == has_path(workload, pair) }
   claim result == is_safe_at(workload, timetable, minute)
@@ -99,7 +94,7 @@ fn passes_at(workload: Workload, timetable: [Minutes?], minute: Int, usual: [Siz
   workload.pairs.all(pair => usual[pair.a] != usual[pair.b] or labels[pair.a] == labels[pair.b])
 }
 
-fn links_down(workload: Workload, timetable: [Minutes?], minute: Int) -> List<Bool> {
+fn links_down(workload: Workload, timetable: Timetable, minute: Int) -> List<Bool> {
   proved require timetable.size == workload.jobs.size
   claim result.size == workload.links.size
   claim every link, is_down in result { is_down == may_be_down(workload, timetable, minute, link) }
@@ -108,7 +103,7 @@ fn links_down(workload: Workload, timetable: [Minutes?], minute: Int) -> List<Bo
   workload.originals.map(original => worked_on[original])
 }
 
-fn links_worked_on(workload: Workload, timetable: [Minutes?], minute: Int) -> List<Bool> {
+fn links_worked_on(workload: Workload, timetable: Timetable, minute: Int) -> List<Bool> {
   proved require timetable.size == workload.jobs.size
   claim result.size == workload.links.size
   claim every link, is_down in result { is_down == is_worked_on(workload, timetable, minute, link) }
@@ -124,7 +119,7 @@ fn links_worked_on(workload: Workload, timetable: [Minutes?], minute: Int) -> Li
 }
 
 // Every job that's under way in a minute was already under way at the last start before it.
-proof fn starts_are_worst(workload: Workload, timetable: [Minutes?], minute: Int) {
+proof fn starts_are_worst(workload: Workload, timetable: Timetable, minute: Int) {
   require timetable.size == workload.jobs.size
   require every entry in timetable {
     if entry is some(start) { is_safe_at(workload, timetable, start) }
