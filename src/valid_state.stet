@@ -76,14 +76,17 @@ spec fn State.carries_promises_from(self, before: State) -> Bool {
   }
 }
 
-// Whether the week's saved decisions keep their promises to its saved plans and pairs, by its
-// saved time of checking.
+// Whether the week's saved decisions keep their promises to its saved plans and pairs, by its saved
+// time of checking.
 pub spec fn State.keeps_promises(self, id: WeekId) -> Bool {
   any unsealed: Unsealed {
-    any decisions: List<List<Decision>> {
-      @holds_plans(id, unsealed)
-        and @holds_decisions(id, unsealed, decisions)
-        and promises.are_kept(unsealed, @weeks.row(id)?.checked_at, decisions)
+    any checked_at: Moment? {
+      any decisions: List<List<Decision>> {
+        @holds_plans(id, unsealed)
+          and @weeks.row(id)?.checked_at == checked_at
+          and @holds_decisions(id, unsealed, decisions)
+          and promises.are_kept(unsealed, checked_at, decisions)
+      }
     }
   }
 }
