@@ -1,8 +1,9 @@
 import json
 import random
 import server/scenarios { Reply, TestClient, anonymous, as_user, day, kill, move_clock, start }
+import ./sample_plans { hub_plan, job }
 import ./scenes {
-  decisions_path, job, line_plan, log_in, new_carrier, plan_path, set_up_center, until_decided,
+  accept, decisions_path, log_in, new_carrier, plan_path, send_invite, set_up_center, until_decided,
   with_server,
 }
 
@@ -29,8 +30,8 @@ test "a new center has the old one's data, and only a center's name replaces it"
   with_server(() => {
     first = set_up_center()
     north = new_carrier(first, "north")
-    invitation = scenes.send_invite(first, "south")
-    _ = north.put(plan_path, line_plan("north", [job("splice", "09T01:00")]))
+    invitation = send_invite(first, "south")
+    _ = north.put(plan_path, hub_plan("north", [job("splice", "09T01:00")]))
     move_clock(day)
     until_decided(first)
     paths = ["/pairs", "/carriers", "/sites", "/weeks", "/weeks/2027-03-08/schedule"]
@@ -43,7 +44,7 @@ test "a new center has the old one's data, and only a center's name replaces it"
     second = log_in("center2")
     expect paths.map(path => second.get(path).body) == seen
     expect [plan_path, decisions_path].map(path => north.get(path).body) == norths
-    expect scenes.accept(invitation, "south password").status() == 204
+    expect accept(invitation, "south password").status() == 204
 
     // Names that differ only in case are the same name.
     for name in ["", "center2", "CENTER2", "north", "not a/name"] {

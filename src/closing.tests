@@ -4,9 +4,10 @@ import time
 import server/scenarios { Reply, TestClient, day, kill, move_clock, set_disk_fault, start, wait }
 import ./plan { Job, Link, Plan }
 import ./state { Pair }
+import ./sample_plans { direct_plan, hub_plan, in_march, job, plain_job }
 import ./scenes {
-  decisions_path, in_march, job, line_plan, link_plan, move_closing, new_carrier, now, plan_path,
-  set_up_center, until_decided, with_server,
+  decisions_path, move_closing, new_carrier, now, open_week, plan_path, protect, send_invite,
+  set_up_center, set_up_fixed_bank, until_decided, with_server,
 }
 
 with scenarios
@@ -15,8 +16,8 @@ test "a job is moved so that a rival's can go ahead, and each hears only of its 
   with_server(() => {
     center = set_up_center()
     (ann, bo) = (new_carrier(center, "ann"), new_carrier(center, "bo"))
-    _ = ann.put(plan_path, line_plan("ann", [job("splice", "09T01:00")]))
-    _ = bo.put(plan_path, line_plan("bo", [job("swap", "09T03:15", ["09T03:29", "09T03:30"])]))
+    _ = ann.put(plan_path, hub_plan("ann", [job("splice", "09T01:00")]))
+    _ = bo.put(plan_path, hub_plan("bo", [job("swap", "09T03:15", ["09T03:29", "09T03:30"])]))
     expect ann.get(decisions_path).text_at("error") == "not_decided"
 
     wait(day)
@@ -33,7 +34,7 @@ test "work on the only sealed path is held, with its reason" {
   with_server(() => {
     center = set_up_center()
     ann = new_carrier(center, "ann")
-    _ = ann.put(plan_path, line_plan("ann", [job("splice", "09T01:00", ["10T01:00"])]))
+    _ = ann.put(plan_path, hub_plan("ann", [job("splice", "09T01:00", ["10T01:00"])]))
     wait(day)
     until_decided(center)
     expect ann.get(decisions_path).json_at("decisions.0")
@@ -52,8 +53,8 @@ test "a main and a backup line aren't worked on together if the last stretch was
     _ = center.post("/sites", `{"sites":["hull","derby"]}`)
     (north, south) = (new_carrier(center, "north"), new_carrier(center, "south"))
     _ = new_carrier(center, "east")  // It has the link from hull to york, and seals nothing.
-    _ = north.put(plan_path, link_plan("leeds", "hull", [job("splice", "09T01:00")]))
-    _ = south.put(plan_path, link_plan("leeds", "hull", [job("swap", "09T01:00", ["09T03:30"])]))
+    _ = north.put(plan_path, direct_plan("leeds", "hull", [job("splice", "09T01:00")]))
+    _ = south.put(plan_path, direct_plan("leeds", "hull", [job("swap", "09T01:00", ["09T03:30"])]))
 
     wait(day)
     until_decided(center)
@@ -72,7 +73,9 @@ test "work on a partly sealed route is held with a reason that names nothing" {
     center = set_up_center()
     _ = center.post("/sites", `{"sites":["hull"]}`)
     north = new_carrier(center, "north")
-    _ = north.put(plan_path, link_plan("leeds", "hull", [job("splice", "09T01:00", ["09T23:00"])]))
+    _ = north.put(plan_path, direct_plan("leeds", "hull", [
+      job("splice", "09T01:00", ["09T23:00"]),
+    ]))
     wait(day)
     until_decided(center)
     kill()
@@ -99,25 +102,21 @@ test "a week closes even if the server was down at the time, and stays closed" {
     start([])
     until_decided(center)
     move_clock(-day)
-    expect ann.put(plan_path, line_plan("ann", [])).status() == 409
+    expect ann.put(plan_path, hub_plan("ann", [])).status() == 409
   })
 }
 
 // The week of March 8 starts and closes at this time.
 fn noon() -> Moment { in_march("08T12:00") }
 
-fn half_hour(id: Str, starts_at: Moment, take alternatives: List<Moment> = []) -> Job {
-  Job { id, links: ["line"], starts_at, minutes: 30, overrun_minutes: 0, alternatives }
-}
-
 // North and South each have one of the bank's lines. Returns the center, North and South.
 fn close_at_noon(norths: List<Job>, souths: List<Job>) -> (TestClient, TestClient, TestClient) {
-  center = scenes.set_up_fixed_bank()
+  center = set_up_fixed_bank()
   expect move_closing(center, noon()).status() == 200
   move_clock(noon() - now() - 1m)
   (north, south) = (new_carrier(center, "north"), new_carrier(center, "south"))
-  expect north.put(plan_path, link_plan("leeds", "york", norths, ["bank"])).status() == 204
-  expect south.put(plan_path, link_plan("leeds", "york", souths, ["bank"])).status() == 204
+  expect north.put(plan_path, direct_plan("leeds", "york", norths, ["bank"])).status() == 204
+  expect south.put(plan_path, direct_plan("leeds", "york", souths, ["bank"])).status() == 204
   (center, north, south)
 }
 
@@ -130,8 +129,8 @@ fn stay_down_until(moment: Moment) {
 test "a job isn't given a time that passed while the server was down" {
   with_server(() => {
     (center, north, south) = close_at_noon(
-      [half_hour("a", noon(), [noon() + day]), half_hour("b", noon())],
-      [half_hour("c", noon() + 10m)],
+      [plain_job("a", noon(), 30, [noon() + day]), plain_job("b", noon(), 30)],
+      [plain_job("c", noon() + 10m, 30)],
     )
 
     stay_down_until(noon() + 65s)
@@ -157,7 +156,7 @@ test "a job isn't given a time that passed while the server was down" {
 test "a week that closes on time at its start can have work in its first minute" {
   with_server(() => {
     (center, north, _) =
-      close_at_noon([half_hour("a", noon(), [noon() + day]), half_hour("b", noon())], [])
+      close_at_noon([plain_job("a", noon(), 30, [noon() + day]), plain_job("b", noon(), 30)], [])
     until_decided(center)
     for i, id in ["a", "b"] {
       expect north.get(decisions_path).json_at("decisions.{i}")
@@ -171,7 +170,7 @@ fn random_jobs(edit rng: random.Rng) -> List<Job> {
   var times = List.filled_by(6, minute => noon() + 1m * minute)
   List.filled_by(rng.between(1, 3), i => {
     rng.shuffle(edit times)
-    Job { ..half_hour("job-{i}", times[0], times[1..rng.between(1, 3)]), minutes: 1 }
+    plain_job("job-{i}", times[0], 1, times[1..rng.between(1, 3)])
   })
 }
 
@@ -223,11 +222,11 @@ fn delay_closing(center: TestClient) {
 test "a pair that's listed at the deadline is protected, even if the week is closed late" {
   with_server(() => {
     center = set_up_center()
-    _ = new_carrier(center, "ann").put(plan_path, line_plan("ann", [job("splice", "09T01:00")]))
+    _ = new_carrier(center, "ann").put(plan_path, hub_plan("ann", [job("splice", "09T01:00")]))
     pair = center.get("/pairs").text_at("pairs.0.id")
     delay_closing(center)
     expect center.delete("/pairs/{pair}").text_at("error") == "closing"
-    expect scenes.protect(center, "shop", "leeds", "york").text_at("error") == "closing"
+    expect protect(center, "shop", "leeds", "york").text_at("error") == "closing"
 
     until_decided(center)
     schedule = center.get("/weeks/2027-03-08/schedule")
@@ -261,25 +260,25 @@ test "a junction counts as a site only if its name was listed by the deadline, h
 test "a carrier can't back itself up, even if closing is late and the clock is set back" {
   with_server(() => {
     center = set_up_center()
-    _ = new_carrier(center, "ann").put(plan_path, line_plan("ann", []))
+    _ = new_carrier(center, "ann").put(plan_path, hub_plan("ann", []))
     id = center.get("/carriers").text_at("carriers.0.id")
     delay_closing(center)
     expect center.delete("/carriers/{id}").status() == 204
 
     // The week takes plans again, and still has the one from Ann's old account.
     move_clock(-day)
-    expect scenes.send_invite(center, "ann").status() == 409
+    expect send_invite(center, "ann").status() == 409
 
     move_clock(day)
     until_decided(center)
-    expect new_carrier(center, "ann").put(plan_path, line_plan("ann", [])).status() == 409
+    expect new_carrier(center, "ann").put(plan_path, hub_plan("ann", [])).status() == 409
   })
 }
 
 test "a deadline that has passed can't be moved, even if the week is closed late" {
   with_server(() => {
     center = set_up_center()
-    _ = scenes.open_week(center, "2027-03-15T12:00:00Z", "2027-03-12T12:00:00Z")
+    _ = open_week(center, "2027-03-15T12:00:00Z", "2027-03-12T12:00:00Z")
     delay_closing(center)
     expect move_closing(center, in_march("05T17:00")).text_at("error") == "closed"
     expect move_closing(center, in_march("05T17:00"), "2027-03-15").status() == 200
@@ -291,8 +290,8 @@ test "a deadline that has passed can't be moved, even if the week is closed late
 test "a week that has a removed carrier's plan can't be put off, even if the clock is set back" {
   with_server(() => {
     center = set_up_center()
-    _ = scenes.open_week(center, "2027-03-15T12:00:00Z", "2027-03-12T12:00:00Z")
-    _ = new_carrier(center, "ann").put(plan_path, line_plan("ann", []))
+    _ = open_week(center, "2027-03-15T12:00:00Z", "2027-03-12T12:00:00Z")
+    _ = new_carrier(center, "ann").put(plan_path, hub_plan("ann", []))
     id = center.get("/carriers").text_at("carriers.0.id")
     delay_closing(center)
     expect center.delete("/carriers/{id}").status() == 204
@@ -319,7 +318,7 @@ test "a plan that's sealed at the last moment is either refused or decided" {
     wait(time_to_closing() - 10ms)
     statuses = simulate(only: [], () => tasks.map_index(3, i => {
       wait(8ms * i)
-      carriers[i].put(plan_path, line_plan("own", [job("splice", "09T01:00")])).status()
+      carriers[i].put(plan_path, hub_plan("own", [job("splice", "09T01:00")])).status()
     }))
 
     until_decided(center)
@@ -339,12 +338,12 @@ test "a last-moment change is decided if it's accepted, and leaves no trace if i
     ann = new_carrier(center, "ann")
     earlier = if act is :seal { none } else { some("early") }
     if earlier is some(id) {
-      _ = ann.put(plan_path, line_plan("ann", [job(id, "09T01:00")]))
+      _ = ann.put(plan_path, hub_plan("ann", [job(id, "09T01:00")]))
     }
 
     move_clock(time_to_closing() - 2s)
     wait(time_to_closing() - lead)
-    late_plan = line_plan("ann", [job("late", "09T01:00")])
+    late_plan = hub_plan("ann", [job("late", "09T01:00")])
     reply = simulate(only: [], () => {
       if act is :withdraw { ann.delete(plan_path) } else { ann.put(plan_path, late_plan) }
     })
@@ -372,7 +371,7 @@ test "an overdue week can be canceled unless it has a plan" {
   with_server(() => {
     center = set_up_center()
     if has_plan {
-      _ = new_carrier(center, "ann").put(plan_path, line_plan("ann", []))
+      _ = new_carrier(center, "ann").put(plan_path, hub_plan("ann", []))
     }
 
     delay_closing(center)
@@ -391,10 +390,10 @@ test "a week that's canceled as it closes leaves nothing that upsets the one ope
     since = scenarios.checkpoint()
     simulate(only: [], () => {
       expect center.delete("/weeks/2027-03-08").status() == 204
-      expect scenes.open_week(center, "2027-03-08T12:00:00Z", "{now() + 5s}").status() == 201
+      expect open_week(center, "2027-03-08T12:00:00Z", "{now() + 5s}").status() == 201
     })
 
-    expect ann.put(plan_path, line_plan("ann", [job("splice", "09T01:00")])).status() == 204
+    expect ann.put(plan_path, hub_plan("ann", [job("splice", "09T01:00")])).status() == 204
     wait(3s)
     expect center.get("/weeks/2027-03-08").text_at("stage") == "open"
     wait(3s)
@@ -409,7 +408,7 @@ test "a plan that races the canceling of its week is refused or kept" {
     ann = new_carrier(center, "ann")
     statuses = simulate(only: [], () => tasks.map_index(2, i => {
       reply = if i == 0 {
-        ann.put(plan_path, line_plan("ann", []))
+        ann.put(plan_path, hub_plan("ann", []))
       } else {
         center.delete("/weeks/2027-03-08")
       }
@@ -429,7 +428,7 @@ test "whatever fails at closing, exactly one of two clashing jobs is approved, f
     center = set_up_center()
     carriers = ["ann", "bo"].map(name => new_carrier(center, name))
     for carrier in carriers {
-      _ = carrier.put(plan_path, line_plan("own", [job("splice", "09T01:00")]))
+      _ = carrier.put(plan_path, hub_plan("own", [job("splice", "09T01:00")]))
     }
 
     early = simulate(() => {
@@ -454,8 +453,8 @@ test "the lot doesn't always favor the same carrier" {
     carriers = ["ann", "bo"].map(name => new_carrier(center, name))
     weeks = List.filled_by(16, i => time.date(Moment.from_seconds(1_810_000_000) + day * 7 * i))
     for id in weeks {
-      _ = scenes.open_week(center, "{id}T00:00:00Z", "2027-03-02T07:00:00Z")
-      plan = line_plan("own", [Job { ..job("splice", "09T01:00"), starts_at: id.start_of_day() }])
+      _ = open_week(center, "{id}T00:00:00Z", "2027-03-02T07:00:00Z")
+      plan = hub_plan("own", [Job { ..job("splice", "09T01:00"), starts_at: id.start_of_day() }])
       for carrier in carriers { expect carrier.put("/weeks/{id}/plan", plan).status() == 204 }
     }
 

@@ -6,9 +6,10 @@ import server/request_search
 import server/scenarios { TestClient, anonymous, day, move_clock, wait }
 import server/two_worlds
 import ./plan { Job }
+import ./sample_plans { direct_plan, hub_plan, job }
 import ./scenes {
-  job, line_plan, link_plan, log_in, new_carrier, plan_path, set_up_center, until_decided,
-  with_server,
+  decisions_path, log_in, move_closing, new_carrier, now, open_week, plan_path, protect_fixed,
+  set_up_center, set_up_fixed_bank, until_decided, with_server,
 }
 
 with scenarios
@@ -16,7 +17,7 @@ with scenarios
 fn with_center(scene: fn()) {
   with_server(() => {
     center = set_up_center()
-    expect scenes.open_week(center, "2027-06-07T12:00:00Z", "2027-06-04T12:00:00Z").status() == 201
+    expect open_week(center, "2027-06-07T12:00:00Z", "2027-06-04T12:00:00Z").status() == 201
     scene()
   })
 }
@@ -28,16 +29,16 @@ fn set_up_carrier(name: Str) -> Customer {
     json.object().put("old_password", "{name} password").put("password", "{name} password")
   expect new_carrier(center, name).put("/password", passwords.finish()).status() == 200
   carrier = log_in(name)
-  now = scenes.now()
+  now = now()
   starts_at = now.round_down(24h) + day * 7 * (2 + center.get("/weeks").int_at("weeks.size"))
-  id = scenes.open_week(center, "{starts_at}", "{now + 2s}").text_at("id")
+  id = open_week(center, "{starts_at}", "{now + 2s}").text_at("id")
   work = Job { ..job("{name}-job", "09T01:00"), links: ["line", "{name}-spur"], starts_at }
-  expect carrier.put("/weeks/{id}/plan", line_plan(name, [work])).status() == 204
-  expect carrier.put("/weeks/2027-06-07/plan", line_plan(name, [])).status() == 204
+  expect carrier.put("/weeks/{id}/plan", hub_plan(name, [work])).status() == 204
+  expect carrier.put("/weeks/2027-06-07/plan", hub_plan(name, [])).status() == 204
   expect carrier.delete("/weeks/2027-06-07/plan").status() == 204
-  expect carrier.put("/weeks/2027-06-07/plan", line_plan(name, [], ["{name}-customer"])).status()
+  expect carrier.put("/weeks/2027-06-07/plan", hub_plan(name, [], ["{name}-customer"])).status()
     == 204
-  expect scenes.move_closing(center, now + day * 90, "2027-06-07").status() == 200
+  expect move_closing(center, now + day * 90, "2027-06-07").status() == 200
   wait(4s)
   expect carrier.get("/weeks/{id}/decisions").status() == 200
   expect center.get("/weeks/{id}/clashes?from=0.0").status() == 200
@@ -87,12 +88,12 @@ test "before closing, a carrier can't tell whether a rival has sealed a plan" {
     _ = worlds.secretly(
       owner: ann,
       outsiders: [bo, anonymous()],
-      () => ann.put(plan_path, line_plan("ann", [job("splice", "09T01:00")])),
+      () => ann.put(plan_path, hub_plan("ann", [job("splice", "09T01:00")])),
     )
 
     expect bo.get(plan_path).status() == 404 and bo.delete(plan_path).status() == 404
     if bo_seals {
-      _ = bo.put(plan_path, line_plan("bo", [job("swap", "09T01:00")]))
+      _ = bo.put(plan_path, hub_plan("bo", [job("swap", "09T01:00")]))
     }
   })
 }
@@ -101,7 +102,7 @@ test "listing a site doesn't tell the center whether a junction has its name" {
   two_worlds.run(with_server, worlds => {
     center = set_up_center()
     ann = new_carrier(center, "ann")
-    plan = line_plan("ann", [])
+    plan = hub_plan("ann", [])
     _ = worlds.secretly_either(
       owner: ann,
       outsiders: [center],
@@ -126,12 +127,12 @@ fn expect_same_for_bo(either: Str, other: Str, bo_jobs: List<Job>, status: Str) 
       () => ann.put(plan_path, other),
     )
 
-    _ = bo.put(plan_path, line_plan("bo", bo_jobs))
+    _ = bo.put(plan_path, hub_plan("bo", bo_jobs))
     move_clock(day)
     until_decided(center)
     expect bo.delete(plan_path).status() == 409
     last = "decisions.{bo_jobs.size - 1}"
-    decisions = bo.get(scenes.decisions_path)
+    decisions = bo.get(decisions_path)
     expect decisions.text_at("{last}.status") == status
     if status == "held" { expect decisions.text_at("{last}.reason") == "clash" }
   })
@@ -142,8 +143,8 @@ test "a held or moved carrier can't tell which links, job or hours it clashed wi
   is_moved = each(false, true)
   swap = job("swap", "09T01:00", if is_moved { ["09T01:30", "10T01:00"] } else { [] })
   expect_same_for_bo(
-    line_plan("north", [job("splice", "09T00:00")]),
-    line_plan("south", [job("repair", "09T02:00"), job("test", "12T02:00")]),
+    hub_plan("north", [job("splice", "09T00:00")]),
+    hub_plan("south", [job("repair", "09T02:00"), job("test", "12T02:00")]),
     [job("paint", "14T01:00"), swap],
     if is_moved { "moved" } else { "held" },
   )
@@ -157,41 +158,41 @@ test "a carrier that's told `route_unknown` can't tell what a rival sealed" {
     _ = worlds.secretly_either(
       owner: ann,
       outsiders: [bo, anonymous()],
-      () => ann.put(plan_path, link_plan("leeds", "hull", [job("splice", "09T00:00")])),
-      () => ann.put(plan_path, link_plan("derby", "york", [])),
+      () => ann.put(plan_path, direct_plan("leeds", "hull", [job("splice", "09T00:00")])),
+      () => ann.put(plan_path, direct_plan("derby", "york", [])),
     )
 
-    _ = bo.put(plan_path, link_plan("hull", "derby", [job("swap", "09T01:00")]))
+    _ = bo.put(plan_path, direct_plan("hull", "derby", [job("swap", "09T01:00")]))
     move_clock(day)
     until_decided(center)
     expect bo.delete(plan_path).status() == 409
-    expect bo.get(scenes.decisions_path).text_at("decisions.0.reason") == "route_unknown"
+    expect bo.get(decisions_path).text_at("decisions.0.reason") == "route_unknown"
   })
 }
 
 // Bo's links name the bank and the shop, and Ann's are their backup.
 fn expect_approved_for_bo(center: TestClient, bo: TestClient) {
-  expect bo.put(plan_path, line_plan("bo", [], ["shop", "shop"])).status() == 400
-  plan = line_plan("bo", [job("swap", "09T01:00")], ["bank", "shop"])
+  expect bo.put(plan_path, hub_plan("bo", [], ["shop", "shop"])).status() == 400
+  plan = hub_plan("bo", [job("swap", "09T01:00")], ["bank", "shop"])
   expect bo.put(plan_path, plan).status() == 204
   move_clock(day)
   until_decided(center)
   expect bo.delete(plan_path).status() == 409
   expect bo.delete("/weeks/2027-03-08").status() == 403
-  expect scenes.move_closing(bo, scenes.now() + day).status() == 403
-  expect bo.get(scenes.decisions_path).text_at("decisions.0.status") == "approved"
+  expect move_closing(bo, now() + day).status() == 403
+  expect bo.get(decisions_path).text_at("decisions.0.status") == "approved"
 }
 
 test "a carrier can't tell whether a customer that it names is protected" {
   two_worlds.run(with_server, worlds => {
-    center = scenes.set_up_fixed_bank()
+    center = set_up_fixed_bank()
     (ann, bo) = (new_carrier(center, "ann"), new_carrier(center, "bo"))
-    _ = ann.put(plan_path, line_plan("ann", [], ["bank", "shop", "mill"]))
+    _ = ann.put(plan_path, hub_plan("ann", [], ["bank", "shop", "mill"]))
     _ = worlds.secretly_either(
       owner: center,
       outsiders: [bo, anonymous()],
-      () => scenes.protect_fixed(center, "shop"),
-      () => scenes.protect_fixed(center, "mill"),
+      () => protect_fixed(center, "shop"),
+      () => protect_fixed(center, "mill"),
     )
 
     expect_approved_for_bo(center, bo)
@@ -200,13 +201,13 @@ test "a carrier can't tell whether a customer that it names is protected" {
 
 test "a carrier can't tell whom a rival carries" {
   two_worlds.run(with_server, worlds => {
-    center = scenes.set_up_fixed_bank()
+    center = set_up_fixed_bank()
     (ann, bo) = (new_carrier(center, "ann"), new_carrier(center, "bo"))
     _ = worlds.secretly_either(
       owner: ann,
       outsiders: [bo, anonymous()],
-      () => ann.put(plan_path, line_plan("ann", [], ["bank", "shop"])),
-      () => ann.put(plan_path, line_plan("ann", [], ["mill", "bank"])),
+      () => ann.put(plan_path, hub_plan("ann", [], ["bank", "shop"])),
+      () => ann.put(plan_path, hub_plan("ann", [], ["mill", "bank"])),
     )
 
     expect_approved_for_bo(center, bo)
@@ -217,8 +218,8 @@ test "a carrier can't tell whom a rival carries" {
 test "an approved carrier can't tell whether a rival gave way to it" {
   repair = job("repair", "09T02:00", if each(false, true) { ["10T01:00"] } else { [] })
   expect_same_for_bo(
-    line_plan("north", []),
-    line_plan("south", [job("test", "12T02:00"), repair]),
+    hub_plan("north", []),
+    hub_plan("south", [job("test", "12T02:00"), repair]),
     [job("swap", "09T01:00")],
     "approved",
   )
@@ -229,7 +230,7 @@ test "nothing from a plan is logged" {
     center = set_up_center()
     ann = new_carrier(center, "ann")
     since = scenarios.checkpoint()
-    plan = line_plan("secret", [job("secret-job", "09T01:00")], ["secret-bank", "secret-shop"])
+    plan = hub_plan("secret", [job("secret-job", "09T01:00")], ["secret-bank", "secret-shop"])
     expect ann.put(plan_path, plan.replace("shop", "bank")).status() == 400
     expect ann.put(plan_path, plan.replace("shop", "Shop")).status() == 400
     expect ann.put(plan_path, plan.replace("york", "secret-site")).status() == 400

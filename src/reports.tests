@@ -2,9 +2,10 @@ import json
 import server/scenarios { Reply, TestClient, day, move_clock, wait }
 import ./names { Name }
 import ./plan { Job, Link, Plan }
+import ./sample_plans { direct_plan, hub_plan, in_march, job, plain_job }
 import ./scenes {
-  job, line_plan, link_plan, new_carrier, plan_path, protect, set_up_center, set_up_fixed_bank,
-  until_decided, with_server,
+  decisions_path, log_in, new_carrier, open_week, plan_path, protect, protect_fixed, send_invite,
+  set_up_center, set_up_fixed_bank, until_decided, with_server,
 }
 
 with scenarios
@@ -17,8 +18,8 @@ test "the center sees the clashes and the schedule after closing, but no links" 
   with_server(() => {
     center = set_up_center()
     (ann, bo) = (new_carrier(center, "ann"), new_carrier(center, "bo"))
-    _ = ann.put(plan_path, line_plan("ann", [job("splice", "09T01:00")]))
-    _ = bo.put(plan_path, line_plan("bo", [job("swap", "09T03:15", ["10T01:00"])]))
+    _ = ann.put(plan_path, hub_plan("ann", [job("splice", "09T01:00")]))
+    _ = bo.put(plan_path, hub_plan("bo", [job("swap", "09T03:15", ["10T01:00"])]))
     expect center.get(clashes_path).status() == 409 and center.get(schedule_path).status() == 409
 
     wait(day)
@@ -48,7 +49,7 @@ test "a pair with no sealed path is reported, and later changes don't alter the 
     center = set_up_center()
     _ = center.post("/sites", `{"sites":["hull"]}`)
     id = protect(center, "clinic", "york", "hull").text_at("id")
-    _ = new_carrier(center, "ann").put(plan_path, line_plan("ann", []))
+    _ = new_carrier(center, "ann").put(plan_path, hub_plan("ann", []))
     wait(day)
     until_decided(center)
     report = center.get(schedule_path)
@@ -110,9 +111,9 @@ fn expect_clash(listed: Reply, index: Int, customer: Str, carriers: [Text]) {
 fn three_lines(date: Str, south_customer: Name = "bank") -> List<(Text, Text)> {
   swap = job("swap", "{date}T01:00", ["{date}T03:30"])
   [
-    ("north", link_plan("leeds", "york", [job("splice", "{date}T01:00")], ["bank"])),
-    ("south", link_plan("leeds", "york", [swap], [south_customer])),
-    ("east", link_plan("leeds", "york", [], ["shop"])),
+    ("north", direct_plan("leeds", "york", [job("splice", "{date}T01:00")], ["bank"])),
+    ("south", direct_plan("leeds", "york", [swap], [south_customer])),
+    ("east", direct_plan("leeds", "york", [], ["shop"])),
   ]
 }
 
@@ -132,7 +133,7 @@ test "another customer's line is a backup only in a week when the pair isn't fix
 
     expect center.delete("/pairs/{center.get("/pairs").text_at("pairs.0.id")}").status() == 204
     expect protect(center, "bank", "leeds", "york").status() == 201
-    _ = scenes.open_week(center, "2027-03-15T12:00:00Z", "2027-03-03T08:00:00Z")
+    _ = open_week(center, "2027-03-15T12:00:00Z", "2027-03-03T08:00:00Z")
     for i, (_, plan) in three_lines("16") {
       expect carriers[i].put("/weeks/2027-03-15/plan", plan).status() == 204
     }
@@ -165,12 +166,12 @@ test "a carrier that misspelt a customer is missing from its pair's carriers" {
 test "a job on a shared link clashes for each customer, whose carriers are listed once each" {
   with_server(() => {
     center = set_up_fixed_bank()
-    _ = scenes.protect_fixed(center, "shop")
+    _ = protect_fixed(center, "shop")
     (splice, swap) = (job("splice", "09T01:00", ["09T03:30"]), job("swap", "09T01:00"))
-    north = seal(center, "north", link_plan("leeds", "york", [splice], ["shop", "bank"]))
+    north = seal(center, "north", direct_plan("leeds", "york", [splice], ["shop", "bank"]))
     south =
-      seal(center, "south", line_plan("south", [Job { ..swap, links: ["south-spur"] }], ["bank"]))
-    east = seal(center, "east", link_plan("leeds", "york", [swap], ["shop"]))
+      seal(center, "south", hub_plan("south", [Job { ..swap, links: ["south-spur"] }], ["bank"]))
+    east = seal(center, "east", direct_plan("leeds", "york", [swap], ["shop"]))
     close_week(center)
     expect outcome(north) == moved_later
       and outcome(south) == as_asked
@@ -189,7 +190,7 @@ test "a fixed pair whose last stretch isn't sealed is unprotected, though other 
   east_seals = each(false, true)
   with_server(() => {
     center = set_up_fixed_bank()
-    plan = link_plan("leeds", "hull", [job("splice", "09T01:00")], ["bank"])
+    plan = direct_plan("leeds", "hull", [job("splice", "09T01:00")], ["bank"])
     carriers = ["north", "south"].map(name => seal(center, name, plan))
     links: List<Link> = [
       Link { id: "near", a: "leeds", b: "hull" },
@@ -198,7 +199,7 @@ test "a fixed pair whose last stretch isn't sealed is unprotected, though other 
     _ = seal(center, "west", json.encode(Plan { links, jobs: [] }))
     east = new_carrier(center, "east")
     if east_seals {
-      _ = east.put(plan_path, link_plan("hull", "york", [], ["bank"]))
+      _ = east.put(plan_path, direct_plan("hull", "york", [], ["bank"]))
     }
 
     close_week(center)
@@ -219,7 +220,7 @@ test "a fixed pair whose last stretch isn't sealed is unprotected, though other 
 test "a fixed pair that no link names is unprotected, and has no carriers" {
   with_server(() => {
     center = set_up_fixed_bank()
-    plan = link_plan("leeds", "york", [job("splice", "09T01:00")])
+    plan = direct_plan("leeds", "york", [job("splice", "09T01:00")])
     carriers = ["north", "south"].map(name => seal(center, name, plan))
     close_week(center)
     expect carriers.map(carrier => outcome(carrier)).sorted() == [as_asked, "held route_unknown"]
@@ -234,9 +235,9 @@ fn links_to_hull(junctions: [Name], take links: List<Link>) -> Text {
 test "work on a pair's only line is held, though its end was sealed as a junction" {
   seals_again = each(false, true)
   with_server(() => {
-    center = scenes.log_in("center")
+    center = log_in("center")
     _ = center.post("/sites", `{"sites":["leeds","york"]}`)
-    _ = scenes.open_week(center, "2027-03-08T12:00:00Z", "2027-03-02T08:00:00Z")
+    _ = open_week(center, "2027-03-08T12:00:00Z", "2027-03-02T08:00:00Z")
     line = Link { id: "line", a: "leeds", b: "hull" }
     north = seal(center, "north", links_to_hull(["hull"], [line]))
     expect center.post("/sites", `{"sites":["hull"]}`).status() == 204
@@ -255,27 +256,23 @@ test "work on a pair's only line is held, though its end was sealed as a junctio
 test "work on a fixed route is held if a rival carries it on from a site with a junction's name" {
   east_seals = each(false, true)
   with_server(() => {
-    center = scenes.log_in("center")
+    center = log_in("center")
     _ = center.post("/sites", `{"sites":["leeds","york"]}`)
-    _ = scenes.protect_fixed(center, "bank")
-    _ = scenes.open_week(center, "2027-03-08T12:00:00Z", "2027-03-02T08:00:00Z")
+    _ = protect_fixed(center, "bank")
+    _ = open_week(center, "2027-03-08T12:00:00Z", "2027-03-02T08:00:00Z")
     line = Link { id: "line", a: "leeds", b: "hull", customers: ["bank"] }
     spare = Link { id: "spare", a: "leeds", b: "hull" }
     north = seal(center, "north", links_to_hull(["hull"], [line, spare]))
     expect center.post("/sites", `{"sites":["hull"]}`).status() == 204
-    _ = seal(center, "south", link_plan("hull", "york", [], ["bank"]))
+    _ = seal(center, "south", direct_plan("hull", "york", [], ["bank"]))
     if east_seals {
-      _ = seal(center, "east", link_plan("leeds", "york", [], ["bank"]))
+      _ = seal(center, "east", direct_plan("leeds", "york", [], ["bank"]))
     }
 
     close_week(center)
     expect outcome(north) == if east_seals { as_asked } else { "held route_unknown" }
     expect center.get(schedule_path).int_at("protected.size") == if east_seals { 1 } else { 0 }
   })
-}
-
-fn plain_job(id: Str, starts_at: Moment, minutes: Int) -> Job {
-  Job { id, links: ["line"], starts_at, minutes, overrun_minutes: 0 }
 }
 
 // Each clash on every page, as its hours, its customer and its jobs.
@@ -302,16 +299,16 @@ test "a long job's clash is listed once for each pair, whatever unrelated work c
   others = List<Name>.filled_by(each(0, 59), i => "customer-{i}")
   with_server(() => {
     center = set_up_fixed_bank()
-    for name in others { _ = scenes.protect_fixed(center, name) }
+    for name in others { _ = protect_fixed(center, name) }
     customers: List<Name> = ["bank"] + others
-    midnight = scenes.in_march("09T00:00")
+    midnight = in_march("09T00:00")
     _ = seal(
       center,
       "north",
-      link_plan("leeds", "york", [plain_job("long", midnight, 480)], customers),
+      direct_plan("leeds", "york", [plain_job("long", midnight, 480)], customers),
     )
     short_jobs = List.filled_by(100, i => plain_job("short-{i}", midnight + 2m + 4m * i, 2))
-    _ = seal(center, "south", link_plan("leeds", "york", short_jobs, ["shop"]))
+    _ = seal(center, "south", direct_plan("leeds", "york", short_jobs, ["shop"]))
     close_week(center)
     expect all_clashes(center) == customers.map(name => "00:00-08:00 {name} long")
   })
@@ -320,10 +317,10 @@ test "a long job's clash is listed once for each pair, whatever unrelated work c
 test "clashes that follow each other are listed apart if they name different jobs" {
   with_server(() => {
     center = set_up_fixed_bank()
-    one = scenes.in_march("09T01:00")
-    _ = seal(center, "north", link_plan("leeds", "york", [plain_job("long", one, 120)], ["bank"]))
+    one = in_march("09T01:00")
+    _ = seal(center, "north", direct_plan("leeds", "york", [plain_job("long", one, 120)], ["bank"]))
     hours: List<Job> = [plain_job("first", one, 60), plain_job("second", one + 1h, 60)]
-    _ = seal(center, "south", link_plan("leeds", "york", hours, ["bank"]))
+    _ = seal(center, "south", direct_plan("leeds", "york", hours, ["bank"]))
     close_week(center)
     expect all_clashes(center) == ["01:00-02:00 bank first,long", "02:00-03:00 bank long,second"]
   })
@@ -333,7 +330,7 @@ test "the clashes come in pages" {
   with_server(() => {
     center = set_up_center()
     for i in 1..30 { _ = protect(center, "shop-{i}", "leeds", "york") }
-    plan = line_plan("ann", [job("first", "09T01:00"), job("second", "10T01:00")])
+    plan = hub_plan("ann", [job("first", "09T01:00"), job("second", "10T01:00")])
     _ = new_carrier(center, "ann").put(plan_path, plan)
     wait(day)
 
@@ -354,7 +351,7 @@ test "the clashes come in pages" {
 test "a carrier that's invited again after closing isn't reported as missing" {
   with_server(() => {
     center = set_up_center()
-    _ = new_carrier(center, "ann").put(plan_path, line_plan("ann", []))
+    _ = new_carrier(center, "ann").put(plan_path, hub_plan("ann", []))
     wait(day)
     until_decided(center)
     _ = center.delete("/carriers/{center.get("/carriers").text_at("carriers.0.id")}")
@@ -373,7 +370,7 @@ fn befall(center: TestClient, name: Str, fate: Fate) {
     expect center.delete("/carriers/{listed.text_at("carriers.{i}.id")}").status() == 204
   }
 
-  if fate is :invited_again { expect scenes.send_invite(center, name).status() == 201 }
+  if fate is :invited_again { expect send_invite(center, name).status() == 201 }
 }
 
 test "the receipts name just the plans that count, whatever becomes of a carrier" {
@@ -382,7 +379,7 @@ test "the receipts name just the plans that count, whatever becomes of a carrier
     center = set_up_center()
     ann = new_carrier(center, "ann")
     if seals {
-      expect ann.put(plan_path, line_plan("ann", [])).status() == 204
+      expect ann.put(plan_path, hub_plan("ann", [])).status() == 204
     }
 
     befall(center, "ann", before_closing)
@@ -419,8 +416,8 @@ test "a clash names the cut that's nearest to its pair's first site" {
       Link { id: "second", a: "hub", b: "york", customers: ["bank"] },
     ]
     jobs: List<Job> = [
-      Job { ..plain_job("west", scenes.in_march("09T02:00"), 60), links: ["first"] },
-      Job { ..plain_job("east", scenes.in_march("09T01:00"), 180), links: ["second"] },
+      Job { ..plain_job("west", in_march("09T02:00"), 60), links: ["first"] },
+      Job { ..plain_job("east", in_march("09T01:00"), 180), links: ["second"] },
     ]
 
     _ = seal(center, "north", json.encode(Plan { junctions: ["hub"], links, jobs }))
@@ -443,11 +440,11 @@ test "a carrier's own jobs can clash, and then its second is held" {
     center = set_up_fixed_bank()
     ids: List<Name> = ["main", "backup"]
     links = ids.map(id => Link { id, a: "leeds", b: "york", customers: ["bank"] })
-    jobs = ids.map(id => Job { ..plain_job(id, scenes.in_march("09T01:00"), 120), links: [id] })
+    jobs = ids.map(id => Job { ..plain_job(id, in_march("09T01:00"), 120), links: [id] })
     north = seal(center, "north", json.encode(Plan { links, jobs }))
     close_week(center)
     expect outcome(north) == as_asked
-    expect north.get(scenes.decisions_path).json_at("decisions.1")
+    expect north.get(decisions_path).json_at("decisions.1")
       == json.object()
         .put("job", "backup")
         .put("status", "held")

@@ -1,10 +1,7 @@
 // Helpers for the tests that run the real server on a simulated network, disk and clock.
 import json
-import time
 import server/scenarios { Reply, TestClient, anonymous, as_user, becomes_true }
 import ./main
-import ./names { Name }
-import ./plan { Job, Link, Plan }
 
 pub fn with_server(scene: fn()) {
   settings: List<Text> = ["CENTER_NAME=center", "CENTER_PASSWORD=center password"]
@@ -70,35 +67,6 @@ pub fn set_up_fixed_bank() -> TestClient {
   expect protect_fixed(center, "bank").status() == 201
   expect open_week(center, "2027-03-08T12:00:00Z", "2027-03-02T08:00:00Z").status() == 201
   center
-}
-
-// Two hours of work on the link "line", which may overrun by half an hour. A time such as
-// "09T01:00" is in March 2027.
-pub fn job(id: Str, starts_at: Str, alternatives: [Str] = []) -> Job {
-  Job {
-    id,
-    links: ["line"],
-    starts_at: in_march(starts_at),
-    minutes: 120,
-    overrun_minutes: 30,
-    alternatives: alternatives.map(in_march),
-  }
-}
-
-pub fn in_march(when: Str) -> Moment { time.parse("2027-03-{when}:00Z") else panic("a bad time") }
-
-// A carrier's own route between the bank's sites.
-pub fn line_plan(carrier: Str, take jobs: List<Job>, customers: [Name] = []) -> Text {
-  links: List<Link> = [
-    Link { id: "line", a: "leeds", b: "hub", customers },
-    Link { id: "{carrier}-spur", a: "hub", b: "york", customers },
-  ]
-  json.encode(Plan { junctions: ["hub"], links, jobs })
-}
-
-// One link between two sites, and the work on it.
-pub fn link_plan(a: Name, b: Name, take jobs: List<Job>, customers: [Name] = []) -> Text {
-  json.encode(Plan { links: [Link { id: "line", a, b, customers }], jobs })
 }
 
 pub fn until_decided(center: TestClient) {

@@ -3,7 +3,8 @@ import tasks
 import server/scenarios { day, wait }
 import ./names { Name }
 import ./plan { Link, Plan }
-import ./scenes { job, line_plan, new_carrier, plan_path, set_up_center, with_server }
+import ./sample_plans { hub_plan, in_march, job }
+import ./scenes { new_carrier, plan_path, set_up_center, with_server }
 
 with scenarios
 
@@ -11,13 +12,13 @@ test "a carrier can replace and withdraw its plan, which only it can read" {
   with_server(() => {
     center = set_up_center()
     (ann, bo) = (new_carrier(center, "ann"), new_carrier(center, "bo"))
-    expect ann.put(plan_path, line_plan("ann", [job("first", "09T01:00")])).status() == 204
-    expect ann.put(plan_path, line_plan("ann", [job("second", "09T01:00")])).status() == 204
-    expect ann.put(plan_path, line_plan("ann", [job("third", "19T01:00")])).text_at("field")
+    expect ann.put(plan_path, hub_plan("ann", [job("first", "09T01:00")])).status() == 204
+    expect ann.put(plan_path, hub_plan("ann", [job("second", "09T01:00")])).status() == 204
+    expect ann.put(plan_path, hub_plan("ann", [job("third", "19T01:00")])).text_at("field")
       == "jobs[0].starts_at"
     expect ann.get(plan_path).text_at("jobs.0.id") == "second"
     expect bo.get(plan_path).status() == 404 and center.get(plan_path).status() == 404
-    expect center.put(plan_path, line_plan("center", [])).status() == 403
+    expect center.put(plan_path, hub_plan("center", [])).status() == 403
     expect center.get("/weeks/2027-03-08/receipts").body == `{"sealed":["ann"],"missing":["bo"]}`
     expect center.delete("/weeks/2027-03-08").status() == 409
 
@@ -68,9 +69,9 @@ test "a plan's links may name 10,000 customers in all" {
 test "a plan can't change after closing" {
   with_server(() => {
     ann = new_carrier(set_up_center(), "ann")
-    _ = ann.put(plan_path, line_plan("ann", [job("splice", "09T01:00")]))
+    _ = ann.put(plan_path, hub_plan("ann", [job("splice", "09T01:00")]))
     wait(day)
-    expect ann.put(plan_path, line_plan("ann", [])).text_at("error") == "closed"
+    expect ann.put(plan_path, hub_plan("ann", [])).text_at("error") == "closed"
     expect ann.delete(plan_path).status() == 409
     expect ann.get(plan_path).text_at("jobs.0.id") == "splice"
   })
@@ -83,7 +84,7 @@ test "a week isn't canceled under a plan that's being sealed" {
     statuses = simulate(
       only: [],
       () => tasks.all(
-        () => ann.put(plan_path, line_plan("ann", [])).status(),
+        () => ann.put(plan_path, hub_plan("ann", [])).status(),
         () => center.delete("/weeks/2027-03-08").status(),
       ),
     )
@@ -100,7 +101,7 @@ test "a removed carrier's plan is withdrawn, even if it's sealed at that moment"
     (sealed, removed) = simulate(
       only: [],
       () => tasks.all(
-        () => ann.put(plan_path, line_plan("ann", [])).status(),
+        () => ann.put(plan_path, hub_plan("ann", [])).status(),
         () => center.delete("/carriers/{id}").status(),
       ),
     )
@@ -113,10 +114,10 @@ test "a removed carrier's plan is withdrawn, even if it's sealed at that moment"
 test "a plan's body may have 2 MiB" {
   with_server(() => {
     ann = new_carrier(set_up_center(), "ann")
-    first = line_plan("ann", [job("first", "09T01:00")])
+    first = hub_plan("ann", [job("first", "09T01:00")])
     expect ann.put(plan_path, first.pad_end(2_097_152)).status() == 204
 
-    refusal = ann.put(plan_path, line_plan("ann", [job("second", "09T01:00")]).pad_end(2_097_153))
+    refusal = ann.put(plan_path, hub_plan("ann", [job("second", "09T01:00")]).pad_end(2_097_153))
     expect refusal.status() == 413 and refusal.text_at("error") == "too_large"
     expect ann.get(plan_path).body == first
   })
@@ -144,7 +145,7 @@ data LongPlan is json.Json { junctions: List<Text> = [], links: List<Link>, jobs
 
 // A plan that's valid but for the size of that list.
 fn plan_with(list: PlanList, size: Size) -> Text {
-  starts_at = scenes.in_march("09T01:00")
+  starts_at = in_march("09T01:00")
   links = List.filled_by(size, i => Link { id: "link-{i}", a: "leeds", b: "york" })
   jobs = List.filled_by(size, i => LongJob { id: "job-{i}", starts_at })
   var plan = LongPlan { links: links[..1], jobs: jobs[..1] }
@@ -188,7 +189,7 @@ test "a plan's faults are found in its customers, its junctions, its links and t
 
 test "the center can't seal a plan" {
   with_server(() => {
-    refusal = set_up_center().put(plan_path, line_plan("center", []))
+    refusal = set_up_center().put(plan_path, hub_plan("center", []))
     expect refusal.status() == 403 and refusal.text_at("error") == "not_a_carrier"
   })
 }

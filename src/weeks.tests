@@ -1,8 +1,9 @@
 import tasks
 import server/scenarios { TestClient, anonymous, day, kill, move_clock, power_loss, start, wait }
 import ./plan { Job }
+import ./sample_plans { direct_plan, in_march, job }
 import ./scenes {
-  in_march, job, link_plan, log_in, move_closing, new_carrier, now, open_week, set_up_center,
+  log_in, move_closing, new_carrier, now, open_week, protect, protect_fixed, set_up_center,
   until_decided, with_server,
 }
 
@@ -123,14 +124,14 @@ test "a closed week's time can't be moved, even if the clock is set back" {
 // These tests' week starts at midnight on March 9.
 const week_path = "/weeks/2027-03-09"
 
-fn bank_line(take jobs: List<Job>) -> Text { link_plan("leeds", "york", jobs, ["bank"]) }
+fn bank_line(take jobs: List<Job>) -> Text { direct_plan("leeds", "york", jobs, ["bank"]) }
 
 // The bank's pair is fixed, and North has sealed work on one of its lines. Returns the center,
 // North, and the time at which the week was opened.
 fn set_up_north(closes_in: Duration) -> (TestClient, TestClient, Moment) {
   center = log_in("center")
   expect center.post("/sites", `{"sites":["leeds","york"]}`).status() == 204
-  expect scenes.protect_fixed(center, "bank").status() == 201
+  expect protect_fixed(center, "bank").status() == 201
   north = new_carrier(center, "north")
   opened_at = now()
   expect open_week(center, "2027-03-09T00:00:00Z", "{opened_at + closes_in}").status() == 201
@@ -174,7 +175,7 @@ test "a week that closed with no plans can be canceled, and opened afresh" {
   with_server(() => {
     center = log_in("center")
     _ = center.post("/sites", `{"sites":["leeds","york"]}`)
-    _ = scenes.protect_fixed(center, "bank")
+    _ = protect_fixed(center, "bank")
     north = new_carrier(center, "north")
     _ = open_week(center, "2027-03-09T00:00:00Z", "{now() + 1s}")
     expect stage_at(now() + 2s, center) == "decided"
@@ -246,7 +247,7 @@ test "the protected pairs, and what removing a carrier does, go by the new closi
 
     wait_until(opened_at + 15s)
     expect south.put("{week_path}/plan", bank_line([])).status() == 204
-    expect scenes.protect(center, "shop", "leeds", "york").status() == 201
+    expect protect(center, "shop", "leeds", "york").status() == 201
     east_id = center.get("/carriers").text_at("carriers.2.id")
     expect center.delete("/carriers/{east_id}").status() == 204
 

@@ -1,0 +1,44 @@
+// Jobs and plans for the tests that run the server.
+import json
+import time
+import ./names { Name }
+import ./plan { Job, Link, Plan }
+
+// Two hours of work on the link "line", which may overrun by half an hour. A time such as
+// "09T01:00" is in March 2027.
+pub fn job(id: Str, starts_at: Str, alternatives: [Str] = []) -> Job {
+  Job {
+    id,
+    links: ["line"],
+    starts_at: in_march(starts_at),
+    minutes: 120,
+    overrun_minutes: 30,
+    alternatives: alternatives.map(in_march),
+  }
+}
+
+// Work on the link "line" that has no overrun.
+pub fn plain_job(
+  id: Str,
+  starts_at: Moment,
+  minutes: Int,
+  take alternatives: List<Moment> = [],
+) -> Job {
+  Job { id, links: ["line"], starts_at, minutes, overrun_minutes: 0, alternatives }
+}
+
+pub fn in_march(when: Str) -> Moment { time.parse("2027-03-{when}:00Z") else panic("a bad time") }
+
+// Two links from leeds to york, by way of the carrier's own junction. The first is "line".
+pub fn hub_plan(carrier: Str, take jobs: List<Job>, customers: [Name] = []) -> Text {
+  links: List<Link> = [
+    Link { id: "line", a: "leeds", b: "hub", customers },
+    Link { id: "{carrier}-spur", a: "hub", b: "york", customers },
+  ]
+  json.encode(Plan { junctions: ["hub"], links, jobs })
+}
+
+// One link, "line", straight from one site to another.
+pub fn direct_plan(a: Name, b: Name, take jobs: List<Job>, customers: [Name] = []) -> Text {
+  json.encode(Plan { links: [Link { id: "line", a, b, customers }], jobs })
+}
