@@ -3,15 +3,15 @@ import random
 import server/scenarios { Reply, TestClient, anonymous, as_user, day, kill, move_clock, start }
 import ./sample_plans { hub_plan, job }
 import ./scenes {
-  accept, decisions_path, log_in, new_carrier, plan_path, send_invite, set_up_center, until_decided,
-  with_server,
+  accept, decisions_path, log_in, new_carrier, plan_path, schedule_path, send_invite, set_up_week,
+  until_decided, with_server,
 }
 
 with scenarios
 
 test "a stolen account can't change anything once the center has a new one" {
   with_server(() => {
-    thief = set_up_center()
+    thief = set_up_week()
     pair = thief.get("/pairs").text_at("pairs.0.id")
     passwords = `{"old_password":"center password","password":"the thief's own"}`
     stolen = thief.with_login(thief.put("/password", passwords))
@@ -28,13 +28,13 @@ fn try_login(name: Str, password: Str) -> Reply {
 
 test "a new center has the old one's data, and only a center's name replaces it" {
   with_server(() => {
-    first = set_up_center()
+    first = set_up_week()
     north = new_carrier(first, "north")
     invitation = send_invite(first, "south")
     _ = north.put(plan_path, hub_plan("north", [job("splice", "09T01:00")]))
     move_clock(day)
     until_decided(first)
-    paths = ["/pairs", "/carriers", "/sites", "/weeks", "/weeks/2027-03-08/schedule"]
+    paths = ["/pairs", "/carriers", "/sites", "/weeks", schedule_path]
     seen = paths.map(path => first.get(path).body)
     norths = [plan_path, decisions_path].map(path => north.get(path).body)
 
@@ -66,7 +66,7 @@ test "a new center has the old one's data, and only a center's name replaces it"
 test "the server keeps starting after the center takes an address as its name" {
   name: Text = each("ops@example.com", "ops@noc")
   with_server(() => {
-    old_center = set_up_center()
+    old_center = set_up_week()
     for spelling in [name, name, name, name.upper_ascii()] {
       start(["CENTER_NAME={spelling}", "CENTER_PASSWORD=a new password"])
       expect anonymous().with_login(try_login(name, "a new password")).get("/pairs").status() == 200
@@ -113,7 +113,7 @@ test "after any series of starts, only the last center that was named has access
   with_server(() => {
     var current = Login { name: "center", password: "center password" }
     var logins: List<Login> = [current]
-    var live: List<TestClient> = [set_up_center()], ended = List<TestClient>()
+    var live: List<TestClient> = [set_up_week()], ended = List<TestClient>()
     north = new_carrier(live[0], "north")
     pairs = live[0].get("/pairs").body
 

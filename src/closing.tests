@@ -6,15 +6,16 @@ import ./plan { Job, Link, Plan }
 import ./state { Pair }
 import ./sample_plans { direct_plan, hub_plan, in_march, job, plain_job }
 import ./scenes {
-  decisions_path, move_closing, new_carrier, now, open_week, plan_path, protect, send_invite,
-  set_up_center, set_up_fixed_bank, until_decided, with_server,
+  clashes_path, decisions_path, list_sites, move_closing, new_carrier, now, open_week, plan_path,
+  protect, receipts_path, schedule_path, send_invite, set_up_week, until_decided, week_path,
+  with_server,
 }
 
 with scenarios
 
 test "a job is moved so that a rival's can go ahead, and each hears only of its own" {
   with_server(() => {
-    center = set_up_center()
+    center = set_up_week()
     (ann, bo) = (new_carrier(center, "ann"), new_carrier(center, "bo"))
     _ = ann.put(plan_path, hub_plan("ann", [job("splice", "09T01:00")]))
     _ = bo.put(plan_path, hub_plan("bo", [job("swap", "09T03:15", ["09T03:29", "09T03:30"])]))
@@ -32,7 +33,7 @@ test "a job is moved so that a rival's can go ahead, and each hears only of its 
 
 test "work on the only sealed path is held, with its reason" {
   with_server(() => {
-    center = set_up_center()
+    center = set_up_week()
     ann = new_carrier(center, "ann")
     _ = ann.put(plan_path, hub_plan("ann", [job("splice", "09T01:00", ["10T01:00"])]))
     wait(day)
@@ -49,8 +50,8 @@ test "work on the only sealed path is held, with its reason" {
 
 test "a main and a backup line aren't worked on together if the last stretch wasn't sealed" {
   with_server(() => {
-    center = set_up_center()
-    _ = center.post("/sites", `{"sites":["hull","derby"]}`)
+    center = set_up_week()
+    list_sites(center, ["hull", "derby"])
     (north, south) = (new_carrier(center, "north"), new_carrier(center, "south"))
     _ = new_carrier(center, "east")  // It has the link from hull to york, and seals nothing.
     _ = north.put(plan_path, direct_plan("leeds", "hull", [job("splice", "09T01:00")]))
@@ -62,16 +63,16 @@ test "a main and a backup line aren't worked on together if the last stretch was
       == `[{"job":"splice","status":"approved","starts_at":"2027-03-09T01:00:00.000Z"}]`
     expect south.get(decisions_path).json_at("decisions")
       == `[{"job":"swap","status":"moved","starts_at":"2027-03-09T03:30:00.000Z"}]`
-    expect center.get("/weeks/2027-03-08/schedule").json_at("unprotected")
+    expect center.get(schedule_path).json_at("unprotected")
       == `[{"customer":"bank","a":"leeds","b":"york","route":"any"}]`
-    expect center.get("/weeks/2027-03-08/clashes").json_at("clashes") == "[]"
+    expect center.get(clashes_path).json_at("clashes") == "[]"
   })
 }
 
 test "work on a partly sealed route is held with a reason that names nothing" {
   with_server(() => {
-    center = set_up_center()
-    _ = center.post("/sites", `{"sites":["hull"]}`)
+    center = set_up_week()
+    list_sites(center, ["hull"])
     north = new_carrier(center, "north")
     _ = north.put(plan_path, direct_plan("leeds", "hull", [
       job("splice", "09T01:00", ["09T23:00"]),
@@ -95,7 +96,7 @@ test "work on a partly sealed route is held with a reason that names nothing" {
 
 test "a week closes even if the server was down at the time, and stays closed" {
   with_server(() => {
-    center = set_up_center()
+    center = set_up_week()
     ann = new_carrier(center, "ann")
     kill()
     wait(day)
@@ -111,7 +112,7 @@ fn noon() -> Moment { in_march("08T12:00") }
 
 // North and South each have one of the bank's lines. Returns the center, North and South.
 fn close_at_noon(norths: List<Job>, souths: List<Job>) -> (TestClient, TestClient, TestClient) {
-  center = set_up_fixed_bank()
+  center = set_up_week(:fixed)
   expect move_closing(center, noon()).status() == 200
   move_clock(noon() - now() - 1m)
   (north, south) = (new_carrier(center, "north"), new_carrier(center, "south"))
@@ -145,7 +146,7 @@ test "a job isn't given a time that passed while the server was down" {
         == `[{"job":"c","status":"approved","starts_at":"2027-03-08T12:10:00.000Z"}]`
 
       // The clashes go by the requested times.
-      listed = center.get("/weeks/2027-03-08/clashes")
+      listed = center.get(clashes_path)
       expect listed.int_at("clashes.size") == 1 and listed.int_at("clashes.0.jobs.size") == 3
       expect listed.text_at("clashes.0.from") == "2027-03-08T12:10:00.000Z"
       stay_down_until(now() + 1h)
@@ -216,12 +217,12 @@ fn delay_closing(center: TestClient) {
   move_clock(day)
   wait(5m)
   set_disk_fault(:ok)
-  expect center.get("/weeks/2027-03-08").text_at("stage") == "open"
+  expect center.get(week_path).text_at("stage") == "open"
 }
 
 test "a pair that's listed at the deadline is protected, even if the week is closed late" {
   with_server(() => {
-    center = set_up_center()
+    center = set_up_week()
     _ = new_carrier(center, "ann").put(plan_path, hub_plan("ann", [job("splice", "09T01:00")]))
     pair = center.get("/pairs").text_at("pairs.0.id")
     delay_closing(center)
@@ -229,7 +230,7 @@ test "a pair that's listed at the deadline is protected, even if the week is clo
     expect protect(center, "shop", "leeds", "york").text_at("error") == "closing"
 
     until_decided(center)
-    schedule = center.get("/weeks/2027-03-08/schedule")
+    schedule = center.get(schedule_path)
     expect schedule.text_at("carriers.0.decisions.0.status") == "held"
     expect center.delete("/pairs/{pair}").status() == 204
   })
@@ -238,18 +239,16 @@ test "a pair that's listed at the deadline is protected, even if the week is clo
 test "a junction counts as a site only if its name was listed by the deadline, however late the closing" {
   is_in_time = each(false, true)
   with_server(() => {
-    center = set_up_center()
+    center = set_up_week()
     ann = new_carrier(center, "ann")
     links: List<Link> = [Link { id: "line", a: "leeds", b: "hull" }]
     plan = Plan { junctions: ["hull"], links, jobs: [job("splice", "09T01:00")] }
     expect ann.put(plan_path, json.encode(plan)).status() == 204
-    if is_in_time {
-      expect center.post("/sites", `{"sites":["hull"]}`).status() == 204
-    }
+    if is_in_time { list_sites(center, ["hull"]) }
 
     delay_closing(center)
-    expect center.post("/sites", `{"sites":["hull"]}`).status() == 204
-    expect center.get("/weeks/2027-03-08").text_at("stage") == "open"
+    list_sites(center, ["hull"])
+    expect center.get(week_path).text_at("stage") == "open"
 
     until_decided(center)
     expect ann.get(decisions_path).text_at("decisions.0.status")
@@ -259,7 +258,7 @@ test "a junction counts as a site only if its name was listed by the deadline, h
 
 test "a carrier can't back itself up, even if closing is late and the clock is set back" {
   with_server(() => {
-    center = set_up_center()
+    center = set_up_week()
     _ = new_carrier(center, "ann").put(plan_path, hub_plan("ann", []))
     id = center.get("/carriers").text_at("carriers.0.id")
     delay_closing(center)
@@ -277,19 +276,19 @@ test "a carrier can't back itself up, even if closing is late and the clock is s
 
 test "a deadline that has passed can't be moved, even if the week is closed late" {
   with_server(() => {
-    center = set_up_center()
+    center = set_up_week()
     _ = open_week(center, "2027-03-15T12:00:00Z", "2027-03-12T12:00:00Z")
     delay_closing(center)
     expect move_closing(center, in_march("05T17:00")).text_at("error") == "closed"
     expect move_closing(center, in_march("05T17:00"), "2027-03-15").status() == 200
     until_decided(center)
-    expect center.get("/weeks/2027-03-08").text_at("closes_at") == "2027-03-02T08:00:00.000Z"
+    expect center.get(week_path).text_at("closes_at") == "2027-03-02T08:00:00.000Z"
   })
 }
 
 test "a week that has a removed carrier's plan can't be put off, even if the clock is set back" {
   with_server(() => {
-    center = set_up_center()
+    center = set_up_week()
     _ = open_week(center, "2027-03-15T12:00:00Z", "2027-03-12T12:00:00Z")
     _ = new_carrier(center, "ann").put(plan_path, hub_plan("ann", []))
     id = center.get("/carriers").text_at("carriers.0.id")
@@ -300,19 +299,19 @@ test "a week that has a removed carrier's plan can't be put off, even if the clo
     move_clock(-day)
     refusal = move_closing(center, in_march("05T17:00"))
     expect refusal.status() == 409 and refusal.text_at("error") == "closing"
-    expect center.get("/weeks/2027-03-08").text_at("closes_at") == "2027-03-02T08:00:00.000Z"
+    expect center.get(week_path).text_at("closes_at") == "2027-03-02T08:00:00.000Z"
     expect move_closing(center, in_march("13T12:00"), "2027-03-15").status() == 200
 
     expect move_closing(center, in_march("02T08:00")).status() == 200
     expect move_closing(center, now() + 5s).status() == 200
     until_decided(center)
-    expect center.get("/weeks/2027-03-08/receipts").json_at("sealed") == `["ann"]`
+    expect center.get(receipts_path).json_at("sealed") == `["ann"]`
   })
 }
 
 test "a plan that's sealed at the last moment is either refused or decided" {
   with_server(() => {
-    center = set_up_center()
+    center = set_up_week()
     carriers = ["ann", "bo", "cy"].map(name => new_carrier(center, name))
     move_clock(time_to_closing() - 2s)
     wait(time_to_closing() - 10ms)
@@ -334,7 +333,7 @@ type LastAct = seal | replace | withdraw
 test "a last-moment change is decided if it's accepted, and leaves no trace if it's refused" {
   (act, lead) = (each(LastAct.all), each(-1ms, 0ms, 1ms, 2ms, 3ms, 5ms, 8ms, 500ms))
   with_server(() => {
-    center = set_up_center()
+    center = set_up_week()
     ann = new_carrier(center, "ann")
     earlier = if act is :seal { none } else { some("early") }
     if earlier is some(id) {
@@ -369,13 +368,13 @@ test "a last-moment change is decided if it's accepted, and leaves no trace if i
 test "an overdue week can be canceled unless it has a plan" {
   has_plan = each(false, true)
   with_server(() => {
-    center = set_up_center()
+    center = set_up_week()
     if has_plan {
       _ = new_carrier(center, "ann").put(plan_path, hub_plan("ann", []))
     }
 
     delay_closing(center)
-    reply = center.delete("/weeks/2027-03-08")
+    reply = center.delete(week_path)
     if has_plan { expect reply.text_at("error") == "closed" } else { expect reply.status() == 204 }
   })
 }
@@ -383,19 +382,19 @@ test "an overdue week can be canceled unless it has a plan" {
 test "a week that's canceled as it closes leaves nothing that upsets the one opened in its place" {
   lag = each(0ms, 2ms, 5ms, 10ms)
   with_server(() => {
-    center = set_up_center()
+    center = set_up_week()
     ann = new_carrier(center, "ann")
     move_clock(time_to_closing() - 2s)
     wait(time_to_closing() + lag)
     since = scenarios.checkpoint()
     simulate(only: [], () => {
-      expect center.delete("/weeks/2027-03-08").status() == 204
-      expect open_week(center, "2027-03-08T12:00:00Z", "{now() + 5s}").status() == 201
+      expect center.delete(week_path).status() == 204
+      expect open_week(center, closes_at: "{now() + 5s}").status() == 201
     })
 
     expect ann.put(plan_path, hub_plan("ann", [job("splice", "09T01:00")])).status() == 204
     wait(3s)
-    expect center.get("/weeks/2027-03-08").text_at("stage") == "open"
+    expect center.get(week_path).text_at("stage") == "open"
     wait(3s)
     expect ann.get(decisions_path).text_at("decisions.0.reason") == "only_path"
     expect not since.was_logged("checks")
@@ -404,13 +403,13 @@ test "a week that's canceled as it closes leaves nothing that upsets the one ope
 
 test "a plan that races the canceling of its week is refused or kept" {
   with_server(() => {
-    center = set_up_center()
+    center = set_up_week()
     ann = new_carrier(center, "ann")
     statuses = simulate(only: [], () => tasks.map_index(2, i => {
       reply = if i == 0 {
         ann.put(plan_path, hub_plan("ann", []))
       } else {
-        center.delete("/weeks/2027-03-08")
+        center.delete(week_path)
       }
 
       reply.status()
@@ -425,7 +424,7 @@ fn time_to_closing() -> Duration { in_march("02T08:00") - now() }
 
 test "whatever fails at closing, exactly one of two clashing jobs is approved, for good" {
   with_server(() => {
-    center = set_up_center()
+    center = set_up_week()
     carriers = ["ann", "bo"].map(name => new_carrier(center, name))
     for carrier in carriers {
       _ = carrier.put(plan_path, hub_plan("own", [job("splice", "09T01:00")]))
@@ -449,7 +448,7 @@ test "whatever fails at closing, exactly one of two clashing jobs is approved, f
 
 test "the lot doesn't always favor the same carrier" {
   with_server(() => {
-    center = set_up_center()
+    center = set_up_week()
     carriers = ["ann", "bo"].map(name => new_carrier(center, name))
     weeks = List.filled_by(16, i => time.date(Moment.from_seconds(1_810_000_000) + day * 7 * i))
     for id in weeks {

@@ -8,15 +8,15 @@ import server/two_worlds
 import ./plan { Job }
 import ./sample_plans { direct_plan, hub_plan, job }
 import ./scenes {
-  decisions_path, log_in, move_closing, new_carrier, now, open_week, plan_path, protect_fixed,
-  set_up_center, set_up_fixed_bank, until_decided, with_server,
+  decisions_path, list_sites, log_in, move_closing, new_carrier, now, open_week, plan_path,
+  protect_fixed, set_up_week, until_decided, week_path, with_server,
 }
 
 with scenarios
 
 fn with_center(scene: fn()) {
   with_server(() => {
-    center = set_up_center()
+    center = set_up_week()
     expect open_week(center, "2027-06-07T12:00:00Z", "2027-06-04T12:00:00Z").status() == 201
     scene()
   })
@@ -29,16 +29,16 @@ fn set_up_carrier(name: Str) -> Customer {
     json.object().put("old_password", "{name} password").put("password", "{name} password")
   expect new_carrier(center, name).put("/password", passwords.finish()).status() == 200
   carrier = log_in(name)
-  now = now()
-  starts_at = now.round_down(24h) + day * 7 * (2 + center.get("/weeks").int_at("weeks.size"))
-  id = open_week(center, "{starts_at}", "{now + 2s}").text_at("id")
+  joined_at = now()
+  starts_at = joined_at.round_down(24h) + day * 7 * (2 + center.get("/weeks").int_at("weeks.size"))
+  id = open_week(center, "{starts_at}", "{joined_at + 2s}").text_at("id")
   work = Job { ..job("{name}-job", "09T01:00"), links: ["line", "{name}-spur"], starts_at }
   expect carrier.put("/weeks/{id}/plan", hub_plan(name, [work])).status() == 204
   expect carrier.put("/weeks/2027-06-07/plan", hub_plan(name, [])).status() == 204
   expect carrier.delete("/weeks/2027-06-07/plan").status() == 204
   expect carrier.put("/weeks/2027-06-07/plan", hub_plan(name, [], ["{name}-customer"])).status()
     == 204
-  expect move_closing(center, now + day * 90, "2027-06-07").status() == 200
+  expect move_closing(center, joined_at + day * 90, "2027-06-07").status() == 200
   wait(4s)
   expect carrier.get("/weeks/{id}/decisions").status() == 200
   expect center.get("/weeks/{id}/clashes?from=0.0").status() == 200
@@ -83,7 +83,7 @@ test "before closing, a carrier can't tell whether a rival has sealed a plan" {
   // A carrier that has no plan gets other refusals than one that has.
   bo_seals = each(false, true)
   two_worlds.run(with_server, worlds => {
-    center = set_up_center()
+    center = set_up_week()
     (ann, bo) = (new_carrier(center, "ann"), new_carrier(center, "bo"))
     _ = worlds.secretly(
       owner: ann,
@@ -100,7 +100,7 @@ test "before closing, a carrier can't tell whether a rival has sealed a plan" {
 
 test "listing a site doesn't tell the center whether a junction has its name" {
   two_worlds.run(with_server, worlds => {
-    center = set_up_center()
+    center = set_up_week()
     ann = new_carrier(center, "ann")
     plan = hub_plan("ann", [])
     _ = worlds.secretly_either(
@@ -118,7 +118,7 @@ test "listing a site doesn't tell the center whether a junction has its name" {
 // Bo's last job has to get the `status` that's given.
 fn expect_same_for_bo(either: Str, other: Str, bo_jobs: List<Job>, status: Str) {
   two_worlds.run(with_server, worlds => {
-    center = set_up_center()
+    center = set_up_week()
     (ann, bo) = (new_carrier(center, "ann"), new_carrier(center, "bo"))
     _ = worlds.secretly_either(
       owner: ann,
@@ -152,8 +152,8 @@ test "a held or moved carrier can't tell which links, job or hours it clashed wi
 
 test "a carrier that's told `route_unknown` can't tell what a rival sealed" {
   two_worlds.run(with_server, worlds => {
-    center = set_up_center()
-    _ = center.post("/sites", `{"sites":["hull","derby"]}`)
+    center = set_up_week()
+    list_sites(center, ["hull", "derby"])
     (ann, bo) = (new_carrier(center, "ann"), new_carrier(center, "bo"))
     _ = worlds.secretly_either(
       owner: ann,
@@ -178,14 +178,14 @@ fn expect_approved_for_bo(center: TestClient, bo: TestClient) {
   move_clock(day)
   until_decided(center)
   expect bo.delete(plan_path).status() == 409
-  expect bo.delete("/weeks/2027-03-08").status() == 403
+  expect bo.delete(week_path).status() == 403
   expect move_closing(bo, now() + day).status() == 403
   expect bo.get(decisions_path).text_at("decisions.0.status") == "approved"
 }
 
 test "a carrier can't tell whether a customer that it names is protected" {
   two_worlds.run(with_server, worlds => {
-    center = set_up_fixed_bank()
+    center = set_up_week(:fixed)
     (ann, bo) = (new_carrier(center, "ann"), new_carrier(center, "bo"))
     _ = ann.put(plan_path, hub_plan("ann", [], ["bank", "shop", "mill"]))
     _ = worlds.secretly_either(
@@ -201,7 +201,7 @@ test "a carrier can't tell whether a customer that it names is protected" {
 
 test "a carrier can't tell whom a rival carries" {
   two_worlds.run(with_server, worlds => {
-    center = set_up_fixed_bank()
+    center = set_up_week(:fixed)
     (ann, bo) = (new_carrier(center, "ann"), new_carrier(center, "bo"))
     _ = worlds.secretly_either(
       owner: ann,
@@ -227,7 +227,7 @@ test "an approved carrier can't tell whether a rival gave way to it" {
 
 test "nothing from a plan is logged" {
   with_server(() => {
-    center = set_up_center()
+    center = set_up_week()
     ann = new_carrier(center, "ann")
     since = scenarios.checkpoint()
     plan = hub_plan("secret", [job("secret-job", "09T01:00")], ["secret-bank", "secret-shop"])

@@ -1,12 +1,11 @@
 import server/scenarios
-import ./scenes { log_in, new_carrier, protect, with_server }
+import ./scenes { new_carrier, protect, set_up_sites, with_server }
 
 with scenarios
 
 test "the center protects a pair of listed sites, and carriers can't see it" {
   with_server(() => {
-    center = log_in("center")
-    _ = center.post("/sites", `{"sites":["leeds","york"]}`)
+    center = set_up_sites()
     expect protect(center, "bank", "leeds", "leeds").status() == 400
     expect protect(center, "bank", "leeds", "hull").text_at("field") == "b"
     expect protect(center, "bank", "hull", "york").text_at("field") == "a"
@@ -28,8 +27,7 @@ fn pair_with_route(route: Str) -> Text {
 
 test "a pair's route is `any` or `fixed`, and a customer may have both" {
   with_server(() => {
-    center = log_in("center")
-    _ = center.post("/sites", `{"sites":["leeds","york"]}`)
+    center = set_up_sites()
     for route in [
       `"pinned"`,
       `"Fixed"`,

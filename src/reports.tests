@@ -4,19 +4,16 @@ import ./names { Name }
 import ./plan { Job, Link, Plan }
 import ./sample_plans { direct_plan, hub_plan, in_march, job, plain_job }
 import ./scenes {
-  decisions_path, log_in, new_carrier, open_week, plan_path, protect, protect_fixed, send_invite,
-  set_up_center, set_up_fixed_bank, until_decided, with_server,
+  clashes_path, decisions_path, list_sites, new_carrier, open_week, plan_path, protect,
+  protect_fixed, receipts_path, schedule_path, send_invite, set_up_sites, set_up_week,
+  until_decided, with_server,
 }
 
 with scenarios
 
-const schedule_path = "/weeks/2027-03-08/schedule"
-const receipts_path = "/weeks/2027-03-08/receipts"
-const clashes_path = "/weeks/2027-03-08/clashes"
-
 test "the center sees the clashes and the schedule after closing, but no links" {
   with_server(() => {
-    center = set_up_center()
+    center = set_up_week()
     (ann, bo) = (new_carrier(center, "ann"), new_carrier(center, "bo"))
     _ = ann.put(plan_path, hub_plan("ann", [job("splice", "09T01:00")]))
     _ = bo.put(plan_path, hub_plan("bo", [job("swap", "09T03:15", ["10T01:00"])]))
@@ -46,8 +43,8 @@ test "the center sees the clashes and the schedule after closing, but no links" 
 
 test "a pair with no sealed path is reported, and later changes don't alter the report" {
   with_server(() => {
-    center = set_up_center()
-    _ = center.post("/sites", `{"sites":["hull"]}`)
+    center = set_up_week()
+    list_sites(center, ["hull"])
     id = protect(center, "clinic", "york", "hull").text_at("id")
     _ = new_carrier(center, "ann").put(plan_path, hub_plan("ann", []))
     wait(day)
@@ -119,7 +116,7 @@ fn three_lines(date: Str, south_customer: Name = "bank") -> List<(Text, Text)> {
 
 test "another customer's line is a backup only in a week when the pair isn't fixed" {
   with_server(() => {
-    center = set_up_fixed_bank()
+    center = set_up_week(:fixed)
     carriers = three_lines("09").map(((name, plan)) => seal(center, name, plan))
     close_week(center)
     expect outcome(carriers[0]) == as_asked and outcome(carriers[1]) == moved_later
@@ -153,7 +150,7 @@ test "another customer's line is a backup only in a week when the pair isn't fix
 
 test "a carrier that misspelt a customer is missing from its pair's carriers" {
   with_server(() => {
-    center = set_up_fixed_bank()
+    center = set_up_week(:fixed)
     carriers = three_lines("09", "bnak").map(((name, plan)) => seal(center, name, plan))
     close_week(center)
     expect outcome(carriers[0]) == "held only_path" and outcome(carriers[1]) == as_asked
@@ -165,7 +162,7 @@ test "a carrier that misspelt a customer is missing from its pair's carriers" {
 
 test "a job on a shared link clashes for each customer, whose carriers are listed once each" {
   with_server(() => {
-    center = set_up_fixed_bank()
+    center = set_up_week(:fixed)
     _ = protect_fixed(center, "shop")
     (splice, swap) = (job("splice", "09T01:00", ["09T03:30"]), job("swap", "09T01:00"))
     north = seal(center, "north", direct_plan("leeds", "york", [splice], ["shop", "bank"]))
@@ -189,7 +186,8 @@ test "a job on a shared link clashes for each customer, whose carriers are liste
 test "a fixed pair whose last stretch isn't sealed is unprotected, though other links join its sites" {
   east_seals = each(false, true)
   with_server(() => {
-    center = set_up_fixed_bank()
+    center = set_up_week(:fixed)
+    list_sites(center, ["hull"])
     plan = direct_plan("leeds", "hull", [job("splice", "09T01:00")], ["bank"])
     carriers = ["north", "south"].map(name => seal(center, name, plan))
     links: List<Link> = [
@@ -219,7 +217,7 @@ test "a fixed pair whose last stretch isn't sealed is unprotected, though other 
 
 test "a fixed pair that no link names is unprotected, and has no carriers" {
   with_server(() => {
-    center = set_up_fixed_bank()
+    center = set_up_week(:fixed)
     plan = direct_plan("leeds", "york", [job("splice", "09T01:00")])
     carriers = ["north", "south"].map(name => seal(center, name, plan))
     close_week(center)
@@ -235,12 +233,11 @@ fn links_to_hull(junctions: [Name], take links: List<Link>) -> Text {
 test "work on a pair's only line is held, though its end was sealed as a junction" {
   seals_again = each(false, true)
   with_server(() => {
-    center = log_in("center")
-    _ = center.post("/sites", `{"sites":["leeds","york"]}`)
-    _ = open_week(center, "2027-03-08T12:00:00Z", "2027-03-02T08:00:00Z")
+    center = set_up_sites()
+    _ = open_week(center)
     line = Link { id: "line", a: "leeds", b: "hull" }
     north = seal(center, "north", links_to_hull(["hull"], [line]))
-    expect center.post("/sites", `{"sites":["hull"]}`).status() == 204
+    list_sites(center, ["hull"])
     expect protect(center, "bank", "leeds", "hull").status() == 201
     if seals_again {
       expect north.put(plan_path, links_to_hull([], [line])).status() == 204
@@ -256,14 +253,11 @@ test "work on a pair's only line is held, though its end was sealed as a junctio
 test "work on a fixed route is held if a rival carries it on from a site with a junction's name" {
   east_seals = each(false, true)
   with_server(() => {
-    center = log_in("center")
-    _ = center.post("/sites", `{"sites":["leeds","york"]}`)
-    _ = protect_fixed(center, "bank")
-    _ = open_week(center, "2027-03-08T12:00:00Z", "2027-03-02T08:00:00Z")
+    center = set_up_week(:fixed)
     line = Link { id: "line", a: "leeds", b: "hull", customers: ["bank"] }
     spare = Link { id: "spare", a: "leeds", b: "hull" }
     north = seal(center, "north", links_to_hull(["hull"], [line, spare]))
-    expect center.post("/sites", `{"sites":["hull"]}`).status() == 204
+    list_sites(center, ["hull"])
     _ = seal(center, "south", direct_plan("hull", "york", [], ["bank"]))
     if east_seals {
       _ = seal(center, "east", direct_plan("leeds", "york", [], ["bank"]))
@@ -298,7 +292,7 @@ fn all_clashes(center: TestClient) -> List<Text> {
 test "a long job's clash is listed once for each pair, whatever unrelated work comes and goes" {
   others = List<Name>.filled_by(each(0, 59), i => "customer-{i}")
   with_server(() => {
-    center = set_up_fixed_bank()
+    center = set_up_week(:fixed)
     for name in others { _ = protect_fixed(center, name) }
     customers: List<Name> = ["bank"] + others
     midnight = in_march("09T00:00")
@@ -316,7 +310,7 @@ test "a long job's clash is listed once for each pair, whatever unrelated work c
 
 test "clashes that follow each other are listed apart if they name different jobs" {
   with_server(() => {
-    center = set_up_fixed_bank()
+    center = set_up_week(:fixed)
     one = in_march("09T01:00")
     _ = seal(center, "north", direct_plan("leeds", "york", [plain_job("long", one, 120)], ["bank"]))
     hours: List<Job> = [plain_job("first", one, 60), plain_job("second", one + 1h, 60)]
@@ -328,7 +322,7 @@ test "clashes that follow each other are listed apart if they name different job
 
 test "the clashes come in pages" {
   with_server(() => {
-    center = set_up_center()
+    center = set_up_week()
     for i in 1..30 { _ = protect(center, "shop-{i}", "leeds", "york") }
     plan = hub_plan("ann", [job("first", "09T01:00"), job("second", "10T01:00")])
     _ = new_carrier(center, "ann").put(plan_path, plan)
@@ -350,7 +344,7 @@ test "the clashes come in pages" {
 
 test "a carrier that's invited again after closing isn't reported as missing" {
   with_server(() => {
-    center = set_up_center()
+    center = set_up_week()
     _ = new_carrier(center, "ann").put(plan_path, hub_plan("ann", []))
     wait(day)
     until_decided(center)
@@ -376,7 +370,7 @@ fn befall(center: TestClient, name: Str, fate: Fate) {
 test "the receipts name just the plans that count, whatever becomes of a carrier" {
   (seals, before_closing, after_closing) = (each(false, true), each(Fate.all), each(Fate.all))
   with_server(() => {
-    center = set_up_center()
+    center = set_up_week()
     ann = new_carrier(center, "ann")
     if seals {
       expect ann.put(plan_path, hub_plan("ann", [])).status() == 204
@@ -398,7 +392,7 @@ test "the receipts name just the plans that count, whatever becomes of a carrier
 
 test "an open week has no clashes or schedule to show" {
   with_server(() => {
-    center = set_up_fixed_bank()
+    center = set_up_week(:fixed)
     for (path, code) in [(clashes_path, "not_closed"), (schedule_path, "not_decided")] {
       refusal = center.get(path)
       expect refusal.status() == 409 and refusal.text_at("error") == code
@@ -408,7 +402,7 @@ test "an open week has no clashes or schedule to show" {
 
 test "a clash names the cut that's nearest to its pair's first site" {
   with_server(() => {
-    center = set_up_fixed_bank()
+    center = set_up_week(:fixed)
     reversed = `{"customer":"bank","a":"york","b":"leeds","route":"fixed"}`
     expect center.post("/pairs", reversed).status() == 201
     links: List<Link> = [
@@ -437,7 +431,7 @@ test "a clash names the cut that's nearest to its pair's first site" {
 
 test "a carrier's own jobs can clash, and then its second is held" {
   with_server(() => {
-    center = set_up_fixed_bank()
+    center = set_up_week(:fixed)
     ids: List<Name> = ["main", "backup"]
     links = ids.map(id => Link { id, a: "leeds", b: "york", customers: ["bank"] })
     jobs = ids.map(id => Job { ..plain_job(id, in_march("09T01:00"), 120), links: [id] })

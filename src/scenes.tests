@@ -2,6 +2,7 @@
 import json
 import server/scenarios { Reply, TestClient, anonymous, as_user, becomes_true }
 import ./main
+import ./state { Route }
 
 pub fn with_server(scene: fn()) {
   settings: List<Text> = ["CENTER_NAME=center", "CENTER_PASSWORD=center password"]
@@ -27,6 +28,10 @@ pub fn new_carrier(center: TestClient, name: Str) -> TestClient {
   log_in(name)
 }
 
+pub fn list_sites(center: TestClient, sites: [Text]) {
+  expect center.post("/sites", json.object().put("sites", sites).finish()).status() == 204
+}
+
 pub fn protect(center: TestClient, customer: Str, a: Str, b: Str) -> Reply {
   center.post("/pairs", json.object().put("customer", customer).put("a", a).put("b", b).finish())
 }
@@ -37,7 +42,12 @@ pub fn protect_fixed(center: TestClient, customer: Str) -> Reply {
   center.post("/pairs", pair.put("route", "fixed").finish())
 }
 
-pub fn open_week(center: TestClient, starts_at: Str, closes_at: Str) -> Reply {
+// Unless told otherwise, it opens the week of March 8, to close in under a day.
+pub fn open_week(
+  center: TestClient,
+  starts_at: Str = "2027-03-08T12:00:00Z",
+  closes_at: Str = "2027-03-02T08:00:00Z",
+) -> Reply {
   week = json.object().put("starts_at", starts_at).put("closes_at", closes_at)
   center.post("/weeks", week.finish())
 }
@@ -48,27 +58,40 @@ pub fn move_closing(client: TestClient, closes_at: Moment, week: Str = "2027-03-
 
 pub fn now() -> Moment { Moment.from_ms(scenarios.checkpoint().at) }
 
+// A scene starts on Monday 2027-03-01, just after 09:00. Most are about the week of March 8.
+pub const week_path = "/weeks/2027-03-08"
 pub const plan_path = "/weeks/2027-03-08/plan"
 pub const decisions_path = "/weeks/2027-03-08/decisions"
+pub const receipts_path = "/weeks/2027-03-08/receipts"
+pub const schedule_path = "/weeks/2027-03-08/schedule"
+pub const clashes_path = "/weeks/2027-03-08/clashes"
 
-// Protects a bank's two sites, and opens the week of March 8, which closes in under a day.
-pub fn set_up_center() -> TestClient {
+// Lists leeds and york. This and the next two return the center.
+pub fn set_up_sites() -> TestClient {
   center = log_in("center")
-  expect center.post("/sites", `{"sites":["leeds","york"]}`).status() == 204
-  expect protect(center, "bank", "leeds", "york").status() == 201
-  expect open_week(center, "2027-03-08T12:00:00Z", "2027-03-02T08:00:00Z").status() == 201
+  list_sites(center, ["leeds", "york"])
   center
 }
 
-// The same, but the bank's pair is fixed, and hull is listed too.
-pub fn set_up_fixed_bank() -> TestClient {
-  center = log_in("center")
-  expect center.post("/sites", `{"sites":["leeds","hull","york"]}`).status() == 204
-  expect protect_fixed(center, "bank").status() == 201
-  expect open_week(center, "2027-03-08T12:00:00Z", "2027-03-02T08:00:00Z").status() == 201
+// Also protects the bank's pair, from leeds to york.
+pub fn set_up_bank(route: Route) -> TestClient {
+  center = set_up_sites()
+  added = match route {
+    :any => protect(center, "bank", "leeds", "york")
+    :fixed => protect_fixed(center, "bank")
+  }
+
+  expect added.status() == 201
+  center
+}
+
+// Also opens the week.
+pub fn set_up_week(route: Route = :any) -> TestClient {
+  center = set_up_bank(route)
+  expect open_week(center).status() == 201
   center
 }
 
 pub fn until_decided(center: TestClient) {
-  expect becomes_true(5m, () => center.get("/weeks/2027-03-08").text_at("stage") == "decided")
+  expect becomes_true(5m, () => center.get(week_path).text_at("stage") == "decided")
 }

@@ -4,13 +4,13 @@ import server/scenarios { day, wait }
 import ./names { Name }
 import ./plan { Link, Plan }
 import ./sample_plans { hub_plan, in_march, job }
-import ./scenes { new_carrier, plan_path, set_up_center, with_server }
+import ./scenes { new_carrier, plan_path, receipts_path, set_up_week, week_path, with_server }
 
 with scenarios
 
 test "a carrier can replace and withdraw its plan, which only it can read" {
   with_server(() => {
-    center = set_up_center()
+    center = set_up_week()
     (ann, bo) = (new_carrier(center, "ann"), new_carrier(center, "bo"))
     expect ann.put(plan_path, hub_plan("ann", [job("first", "09T01:00")])).status() == 204
     expect ann.put(plan_path, hub_plan("ann", [job("second", "09T01:00")])).status() == 204
@@ -19,8 +19,8 @@ test "a carrier can replace and withdraw its plan, which only it can read" {
     expect ann.get(plan_path).text_at("jobs.0.id") == "second"
     expect bo.get(plan_path).status() == 404 and center.get(plan_path).status() == 404
     expect center.put(plan_path, hub_plan("center", [])).status() == 403
-    expect center.get("/weeks/2027-03-08/receipts").body == `{"sealed":["ann"],"missing":["bo"]}`
-    expect center.delete("/weeks/2027-03-08").status() == 409
+    expect center.get(receipts_path).body == `{"sealed":["ann"],"missing":["bo"]}`
+    expect center.delete(week_path).status() == 409
 
     expect bo.delete(plan_path).status() == 404
     expect ann.delete(plan_path).status() == 204
@@ -34,7 +34,7 @@ fn plan_naming(customers: Str) -> Text {
 
 test "a link may name any customers once each, and they read back in the order sent" {
   with_server(() => {
-    ann = new_carrier(set_up_center(), "ann")
+    ann = new_carrier(set_up_week(), "ann")
     _ = ann.put(plan_path, `{"links":[{"id":"line","a":"leeds","b":"york"}],"jobs":[]}`)
     expect ann.get(plan_path).json_at("links.0.customers") == "[]"
     expect ann.put(plan_path, plan_naming(`["shop","bank"]`)).status() == 204
@@ -52,7 +52,7 @@ test "a link may name any customers once each, and they read back in the order s
 
 test "a plan's links may name 10,000 customers in all" {
   with_server(() => {
-    ann = new_carrier(set_up_center(), "ann")
+    ann = new_carrier(set_up_week(), "ann")
     customers: List<Name> = ["shop", "bank", "mill", "clinic", "farm"]
     links = List.filled_by(2_000, i => Link { id: "line-{i}", a: "leeds", b: "york", customers })
     full = Plan { links, jobs: [] }
@@ -68,7 +68,7 @@ test "a plan's links may name 10,000 customers in all" {
 
 test "a plan can't change after closing" {
   with_server(() => {
-    ann = new_carrier(set_up_center(), "ann")
+    ann = new_carrier(set_up_week(), "ann")
     _ = ann.put(plan_path, hub_plan("ann", [job("splice", "09T01:00")]))
     wait(day)
     expect ann.put(plan_path, hub_plan("ann", [])).text_at("error") == "closed"
@@ -79,13 +79,13 @@ test "a plan can't change after closing" {
 
 test "a week isn't canceled under a plan that's being sealed" {
   with_server(() => {
-    center = set_up_center()
+    center = set_up_week()
     ann = new_carrier(center, "ann")
     statuses = simulate(
       only: [],
       () => tasks.all(
         () => ann.put(plan_path, hub_plan("ann", [])).status(),
-        () => center.delete("/weeks/2027-03-08").status(),
+        () => center.delete(week_path).status(),
       ),
     )
 
@@ -95,7 +95,7 @@ test "a week isn't canceled under a plan that's being sealed" {
 
 test "a removed carrier's plan is withdrawn, even if it's sealed at that moment" {
   with_server(() => {
-    center = set_up_center()
+    center = set_up_week()
     ann = new_carrier(center, "ann")
     id = center.get("/carriers").text_at("carriers.0.id")
     (sealed, removed) = simulate(
@@ -113,7 +113,7 @@ test "a removed carrier's plan is withdrawn, even if it's sealed at that moment"
 
 test "a plan's body may have 2 MiB" {
   with_server(() => {
-    ann = new_carrier(set_up_center(), "ann")
+    ann = new_carrier(set_up_week(), "ann")
     first = hub_plan("ann", [job("first", "09T01:00")])
     expect ann.put(plan_path, first.pad_end(2_097_152)).status() == 204
 
@@ -163,7 +163,7 @@ fn plan_with(list: PlanList, size: Size) -> Text {
 test "each of a plan's lists may reach its limit, and go no further" {
   list = each(PlanList.all)
   with_server(() => {
-    ann = new_carrier(set_up_center(), "ann")
+    ann = new_carrier(set_up_week(), "ann")
     expect ann.put(plan_path, plan_with(list, list.limit)).status() == 204
     refusal = ann.put(plan_path, plan_with(list, list.limit + 1))
     expect refusal.status() == 400 and refusal.text_at("field") == list.field
@@ -172,7 +172,7 @@ test "each of a plan's lists may reach its limit, and go no further" {
 
 test "a plan's faults are found in its customers, its junctions, its links and then its jobs" {
   with_server(() => {
-    ann = new_carrier(set_up_center(), "ann")
+    ann = new_carrier(set_up_week(), "ann")
     link = Link { id: "spur", a: "leeds", b: "nowhere", customers: ["bank", "bank"] }
     var plan = Plan { junctions: ["york"], links: [link], jobs: [job("splice", "09T01:00")] }
     expect ann.put(plan_path, json.encode(plan)).text_at("field") == "links[0].customers[1]"
@@ -189,7 +189,7 @@ test "a plan's faults are found in its customers, its junctions, its links and t
 
 test "the center can't seal a plan" {
   with_server(() => {
-    refusal = set_up_center().put(plan_path, hub_plan("center", []))
+    refusal = set_up_week().put(plan_path, hub_plan("center", []))
     expect refusal.status() == 403 and refusal.text_at("error") == "not_a_carrier"
   })
 }

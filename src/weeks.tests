@@ -3,13 +3,12 @@ import server/scenarios { TestClient, anonymous, day, kill, move_clock, power_lo
 import ./plan { Job }
 import ./sample_plans { direct_plan, in_march, job }
 import ./scenes {
-  log_in, move_closing, new_carrier, now, open_week, protect, protect_fixed, set_up_center,
-  until_decided, with_server,
+  decisions_path, log_in, move_closing, new_carrier, now, open_week, plan_path, protect,
+  schedule_path, set_up_bank, set_up_week, until_decided, week_path, with_server,
 }
 
 with scenarios
 
-// A scene starts on Monday 2027-03-01, just after 09:00.
 test "the center opens weeks that don't overlap" {
   with_server(() => {
     center = log_in("center")
@@ -22,7 +21,7 @@ test "the center opens weeks that don't overlap" {
 
     ann = new_carrier(center, "ann")
     expect ann.get("/weeks").text_at("weeks.0.id") == "2027-03-15"
-    expect ann.get("/weeks/2027-03-08").text_at("ends_at") == "2027-03-15T12:00:00.000Z"
+    expect ann.get(week_path).text_at("ends_at") == "2027-03-15T12:00:00.000Z"
     expect ann.get("/weeks/2027-03-09").status() == 404
     expect open_week(ann, "2027-04-05T12:00:00Z", closing).status() == 403
   })
@@ -45,27 +44,27 @@ test "a week's times have to make sense" {
 test "a week with no plans can be canceled before it closes, and after" {
   with_server(() => {
     center = log_in("center")
-    _ = open_week(center, "2027-03-08T12:00:00Z", "2027-03-02T08:00:00Z")
-    expect center.delete("/weeks/2027-03-08").status() == 204
+    _ = open_week(center)
+    expect center.delete(week_path).status() == 204
     expect open_week(center, "2027-03-08T18:00:00Z", "2027-03-02T08:00:00Z").status() == 201
     wait(day)
-    expect center.delete("/weeks/2027-03-08").status() == 204
-    expect center.delete("/weeks/2027-03-08").status() == 404
+    expect center.delete(week_path).status() == 204
+    expect center.delete(week_path).status() == 404
   })
 }
 
 test "the center moves a closing time, and everyone sees it" {
   with_server(() => {
-    center = set_up_center()
+    center = set_up_week()
     ann = new_carrier(center, "ann")
-    before = center.get("/weeks/2027-03-08").body
+    before = center.get(week_path).body
 
     // These are later, earlier, the same again, and the week's start.
     for when in ["05T17:00", "01T17:00", "01T17:00", "08T12:00"] {
       moved = move_closing(center, in_march(when))
       expect moved.status() == 200 and moved.text_at("closes_at") == "2027-03-{when}:00.000Z"
       expect moved.body == before.replace("02T08:00", when)
-      expect ann.get("/weeks/2027-03-08").body == moved.body
+      expect ann.get(week_path).body == moved.body
       expect ann.get("/weeks").json_at("weeks.0") == moved.body
     }
   })
@@ -73,8 +72,8 @@ test "the center moves a closing time, and everyone sees it" {
 
 test "a new closing time has to be in the future, and no later than the week's start" {
   with_server(() => {
-    center = set_up_center()
-    before = center.get("/weeks/2027-03-08").body
+    center = set_up_week()
+    before = center.get(week_path).body
     for body in [
       `{"closes_at":"` + "{now() - 1m}" + `"}`,
       `{"closes_at":"2027-03-08T12:00:01Z"}`,
@@ -90,14 +89,14 @@ test "a new closing time has to be in the future, and no later than the week's s
     ] {
       refusal = center.put("/weeks/2027-03-08/closing", body)
       expect refusal.status() == 400 and refusal.text_at("field") == "closes_at"
-      expect center.get("/weeks/2027-03-08").body == before
+      expect center.get(week_path).body == before
     }
   })
 }
 
 test "only the center moves a closing time, and only of a week that exists" {
   with_server(() => {
-    center = set_up_center()
+    center = set_up_week()
     before = center.get("/weeks").body
     closes_at = in_march("05T17:00")
     expect move_closing(new_carrier(center, "north"), closes_at).status() == 403
@@ -109,38 +108,33 @@ test "only the center moves a closing time, and only of a week that exists" {
 
 test "a closed week's time can't be moved, even if the clock is set back" {
   with_server(() => {
-    center = set_up_center()
+    center = set_up_week()
     wait(day)
     until_decided(center)
-    before = center.get("/weeks/2027-03-08").body
+    before = center.get(week_path).body
     move_clock(each(0s, -day))
     refusal = move_closing(center, in_march("05T17:00"))
     expect refusal.status() == 409 and refusal.text_at("error") == "closed"
     expect move_closing(center, in_march("09T17:00")).status() == 400
-    expect center.get("/weeks/2027-03-08").body == before
+    expect center.get(week_path).body == before
   })
 }
-
-// These tests' week starts at midnight on March 9.
-const week_path = "/weeks/2027-03-09"
 
 fn bank_line(take jobs: List<Job>) -> Text { direct_plan("leeds", "york", jobs, ["bank"]) }
 
 // The bank's pair is fixed, and North has sealed work on one of its lines. Returns the center,
 // North, and the time at which the week was opened.
 fn set_up_north(closes_in: Duration) -> (TestClient, TestClient, Moment) {
-  center = log_in("center")
-  expect center.post("/sites", `{"sites":["leeds","york"]}`).status() == 204
-  expect protect_fixed(center, "bank").status() == 201
+  center = set_up_bank(:fixed)
   north = new_carrier(center, "north")
   opened_at = now()
-  expect open_week(center, "2027-03-09T00:00:00Z", "{opened_at + closes_in}").status() == 201
-  expect north.put("{week_path}/plan", bank_line([job("splice", "09T01:00")])).status() == 204
+  expect open_week(center, closes_at: "{opened_at + closes_in}").status() == 201
+  expect north.put(plan_path, bank_line([job("splice", "09T01:00")])).status() == 204
   (center, north, opened_at)
 }
 
 fn expect_moved(center: TestClient, closes_at: Moment) {
-  moved = move_closing(center, closes_at, "2027-03-09")
+  moved = move_closing(center, closes_at)
   expect moved.status() == 200 and time.parse(moved.text_at("closes_at")) == closes_at
 }
 
@@ -158,38 +152,36 @@ test "a late carrier's plan counts once the closing time has been put off" {
     expect_moved(center, opened_at + 30s)
 
     wait_until(opened_at + 15s)
-    early = north.get("{week_path}/decisions")
+    early = north.get(decisions_path)
     expect early.status() == 409 and early.text_at("error") == "not_decided"
-    expect south.put("{week_path}/plan", bank_line([])).status() == 204
+    expect south.put(plan_path, bank_line([])).status() == 204
 
     expect stage_at(opened_at + 30s - 100ms, north) == "open"
     expect stage_at(opened_at + 31s, north) == "decided"
-    expect south.delete("{week_path}/plan").status() == 409
-    expect north.get("{week_path}/decisions").json_at("decisions")
+    expect south.delete(plan_path).status() == 409
+    expect north.get(decisions_path).json_at("decisions")
       == `[{"job":"splice","status":"approved","starts_at":"2027-03-09T01:00:00.000Z"}]`
-    expect center.get("{week_path}/schedule").json_at("protected.0.carriers") == `["north","south"]`
+    expect center.get(schedule_path).json_at("protected.0.carriers") == `["north","south"]`
   })
 }
 
 test "a week that closed with no plans can be canceled, and opened afresh" {
   with_server(() => {
-    center = log_in("center")
-    _ = center.post("/sites", `{"sites":["leeds","york"]}`)
-    _ = protect_fixed(center, "bank")
+    center = set_up_bank(:fixed)
     north = new_carrier(center, "north")
-    _ = open_week(center, "2027-03-09T00:00:00Z", "{now() + 1s}")
+    _ = open_week(center, closes_at: "{now() + 1s}")
     expect stage_at(now() + 2s, center) == "decided"
     expect north.delete(week_path).status() == 403
     expect center.delete(week_path).status() == 204
     expect center.get(week_path).status() == 404
 
     closes_at = now() + 20s
-    expect open_week(center, "2027-03-09T00:00:00Z", "{closes_at}").status() == 201
-    expect north.put("{week_path}/plan", bank_line([job("splice", "09T01:00")])).status() == 204
+    expect open_week(center, closes_at: "{closes_at}").status() == 201
+    expect north.put(plan_path, bank_line([job("splice", "09T01:00")])).status() == 204
     kill()
     start([])
     expect_closes_at(closes_at, north)
-    expect north.get("{week_path}/decisions").text_at("decisions.0.reason") == "only_path"
+    expect north.get(decisions_path).text_at("decisions.0.reason") == "only_path"
     refusal = center.delete(week_path)
     expect refusal.status() == 409 and refusal.text_at("error") == "closed"
   })
@@ -198,7 +190,7 @@ test "a week that closed with no plans can be canceled, and opened afresh" {
 test "a decided week whose one plan is empty can't be canceled, even once its carrier has gone" {
   with_server(() => {
     (center, north, opened_at) = set_up_north(10s)
-    expect north.put("{week_path}/plan", `{"links":[],"jobs":[]}`).status() == 204
+    expect north.put(plan_path, `{"links":[],"jobs":[]}`).status() == 204
     expect center.delete(week_path).text_at("error") == "has_plans"
     expect stage_at(opened_at + 11s, center) == "decided"
     if each(false, true) {
@@ -217,7 +209,7 @@ test "a week closes early if its closing time is brought forward" {
     expect_moved(center, opened_at + 5s)
     expect stage_at(opened_at + 5s - 100ms, north) == "open"
     expect stage_at(opened_at + 6s, north) == "decided"
-    decisions = north.get("{week_path}/decisions")
+    decisions = north.get(decisions_path)
     expect decisions.text_at("decisions.0.status") == "held"
     expect decisions.text_at("decisions.0.reason") == "only_path"
   })
@@ -232,7 +224,7 @@ test "a week closes by the last of several times, and keeps its plans, even afte
 
     expect stage_at(opened_at + 15s, north) == "open"
     expect closing_time(north) == opened_at + 30s
-    expect north.get("{week_path}/plan").body == bank_line([job("splice", "09T01:00")])
+    expect north.get(plan_path).body == bank_line([job("splice", "09T01:00")])
     expect stage_at(opened_at + 30s - 100ms, north) == "open"
     expect stage_at(opened_at + 31s, north) == "decided"
   })
@@ -242,17 +234,17 @@ test "the protected pairs, and what removing a carrier does, go by the new closi
   with_server(() => {
     (center, _, opened_at) = set_up_north(10s)
     (south, east) = (new_carrier(center, "south"), new_carrier(center, "east"))
-    expect east.put("{week_path}/plan", bank_line([])).status() == 204
+    expect east.put(plan_path, bank_line([])).status() == 204
     expect_moved(center, opened_at + 30s)
 
     wait_until(opened_at + 15s)
-    expect south.put("{week_path}/plan", bank_line([])).status() == 204
+    expect south.put(plan_path, bank_line([])).status() == 204
     expect protect(center, "shop", "leeds", "york").status() == 201
     east_id = center.get("/carriers").text_at("carriers.2.id")
     expect center.delete("/carriers/{east_id}").status() == 204
 
     expect stage_at(opened_at + 31s, center) == "decided"
-    schedule = center.get("{week_path}/schedule")
+    schedule = center.get(schedule_path)
     expect [0, 1].map(i => schedule.text_at("protected.{i}.customer")) == ["bank", "shop"]
     expect schedule.int_at("carriers.size") == 2
     expect [0, 1].map(i => schedule.text_at("carriers.{i}.carrier")).sorted() == ["north", "south"]
@@ -262,11 +254,11 @@ test "the protected pairs, and what removing a carrier does, go by the new closi
 test "moving one week's closing time leaves the next week's alone" {
   with_server(() => {
     (center, _, opened_at) = set_up_north(10s)
-    expect open_week(center, "2027-03-16T00:00:00Z", "{opened_at + 15s}").status() == 201
+    expect open_week(center, "2027-03-15T12:00:00Z", "{opened_at + 15s}").status() == 201
     expect_moved(center, opened_at + 30s)
 
     expect stage_at(opened_at + 20s, center) == "open"
-    next = center.get("/weeks/2027-03-16")
+    next = center.get("/weeks/2027-03-15")
     expect next.text_at("stage") == "decided"
     expect time.parse(next.text_at("closes_at")) == opened_at + 15s
   })
@@ -280,7 +272,7 @@ fn expect_closes_at(closes_at: Moment, north: TestClient) {
   expect closing_time(north) == closes_at
   if now() < closes_at - 100ms { expect stage_at(closes_at - 100ms, north) == "open" }
   expect stage_at(max(now(), closes_at) + 1s, north) == "decided"
-  expect north.get("{week_path}/decisions").text_at("decisions.0.job") == "splice"
+  expect north.get(decisions_path).text_at("decisions.0.job") == "splice"
 }
 
 test "a last-moment move puts the closing off if it's accepted, and not if it's refused" {
@@ -288,7 +280,7 @@ test "a last-moment move puts the closing off if it's accepted, and not if it's 
   with_server(() => {
     (center, north, opened_at) = set_up_north(2s)
     wait_until(opened_at + 2s - lead)
-    reply = simulate(only: [], () => move_closing(center, opened_at + 10s, "2027-03-09"))
+    reply = simulate(only: [], () => move_closing(center, opened_at + 10s))
 
     if lead <= 0ms { expect reply.status() == 409 }
     if lead == 500ms { expect reply.status() == 200 }
@@ -308,13 +300,13 @@ test "two moves and a plan that come at once leave one of the times, and lose no
     south = new_carrier(center, "south")
     times = [opened_at + 5s, opened_at + 15s]
     statuses = simulate(only: [], () => tasks.map_index(3, i => {
-      if i == 2 { return south.put("{week_path}/plan", bank_line([])).status() }
-      move_closing(center, times[i], "2027-03-09").status()
+      if i == 2 { return south.put(plan_path, bank_line([])).status() }
+      move_closing(center, times[i]).status()
     }))
 
     expect statuses == [200, 200, 204] and times.has(closing_time(north))
     expect_closes_at(closing_time(north), north)
-    expect center.get("{week_path}/schedule").json_at("protected.0.carriers") == `["north","south"]`
+    expect center.get(schedule_path).json_at("protected.0.carriers") == `["north","south"]`
   })
 }
 
@@ -323,7 +315,7 @@ test "whatever fails during a move, an accepted time is kept, and the week close
   with_server(() => {
     (center, north, opened_at) = set_up_north(3h)
     (earlier, wanted) = (opened_at + 3h, opened_at + closes_in)
-    reply = simulate(() => move_closing(center, wanted, "2027-03-09"))
+    reply = simulate(() => move_closing(center, wanted))
 
     shown = closing_time(north)
     match reply.end {
@@ -338,20 +330,20 @@ test "whatever fails during a move, an accepted time is kept, and the week close
 
 test "the body of a move may have 64 KiB" {
   with_server(() => {
-    center = set_up_center()
+    center = set_up_week()
     body = `{"closes_at":"2027-03-05T17:00:00Z"}`
     moved = center.put("/weeks/2027-03-08/closing", body.pad_end(65_536))
     expect moved.status() == 200
 
     refusal = center.put("/weeks/2027-03-08/closing", body.replace("05T", "06T").pad_end(65_537))
     expect refusal.status() == 413 and refusal.text_at("error") == "too_large"
-    expect center.get("/weeks/2027-03-08").body == moved.body
+    expect center.get(week_path).body == moved.body
   })
 }
 
 test "a week that starts a day after another is refused for its overlap" {
   with_server(() => {
-    refusal = open_week(set_up_center(), "2027-03-09T12:00:00Z", "2027-03-02T08:00:00Z")
+    refusal = open_week(set_up_week(), "2027-03-09T12:00:00Z", "2027-03-02T08:00:00Z")
     expect refusal.status() == 409 and refusal.text_at("error") == "overlap"
   })
 }
