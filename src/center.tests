@@ -3,8 +3,8 @@ import random
 import server/scenarios { Reply, TestClient, anonymous, as_user, day, kill, move_clock, start }
 import ./sample_plans { hub_plan, job }
 import ./scenes {
-  accept, decisions_path, log_in, new_carrier, plan_path, schedule_path, send_invite, set_up_week,
-  until_decided, with_server,
+  accept, close_week, decisions_path, log_in, new_carrier, plan_path, schedule_path, seal,
+  send_invite, set_up_week, with_server,
 }
 
 with scenarios
@@ -29,11 +29,9 @@ fn try_login(name: Str, password: Str) -> Reply {
 test "a new center has the old one's data, and only a center's name replaces it" {
   with_server(() => {
     first = set_up_week()
-    north = new_carrier(first, "north")
+    north = seal(first, "north", hub_plan("north", [job("splice", "09T01:00")]))
     invitation = send_invite(first, "south")
-    _ = north.put(plan_path, hub_plan("north", [job("splice", "09T01:00")]))
-    move_clock(day)
-    until_decided(first)
+    close_week(first)
     paths = ["/pairs", "/carriers", "/sites", "/weeks", schedule_path]
     seen = paths.map(path => first.get(path).body)
     norths = [plan_path, decisions_path].map(path => north.get(path).body)

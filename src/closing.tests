@@ -6,9 +6,9 @@ import ./plan { Job, Link, Plan }
 import ./state { Pair }
 import ./sample_plans { direct_plan, hub_plan, in_march, job, plain_job }
 import ./scenes {
-  clashes_path, decisions_path, list_sites, move_closing, new_carrier, now, open_week, plan_path,
-  protect, receipts_path, schedule_path, send_invite, set_up_week, until_decided, week_path,
-  with_server,
+  as_asked, clashes_path, close_week, decisions_path, list_sites, move_closing, new_carrier, now,
+  open_week, outcome, plan_path, protect, receipts_path, schedule_path, seal, send_invite,
+  set_up_week, until_decided, week_path, with_server,
 }
 
 with scenarios
@@ -16,9 +16,8 @@ with scenarios
 test "a job is moved so that a rival's can go ahead, and each hears only of its own" {
   with_server(() => {
     center = set_up_week()
-    (ann, bo) = (new_carrier(center, "ann"), new_carrier(center, "bo"))
-    _ = ann.put(plan_path, hub_plan("ann", [job("splice", "09T01:00")]))
-    _ = bo.put(plan_path, hub_plan("bo", [job("swap", "09T03:15", ["09T03:29", "09T03:30"])]))
+    ann = seal(center, "ann", hub_plan("ann", [job("splice", "09T01:00")]))
+    bo = seal(center, "bo", hub_plan("bo", [job("swap", "09T03:15", ["09T03:29", "09T03:30"])]))
     expect ann.get(decisions_path).text_at("error") == "not_decided"
 
     wait(day)
@@ -34,10 +33,8 @@ test "a job is moved so that a rival's can go ahead, and each hears only of its 
 test "work on the only sealed path is held, with its reason" {
   with_server(() => {
     center = set_up_week()
-    ann = new_carrier(center, "ann")
-    _ = ann.put(plan_path, hub_plan("ann", [job("splice", "09T01:00", ["10T01:00"])]))
-    wait(day)
-    until_decided(center)
+    ann = seal(center, "ann", hub_plan("ann", [job("splice", "09T01:00", ["10T01:00"])]))
+    close_week(center)
     expect ann.get(decisions_path).json_at("decisions.0")
       == json.object()
         .put("job", "splice")
@@ -52,13 +49,12 @@ test "a main and a backup line aren't worked on together if the last stretch was
   with_server(() => {
     center = set_up_week()
     list_sites(center, ["hull", "derby"])
-    (north, south) = (new_carrier(center, "north"), new_carrier(center, "south"))
     _ = new_carrier(center, "east")  // It has the link from hull to york, and seals nothing.
-    _ = north.put(plan_path, direct_plan("leeds", "hull", [job("splice", "09T01:00")]))
-    _ = south.put(plan_path, direct_plan("leeds", "hull", [job("swap", "09T01:00", ["09T03:30"])]))
+    north = seal(center, "north", direct_plan("leeds", "hull", [job("splice", "09T01:00")]))
+    south =
+      seal(center, "south", direct_plan("leeds", "hull", [job("swap", "09T01:00", ["09T03:30"])]))
 
-    wait(day)
-    until_decided(center)
+    close_week(center)
     expect north.get(decisions_path).json_at("decisions")
       == `[{"job":"splice","status":"approved","starts_at":"2027-03-09T01:00:00.000Z"}]`
     expect south.get(decisions_path).json_at("decisions")
@@ -73,12 +69,9 @@ test "work on a partly sealed route is held with a reason that names nothing" {
   with_server(() => {
     center = set_up_week()
     list_sites(center, ["hull"])
-    north = new_carrier(center, "north")
-    _ = north.put(plan_path, direct_plan("leeds", "hull", [
-      job("splice", "09T01:00", ["09T23:00"]),
-    ]))
-    wait(day)
-    until_decided(center)
+    north =
+      seal(center, "north", direct_plan("leeds", "hull", [job("splice", "09T01:00", ["09T23:00"])]))
+    close_week(center)
     kill()
     start([])
     expect north.get(decisions_path).json_at("decisions.0")
@@ -115,9 +108,8 @@ fn close_at_noon(norths: List<Job>, souths: List<Job>) -> (TestClient, TestClien
   center = set_up_week(:fixed)
   expect move_closing(center, noon()).status() == 200
   move_clock(noon() - now() - 1m)
-  (north, south) = (new_carrier(center, "north"), new_carrier(center, "south"))
-  expect north.put(plan_path, direct_plan("leeds", "york", norths, ["bank"])).status() == 204
-  expect south.put(plan_path, direct_plan("leeds", "york", souths, ["bank"])).status() == 204
+  north = seal(center, "north", direct_plan("leeds", "york", norths, ["bank"]))
+  south = seal(center, "south", direct_plan("leeds", "york", souths, ["bank"]))
   (center, north, south)
 }
 
@@ -223,7 +215,7 @@ fn delay_closing(center: TestClient) {
 test "a pair that's listed at the deadline is protected, even if the week is closed late" {
   with_server(() => {
     center = set_up_week()
-    _ = new_carrier(center, "ann").put(plan_path, hub_plan("ann", [job("splice", "09T01:00")]))
+    _ = seal(center, "ann", hub_plan("ann", [job("splice", "09T01:00")]))
     pair = center.get("/pairs").text_at("pairs.0.id")
     delay_closing(center)
     expect center.delete("/pairs/{pair}").text_at("error") == "closing"
@@ -240,10 +232,9 @@ test "a junction counts as a site only if its name was listed by the deadline, h
   is_in_time = each(false, true)
   with_server(() => {
     center = set_up_week()
-    ann = new_carrier(center, "ann")
     links: List<Link> = [Link { id: "line", a: "leeds", b: "hull" }]
     plan = Plan { junctions: ["hull"], links, jobs: [job("splice", "09T01:00")] }
-    expect ann.put(plan_path, json.encode(plan)).status() == 204
+    ann = seal(center, "ann", json.encode(plan))
     if is_in_time { list_sites(center, ["hull"]) }
 
     delay_closing(center)
@@ -251,15 +242,14 @@ test "a junction counts as a site only if its name was listed by the deadline, h
     expect center.get(week_path).text_at("stage") == "open"
 
     until_decided(center)
-    expect ann.get(decisions_path).text_at("decisions.0.status")
-      == if is_in_time { "held" } else { "approved" }
+    expect outcome(ann) == if is_in_time { "held route_unknown" } else { as_asked }
   })
 }
 
 test "a carrier can't back itself up, even if closing is late and the clock is set back" {
   with_server(() => {
     center = set_up_week()
-    _ = new_carrier(center, "ann").put(plan_path, hub_plan("ann", []))
+    _ = seal(center, "ann", hub_plan("ann", []))
     id = center.get("/carriers").text_at("carriers.0.id")
     delay_closing(center)
     expect center.delete("/carriers/{id}").status() == 204
@@ -268,8 +258,7 @@ test "a carrier can't back itself up, even if closing is late and the clock is s
     move_clock(-day)
     expect send_invite(center, "ann").status() == 409
 
-    move_clock(day)
-    until_decided(center)
+    close_week(center)
     expect new_carrier(center, "ann").put(plan_path, hub_plan("ann", [])).status() == 409
   })
 }
@@ -290,7 +279,7 @@ test "a week that has a removed carrier's plan can't be put off, even if the clo
   with_server(() => {
     center = set_up_week()
     _ = open_week(center, "2027-03-15T12:00:00Z", "2027-03-12T12:00:00Z")
-    _ = new_carrier(center, "ann").put(plan_path, hub_plan("ann", []))
+    _ = seal(center, "ann", hub_plan("ann", []))
     id = center.get("/carriers").text_at("carriers.0.id")
     delay_closing(center)
     expect center.delete("/carriers/{id}").status() == 204
@@ -369,9 +358,7 @@ test "an overdue week can be canceled unless it has a plan" {
   has_plan = each(false, true)
   with_server(() => {
     center = set_up_week()
-    if has_plan {
-      _ = new_carrier(center, "ann").put(plan_path, hub_plan("ann", []))
-    }
+    if has_plan { _ = seal(center, "ann", hub_plan("ann", [])) }
 
     delay_closing(center)
     reply = center.delete(week_path)
@@ -396,7 +383,7 @@ test "a week that's canceled as it closes leaves nothing that upsets the one ope
     wait(3s)
     expect center.get(week_path).text_at("stage") == "open"
     wait(3s)
-    expect ann.get(decisions_path).text_at("decisions.0.reason") == "only_path"
+    expect outcome(ann) == "held only_path"
     expect not since.was_logged("checks")
   })
 }
@@ -425,10 +412,8 @@ fn time_to_closing() -> Duration { in_march("02T08:00") - now() }
 test "whatever fails at closing, exactly one of two clashing jobs is approved, for good" {
   with_server(() => {
     center = set_up_week()
-    carriers = ["ann", "bo"].map(name => new_carrier(center, name))
-    for carrier in carriers {
-      _ = carrier.put(plan_path, hub_plan("own", [job("splice", "09T01:00")]))
-    }
+    plan = hub_plan("own", [job("splice", "09T01:00")])
+    carriers = ["ann", "bo"].map(name => seal(center, name, plan))
 
     early = simulate(() => {
       move_clock(day)

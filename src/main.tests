@@ -8,8 +8,8 @@ import server/two_worlds
 import ./plan { Job }
 import ./sample_plans { direct_plan, hub_plan, job }
 import ./scenes {
-  decisions_path, list_sites, log_in, move_closing, new_carrier, now, open_week, plan_path,
-  protect_fixed, set_up_week, until_decided, week_path, with_server,
+  as_asked, close_week, decisions_path, list_sites, log_in, move_closing, new_carrier, now,
+  open_week, outcome, plan_path, protect_fixed, set_up_week, until_decided, week_path, with_server,
 }
 
 with scenarios
@@ -128,8 +128,7 @@ fn expect_same_for_bo(either: Str, other: Str, bo_jobs: List<Job>, status: Str) 
     )
 
     _ = bo.put(plan_path, hub_plan("bo", bo_jobs))
-    move_clock(day)
-    until_decided(center)
+    close_week(center)
     expect bo.delete(plan_path).status() == 409
     last = "decisions.{bo_jobs.size - 1}"
     decisions = bo.get(decisions_path)
@@ -163,10 +162,9 @@ test "a carrier that's told `route_unknown` can't tell what a rival sealed" {
     )
 
     _ = bo.put(plan_path, direct_plan("hull", "derby", [job("swap", "09T01:00")]))
-    move_clock(day)
-    until_decided(center)
+    close_week(center)
     expect bo.delete(plan_path).status() == 409
-    expect bo.get(decisions_path).text_at("decisions.0.reason") == "route_unknown"
+    expect outcome(bo) == "held route_unknown"
   })
 }
 
@@ -175,12 +173,11 @@ fn expect_approved_for_bo(center: TestClient, bo: TestClient) {
   expect bo.put(plan_path, hub_plan("bo", [], ["shop", "shop"])).status() == 400
   plan = hub_plan("bo", [job("swap", "09T01:00")], ["bank", "shop"])
   expect bo.put(plan_path, plan).status() == 204
-  move_clock(day)
-  until_decided(center)
+  close_week(center)
   expect bo.delete(plan_path).status() == 409
   expect bo.delete(week_path).status() == 403
   expect move_closing(bo, now() + day).status() == 403
-  expect bo.get(decisions_path).text_at("decisions.0.status") == "approved"
+  expect outcome(bo) == as_asked
 }
 
 test "a carrier can't tell whether a customer that it names is protected" {

@@ -4,9 +4,9 @@ import ./names { Name }
 import ./plan { Job, Link, Plan }
 import ./sample_plans { direct_plan, hub_plan, in_march, job, plain_job }
 import ./scenes {
-  clashes_path, decisions_path, list_sites, new_carrier, open_week, plan_path, protect,
-  protect_fixed, receipts_path, schedule_path, send_invite, set_up_sites, set_up_week,
-  until_decided, with_server,
+  as_asked, clashes_path, close_week, decisions_path, list_sites, moved_later, new_carrier,
+  open_week, outcome, plan_path, protect, protect_fixed, receipts_path, schedule_path, seal,
+  send_invite, set_up_sites, set_up_week, with_server,
 }
 
 with scenarios
@@ -14,13 +14,11 @@ with scenarios
 test "the center sees the clashes and the schedule after closing, but no links" {
   with_server(() => {
     center = set_up_week()
-    (ann, bo) = (new_carrier(center, "ann"), new_carrier(center, "bo"))
-    _ = ann.put(plan_path, hub_plan("ann", [job("splice", "09T01:00")]))
-    _ = bo.put(plan_path, hub_plan("bo", [job("swap", "09T03:15", ["10T01:00"])]))
+    ann = seal(center, "ann", hub_plan("ann", [job("splice", "09T01:00")]))
+    bo = seal(center, "bo", hub_plan("bo", [job("swap", "09T03:15", ["10T01:00"])]))
     expect center.get(clashes_path).status() == 409 and center.get(schedule_path).status() == 409
 
-    wait(day)
-    until_decided(center)
+    close_week(center)
     listed = center.get(clashes_path)
     expect listed.int_at("clashes.size") == 1
     expect listed.text_at("clashes.0.from") == "2027-03-09T03:15:00.000Z"
@@ -46,9 +44,8 @@ test "a pair with no sealed path is reported, and later changes don't alter the 
     center = set_up_week()
     list_sites(center, ["hull"])
     id = protect(center, "clinic", "york", "hull").text_at("id")
-    _ = new_carrier(center, "ann").put(plan_path, hub_plan("ann", []))
-    wait(day)
-    until_decided(center)
+    _ = seal(center, "ann", hub_plan("ann", []))
+    close_week(center)
     report = center.get(schedule_path)
     expect report.json_at("protected")
       == `[{"customer":"bank","a":"leeds","b":"york","route":"any"}]`
@@ -61,28 +58,6 @@ test "a pair with no sealed path is reported, and later changes don't alter the 
     expect center.get(schedule_path).body == report.body
   })
 }
-
-fn seal(center: TestClient, name: Str, plan: Str) -> TestClient {
-  carrier = new_carrier(center, name)
-  expect carrier.put(plan_path, plan).status() == 204
-  carrier
-}
-
-fn close_week(center: TestClient) {
-  move_clock(day)
-  until_decided(center)
-}
-
-// What became of the carrier's first job: its status, and then its start or its reason.
-fn outcome(carrier: TestClient, week: Str = "2027-03-08") -> Text {
-  decisions = carrier.get("/weeks/{week}/decisions")
-  status = decisions.text_at("decisions.0.status")
-  detail = if status == "held" { "reason" } else { "starts_at" }
-  "{status} {decisions.text_at("decisions.0.{detail}")}"
-}
-
-const as_asked = "approved 2027-03-09T01:00:00.000Z"
-const moved_later = "moved 2027-03-09T03:30:00.000Z"
 
 fn fixed_pair(customer: Str, carriers: [Text]) -> Text {
   pair = json.object().put("customer", customer).put("a", "leeds").put("b", "york")
@@ -325,7 +300,7 @@ test "the clashes come in pages" {
     center = set_up_week()
     for i in 1..30 { _ = protect(center, "shop-{i}", "leeds", "york") }
     plan = hub_plan("ann", [job("first", "09T01:00"), job("second", "10T01:00")])
-    _ = new_carrier(center, "ann").put(plan_path, plan)
+    _ = seal(center, "ann", plan)
     wait(day)
 
     first = center.get(clashes_path)
@@ -345,9 +320,8 @@ test "the clashes come in pages" {
 test "a carrier that's invited again after closing isn't reported as missing" {
   with_server(() => {
     center = set_up_week()
-    _ = new_carrier(center, "ann").put(plan_path, hub_plan("ann", []))
-    wait(day)
-    until_decided(center)
+    _ = seal(center, "ann", hub_plan("ann", []))
+    close_week(center)
     _ = center.delete("/carriers/{center.get("/carriers").text_at("carriers.0.id")}")
     _ = new_carrier(center, "ann")
     expect center.get(receipts_path).body == `{"sealed":["ann"],"missing":[]}`
@@ -377,8 +351,7 @@ test "the receipts name just the plans that count, whatever becomes of a carrier
     }
 
     befall(center, "ann", before_closing)
-    move_clock(day)
-    until_decided(center)
+    close_week(center)
     befall(center, "ann", after_closing)
 
     counts = center.get(schedule_path).contains(`"carrier":"ann"`)

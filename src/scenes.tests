@@ -1,6 +1,6 @@
 // Helpers for the tests that run the real server on a simulated network, disk and clock.
 import json
-import server/scenarios { Reply, TestClient, anonymous, as_user, becomes_true }
+import server/scenarios { Reply, TestClient, anonymous, as_user, becomes_true, day, move_clock }
 import ./main
 import ./state { Route }
 
@@ -95,3 +95,27 @@ pub fn set_up_week(route: Route = :any) -> TestClient {
 pub fn until_decided(center: TestClient) {
   expect becomes_true(5m, () => center.get(week_path).text_at("stage") == "decided")
 }
+
+// Admits a carrier, which seals this plan.
+pub fn seal(center: TestClient, name: Str, plan: Str) -> TestClient {
+  carrier = new_carrier(center, name)
+  expect carrier.put(plan_path, plan).status() == 204
+  carrier
+}
+
+pub fn close_week(center: TestClient) {
+  move_clock(day)
+  until_decided(center)
+}
+
+// What became of the carrier's first job: its status, and then its start or its reason.
+pub fn outcome(carrier: TestClient, week: Str = "2027-03-08") -> Text {
+  decisions = carrier.get("/weeks/{week}/decisions")
+  status = decisions.text_at("decisions.0.status")
+  detail = if status == "held" { "reason" } else { "starts_at" }
+  "{status} {decisions.text_at("decisions.0.{detail}")}"
+}
+
+// What `outcome` gives for a job that asks for 01:00 on March 9, and may move to 03:30.
+pub const as_asked = "approved 2027-03-09T01:00:00.000Z"
+pub const moved_later = "moved 2027-03-09T03:30:00.000Z"

@@ -98,7 +98,7 @@ test "a removed carrier's plan is withdrawn, even if it's sealed at that moment"
     center = set_up_week()
     ann = new_carrier(center, "ann")
     id = center.get("/carriers").text_at("carriers.0.id")
-    (sealed, removed) = simulate(
+    (sealing, removal) = simulate(
       only: [],
       () => tasks.all(
         () => ann.put(plan_path, hub_plan("ann", [])).status(),
@@ -106,7 +106,7 @@ test "a removed carrier's plan is withdrawn, even if it's sealed at that moment"
       ),
     )
 
-    expect (sealed == 204 or sealed == 401) and removed == 204
+    expect (sealing == 204 or sealing == 401) and removal == 204
     expect scenarios.stored_rows("plans").is_empty()
   })
 }

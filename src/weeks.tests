@@ -3,7 +3,7 @@ import server/scenarios { TestClient, anonymous, day, kill, move_clock, power_lo
 import ./plan { Job }
 import ./sample_plans { direct_plan, in_march, job }
 import ./scenes {
-  decisions_path, log_in, move_closing, new_carrier, now, open_week, plan_path, protect,
+  decisions_path, log_in, move_closing, new_carrier, now, open_week, outcome, plan_path, protect,
   schedule_path, set_up_bank, set_up_week, until_decided, week_path, with_server,
 }
 
@@ -181,7 +181,7 @@ test "a week that closed with no plans can be canceled, and opened afresh" {
     kill()
     start([])
     expect_closes_at(closes_at, north)
-    expect north.get(decisions_path).text_at("decisions.0.reason") == "only_path"
+    expect outcome(north) == "held only_path"
     refusal = center.delete(week_path)
     expect refusal.status() == 409 and refusal.text_at("error") == "closed"
   })
@@ -209,9 +209,7 @@ test "a week closes early if its closing time is brought forward" {
     expect_moved(center, opened_at + 5s)
     expect stage_at(opened_at + 5s - 100ms, north) == "open"
     expect stage_at(opened_at + 6s, north) == "decided"
-    decisions = north.get(decisions_path)
-    expect decisions.text_at("decisions.0.status") == "held"
-    expect decisions.text_at("decisions.0.reason") == "only_path"
+    expect outcome(north) == "held only_path"
   })
 }
 
