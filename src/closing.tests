@@ -6,9 +6,9 @@ import ./plan { Job, Link, Plan }
 import ./state { Pair }
 import ./sample_plans { direct_plan, hub_plan, in_march, job, plain_job }
 import ./scenes {
-  as_asked, clashes_path, close_week, decisions_path, list_sites, move_closing, new_carrier, now,
-  open_week, outcome, plan_path, protect, receipts_path, schedule_path, seal, send_invite,
-  set_up_week, until_decided, week_path, with_server,
+  as_asked, clashes_path, close_week, decisions_path, delay_closing, list_sites, move_closing,
+  new_carrier, now, open_week, outcome, plan_path, protect, schedule_path, seal, send_invite,
+  set_up_week, time_to_closing, until_decided, week_path, with_server,
 }
 
 with scenarios
@@ -203,15 +203,6 @@ test "however late the check, each job gets its best time that's safe and isn't 
   })
 }
 
-// Passes the deadline with a full disk, so that the step that closes the week waits to try again.
-fn delay_closing(center: TestClient) {
-  set_disk_fault(:full)
-  move_clock(day)
-  wait(5m)
-  set_disk_fault(:ok)
-  expect center.get(week_path).text_at("stage") == "open"
-}
-
 test "a pair that's listed at the deadline is protected, even if the week is closed late" {
   with_server(() => {
     center = set_up_week()
@@ -260,41 +251,6 @@ test "a carrier can't back itself up, even if closing is late and the clock is s
 
     close_week(center)
     expect new_carrier(center, "ann").put(plan_path, hub_plan("ann", [])).status() == 409
-  })
-}
-
-test "a deadline that has passed can't be moved, even if the week is closed late" {
-  with_server(() => {
-    center = set_up_week()
-    _ = open_week(center, "2027-03-15T12:00:00Z", "2027-03-12T12:00:00Z")
-    delay_closing(center)
-    expect move_closing(center, in_march("05T17:00")).text_at("error") == "closed"
-    expect move_closing(center, in_march("05T17:00"), "2027-03-15").status() == 200
-    until_decided(center)
-    expect center.get(week_path).text_at("closes_at") == "2027-03-02T08:00:00.000Z"
-  })
-}
-
-test "a week that has a removed carrier's plan can't be put off, even if the clock is set back" {
-  with_server(() => {
-    center = set_up_week()
-    _ = open_week(center, "2027-03-15T12:00:00Z", "2027-03-12T12:00:00Z")
-    _ = seal(center, "ann", hub_plan("ann", []))
-    id = center.get("/carriers").text_at("carriers.0.id")
-    delay_closing(center)
-    expect center.delete("/carriers/{id}").status() == 204
-
-    // By the later time, Ann would have been removed before the deadline, and her plan would count.
-    move_clock(-day)
-    refusal = move_closing(center, in_march("05T17:00"))
-    expect refusal.status() == 409 and refusal.text_at("error") == "closing"
-    expect center.get(week_path).text_at("closes_at") == "2027-03-02T08:00:00.000Z"
-    expect move_closing(center, in_march("13T12:00"), "2027-03-15").status() == 200
-
-    expect move_closing(center, in_march("02T08:00")).status() == 200
-    expect move_closing(center, now() + 5s).status() == 200
-    until_decided(center)
-    expect center.get(receipts_path).json_at("sealed") == `["ann"]`
   })
 }
 
@@ -353,61 +309,6 @@ test "a last-moment change is decided if it's accepted, and leaves no trace if i
     }
   })
 }
-
-test "an overdue week can be canceled unless it has a plan" {
-  has_plan = each(false, true)
-  with_server(() => {
-    center = set_up_week()
-    if has_plan { _ = seal(center, "ann", hub_plan("ann", [])) }
-
-    delay_closing(center)
-    reply = center.delete(week_path)
-    if has_plan { expect reply.text_at("error") == "closed" } else { expect reply.status() == 204 }
-  })
-}
-
-test "a week that's canceled as it closes leaves nothing that upsets the one opened in its place" {
-  lag = each(0ms, 2ms, 5ms, 10ms)
-  with_server(() => {
-    center = set_up_week()
-    ann = new_carrier(center, "ann")
-    move_clock(time_to_closing() - 2s)
-    wait(time_to_closing() + lag)
-    since = scenarios.checkpoint()
-    simulate(only: [], () => {
-      expect center.delete(week_path).status() == 204
-      expect open_week(center, closes_at: "{now() + 5s}").status() == 201
-    })
-
-    expect ann.put(plan_path, hub_plan("ann", [job("splice", "09T01:00")])).status() == 204
-    wait(3s)
-    expect center.get(week_path).text_at("stage") == "open"
-    wait(3s)
-    expect outcome(ann) == "held only_path"
-    expect not since.was_logged("checks")
-  })
-}
-
-test "a plan that races the canceling of its week is refused or kept" {
-  with_server(() => {
-    center = set_up_week()
-    ann = new_carrier(center, "ann")
-    statuses = simulate(only: [], () => tasks.map_index(2, i => {
-      reply = if i == 0 {
-        ann.put(plan_path, hub_plan("ann", []))
-      } else {
-        center.delete(week_path)
-      }
-
-      reply.status()
-    }))
-
-    expect (statuses[0], statuses[1], ann.get(plan_path).status()) is (204, 409, 200)
-      | (404, 204, 404)
-  })
-}
-
-fn time_to_closing() -> Duration { in_march("02T08:00") - now() }
 
 test "whatever fails at closing, exactly one of two clashing jobs is approved, for good" {
   with_server(() => {

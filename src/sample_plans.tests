@@ -42,3 +42,6 @@ pub fn hub_plan(carrier: Str, take jobs: List<Job>, customers: [Name] = []) -> T
 pub fn direct_plan(a: Name, b: Name, take jobs: List<Job>, customers: [Name] = []) -> Text {
   json.encode(Plan { links: [Link { id: "line", a, b, customers }], jobs })
 }
+
+// One of the bank's lines from leeds to york.
+pub fn bank_line(take jobs: List<Job>) -> Text { direct_plan("leeds", "york", jobs, ["bank"]) }

@@ -1,8 +1,12 @@
 // Helpers for the tests that run the real server on a simulated network, disk and clock.
 import json
-import server/scenarios { Reply, TestClient, anonymous, as_user, becomes_true, day, move_clock }
+import time
+import server/scenarios {
+  Reply, TestClient, anonymous, as_user, becomes_true, day, move_clock, set_disk_fault, wait,
+}
 import ./main
 import ./state { Route }
+import ./sample_plans { bank_line, in_march, job }
 
 pub fn with_server(scene: fn()) {
   settings: List<Text> = ["CENTER_NAME=center", "CENTER_PASSWORD=center password"]
@@ -119,3 +123,45 @@ pub fn outcome(carrier: TestClient, week: Str = "2027-03-08") -> Text {
 // What `outcome` gives for a job that asks for 01:00 on March 9, and may move to 03:30.
 pub const as_asked = "approved 2027-03-09T01:00:00.000Z"
 pub const moved_later = "moved 2027-03-09T03:30:00.000Z"
+
+// The bank's pair is fixed, and North has sealed work on one of its lines. Returns the center,
+// North, and the time at which the week was opened.
+pub fn set_up_north(closes_in: Duration) -> (TestClient, TestClient, Moment) {
+  center = set_up_bank(:fixed)
+  north = new_carrier(center, "north")
+  opened_at = now()
+  expect open_week(center, closes_at: "{opened_at + closes_in}").status() == 201
+  expect north.put(plan_path, bank_line([job("splice", "09T01:00")])).status() == 204
+  (center, north, opened_at)
+}
+
+pub fn wait_until(moment: Moment) { wait(moment - now()) }
+
+pub fn stage_at(moment: Moment, client: TestClient) -> Text {
+  wait_until(moment)
+  client.get(week_path).text_at("stage")
+}
+
+pub fn closing_time(client: TestClient) -> Moment {
+  time.parse(client.get(week_path).text_at("closes_at")) else panic("a bad time")
+}
+
+// Expects the week to stay open until then, and North's job to be decided within a second.
+pub fn expect_closes_at(closes_at: Moment, north: TestClient) {
+  expect closing_time(north) == closes_at
+  if now() < closes_at - 100ms { expect stage_at(closes_at - 100ms, north) == "open" }
+  expect stage_at(max(now(), closes_at) + 1s, north) == "decided"
+  expect north.get(decisions_path).text_at("decisions.0.job") == "splice"
+}
+
+// How long it is until the week closes, if it was opened with the usual closing time.
+pub fn time_to_closing() -> Duration { in_march("02T08:00") - now() }
+
+// Passes the deadline with a full disk, so that the step that closes the week waits to try again.
+pub fn delay_closing(center: TestClient) {
+  set_disk_fault(:full)
+  move_clock(day)
+  wait(5m)
+  set_disk_fault(:ok)
+  expect center.get(week_path).text_at("stage") == "open"
+}

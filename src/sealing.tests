@@ -4,7 +4,7 @@ import server/scenarios { day, wait }
 import ./names { Name }
 import ./plan { Link, Plan }
 import ./sample_plans { hub_plan, in_march, job }
-import ./scenes { new_carrier, plan_path, receipts_path, set_up_week, week_path, with_server }
+import ./scenes { new_carrier, plan_path, receipts_path, set_up_week, with_server }
 
 with scenarios
 
@@ -20,7 +20,6 @@ test "a carrier can replace and withdraw its plan, which only it can read" {
     expect bo.get(plan_path).status() == 404 and center.get(plan_path).status() == 404
     expect center.put(plan_path, hub_plan("center", [])).status() == 403
     expect center.get(receipts_path).body == `{"sealed":["ann"],"missing":["bo"]}`
-    expect center.delete(week_path).status() == 409
 
     expect bo.delete(plan_path).status() == 404
     expect ann.delete(plan_path).status() == 204
@@ -74,22 +73,6 @@ test "a plan can't change after closing" {
     expect ann.put(plan_path, hub_plan("ann", [])).text_at("error") == "closed"
     expect ann.delete(plan_path).status() == 409
     expect ann.get(plan_path).text_at("jobs.0.id") == "splice"
-  })
-}
-
-test "a week isn't canceled under a plan that's being sealed" {
-  with_server(() => {
-    center = set_up_week()
-    ann = new_carrier(center, "ann")
-    statuses = simulate(
-      only: [],
-      () => tasks.all(
-        () => ann.put(plan_path, hub_plan("ann", [])).status(),
-        () => center.delete(week_path).status(),
-      ),
-    )
-
-    expect statuses == (204, 409) or statuses == (404, 204)
   })
 }
 

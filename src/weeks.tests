@@ -1,10 +1,10 @@
 import tasks
 import server/scenarios { TestClient, anonymous, day, kill, move_clock, power_loss, start, wait }
-import ./plan { Job }
-import ./sample_plans { direct_plan, in_march, job }
+import ./sample_plans { bank_line, hub_plan, in_march, job }
 import ./scenes {
-  decisions_path, log_in, move_closing, new_carrier, now, open_week, outcome, plan_path, protect,
-  schedule_path, set_up_bank, set_up_week, until_decided, week_path, with_server,
+  closing_time, decisions_path, delay_closing, expect_closes_at, log_in, move_closing, new_carrier,
+  now, open_week, outcome, plan_path, protect, receipts_path, schedule_path, seal, set_up_north,
+  set_up_week, stage_at, until_decided, wait_until, week_path, with_server,
 }
 
 with scenarios
@@ -41,15 +41,27 @@ test "a week's times have to make sense" {
   })
 }
 
-test "a week with no plans can be canceled before it closes, and after" {
+test "a week that starts a day after another is refused for its overlap" {
+  with_server(() => {
+    refusal = open_week(set_up_week(), "2027-03-09T12:00:00Z", "2027-03-02T08:00:00Z")
+    expect refusal.status() == 409 and refusal.text_at("error") == "overlap"
+  })
+}
+
+test "the weeks come in pages of 50, with the latest first" {
   with_server(() => {
     center = log_in("center")
-    _ = open_week(center)
-    expect center.delete(week_path).status() == 204
-    expect open_week(center, "2027-03-08T18:00:00Z", "2027-03-02T08:00:00Z").status() == 201
-    wait(day)
-    expect center.delete(week_path).status() == 204
-    expect center.delete(week_path).status() == 404
+    ids = List.filled_by(51, i => {
+      open_week(center, "{in_march("08T12:00") + day * 7 * i}", "2027-03-02T08:00:00Z")
+        .text_at("id")
+    })
+
+    first = center.get("/weeks")
+    expect first.int_at("weeks.size") == 50
+    expect List.filled_by(50, i => first.text_at("weeks.{i}.id")) == ids[1..].reversed()
+    second = center.get("/weeks?from={first.text_at("next")}")
+    expect second.int_at("weeks.size") == 1 and second.text_at("weeks.0.id") == "2027-03-08"
+    expect not second.body.contains("next")
   })
 }
 
@@ -94,6 +106,19 @@ test "a new closing time has to be in the future, and no later than the week's s
   })
 }
 
+test "the body of a move may have 64 KiB" {
+  with_server(() => {
+    center = set_up_week()
+    body = `{"closes_at":"2027-03-05T17:00:00Z"}`
+    moved = center.put("/weeks/2027-03-08/closing", body.pad_end(65_536))
+    expect moved.status() == 200
+
+    refusal = center.put("/weeks/2027-03-08/closing", body.replace("05T", "06T").pad_end(65_537))
+    expect refusal.status() == 413 and refusal.text_at("error") == "too_large"
+    expect center.get(week_path).body == moved.body
+  })
+}
+
 test "only the center moves a closing time, and only of a week that exists" {
   with_server(() => {
     center = set_up_week()
@@ -120,29 +145,44 @@ test "a closed week's time can't be moved, even if the clock is set back" {
   })
 }
 
-fn bank_line(take jobs: List<Job>) -> Text { direct_plan("leeds", "york", jobs, ["bank"]) }
-
-// The bank's pair is fixed, and North has sealed work on one of its lines. Returns the center,
-// North, and the time at which the week was opened.
-fn set_up_north(closes_in: Duration) -> (TestClient, TestClient, Moment) {
-  center = set_up_bank(:fixed)
-  north = new_carrier(center, "north")
-  opened_at = now()
-  expect open_week(center, closes_at: "{opened_at + closes_in}").status() == 201
-  expect north.put(plan_path, bank_line([job("splice", "09T01:00")])).status() == 204
-  (center, north, opened_at)
-}
-
 fn expect_moved(center: TestClient, closes_at: Moment) {
   moved = move_closing(center, closes_at)
   expect moved.status() == 200 and time.parse(moved.text_at("closes_at")) == closes_at
 }
 
-fn wait_until(moment: Moment) { wait(moment - now()) }
+test "a deadline that has passed can't be moved, even if the week is closed late" {
+  with_server(() => {
+    center = set_up_week()
+    _ = open_week(center, "2027-03-15T12:00:00Z", "2027-03-12T12:00:00Z")
+    delay_closing(center)
+    expect move_closing(center, in_march("05T17:00")).text_at("error") == "closed"
+    expect move_closing(center, in_march("05T17:00"), "2027-03-15").status() == 200
+    until_decided(center)
+    expect center.get(week_path).text_at("closes_at") == "2027-03-02T08:00:00.000Z"
+  })
+}
 
-fn stage_at(moment: Moment, client: TestClient) -> Text {
-  wait_until(moment)
-  client.get(week_path).text_at("stage")
+test "a week that has a removed carrier's plan can't be put off, even if the clock is set back" {
+  with_server(() => {
+    center = set_up_week()
+    _ = open_week(center, "2027-03-15T12:00:00Z", "2027-03-12T12:00:00Z")
+    _ = seal(center, "ann", hub_plan("ann", []))
+    id = center.get("/carriers").text_at("carriers.0.id")
+    delay_closing(center)
+    expect center.delete("/carriers/{id}").status() == 204
+
+    // By the later time, Ann would have been removed before the deadline, and her plan would count.
+    move_clock(-day)
+    refusal = move_closing(center, in_march("05T17:00"))
+    expect refusal.status() == 409 and refusal.text_at("error") == "closing"
+    expect center.get(week_path).text_at("closes_at") == "2027-03-02T08:00:00.000Z"
+    expect move_closing(center, in_march("13T12:00"), "2027-03-15").status() == 200
+
+    expect move_closing(center, in_march("02T08:00")).status() == 200
+    expect move_closing(center, now() + 5s).status() == 200
+    until_decided(center)
+    expect center.get(receipts_path).json_at("sealed") == `["ann"]`
+  })
 }
 
 test "a late carrier's plan counts once the closing time has been put off" {
@@ -162,44 +202,6 @@ test "a late carrier's plan counts once the closing time has been put off" {
     expect north.get(decisions_path).json_at("decisions")
       == `[{"job":"splice","status":"approved","starts_at":"2027-03-09T01:00:00.000Z"}]`
     expect center.get(schedule_path).json_at("protected.0.carriers") == `["north","south"]`
-  })
-}
-
-test "a week that closed with no plans can be canceled, and opened afresh" {
-  with_server(() => {
-    center = set_up_bank(:fixed)
-    north = new_carrier(center, "north")
-    _ = open_week(center, closes_at: "{now() + 1s}")
-    expect stage_at(now() + 2s, center) == "decided"
-    expect north.delete(week_path).status() == 403
-    expect center.delete(week_path).status() == 204
-    expect center.get(week_path).status() == 404
-
-    closes_at = now() + 20s
-    expect open_week(center, closes_at: "{closes_at}").status() == 201
-    expect north.put(plan_path, bank_line([job("splice", "09T01:00")])).status() == 204
-    kill()
-    start([])
-    expect_closes_at(closes_at, north)
-    expect outcome(north) == "held only_path"
-    refusal = center.delete(week_path)
-    expect refusal.status() == 409 and refusal.text_at("error") == "closed"
-  })
-}
-
-test "a decided week whose one plan is empty can't be canceled, even once its carrier has gone" {
-  with_server(() => {
-    (center, north, opened_at) = set_up_north(10s)
-    expect north.put(plan_path, `{"links":[],"jobs":[]}`).status() == 204
-    expect center.delete(week_path).text_at("error") == "has_plans"
-    expect stage_at(opened_at + 11s, center) == "decided"
-    if each(false, true) {
-      expect center.delete("/carriers/{center.get("/carriers").text_at("carriers.0.id")}").status()
-        == 204
-    }
-
-    refusal = center.delete(week_path)
-    expect refusal.status() == 409 and refusal.text_at("error") == "closed"
   })
 }
 
@@ -262,17 +264,6 @@ test "moving one week's closing time leaves the next week's alone" {
   })
 }
 
-fn closing_time(client: TestClient) -> Moment {
-  time.parse(client.get(week_path).text_at("closes_at")) else panic("a bad time")
-}
-
-fn expect_closes_at(closes_at: Moment, north: TestClient) {
-  expect closing_time(north) == closes_at
-  if now() < closes_at - 100ms { expect stage_at(closes_at - 100ms, north) == "open" }
-  expect stage_at(max(now(), closes_at) + 1s, north) == "decided"
-  expect north.get(decisions_path).text_at("decisions.0.job") == "splice"
-}
-
 test "a last-moment move puts the closing off if it's accepted, and not if it's refused" {
   lead = each(-1ms, 0ms, 1ms, 2ms, 3ms, 5ms, 8ms, 500ms)
   with_server(() => {
@@ -323,42 +314,5 @@ test "whatever fails during a move, an accepted time is kept, and the week close
     }
 
     expect_closes_at(shown, north)
-  })
-}
-
-test "the body of a move may have 64 KiB" {
-  with_server(() => {
-    center = set_up_week()
-    body = `{"closes_at":"2027-03-05T17:00:00Z"}`
-    moved = center.put("/weeks/2027-03-08/closing", body.pad_end(65_536))
-    expect moved.status() == 200
-
-    refusal = center.put("/weeks/2027-03-08/closing", body.replace("05T", "06T").pad_end(65_537))
-    expect refusal.status() == 413 and refusal.text_at("error") == "too_large"
-    expect center.get(week_path).body == moved.body
-  })
-}
-
-test "a week that starts a day after another is refused for its overlap" {
-  with_server(() => {
-    refusal = open_week(set_up_week(), "2027-03-09T12:00:00Z", "2027-03-02T08:00:00Z")
-    expect refusal.status() == 409 and refusal.text_at("error") == "overlap"
-  })
-}
-
-test "the weeks come in pages of 50, with the latest first" {
-  with_server(() => {
-    center = log_in("center")
-    ids = List.filled_by(51, i => {
-      open_week(center, "{in_march("08T12:00") + day * 7 * i}", "2027-03-02T08:00:00Z")
-        .text_at("id")
-    })
-
-    first = center.get("/weeks")
-    expect first.int_at("weeks.size") == 50
-    expect List.filled_by(50, i => first.text_at("weeks.{i}.id")) == ids[1..].reversed()
-    second = center.get("/weeks?from={first.text_at("next")}")
-    expect second.int_at("weeks.size") == 1 and second.text_at("weeks.0.id") == "2027-03-08"
-    expect not second.body.contains("next")
   })
 }
