@@ -30,63 +30,6 @@ test "a job is moved so that a rival's can go ahead, and each hears only of its 
   })
 }
 
-test "work on the only sealed path is held, with its reason" {
-  with_server(() => {
-    center = set_up_week()
-    ann = seal(center, "ann", hub_plan("ann", [job("splice", "09T01:00", ["10T01:00"])]))
-    close_week(center)
-    expect ann.get(decisions_path).json_at("decisions.0")
-      == json.object()
-        .put("job", "splice")
-        .put("status", "held")
-        .put("reason", "only_path")
-        .put("message", "This work would cut a protected customer off by itself, at any time.")
-        .finish()
-  })
-}
-
-test "a main and a backup line aren't worked on together if the last stretch wasn't sealed" {
-  with_server(() => {
-    center = set_up_week()
-    list_sites(center, ["hull", "derby"])
-    _ = new_carrier(center, "east")  // It has the link from hull to york, and seals nothing.
-    north = seal(center, "north", direct_plan("leeds", "hull", [job("splice", "09T01:00")]))
-    south =
-      seal(center, "south", direct_plan("leeds", "hull", [job("swap", "09T01:00", ["09T03:30"])]))
-
-    close_week(center)
-    expect north.get(decisions_path).json_at("decisions")
-      == `[{"job":"splice","status":"approved","starts_at":"2027-03-09T01:00:00.000Z"}]`
-    expect south.get(decisions_path).json_at("decisions")
-      == `[{"job":"swap","status":"moved","starts_at":"2027-03-09T03:30:00.000Z"}]`
-    expect center.get(schedule_path).json_at("unprotected")
-      == `[{"customer":"bank","a":"leeds","b":"york","route":"any"}]`
-    expect center.get(clashes_path).json_at("clashes") == "[]"
-  })
-}
-
-test "work on a partly sealed route is held with a reason that names nothing" {
-  with_server(() => {
-    center = set_up_week()
-    list_sites(center, ["hull"])
-    north =
-      seal(center, "north", direct_plan("leeds", "hull", [job("splice", "09T01:00", ["09T23:00"])]))
-    close_week(center)
-    kill()
-    start([])
-    expect north.get(decisions_path).json_at("decisions.0")
-      == json.object()
-        .put("job", "splice")
-        .put("status", "held")
-        .put("reason", "route_unknown")
-        .put(
-          "message",
-          "A protected customer's route wasn't fully sealed this week, so this work can't be shown to be safe.",
-        )
-        .finish()
-  })
-}
-
 test "a week closes even if the server was down at the time, and stays closed" {
   with_server(() => {
     center = set_up_week()

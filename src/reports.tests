@@ -2,14 +2,24 @@ import json
 import server/scenarios { Reply, TestClient, day, move_clock, wait }
 import ./names { Name }
 import ./plan { Job, Link, Plan }
-import ./sample_plans { direct_plan, hub_plan, in_march, job, plain_job }
+import ./sample_plans { direct_plan, hub_plan, in_march, job, plain_job, three_lines }
 import ./scenes {
-  as_asked, clashes_path, close_week, decisions_path, list_sites, moved_later, new_carrier,
-  open_week, outcome, plan_path, protect, protect_fixed, receipts_path, schedule_path, seal,
-  send_invite, set_up_sites, set_up_week, with_server,
+  as_asked, clashes_path, close_week, expect_clash, fixed_pair, list_sites, moved_later,
+  new_carrier, outcome, plan_path, protect, protect_fixed, receipts_path, schedule_path, seal,
+  send_invite, set_up_week, with_server,
 }
 
 with scenarios
+
+test "an open week has no clashes or schedule to show" {
+  with_server(() => {
+    center = set_up_week(:fixed)
+    for (path, code) in [(clashes_path, "not_closed"), (schedule_path, "not_decided")] {
+      refusal = center.get(path)
+      expect refusal.status() == 409 and refusal.text_at("error") == code
+    }
+  })
+}
 
 test "the center sees the clashes and the schedule after closing, but no links" {
   with_server(() => {
@@ -59,70 +69,6 @@ test "a pair with no sealed path is reported, and later changes don't alter the 
   })
 }
 
-fn fixed_pair(customer: Str, carriers: [Text]) -> Text {
-  pair = json.object().put("customer", customer).put("a", "leeds").put("b", "york")
-  pair.put("route", "fixed").put("carriers", carriers).finish()
-}
-
-// Expects that clash to be a fixed pair's, from 01:00 to 03:30, between these carriers' jobs.
-fn expect_clash(listed: Reply, index: Int, customer: Str, carriers: [Text]) {
-  clash = "clashes.{index}"
-  expect listed.text_at("{clash}.from") == "2027-03-09T01:00:00.000Z"
-  expect listed.text_at("{clash}.to") == "2027-03-09T03:30:00.000Z"
-  expect listed.json_at("{clash}.pair")
-    == `{"customer":"` + customer + `","a":"leeds","b":"york","route":"fixed"}`
-  found = List.filled_by(
-    listed.int_at("{clash}.jobs.size"),
-    i => listed.text_at("{clash}.jobs.{i}.carrier"),
-  )
-  expect found.sorted() == carriers
-}
-
-// North's, South's and East's plans for the night of that day in March. Each has a line from leeds
-// to york. North's carries the bank, and East's the shop.
-fn three_lines(date: Str, south_customer: Name = "bank") -> List<(Text, Text)> {
-  swap = job("swap", "{date}T01:00", ["{date}T03:30"])
-  [
-    ("north", direct_plan("leeds", "york", [job("splice", "{date}T01:00")], ["bank"])),
-    ("south", direct_plan("leeds", "york", [swap], [south_customer])),
-    ("east", direct_plan("leeds", "york", [], ["shop"])),
-  ]
-}
-
-test "another customer's line is a backup only in a week when the pair isn't fixed" {
-  with_server(() => {
-    center = set_up_week(:fixed)
-    carriers = three_lines("09").map(((name, plan)) => seal(center, name, plan))
-    close_week(center)
-    expect outcome(carriers[0]) == as_asked and outcome(carriers[1]) == moved_later
-    (schedule, listed) = (center.get(schedule_path), center.get(clashes_path))
-    expect listed.int_at("clashes.size") == 1
-    expect_clash(listed, 0, "bank", ["north", "south"])
-    expect schedule.json_at("protected") == "[{fixed_pair("bank", ["north", "south"])}]"
-    for report in [schedule, listed, center.get(receipts_path)] {
-      expect not report.body.contains("shop") and not report.body.contains("line")
-    }
-
-    expect center.delete("/pairs/{center.get("/pairs").text_at("pairs.0.id")}").status() == 204
-    expect protect(center, "bank", "leeds", "york").status() == 201
-    _ = open_week(center, "2027-03-15T12:00:00Z", "2027-03-03T08:00:00Z")
-    for i, (_, plan) in three_lines("16") {
-      expect carriers[i].put("/weeks/2027-03-15/plan", plan).status() == 204
-    }
-
-    wait(day)
-    for carrier in carriers[..2] {
-      expect outcome(carrier, "2027-03-15") == "approved 2027-03-16T01:00:00.000Z"
-    }
-
-    expect center.get("/weeks/2027-03-15/clashes").json_at("clashes") == "[]"
-    expect center.get("/weeks/2027-03-15/schedule").json_at("protected")
-      == `[{"customer":"bank","a":"leeds","b":"york","route":"any"}]`
-    expect center.get(schedule_path).body == schedule.body
-    expect center.get(clashes_path).body == listed.body
-  })
-}
-
 test "a carrier that misspelt a customer is missing from its pair's carriers" {
   with_server(() => {
     center = set_up_week(:fixed)
@@ -158,38 +104,6 @@ test "a job on a shared link clashes for each customer, whose carriers are liste
   })
 }
 
-test "a fixed pair whose last stretch isn't sealed is unprotected, though other links join its sites" {
-  east_seals = each(false, true)
-  with_server(() => {
-    center = set_up_week(:fixed)
-    list_sites(center, ["hull"])
-    plan = direct_plan("leeds", "hull", [job("splice", "09T01:00")], ["bank"])
-    carriers = ["north", "south"].map(name => seal(center, name, plan))
-    links: List<Link> = [
-      Link { id: "near", a: "leeds", b: "hull" },
-      Link { id: "far", a: "hull", b: "york" },
-    ]
-    _ = seal(center, "west", json.encode(Plan { links, jobs: [] }))
-    east = new_carrier(center, "east")
-    if east_seals {
-      _ = east.put(plan_path, direct_plan("hull", "york", [], ["bank"]))
-    }
-
-    close_week(center)
-
-    outcomes = carriers.map(carrier => outcome(carrier)).sorted()
-    (schedule, listed) = (center.get(schedule_path), center.get(clashes_path))
-    if east_seals {
-      expect outcomes == [as_asked, "held clash"]
-      expect schedule.json_at("protected") == "[{fixed_pair("bank", ["east", "north", "south"])}]"
-    } else {
-      expect outcomes == [as_asked, "held route_unknown"]
-      expect schedule.json_at("unprotected") == "[{fixed_pair("bank", ["north", "south"])}]"
-      expect listed.json_at("clashes") == "[]"
-    }
-  })
-}
-
 test "a fixed pair that no link names is unprotected, and has no carriers" {
   with_server(() => {
     center = set_up_week(:fixed)
@@ -198,49 +112,6 @@ test "a fixed pair that no link names is unprotected, and has no carriers" {
     close_week(center)
     expect carriers.map(carrier => outcome(carrier)).sorted() == [as_asked, "held route_unknown"]
     expect center.get(schedule_path).json_at("unprotected") == "[{fixed_pair("bank", [])}]"
-  })
-}
-
-fn links_to_hull(junctions: [Name], take links: List<Link>) -> Text {
-  json.encode(Plan { junctions, links, jobs: [job("splice", "09T01:00")] })
-}
-
-test "work on a pair's only line is held, though its end was sealed as a junction" {
-  seals_again = each(false, true)
-  with_server(() => {
-    center = set_up_sites()
-    _ = open_week(center)
-    line = Link { id: "line", a: "leeds", b: "hull" }
-    north = seal(center, "north", links_to_hull(["hull"], [line]))
-    list_sites(center, ["hull"])
-    expect protect(center, "bank", "leeds", "hull").status() == 201
-    if seals_again {
-      expect north.put(plan_path, links_to_hull([], [line])).status() == 204
-    }
-
-    close_week(center)
-    expect outcome(north) == if seals_again { "held only_path" } else { "held route_unknown" }
-    expect center.get(schedule_path).json_at(if seals_again { "protected" } else { "unprotected" })
-      == `[{"customer":"bank","a":"leeds","b":"hull","route":"any"}]`
-  })
-}
-
-test "work on a fixed route is held if a rival carries it on from a site with a junction's name" {
-  east_seals = each(false, true)
-  with_server(() => {
-    center = set_up_week(:fixed)
-    line = Link { id: "line", a: "leeds", b: "hull", customers: ["bank"] }
-    spare = Link { id: "spare", a: "leeds", b: "hull" }
-    north = seal(center, "north", links_to_hull(["hull"], [line, spare]))
-    list_sites(center, ["hull"])
-    _ = seal(center, "south", direct_plan("hull", "york", [], ["bank"]))
-    if east_seals {
-      _ = seal(center, "east", direct_plan("leeds", "york", [], ["bank"]))
-    }
-
-    close_week(center)
-    expect outcome(north) == if east_seals { as_asked } else { "held route_unknown" }
-    expect center.get(schedule_path).int_at("protected.size") == if east_seals { 1 } else { 0 }
   })
 }
 
@@ -292,6 +163,35 @@ test "clashes that follow each other are listed apart if they name different job
     _ = seal(center, "south", direct_plan("leeds", "york", hours, ["bank"]))
     close_week(center)
     expect all_clashes(center) == ["01:00-02:00 bank first,long", "02:00-03:00 bank long,second"]
+  })
+}
+
+test "a clash names the cut that's nearest to its pair's first site" {
+  with_server(() => {
+    center = set_up_week(:fixed)
+    reversed = `{"customer":"bank","a":"york","b":"leeds","route":"fixed"}`
+    expect center.post("/pairs", reversed).status() == 201
+    links: List<Link> = [
+      Link { id: "first", a: "leeds", b: "hub", customers: ["bank"] },
+      Link { id: "second", a: "hub", b: "york", customers: ["bank"] },
+    ]
+    jobs: List<Job> = [
+      Job { ..plain_job("west", in_march("09T02:00"), 60), links: ["first"] },
+      Job { ..plain_job("east", in_march("09T01:00"), 180), links: ["second"] },
+    ]
+
+    _ = seal(center, "north", json.encode(Plan { junctions: ["hub"], links, jobs }))
+    close_week(center)
+    expect all_clashes(center) == [
+      "01:00-02:00 bank east",
+      "01:00-04:00 bank east",
+      "02:00-03:00 bank west",
+      "03:00-04:00 bank east",
+    ]
+
+    listed = center.get(clashes_path)
+    expect [0, 1, 2, 3].map(i => listed.text_at("clashes.{i}.pair.a"))
+      == ["leeds", "york", "leeds", "leeds"]
   })
 }
 
@@ -360,66 +260,5 @@ test "the receipts name just the plans that count, whatever becomes of a carrier
     expect counts == (seals and before_closing is :stays)
     expect receipts.json_at("sealed") == if counts { `["ann"]` } else { "[]" }
     expect receipts.json_at("missing") == if is_listed and not counts { `["ann"]` } else { "[]" }
-  })
-}
-
-test "an open week has no clashes or schedule to show" {
-  with_server(() => {
-    center = set_up_week(:fixed)
-    for (path, code) in [(clashes_path, "not_closed"), (schedule_path, "not_decided")] {
-      refusal = center.get(path)
-      expect refusal.status() == 409 and refusal.text_at("error") == code
-    }
-  })
-}
-
-test "a clash names the cut that's nearest to its pair's first site" {
-  with_server(() => {
-    center = set_up_week(:fixed)
-    reversed = `{"customer":"bank","a":"york","b":"leeds","route":"fixed"}`
-    expect center.post("/pairs", reversed).status() == 201
-    links: List<Link> = [
-      Link { id: "first", a: "leeds", b: "hub", customers: ["bank"] },
-      Link { id: "second", a: "hub", b: "york", customers: ["bank"] },
-    ]
-    jobs: List<Job> = [
-      Job { ..plain_job("west", in_march("09T02:00"), 60), links: ["first"] },
-      Job { ..plain_job("east", in_march("09T01:00"), 180), links: ["second"] },
-    ]
-
-    _ = seal(center, "north", json.encode(Plan { junctions: ["hub"], links, jobs }))
-    close_week(center)
-    expect all_clashes(center) == [
-      "01:00-02:00 bank east",
-      "01:00-04:00 bank east",
-      "02:00-03:00 bank west",
-      "03:00-04:00 bank east",
-    ]
-
-    listed = center.get(clashes_path)
-    expect [0, 1, 2, 3].map(i => listed.text_at("clashes.{i}.pair.a"))
-      == ["leeds", "york", "leeds", "leeds"]
-  })
-}
-
-test "a carrier's own jobs can clash, and then its second is held" {
-  with_server(() => {
-    center = set_up_week(:fixed)
-    ids: List<Name> = ["main", "backup"]
-    links = ids.map(id => Link { id, a: "leeds", b: "york", customers: ["bank"] })
-    jobs = ids.map(id => Job { ..plain_job(id, in_march("09T01:00"), 120), links: [id] })
-    north = seal(center, "north", json.encode(Plan { links, jobs }))
-    close_week(center)
-    expect outcome(north) == as_asked
-    expect north.get(decisions_path).json_at("decisions.1")
-      == json.object()
-        .put("job", "backup")
-        .put("status", "held")
-        .put("reason", "clash")
-        .put(
-          "message",
-          "At each time offered, this and other approved work would cut a protected customer off.",
-        )
-        .finish()
   })
 }

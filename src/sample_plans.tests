@@ -45,3 +45,14 @@ pub fn direct_plan(a: Name, b: Name, take jobs: List<Job>, customers: [Name] = [
 
 // One of the bank's lines from leeds to york.
 pub fn bank_line(take jobs: List<Job>) -> Text { direct_plan("leeds", "york", jobs, ["bank"]) }
+
+// North's, South's and East's plans for the night of that day in March. Each has a line from leeds
+// to york. North's carries the bank, and East's the shop.
+pub fn three_lines(date: Str, south_customer: Name = "bank") -> List<(Text, Text)> {
+  swap = job("swap", "{date}T01:00", ["{date}T03:30"])
+  [
+    ("north", direct_plan("leeds", "york", [job("splice", "{date}T01:00")], ["bank"])),
+    ("south", direct_plan("leeds", "york", [swap], [south_customer])),
+    ("east", direct_plan("leeds", "york", [], ["shop"])),
+  ]
+}

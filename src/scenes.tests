@@ -165,3 +165,23 @@ pub fn delay_closing(center: TestClient) {
   set_disk_fault(:ok)
   expect center.get(week_path).text_at("stage") == "open"
 }
+
+// A fixed pair from leeds to york, as the schedule shows it.
+pub fn fixed_pair(customer: Str, carriers: [Text]) -> Text {
+  pair = json.object().put("customer", customer).put("a", "leeds").put("b", "york")
+  pair.put("route", "fixed").put("carriers", carriers).finish()
+}
+
+// Expects that clash to be a fixed pair's, from 01:00 to 03:30, between these carriers' jobs.
+pub fn expect_clash(listed: Reply, index: Int, customer: Str, carriers: [Text]) {
+  clash = "clashes.{index}"
+  expect listed.text_at("{clash}.from") == "2027-03-09T01:00:00.000Z"
+  expect listed.text_at("{clash}.to") == "2027-03-09T03:30:00.000Z"
+  expect listed.json_at("{clash}.pair")
+    == `{"customer":"` + customer + `","a":"leeds","b":"york","route":"fixed"}`
+  found = List.filled_by(
+    listed.int_at("{clash}.jobs.size"),
+    i => listed.text_at("{clash}.jobs.{i}.carrier"),
+  )
+  expect found.sorted() == carriers
+}
