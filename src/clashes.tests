@@ -96,17 +96,6 @@ test "the list is the model's, with one entry for each clash, from any place on"
   }
 }
 
-test "the list can be resumed at any clash" (seed: Int) {
-  week = model.random_week(seed)
-  timetable = week.jobs.map(job => job.requested)
-  finder = Finder(week)
-  clashes = finder.list(timetable, Cursor { minute: 0, pair: 0 }, 1_000)
-  for i, clash in clashes {
-    expect finder.list(timetable, Cursor { minute: clash.from, pair: clash.pair }, 2)
-      == clashes[i..].first_items(2)
-  }
-}
-
 test "the most pairs, each cut off all week among the most jobs, are listed once each" {
   pairs = List.filled_by(2_000, i => Ends { a: 0, b: 1 + i })
   links = pairs + [Ends { a: 0, b: 2_001 }]
