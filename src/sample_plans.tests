@@ -1,8 +1,11 @@
-// Jobs and plans for the tests that run the server.
+// Jobs, plans and weeks for the tests.
 import json
 import time
 import ./names { Name }
 import ./plan { Job, Link, Plan }
+import ./pool { Entry, Unsealed }
+import ./state { Pair }
+import ./week { Week }
 
 // Two hours of work on the link "line", which may overrun by half an hour. A time such as
 // "09T01:00" is in March 2027.
@@ -56,3 +59,16 @@ pub fn three_lines(date: Str, south_customer: Name = "bank") -> List<(Text, Text
     ("east", direct_plan("leeds", "york", [], ["shop"])),
   ]
 }
+
+// A closed week that starts at the epoch, for the tests that don't run the server.
+pub fn closed_week(pairs: [Pair], sites: [Name], plans: [Plan]) -> Unsealed {
+  Unsealed {
+    week: Week { starts_at: Moment.epoch(), closes_at: Moment.epoch(), stage: :checking },
+    pairs,
+    sites,
+    entries: plans.map(plan => Entry { carrier_id: "id", carrier: "name", plan }),
+  }
+}
+
+// That many minutes into such a week.
+pub fn at(minute: Int) -> Moment { Moment.from_seconds(minute * 60) }
