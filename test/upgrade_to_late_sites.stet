@@ -8,7 +8,7 @@ import exec
 import io
 import settings
 import web
-import ./upgrade { get, log_in, start, wait_until_decided }
+import ./upgrade_to_cautious_rule { get, log_in, start, wait_until_decided }
 
 const old_files = embed "data_before_late_sites/"
 

@@ -9,7 +9,7 @@ import io
 import json
 import settings
 import web
-import ./upgrade { get, log_in, start, wait_until_decided }
+import ./upgrade_to_cautious_rule { get, log_in, start, wait_until_decided }
 
 const old_files = embed "data_before_routes/"
 

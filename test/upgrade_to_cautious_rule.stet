@@ -1,15 +1,15 @@
 // Starts the built server on a data folder from before the cautious rule, when a new CENTER_NAME
 // only added an account.
 //
-// That release wrote old_data/. It has the accounts `center` and `center2`, and a week in which
-// North's and South's links from leeds to hull were both approved for work at 01:00.
+// That release wrote data_before_cautious_rule/. It has the accounts `center` and `center2`, and a
+// week in which North's and South's links from leeds to hull were both approved for work at 01:00.
 import exec
 import io
 import json
 import settings
 import web
 
-const old_files = embed "old_data/"
+const old_files = embed "data_before_cautious_rule/"
 const password = "a long password"
 
 pub fn start(center_name: Literal) -> exec.Child {
