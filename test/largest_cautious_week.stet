@@ -1,7 +1,5 @@
 // The largest week again, with the last stretch of every route unsealed. The same jobs have to
 // move.
-import ./largest_week
+import ./helpers/large_week { Shape }
 
-fn main() {
-  largest_week.run(largest_week.Shape { are_routes_sealed: false })
-}
+fn main() { large_week.run(Shape { are_routes_sealed: false }) }

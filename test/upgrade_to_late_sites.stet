@@ -4,11 +4,8 @@
 // replaced by `ops@example.com`. In two weeks of 2999, North sealed work on a link from leeds to
 // its junction `hull`, and the center then listed that site and protected leeds to hull. The first
 // was decided, and the server was killed while it checked the second. A third closed with no plans.
-import exec
-import io
-import settings
 import web
-import ./upgrade_to_cautious_rule { get, log_in, start, wait_until_decided }
+import ./helpers/built_server { get, log_in, start, stop, try_log_in, unpack_data, wait_for_stage }
 
 const old_files = embed "data_before_late_sites/"
 
@@ -18,15 +15,13 @@ fn check_decision(carrier: web.Client, week: Str, field: Str, expected: Str) {
 }
 
 fn main() {
-  url = settings.url("URL") else panic("URL isn't set")
-  io.make_folders("data")
-  for (name, bytes) in old_files { io.save("data/{name}", bytes) }
+  unpack_data(old_files)
 
   server = start("ops@example.com")
-  if log_in(url, "center") is not none { panic("the old account can still log in") }
-  center = log_in(url, "ops@example.com") else panic("the center can't log in")
-  north = log_in(url, "north") else panic("a carrier can't log in")
-  wait_until_decided(center, "2999-03-08")
+  if try_log_in("center") is not none { panic("the old account can still log in") }
+  center = log_in("ops@example.com")
+  north = log_in("north")
+  wait_for_stage(center, "2999-03-08", ["decided"])
   check_decision(north, "2999-03-01", "status", "approved")
   check_decision(north, "2999-03-08", "reason", "route_unknown")
 
@@ -35,5 +30,5 @@ fn main() {
     panic("the empty week is still there")
   }
 
-  if exec.stop(server, :term, 10s) is not :exited(0) { panic("the server didn't stop cleanly") }
+  stop(server)
 }

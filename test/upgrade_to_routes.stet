@@ -4,12 +4,9 @@
 // and one that was still open when the server stopped and is now overdue. That one starts in 2999,
 // so that its times don't pass. In it North, South and East each have a line from leeds to york,
 // and North and South ask for 01:00.
-import exec
-import io
 import json
-import settings
 import web
-import ./upgrade_to_cautious_rule { get, log_in, start, wait_until_decided }
+import ./helpers/built_server { get, log_in, start, stop, unpack_data, wait_for_stage }
 
 const old_files = embed "data_before_routes/"
 
@@ -24,19 +21,17 @@ fn check_decision(carrier: web.Client, week: Str, job: Str, status: Str, time: S
 }
 
 fn main() {
-  url = settings.url("URL") else panic("URL isn't set")
-  io.make_folders("data")
-  for (name, bytes) in old_files { io.save("data/{name}", bytes) }
+  unpack_data(old_files)
 
-  server = start("center")
-  center = log_in(url, "center") else panic("the center can't log in")
-  north = log_in(url, "north") else panic("a carrier can't log in")
-  south = log_in(url, "south") else panic("a carrier can't log in")
+  server = start()
+  center = log_in("center")
+  north = log_in("north")
+  south = log_in("south")
   if get(center, "/pairs").at("pairs").item(0).at("route").text() != "any" {
     panic("an old pair should be `any`")
   }
 
-  wait_until_decided(center, "2999-03-08")
+  wait_for_stage(center, "2999-03-08", ["decided"])
   for week in ["2027-02-22", "2999-03-08"] {
     links = `[{"id":"line","a":"leeds","b":"york","customers":[]}]`
     check_field(north, "/weeks/{week}/plan", "links", links)
@@ -49,5 +44,5 @@ fn main() {
   check_decision(south, "2027-02-22", "swap", "moved", "03:30")
   check_decision(north, "2999-03-08", "splice", "approved", "01:00")
   check_decision(south, "2999-03-08", "swap", "approved", "01:00")
-  if exec.stop(server, :term, 10s) is not :exited(0) { panic("the server didn't stop cleanly") }
+  stop(server)
 }
