@@ -208,8 +208,8 @@ largest week of fixed pairs takes minutes, so it's run by hand, from an empty fo
 - A stored plan is valid, its work ends within its week, and no two weeks overlap.
 - Removing a carrier withdraws its plans from every week that still takes plans. If an overdue week
   keeps one, nobody is admitted until that week has closed.
-- A week's start never changes, a week that has plans stays, and none is closed early. Only the
-  center moves a closing time, before it comes, to between now and the week's start.
+- A week's start never changes, a week that has plans stays, and none is closed before its closing
+  time. Only the center moves that time, before it comes, to between now and the week's start.
 
 **Good requests are accepted,** once they've been read.
 - A carrier's plan is accepted exactly when it's valid and in time, and is stored as it was sent.
