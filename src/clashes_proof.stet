@@ -61,7 +61,8 @@ proof fn apart_is_cut_off(
   require every link in graph.link_ids { safety.may_be_down(workload, timetable, minute, link) }
   claim not safety.keeps_path(workload, timetable, minute, workload.pairs[graph.pair_ids[p]])
 
-  // The merged nodes are a split that no working link crosses.
+  // The merged nodes are a split that no working link crosses. The prover can do without these
+  // steps, but they're the argument.
   sides: List<Size> = graph.nodes
   prove not same_side(sides, workload.pairs[graph.pair_ids[p]])
   prove every i, link in workload.links {
@@ -84,6 +85,7 @@ proof fn alone_is_hopeless(graph: Graph, workload: Workload, j: Size) {
     if timetable.get(j) is some(some(start)) { not safety.is_safe_at(workload, timetable, start) }
   } by {
     if timetable.get(j) is some(some(start)) {
+      // The prover can do without this step, but it's the reason why the job is hopeless.
       apart_is_cut_off(graph, workload, timetable, start, 0)
     }
   }

@@ -105,7 +105,6 @@ fn Finder.search<G: Goal>(
     return steps + earlier + later
   }
 
-  prove every link in left.link_ids { safety.may_be_down(@workload, timetable, span.from, link) }
   prove every i, pair in left.pair_ids { is_cut_off(@workload, timetable, span.from, pair) } by {
     // This step is the reason why the clashes are real.
     apart_is_cut_off(left, @workload, timetable, span.from, i)

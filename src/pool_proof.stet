@@ -325,7 +325,6 @@ proof fn cut_to_numbers(
       or same_side(sides, link)
   } by {
     strand = pool.numbering.strands[i]
-    prove pool.numbering.strands.has(strand)
     prove unsealed.has_ends(strand, link, pool.numbering.links, nodes)
   }
 }
